@@ -1,0 +1,22 @@
+# Notes
+
+## Open questions about the spec
+- **How large may a count be?** The spec asks for ordinary arithmetic, and gives no limit. A count
+  is an Int here, and a call whose answer would pass 2^63 - 1 fails. It never wraps or clamps.
+- **Do keys come from people who might attack the table?** Two bags can only be swept together if
+  they order keys alike, so a key's hash depends on the key alone, and no bag has a secret seed.
+  Someone who picks keys to collide can make a bag slow, though never wrong.
+
+## Rules that must always hold
+1. Every result has exactly the counts that ordinary arithmetic on the two bags gives, even when
+   different keys have the same hash.
+2. A key whose count is zero is never stored.
+3. Combining or comparing two bags leaves both as they were, and a call that fails changes nothing.
+4. A key that's in a bag is always found: slots stay sorted by hash, and no gap comes between a key
+   and the slot where the search for it starts.
+5. A result is laid out in one pass, and no key is hashed again.
+6. Intersecting a small bag with a far larger one probes the larger one, and doesn't sweep it.
+
+## Other rules
+- A difference stops at zero: a key that the second bag has as often as the first is left out.
+- Containment goes by counts: a bag contains another if it has each key at least as often.

@@ -1,0 +1,2 @@
+# hashbag
+Counted sets whose slots stay sorted by hash. SPEC.md says what's being built.
