@@ -1,0 +1,22 @@
+test "a Text hashes as the Str that borrows it does" (text: Text) {
+  expect text.hash() == text[..].hash()
+}
+
+test "small pairs and lists all have different hashes" {
+  var pairs = Set<u64>(), lists = Set<u64>()
+  for first in -20..20 {
+    lists.add([first].list().hash())
+    for second in -20..20 {
+      pairs.add((first, second).hash())
+      lists.add([first, second].list().hash())
+    }
+  }
+
+  expect pairs.size == 40 * 40 and lists.size == 40 + 40 * 40
+}
+
+test "a number is its own hash, whatever its width" (n: u8) {
+  expect [n.hash(), u16(n).hash(), u32(n).hash(), u64(n).hash()].all(hash => hash == n)
+  expect [Int(n).hash(), i16(n).hash(), i32(n).hash(), Char(n).hash()].all(hash => hash == n)
+  expect i8(-1).hash() == Int(-1).hash() and true.hash() != false.hash()
+}
