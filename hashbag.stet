@@ -2,7 +2,10 @@
 
 pub module
 
+import splitmix
+import ./counts
 import ./hashing
+import ./slots { Hash, Table }
 
 // A type can be a bag's key if it has a line such as
 //
@@ -11,3 +14,47 @@ pub trait Hashed = hashing.Hashed
 
 // Joins the hashes of two parts of a key. The order of the parts matters.
 pub fn join_hashes(first: u64, second: u64) -> u64 { hashing.join(first, second) }
+
+// How many times a bag has a key.
+pub type Count = counts.Count
+
+// A key's count would have been larger than the largest Int.
+pub type Overflow = counts.Overflow
+
+// A set of keys, each with a count above zero.
+pub type Bag<K: Hashed> { stored: Table<K> }
+  tested claim @stored.is_sound()
+
+// The table goes by a hash's top bits, so every bit of the key's own hash has to reach them.
+fn hash_of<K: Hashed>(key: K) -> Hash { Int(splitmix.mix(key.hash()) >> 1) }
+
+pub fn Bag.new() -> Bag<K> { Bag { stored: Table.new(0) } }
+
+// Counts how often each key comes up.
+pub fn Bag.of(keys: [K]) -> Bag<K> {
+  var bag = Bag<K>.new()
+  for key in keys {
+    bag.add(key) catch _ { panic("a slice's size fits in an Int") }
+  }
+
+  bag
+}
+
+// The number of different keys.
+pub fn Bag.size(self) -> Size { @stored.size }
+
+pub fn Bag.is_empty(self) -> Bool { @stored.size == 0 }
+
+// Returns 0 for a key that isn't in the bag.
+pub fn Bag.count(self, key: K) -> Count { @stored.count(hash_of(key), key) }
+
+pub fn Bag.has(self, key: K) -> Bool { @count(key) > 0 }
+
+// Raises a key's count. The key is copied only if it's new. If this fails, nothing has changed.
+pub fn Bag.add(edit self, key: K, count: Count = 1) fails Overflow {
+  from key
+  tested claim if succeeds { @count(key) == (old self).count(key) + count }
+  tested claim if fails { identical(self, old self) }
+
+  @stored.add(hash_of(key), key, count)
+}

@@ -1,0 +1,17 @@
+// The arithmetic on one key's counts.
+
+pub type Count = Int where it >= 0
+
+// A key's count would have been larger than the largest Int.
+pub data Overflow {}
+
+Overflow is Shown {
+  fn text(self) -> LogLine { "a count in the bag would be too large for an Int" }
+}
+
+pub fn sum(left: Count, right: Count) -> Count fails Overflow {
+  claim fails == (left + right >= 1 << 63)
+  claim if succeeds { result == left + right }
+
+  left.checked_add(right) else fail Overflow {}
+}

@@ -1,0 +1,53 @@
+import ./tags { Spread, Tag }
+
+test "a bag counts its keys" {
+  var bag = Bag.of(["tea", "jam", "tea"])
+  bag.add("jam", 5)
+  expect bag.count("tea") == 2 and bag.count("jam") == 6 and bag.count("egg") == 0
+  expect bag.size() == 2 and bag.has("tea") and not bag.has("egg")
+}
+
+test "adding none of a key doesn't store it" {
+  var bag = Bag<Text>.new()
+  bag.add("tea", 0)
+  expect bag.is_empty() and not bag.has("tea")
+}
+
+test "a count can reach the largest Int, and no further" {
+  var bag = Bag.of([7])
+  bag.add(7, Int.max_value() - 1)
+  expect bag.add(7) fails Overflow {}
+  expect bag.count(7) == Int.max_value()
+}
+
+// The model of a bag is a plain list of counts, with one for each id.
+const ids = 24
+
+type Id = Int where 0 <= it < ids
+type Few = Int where 0 <= it <= 3
+type Step = add(Id, Few)
+
+test "edits agree with a list of counts" (spread: Spread, steps: List<Step>) {
+  var bag = Bag<Tag>.new(), model = [0; ids]
+  for step in steps {
+    match step {
+      :add(id, count) => {
+        bag.add(Tag { id, spread }, count)
+        model[id] += count
+      }
+    }
+
+    expect bag.stored.is_sound()
+    expect bag.size() == model.count(count => count > 0)
+    for id, count in model { expect bag.count(Tag { id, spread }) == count }
+  }
+}
+
+test "a bag keeps its keys as it grows, wherever they land" {
+  spread = each(Spread.all)
+  bag = Bag.of(List.filled_by(300, n => Tag { id: n * 7 % 100, spread }))
+  expect bag.size() == 100 and bag.stored.is_sound()
+  for id in 0..110 {
+    expect bag.count(Tag { id, spread }) == if id < 100 { 3 } else { 0 }
+  }
+}

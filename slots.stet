@@ -1,0 +1,138 @@
+// A table that uses ordered linear probing. It's given each key's hash, and has no way to work one
+// out, so nothing here can hash a key again.
+//
+// Each hash has a *home*, which is the slot where a search for it starts. Homes rise with hashes,
+// and an entry is at its home or in the first slot after the entries that sort before it. So the
+// entries are sorted by hash from the first slot to the last, whatever the table's size.
+import ./counts
+import ./counts { Count, Overflow }
+
+// A hash has 63 bits, which leaves -1 to mark a gap. As an Int that's below every hash, so a sweep
+// passes over it. As a u64 it's above every hash, so a search stops at it. Neither needs a second
+// test.
+pub type Hash = Int where it >= 0
+pub const gap = -1
+
+pub data Slot<K> { hash: Int, count: Count, key: K? }
+
+// The first `homes` slots are homes. The rest take what spills over the end, since wrapping around
+// would break the order. The last slot is always a gap.
+pub type Table<K: Equal + Copy> {
+  pub readonly slots: List<Slot<K>>,
+  homes: Size,
+  pub readonly size: Size,
+}
+
+// Well-spread hashes all but never spill further than this. If they do, slots are added.
+const usual_spill = 64
+
+fn gap_slot<K>() -> Slot<K> { Slot { hash: gap, count: 0, key: none } }
+
+// Makes an empty table that `room` entries would leave a fifth empty.
+pub fn Table.new(room: Size) -> Table<K> {
+  homes = room + room.ceil_div(4)
+  spill = min(homes / 4, usual_spill)
+  Table { slots: List.filled(homes + spill + 1, gap_slot<K>()), homes, size: 0 }
+}
+
+fn Table.is_full(self) -> Bool { 5 * (@size + 1) > 4 * @homes }
+
+// Scales the range of hashes down to the range of homes.
+pub fn Table.home(self, hash: Int) -> Int { Int((u64.wrap(hash) <<% 1).mul_high(u64(@homes))) }
+
+// Returns the key's slot and true, or else the slot where it belongs and false.
+inline fn Table.search(self, hash: Int, is_key: fn(Slot<K>) -> Bool) -> (Int, Bool) {
+  var at = @home(hash)
+  while u64.wrap(@slots[at].hash) < u64.wrap(hash) { at += 1 }
+  while @slots[at].hash == hash {
+    if is_key(@slots[at]) { return (at, true) }
+    at += 1
+  }
+
+  (at, false)
+}
+
+fn Slot.holds<K: Equal>(self, key: K) -> Bool { @key is some(own) and own == key }
+
+pub fn Table.count(self, hash: Hash, key: K) -> Count {
+  (at, is_found) = @search(hash, slot => slot.holds(key))
+  if is_found { @slots[at].count } else { 0 }
+}
+
+pub fn Table.add(edit self, hash: Hash, key: K, count: Count) fails Overflow {
+  from key
+
+  if count == 0 { return }
+  var (at, is_found) = @search(hash, slot => slot.holds(key))
+  if is_found {
+    @slots[at].count = counts.sum(@slots[at].count, count)
+    return
+  }
+
+  if @is_full() {
+    @resize(max(2 * @size, 4))
+    at = @search(hash, _ => false).0
+  }
+
+  // The entries from here to the next gap each move up by one.
+  var moving = Slot { hash, count, key: some(copy key) }
+  while moving.hash != gap {
+    swap(edit moving, edit @slots[at])
+    at += 1
+  }
+
+  if at == @slots.size { @slots.push(gap_slot()) }
+  @size += 1
+}
+
+fn Table.resize(edit self, room: Size) {
+  var layout = Layout<K>.new(room)
+  for slot in @slots.take() {
+    if slot.hash != gap { layout.place(slot) }
+  }
+
+  self = layout.finish()
+}
+
+// Fills a new table from front to back. No entry is moved once it's placed.
+pub type Layout<K: Equal + Copy> { filling: Table<K>, next: Int }
+
+pub fn Layout.new(room: Size) -> Layout<K> { Layout { filling: Table.new(room), next: 0 } }
+
+// Entries have to come in order of hash, with different keys, and with counts above zero.
+pub inline fn Layout.place(edit self, take slot: Slot<K>) {
+  at = max(@next, @filling.home(slot.hash))
+  @next = at + 1
+  if @next == @filling.slots.size { @filling.slots.push(gap_slot()) }
+  @filling.slots[at] = slot
+  @filling.size += 1
+}
+
+pub fn Layout.finish(take self) -> Table<K> { take @filling }
+
+// What every table keeps to. Only tests run this.
+pub fn Table.is_sound(self) -> Bool {
+  for at in 0..@slots.size {
+    if not @is_sound_at(at) { return false }
+  }
+
+  @slots.size > @homes
+    and @slots[@slots.size - 1].hash == gap
+    and @size == @slots.count(slot => slot.hash != gap)
+    and 5 * @size <= 4 * @homes
+}
+
+// An entry that's past its home directly follows another, whose hash is no larger. So no gap hides
+// it from a search, and the entries are sorted.
+fn Table.is_sound_at(self, at: Int) -> Bool {
+  slot = @slots[at]
+  if slot.hash == gap { return slot.count == 0 and slot.key is none }
+  home = @home(slot.hash)
+  slot.hash >= 0
+    and slot.count > 0
+    and slot.key is not none
+    and home <= at
+    and (at == 0 or @slots[at - 1].hash <= slot.hash)
+    and (at == home or @slots[at - 1].hash != gap)
+    and @slots[home..at].all(before => before.key != slot.key)
+}
