@@ -58,3 +58,11 @@ pub fn Bag.add(edit self, key: K, count: Count = 1) fails Overflow {
 
   @stored.add(hash_of(key), key, count)
 }
+
+// Lowers a key's count, stopping at zero, and returns how many were removed.
+pub fn Bag.remove(edit self, key: K, count: Count = 1) -> ignorable Count {
+  tested claim result == min(count, (old self).count(key))
+  tested claim @count(key) == (old self).count(key) - result
+
+  @stored.remove(hash_of(key), key, count)
+}

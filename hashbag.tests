@@ -13,6 +13,12 @@ test "adding none of a key doesn't store it" {
   expect bag.is_empty() and not bag.has("tea")
 }
 
+test "removing stops at zero, and then the key is gone" {
+  var bag = Bag.of(["tea", "tea", "tea"])
+  expect bag.remove("tea") == 1 and bag.remove("jam") == 0
+  expect bag.remove("tea", 9) == 2 and bag.is_empty()
+}
+
 test "a count can reach the largest Int, and no further" {
   var bag = Bag.of([7])
   bag.add(7, Int.max_value() - 1)
@@ -25,7 +31,7 @@ const ids = 24
 
 type Id = Int where 0 <= it < ids
 type Few = Int where 0 <= it <= 3
-type Step = add(Id, Few)
+type Step = add(Id, Few) | remove(Id, Few)
 
 test "edits agree with a list of counts" (spread: Spread, steps: List<Step>) {
   var bag = Bag<Tag>.new(), model = [0; ids]
@@ -34,6 +40,11 @@ test "edits agree with a list of counts" (spread: Spread, steps: List<Step>) {
       :add(id, count) => {
         bag.add(Tag { id, spread }, count)
         model[id] += count
+      }
+      :remove(id, count) => {
+        before = model[id]
+        model[id] = if count < before { before - count } else { 0 }
+        expect bag.remove(Tag { id, spread }, count) == before - model[id]
       }
     }
 
@@ -50,4 +61,16 @@ test "a bag keeps its keys as it grows, wherever they land" {
   for id in 0..110 {
     expect bag.count(Tag { id, spread }) == if id < 100 { 3 } else { 0 }
   }
+}
+
+test "a bag keeps its other keys as it shrinks, wherever they land" {
+  spread = each(Spread.all)
+  var bag = Bag.of(List.filled_by(100, id => Tag { id, spread }))
+  for n in 0..97 {
+    expect bag.remove(Tag { id: n * 7 % 97, spread }) == 1
+    expect bag.stored.is_sound()
+  }
+
+  for id in 0..100 { expect bag.has(Tag { id, spread }) == (id >= 97) }
+  expect bag.stored.slots.size < 50
 }

@@ -37,6 +37,8 @@ pub fn Table.new(room: Size) -> Table<K> {
 
 fn Table.is_full(self) -> Bool { 5 * (@size + 1) > 4 * @homes }
 
+fn Table.is_sparse(self) -> Bool { @homes > 8 * (@size + 1) }
+
 // Scales the range of hashes down to the range of homes.
 pub fn Table.home(self, hash: Int) -> Int { Int((u64.wrap(hash) <<% 1).mul_high(u64(@homes))) }
 
@@ -70,7 +72,7 @@ pub fn Table.add(edit self, hash: Hash, key: K, count: Count) fails Overflow {
   }
 
   if @is_full() {
-    @resize(max(2 * @size, 4))
+    @resize()
     at = @search(hash, _ => false).0
   }
 
@@ -85,8 +87,38 @@ pub fn Table.add(edit self, hash: Hash, key: K, count: Count) fails Overflow {
   @size += 1
 }
 
-fn Table.resize(edit self, room: Size) {
-  var layout = Layout<K>.new(room)
+// Returns how many were removed.
+pub fn Table.remove(edit self, hash: Hash, key: K, count: Count) -> Count {
+  (at, is_found) = @search(hash, slot => slot.holds(key))
+  if not is_found { return 0 }
+  held = @slots[at].count
+  if held > count {
+    @slots[at].count = held - count
+    return count
+  }
+
+  @vacate(at)
+
+  // A sweep visits every slot, so a table mustn't stay much larger than what it holds.
+  if @is_sparse() { @resize() }
+  held
+}
+
+// Empties a slot, and moves back each entry that it had pushed past its home.
+fn Table.vacate(edit self, start: Int) {
+  @slots[start] = gap_slot()
+  var at = start
+  while @slots[at + 1].hash != gap and @home(@slots[at + 1].hash) <= at {
+    @slots.swap(at, at + 1)
+    at += 1
+  }
+
+  @size -= 1
+}
+
+// Leaves room for twice as many entries, which is far from both full and sparse.
+fn Table.resize(edit self) {
+  var layout = Layout<K>.new(max(2 * @size, 4))
   for slot in @slots.take() {
     if slot.hash != gap { layout.place(slot) }
   }
@@ -120,6 +152,7 @@ pub fn Table.is_sound(self) -> Bool {
     and @slots[@slots.size - 1].hash == gap
     and @size == @slots.count(slot => slot.hash != gap)
     and 5 * @size <= 4 * @homes
+    and not @is_sparse()
 }
 
 // An entry that's past its home directly follows another, whose hash is no larger. So no gap hides
