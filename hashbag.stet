@@ -5,6 +5,7 @@ pub module
 import splitmix
 import ./counts
 import ./hashing
+import ./listing
 import ./slots { Hash, Table }
 
 // A type can be a bag's key if it has a line such as
@@ -20,6 +21,9 @@ pub type Count = counts.Count
 
 // A key's count would have been larger than the largest Int.
 pub type Overflow = counts.Overflow
+
+// An iterator over a bag's keys and their counts.
+pub type Entries<K: Hashed> = listing.Entries<K>
 
 // A set of keys, each with a count above zero.
 pub type Bag<K: Hashed> { stored: Table<K> }
@@ -44,6 +48,14 @@ pub fn Bag.of(keys: [K]) -> Bag<K> {
 pub fn Bag.size(self) -> Size { @stored.size }
 
 pub fn Bag.is_empty(self) -> Bool { @stored.size == 0 }
+
+// All the counts added up, which can be too large for an Int. It visits every slot.
+pub fn Bag.total(self) -> i128 { @stored.slots.sum(slot => i128(slot.count)) }
+
+// Gives each key once, with its count, in no particular order:
+//
+//     for (key, count) in bag.entries() { … }
+pub fn Bag.entries(self) -> Entries<K> { listing.entries(@stored) }
 
 // Returns 0 for a key that isn't in the bag.
 pub fn Bag.count(self, key: K) -> Count { @stored.count(hash_of(key), key) }

@@ -74,3 +74,28 @@ test "a bag keeps its other keys as it shrinks, wherever they land" {
   for id in 0..100 { expect bag.has(Tag { id, spread }) == (id >= 97) }
   expect bag.stored.slots.size < 50
 }
+
+test "entries gives each key once, with its count" {
+  size = each(0, 1, 23, 24, 25, 50, 100, 200)
+  spread = each(Spread.even, :at_front, :at_back)
+  var bag = Bag<Tag>.new(), seen = List.filled(size, 0)
+  for id in 0..size { bag.add(Tag { id, spread }, id + 1) }
+  for (tag, count) in bag.entries() { seen[tag.id] += count }
+  expect seen == List.filled_by(size, id => id + 1)
+  expect bag.entries().count() == size and bag.total() == size * (size + 1) / 2
+}
+
+test "the first keys that entries gives come from all over the table" {
+  bag = Bag.of(List.filled_by(4000, n => n))
+  first = bag.entries().list()[..1000]
+  for quarter in 0..4 {
+    // An even share is 250, and keys come in blocks of up to 32.
+    expect 186 <= first.count(((key, _)) => hash_of(key) >> 61 == quarter) <= 314
+  }
+}
+
+test "a total can be larger than any count" {
+  var bag = Bag<Text>.new()
+  for key in ["tea", "jam", "egg"] { bag.add(key, Int.max_value()) }
+  expect bag.total() == 3 * i128(Int.max_value())
+}
