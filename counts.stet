@@ -15,3 +15,9 @@ pub fn sum(left: Count, right: Count) -> Count fails Overflow {
 
   left.checked_add(right) else fail Overflow {}
 }
+
+pub fn union(left: Count, right: Count) -> Count {
+  claim result >= left and result >= right and (result == left or result == right)
+
+  max(left, right)
+}

@@ -6,6 +6,7 @@ import splitmix
 import ./counts
 import ./hashing
 import ./listing
+import ./merging
 import ./slots { Hash, Table }
 
 // A type can be a bag's key if it has a line such as
@@ -77,4 +78,31 @@ pub fn Bag.remove(edit self, key: K, count: Count = 1) -> ignorable Count {
   tested claim @count(key) == (old self).count(key) - result
 
   @stored.remove(hash_of(key), key, count)
+}
+
+// Returns a bag in which each key's count is its two counts added up.
+pub fn Bag.sum(self, other: Bag<K>) -> Bag<K> fails Overflow {
+  tested claim if succeeds { follows(result, self, other, (a, b) => a + b) }
+  tested claim fails == @entries().any(((key, count)) => count + other.count(key) >= 1 << 63)
+
+  Bag { stored: merging.merge(@stored, other.stored, counts.sum) }
+}
+
+// Returns a bag in which each key has the larger of its two counts.
+pub fn Bag.union(self, other: Bag<K>) -> Bag<K> {
+  tested claim follows(result, self, other, (a, b) => max(a, b))
+
+  Bag { stored: merging.merge(@stored, other.stored, counts.union) }
+}
+
+// Whether each key of the three bags has the count in `made` that the rule gives it.
+spec fn follows<K: Hashed>(
+  made: Bag<K>,
+  left: Bag<K>,
+  right: Bag<K>,
+  rule: fn(Int, Int) -> Int,
+) -> Bool {
+  every slot in made.stored.slots + left.stored.slots + right.stored.slots {
+    if slot.key is some(key) { made.count(key) == rule(left.count(key), right.count(key)) }
+  }
 }

@@ -99,3 +99,62 @@ test "a total can be larger than any count" {
   for key in ["tea", "jam", "egg"] { bag.add(key, Int.max_value()) }
   expect bag.total() == 3 * i128(Int.max_value())
 }
+
+// Bags of two, from here on. A model is a list of counts, with one for each id.
+fn bag_from(model: [Int], spread: Spread, is_reversed: Bool = false) -> Bag<Tag> {
+  var bag = Bag<Tag>.new()
+  for n in 0..model.size {
+    id = if is_reversed { model.size - 1 - n } else { n }
+    bag.add(Tag { id, spread }, model[id])
+  }
+
+  bag
+}
+
+fn expect_counts(bag: Bag<Tag>, spread: Spread, model: [Int]) {
+  expect bag.stored.is_sound()
+  expect bag.size() == model.count(count => count > 0)
+  expect List.filled_by(model.size, id => bag.count(Tag { id, spread })) == model
+}
+
+// The two bags get their keys in opposite orders, so keys that share a hash don't line up.
+fn expect_arithmetic(spread: Spread, a: [Int], b: [Int]) {
+  left = bag_from(a, spread)
+  right = bag_from(b, spread, is_reversed: true)
+  all = a.size
+  expect_counts(left.sum(right), spread, List.filled_by(all, id => a[id] + b[id]))
+  expect_counts(left.union(right), spread, List.filled_by(all, id => max(a[id], b[id])))
+  expect_counts(left, spread, a)
+  expect_counts(right, spread, b)
+}
+
+test "two bags combine as their counts do" (spread: Spread, pairs: List<(Few, Few)>) {
+  expect_arithmetic(spread, pairs.map(pair => Int(pair.0)), pairs.map(pair => Int(pair.1)))
+}
+
+test "every pair of bags with three keys and counts up to two" {
+  spread = each(Spread.all)
+  a = each(0..27)
+  for b in 0..27 {
+    expect_arithmetic(spread, [a % 3, a / 3 % 3, a / 9], [b % 3, b / 3 % 3, b / 9])
+  }
+}
+
+// With crowded keys, these spill past the slots that a new table starts with.
+test "bags of very different sizes, and of similar ones" {
+  spread = each(Spread.all)
+  left_step = each(1, 2, 41)
+  right_step = each(1, 3, 59)
+  a = List.filled_by(160, id => if id % left_step == 0 { id % 4 + 1 } else { 0 })
+  b = List.filled_by(160, id => if id % right_step == 0 { id % 5 + 1 } else { 0 })
+  expect_arithmetic(spread, a, b)
+}
+
+test "a sum fails only if one key's count is too large" {
+  spread = each(Spread.all)
+  most = Int.max_value()
+  left = bag_from([most, 0, most - 1], spread)
+  expect_counts(left.sum(bag_from([0, most, 1], spread, true)), spread, [most, most, most])
+  expect left.sum(bag_from([0, most, 2], spread, true)) fails Overflow {}
+  expect_counts(left.union(left), spread, [most, 0, most - 1])
+}

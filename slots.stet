@@ -28,6 +28,26 @@ const usual_spill = 64
 
 fn gap_slot<K>() -> Slot<K> { Slot { hash: gap, count: 0, key: none } }
 
+pub fn Slot.with_count<K: Copy>(self, count: Count) -> Slot<K> { Slot { ..self, count } }
+
+// Returns the entries from `start` on that have the same hash as the one there.
+pub fn run_at<K>(slots: [Slot<K>], start: Int) -> [Slot<K>] {
+  var end = start + 1
+  while slots[end].hash == slots[start].hash { end += 1 }
+  slots[start..end]
+}
+
+// Looks for another table's entry among those from `start` on that have its hash.
+pub inline fn count_in_run<K: Equal>(slots: [Slot<K>], start: Int, wanted: Slot<K>) -> Count {
+  var at = start
+  while at < slots.size and slots[at].hash == wanted.hash {
+    if slots[at].key == wanted.key { return slots[at].count }
+    at += 1
+  }
+
+  0
+}
+
 // Makes an empty table that `room` entries would leave a fifth empty.
 pub fn Table.new(room: Size) -> Table<K> {
   homes = room + room.ceil_div(4)
