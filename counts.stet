@@ -21,3 +21,15 @@ pub fn union(left: Count, right: Count) -> Count {
 
   max(left, right)
 }
+
+pub fn intersection(left: Count, right: Count) -> Count {
+  claim result <= left and result <= right and (result == left or result == right)
+
+  min(left, right)
+}
+
+pub fn difference(left: Count, right: Count) -> Count {
+  claim if left >= right { result + right == left } else { result == 0 }
+
+  max(left - right, 0)
+}

@@ -6,6 +6,7 @@ import splitmix
 import ./counts
 import ./hashing
 import ./listing
+import ./matching
 import ./merging
 import ./slots { Hash, Table }
 
@@ -93,6 +94,20 @@ pub fn Bag.union(self, other: Bag<K>) -> Bag<K> {
   tested claim follows(result, self, other, (a, b) => max(a, b))
 
   Bag { stored: merging.merge(@stored, other.stored, counts.union) }
+}
+
+// Returns a bag in which each key has the smaller of its two counts.
+pub fn Bag.intersection(self, other: Bag<K>) -> Bag<K> {
+  tested claim follows(result, self, other, (a, b) => min(a, b))
+
+  Bag { stored: matching.intersection(@stored, other.stored) }
+}
+
+// Returns a bag with this one's counts less the other's, stopping at zero.
+pub fn Bag.difference(self, other: Bag<K>) -> Bag<K> {
+  tested claim follows(result, self, other, (a, b) => max(a - b, 0))
+
+  Bag { stored: matching.difference(@stored, other.stored) }
 }
 
 // Whether each key of the three bags has the count in `made` that the rule gives it.

@@ -124,6 +124,8 @@ fn expect_arithmetic(spread: Spread, a: [Int], b: [Int]) {
   all = a.size
   expect_counts(left.sum(right), spread, List.filled_by(all, id => a[id] + b[id]))
   expect_counts(left.union(right), spread, List.filled_by(all, id => max(a[id], b[id])))
+  expect_counts(left.intersection(right), spread, List.filled_by(all, id => min(a[id], b[id])))
+  expect_counts(left.difference(right), spread, List.filled_by(all, id => max(a[id] - b[id], 0)))
   expect_counts(left, spread, a)
   expect_counts(right, spread, b)
 }
@@ -157,4 +159,21 @@ test "a sum fails only if one key's count is too large" {
   expect_counts(left.sum(bag_from([0, most, 1], spread, true)), spread, [most, most, most])
   expect left.sum(bag_from([0, most, 2], spread, true)) fails Overflow {}
   expect_counts(left.union(left), spread, [most, 0, most - 1])
+}
+
+test "results can be combined and edited like any other bag" (
+  spread: Spread,
+  pairs: List<(Few, Few)>,
+) {
+  left = bag_from(pairs.map(pair => Int(pair.0)), spread)
+  right = bag_from(pairs.map(pair => Int(pair.1)), spread)
+  var apart = left.union(right).difference(left.intersection(right))
+  var model = pairs.map(pair => (pair.0 - pair.1).abs())
+  expect_counts(apart, spread, model)
+
+  apart.add(Tag { id: model.size, spread }, 2)
+  model.push(2)
+  apart.remove(Tag { id: 0, spread }, 3)
+  model[0] = 0
+  expect_counts(apart, spread, model)
 }

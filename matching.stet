@@ -1,0 +1,58 @@
+// Operations that look for each of one table's keys in another, and need none of the other's own.
+import ./counts
+import ./counts { Count }
+import ./slots { Layout, Table, count_in_run, gap }
+
+pub fn intersection<K: Equal + Copy>(left: Table<K>, right: Table<K>) -> Table<K> {
+  if left.size <= right.size {
+    recount(left, right, counts.intersection)
+  } else {
+    recount(right, left, counts.intersection)
+  }
+}
+
+pub fn difference<K: Equal + Copy>(left: Table<K>, right: Table<K>) -> Table<K> {
+  recount(left, right, counts.difference)
+}
+
+// An entry that will be in the result, by its slot in the table that it comes from.
+data Kept { at: Int, count: Count }
+
+// Returns the keys of `source`, with the counts that `rule` makes of their own and `other`'s. It
+// leaves out those that come to zero.
+fn recount<K: Equal + Copy>(
+  source: Table<K>,
+  other: Table<K>,
+  rule: fn(Count, Count) -> Count,
+) -> Table<K> {
+  // Nearly every key may be left out, and a table that was sized for them all would slow each
+  // later sweep. So the survivors are listed first, and then laid out in a table that fits them.
+  var survivors = List<Kept>()
+  _ = sweep(source, other, (at, other_count) => {
+    count = rule(source.slots[at].count, other_count)
+    if count > 0 { survivors.push(Kept { at, count }) }
+    true
+  })
+
+  var layout = Layout<K>.new(survivors.size)
+  for kept in survivors { layout.place(source.slots[kept.at].with_count(kept.count)) }
+  layout.finish()
+}
+
+// Calls `visit` with the slot of each entry in `source`, in order, and that key's count in `other`.
+// It stops and returns false as soon as `visit` does.
+fn sweep<K: Equal + Copy>(
+  source: Table<K>,
+  other: Table<K>,
+  visit: fn(Int, Count) -> Bool,
+) -> Bool {
+  others = other.slots[..]
+  var cursor = 0
+  for at, slot in source.slots {
+    if slot.hash == gap { continue }
+    while cursor < others.size and others[cursor].hash < slot.hash { cursor += 1 }
+    if not visit(at, count_in_run(others, cursor, slot)) { return false }
+  }
+
+  true
+}
