@@ -110,6 +110,18 @@ pub fn Bag.difference(self, other: Bag<K>) -> Bag<K> {
   Bag { stored: matching.difference(@stored, other.stored) }
 }
 
+// Whether this bag has each key at least as often as the other does. For one key, use `has`.
+pub fn Bag.contains(self, other: Bag<K>) -> Bool {
+  tested claim result == other.entries().all(((key, count)) => @count(key) >= count)
+
+  matching.contains(@stored, other.stored)
+}
+
+// Two bags are equal if they have the same counts, however their slots are laid out.
+Bag<K> is Equal {
+  fn equals(self, other: Self) -> Bool { matching.have_same_counts(@stored, other.stored) }
+}
+
 // Whether each key of the three bags has the count in `made` that the rule gives it.
 spec fn follows<K: Hashed>(
   made: Bag<K>,

@@ -126,6 +126,8 @@ fn expect_arithmetic(spread: Spread, a: [Int], b: [Int]) {
   expect_counts(left.union(right), spread, List.filled_by(all, id => max(a[id], b[id])))
   expect_counts(left.intersection(right), spread, List.filled_by(all, id => min(a[id], b[id])))
   expect_counts(left.difference(right), spread, List.filled_by(all, id => max(a[id] - b[id], 0)))
+  expect left.contains(right) == List.filled_by(all, id => a[id] >= b[id]).all(holds => holds)
+  expect (left == right) == (a == b)
   expect_counts(left, spread, a)
   expect_counts(right, spread, b)
 }
@@ -176,4 +178,22 @@ test "results can be combined and edited like any other bag" (
   apart.remove(Tag { id: 0, spread }, 3)
   model[0] = 0
   expect_counts(apart, spread, model)
+}
+
+test "one missing item is enough to break containment" {
+  spread = each(Spread.all)
+  step = each(1, 33)
+  short_of = each(0, 33, 99)
+  var whole = bag_from(List.filled(100, 2), spread)
+  part = bag_from(List.filled_by(100, id => if id % step == 0 { 2 } else { 0 }), spread, true)
+  expect whole.contains(part) and whole.contains(Bag.new())
+  whole.remove(Tag { id: short_of, spread })
+  expect not whole.contains(part)
+}
+
+test "equal bags can have tables of different sizes" {
+  bag = Bag.of(List.filled_by(50, n => n))
+  doubled = bag.union(bag)
+  expect doubled.stored.slots.size != bag.stored.slots.size
+  expect doubled == bag and bag.sum(bag) != bag
 }

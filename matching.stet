@@ -15,6 +15,15 @@ pub fn difference<K: Equal + Copy>(left: Table<K>, right: Table<K>) -> Table<K> 
   recount(left, right, counts.difference)
 }
 
+// Whether `whole` has each key at least as often as `part` does.
+pub fn contains<K: Equal + Copy>(whole: Table<K>, part: Table<K>) -> Bool {
+  part.size <= whole.size and sweep(part, whole, (at, count) => part.slots[at].count <= count)
+}
+
+pub fn have_same_counts<K: Equal + Copy>(left: Table<K>, right: Table<K>) -> Bool {
+  left.size == right.size and sweep(left, right, (at, count) => left.slots[at].count == count)
+}
+
 // An entry that will be in the result, by its slot in the table that it comes from.
 data Kept { at: Int, count: Count }
 
