@@ -197,3 +197,16 @@ test "equal bags can have tables of different sizes" {
   expect doubled.stored.slots.size != bag.stored.slots.size
   expect doubled == bag and bag.sum(bag) != bag
 }
+
+// The sizes are on both sides of the point where probing takes over from sweeping.
+test "a far smaller bag gives the same answers, on either side" (
+  spread: Spread,
+  few: [(Id, Few); 5],
+  large_size: Id,
+) {
+  large = List.filled_by(ids, id => if id < large_size { 2 } else { 0 })
+  var small = List.filled(ids, 0)
+  for (id, count) in few { small[id] = count }
+  expect_arithmetic(spread, small, large)
+  expect_arithmetic(spread, large, small)
+}

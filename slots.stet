@@ -62,22 +62,26 @@ fn Table.is_sparse(self) -> Bool { @homes > 8 * (@size + 1) }
 // Scales the range of hashes down to the range of homes.
 pub fn Table.home(self, hash: Int) -> Int { Int((u64.wrap(hash) <<% 1).mul_high(u64(@homes))) }
 
-// Returns the key's slot and true, or else the slot where it belongs and false.
-inline fn Table.search(self, hash: Int, is_key: fn(Slot<K>) -> Bool) -> (Int, Bool) {
+// Returns the first slot from the hash's home on that's a gap, or has a hash that's no smaller.
+pub inline fn Table.seek(self, hash: Int) -> Int {
   var at = @home(hash)
   while u64.wrap(@slots[at].hash) < u64.wrap(hash) { at += 1 }
+  at
+}
+
+// Returns the key's slot and true, or else the slot where it belongs and false.
+inline fn Table.search(self, hash: Hash, key: K) -> (Int, Bool) {
+  var at = @seek(hash)
   while @slots[at].hash == hash {
-    if is_key(@slots[at]) { return (at, true) }
+    if @slots[at].key is some(own) and own == key { return (at, true) }
     at += 1
   }
 
   (at, false)
 }
 
-fn Slot.holds<K: Equal>(self, key: K) -> Bool { @key is some(own) and own == key }
-
 pub fn Table.count(self, hash: Hash, key: K) -> Count {
-  (at, is_found) = @search(hash, slot => slot.holds(key))
+  (at, is_found) = @search(hash, key)
   if is_found { @slots[at].count } else { 0 }
 }
 
@@ -85,7 +89,7 @@ pub fn Table.add(edit self, hash: Hash, key: K, count: Count) fails Overflow {
   from key
 
   if count == 0 { return }
-  var (at, is_found) = @search(hash, slot => slot.holds(key))
+  var (at, is_found) = @search(hash, key)
   if is_found {
     @slots[at].count = counts.sum(@slots[at].count, count)
     return
@@ -93,7 +97,7 @@ pub fn Table.add(edit self, hash: Hash, key: K, count: Count) fails Overflow {
 
   if @is_full() {
     @resize()
-    at = @search(hash, _ => false).0
+    at = @seek(hash)
   }
 
   // The entries from here to the next gap each move up by one.
@@ -109,7 +113,7 @@ pub fn Table.add(edit self, hash: Hash, key: K, count: Count) fails Overflow {
 
 // Returns how many were removed.
 pub fn Table.remove(edit self, hash: Hash, key: K, count: Count) -> Count {
-  (at, is_found) = @search(hash, slot => slot.holds(key))
+  (at, is_found) = @search(hash, key)
   if not is_found { return 0 }
   held = @slots[at].count
   if held > count {
