@@ -36,11 +36,22 @@ fn hash_of<K: Hashed>(key: K) -> Hash { Int(splitmix.mix(key.hash()) >> 1) }
 
 pub fn Bag.new() -> Bag<K> { Bag { stored: Table.new(0) } }
 
+const batch_size = 16
+
 // Counts how often each key comes up.
 pub fn Bag.of(keys: [K]) -> Bag<K> {
   var bag = Bag<K>.new()
-  for key in keys {
-    bag.add(key) catch _ { panic("a slice's size fits in an Int") }
+  var hashes = [Hash(0); batch_size]
+  for batch in keys.chunks(batch_size) {
+    // A large table's cache misses overlap if a whole batch is asked for first.
+    for at, key in batch {
+      hashes[at] = hash_of(key)
+      bag.stored.prefetch(hashes[at])
+    }
+
+    for at, key in batch {
+      bag.stored.add(hashes[at], key, 1) catch _ { panic("a slice's size fits in an Int") }
+    }
   }
 
   bag

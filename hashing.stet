@@ -9,6 +9,23 @@ pub trait Hashed: Equal + Copy { hash(self) -> u64 }
 // Joins the hashes of two parts of a key. The order of the parts matters.
 pub fn join(first: u64, second: u64) -> u64 { splitmix.mix(first +% splitmix.increment) +% second }
 
+// Most words and names fit in two loads, which may overlap. That's much quicker than xxHash.
+inline fn hash_bytes(bytes: [u8]) -> u64 {
+  size = bytes.size
+  if size > 16 { return xxh.xxh64(bytes) }
+  (front, back) = if size >= 8 {
+    (bytes.load_le64(0), bytes.load_le64(size - 8))
+  } else if size >= 4 {
+    (u64(bytes.load_le32(0)), u64(bytes.load_le32(size - 4)))
+  } else if size >= 1 {
+    (u64(bytes[0]) << 8 | u64(bytes[size / 2]), u64(bytes[size - 1]))
+  } else {
+    (u64(0), u64(0))
+  }
+
+  join(front +% u64(size) *% splitmix.increment, back)
+}
+
 Int is Hashed {
   fn hash(self) -> u64 { u64.wrap(self) }
 }
@@ -50,11 +67,11 @@ Char is Hashed {
 }
 
 Str is Hashed {
-  fn hash(self) -> u64 { xxh.xxh64(self) }
+  fn hash(self) -> u64 { hash_bytes(self) }
 }
 
 Text is Hashed {
-  fn hash(self) -> u64 { xxh.xxh64(self) }
+  fn hash(self) -> u64 { hash_bytes(self) }
 }
 
 type Pair<A, B> = (A, B)

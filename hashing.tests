@@ -20,3 +20,17 @@ test "a number is its own hash, whatever its width" (n: u8) {
   expect [Int(n).hash(), i16(n).hash(), i32(n).hash(), Char(n).hash()].all(hash => hash == n)
   expect i8(-1).hash() == Int(-1).hash() and true.hash() != false.hash()
 }
+
+test "a text's size and each of its bytes change its hash" {
+  var texts = Set<Text>()
+  for size in 0..40 {
+    texts.add("a".repeat(size))
+    for at in 0..size {
+      for other in ["b", "c", "A"] {
+        texts.add("a".repeat(at) + other + "a".repeat(size - at - 1))
+      }
+    }
+  }
+
+  expect Set.of(texts.map(text => text.hash())).size == texts.size
+}

@@ -78,9 +78,7 @@ fn probe<K: Equal + Copy>(
   visit: fn(Int, Count) -> Bool,
 ) -> Bool {
   for at, slot in source.slots {
-    if source.slots.get(at + lookahead) is some(coming) {
-      other.slots.prefetch(other.home(coming.hash))
-    }
+    if source.slots.get(at + lookahead) is some(coming) { other.prefetch(coming.hash) }
 
     if slot.hash == gap { continue }
     if not visit(at, count_in_run(other.slots, other.seek(slot.hash), slot)) { return false }

@@ -60,7 +60,10 @@ fn Table.is_full(self) -> Bool { 5 * (@size + 1) > 4 * @homes }
 fn Table.is_sparse(self) -> Bool { @homes > 8 * (@size + 1) }
 
 // Scales the range of hashes down to the range of homes.
-pub fn Table.home(self, hash: Int) -> Int { Int((u64.wrap(hash) <<% 1).mul_high(u64(@homes))) }
+fn Table.home(self, hash: Int) -> Int { Int((u64.wrap(hash) <<% 1).mul_high(u64(@homes))) }
+
+// Starts to load the memory that a search for this hash will need.
+pub fn Table.prefetch(self, hash: Int) { @slots.prefetch(@home(hash)) }
 
 // Returns the first slot from the hash's home on that's a gap, or has a hash that's no smaller.
 pub inline fn Table.seek(self, hash: Int) -> Int {
