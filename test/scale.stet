@@ -1,0 +1,85 @@
+// Runs every operation on bags of a million keys, and checks the costs that small tests can't see.
+import hashbag { Bag }
+
+const keys = 1_000_000
+
+// The left bag has the first two thirds of the keys from 0 to 1.5 million, and the right the last.
+fn left_count(key: Int) -> Int {
+  if key < keys { key % 5 + 1 } else { 0 }
+}
+
+fn right_count(key: Int) -> Int {
+  if key >= keys / 2 { key % 7 + 1 } else { 0 }
+}
+
+fn bag_by(count_of: fn(Int) -> Int) -> Bag<Int> {
+  var bag = Bag<Int>.new()
+  for key in 0..keys * 3 / 2 { bag.add(key, count_of(key)) }
+  bag
+}
+
+fn verify(holds: Bool, what: Str) {
+  if not holds {
+    Log.line("wrong: {what}")
+    panic("a check failed")
+  }
+}
+
+fn verify_counts(bag: Bag<Int>, what: Str, rule: fn(Int, Int) -> Int) {
+  var size = 0
+  for key in 0..keys * 3 / 2 {
+    count = rule(left_count(key), right_count(key))
+    verify(bag.count(key) == count, what)
+    size += Int(count > 0)
+  }
+
+  verify(bag.size() == size, what)
+}
+
+fn verify_arithmetic(left: Bag<Int>, right: Bag<Int>) {
+  verify_counts(left.sum(right), "sum", (a, b) => a + b)
+  verify_counts(left.union(right), "union", (a, b) => max(a, b))
+  verify_counts(left.intersection(right), "intersection", (a, b) => min(a, b))
+  verify_counts(left.difference(right), "difference", (a, b) => max(a - b, 0))
+  verify(left.union(right).contains(right) and not left.contains(right), "contains")
+  verify_counts(left, "the left bag afterward", (a, _) => a)
+  verify_counts(right, "the right bag afterward", (_, b) => b)
+}
+
+// Probing takes a tiny part of `allowed`, and sweeping would take many times as long.
+fn verify_probing(left: Bag<Int>, allowed: Duration) {
+  start = Clock.monotonic()
+  for key in 0..10_000 {
+    few = Bag.of([key, key + 500_000, -1])
+    verify(left.intersection(few).size() == 2 and few.intersection(left).size() == 2, "probing")
+    verify(few.difference(left).size() == 1 and not left.contains(few), "probing")
+    verify(Clock.monotonic() - start < allowed, "a far larger bag is swept")
+  }
+}
+
+// If entries came in hash order, they'd pile up in the other bag, and this would take minutes.
+fn verify_copying(left: Bag<Int>, right: Bag<Int>, allowed: Duration) {
+  start = Clock.monotonic()
+  var fresh = Bag<Int>.new(), filled = copy right
+  for (key, count) in left.entries() {
+    fresh.add(key, count)
+    filled.add(key, count)
+    verify(Clock.monotonic() - start < allowed, "adding one bag's entries to another is slow")
+  }
+
+  verify(fresh == left and filled == left.sum(right), "adding entries")
+  for (key, count) in left.entries() { filled.remove(key, count) }
+  verify(filled == right, "removing entries")
+}
+
+fn main() {
+  start = Clock.monotonic()
+  left = bag_by(left_count)
+  right = bag_by(right_count)
+
+  // The time limits go by how long that took, so that they suit a slow or busy machine.
+  allowed = (Clock.monotonic() - start) * 20
+  verify_arithmetic(left, right)
+  verify_probing(left, allowed)
+  verify_copying(left, right, allowed)
+}
