@@ -18,5 +18,8 @@
 6. Intersecting a small bag with a far larger one probes the larger one, and doesn't sweep it.
 
 ## Other rules
-- A difference stops at zero: a key that the second bag has as often as the first is left out.
-- Containment goes by counts: a bag contains another if it has each key at least as often.
+- `entries` must not give keys in hash order. Adding them to another bag in that order would take
+  quadratic time (listing.stet).
+- A bag's memory follows its number of keys: it shrinks as keys are removed, and a small result of
+  two large bags is small.
+- Adding a count of 0 stores nothing. A negative count is the caller's mistake, and panics.
