@@ -24,6 +24,7 @@ test "a count can reach the largest Int, and no further" {
   bag.add(7, Int.max_value() - 1)
   expect bag.add(7) fails Overflow {}
   expect bag.count(7) == Int.max_value()
+  expect "{Overflow {}}" == "a count in the bag would be too large for an Int"
 }
 
 // The model of a bag is a plain list of counts, with one for each id.
@@ -100,7 +101,7 @@ test "a total can be larger than any count" {
   expect bag.total() == 3 * i128(Int.max_value())
 }
 
-// Bags of two, from here on. A model is a list of counts, with one for each id.
+// Makes the bag that a model stands for.
 fn bag_from(model: [Int], spread: Spread, is_reversed: Bool = false) -> Bag<Tag> {
   var bag = Bag<Tag>.new()
   for n in 0..model.size {
@@ -147,8 +148,8 @@ test "every pair of bags with three keys and counts up to two" {
 // With crowded keys, these spill past the slots that a new table starts with.
 test "bags of very different sizes, and of similar ones" {
   spread = each(Spread.all)
-  left_step = each(1, 2, 41)
-  right_step = each(1, 3, 59)
+  left_step = each(1, 2, 7, 41)
+  right_step = each(1, 3, 5, 59)
   a = List.filled_by(160, id => if id % left_step == 0 { id % 4 + 1 } else { 0 })
   b = List.filled_by(160, id => if id % right_step == 0 { id % 5 + 1 } else { 0 })
   expect_arithmetic(spread, a, b)
