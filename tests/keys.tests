@@ -1,0 +1,121 @@
+// Compares bags with the plain version, for each kind of key, and for counts of every size.
+import random
+import ../hashbag { Bag, Hashed }
+import ./plain { Twin, Way }
+
+const most = (1 << 63) - 1
+const counts = [1, 2, 500, (1 << 24) - 1, 1 << 24, (1 << 32) + 1, most / 2 + 1, most]
+
+type Place = Int where 0 <= it < 3
+type Pick = Int where 0 <= it < 40
+type Amount = Int where 0 <= it < counts.size
+
+type Step =
+  | add(Place, Pick, Amount)
+  | remove(Place, Pick, Amount)
+  | fill(Place, Pick)
+  | combine(Place, Way, Place, Place)
+
+// Results are edited and combined again, and so are the bags that they came from.
+fn expect_steps<K: Hashed + Key + Owned>(steps: [Step], key_for: fn(Int) -> K) {
+  var twins = List.filled(3, Twin<K>.new())
+  for step in steps {
+    match step {
+      :add(at, id, amount) => twins[at].add(key_for(id), counts[amount])
+      :remove(at, id, amount) => twins[at].remove(key_for(id), counts[amount])
+      :fill(at, size) => {
+        for id in 0..size { twins[at].add(key_for(id), id % 3) }
+      }
+      :combine(at, way, left, right) => {
+        twins[left].expect_compares(twins[right])
+        if twins[left].combine(way, twins[right]) is some(made) { twins[at] = made }
+      }
+    }
+  }
+
+  for twin in twins { twin.expect_same() }
+}
+
+fn number(id: Int) -> Int {
+  match id % 4 {
+    0 => id
+    1 => -id
+    2 => most - id / 4
+    else => -most - 1 + id / 4
+  }
+}
+
+// These differ only in their size or their last bytes, and are from 0 to over 16 bytes long.
+fn word(id: Int) -> Text {
+  "a".repeat([0, 3, 7, 8, 10, 11, 12, 20][id % 8]) + match id / 8 {
+    0 => ""
+    1 => "\0"
+    2 => "é"
+    else => "{id / 8}"
+  }
+}
+
+test "bags of numbers agree with the plain version" (steps: List<Step>) {
+  expect_steps(steps, number)
+}
+
+test "bags of words agree with the plain version" (steps: List<Step>) { expect_steps(steps, word) }
+
+test "bags of pairs agree with the plain version" (steps: List<Step>) {
+  expect_steps(steps, id => (word(id / 2), id % 2))
+}
+
+fn expect_large<K: Hashed + Key + Owned>(size: Int, other_size: Int, key_for: fn(Int) -> K) {
+  var rng = random.new(size + other_size), left = Twin<K>.new(), right = Twin<K>.new()
+  for _ in 0..size { left.add(key_for(rng.below(size)), rng.between(1, 3)) }
+  for _ in 0..other_size { right.add(key_for(rng.below(size * 2)), rng.between(1, 3)) }
+  for count in [0, 1 << 40] {
+    right.add(key_for(0), count)
+    for way in Way.all {
+      made = left.combine(way, right) else panic("the counts are small")
+      made.expect_compares(left)
+      _ = right.combine(way, made)
+    }
+  }
+
+  left.expect_same()
+  right.expect_same()
+}
+
+test "large bags agree with the plain version" {
+  set_time_limit(120s)
+  other_size = each(40, 900)
+  expect_large(1000, other_size, number)
+  expect_large(1000, other_size, word)
+}
+
+fn expect_listed<K: Hashed + Ordered + Owned>(keys: [K]) {
+  var listed = List<K>()
+  for (key, _) in Bag.of(keys).entries() { listed.push(key) }
+  expect listed.sorted() == keys.sorted()
+}
+
+type Digit = Int where 0 <= it <= 9
+type Name = Text where it.size > 0
+
+test "every type of key comes back as it went in" {
+  expect_listed<u64>([0, 1 << 63, u64.max_value()])
+  expect_listed<u32>([0, 1 << 31, u32.max_value()])
+  expect_listed<u16>([0, 65_535])
+  expect_listed<u8>([0, 255])
+  expect_listed<i32>([-1, 0, i32.min_value(), i32.max_value()])
+  expect_listed<i16>([-32_768, -1, 32_767])
+  expect_listed<i8>([-128, -1, 127])
+  expect_listed<Char>(['a', 'é'])
+  expect_listed([true, false])
+  expect_listed<Size>([0, 7])
+  expect_listed<Digit>([0, 9])
+  expect_listed<Name>(["a", "b"])
+}
+
+test "the words that entries gives can be kept as long as their bag" {
+  bag = Bag<Text>.of(["tea", "jam"]).union(Bag.of(["egg"]))
+  var words = List<Str>()
+  for (word, _) in bag.entries() { words.push(word) }
+  expect words.sorted() == ["egg", "jam", "tea"]
+}
