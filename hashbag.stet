@@ -2,13 +2,13 @@
 
 pub module
 
-import splitmix
 import ./counts
 import ./hashing
 import ./listing
 import ./matching
 import ./merging
-import ./slots { Hash, Table }
+import ./slots { gap }
+import ./storing { Print, Store }
 
 // A type can be a bag's key if it has a line such as
 //
@@ -25,32 +25,31 @@ pub type Count = counts.Count
 pub type Overflow = counts.Overflow
 
 // An iterator over a bag's keys and their counts.
-pub type Entries<K: Hashed> = listing.Entries<K>
+pub type Entries<K: Hashed> = listing.Entries<K, K.Form>
 
 // A set of keys, each with a count above zero.
-pub type Bag<K: Hashed> { stored: Table<K> }
+pub type Bag<K: Hashed> { stored: Store<K, K.Form> }
   tested claim @stored.is_sound()
 
-// The table goes by a hash's top bits, so every bit of the key's own hash has to reach them.
-fn hash_of<K: Hashed>(key: K) -> Hash { Int(splitmix.mix(key.hash()) >> 1) }
+inline fn hash_of<K: Hashed>(key: K) -> Print<K.Form> { K.Form.print(key) }
 
-pub fn Bag.new() -> Bag<K> { Bag { stored: Table.new(0) } }
+pub fn Bag.new() -> Bag<K> { Bag { stored: Store.new() } }
 
 const batch_size = 16
 
 // Counts how often each key comes up.
 pub fn Bag.of(keys: [K]) -> Bag<K> {
   var bag = Bag<K>.new()
-  var hashes = [Hash(0); batch_size]
+  var prints = [hash_of(keys.first() else return bag); batch_size]
   for batch in keys.chunks(batch_size) {
     // A large table's cache misses overlap if a whole batch is asked for first.
     for at, key in batch {
-      hashes[at] = hash_of(key)
-      bag.stored.prefetch(hashes[at])
+      prints[at] = hash_of(key)
+      bag.stored.slots.prefetch(prints[at].hash)
     }
 
     for at, key in batch {
-      bag.stored.add(hashes[at], key, 1) catch _ { panic("a slice's size fits in an Int") }
+      bag.stored.add(prints[at], key, 1) catch _ { panic("a slice's size fits in an Int") }
     }
   }
 
@@ -58,12 +57,12 @@ pub fn Bag.of(keys: [K]) -> Bag<K> {
 }
 
 // The number of different keys.
-pub fn Bag.size(self) -> Size { @stored.size }
+pub fn Bag.size(self) -> Size { @stored.slots.size }
 
-pub fn Bag.is_empty(self) -> Bool { @stored.size == 0 }
+pub fn Bag.is_empty(self) -> Bool { @stored.slots.size == 0 }
 
-// All the counts added up, which can be too large for an Int. It visits every slot.
-pub fn Bag.total(self) -> i128 { @stored.slots.sum(slot => i128(slot.count)) }
+// All the counts added up, which can be too large for an Int.
+pub fn Bag.total(self) -> i128 { @stored.slots.total }
 
 // Gives each key once, with its count, in no particular order:
 //
@@ -145,7 +144,12 @@ spec fn follows<K: Hashed>(
   right: Bag<K>,
   rule: fn(Int, Int) -> Int,
 ) -> Bool {
-  every slot in made.stored.slots + left.stored.slots + right.stored.slots {
-    if slot.key is some(key) { made.count(key) == rule(left.count(key), right.count(key)) }
+  every bag in [made, left, right] {
+    every at in 0..bag.stored.slots.hashes.size {
+      if bag.stored.slots.hashes[at] != gap {
+        key = bag.stored.key(at)
+        made.count(key) == rule(left.count(key), right.count(key))
+      }
+    }
   }
 }

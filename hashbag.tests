@@ -73,7 +73,7 @@ test "a bag keeps its other keys as it shrinks, wherever they land" {
   }
 
   for id in 0..100 { expect bag.has(Tag { id, spread }) == (id >= 97) }
-  expect bag.stored.slots.size < 50
+  expect bag.stored.slots.hashes.size < 50
 }
 
 test "entries gives each key once, with its count" {
@@ -91,7 +91,7 @@ test "the first keys that entries gives come from all over the table" {
   first = bag.entries().list()[..1000]
   for quarter in 0..4 {
     // An even share is 250, and keys come in blocks of up to 32.
-    expect 186 <= first.count(((key, _)) => hash_of(key) >> 61 == quarter) <= 314
+    expect 186 <= first.count(((key, _)) => hash_of(key).hash >> 30 == quarter) <= 314
   }
 }
 
@@ -195,7 +195,7 @@ test "one missing item is enough to break containment" {
 test "equal bags can have tables of different sizes" {
   bag = Bag.of(List.filled_by(50, n => n))
   doubled = bag.union(bag)
-  expect doubled.stored.slots.size != bag.stored.slots.size
+  expect doubled.stored.slots.hashes.size != bag.stored.slots.hashes.size
   expect doubled == bag and bag.sum(bag) != bag
 }
 

@@ -1,10 +1,40 @@
 // What a bag asks of its keys, and the hashes of the built-in types.
 import splitmix
 import xxh
+import ./cells { Cell }
+import ./keys { Form, Listed }
+import ./slots { Hash, gap }
+import ./storing { Print }
 
 // Equal keys must have equal hashes, and a key's hash must never change. Different keys may share
 // one, which only costs time. The bag scrambles each hash, so a plain id is a good one.
-pub trait Hashed: Equal + Copy { hash(self) -> u64 }
+pub trait Hashed: Equal + Copy reads {
+  hash(self) -> u64
+
+  // How a bag keeps keys of this type. Only the built-in types have a choice.
+  type Form: Printing<Self> = Listed<Self>
+}
+
+// A refined type would hash as its parent does by itself, but for `Form`, which names the type.
+every wrapper of Hashed is Hashed {
+  fn hash(self) -> u64 {
+    var hash: u64 = 0
+    for part in Self { hash = self[part].hash() }
+    hash
+  }
+}
+
+// A form that can also hash a key. Code that combines bags isn't given this trait.
+pub trait Printing<K>: Form<K> { print(key: K) -> Print<Self> }
+
+// The table goes by a hash's top bits, so every bit of the key's own hash has to reach them.
+pub Listed<K: Hashed> is Printing<K> {
+  fn print(key: K) -> Print<Self> {
+    Print { hash: top_of(splitmix.mix(key.hash())), cell: Cell.new(0, Listed {}) }
+  }
+}
+
+fn top_of(mixed: u64) -> Hash { min(u32(mixed >> 32), gap - 1) }
 
 // Joins the hashes of two parts of a key. The order of the parts matters.
 pub fn join(first: u64, second: u64) -> u64 { splitmix.mix(first +% splitmix.increment) +% second }

@@ -5,36 +5,41 @@
 // So this visits short blocks of slots, numbered by a counter with its bits reversed. Wherever it
 // has got to, the blocks so far are spread evenly over the table.
 import ./counts { Count }
-import ./slots { Slot, Table }
+import ./keys { Form }
+import ./slots { gap }
+import ./storing { Store }
 
 const block_size = 32
 
-pub type Entries<K: Equal + Copy> {
-  slots: [Slot<K>],
-  block: [Slot<K>],  // What's left of the current block.
+pub type Entries<K: Equal + Copy, F: Form<K>> {
+  stored: read Store<K, F>,
+  at: Int,  // What's left of the current block is from here to `block_end`.
+  block_end: Int,
   counter: u64,
   counter_bits: Int,
 }
 
-pub fn entries<K: Equal + Copy>(stored: Table<K>) -> Entries<K> {
-  last_block = (stored.slots.size - 1) / block_size
+pub fn entries<K: Equal + Copy, F: Form<K>>(stored: Store<K, F>) -> Entries<K, F> {
+  last_block = (stored.slots.hashes.size - 1) / block_size
   counter_bits = max(last_block.bit_width(), 1)
-  Entries { slots: stored.slots, block: stored.slots[..0], counter: 0, counter_bits }
+  Entries { stored, at: 0, block_end: 0, counter: 0, counter_bits }
 }
 
-pub Entries<K> is Iterator {
+pub Entries<K, F> is Iterator {
   fn next(edit self) -> (read K, Count)? {
     loop {
-      while not @block.is_empty() {
-        block = @block
-        @block = block[1..]
-        if block[0].key is some(key) { return (key, block[0].count) }
+      while @at < @block_end {
+        at = @at
+        @at += 1
+        if @stored.slots.hashes[at] != gap {
+          return (@stored.key(at), @stored.slots.cells.count(at))
+        }
       }
 
       if @counter >> @counter_bits != 0 { return none }
-      start = Int(@counter.reverse_bits() >> (64 - @counter_bits)) * block_size
+      @at = Int(@counter.reverse_bits() >> (64 - @counter_bits)) * block_size
+      @block_end = min(@at + block_size, @stored.slots.hashes.size)
       @counter += 1
-      if start < @slots.size { @block = @slots[start..].first_items(block_size) }
     }
   }
 }

@@ -1,71 +1,52 @@
-// Sums and unions, which keep every key of both tables.
+// Sums and unions, which keep every key of both stores.
 import ./counts { Count }
-import ./slots { Layout, Slot, Table, count_in_run, gap, run_at }
+import ./keys { Form }
+import ./matching { count_in_run }
+import ./slots { Layout, gap }
+import ./storing { Store }
 
 // Sweeps both tables together, and places each entry as it's passed. `combine` gives the count of a
 // key that's in both, and mustn't return zero.
-pub fn merge<K: Equal + Copy, E>(
-  left: Table<K>,
-  right: Table<K>,
+pub fn merge<K: Equal + Copy, F: Form<K>, E>(
+  left: Store<K, F>,
+  right: Store<K, F>,
   combine: fn(Count, Count) -> Count fails E,
-) -> Table<K> fails E {
+) -> Store<K, F> fails E {
+  var keys = left.keys
+  first_id = F.adopt(edit keys, right.keys)
+
   // At least half of this room is used, so it isn't worth a pass to count the shared keys first.
-  var layout = Layout<K>.new(left.size + right.size)
-  lefts = left.slots[..]
-  rights = right.slots[..]
+  var layout = Layout<F>.new(left.slots.size + right.slots.size), total: i128 = 0
+  lefts = left.slots.hashes[..]
+  rights = right.slots.hashes[..]
   var i = 0, j = 0
-  while i < lefts.size and j < rights.size {
-    if lefts[i].hash == gap {
+  loop {
+    while i < lefts.size - 1 and lefts[i] == gap { i += 1 }
+    while j < rights.size - 1 and rights[j] == gap { j += 1 }
+    hash = min(lefts[i], rights[j])
+    if hash == gap { break }
+
+    // Keys that share a hash are in no order, so each is looked for among all of the other side's.
+    left_start = i
+    while lefts[i] == hash {
+      own = left.slots.cells.count(i)
+      other = count_in_run(right, j, left, i)
+      count = if other == 0 { own } else { combine(own, other) }
+      layout.place(hash, left.slots.cells.items[i], count)
+      total += count
       i += 1
-    } else if rights[j].hash == gap {
+    }
+
+    while rights[j] == hash {
+      if count_in_run(left, left_start, right, j) == 0 {
+        cell = right.slots.cells.items[j]
+        layout.place(hash, cell.with_id(cell.id() + first_id), right.slots.cells.count(j))
+        total += right.slots.cells.count(j)
+      }
+
       j += 1
-    } else if lefts[i].hash < rights[j].hash {
-      layout.place(lefts[i])
-      i += 1
-    } else if rights[j].hash < lefts[i].hash {
-      layout.place(rights[j])
-      j += 1
-    } else if lefts[i].key == rights[j].key {
-      layout.place(lefts[i].with_count(combine(lefts[i].count, rights[j].count)))
-      i += 1
-      j += 1
-    } else {
-      left_run = run_at(lefts, i)
-      right_run = run_at(rights, j)
-      merge_runs(edit layout, left_run, right_run, combine)
-      i += left_run.size
-      j += right_run.size
     }
   }
 
-  place_all(edit layout, lefts[i..])
-  place_all(edit layout, rights[j..])
-  layout.finish()
-}
-
-// Keys that share a hash are in no order, so each is looked for among all of the other side's.
-fn merge_runs<K: Equal + Copy, E>(
-  edit layout: Layout<K>,
-  lefts: [Slot<K>],
-  rights: [Slot<K>],
-  combine: fn(Count, Count) -> Count fails E,
-) fails E {
-  from lefts, rights
-
-  for slot in lefts {
-    other = count_in_run(rights, 0, slot)
-    layout.place(slot.with_count(if other == 0 { slot.count } else { combine(slot.count, other) }))
-  }
-
-  for slot in rights {
-    if count_in_run(lefts, 0, slot) == 0 { layout.place(slot) }
-  }
-}
-
-fn place_all<K: Equal + Copy>(edit layout: Layout<K>, rest: [Slot<K>]) {
-  from rest
-
-  for slot in rest {
-    if slot.hash != gap { layout.place(slot) }
-  }
+  Store.of(layout.finish(total), keys)
 }

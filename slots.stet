@@ -1,58 +1,45 @@
-// A table that uses ordered linear probing. It's given each key's hash, and has no way to work one
-// out, so nothing here can hash a key again.
+// A table that uses ordered linear probing. It's given each key's hash, and never sees a key, so
+// nothing here can hash one again.
 //
 // Each hash has a *home*, which is the slot where a search for it starts. Homes rise with hashes,
 // and an entry is at its home or in the first slot after the entries that sort before it. So the
 // entries are sorted by hash from the first slot to the last, whatever the table's size.
-import ./counts
-import ./counts { Count, Overflow }
+import ./cells { Cell, Cells, Extra, Id }
+import ./counts { Count }
 
-// A hash has 63 bits, which leaves -1 to mark a gap. As an Int that's below every hash, so a sweep
-// passes over it. As a u64 it's above every hash, so a search stops at it. Neither needs a second
-// test.
-pub type Hash = Int where it >= 0
-pub const gap = -1
+// A gap is marked by a number that's above every hash, so a search stops there with no second test.
+pub const gap: u32 = 0xffff_ffff
+pub type Hash = u32 where it < gap
 
-pub data Slot<K> { hash: Int, count: Count, key: K? }
-
-// The first `homes` slots are homes. The rest take what spills over the end, since wrapping around
-// would break the order. The last slot is always a gap.
-pub type Table<K: Equal + Copy> {
-  pub readonly slots: List<Slot<K>>,
+// A slot is a hash and a cell. The first `homes` slots are homes. The rest take what spills over
+// the end, since wrapping around would break the order. A gap's cell means nothing.
+pub type Table<X: Extra> {
+  pub readonly hashes: List<u32>,
+  pub readonly cells: Cells<X>,
   homes: Size,
   pub readonly size: Size,
+  pub readonly total: i128,
 }
+
+// A table always ends with this many gaps.
+const margin = 1
 
 // Well-spread hashes all but never spill further than this. If they do, slots are added.
 const usual_spill = 64
 
-fn gap_slot<K>() -> Slot<K> { Slot { hash: gap, count: 0, key: none } }
-
-pub fn Slot.with_count<K: Copy>(self, count: Count) -> Slot<K> { Slot { ..self, count } }
-
-// Returns the entries from `start` on that have the same hash as the one there.
-pub fn run_at<K>(slots: [Slot<K>], start: Int) -> [Slot<K>] {
-  var end = start + 1
-  while slots[end].hash == slots[start].hash { end += 1 }
-  slots[start..end]
-}
-
-// Looks for another table's entry among those from `start` on that have its hash.
-pub inline fn count_in_run<K: Equal>(slots: [Slot<K>], start: Int, wanted: Slot<K>) -> Count {
-  var at = start
-  while at < slots.size and slots[at].hash == wanted.hash {
-    if slots[at].key == wanted.key { return slots[at].count }
-    at += 1
-  }
-
-  0
-}
-
 // Makes an empty table that `room` entries would leave a fifth empty.
-pub fn Table.new(room: Size) -> Table<K> {
+pub fn Table.new(room: Size) -> Table<X> {
   homes = room + room.ceil_div(4)
-  spill = min(homes / 4, usual_spill)
-  Table { slots: List.filled(homes + spill + 1, gap_slot<K>()), homes, size: 0 }
+  slots = homes + min(homes / 4, usual_spill) + margin
+  var table = Table { hashes: [], cells: Cells<X>.new(slots), homes, size: 0, total: 0 }
+  table.hashes.reserve_exact(slots)
+  table.grow_to(slots)
+  table
+}
+
+fn Table.grow_to(edit self, slots: Int) {
+  @hashes.grow_to(slots, gap)
+  @cells.grow_to(slots)
 }
 
 fn Table.is_full(self) -> Bool { 5 * (@size + 1) > 4 * @homes }
@@ -60,124 +47,130 @@ fn Table.is_full(self) -> Bool { 5 * (@size + 1) > 4 * @homes }
 fn Table.is_sparse(self) -> Bool { @homes > 8 * (@size + 1) }
 
 // Scales the range of hashes down to the range of homes.
-fn Table.home(self, hash: Int) -> Int { Int((u64.wrap(hash) <<% 1).mul_high(u64(@homes))) }
+inline fn Table.home(self, hash: u32) -> Int { Int((u64(hash) << 32).mul_high(u64(@homes))) }
 
 // Starts to load the memory that a search for this hash will need.
-pub fn Table.prefetch(self, hash: Int) { @slots.prefetch(@home(hash)) }
+pub inline fn Table.prefetch(self, hash: u32) {
+  home = @home(hash)
+  @hashes.prefetch(home)
+  @cells.items.prefetch(home)
+}
 
 // Returns the first slot from the hash's home on that's a gap, or has a hash that's no smaller.
-pub inline fn Table.seek(self, hash: Int) -> Int {
+pub inline fn Table.seek(self, hash: u32) -> Int {
   var at = @home(hash)
-  while u64.wrap(@slots[at].hash) < u64.wrap(hash) { at += 1 }
+  while @hashes[at] < hash { at += 1 }
   at
 }
 
-// Returns the key's slot and true, or else the slot where it belongs and false.
-inline fn Table.search(self, hash: Hash, key: K) -> (Int, Bool) {
+// Returns the wanted entry's slot and true, or else the slot where it belongs and false.
+pub inline fn Table.search(self, hash: u32, is_wanted: fn(Cell<X>) -> Bool) -> (Int, Bool) {
+  @cells.items.prefetch(@home(hash))
   var at = @seek(hash)
-  while @slots[at].hash == hash {
-    if @slots[at].key is some(own) and own == key { return (at, true) }
+  while @hashes[at] == hash {
+    if is_wanted(@cells.items[at]) { return (at, true) }
     at += 1
   }
 
   (at, false)
 }
 
-pub fn Table.count(self, hash: Hash, key: K) -> Count {
-  (at, is_found) = @search(hash, key)
-  if is_found { @slots[at].count } else { 0 }
+// Gives an entry another count, which has to be above zero.
+pub inline fn Table.set_count(edit self, at: Int, count: Count) {
+  @total += count - @cells.count(at)
+  @cells.set_count(at, count)
 }
 
-pub fn Table.add(edit self, hash: Hash, key: K, count: Count) fails Overflow {
-  from key
-
-  if count == 0 { return }
-  var (at, is_found) = @search(hash, key)
-  if is_found {
-    @slots[at].count = counts.sum(@slots[at].count, count)
-    return
-  }
-
+// Adds an entry where a search has said that it belongs.
+pub inline fn Table.insert(edit self, slot: Int, hash: Hash, cell: Cell<X>, count: Count) {
+  var at = slot
   if @is_full() {
     @resize()
     at = @seek(hash)
   }
 
   // The entries from here to the next gap each move up by one.
-  var moving = Slot { hash, count, key: some(copy key) }
-  while moving.hash != gap {
-    swap(edit moving, edit @slots[at])
-    at += 1
+  var end = at, moving: u32 = hash
+  while moving != gap {
+    swap(edit moving, edit @hashes[end])
+    end += 1
   }
 
-  if at == @slots.size { @slots.push(gap_slot()) }
+  @cells.shift(at, at + 1, end - at - 1)
+  @cells.set(at, cell, count)
+  if end + margin > @hashes.size { @grow_to(end + margin) }
   @size += 1
-}
-
-// Returns how many were removed.
-pub fn Table.remove(edit self, hash: Hash, key: K, count: Count) -> Count {
-  (at, is_found) = @search(hash, key)
-  if not is_found { return 0 }
-  held = @slots[at].count
-  if held > count {
-    @slots[at].count = held - count
-    return count
-  }
-
-  @vacate(at)
-
-  // A sweep visits every slot, so a table mustn't stay much larger than what it holds.
-  if @is_sparse() { @resize() }
-  held
+  @total += count
 }
 
 // Empties a slot, and moves back each entry that it had pushed past its home.
-fn Table.vacate(edit self, start: Int) {
-  @slots[start] = gap_slot()
+pub fn Table.vacate(edit self, start: Int) {
+  @size -= 1
+  @total -= @cells.count(start)
   var at = start
-  while @slots[at + 1].hash != gap and @home(@slots[at + 1].hash) <= at {
-    @slots.swap(at, at + 1)
+  while @hashes[at + 1] != gap and @home(@hashes[at + 1]) <= at {
+    @hashes[at] = @hashes[at + 1]
     at += 1
   }
 
-  @size -= 1
+  @hashes[at] = gap
+  @cells.shift(start + 1, start, at - start)
+
+  // A sweep visits every slot, so a table mustn't stay much larger than what it holds.
+  if @is_sparse() { @resize() }
+}
+
+// Gives each entry a new id.
+pub fn Table.renumber(edit self, id_for: fn(u32, Cell<X>) -> Id) {
+  for at, hash in @hashes {
+    edit cell = @cells.items[at]
+    if hash != gap { cell = cell.with_id(id_for(hash, cell)) }
+  }
 }
 
 // Leaves room for twice as many entries, which is far from both full and sparse.
 fn Table.resize(edit self) {
-  var layout = Layout<K>.new(max(2 * @size, 4))
-  for slot in @slots.take() {
-    if slot.hash != gap { layout.place(slot) }
+  var layout = Layout<X>.new(max(2 * @size, 4))
+  for at, hash in @hashes {
+    if hash != gap { layout.place(hash, @cells.items[at], @cells.count(at)) }
   }
 
-  self = layout.finish()
+  self = layout.finish(@total)
 }
 
 // Fills a new table from front to back. No entry is moved once it's placed.
-pub type Layout<K: Equal + Copy> { filling: Table<K>, next: Int }
+pub type Layout<X: Extra> { filling: Table<X>, next: Int }
 
-pub fn Layout.new(room: Size) -> Layout<K> { Layout { filling: Table.new(room), next: 0 } }
+pub fn Layout.new(room: Size) -> Layout<X> { Layout { filling: Table.new(room), next: 0 } }
 
 // Entries have to come in order of hash, with different keys, and with counts above zero.
-pub inline fn Layout.place(edit self, take slot: Slot<K>) {
-  at = max(@next, @filling.home(slot.hash))
+pub inline fn Layout.place(edit self, hash: u32, cell: Cell<X>, count: Count) {
+  at = max(@next, @filling.home(hash))
   @next = at + 1
-  if @next == @filling.slots.size { @filling.slots.push(gap_slot()) }
-  @filling.slots[at] = slot
+  if @next + margin > @filling.hashes.size { @filling.grow_to(@next + margin) }
+  @filling.hashes[at] = hash
+  @filling.cells.set(at, cell, count)
   @filling.size += 1
 }
 
-pub fn Layout.finish(take self) -> Table<K> { take @filling }
+// `total` is the sum of the counts that were placed.
+pub fn Layout.finish(take self, total: i128) -> Table<X> { Table { ..take @filling, total } }
 
 // What every table keeps to. Only tests run this.
 pub fn Table.is_sound(self) -> Bool {
-  for at in 0..@slots.size {
+  var size = 0, total: i128 = 0
+  for at, hash in @hashes {
+    if hash == gap { continue }
     if not @is_sound_at(at) { return false }
+    size += 1
+    total += @cells.count(at)
   }
 
-  @slots.size > @homes
-    and @slots[@slots.size - 1].hash == gap
-    and @size == @slots.count(slot => slot.hash != gap)
+  @hashes.size >= @homes + margin
+    and @hashes.size == @cells.items.size
+    and @hashes.last_items(margin).all(hash => hash == gap)
+    and @size == size
+    and @total == total
     and 5 * @size <= 4 * @homes
     and not @is_sparse()
 }
@@ -185,14 +178,6 @@ pub fn Table.is_sound(self) -> Bool {
 // An entry that's past its home directly follows another, whose hash is no larger. So no gap hides
 // it from a search, and the entries are sorted.
 fn Table.is_sound_at(self, at: Int) -> Bool {
-  slot = @slots[at]
-  if slot.hash == gap { return slot.count == 0 and slot.key is none }
-  home = @home(slot.hash)
-  slot.hash >= 0
-    and slot.count > 0
-    and slot.key is not none
-    and home <= at
-    and (at == 0 or @slots[at - 1].hash <= slot.hash)
-    and (at == home or @slots[at - 1].hash != gap)
-    and @slots[home..at].all(before => before.key != slot.key)
+  home = @home(@hashes[at])
+  @cells.count(at) > 0 and home <= at and (at == home or @hashes[at - 1] <= @hashes[at])
 }

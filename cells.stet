@@ -1,0 +1,68 @@
+// What a slot holds besides its hash. Cells are small and plain, so they're quick to move.
+import ./counts { Count }
+
+const count_bits = 24
+const count_mask = (1 << count_bits) - 1
+
+// Stands for a key, in whatever way its form chooses (keys.stet).
+pub const id_bits = 64 - count_bits
+pub type Id = Int where 0 <= it < 1 << id_bits
+
+// What else a form wants in each cell.
+pub trait Extra: Plain { blank() -> Self }
+
+// `bits` has the id, and below that the low bits of the count.
+pub type Cell<X: Extra> { bits: u64, pub readonly extra: X }
+
+pub inline fn Cell.new(id: Id, extra: X) -> Cell<X> { Cell { bits: u64(id) << count_bits, extra } }
+
+pub inline fn Cell.id(self) -> Id { Int(@bits >> count_bits) }
+
+pub inline fn Cell.with_id(self, id: Id) -> Cell<X> {
+  Cell { bits: u64(id) << count_bits | (@bits & count_mask), extra: @extra }
+}
+
+// A row of cells, and their whole counts. `high_counts` is empty until some count outgrows its
+// cell, and from then on it has the rest of every count.
+pub type Cells<X: Extra> { pub items: List<Cell<X>> = [], high_counts: List<Int> = [] }
+
+pub fn Cells.new(capacity: Size) -> Cells<X> {
+  var cells = Cells<X> {}
+  cells.items.reserve_exact(capacity)
+  cells
+}
+
+// Whether each cell is known to hold the whole of its count.
+pub inline fn Cells.is_narrow(self) -> Bool { @high_counts.is_empty() }
+
+pub inline fn Cells.count(self, at: Int) -> Count {
+  low = Int(@items[at].bits & count_mask)
+  if @is_narrow() { low } else { @high_counts[at] << count_bits | low }
+}
+
+pub inline fn Cells.set(edit self, at: Int, cell: Cell<X>, count: Count) {
+  @items[at] = cell
+  @set_count(at, count)
+}
+
+pub inline fn Cells.set_count(edit self, at: Int, count: Count) {
+  edit bits = @items[at].bits
+  bits = (bits & ~count_mask) | u64(count & count_mask)
+  if count > count_mask or not @is_narrow() { @set_high_count(at, count >> count_bits) }
+}
+
+fn Cells.set_high_count(edit self, at: Int, high: Int) {
+  @high_counts.grow_to(@items.size, 0)
+  @high_counts[at] = high
+}
+
+// Copies `size` cells to another place in the row.
+pub inline fn Cells.shift(edit self, start: Int, to: Int, size: Int) {
+  @items.copy_items(start, to, size)
+  if not @is_narrow() { @high_counts.copy_items(start, to, size) }
+}
+
+pub fn Cells.grow_to(edit self, size: Int) {
+  @items.grow_to(size, Cell.new(0, X.blank()))
+  if not @is_narrow() { @high_counts.grow_to(size, 0) }
+}

@@ -1,0 +1,85 @@
+// Where a bag keeps its keys. A table's cells only stand for them.
+import ./cells { Cell, Extra, Id }
+import ./slots { Table }
+
+// This is no part of a form, so that a caller's generic code can tell that a bag borrows nothing
+// but what its keys do.
+pub data Keys<K> { list: List<K> = [] }
+
+// A way for cells to stand for keys. The type that meets it is what each cell has besides its id.
+pub trait Form<K>: Extra {
+  // Whether a copy of the keys costs next to nothing. If not, a result copies just what it needs.
+  const is_cheap_to_copy: Bool
+
+  // Keeps a new key, and returns the id for its cell.
+  keep(edit keys: Keys<K>, cell: Cell<Self>, take key: K) -> Id
+
+  // Keeps all of another bag's keys, and returns how much to add to the ids in that bag's cells.
+  adopt(edit keys: Keys<K>, take others: Keys<K>) -> Id
+
+  key(keys: Keys<K>, hash: u32, cell: Cell<Self>) -> read K
+
+  // Whether a cell that has the key's hash stands for that key. `wanted` is the key's own cell.
+  is_key(keys: Keys<K>, cell: Cell<Self>, wanted: Cell<Self>, key: K) -> Bool
+
+  // Whether two bags' cells, which have the same hash, stand for the same key.
+  is_same(keys: Keys<K>, cell: Cell<Self>, others: Keys<K>, other: Cell<Self>) -> Bool uses nothing
+
+  // A key is kept after its entry has gone. This says whether too many are, if `used` are left.
+  is_wasteful(keys: Keys<K>, used: Size) -> Bool
+
+  // Lets go of the keys that the slots don't use, and gives the slots their new ids.
+  keep_only(edit keys: Keys<K>, edit slots: Table<Self>)
+}
+
+// Returns copies of the keys that the slots use, and gives the slots their new ids.
+pub fn pick<K: Copy, F: Form<K>>(edit slots: Table<F>, source: Keys<K>) -> Keys<K> {
+  var picked = Keys<K> {}
+  slots.renumber((hash, cell) => F.keep(edit picked, cell, F.key(source, hash, cell)))
+  picked
+}
+
+// Suits any type. A cell's id is its key's place in the list.
+pub data Listed<K: Equal + Copy> {}
+
+pub Listed<K> is Extra {
+  fn blank() -> Self { Listed {} }
+}
+
+pub Listed<K> is Form<K> {
+  is_cheap_to_copy = false
+
+  fn keep(edit keys: Keys<K>, _cell: Cell<Self>, take key: K) -> Id {
+    keys.list.push(key)
+    keys.list.size - 1
+  }
+
+  fn adopt(edit keys: Keys<K>, take others: Keys<K>) -> Id {
+    first = keys.list.size
+    keys.list.append(take others.list)
+    first
+  }
+
+  fn key(keys: Keys<K>, _hash: u32, cell: Cell<Self>) -> read K { keys.list[cell.id()] }
+
+  fn is_key(keys: Keys<K>, cell: Cell<Self>, _wanted: Cell<Self>, key: K) -> Bool {
+    keys.list[cell.id()] == key
+  }
+
+  fn is_same(keys: Keys<K>, cell: Cell<Self>, others: Keys<K>, other: Cell<Self>) -> Bool {
+    keys.list[cell.id()] == others.list[other.id()]
+  }
+
+  fn is_wasteful(keys: Keys<K>, used: Size) -> Bool { keys.list.size > 2 * used }
+
+  // With `pick`, the new keys would count as borrowing the old ones.
+  fn keep_only(edit keys: Keys<K>, edit slots: Table<Self>) {
+    var used = List<K>()
+    slots.renumber((_, cell) => {
+      used.push(keys.list[cell.id()])
+      used.size - 1
+    })
+
+    keys.list = used
+  }
+}

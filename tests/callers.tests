@@ -1,0 +1,55 @@
+// Ways of calling the package that have to go on compiling, however a bag stores its keys.
+import hashbag { Bag, Hashed }
+
+fn churned<K: Hashed>(keys: [K]) -> Bag<K> {
+  var bag = Bag.of(keys)
+  for key in keys[1..] {
+    bag.remove(key)
+    bag.add(key, 2) catch _ { panic("the counts are small") }
+  }
+
+  bag
+}
+
+fn summed<K: Hashed + Owned>(bags: [Bag<K>]) -> Bag<K> {
+  var all = Bag<K>.new()
+  for bag in bags {
+    all = all.sum(bag).union(bag).difference(all.intersection(bag))
+  }
+
+  all
+}
+
+fn most_common<K: Hashed>(bag: Bag<K>) -> read K? {
+  var best: read K? = none, most = 0
+  for (key, count) in bag.entries() {
+    if count > most {
+      best = key
+      most = count
+    }
+  }
+
+  best
+}
+
+test "generic code can use bags, whether or not their keys borrow" {
+  text = "a " + "b c"
+  var bag = churned(text.words().list())
+  bag = bag.intersection(bag).sum(bag).difference(Bag.new())
+  bag.add(text[..1], 9)
+  expect most_common(bag) == "a" and bag.size() == 3
+  expect summed([Bag.of([1, 2]), Bag.of([2, 3])]) == Bag.of([1, 2, 3])
+}
+
+fn applied<E>(bag: Bag<Int>, f: fn(Bag<Int>, Bag<Int>) -> Bag<Int> fails E) -> i128 fails E {
+  f(bag, bag).total()
+}
+
+data Rule { apply: fn(Bag<Int>, Bag<Int>) -> Bag<Int> }
+
+test "a way of combining can be passed or stored as a function" {
+  bag = Bag.of([1, 1, 2])
+  expect applied(bag, Bag.sum) == 6 and applied(bag, Bag.union) == 3
+  rule = Rule { apply: Bag<Int>.union }
+  expect rule.apply(bag, bag) == bag
+}
