@@ -3,6 +3,7 @@ import splitmix
 import xxh
 import ./cells { Cell }
 import ./keys { Form, Listed }
+import ./numbers { Scrambled, Whole, id_of }
 import ./slots { Hash, gap }
 import ./storing { Print }
 
@@ -34,6 +35,13 @@ pub Listed<K: Hashed> is Printing<K> {
   }
 }
 
+pub Scrambled<K: Whole + Hashed> is Printing<K> {
+  fn print(key: K) -> Print<Self> {
+    scrambled = splitmix.mix(key.hash())
+    Print { hash: top_of(scrambled), cell: Cell.new(id_of(scrambled), Scrambled {}) }
+  }
+}
+
 fn top_of(mixed: u64) -> Hash { min(u32(mixed >> 32), gap - 1) }
 
 // Joins the hashes of two parts of a key. The order of the parts matters.
@@ -57,10 +65,14 @@ inline fn hash_bytes(bytes: [u8]) -> u64 {
 }
 
 Int is Hashed {
+  Form = Scrambled<Int>
+
   fn hash(self) -> u64 { u64.wrap(self) }
 }
 
 i32 is Hashed {
+  Form = Scrambled<i32>
+
   fn hash(self) -> u64 { u64.wrap(self) }
 }
 
@@ -73,10 +85,14 @@ i8 is Hashed {
 }
 
 u64 is Hashed {
+  Form = Scrambled<u64>
+
   fn hash(self) -> u64 { self }
 }
 
 u32 is Hashed {
+  Form = Scrambled<u32>
+
   fn hash(self) -> u64 { self }
 }
 

@@ -1,6 +1,7 @@
 // Keys that land wherever a test wants them in the table.
 import splitmix
 import ./hashbag { Hashed }
+import ./numbers { unscramble }
 
 pub type Spread = even | three_hashes | one_hash | at_front | at_back | both_ends
 
@@ -23,11 +24,6 @@ pub Tag is Hashed {
 const last_hash: u64 = (1 << 32) - 1
 
 // Undoes the bag's scrambling, so that the table stores `hash`.
-fn landing_at(hash: u64) -> u64 {
-  var n = hash << 32
-  n = (n ^ (n >> 31) ^ (n >> 62)) *% 0x3196_42b2_d24d_8ec3
-  n = (n ^ (n >> 27) ^ (n >> 54)) *% 0x96de_1b17_3f11_9089
-  n ^ (n >> 30) ^ (n >> 60)
-}
+fn landing_at(hash: u64) -> u64 { unscramble(hash << 32) }
 
-test "landing_at undoes the scrambling" (n: u32) { expect splitmix.mix(landing_at(n)) >> 32 == n }
+test "unscramble undoes the scrambling" (n: u64) { expect splitmix.mix(unscramble(n)) == n }

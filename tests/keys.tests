@@ -1,6 +1,7 @@
 // Compares bags with the plain version, for each kind of key, and for counts of every size.
 import random
 import ../hashbag { Bag, Hashed }
+import ../numbers { unscramble }
 import ./plain { Twin, Way }
 
 const most = (1 << 63) - 1
@@ -57,6 +58,16 @@ fn word(id: Int) -> Text {
 
 test "bags of numbers agree with the plain version" (steps: List<Step>) {
   expect_steps(steps, number)
+}
+
+// Some share a hash, and some would have had the one that marks a gap.
+fn crowded_number(id: Int) -> u64 {
+  hash = u64([0, 1, 0xffff_fffe, 0xffff_ffff][id % 4])
+  unscramble(hash << 32 | u64(id / 4))
+}
+
+test "bags of numbers that collide agree with the plain version" (steps: List<Step>) {
+  expect_steps(steps, crowded_number)
 }
 
 test "bags of words agree with the plain version" (steps: List<Step>) { expect_steps(steps, word) }

@@ -1,0 +1,65 @@
+// Integers aren't kept at all. Scrambling one loses nothing, so its slot is enough to rebuild it.
+import ./cells { Cell, Extra, Id, id_bits }
+import ./keys { Form, Keys }
+import ./slots { Table }
+
+// An integer type. `from_hash` undoes its `Hashed.hash`. It says `read` because only a known
+// type can be lent without being stored somewhere.
+pub trait Whole: Plain { from_hash(hash: u64) -> read Self }
+
+Int is Whole {
+  fn from_hash(hash: u64) -> read Int { Int.wrap(hash) }
+}
+
+i32 is Whole {
+  fn from_hash(hash: u64) -> read i32 { i32.wrap(hash) }
+}
+
+u64 is Whole {
+  fn from_hash(hash: u64) -> read u64 { hash }
+}
+
+u32 is Whole {
+  fn from_hash(hash: u64) -> read u32 { u32.wrap(hash) }
+}
+
+// The hash has the top of the scrambled number, and the id has the bottom. They overlap by 8 bits.
+pub data Scrambled<K: Whole> {}
+
+pub Scrambled<K> is Extra {
+  fn blank() -> Self { Scrambled {} }
+}
+
+pub inline fn id_of(scrambled: u64) -> Id { Int(scrambled & ((1 << id_bits) - 1)) }
+
+// Undoes `splitmix.mix`.
+pub fn unscramble(scrambled: u64) -> u64 {
+  var n = scrambled
+  n = (n ^ (n >> 31) ^ (n >> 62)) *% 0x3196_42b2_d24d_8ec3
+  n = (n ^ (n >> 27) ^ (n >> 54)) *% 0x96de_1b17_3f11_9089
+  n ^ (n >> 30) ^ (n >> 60)
+}
+
+pub Scrambled<K> is Form<K> {
+  is_cheap_to_copy = true
+
+  fn keep(edit _keys: Keys<K>, cell: Cell<Self>, take _key: K) -> Id { cell.id() }
+
+  fn adopt(edit _keys: Keys<K>, take _others: Keys<K>) -> Id { 0 }
+
+  fn key(_keys: Keys<K>, hash: u32, cell: Cell<Self>) -> read K {
+    K.from_hash(unscramble(u64(hash >> (id_bits - 32)) << id_bits | u64(cell.id())))
+  }
+
+  fn is_key(_keys: Keys<K>, cell: Cell<Self>, wanted: Cell<Self>, _key: K) -> Bool {
+    cell.id() == wanted.id()
+  }
+
+  fn is_same(_keys: Keys<K>, cell: Cell<Self>, _others: Keys<K>, other: Cell<Self>) -> Bool {
+    cell.id() == other.id()
+  }
+
+  fn is_wasteful(_keys: Keys<K>, _used: Size) -> Bool { false }
+
+  fn keep_only(edit _keys: Keys<K>, edit _slots: Table<Self>) {}
+}
