@@ -211,3 +211,12 @@ test "a far smaller bag gives the same answers, on either side" (
   expect_arithmetic(spread, small, large)
   expect_arithmetic(spread, large, small)
 }
+
+test "a bag lets go of the words that it no longer has" {
+  words = List.filled_by(400, n => "word {n}")
+  var bag = Bag.of(words)
+  few = bag.intersection(bag).difference(Bag.of(words[10..]))
+  expect few.stored.keys.shared.size == 10 and few == Bag.of(words[..10])
+  for word in words[10..] { bag.remove(word) }
+  expect bag.stored.keys.shared.size <= 80 and bag == few
+}

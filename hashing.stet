@@ -6,6 +6,7 @@ import ./keys { Form, Listed }
 import ./numbers { Scrambled, Whole, id_of }
 import ./slots { Hash, gap }
 import ./storing { Print }
+import ./words { Word, spelled_print, unspelled_cell }
 
 // Equal keys must have equal hashes, and a key's hash must never change. Different keys may share
 // one, which only costs time. The bag scrambles each hash, so a plain id is a good one.
@@ -40,6 +41,15 @@ pub Scrambled<K: Whole + Hashed> is Printing<K> {
     scrambled = splitmix.mix(key.hash())
     Print { hash: top_of(scrambled), cell: Cell.new(id_of(scrambled), Scrambled {}) }
   }
+}
+
+pub Word is Printing<Text> {
+  inline fn print(key: Text) -> Print<Word> { spelled_print(key) else unspelled_print(key) }
+}
+
+fn unspelled_print(key: Str) -> Print<Word> {
+  mixed = splitmix.mix(key.hash())
+  Print { hash: top_of(mixed), cell: unspelled_cell(mixed) }
 }
 
 fn top_of(mixed: u64) -> Hash { min(u32(mixed >> 32), gap - 1) }
@@ -117,6 +127,8 @@ Str is Hashed {
 }
 
 Text is Hashed {
+  Form = Word
+
   fn hash(self) -> u64 { hash_bytes(self) }
 }
 

@@ -2,39 +2,50 @@
 import ./cells { Cell, Extra, Id }
 import ./slots { Table }
 
-// This is no part of a form, so that a caller's generic code can tell that a bag borrows nothing
-// but what its keys do.
-pub data Keys<K> { list: List<K> = [] }
+// Keys that may borrow go in `list`, and never in a type that the form chooses. That lets a
+// caller's generic code tell that a bag borrows nothing but what its keys do.
+pub data Keys<K, F: Form<K>> { list: List<K>, shared: F.Shared }
+
+pub fn Keys.new() -> Keys<K, F> { Keys { list: [], shared: F.new_shared() } }
 
 // A way for cells to stand for keys. The type that meets it is what each cell has besides its id.
 pub trait Form<K>: Extra {
+  type Shared: Owned + Copy
+
   // Whether a copy of the keys costs next to nothing. If not, a result copies just what it needs.
   const is_cheap_to_copy: Bool
 
+  new_shared() -> Self.Shared
+
   // Keeps a new key, and returns the id for its cell.
-  keep(edit keys: Keys<K>, cell: Cell<Self>, take key: K) -> Id
+  keep(edit keys: Keys<K, Self>, cell: Cell<Self>, take key: K) -> Id
 
   // Keeps all of another bag's keys, and returns how much to add to the ids in that bag's cells.
-  adopt(edit keys: Keys<K>, take others: Keys<K>) -> Id
+  adopt(edit keys: Keys<K, Self>, take others: Keys<K, Self>) -> Id
 
-  key(keys: Keys<K>, hash: u32, cell: Cell<Self>) -> read K
+  key(keys: Keys<K, Self>, hash: u32, cell: Cell<Self>) -> read K
 
   // Whether a cell that has the key's hash stands for that key. `wanted` is the key's own cell.
-  is_key(keys: Keys<K>, cell: Cell<Self>, wanted: Cell<Self>, key: K) -> Bool
+  is_key(keys: Keys<K, Self>, cell: Cell<Self>, wanted: Cell<Self>, key: K) -> Bool
 
   // Whether two bags' cells, which have the same hash, stand for the same key.
-  is_same(keys: Keys<K>, cell: Cell<Self>, others: Keys<K>, other: Cell<Self>) -> Bool uses nothing
+  is_same(
+    keys: Keys<K, Self>,
+    cell: Cell<Self>,
+    others: Keys<K, Self>,
+    other: Cell<Self>,
+  ) -> Bool uses nothing
 
   // A key is kept after its entry has gone. This says whether too many are, if `used` are left.
-  is_wasteful(keys: Keys<K>, used: Size) -> Bool
+  is_wasteful(keys: Keys<K, Self>, used: Size) -> Bool
 
   // Lets go of the keys that the slots don't use, and gives the slots their new ids.
-  keep_only(edit keys: Keys<K>, edit slots: Table<Self>)
+  keep_only(edit keys: Keys<K, Self>, edit slots: Table<Self>)
 }
 
 // Returns copies of the keys that the slots use, and gives the slots their new ids.
-pub fn pick<K: Copy, F: Form<K>>(edit slots: Table<F>, source: Keys<K>) -> Keys<K> {
-  var picked = Keys<K> {}
+pub fn pick<K: Copy, F: Form<K>>(edit slots: Table<F>, source: Keys<K, F>) -> Keys<K, F> {
+  var picked = Keys<K, F>.new()
   slots.renumber((hash, cell) => F.keep(edit picked, cell, F.key(source, hash, cell)))
   picked
 }
@@ -47,33 +58,41 @@ pub Listed<K> is Extra {
 }
 
 pub Listed<K> is Form<K> {
+  Shared = ()
   is_cheap_to_copy = false
 
-  fn keep(edit keys: Keys<K>, _cell: Cell<Self>, take key: K) -> Id {
+  fn new_shared() -> () { () }
+
+  fn keep(edit keys: Keys<K, Self>, _cell: Cell<Self>, take key: K) -> Id {
     keys.list.push(key)
     keys.list.size - 1
   }
 
-  fn adopt(edit keys: Keys<K>, take others: Keys<K>) -> Id {
+  fn adopt(edit keys: Keys<K, Self>, take others: Keys<K, Self>) -> Id {
     first = keys.list.size
     keys.list.append(take others.list)
     first
   }
 
-  fn key(keys: Keys<K>, _hash: u32, cell: Cell<Self>) -> read K { keys.list[cell.id()] }
+  fn key(keys: Keys<K, Self>, _hash: u32, cell: Cell<Self>) -> read K { keys.list[cell.id()] }
 
-  fn is_key(keys: Keys<K>, cell: Cell<Self>, _wanted: Cell<Self>, key: K) -> Bool {
+  fn is_key(keys: Keys<K, Self>, cell: Cell<Self>, _wanted: Cell<Self>, key: K) -> Bool {
     keys.list[cell.id()] == key
   }
 
-  fn is_same(keys: Keys<K>, cell: Cell<Self>, others: Keys<K>, other: Cell<Self>) -> Bool {
+  fn is_same(
+    keys: Keys<K, Self>,
+    cell: Cell<Self>,
+    others: Keys<K, Self>,
+    other: Cell<Self>,
+  ) -> Bool {
     keys.list[cell.id()] == others.list[other.id()]
   }
 
-  fn is_wasteful(keys: Keys<K>, used: Size) -> Bool { keys.list.size > 2 * used }
+  fn is_wasteful(keys: Keys<K, Self>, used: Size) -> Bool { keys.list.size > 2 * used }
 
   // With `pick`, the new keys would count as borrowing the old ones.
-  fn keep_only(edit keys: Keys<K>, edit slots: Table<Self>) {
+  fn keep_only(edit keys: Keys<K, Self>, edit slots: Table<Self>) {
     var used = List<K>()
     slots.renumber((_, cell) => {
       used.push(keys.list[cell.id()])

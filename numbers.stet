@@ -41,25 +41,33 @@ pub fn unscramble(scrambled: u64) -> u64 {
 }
 
 pub Scrambled<K> is Form<K> {
+  Shared = ()
   is_cheap_to_copy = true
 
-  fn keep(edit _keys: Keys<K>, cell: Cell<Self>, take _key: K) -> Id { cell.id() }
+  fn new_shared() -> () { () }
 
-  fn adopt(edit _keys: Keys<K>, take _others: Keys<K>) -> Id { 0 }
+  fn keep(edit _keys: Keys<K, Self>, cell: Cell<Self>, take _key: K) -> Id { cell.id() }
 
-  fn key(_keys: Keys<K>, hash: u32, cell: Cell<Self>) -> read K {
+  fn adopt(edit _keys: Keys<K, Self>, take _others: Keys<K, Self>) -> Id { 0 }
+
+  fn key(_keys: Keys<K, Self>, hash: u32, cell: Cell<Self>) -> read K {
     K.from_hash(unscramble(u64(hash >> (id_bits - 32)) << id_bits | u64(cell.id())))
   }
 
-  fn is_key(_keys: Keys<K>, cell: Cell<Self>, wanted: Cell<Self>, _key: K) -> Bool {
+  fn is_key(_keys: Keys<K, Self>, cell: Cell<Self>, wanted: Cell<Self>, _key: K) -> Bool {
     cell.id() == wanted.id()
   }
 
-  fn is_same(_keys: Keys<K>, cell: Cell<Self>, _others: Keys<K>, other: Cell<Self>) -> Bool {
+  fn is_same(
+    _keys: Keys<K, Self>,
+    cell: Cell<Self>,
+    _others: Keys<K, Self>,
+    other: Cell<Self>,
+  ) -> Bool {
     cell.id() == other.id()
   }
 
-  fn is_wasteful(_keys: Keys<K>, _used: Size) -> Bool { false }
+  fn is_wasteful(_keys: Keys<K, Self>, _used: Size) -> Bool { false }
 
-  fn keep_only(edit _keys: Keys<K>, edit _slots: Table<Self>) {}
+  fn keep_only(edit _keys: Keys<K, Self>, edit _slots: Table<Self>) {}
 }

@@ -7,16 +7,16 @@ import ./slots { Hash, Table, gap }
 
 pub type Store<K: Equal + Copy, F: Form<K>> {
   pub readonly slots: Table<F>,
-  pub readonly keys: Keys<K>,
+  pub readonly keys: Keys<K, F>,
 }
 
 // What hashing makes of a key: its hash, and the cell that it starts with.
 pub data Print<X: Extra> { hash: Hash, cell: Cell<X> }
 
-pub fn Store.new() -> Store<K, F> { Store { slots: Table.new(0), keys: Keys {} } }
+pub fn Store.new() -> Store<K, F> { Store { slots: Table.new(0), keys: Keys.new() } }
 
 // Makes a store that takes over `keys`, or just those that the slots use if the rest are too many.
-pub fn Store.of(take slots: Table<F>, take keys: Keys<K>) -> Store<K, F> {
+pub fn Store.of(take slots: Table<F>, take keys: Keys<K, F>) -> Store<K, F> {
   var store = Store<K, F> { slots, keys }
   store.tidy()
   store

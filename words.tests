@@ -1,0 +1,18 @@
+test "a text is padded with zeros" {
+  size = each(1..=longest_spelled)
+  bytes = List.filled_by(16, at => if at < size { u8(0x81 + at) } else { 0 })
+  expect padded(bytes[..size]) == (bytes.load_le64(0), bytes.load_le32(8))
+}
+
+test "a hash determines a text's last bytes" (front: u64, back: u32, other_back: u32) {
+  expect (spelling_hash(front, back) == spelling_hash(front, other_back)) == (back == other_back)
+}
+
+test "a text that padding could confuse with another isn't spelled out" {
+  for text in ["", "\0", "tea\0", "thirteen long"] { expect spelled_print(text) is none }
+  for text in ["a", "\0a", "twelve bytes", "éééééé"] {
+    expect spelled_print(text) is some(print) and print.cell.extra.is_spelled()
+  }
+
+  expect not unspelled_cell(0).extra.is_spelled()
+}
