@@ -4,11 +4,13 @@
 // Each hash has a *home*, which is the slot where a search for it starts. Homes rise with hashes,
 // and an entry is at its home or in the first slot after the entries that sort before it. So the
 // entries are sorted by hash from the first slot to the last, whatever the table's size.
+import hint
 import ./cells { Cell, Cells, Extra, Id }
 import ./counts { Count }
+import ./lineups
+import ./lineups { Lineup, lanes }
 
-// A gap is marked by a number that's above every hash, so a search stops there with no second test.
-pub const gap: u32 = 0xffff_ffff
+pub const gap = lineups.gap
 pub type Hash = u32 where it < gap
 
 // A slot is a hash and a cell. The first `homes` slots are homes. The rest take what spills over
@@ -17,25 +19,21 @@ pub type Table<X: Extra> {
   pub readonly hashes: List<u32>,
   pub readonly cells: Cells<X>,
   homes: Size,
+  scale: Scale,
   pub readonly size: Size,
   pub readonly total: i128,
 }
 
-// A table always ends with this many gaps.
-const margin = 1
+// A table always ends with this many gaps, so that a whole row can be read from any entry on.
+const margin = lanes
 
 // Well-spread hashes all but never spill further than this. If they do, slots are added.
 const usual_spill = 64
 
-// Makes an empty table that `room` entries would leave a fifth empty.
-pub fn Table.new(room: Size) -> Table<X> {
-  homes = room + room.ceil_div(4)
-  slots = homes + min(homes / 4, usual_spill) + margin
-  var table = Table { hashes: [], cells: Cells<X>.new(slots), homes, size: 0, total: 0 }
-  table.hashes.reserve_exact(slots)
-  table.grow_to(slots)
-  table
-}
+// Sweeps go through about this many slots at a time, so that their work stays in the first cache.
+const stretch_slots = 768
+
+pub fn Table.new() -> Table<X> { Layout<X>.new(0).finish(0) }
 
 fn Table.grow_to(edit self, slots: Int) {
   @hashes.grow_to(slots, gap)
@@ -46,8 +44,17 @@ fn Table.is_full(self) -> Bool { 5 * (@size + 1) > 4 * @homes }
 
 fn Table.is_sparse(self) -> Bool { @homes > 8 * (@size + 1) }
 
-// Scales the range of hashes down to the range of homes.
-inline fn Table.home(self, hash: u32) -> Int { Int((u64(hash) << 32).mul_high(u64(@homes))) }
+// Scales the range of hashes down to the range of homes, by one multiplication that can't overflow.
+type Scale { factor: u32, shift: Int where 0 <= it <= 32 }
+
+fn Scale.new(homes: Size) -> Scale {
+  excess = max(homes.bit_width() - 32, 0)
+  Scale { factor: u32(homes >> excess), shift: 32 - excess }
+}
+
+inline fn Scale.home(self, hash: u32) -> Int { Int.wrap((u64(hash) * u64(@factor)) >> @shift) }
+
+inline fn Table.home(self, hash: u32) -> Int { @scale.home(hash) }
 
 // Starts to load the memory that a search for this hash will need.
 pub inline fn Table.prefetch(self, hash: u32) {
@@ -57,8 +64,10 @@ pub inline fn Table.prefetch(self, hash: u32) {
 }
 
 // Returns the first slot from the hash's home on that's a gap, or has a hash that's no smaller.
-pub inline fn Table.seek(self, hash: u32) -> Int {
-  var at = @home(hash)
+pub inline fn Table.seek(self, hash: u32) -> Int { @seek_from(@home(hash), hash) }
+
+inline fn Table.seek_from(self, start: Int, hash: u32) -> Int {
+  var at = start
   while @hashes[at] < hash { at += 1 }
   at
 }
@@ -128,33 +137,118 @@ pub fn Table.renumber(edit self, id_for: fn(u32, Cell<X>) -> Id) {
   }
 }
 
-// Leaves room for twice as many entries, which is far from both full and sparse.
+// The slots that have the entries from one range of hashes, which ends just below `limit`.
+pub data Stretch { start: Size = 0, end: Size = 0, limit: u32 = 0 }
+
+// Returns the range of hashes that a stretch covers, if a sweep has this many slots to get through.
+pub fn stretch_width(slots: Size) -> u32 { u32(Int(gap).ceil_div(slots / stretch_slots + 1)) }
+
+pub inline fn Table.stretch_after(self, last: Stretch, width: u32) -> Stretch? {
+  if last.limit == gap { return none }
+  limit = last.limit + min(width, gap - last.limit)
+  Stretch { start: last.end, end: @seek_from(max(last.end, @home(limit)), limit), limit }
+}
+
+// Returns a stretch's hashes, and a row more.
+pub inline fn Table.rows_of(self, stretch: Stretch) -> [u32] {
+  @hashes[stretch.start..stretch.end + lanes]
+}
+
+// Leaves room for half as many entries again, which is far from both full and sparse.
 fn Table.resize(edit self) {
-  var layout = Layout<X>.new(max(2 * @size, 4))
-  for at, hash in @hashes {
-    if hash != gap { layout.place(hash, @cells.items[at], @cells.count(at)) }
+  var layout = Layout<X>.new(@size + @size / 2 + 6)
+  var lineup = Lineup.new(), last = Stretch {}
+  width = stretch_width(@hashes.size)
+  while @stretch_after(last, width) is some(stretch) {
+    lineup.gather(@rows_of(stretch), stretch.limit, 0)
+    layout.place_all(lineup, @cells, stretch.start)
+    last = stretch
   }
 
   self = layout.finish(@total)
 }
 
-// Fills a new table from front to back. No entry is moved once it's placed.
-pub type Layout<X: Extra> { filling: Table<X>, next: Int }
+// Fills a new table from front to back. No entry is moved once it's placed. Entries have to come in
+// order of hash, with different keys, and with counts above zero.
+//
+// Slots are only cleared just ahead of the entries, so a large table passes through the cache once.
+pub type Layout<X: Extra> { filling: Table<X>, usual_slots: Size, next: Size }
 
-pub fn Layout.new(room: Size) -> Layout<X> { Layout { filling: Table.new(room), next: 0 } }
+// Starts a table that `room` entries would leave a fifth empty.
+pub fn Layout.new(room: Size) -> Layout<X> {
+  homes = room + room.ceil_div(4)
+  usual_slots = homes + min(homes / 4, usual_spill) + margin
+  var filling = Table {
+    hashes: [],
+    cells: Cells<X>.new(usual_slots),
+    homes,
+    scale: Scale.new(homes),
+    size: 0,
+    total: 0,
+  }
 
-// Entries have to come in order of hash, with different keys, and with counts above zero.
+  filling.hashes.reserve_exact(usual_slots)
+  Layout { filling, usual_slots, next: 0 }
+}
+
+fn Layout.clear_past(edit self, at: Int, ahead: Int) {
+  @filling.grow_to(max(min(at + ahead, @usual_slots), at + 1 + margin))
+}
+
 pub inline fn Layout.place(edit self, hash: u32, cell: Cell<X>, count: Count) {
   at = max(@next, @filling.home(hash))
-  @next = at + 1
-  if @next + margin > @filling.hashes.size { @filling.grow_to(@next + margin) }
+  if at + margin >= @filling.hashes.size { @clear_past(at, stretch_slots) }
   @filling.hashes[at] = hash
   @filling.cells.set(at, cell, count)
   @filling.size += 1
+  @next = at + 1
+}
+
+// Places each entry of a lineup. Its cell is the one that its source counts from `start`.
+pub fn Layout.place_all(edit self, lineup: Lineup, cells: Cells<X>, start: Size) {
+  if lineup.size == 0 { return }
+  var placed = 0
+  if cells.is_narrow() and @filling.cells.is_narrow() {
+    @clear_past(max(@next, @filling.home(lineup.hashes[lineup.size - 1])), usual_spill)
+    placed = @place_narrow(lineup, cells.items[start..])
+  }
+
+  for k in placed..lineup.size {
+    at = start + lineup.sources[k]
+    @place(lineup.hashes[k], cells.items[at], cells.count(at))
+  }
+}
+
+// Places entries until the cleared slots run out, and returns how many that was.
+fn Layout.place_narrow(edit self, lineup: Lineup, source_cells: [Cell<X>]) -> Size {
+  hint.no_inline()
+  cleared = @filling.hashes.size - margin
+  edit hashes = @filling.hashes[..cleared]
+  edit cells = @filling.cells.items[..cleared]
+  scale = @filling.scale
+  lined_up = lineup.hashes[..lineup.size]
+  sources = lineup.sources[..lineup.size]
+  var next: Int = @next, placed: Size = 0
+  while placed < lined_up.size {
+    hash = lined_up[placed]
+    at = max(next, scale.home(hash))
+    if not 0 <= at < cleared { break }
+    hashes[at] = hash
+    cells[at] = source_cells[Int(sources[placed])]
+    next = at + 1
+    placed += 1
+  }
+
+  @next = next
+  @filling.size += placed
+  placed
 }
 
 // `total` is the sum of the counts that were placed.
-pub fn Layout.finish(take self, total: i128) -> Table<X> { Table { ..take @filling, total } }
+pub fn Layout.finish(take self, total: i128) -> Table<X> {
+  @filling.grow_to(@usual_slots)
+  Table { ..take @filling, total }
+}
 
 // What every table keeps to. Only tests run this.
 pub fn Table.is_sound(self) -> Bool {

@@ -13,7 +13,7 @@ pub type Store<K: Equal + Copy, F: Form<K>> {
 // What hashing makes of a key: its hash, and the cell that it starts with.
 pub data Print<X: Extra> { hash: Hash, cell: Cell<X> }
 
-pub fn Store.new() -> Store<K, F> { Store { slots: Table.new(0), keys: Keys.new() } }
+pub fn Store.new() -> Store<K, F> { Store { slots: Table.new(), keys: Keys.new() } }
 
 // Makes a store that takes over `keys`, or just those that the slots use if the rest are too many.
 pub fn Store.of(take slots: Table<F>, take keys: Keys<K, F>) -> Store<K, F> {
