@@ -66,3 +66,26 @@ pub fn Cells.grow_to(edit self, size: Int) {
   @items.grow_to(size, Cell.new(0, X.blank()))
   if not @is_narrow() { @high_counts.grow_to(size, 0) }
 }
+
+pub fn Cells.clear(edit self) {
+  @items.clear()
+  @high_counts.clear()
+}
+
+// Appends a range of another row's cells, with `id_offset` added to each id. The sum wraps, since a
+// gap's cell can have any id.
+pub simd fn Cells.extend(edit self, other: Cells<X>, start: Size, end: Size, id_offset: Id) {
+  first = @items.size
+  @items.extend(other.items[start..end])
+  if id_offset != 0 {
+    raise = u64(id_offset) << count_bits
+    for edit cell in @items[first..] { cell.bits +%= raise }
+  }
+
+  if not other.is_narrow() {
+    @high_counts.grow_to(first, 0)
+    @high_counts.extend(other.high_counts[start..end])
+  } else if not @is_narrow() {
+    @high_counts.grow_to(@items.size, 0)
+  }
+}

@@ -140,6 +140,8 @@ pub fn Table.renumber(edit self, id_for: fn(u32, Cell<X>) -> Id) {
 // The slots that have the entries from one range of hashes, which ends just below `limit`.
 pub data Stretch { start: Size = 0, end: Size = 0, limit: u32 = 0 }
 
+pub inline fn Stretch.size(self) -> Size { @end - @start }
+
 // Returns the range of hashes that a stretch covers, if a sweep has this many slots to get through.
 pub fn stretch_width(slots: Size) -> u32 { u32(Int(gap).ceil_div(slots / stretch_slots + 1)) }
 
