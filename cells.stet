@@ -79,7 +79,7 @@ pub simd fn Cells.extend(edit self, other: Cells<X>, start: Size, end: Size, id_
   @items.extend(other.items[start..end])
   if id_offset != 0 {
     raise = u64(id_offset) << count_bits
-    for edit cell in @items[first..] { cell.bits +%= raise }
+    for at in first..@items.size { @items[at].bits +%= raise }
   }
 
   if not other.is_narrow() {

@@ -50,6 +50,12 @@ inline fn store(edit items: [u32], at: Size, item_for: fn(Int) -> u32) {
   for k in 0..lanes { items[at + k] = item_for(k) }
 }
 
+// Returns a bit for each hash in a row, which is set if it's below `limit`.
+pub inline fn lanes_below(hashes: [u32], at: Size, limit: u32) -> u32 {
+  row = load(hashes, at)
+  lanes_where(k => row[k] < limit)
+}
+
 inline fn reversed(row: Row) -> Row {
   var back = [u32(0); lanes]
   for k in 0..lanes { back[k] = row[lanes - 1 - k] }

@@ -1,16 +1,15 @@
 // Operations that look for each of one store's keys in another, and need none of the other's own.
+import masks
 import ./counts
 import ./counts { Count }
 import ./keys { Form }
-import ./slots { Layout, gap }
+import ./slots { Change, Layout }
 import ./storing { Store }
+import ./sweeping { Sweep }
 
 // A table is far smaller than one that has over this many times its entries. From about there, a
 // search for each key is clearly quicker than a sweep.
 const far_smaller = 4
-
-// How many slots ahead a probe asks for the memory that it will need.
-const lookahead = 16
 
 pub fn intersection<K: Equal + Copy, F: Form<K>>(
   left: Store<K, F>,
@@ -22,24 +21,56 @@ pub fn intersection<K: Equal + Copy, F: Form<K>>(
   }
 
   if left.slots.size <= right.slots.size {
-    recount(left, right, counts.intersection)
+    shared_part(left, right)
   } else {
-    recount(right, left, counts.intersection)
+    shared_part(right, left)
   }
+}
+
+// Nearly every key may be left out, and a table that was sized for them all would slow each later
+// sweep. So the shared keys are listed first, and then laid out in a table that fits them.
+fn shared_part<K: Equal + Copy, F: Form<K>>(
+  smaller: Store<K, F>,
+  larger: Store<K, F>,
+) -> Store<K, F> {
+  var shared = List<Change>()
+  shared.reserve_exact(smaller.slots.size)
+  _ = find_shared(smaller, larger, :go_on, (at, own, other) => {
+    shared.push(Change { at, count: counts.intersection(own, other) })
+    true
+  })
+
+  var layout = Layout<F>.new(shared.size), total: i128 = 0
+  for Change { at, count } in shared {
+    layout.place(smaller.slots.hashes[at], smaller.slots.cells.items[at], count)
+    total += count
+  }
+
+  smaller.part(layout.finish(total))
 }
 
 pub fn difference<K: Equal + Copy, F: Form<K>>(
   left: Store<K, F>,
   right: Store<K, F>,
 ) -> Store<K, F> {
-  recount(left, right, counts.difference)
+  var changes = List<Change>(), size = left.slots.size, total = left.slots.total
+  changes.reserve_exact(min(left.slots.size, right.slots.size))
+  _ = find_shared(left, right, :go_on, (at, own, other) => {
+    count = counts.difference(own, other)
+    changes.push(Change { at, count })
+    size -= Int(count == 0)
+    total -= own - count
+    true
+  })
+
+  left.part(left.slots.changed(changes, size, total))
 }
 
 // Whether `whole` has each key at least as often as `part` does.
 pub fn contains<K: Equal + Copy, F: Form<K>>(whole: Store<K, F>, part: Store<K, F>) -> Bool {
   part.slots.size <= whole.slots.size
     and part.slots.total <= whole.slots.total
-    and look_up(part, whole, (at, count) => part.slots.cells.count(at) <= count)
+    and find_shared(part, whole, :stop, (_, own, other) => own <= other)
 }
 
 // If one contains the other and their totals agree, no count can differ.
@@ -50,59 +81,51 @@ pub fn have_same_counts<K: Equal + Copy, F: Form<K>>(
   left.slots.total == right.slots.total and contains(left, right)
 }
 
-// An entry that will be in the result, by its slot in the table that it comes from.
-data Kept { at: Int, count: Count }
+// What a search does about an entry that's missing, or isn't accepted.
+type OnMiss = stop | go_on
 
-// Returns the keys of `source`, with the counts that `rule` makes of their own and `other`'s. It
-// leaves out those that come to zero.
-fn recount<K: Equal + Copy, F: Form<K>>(
+// Calls `accepts` with the slot and the two counts of each entry of `source` whose key `other` has,
+// in order of hash. Returns false if it stopped.
+inline fn find_shared<K: Equal + Copy, F: Form<K>>(
   source: Store<K, F>,
   other: Store<K, F>,
-  rule: fn(Count, Count) -> Count,
-) -> Store<K, F> {
-  // Nearly every key may be left out, and a table that was sized for them all would slow each
-  // later sweep. So the survivors are listed first, and then laid out in a table that fits them.
-  var survivors = List<Kept>()
-  _ = look_up(source, other, (at, other_count) => {
-    count = rule(source.slots.cells.count(at), other_count)
-    if count > 0 { survivors.push(Kept { at, count }) }
-    true
-  })
-
-  var layout = Layout<F>.new(survivors.size), total: i128 = 0
-  for Kept { at, count } in survivors {
-    layout.place(source.slots.hashes[at], source.slots.cells.items[at], count)
-    total += count
-  }
-
-  source.part(layout.finish(total))
-}
-
-// Calls `visit` with the slot of each entry in `source`, in order, and that key's count in `other`.
-// It stops and returns false as soon as `visit` does.
-fn look_up<K: Equal + Copy, F: Form<K>>(
-  source: Store<K, F>,
-  other: Store<K, F>,
-  visit: fn(Int, Count) -> Bool,
+  on_miss: OnMiss,
+  accepts: fn(Int, Count, Count) -> Bool,
 ) -> Bool {
   if far_smaller * source.slots.size < other.slots.size {
-    probe(source, other, visit)
+    probe(source, other, on_miss, accepts)
   } else {
-    sweep(source, other, visit)
+    sweep(source, other, on_miss, accepts)
   }
 }
 
 // Goes straight to each key's home in `other`, by its stored hash.
-fn probe<K: Equal + Copy, F: Form<K>>(
+simd fn probe<K: Equal + Copy, F: Form<K>>(
   source: Store<K, F>,
   other: Store<K, F>,
-  visit: fn(Int, Count) -> Bool,
+  on_miss: OnMiss,
+  accepts: fn(Int, Count, Count) -> Bool,
 ) -> Bool {
-  for at, hash in source.slots.hashes {
-    if source.slots.hashes.get(at + lookahead) is some(coming) { other.slots.prefetch(coming) }
+  for start in 0..source.slots.hashes.size by 64 {
+    // The cache misses overlap if a whole batch is asked for first.
+    var entries = source.slots.entries_from(start), coming = entries
+    while coming != 0 {
+      other.slots.prefetch(source.slots.hashes[start + masks.first_set_bit(coming)])
+      coming = masks.clear_first_set_bit(coming)
+    }
 
-    if hash == gap { continue }
-    if not visit(at, count_in_run(other, other.slots.seek(hash), source, at)) { return false }
+    while entries != 0 {
+      at = start + masks.first_set_bit(entries)
+      entries = masks.clear_first_set_bit(entries)
+      wanted = source.slots.cells.items[at]
+      (other_at, is_found) = other.slots.search(
+        source.slots.hashes[at],
+        cell => F.is_same(source.keys, wanted, other.keys, cell),
+      )
+      is_accepted =
+        is_found and accepts(at, source.slots.cells.count(at), other.slots.cells.count(other_at))
+      if on_miss is :stop and not is_accepted { return false }
+    }
   }
 
   true
@@ -112,34 +135,24 @@ fn probe<K: Equal + Copy, F: Form<K>>(
 fn sweep<K: Equal + Copy, F: Form<K>>(
   source: Store<K, F>,
   other: Store<K, F>,
-  visit: fn(Int, Count) -> Bool,
+  on_miss: OnMiss,
+  accepts: fn(Int, Count, Count) -> Bool,
 ) -> Bool {
-  others = other.slots.hashes[..]
-  var cursor = 0
-  for at, hash in source.slots.hashes {
-    if hash == gap { continue }
-    while cursor < others.size - 1 and (others[cursor] < hash or others[cursor] == gap) {
-      cursor += 1
-    }
+  var both = Sweep.new(source.slots, other.slots)
+  while both.advance(source.slots, other.slots) {
+    start = both.left.start
+    other_start = both.right.start - both.left.size()
+    var accepted = 0
+    both.match_up((own_source, other_source) => {
+      at = start + own_source
+      other_at = other_start + other_source
+      if not source.is_same(at, other, other_at) { return false }
+      accepted += Int(accepts(at, source.slots.cells.count(at), other.slots.cells.count(other_at)))
+      true
+    })
 
-    if not visit(at, count_in_run(other, cursor, source, at)) { return false }
+    if on_miss is :stop and accepted < both.lefts.size { return false }
   }
 
   true
-}
-
-// Looks for an entry of `source` among those from `start` on that have its hash.
-pub inline fn count_in_run<K: Equal + Copy, F: Form<K>>(
-  store: Store<K, F>,
-  start: Int,
-  source: Store<K, F>,
-  wanted: Int,
-) -> Count {
-  var at = start
-  while store.slots.hashes[at] == source.slots.hashes[wanted] {
-    if store.is_same(at, source, wanted) { return store.slots.cells.count(at) }
-    at += 1
-  }
-
-  0
 }

@@ -84,6 +84,16 @@ pub inline fn Table.search(self, hash: u32, is_wanted: fn(Cell<X>) -> Bool) -> (
   (at, false)
 }
 
+// Returns a bit for each of the 64 slots from `start` on, which is set if it has an entry.
+pub inline fn Table.entries_from(self, start: Size) -> u64 {
+  var entries: u64 = 0
+  for row in 0..min((@hashes.size - start) / lanes, 64 / lanes) {
+    entries |= u64(lineups.lanes_below(@hashes, start + row * lanes, gap)) << (row * lanes)
+  }
+
+  entries
+}
+
 // Gives an entry another count, which has to be above zero.
 pub inline fn Table.set_count(edit self, at: Int, count: Count) {
   @total += count - @cells.count(at)
@@ -168,6 +178,34 @@ fn Table.resize(edit self) {
   }
 
   self = layout.finish(@total)
+}
+
+// A new count for the entry in a slot.
+pub data Change { at: Size, count: Count }
+
+// Returns a table with the changes made, and without the entries that come to zero. The changes are
+// in order of hash, and `size` and `total` are what they leave.
+pub fn Table.changed(self, changes: [Change], size: Size, total: i128) -> Table<X> {
+  var layout = Layout<X>.new(size), lineup = Lineup.new(), last = Stretch {}
+  var hashes = List<u32>(), cells = Cells<X>.new(0), done = 0
+  width = stretch_width(@hashes.size)
+  while @stretch_after(last, width) is some(stretch) {
+    hashes.clear()
+    hashes.extend(@rows_of(stretch))
+    cells.clear()
+    cells.extend(@cells, stretch.start, stretch.end, 0)
+    while changes.get(done) is some(Change { at, count }) and at < stretch.end {
+      cells.set_count(at - stretch.start, count)
+      hashes[at - stretch.start] |= if count == 0 { gap } else { 0 }
+      done += 1
+    }
+
+    lineup.gather(hashes, stretch.limit, 0)
+    layout.place_all(lineup, cells, 0)
+    last = stretch
+  }
+
+  layout.finish(total)
 }
 
 // Fills a new table from front to back. No entry is moved once it's placed. Entries have to come in
