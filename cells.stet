@@ -9,7 +9,7 @@ pub const id_bits = 64 - count_bits
 pub type Id = Int where 0 <= it < 1 << id_bits
 
 // What else a form wants in each cell.
-pub trait Extra: Plain { blank() -> Self }
+pub trait Extra: Plain { blank() -> Self uses nothing }
 
 // `bits` has the id, and below that the low bits of the count.
 pub type Cell<X: Extra> { bits: u64, pub readonly extra: X }

@@ -220,3 +220,25 @@ test "a bag lets go of the words that it no longer has" {
   for word in words[10..] { bag.remove(word) }
   expect bag.stored.keys.shared.size <= 80 and bag == few
 }
+
+// The small bags' keys fall before, among and after the large one's, and some are in it already.
+test "summing small bags into a large one, a bag at a time" {
+  spread = each(Spread.all)
+  var model = List.filled_by(200, id => id % 2), all = bag_from(model, spread)
+  for first in 0..12 {
+    few = List.filled_by(200, id => if id % 23 == first { 2 } else { 0 })
+    before = all
+    counts_before = model
+    all = all.sum(bag_from(few, spread, is_reversed: true))
+    for id, count in few { model[id] += count }
+    expect_counts(all, spread, model)
+    expect_counts(before, spread, counts_before)
+  }
+}
+
+test "a sum with a far smaller bag that fails leaves the larger one as it was" {
+  var large = Bag.of(List.filled_by(40, n => "{n}"))
+  large.add("7", Int.max_value() - 1)
+  expect large.sum(Bag.of(["3", "7", "new"])) fails Overflow {}
+  expect large.size() == 40 and large.count("3") == 1 and large.stored.is_sound()
+}

@@ -37,10 +37,10 @@ pub trait Form<K>: Extra {
   ) -> Bool uses nothing
 
   // A key is kept after its entry has gone. This says whether too many are, if `used` are left.
-  is_wasteful(keys: Keys<K, Self>, used: Size) -> Bool
+  is_wasteful(keys: Keys<K, Self>, used: Size) -> Bool uses nothing
 
   // Lets go of the keys that the slots don't use, and gives the slots their new ids.
-  keep_only(edit keys: Keys<K, Self>, edit slots: Table<Self>)
+  keep_only(edit keys: Keys<K, Self>, edit slots: Table<Self>) uses nothing
 }
 
 // Returns copies of the keys that the slots use, and gives the slots their new ids.

@@ -1,5 +1,4 @@
 // Operations that look for each of one store's keys in another, and need none of the other's own.
-import masks
 import ./counts
 import ./counts { Count }
 import ./keys { Form }
@@ -99,36 +98,17 @@ inline fn find_shared<K: Equal + Copy, F: Form<K>>(
   }
 }
 
-// Goes straight to each key's home in `other`, by its stored hash.
 simd fn probe<K: Equal + Copy, F: Form<K>>(
   source: Store<K, F>,
   other: Store<K, F>,
   on_miss: OnMiss,
   accepts: fn(Int, Count, Count) -> Bool,
 ) -> Bool {
-  for start in 0..source.slots.hashes.size by 64 {
-    // The cache misses overlap if a whole batch is asked for first.
-    var entries = source.slots.entries_from(start), coming = entries
-    while coming != 0 {
-      other.slots.prefetch(source.slots.hashes[start + masks.first_set_bit(coming)])
-      coming = masks.clear_first_set_bit(coming)
-    }
-
-    while entries != 0 {
-      at = start + masks.first_set_bit(entries)
-      entries = masks.clear_first_set_bit(entries)
-      wanted = source.slots.cells.items[at]
-      (other_at, is_found) = other.slots.search(
-        source.slots.hashes[at],
-        cell => F.is_same(source.keys, wanted, other.keys, cell),
-      )
-      is_accepted =
-        is_found and accepts(at, source.slots.cells.count(at), other.slots.cells.count(other_at))
-      if on_miss is :stop and not is_accepted { return false }
-    }
-  }
-
-  true
+  source.probe(other, (at, other_at, is_found) => {
+    is_accepted =
+      is_found and accepts(at, source.slots.cells.count(at), other.slots.cells.count(other_at))
+    is_accepted or on_miss is :go_on
+  })
 }
 
 // Walks through both tables together.

@@ -40,7 +40,10 @@ fn Table.grow_to(edit self, slots: Int) {
   @cells.grow_to(slots)
 }
 
-fn Table.is_full(self) -> Bool { 5 * (@size + 1) > 4 * @homes }
+pub inline fn Table.has_room_for(self, size: Int) -> Bool { 5 * size <= 4 * @homes }
+
+// The room that a growing table gets, which leaves it far from both full and sparse.
+pub fn with_spare(size: Size) -> Size { size + size / 2 + 6 }
 
 fn Table.is_sparse(self) -> Bool { @homes > 8 * (@size + 1) }
 
@@ -103,7 +106,7 @@ pub inline fn Table.set_count(edit self, at: Int, count: Count) {
 // Adds an entry where a search has said that it belongs.
 pub inline fn Table.insert(edit self, slot: Int, hash: Hash, cell: Cell<X>, count: Count) {
   var at = slot
-  if @is_full() {
+  if not @has_room_for(@size + 1) {
     @resize()
     at = @seek(hash)
   }
@@ -120,6 +123,38 @@ pub inline fn Table.insert(edit self, slot: Int, hash: Hash, cell: Cell<X>, coun
   if end + margin > @hashes.size { @grow_to(end + margin) }
   @size += 1
   @total += count
+}
+
+pub data Entry<X: Extra> { hash: u32, cell: Cell<X>, count: Count }
+
+// Adds entries that are in order of hash, and that there's room for. It goes from front to back,
+// and carries along the entries that it pushes out, so that each is only placed once.
+pub fn Table.insert_all(edit self, entries: [Entry<X>]) {
+  var carried = Deque<Entry<X>>(), done = 0, at = 0
+  while done < entries.size or not carried.is_empty() {
+    if carried.is_empty() {
+      at = @seek_from(max(at, @home(entries[done].hash)), entries[done].hash)
+    }
+
+    if at + margin >= @hashes.size { @grow_to(at + 1 + margin) }
+    if @hashes[at] != gap {
+      carried.push_back(Entry {
+        hash: @hashes[at],
+        cell: @cells.items[at],
+        count: @cells.count(at),
+      })
+    }
+
+    is_new = done < entries.size and (carried.is_empty() or entries[done].hash <= carried[0].hash)
+    entry = if is_new { entries[done] } else { carried.pop_front() else panic("one is carried") }
+    @hashes[at] = entry.hash
+    @cells.set(at, entry.cell, entry.count)
+    done += Int(is_new)
+    at += 1
+  }
+
+  @size += entries.size
+  @total += entries.sum(entry => i128(entry.count))
 }
 
 // Empties a slot, and moves back each entry that it had pushed past its home.
@@ -166,9 +201,8 @@ pub inline fn Table.rows_of(self, stretch: Stretch) -> [u32] {
   @hashes[stretch.start..stretch.end + lanes]
 }
 
-// Leaves room for half as many entries again, which is far from both full and sparse.
 fn Table.resize(edit self) {
-  var layout = Layout<X>.new(@size + @size / 2 + 6)
+  var layout = Layout<X>.new(with_spare(@size))
   var lineup = Lineup.new(), last = Stretch {}
   width = stretch_width(@hashes.size)
   while @stretch_after(last, width) is some(stretch) {

@@ -1,36 +1,31 @@
 // A table together with the keys that its cells stand for.
+import masks
 import ./cells { Cell, Extra }
 import ./counts
 import ./counts { Count, Overflow }
 import ./keys { Form, Keys, pick }
 import ./slots { Hash, Table, gap }
 
-pub type Store<K: Equal + Copy, F: Form<K>> {
-  pub readonly slots: Table<F>,
-  pub readonly keys: Keys<K, F>,
-}
+// The slots are shared until one bag changes them, so a sum can take a bag that its caller still
+// needs without copying it.
+pub data Store<K: Equal + Copy, F: Form<K>> { slots: Frozen<Table<F>>, keys: Keys<K, F> }
 
 // What hashing makes of a key: its hash, and the cell that it starts with.
 pub data Print<X: Extra> { hash: Hash, cell: Cell<X> }
 
-pub fn Store.new() -> Store<K, F> { Store { slots: Table.new(), keys: Keys.new() } }
+pub fn Store.new() -> Store<K, F> { Store { slots: Frozen.of(Table<F>.new()), keys: Keys.new() } }
 
 // Makes a store that takes over `keys`, or just those that the slots use if the rest are too many.
 pub fn Store.of(take slots: Table<F>, take keys: Keys<K, F>) -> Store<K, F> {
-  var store = Store<K, F> { slots, keys }
-  store.tidy()
-  store
+  if F.is_wasteful(keys, slots.size) { F.keep_only(edit keys, edit slots) }
+  Store { slots: Frozen.of(slots), keys }
 }
 
 // Makes a store whose keys are all among this one's.
 pub fn Store.part(self, take slots: Table<F>) -> Store<K, F> {
   is_shared = F.is_cheap_to_copy and not F.is_wasteful(@keys, slots.size)
   keys = if is_shared { copy @keys } else { pick<K, F>(edit slots, @keys) }
-  Store { slots, keys }
-}
-
-fn Store.tidy(edit self) {
-  if F.is_wasteful(@keys, @slots.size) { F.keep_only(edit @keys, edit @slots) }
+  Store { slots: Frozen.of(slots), keys }
 }
 
 inline fn Store.search(self, print: Print<F>, key: K) -> (Int, Bool) {
@@ -48,9 +43,11 @@ pub fn Store.add(edit self, print: Print<F>, key: K, count: Count) fails Overflo
   if count == 0 { return }
   (at, is_found) = @search(print, key)
   if is_found {
-    @slots.set_count(at, counts.sum(@slots.cells.count(at), count))
+    raised = counts.sum(@slots.cells.count(at), count)
+    @slots.edit_value((edit slots) => slots.set_count(at, raised))
   } else {
-    @slots.insert(at, print.hash, print.cell.with_id(F.keep(edit @keys, print.cell, key)), count)
+    cell = print.cell.with_id(F.keep(edit @keys, print.cell, key))
+    @slots.edit_value((edit slots) => slots.insert(at, print.hash, cell, count))
   }
 }
 
@@ -60,13 +57,41 @@ pub fn Store.remove(edit self, print: Print<F>, key: K, count: Count) -> Count {
   if not is_found { return 0 }
   held = @slots.cells.count(at)
   if held > count {
-    @slots.set_count(at, held - count)
+    @slots.edit_value((edit slots) => slots.set_count(at, held - count))
     return count
   }
 
-  @slots.vacate(at)
-  @tidy()
+  @slots.edit_value((edit slots) => {
+    slots.vacate(at)
+    if F.is_wasteful(@keys, slots.size) { F.keep_only(edit @keys, edit slots) }
+  })
+
   held
+}
+
+// Goes straight to each key's home in `other`, by its stored hash. `visit` is given the entry's
+// slot and what the search returned, in order of hash. This stops and returns false as soon as it
+// does.
+pub inline fn Store.probe(self, other: Store<K, F>, visit: fn(Int, Int, Bool) -> Bool) -> Bool {
+  for start in 0..@slots.hashes.size by 64 {
+    // The cache misses overlap if a whole batch is asked for first.
+    var entries = @slots.entries_from(start), coming = entries
+    while coming != 0 {
+      other.slots.prefetch(@slots.hashes[start + masks.first_set_bit(coming)])
+      coming = masks.clear_first_set_bit(coming)
+    }
+
+    while entries != 0 {
+      at = start + masks.first_set_bit(entries)
+      entries = masks.clear_first_set_bit(entries)
+      wanted = @slots.cells.items[at]
+      (other_at, is_found) =
+        other.slots.search(@slots.hashes[at], cell => F.is_same(@keys, wanted, other.keys, cell))
+      if not visit(at, other_at, is_found) { return false }
+    }
+  }
+
+  true
 }
 
 // Returns the key of the entry in a slot.
