@@ -1,4 +1,5 @@
 // What a slot holds besides its hash. Cells are small and plain, so they're quick to move.
+import hint
 import ./counts { Count }
 
 const count_bits = 24
@@ -22,6 +23,12 @@ pub inline fn Cell.with_id(self, id: Id) -> Cell<X> {
   Cell { bits: u64(id) << count_bits | (@bits & count_mask), extra: @extra }
 }
 
+pub inline fn Cell.low_count(self) -> Count { Int(@bits & count_mask) }
+
+inline fn Cell.with_low_count(self, count: Count) -> Cell<X> {
+  Cell { bits: (@bits & ~count_mask) | u64(count & count_mask), extra: @extra }
+}
+
 // A row of cells, and their whole counts. `high_counts` is empty until some count outgrows its
 // cell, and from then on it has the rest of every count.
 pub type Cells<X: Extra> { pub items: List<Cell<X>> = [], high_counts: List<Int> = [] }
@@ -36,7 +43,7 @@ pub fn Cells.new(capacity: Size) -> Cells<X> {
 pub inline fn Cells.is_narrow(self) -> Bool { @high_counts.is_empty() }
 
 pub inline fn Cells.count(self, at: Int) -> Count {
-  low = Int(@items[at].bits & count_mask)
+  low = @items[at].low_count()
   if @is_narrow() { low } else { @high_counts[at] << count_bits | low }
 }
 
@@ -88,4 +95,52 @@ pub simd fn Cells.extend(edit self, other: Cells<X>, start: Size, end: Size, id_
   } else if not @is_narrow() {
     @high_counts.grow_to(@items.size, 0)
   }
+}
+
+pub inline fn Cells.push(edit self, cell: Cell<X>, count: Count) {
+  @items.push(cell)
+  @set_count(@items.size - 1, count)
+}
+
+// Appends the cells of another row that the sources count from `start`.
+pub fn Cells.extend_by_sources(edit self, other: Cells<X>, start: Size, sources: [u32]) {
+  hint.no_inline()
+  first = @items.size
+  stretch = other.items[start..]
+  for source in sources { @items.push(stretch[source]) }
+  if @is_narrow() and other.is_narrow() { return }
+  for k, source in sources { @set_count(first + k, other.count(start + source)) }
+}
+
+// Gives new counts to the cells at these places, which count from `start`.
+pub fn Cells.set_counts(edit self, start: Size, places: [u32], counts: [Count]) {
+  require counts.size == places.size
+
+  hint.no_inline()
+  edit stretch = @items[start..]
+  var all_bits = 0
+  for k, count in counts {
+    edit bits = stretch[places[k]].bits
+    bits = (bits & ~count_mask) | u64(count & count_mask)
+    all_bits |= count
+  }
+
+  if all_bits <= count_mask and @is_narrow() { return }
+  for k, count in counts { @set_count(start + places[k], count) }
+}
+
+// Appends the cells that the sources pick, with new counts.
+pub fn Cells.extend_recounted(edit self, cells: [Cell<X>], sources: [u32], counts: [Count]) {
+  require counts.size == sources.size
+
+  hint.no_inline()
+  first = @items.size
+  var all_bits = 0
+  for k, count in counts {
+    @items.push(cells[sources[k]].with_low_count(count))
+    all_bits |= count
+  }
+
+  if all_bits <= count_mask and @is_narrow() { return }
+  for k, count in counts { @set_count(first + k, count) }
 }

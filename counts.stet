@@ -33,3 +33,18 @@ pub fn difference(left: Count, right: Count) -> Count {
 
   max(left - right, 0)
 }
+
+pub simd fn total(all: [Count]) -> i128 {
+  // Counts are nearly always small, and then a plain sum can't wrap.
+  var wrapped = 0, all_bits = 0
+  for count in all {
+    wrapped +%= count
+    all_bits |= count
+  }
+
+  if all_bits.bit_width() + all.size.bit_width() < 64 {
+    wrapped
+  } else {
+    all.sum(count => i128(count))
+  }
+}

@@ -20,8 +20,10 @@ pub trait Form<K>: Extra {
   // Keeps a new key, and returns the id for its cell.
   keep(edit keys: Keys<K, Self>, cell: Cell<Self>, take key: K) -> Id
 
-  // Keeps all of another bag's keys, and returns how much to add to the ids in that bag's cells.
-  adopt(edit keys: Keys<K, Self>, take others: Keys<K, Self>) -> Id
+  // Keeps all of another bag's keys. The ids in that bag's cells have to go up by what `next_id`
+  // was.
+  adopt(edit keys: Keys<K, Self>, take others: Keys<K, Self>)
+  next_id(keys: Keys<K, Self>) -> Id
 
   key(keys: Keys<K, Self>, hash: u32, cell: Cell<Self>) -> read K
 
@@ -35,6 +37,9 @@ pub trait Form<K>: Extra {
     others: Keys<K, Self>,
     other: Cell<Self>,
   ) -> Bool uses nothing
+
+  // Whether the cells alone show that.
+  is_plainly_same(cell: Cell<Self>, other: Cell<Self>) -> Bool uses nothing
 
   // A key is kept after its entry has gone. This says whether too many are, if `used` are left.
   is_wasteful(keys: Keys<K, Self>, used: Size) -> Bool uses nothing
@@ -68,11 +73,11 @@ pub Listed<K> is Form<K> {
     keys.list.size - 1
   }
 
-  fn adopt(edit keys: Keys<K, Self>, take others: Keys<K, Self>) -> Id {
-    first = keys.list.size
+  fn adopt(edit keys: Keys<K, Self>, take others: Keys<K, Self>) {
     keys.list.append(take others.list)
-    first
   }
+
+  fn next_id(keys: Keys<K, Self>) -> Id { keys.list.size }
 
   fn key(keys: Keys<K, Self>, _hash: u32, cell: Cell<Self>) -> read K { keys.list[cell.id()] }
 
@@ -88,6 +93,8 @@ pub Listed<K> is Form<K> {
   ) -> Bool {
     keys.list[cell.id()] == others.list[other.id()]
   }
+
+  fn is_plainly_same(_cell: Cell<Self>, _other: Cell<Self>) -> Bool { false }
 
   fn is_wasteful(keys: Keys<K, Self>, used: Size) -> Bool { keys.list.size > 2 * used }
 

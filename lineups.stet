@@ -126,88 +126,167 @@ inline fn exchange<distance>(edit hashes: Row, edit sources: Row) {
   hashes = sorted
 }
 
+// Merges the next row of entries, given how many of the first `at` came from the left. Returns how
+// many of this row did.
+inline fn merge_row(
+  lefts: [u32],
+  left_sources: [u32],
+  rights: [u32],
+  right_sources: [u32],
+  edit merged: [u32],
+  edit merged_sources: [u32],
+  at: Size,
+  from_left: Size,
+) -> Size {
+  // With one row reversed, the lower of each pair are the lowest of all sixteen. They rise and then
+  // fall, so three levels are enough to sort them.
+  left_row = load(lefts, from_left)
+  left_source_row = load(left_sources, from_left)
+  right_row = reversed(load(rights, at - from_left))
+  right_source_row = reversed(load(right_sources, at - from_left))
+  var hashes = [u32(0); lanes], sources = [u32(0); lanes]
+  for k in 0..lanes { hashes[k] = min(left_row[k], right_row[k]) }
+  for k in 0..lanes {
+    sources[k] = if hashes[k] == left_row[k] { left_source_row[k] } else { right_source_row[k] }
+  }
+
+  taken = lanes_where(k => hashes[k] == left_row[k]).count_ones()
+  exchange<4>(edit hashes, edit sources)
+  exchange<2>(edit hashes, edit sources)
+  exchange<1>(edit hashes, edit sources)
+  store(edit merged, at, k => hashes[k])
+  store(edit merged_sources, at, k => sources[k])
+  taken
+}
+
+// Returns how many of the lowest `count` hashes come from the left, which goes first in a tie.
+inline fn left_share(lefts: [u32], rights: [u32], count: Size) -> Size {
+  var low = max(count - rights.size, 0), span = min(count, lefts.size) - low
+  while span > 0 {
+    middle = low + span / 2
+    low += Int(lefts[middle] <= rights[count - middle - 1]) * (span - span / 2)
+    span /= 2
+  }
+
+  low
+}
+
 // Lines up the entries of two lineups together. Equal hashes end up in no particular order.
 pub simd fn Lineup.merge(edit self, left: Lineup, right: Lineup) {
   size = left.size + right.size
   @make_room(size)
-  edit merged_hashes = @hashes[..size + lanes]
-  edit merged_sources = @sources[..size + lanes]
+  edit merged = @hashes[..size + lanes]
+  edit sources = @sources[..size + lanes]
   lefts = left.hashes[..]
   rights = right.hashes[..]
   left_sources = left.sources[..lefts.size]
   right_sources = right.sources[..rights.size]
-  var i: Size = 0, at: Size = 0
-  while at < size {
-    j = at - i
 
-    // With one row reversed, the lower of each pair are the lowest of all sixteen. They rise and
-    // then fall, so three levels are enough to sort them.
-    left_row = load(lefts, i)
-    left_source_row = load(left_sources, i)
-    right_row = reversed(load(rights, j))
-    right_source_row = reversed(load(right_sources, j))
-    var hashes = [u32(0); lanes], sources = [u32(0); lanes]
-    for k in 0..lanes { hashes[k] = min(left_row[k], right_row[k]) }
-    for k in 0..lanes {
-      sources[k] = if hashes[k] == left_row[k] { left_source_row[k] } else { right_source_row[k] }
-    }
+  // Each row has to wait for the last one's count, so the two halves are merged side by side.
+  half = (size + lanes - 1) / (2 * lanes) * lanes
+  var first: Size = 0, second = left_share(lefts[..left.size], rights[..right.size], half)
+  for at in 0..half by lanes {
+    first += merge_row(
+      lefts,
+      left_sources,
+      rights,
+      right_sources,
+      edit merged,
+      edit sources,
+      at,
+      first,
+    )
+    second += merge_row(
+      lefts,
+      left_sources,
+      rights,
+      right_sources,
+      edit merged,
+      edit sources,
+      half + at,
+      second,
+    )
+  }
 
-    i += lanes_where(k => hashes[k] == left_row[k]).count_ones()
-    exchange<4>(edit hashes, edit sources)
-    exchange<2>(edit hashes, edit sources)
-    exchange<1>(edit hashes, edit sources)
-    store(edit merged_hashes, at, k => hashes[k])
-    store(edit merged_sources, at, k => sources[k])
-    at += lanes
+  if 2 * half < size {
+    _ = merge_row(
+      lefts,
+      left_sources,
+      rights,
+      right_sources,
+      edit merged,
+      edit sources,
+      2 * half,
+      second,
+    )
   }
 
   @end_at(size)
 }
 
-// Lists the entries whose hash is the same as the next one's, and returns how many there are.
-pub simd fn Lineup.find_ties(self, edit ties: List<u32>) -> Size {
-  ties.grow_to(@hashes.size, 0)
-  size = @size
-  hashes = @hashes[..size + lanes + 1]
-  edit found = ties[..size + lanes]
-  var count: Size = 0, at: Size = 0
-  while at < size {
-    invariant count <= at
+// Gives each entry a partner: the source of the first entry in `other` that has its hash, or else a
+// gap. It moves through both lineups a row at a time, and calls `meanwhile` at each step.
+pub simd fn Lineup.find_partners(self, other: Lineup, edit found: List<u32>, meanwhile: fn()) {
+  found.clear()
+  found.grow_to(@size + 2 * lanes, gap)
+  edit partners = found[..@size + lanes - 1]
+  hashes = @hashes[..partners.size]
+  others = other.hashes[..other.size + lanes - 1]
+  sources = other.sources[..others.size]
+  var i: Size = 0, j: Size = 0
+  while i + lanes <= hashes.size and j + lanes <= others.size {
+    meanwhile()
 
-    row = load(hashes, at)
-    next = load(hashes, at + 1)
-    tied = lanes_where(k => (row[k] == next[k]) & (row[k] != gap))
-    order = load(lanes_in[Int(tied)], 0)
-    first = u32(at)
-    store(edit found, count, k => first +% order[k])
-    count += tied.count_ones()
-    at += lanes
+    // Each lane does a binary search of the other's row.
+    row = load(hashes, i)
+    facing = load(others, j)
+    var place = [u32(0); lanes]
+    for k in 0..lanes {
+      place[k] = if facing[3] >= row[k] { 0 } else { 4 }
+    }
+
+    for k in 0..lanes {
+      place[k] |= if facing[Int((place[k] | 1) % lanes)] >= row[k] { 0 } else { 2 }
+    }
+
+    for k in 0..lanes {
+      place[k] |= if facing[Int(place[k] % lanes)] >= row[k] { 0 } else { 1 }
+    }
+
+    // Sources rise with hashes, so the lowest is the first.
+    source_row = load(sources, j)
+    var best = load(partners, i)
+    for k in 0..lanes {
+      at = Int(place[k] % lanes)
+      best[k] = min(best[k], source_row[at] | if facing[at] == row[k] { 0 } else { gap })
+    }
+
+    store(edit partners, i, k => best[k])
+    step = Int(hashes[i + lanes - 1] <= others[j + lanes - 1]) * lanes
+    i += step
+    j += lanes - step
   }
 
-  count
+  // The gaps that end the two lineups have found each other.
+  store(edit found, @size, _ => gap)
 }
 
-// Two neighbors turn out to be one entry, whose cell is at `source`. This leaves a gap.
-pub inline fn Lineup.join(edit self, at: Int, other_at: Int, source: u32) {
-  @sources[at] = source
-  @hashes[other_at] = gap
-}
-
-// Closes the gaps that `join` has left.
-pub simd fn Lineup.close_up(edit self) {
-  end = @size
-  edit hashes = @hashes[..end + lanes]
-  edit sources = @sources[..end + lanes]
+// Takes out the entries that have a partner, and adds an offset to the sources of the rest.
+pub simd fn Lineup.keep_unpartnered(edit self, found: [u32], source_offset: u32) {
+  edit hashes = @hashes[..@size + lanes - 1]
+  edit sources = @sources[..hashes.size]
+  partners = found[..hashes.size]
   var size: Size = 0, at: Size = 0
-  while at < end {
+  while at + lanes <= hashes.size {
     invariant size <= at
 
     row = load(hashes, at)
     source_row = load(sources, at)
-    kept = lanes_where(k => row[k] != gap)
+    partner_row = load(partners, at)
+    kept = lanes_where(k => (partner_row[k] == gap) & (row[k] != gap))
     order = load(lanes_in[Int(kept)], 0)
     store(edit hashes, size, k => row[Int(order[k] % lanes)])
-    store(edit sources, size, k => source_row[Int(order[k] % lanes)])
+    store(edit sources, size, k => source_row[Int(order[k] % lanes)] +% source_offset)
     size += kept.count_ones()
     at += lanes
   }

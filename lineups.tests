@@ -20,23 +20,24 @@ fn sorted_hashes(picks: [u8]) -> List<u32> {
   picks.map(pick => if pick < 200 { u32(pick / 4) } else { gap - 1 - u32(pick % 8) }).sorted()
 }
 
-test "merging is a sort, and finds every tie" (left: List<u8>, right: List<u8>) {
+test "merging is a sort" (left: List<u8>, right: List<u8>) {
   lefts = gathered(sorted_hashes(left), gap, 0)
   rights = gathered(sorted_hashes(right), gap, u32(left.size))
-  var merged = Lineup.new(), ties = List<u32>()
+  var merged = Lineup.new()
   merged.merge(lefts, rights)
   all = merged.entries()
   expect all.is_sorted_by(entry => entry.0)
   expect all.sorted() == (lefts.entries() + rights.entries()).sorted()
+}
 
-  tie_count = merged.find_ties(edit ties)
-  tied =
-    List.filled_by(max(all.size - 1, 0), at => u32(at)).filter(at => all[at].0 == all[at + 1].0)
-  expect ties[..tie_count] == tied
+test "a partner is the first entry with the same hash" (left: List<u8>, right: List<u8>) {
+  var lefts = gathered(sorted_hashes(left), gap, 0), partners = List<u32>()
+  rights = sorted_hashes(right)
+  lefts.find_partners(gathered(rights, gap, 7), edit partners, () => {})
+  expected = lefts.entries().map(((hash, _)) => rights.find(hash).map(at => u32(at + 7)) else gap)
+  expect partners == expected + [gap; 2 * lanes]
 
-  for at in tied { merged.join(at, at + 1, all[at].1) }
-  merged.close_up()
-  var firsts = copy all
-  firsts.dedup_by(entry => entry.0)
-  expect merged.entries() == firsts
+  alone = lefts.entries().filter(((hash, _)) => not rights.has(hash))
+  lefts.keep_unpartnered(partners, 5)
+  expect lefts.entries() == alone.map(((hash, source)) => (hash, source + 5))
 }

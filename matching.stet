@@ -1,8 +1,11 @@
 // Operations that look for each of one store's keys in another, and need none of the other's own.
+import hint
+import ./cells { Cells, Extra }
 import ./counts
 import ./counts { Count }
 import ./keys { Form }
-import ./slots { Change, Layout }
+import ./lineups { lanes }
+import ./slots { Table, gap }
 import ./storing { Store }
 import ./sweeping { Sweep }
 
@@ -10,13 +13,20 @@ import ./sweeping { Sweep }
 // search for each key is clearly quicker than a sweep.
 const far_smaller = 4
 
+inline fn is_far_smaller<K: Equal + Copy, F: Form<K>>(
+  source: Store<K, F>,
+  other: Store<K, F>,
+) -> Bool {
+  far_smaller * source.slots.size < other.slots.size
+}
+
 pub fn intersection<K: Equal + Copy, F: Form<K>>(
   left: Store<K, F>,
   right: Store<K, F>,
 ) -> Store<K, F> {
   tested claim if 4 * min(left.slots.size, right.slots.size)
       < max(left.slots.size, right.slots.size) {
-    sweep never called
+    Sweep.advance never called
   }
 
   if left.slots.size <= right.slots.size {
@@ -26,50 +36,152 @@ pub fn intersection<K: Equal + Copy, F: Form<K>>(
   }
 }
 
-// Nearly every key may be left out, and a table that was sized for them all would slow each later
-// sweep. So the shared keys are listed first, and then laid out in a table that fits them.
+// Nearly every key may be left out of a result, and a table that was sized for them all would slow
+// each later sweep. So the survivors are listed first, and then laid out in a table that fits them.
+// One that has been struck off the list has a gap for its hash.
+type Survivors<X: Extra> { hashes: List<u32>, cells: Cells<X>, size: Size = 0, total: i128 = 0 }
+
+fn Survivors.new(most: Size) -> Survivors<X> {
+  var hashes = List<u32>()
+  hashes.reserve_exact(most + lanes)
+  Survivors { hashes, cells: Cells.new(most) }
+}
+
+fn Survivors.laid_out(take self) -> Table<X> {
+  @hashes.grow_by(lanes, gap)
+  Table.laid_out(@hashes, @cells, @size, @total)
+}
+
+// Goes straight to each of `source`'s keys in `other`, and keeps the count that `rule` makes of the
+// two unless it's zero.
+simd fn recount_by_probing<K: Equal + Copy, F: Form<K>>(
+  source: Store<K, F>,
+  other: Store<K, F>,
+  rule: fn(Count, Count) -> Count,
+) -> Store<K, F> {
+  var kept = Survivors<F>.new(source.slots.size)
+  _ = source.probe(other, (at, other_at, is_found) => {
+    count = rule(
+      source.slots.cells.count(at),
+      if is_found { other.slots.cells.count(other_at) } else { 0 },
+    )
+    if count > 0 {
+      kept.hashes.push(source.slots.hashes[at])
+      kept.cells.push(source.slots.cells.items[at], count)
+      kept.size += 1
+      kept.total += count
+    }
+
+    true
+  })
+
+  source.part(kept.laid_out())
+}
+
 fn shared_part<K: Equal + Copy, F: Form<K>>(
   smaller: Store<K, F>,
   larger: Store<K, F>,
 ) -> Store<K, F> {
-  var shared = List<Change>()
-  shared.reserve_exact(smaller.slots.size)
-  _ = find_shared(smaller, larger, :go_on, (at, own, other) => {
-    shared.push(Change { at, count: counts.intersection(own, other) })
-    true
-  })
-
-  var layout = Layout<F>.new(shared.size), total: i128 = 0
-  for Change { at, count } in shared {
-    layout.place(smaller.slots.hashes[at], smaller.slots.cells.items[at], count)
-    total += count
+  if is_far_smaller(smaller, larger) {
+    return recount_by_probing(smaller, larger, counts.intersection)
   }
 
-  smaller.part(layout.finish(total))
+  var kept = Survivors<F>.new(smaller.slots.size), lowest = List<Count>(), sources = List<u32>()
+  var both = Sweep.new(smaller.slots.hashes.size + larger.slots.hashes.size)
+  while both.advance(smaller, larger) {
+    both.recount(edit lowest, counts.intersection)
+    pick(edit kept.hashes, both.entries.hashes, both.shared_places())
+    sources.clear()
+    pick(edit sources, both.entries.sources, both.shared_places())
+    kept.cells.extend_recounted(smaller.slots.cells.items[both.own.start..], sources, lowest)
+    kept.size += lowest.size
+    kept.total += counts.total(lowest)
+  }
+
+  smaller.part(kept.laid_out())
+}
+
+fn pick(edit picked: List<u32>, items: [u32], places: [u32]) {
+  hint.no_inline()
+  for place in places { picked.push(items[place]) }
 }
 
 pub fn difference<K: Equal + Copy, F: Form<K>>(
   left: Store<K, F>,
   right: Store<K, F>,
 ) -> Store<K, F> {
-  var changes = List<Change>(), size = left.slots.size, total = left.slots.total
-  changes.reserve_exact(min(left.slots.size, right.slots.size))
-  _ = find_shared(left, right, :go_on, (at, own, other) => {
-    count = counts.difference(own, other)
-    changes.push(Change { at, count })
-    size -= Int(count == 0)
-    total -= own - count
-    true
-  })
+  if is_far_smaller(left, right) { return recount_by_probing(left, right, counts.difference) }
 
-  left.part(left.slots.changed(changes, size, total))
+  var kept = Survivors<F> {
+    ..Survivors<F>.new(left.slots.size),
+    size: left.slots.size,
+    total: left.slots.total,
+  }
+
+  var both = Sweep.new(left.slots.hashes.size + right.slots.hashes.size), rest = List<Count>()
+  while both.advance(left, right) {
+    first = kept.hashes.size
+    kept.hashes.extend(both.entries.hashes[..both.entries.size])
+    kept.cells.extend_by_sources(
+      left.slots.cells,
+      both.own.start,
+      both.entries.sources[..both.entries.size],
+    )
+    both.recount(edit rest, counts.difference)
+    kept.cells.set_counts(first, both.shared_places(), rest)
+    kept.size -= strike_zeros(edit kept.hashes[first..], both.shared_places(), rest)
+    kept.total += counts.total(rest) - counts.total(both.own_counts())
+  }
+
+  left.part(kept.laid_out())
+}
+
+// Returns how many were struck off.
+fn strike_zeros(edit hashes: [u32], places: [u32], rest: [Count]) -> Size {
+  require rest.size == places.size
+
+  hint.no_inline()
+  var struck: Size = 0
+  for k, count in rest {
+    hashes[places[k]] |= u32(Int(count == 0)) * gap
+    struck += Int(count == 0)
+  }
+
+  struck
 }
 
 // Whether `whole` has each key at least as often as `part` does.
 pub fn contains<K: Equal + Copy, F: Form<K>>(whole: Store<K, F>, part: Store<K, F>) -> Bool {
-  part.slots.size <= whole.slots.size
-    and part.slots.total <= whole.slots.total
-    and find_shared(part, whole, :stop, (_, own, other) => own <= other)
+  if part.slots.size > whole.slots.size or part.slots.total > whole.slots.total { return false }
+  if is_far_smaller(part, whole) { return contains_by_probing(whole, part) }
+
+  var both = Sweep.new(part.slots.hashes.size + whole.slots.hashes.size)
+  while both.advance(part, whole) {
+    if both.shared_size() < both.entries.size or exceeds(both.own_counts(), both.other_counts()) {
+      return false
+    }
+  }
+
+  true
+}
+
+simd fn exceeds(wanted: [Count], held: [Count]) -> Bool {
+  require held.size == wanted.size
+
+  var signs = 0
+  for k in 0..wanted.size { signs |= held[k] - wanted[k] }
+  signs < 0
+}
+
+simd fn contains_by_probing<K: Equal + Copy, F: Form<K>>(
+  whole: Store<K, F>,
+  part: Store<K, F>,
+) -> Bool {
+  part.probe(
+    whole,
+    (at, whole_at, is_found) => is_found
+      and part.slots.cells.count(at) <= whole.slots.cells.count(whole_at),
+  )
 }
 
 // If one contains the other and their totals agree, no count can differ.
@@ -78,61 +190,4 @@ pub fn have_same_counts<K: Equal + Copy, F: Form<K>>(
   right: Store<K, F>,
 ) -> Bool {
   left.slots.total == right.slots.total and contains(left, right)
-}
-
-// What a search does about an entry that's missing, or isn't accepted.
-type OnMiss = stop | go_on
-
-// Calls `accepts` with the slot and the two counts of each entry of `source` whose key `other` has,
-// in order of hash. Returns false if it stopped.
-inline fn find_shared<K: Equal + Copy, F: Form<K>>(
-  source: Store<K, F>,
-  other: Store<K, F>,
-  on_miss: OnMiss,
-  accepts: fn(Int, Count, Count) -> Bool,
-) -> Bool {
-  if far_smaller * source.slots.size < other.slots.size {
-    probe(source, other, on_miss, accepts)
-  } else {
-    sweep(source, other, on_miss, accepts)
-  }
-}
-
-simd fn probe<K: Equal + Copy, F: Form<K>>(
-  source: Store<K, F>,
-  other: Store<K, F>,
-  on_miss: OnMiss,
-  accepts: fn(Int, Count, Count) -> Bool,
-) -> Bool {
-  source.probe(other, (at, other_at, is_found) => {
-    is_accepted =
-      is_found and accepts(at, source.slots.cells.count(at), other.slots.cells.count(other_at))
-    is_accepted or on_miss is :go_on
-  })
-}
-
-// Walks through both tables together.
-fn sweep<K: Equal + Copy, F: Form<K>>(
-  source: Store<K, F>,
-  other: Store<K, F>,
-  on_miss: OnMiss,
-  accepts: fn(Int, Count, Count) -> Bool,
-) -> Bool {
-  var both = Sweep.new(source.slots, other.slots)
-  while both.advance(source.slots, other.slots) {
-    start = both.left.start
-    other_start = both.right.start - both.left.size()
-    var accepted = 0
-    both.match_up((own_source, other_source) => {
-      at = start + own_source
-      other_at = other_start + other_source
-      if not source.is_same(at, other, other_at) { return false }
-      accepted += Int(accepts(at, source.slots.cells.count(at), other.slots.cells.count(other_at)))
-      true
-    })
-
-    if on_miss is :stop and accepted < both.lefts.size { return false }
-  }
-
-  true
 }

@@ -1,7 +1,9 @@
 // Sums and unions, which keep every key of both stores.
 import ./cells { Cells }
+import ./counts
 import ./counts { Count }
 import ./keys { Form }
+import ./lineups { Lineup }
 import ./slots { Entry, Layout, with_spare }
 import ./storing { Store }
 import ./sweeping { Sweep }
@@ -67,27 +69,23 @@ fn sweep<K: Equal + Copy, F: Form<K>, E>(
   room: Size,
   combine: fn(Count, Count) -> Count fails E,
 ) -> Store<K, F> fails E {
-  var keys = take left.keys, layout = Layout<F>.new(room)
-  first_id = F.adopt(edit keys, take right.keys)
-  var total = left.slots.total + right.slots.total
-  var both = Sweep.new(left.slots, right.slots), cells = Cells<F>.new(0)
-  while both.advance(left.slots, right.slots) {
+  var layout = Layout<F>.new(room), total = left.slots.total + right.slots.total
+  var both = Sweep.new(left.slots.hashes.size + right.slots.hashes.size)
+  var cells = Cells<F>.new(0), combined = List<Count>(), merged = Lineup.new()
+  id_offset = F.next_id(left.keys)
+  while both.advance(right, left) {
+    both.recount(edit combined, combine)
+    total += counts.total(combined)
+      - counts.total(both.own_counts())
+      - counts.total(both.other_counts())
     cells.clear()
-    cells.extend(left.slots.cells, both.left.start, both.left.end, 0)
-    cells.extend(right.slots.cells, both.right.start, both.right.end, first_id)
-    both.match_up((at, other_at) => {
-      if not F.is_same(keys, cells.items[at], keys, cells.items[other_at]) { return false }
-      own = cells.count(at)
-      other = cells.count(other_at)
-      count = combine(own, other)
-      cells.set_count(at, count)
-      total += count - own - other
-      true
-    })
-
-    both.close_up()
-    layout.place_all(both.merged, cells, 0)
+    cells.extend(left.slots.cells, both.other.start, both.other.end, 0)
+    cells.extend(right.slots.cells, both.own.start, both.own.end, id_offset)
+    cells.set_counts(0, both.shared_partners(), combined)
+    both.merge_into(edit merged)
+    layout.place_all(merged, cells, 0)
   }
 
-  Store.of(layout.finish(total), keys)
+  F.adopt(edit left.keys, take right.keys)
+  Store.of(layout.finish(total), take left.keys)
 }

@@ -48,7 +48,9 @@ pub Scrambled<K> is Form<K> {
 
   fn keep(edit _keys: Keys<K, Self>, cell: Cell<Self>, take _key: K) -> Id { cell.id() }
 
-  fn adopt(edit _keys: Keys<K, Self>, take _others: Keys<K, Self>) -> Id { 0 }
+  fn adopt(edit _keys: Keys<K, Self>, take _others: Keys<K, Self>) {}
+
+  fn next_id(_keys: Keys<K, Self>) -> Id { 0 }
 
   fn key(_keys: Keys<K, Self>, hash: u32, cell: Cell<Self>) -> read K {
     K.from_hash(unscramble(u64(hash >> (id_bits - 32)) << id_bits | u64(cell.id())))
@@ -66,6 +68,8 @@ pub Scrambled<K> is Form<K> {
   ) -> Bool {
     cell.id() == other.id()
   }
+
+  fn is_plainly_same(cell: Cell<Self>, other: Cell<Self>) -> Bool { cell.id() == other.id() }
 
   fn is_wasteful(_keys: Keys<K, Self>, _used: Size) -> Bool { false }
 

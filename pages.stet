@@ -22,12 +22,12 @@ pub fn Pages.push(edit self, take text: Text) -> Size {
   id
 }
 
-// Returns how much the ids of the other's texts go up by.
-pub fn Pages.append(edit self, take other: Pages) -> Size {
-  first_id = @pages.size * page_size
+// `append` raises the ids of the other's texts by this.
+pub fn Pages.id_after_pages(self) -> Size { @pages.size * page_size }
+
+pub fn Pages.append(edit self, take other: Pages) {
   @size += other.size
   @pages.append(take other.pages)
-  first_id
 }
 
 // Returns a slice of one text. Returning the text itself would give a Str, which can't be passed on

@@ -196,47 +196,29 @@ pub inline fn Table.stretch_after(self, last: Stretch, width: u32) -> Stretch? {
   Stretch { start: last.end, end: @seek_from(max(last.end, @home(limit)), limit), limit }
 }
 
+// Starts to load a row of slots.
+pub inline fn Table.prefetch_row(self, at: Int) {
+  @hashes.prefetch(at)
+  @cells.items.prefetch(at)
+  @cells.items.prefetch(at + lanes / 2)
+}
+
 // Returns a stretch's hashes, and a row more.
 pub inline fn Table.rows_of(self, stretch: Stretch) -> [u32] {
   @hashes[stretch.start..stretch.end + lanes]
 }
 
 fn Table.resize(edit self) {
-  var layout = Layout<X>.new(with_spare(@size))
-  var lineup = Lineup.new(), last = Stretch {}
-  width = stretch_width(@hashes.size)
-  while @stretch_after(last, width) is some(stretch) {
-    lineup.gather(@rows_of(stretch), stretch.limit, 0)
-    layout.place_all(lineup, @cells, stretch.start)
-    last = stretch
-  }
-
-  self = layout.finish(@total)
+  self = Table.laid_out(@hashes, @cells, with_spare(@size), @total)
 }
 
-// A new count for the entry in a slot.
-pub data Change { at: Size, count: Count }
-
-// Returns a table with the changes made, and without the entries that come to zero. The changes are
-// in order of hash, and `size` and `total` are what they leave.
-pub fn Table.changed(self, changes: [Change], size: Size, total: i128) -> Table<X> {
-  var layout = Layout<X>.new(size), lineup = Lineup.new(), last = Stretch {}
-  var hashes = List<u32>(), cells = Cells<X>.new(0), done = 0
-  width = stretch_width(@hashes.size)
-  while @stretch_after(last, width) is some(stretch) {
-    hashes.clear()
-    hashes.extend(@rows_of(stretch))
-    cells.clear()
-    cells.extend(@cells, stretch.start, stretch.end, 0)
-    while changes.get(done) is some(Change { at, count }) and at < stretch.end {
-      cells.set_count(at - stretch.start, count)
-      hashes[at - stretch.start] |= if count == 0 { gap } else { 0 }
-      done += 1
-    }
-
-    lineup.gather(hashes, stretch.limit, 0)
-    layout.place_all(lineup, cells, 0)
-    last = stretch
+// Makes a table of the entries in a row of slots, which is in order of hash and ends with a row of
+// gaps. `total` is the sum of their counts.
+pub fn Table.laid_out(hashes: [u32], cells: Cells<X>, room: Size, total: i128) -> Table<X> {
+  var layout = Layout<X>.new(room), lineup = Lineup.new()
+  for start in 0..hashes.size by stretch_slots {
+    lineup.gather(hashes[start..].first_items(stretch_slots), gap, 0)
+    layout.place_all(lineup, cells, start)
   }
 
   layout.finish(total)

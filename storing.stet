@@ -69,6 +69,12 @@ pub fn Store.remove(edit self, print: Print<F>, key: K, count: Count) -> Count {
   held
 }
 
+// Searches another store for the key of one of this store's entries.
+pub inline fn Store.search_in(self, other: Store<K, F>, at: Int) -> (Int, Bool) {
+  wanted = @slots.cells.items[at]
+  other.slots.search(@slots.hashes[at], cell => F.is_same(@keys, wanted, other.keys, cell))
+}
+
 // Goes straight to each key's home in `other`, by its stored hash. `visit` is given the entry's
 // slot and what the search returned, in order of hash. This stops and returns false as soon as it
 // does.
@@ -84,9 +90,7 @@ pub inline fn Store.probe(self, other: Store<K, F>, visit: fn(Int, Int, Bool) ->
     while entries != 0 {
       at = start + masks.first_set_bit(entries)
       entries = masks.clear_first_set_bit(entries)
-      wanted = @slots.cells.items[at]
-      (other_at, is_found) =
-        other.slots.search(@slots.hashes[at], cell => F.is_same(@keys, wanted, other.keys, cell))
+      (other_at, is_found) = @search_in(other, at)
       if not visit(at, other_at, is_found) { return false }
     }
   }

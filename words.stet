@@ -71,9 +71,11 @@ pub Word is Form<Text> {
     keys.shared.push(key)
   }
 
-  fn adopt(edit keys: Keys<Text, Word>, take others: Keys<Text, Word>) -> Id {
+  fn adopt(edit keys: Keys<Text, Word>, take others: Keys<Text, Word>) {
     keys.shared.append(take others.shared)
   }
+
+  fn next_id(keys: Keys<Text, Word>) -> Id { keys.shared.id_after_pages() }
 
   fn key(keys: Keys<Text, Word>, _hash: u32, cell: Cell<Word>) -> read Text {
     keys.shared.at(cell.id())[0]
@@ -97,6 +99,10 @@ pub Word is Form<Text> {
     cell.extra == other.extra
       and (cell.extra.is_spelled()
         or keys.shared.at(cell.id())[0] == others.shared.at(other.id())[0])
+  }
+
+  fn is_plainly_same(cell: Cell<Word>, other: Cell<Word>) -> Bool {
+    (cell.extra.front == other.extra.front) & cell.extra.is_spelled()
   }
 
   fn is_wasteful(keys: Keys<Text, Word>, used: Size) -> Bool {
