@@ -31,9 +31,9 @@ const margin = lanes
 const usual_spill = 64
 
 // Sweeps go through about this many slots at a time, so that their work stays in the first cache.
-const stretch_slots = 768
+const stretch_slots = 1024
 
-pub fn Table.new() -> Table<X> { Layout<X>.new(0).finish(0) }
+pub fn Table.new() -> Table<X> { Layout<X>.new(with_spare(0)).finish(0) }
 
 fn Table.grow_to(edit self, slots: Int) {
   @hashes.grow_to(slots, gap)
@@ -43,9 +43,9 @@ fn Table.grow_to(edit self, slots: Int) {
 pub inline fn Table.has_room_for(self, size: Int) -> Bool { 5 * size <= 4 * @homes }
 
 // The room that a growing table gets, which leaves it far from both full and sparse.
-pub fn with_spare(size: Size) -> Size { size + size / 2 + 6 }
+pub fn with_spare(size: Size) -> Size { size + max(size / 3, min(size, 32) + 12) }
 
-fn Table.is_sparse(self) -> Bool { @homes > 8 * (@size + 1) }
+fn Table.is_sparse(self) -> Bool { @homes > 8 * (@size + 2) }
 
 // Scales the range of hashes down to the range of homes, by one multiplication that can't overflow.
 type Scale { factor: u32, shift: Int where 0 <= it <= 32 }
