@@ -25,7 +25,7 @@ pub inline fn Cell.with_id(self, id: Id) -> Cell<X> {
 
 pub inline fn Cell.low_count(self) -> Count { Int(@bits & count_mask) }
 
-inline fn Cell.with_low_count(self, count: Count) -> Cell<X> {
+pub inline fn Cell.with_low_count(self, count: Count) -> Cell<X> {
   Cell { bits: (@bits & ~count_mask) | u64(count & count_mask), extra: @extra }
 }
 
@@ -42,6 +42,8 @@ pub fn Cells.new(capacity: Size) -> Cells<X> {
 // Whether each cell is known to hold the whole of its count.
 pub inline fn Cells.is_narrow(self) -> Bool { @high_counts.is_empty() }
 
+pub inline fn Cells.holds_whole(self, count: Count) -> Bool { count <= count_mask and @is_narrow() }
+
 pub inline fn Cells.count(self, at: Int) -> Count {
   low = @items[at].low_count()
   if @is_narrow() { low } else { @high_counts[at] << count_bits | low }
@@ -55,12 +57,20 @@ pub inline fn Cells.set(edit self, at: Int, cell: Cell<X>, count: Count) {
 pub inline fn Cells.set_count(edit self, at: Int, count: Count) {
   edit bits = @items[at].bits
   bits = (bits & ~count_mask) | u64(count & count_mask)
-  if count > count_mask or not @is_narrow() { @set_high_count(at, count >> count_bits) }
+  if not @holds_whole(count) { @set_high_count(at, count >> count_bits) }
 }
 
 fn Cells.set_high_count(edit self, at: Int, high: Int) {
   @high_counts.grow_to(@items.size, 0)
   @high_counts[at] = high
+}
+
+// Catches up with a cell that was inserted at `at`, which moved those up to `end` along by one.
+pub fn Cells.insert_high_count(edit self, at: Int, end: Int, count: Count) {
+  hint.no_inline()
+  @high_counts.grow_to(@items.size, 0)
+  @high_counts.copy_items(at, at + 1, end - at - 1)
+  @high_counts[at] = count >> count_bits
 }
 
 // Copies `size` cells to another place in the row.
@@ -125,7 +135,7 @@ pub fn Cells.set_counts(edit self, start: Size, places: [u32], counts: [Count]) 
     all_bits |= count
   }
 
-  if all_bits <= count_mask and @is_narrow() { return }
+  if @holds_whole(all_bits) { return }
   for k, count in counts { @set_count(start + places[k], count) }
 }
 
@@ -141,6 +151,6 @@ pub fn Cells.extend_recounted(edit self, cells: [Cell<X>], sources: [u32], count
     all_bits |= count
   }
 
-  if all_bits <= count_mask and @is_narrow() { return }
+  if @holds_whole(all_bits) { return }
   for k, count in counts { @set_count(first + k, count) }
 }

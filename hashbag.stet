@@ -92,7 +92,7 @@ pub fn Bag.remove(edit self, key: K, count: Count = 1) -> ignorable Count {
 }
 
 // Returns a bag in which each key's count is its two counts added up.
-pub fn Bag.sum(take self, take other: Bag<K>) -> Bag<K> fails Overflow {
+pub fn Bag.sum(take self, other: Bag<K>) -> Bag<K> fails Overflow {
   claim hash_of never called
   tested claim if succeeds { follows(result, self, other, (a, b) => a + b) }
   tested claim fails == @entries().any(((key, count)) => count + other.count(key) >= 1 << 63)
@@ -101,7 +101,7 @@ pub fn Bag.sum(take self, take other: Bag<K>) -> Bag<K> fails Overflow {
 }
 
 // Returns a bag in which each key has the larger of its two counts.
-pub fn Bag.union(take self, take other: Bag<K>) -> Bag<K> {
+pub fn Bag.union(take self, other: Bag<K>) -> Bag<K> {
   claim hash_of never called
   tested claim follows(result, self, other, (a, b) => max(a, b))
 

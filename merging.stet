@@ -15,19 +15,25 @@ const far_larger = 8
 // it mustn't return zero.
 pub fn merge<K: Equal + Copy, F: Form<K>, E>(
   take left: Store<K, F>,
-  take right: Store<K, F>,
+  right: Store<K, F>,
   combine: fn(Count, Count) -> Count fails E,
 ) -> Store<K, F> fails E {
-  if left.slots.size < right.slots.size { swap(edit left, edit right) }
-
   // At least half of this room is used, so it isn't worth a pass to count the shared keys first.
   room = left.slots.size + right.slots.size
-  if left.slots.size <= far_larger * right.slots.size { return sweep(left, right, room, combine) }
+  if left.slots.size > far_larger * right.slots.size {
+    // A bag that's given a few keys is likely to be given more, so it's left with room to spare.
+    if not left.slots.has_room_for(room) { return sweep(left, right, with_spare(room), combine) }
+    absorb(edit left, copy right, combine)
+    return left
+  }
 
-  // A bag that's given a few keys is likely to be given more, so it's left with room to spare.
-  if not left.slots.has_room_for(room) { return sweep(left, right, with_spare(room), combine) }
-  absorb(edit left, right, combine)
-  left
+  if right.slots.size > far_larger * left.slots.size and right.slots.has_room_for(room) {
+    var large = copy right
+    absorb(edit large, left, combine)
+    return large
+  }
+
+  sweep(left, right, room, combine)
 }
 
 // Makes one pass over the larger table, which skips the slots that don't change.
@@ -53,19 +59,18 @@ fn absorb<K: Equal + Copy, F: Form<K>, E>(
     })
   }
 
-  large.slots.edit_value((edit slots) => {
-    for (at, large_at) in shared {
-      slots.set_count(large_at, combine(slots.cells.count(large_at), small.slots.cells.count(at)))
-    }
+  for (at, large_at) in shared {
+    count = combine(large.slots.cells.count(large_at), small.slots.cells.count(at))
+    large.slots.set_count(large_at, count)
+  }
 
-    slots.insert_all(entries)
-  })
+  large.slots.insert_all(entries)
 }
 
 // Sweeps both tables together, and places each stretch as it's passed.
 fn sweep<K: Equal + Copy, F: Form<K>, E>(
   take left: Store<K, F>,
-  take right: Store<K, F>,
+  right: Store<K, F>,
   room: Size,
   combine: fn(Count, Count) -> Count fails E,
 ) -> Store<K, F> fails E {
@@ -86,6 +91,6 @@ fn sweep<K: Equal + Copy, F: Form<K>, E>(
     layout.place_all(merged, cells, 0)
   }
 
-  F.adopt(edit left.keys, take right.keys)
+  F.adopt(edit left.keys, copy right.keys)
   Store.of(layout.finish(total), take left.keys)
 }

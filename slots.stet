@@ -107,19 +107,22 @@ pub inline fn Table.set_count(edit self, at: Int, count: Count) {
 pub inline fn Table.insert(edit self, slot: Int, hash: Hash, cell: Cell<X>, count: Count) {
   var at = slot
   if not @has_room_for(@size + 1) {
+    hint.cold_path()
     @resize()
     at = @seek(hash)
   }
 
   // The entries from here to the next gap each move up by one.
-  var end = at, moving: u32 = hash
+  edit hashes = @hashes[..]
+  edit cells = @cells.items[..hashes.size]
+  var end = at, moving: u32 = hash, moving_cell = cell.with_low_count(count)
   while moving != gap {
-    swap(edit moving, edit @hashes[end])
+    swap(edit moving, edit hashes[end])
+    swap(edit moving_cell, edit cells[end])
     end += 1
   }
 
-  @cells.shift(at, at + 1, end - at - 1)
-  @cells.set(at, cell, count)
+  if not @cells.holds_whole(count) { @cells.insert_high_count(at, end, count) }
   if end + margin > @hashes.size { @grow_to(end + margin) }
   @size += 1
   @total += count
@@ -209,6 +212,7 @@ pub inline fn Table.rows_of(self, stretch: Stretch) -> [u32] {
 }
 
 fn Table.resize(edit self) {
+  hint.no_inline()
   self = Table.laid_out(@hashes, @cells, with_spare(@size), @total)
 }
 

@@ -6,26 +6,24 @@ import ./counts { Count, Overflow }
 import ./keys { Form, Keys, pick }
 import ./slots { Hash, Table, gap }
 
-// The slots are shared until one bag changes them, so a sum can take a bag that its caller still
-// needs without copying it.
-pub data Store<K: Equal + Copy, F: Form<K>> { slots: Frozen<Table<F>>, keys: Keys<K, F> }
+pub data Store<K: Equal + Copy, F: Form<K>> { slots: Table<F>, keys: Keys<K, F> }
 
 // What hashing makes of a key: its hash, and the cell that it starts with.
 pub data Print<X: Extra> { hash: Hash, cell: Cell<X> }
 
-pub fn Store.new() -> Store<K, F> { Store { slots: Frozen.of(Table<F>.new()), keys: Keys.new() } }
+pub fn Store.new() -> Store<K, F> { Store { slots: Table.new(), keys: Keys.new() } }
 
 // Makes a store that takes over `keys`, or just those that the slots use if the rest are too many.
 pub fn Store.of(take slots: Table<F>, take keys: Keys<K, F>) -> Store<K, F> {
   if F.is_wasteful(keys, slots.size) { F.keep_only(edit keys, edit slots) }
-  Store { slots: Frozen.of(slots), keys }
+  Store { slots, keys }
 }
 
 // Makes a store whose keys are all among this one's.
 pub fn Store.part(self, take slots: Table<F>) -> Store<K, F> {
   is_shared = F.is_cheap_to_copy and not F.is_wasteful(@keys, slots.size)
   keys = if is_shared { copy @keys } else { pick<K, F>(edit slots, @keys) }
-  Store { slots: Frozen.of(slots), keys }
+  Store { slots, keys }
 }
 
 inline fn Store.search(self, print: Print<F>, key: K) -> (Int, Bool) {
@@ -43,11 +41,10 @@ pub fn Store.add(edit self, print: Print<F>, key: K, count: Count) fails Overflo
   if count == 0 { return }
   (at, is_found) = @search(print, key)
   if is_found {
-    raised = counts.sum(@slots.cells.count(at), count)
-    @slots.edit_value((edit slots) => slots.set_count(at, raised))
+    @slots.set_count(at, counts.sum(@slots.cells.count(at), count))
   } else {
     cell = print.cell.with_id(F.keep(edit @keys, print.cell, key))
-    @slots.edit_value((edit slots) => slots.insert(at, print.hash, cell, count))
+    @slots.insert(at, print.hash, cell, count)
   }
 }
 
@@ -57,15 +54,12 @@ pub fn Store.remove(edit self, print: Print<F>, key: K, count: Count) -> Count {
   if not is_found { return 0 }
   held = @slots.cells.count(at)
   if held > count {
-    @slots.edit_value((edit slots) => slots.set_count(at, held - count))
+    @slots.set_count(at, held - count)
     return count
   }
 
-  @slots.edit_value((edit slots) => {
-    slots.vacate(at)
-    if F.is_wasteful(@keys, slots.size) { F.keep_only(edit @keys, edit slots) }
-  })
-
+  @slots.vacate(at)
+  if F.is_wasteful(@keys, @slots.size) { F.keep_only(edit @keys, edit @slots) }
   held
 }
 
