@@ -27,6 +27,9 @@ pub trait Form<K>: Extra {
 
   key(keys: Keys<K, Self>, hash: u32, cell: Cell<Self>) -> read K
 
+  // Starts to load a key. A gap's cell does no harm.
+  prefetch(keys: Keys<K, Self>, cell: Cell<Self>) uses nothing
+
   // Whether a cell that has the key's hash stands for that key. `wanted` is the key's own cell.
   is_key(keys: Keys<K, Self>, cell: Cell<Self>, wanted: Cell<Self>, key: K) -> Bool
 
@@ -51,7 +54,10 @@ pub trait Form<K>: Extra {
 // Returns copies of the keys that the slots use, and gives the slots their new ids.
 pub fn pick<K: Copy, F: Form<K>>(edit slots: Table<F>, source: Keys<K, F>) -> Keys<K, F> {
   var picked = Keys<K, F>.new()
-  slots.renumber((hash, cell) => F.keep(edit picked, cell, F.key(source, hash, cell)))
+  slots.renumber(
+    cell => F.prefetch(source, cell),
+    (hash, cell) => F.keep(edit picked, cell, F.key(source, hash, cell)),
+  )
   picked
 }
 
@@ -81,6 +87,8 @@ pub Listed<K> is Form<K> {
 
   fn key(keys: Keys<K, Self>, _hash: u32, cell: Cell<Self>) -> read K { keys.list[cell.id()] }
 
+  inline fn prefetch(keys: Keys<K, Self>, cell: Cell<Self>) { keys.list.prefetch(cell.id()) }
+
   fn is_key(keys: Keys<K, Self>, cell: Cell<Self>, _wanted: Cell<Self>, key: K) -> Bool {
     keys.list[cell.id()] == key
   }
@@ -101,10 +109,13 @@ pub Listed<K> is Form<K> {
   // With `pick`, the new keys would count as borrowing the old ones.
   fn keep_only(edit keys: Keys<K, Self>, edit slots: Table<Self>) {
     var used = List<K>()
-    slots.renumber((_, cell) => {
-      used.push(keys.list[cell.id()])
-      used.size - 1
-    })
+    slots.renumber(
+      cell => keys.list.prefetch(cell.id()),
+      (_, cell) => {
+        used.push(keys.list[cell.id()])
+        used.size - 1
+      },
+    )
 
     keys.list = used
   }

@@ -40,6 +40,7 @@ pub Entries<K, F> is Iterator {
       @at = Int(@counter.reverse_bits() >> (64 - @counter_bits)) * block_size
       @block_end = min(@at + block_size, @stored.slots.hashes.size)
       @counter += 1
+      for at in @at..@block_end { @stored.prefetch_key(at) }
     }
   }
 }

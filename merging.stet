@@ -48,6 +48,7 @@ fn absorb<K: Equal + Copy, F: Form<K>, E>(
     true
   })
 
+  for at in fresh { small.prefetch_key(at) }
   var entries = List<Entry<F>>()
   for at in fresh {
     cell = small.slots.cells.items[at]

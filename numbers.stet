@@ -56,6 +56,8 @@ pub Scrambled<K> is Form<K> {
     K.from_hash(unscramble(u64(hash >> (id_bits - 32)) << id_bits | u64(cell.id())))
   }
 
+  inline fn prefetch(_keys: Keys<K, Self>, _cell: Cell<Self>) {}
+
   fn is_key(_keys: Keys<K, Self>, cell: Cell<Self>, wanted: Cell<Self>, _key: K) -> Bool {
     cell.id() == wanted.id()
   }

@@ -33,3 +33,7 @@ pub fn Pages.append(edit self, take other: Pages) {
 // Returns a slice of one text. Returning the text itself would give a Str, which can't be passed on
 // as a `read Text`.
 pub inline fn Pages.at(self, id: Size) -> [Text] { @pages[id / page_size][id % page_size..][..1] }
+
+pub inline fn Pages.prefetch(self, id: Size) {
+  if @pages.get(id / page_size) is some(page) { page.prefetch(id % page_size) }
+}

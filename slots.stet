@@ -177,9 +177,12 @@ pub fn Table.vacate(edit self, start: Int) {
   if @is_sparse() { @resize() }
 }
 
-// Gives each entry a new id.
-pub fn Table.renumber(edit self, id_for: fn(u32, Cell<X>) -> Id) {
+// Gives each entry a new id. `prepare` is shown the cells some way ahead, whether or not they're
+// gaps.
+pub fn Table.renumber(edit self, prepare: fn(Cell<X>), id_for: fn(u32, Cell<X>) -> Id) {
   for at, hash in @hashes {
+    if @cells.items.get(at + 32) is some(coming) { prepare(coming) }
+
     edit cell = @cells.items[at]
     if hash != gap { cell = cell.with_id(id_for(hash, cell)) }
   }

@@ -97,6 +97,8 @@ pub fn Store.key(self, at: Int) -> read K {
   F.key(@keys, @slots.hashes[at], @slots.cells.items[at])
 }
 
+pub inline fn Store.prefetch_key(self, at: Int) { F.prefetch(@keys, @slots.cells.items[at]) }
+
 // Whether two entries that have the same hash have the same key.
 pub inline fn Store.is_same(self, at: Int, other: Store<K, F>, other_at: Int) -> Bool {
   F.is_same(@keys, @slots.cells.items[at], other.keys, other.slots.cells.items[other_at])

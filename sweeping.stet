@@ -122,6 +122,11 @@ fn Sweep.settle<K: Equal + Copy, F: Form<K>>(
   own: Store<K, F>,
   other: Store<K, F>,
 ) {
+  for doubt in @doubts[..doubt_count] {
+    own.prefetch_key(@own.start + @entries.sources[@shared.sources[doubt]])
+    other.prefetch_key(@other.start + @shared.hashes[doubt])
+  }
+
   var is_right = own.slots.cells.is_narrow() and other.slots.cells.is_narrow()
   for doubt in @doubts[..doubt_count] {
     place = @shared.sources[doubt]

@@ -81,6 +81,8 @@ pub Word is Form<Text> {
     keys.shared.at(cell.id())[0]
   }
 
+  inline fn prefetch(keys: Keys<Text, Word>, cell: Cell<Word>) { keys.shared.prefetch(cell.id()) }
+
   inline fn is_key(
     keys: Keys<Text, Word>,
     cell: Cell<Word>,
