@@ -5,7 +5,7 @@ import ./counts
 import ./counts { Count }
 import ./keys { Form }
 import ./lineups { lanes }
-import ./slots { Table, gap }
+import ./slots { Table, gap, handful }
 import ./storing { Store }
 import ./sweeping { Sweep }
 
@@ -13,11 +13,13 @@ import ./sweeping { Sweep }
 // search for each key is clearly quicker than a sweep.
 const far_smaller = 4
 
-inline fn is_far_smaller<K: Equal + Copy, F: Form<K>>(
+// For a handful of entries, probing is also quicker than setting up a sweep.
+inline fn is_worth_probing<K: Equal + Copy, F: Form<K>>(
   source: Store<K, F>,
   other: Store<K, F>,
 ) -> Bool {
   far_smaller * source.slots.size < other.slots.size
+    or source.slots.size + other.slots.size <= handful
 }
 
 pub fn intersection<K: Equal + Copy, F: Form<K>>(
@@ -82,7 +84,7 @@ fn shared_part<K: Equal + Copy, F: Form<K>>(
   smaller: Store<K, F>,
   larger: Store<K, F>,
 ) -> Store<K, F> {
-  if is_far_smaller(smaller, larger) {
+  if is_worth_probing(smaller, larger) {
     return recount_by_probing(smaller, larger, counts.intersection)
   }
 
@@ -110,7 +112,7 @@ pub fn difference<K: Equal + Copy, F: Form<K>>(
   left: Store<K, F>,
   right: Store<K, F>,
 ) -> Store<K, F> {
-  if is_far_smaller(left, right) { return recount_by_probing(left, right, counts.difference) }
+  if is_worth_probing(left, right) { return recount_by_probing(left, right, counts.difference) }
 
   var kept = Survivors<F> {
     ..Survivors<F>.new(left.slots.size),
@@ -153,7 +155,7 @@ fn strike_zeros(edit hashes: [u32], places: [u32], rest: [Count]) -> Size {
 // Whether `whole` has each key at least as often as `part` does.
 pub fn contains<K: Equal + Copy, F: Form<K>>(whole: Store<K, F>, part: Store<K, F>) -> Bool {
   if part.slots.size > whole.slots.size or part.slots.total > whole.slots.total { return false }
-  if is_far_smaller(part, whole) { return contains_by_probing(whole, part) }
+  if is_worth_probing(part, whole) { return contains_by_probing(whole, part) }
 
   var both = Sweep.new(part.slots.hashes.size + whole.slots.hashes.size)
   while both.advance(part, whole) {

@@ -4,7 +4,7 @@ import ./counts
 import ./counts { Count }
 import ./keys { Form }
 import ./lineups { Lineup }
-import ./slots { Entry, Layout, with_spare }
+import ./slots { Entry, Layout, gap, handful, with_spare }
 import ./storing { Store }
 import ./sweeping { Sweep }
 
@@ -20,6 +20,7 @@ pub fn merge<K: Equal + Copy, F: Form<K>, E>(
 ) -> Store<K, F> fails E {
   // At least half of this room is used, so it isn't worth a pass to count the shared keys first.
   room = left.slots.size + right.slots.size
+  if room <= handful { return sweep_handful(left, right, combine) }
   if left.slots.size > far_larger * right.slots.size {
     // A bag that's given a few keys is likely to be given more, so it's left with room to spare.
     if not left.slots.has_room_for(room) { return sweep(left, right, with_spare(room), combine) }
@@ -94,4 +95,35 @@ fn sweep<K: Equal + Copy, F: Form<K>, E>(
 
   F.adopt(edit left.keys, copy right.keys)
   Store.of(layout.finish(total), take left.keys)
+}
+
+// Sweeps two small tables together, and places each entry as it's passed.
+fn sweep_handful<K: Equal + Copy, F: Form<K>, E>(
+  take left: Store<K, F>,
+  right: Store<K, F>,
+  combine: fn(Count, Count) -> Count fails E,
+) -> Store<K, F> fails E {
+  var layout = Layout<F>.new(left.slots.size + right.slots.size), added: i128 = 0, next = 0
+  id_offset = F.next_id(left.keys)
+  for at, hash in right.slots.hashes {
+    if hash == gap { continue }
+    count = right.slots.cells.count(at)
+    (left_at, is_found) = right.search_in(left, at)
+    if is_found {
+      left.slots.set_count(left_at, combine(left.slots.cells.count(left_at), count))
+      continue
+    }
+
+    // The left entries that have the same hash wait, since their counts may still change.
+    end = left.slots.seek(hash)
+    layout.place_slots(left.slots.hashes[..end], left.slots.cells, next)
+    next = end
+    cell = right.slots.cells.items[at]
+    layout.place(hash, cell.with_id(cell.id() + id_offset), count)
+    added += count
+  }
+
+  layout.place_slots(left.slots.hashes, left.slots.cells, next)
+  F.adopt(edit left.keys, copy right.keys)
+  Store.of(layout.finish(left.slots.total + added), take left.keys)
 }

@@ -33,6 +33,9 @@ const usual_spill = 64
 // Sweeps go through about this many slots at a time, so that their work stays in the first cache.
 const stretch_slots = 1024
 
+// Up to this many entries, plain loops are quicker than vector code, which has lists to allocate.
+pub const handful = 64
+
 pub fn Table.new() -> Table<X> { Layout<X>.new(with_spare(0)).finish(0) }
 
 fn Table.grow_to(edit self, slots: Int) {
@@ -222,7 +225,13 @@ fn Table.resize(edit self) {
 // Makes a table of the entries in a row of slots, which is in order of hash and ends with a row of
 // gaps. `total` is the sum of their counts.
 pub fn Table.laid_out(hashes: [u32], cells: Cells<X>, room: Size, total: i128) -> Table<X> {
-  var layout = Layout<X>.new(room), lineup = Lineup.new()
+  var layout = Layout<X>.new(room)
+  if hashes.size <= handful {
+    layout.place_slots(hashes, cells, 0)
+    return layout.finish(total)
+  }
+
+  var lineup = Lineup.new()
   for start in 0..hashes.size by stretch_slots {
     lineup.gather(hashes[start..].first_items(stretch_slots), gap, 0)
     layout.place_all(lineup, cells, start)
@@ -265,6 +274,13 @@ pub inline fn Layout.place(edit self, hash: u32, cell: Cell<X>, count: Count) {
   @filling.cells.set(at, cell, count)
   @filling.size += 1
   @next = at + 1
+}
+
+// Places the entries in a row of slots, from `start` on.
+pub fn Layout.place_slots(edit self, hashes: [u32], cells: Cells<X>, start: Int) {
+  for at in start..hashes.size {
+    if hashes[at] != gap { @place(hashes[at], cells.items[at], cells.count(at)) }
+  }
 }
 
 // Places each entry of a lineup. Its cell is the one that its source counts from `start`.
