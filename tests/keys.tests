@@ -2,6 +2,7 @@
 import random
 import ../hashbag { Bag, Hashed }
 import ../numbers { unscramble }
+import ../words { spelled_print }
 import ./plain { Twin, Way }
 
 const most = (1 << 63) - 1
@@ -98,6 +99,51 @@ test "large bags agree with the plain version" {
   other_size = each(40, 900)
   expect_large(1000, other_size, number)
   expect_large(1000, other_size, word)
+}
+
+// Every three share a hash, so each stretch of a sweep has partners that turn out to be wrong.
+fn tripled_number(id: Int) -> u64 {
+  unscramble((u64(id / 3) *% 0x9e37_79b9) <<% 32 | u64(id % 3))
+}
+
+test "large bags whose keys collide agree with the plain version" {
+  set_time_limit(120s)
+  expect_large(1000, each(40, 900), tripled_number)
+}
+
+// A search found these. The first two share a hash, the next two share all 64 bits of theirs, and
+// the last would have had the hash that marks a gap.
+const rare_words = [
+  "mfgdywtxAeWW", "lbsjhlli8tjh", "sixteen bytes ab", "ocihjpnbqSZ98elK", "attrdowu4XTz",
+]
+
+test "words that collide are told apart" {
+  expect spelled_print(rare_words[0])?.hash == 7 and spelled_print(rare_words[1])?.hash == 7
+  expect rare_words[2].hash() == rare_words[3].hash() and spelled_print(rare_words[4]) is none
+
+  // The other words make the bags large enough for vector code, or far apart in size.
+  (left_size, right_size) = each((0, 0), (40, 40), (99, 0))
+  var left = Twin<Text>.new(), right = Twin<Text>.new()
+  for id in 0..left_size { left.add("{id}", 1) }
+  for id in 0..right_size { right.add("{id}", 1) }
+  for id in [0, 2, 4] { left.add(rare_words[id], 2) }
+  for id in [1, 3, 4, 0, 2] {
+    right.add(rare_words[id], 1)
+    left.expect_compares(right)
+    for way in Way.all { _ = left.combine(way, right) }
+  }
+}
+
+test "a sum of large bags can outgrow its cells, and fails only past the largest Int" {
+  var left = Twin<Int>.new(), right = Twin<Int>.new()
+  for id in 0..each(50, 500) { left.add(id, 1 << 23) }
+  for id in 25..75 { right.add(id, (1 << 23) - id % 2) }
+  expect left.combine(:sum, right) is not none
+  right.add(30, most - (1 << 24))
+  expect left.combine(:sum, right) is not none
+  right.add(30, 1)
+  expect left.combine(:sum, right) is none and right.combine(:sum, left) is none
+  left.expect_same()
 }
 
 fn expect_listed<K: Hashed + Ordered + Owned>(keys: [K]) {
