@@ -73,10 +73,10 @@ pub fn Cells.insert_high_count(edit self, at: Int, end: Int, count: Count) {
   @high_counts[at] = count >> count_bits
 }
 
-// Copies `size` cells to another place in the row.
-pub inline fn Cells.shift(edit self, start: Int, to: Int, size: Int) {
-  @items.copy_items(start, to, size)
-  if not @is_narrow() { @high_counts.copy_items(start, to, size) }
+// Moves the `size` cells after `at` back by one.
+pub fn Cells.shift_back(edit self, at: Int, size: Int) {
+  @items.copy_items(at + 1, at, size)
+  if not @is_narrow() { @high_counts.copy_items(at + 1, at, size) }
 }
 
 pub fn Cells.grow_to(edit self, size: Int) {

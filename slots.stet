@@ -174,7 +174,7 @@ pub fn Table.vacate(edit self, start: Int) {
   }
 
   @hashes[at] = gap
-  @cells.shift(start + 1, start, at - start)
+  @cells.shift_back(start, at - start)
 
   // A sweep visits every slot, so a table mustn't stay much larger than what it holds.
   if @is_sparse() { @resize() }

@@ -11,6 +11,8 @@ pub data Store<K: Equal + Copy, F: Form<K>> { slots: Table<F>, keys: Keys<K, F> 
 // What hashing makes of a key: its hash, and the cell that it starts with.
 pub data Print<X: Extra> { hash: Hash, cell: Cell<X> }
 
+pub fn Print.blank() -> Print<X> { Print { hash: 0, cell: Cell.new(0, X.blank()) } }
+
 pub fn Store.new() -> Store<K, F> { Store { slots: Table.new(), keys: Keys.new() } }
 
 // Makes a store that takes over `keys`, or just those that the slots use if the rest are too many.
