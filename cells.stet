@@ -89,16 +89,10 @@ pub fn Cells.clear(edit self) {
   @high_counts.clear()
 }
 
-// Appends a range of another row's cells, with `id_offset` added to each id. The sum wraps, since a
-// gap's cell can have any id.
-pub simd fn Cells.extend(edit self, other: Cells<X>, start: Size, end: Size, id_offset: Id) {
+// Appends a range of another row's cells.
+pub fn Cells.extend(edit self, other: Cells<X>, start: Size, end: Size) {
   first = @items.size
   @items.extend(other.items[start..end])
-  if id_offset != 0 {
-    raise = u64(id_offset) << count_bits
-    for at in first..@items.size { @items[at].bits +%= raise }
-  }
-
   if not other.is_narrow() {
     @high_counts.grow_to(first, 0)
     @high_counts.extend(other.high_counts[start..end])

@@ -216,9 +216,9 @@ test "a bag lets go of the words that it no longer has" {
   words = List.filled_by(400, n => "word {n}")
   var bag = Bag.of(words)
   few = bag.intersection(bag).difference(Bag.of(words[10..]))
-  expect few.stored.keys.shared.size == 10 and few == Bag.of(words[..10])
+  expect few.stored.keys.list.size == 10 and few == Bag.of(words[..10])
   for word in words[10..] { bag.remove(word) }
-  expect bag.stored.keys.shared.size <= 80 and bag == few
+  expect bag.stored.keys.list.size <= 20 and bag == few
 }
 
 // The small bags' keys fall before, among and after the large one's, and some are in it already.

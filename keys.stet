@@ -1,122 +1,112 @@
 // Where a bag keeps its keys. A table's cells only stand for them.
-import ./cells { Cell, Extra, Id }
+import ./cells { Cell, Extra }
 import ./slots { Table }
-
-// Keys that may borrow go in `list`, and never in a type that the form chooses. That lets a
-// caller's generic code tell that a bag borrows nothing but what its keys do.
-pub data Keys<K, F: Form<K>> { list: List<K>, shared: F.Shared }
-
-pub fn Keys.new() -> Keys<K, F> { Keys { list: [], shared: F.new_shared() } }
 
 // A way for cells to stand for keys. The type that meets it is what each cell has besides its id.
 pub trait Form<K>: Extra {
-  type Shared: Owned + Copy
+  // Whether the keys are kept in a list, where a cell's id is its key's place.
+  const is_listed: Bool
 
-  // Whether a copy of the keys costs next to nothing. If not, a result copies just what it needs.
-  const is_cheap_to_copy: Bool
+  key(list: [K], hash: u32, cell: Cell<Self>) -> read K
 
-  new_shared() -> Self.Shared
-
-  // Keeps a new key, and returns the id for its cell.
-  keep(edit keys: Keys<K, Self>, cell: Cell<Self>, take key: K) -> Id
-
-  // Keeps all of another bag's keys. The ids in that bag's cells have to go up by what `next_id`
-  // was.
-  adopt(edit keys: Keys<K, Self>, take others: Keys<K, Self>)
-  next_id(keys: Keys<K, Self>) -> Id
-
-  key(keys: Keys<K, Self>, hash: u32, cell: Cell<Self>) -> read K
-
-  // Starts to load a key. A gap's cell does no harm.
-  prefetch(keys: Keys<K, Self>, cell: Cell<Self>) uses nothing
-
-  // Whether a cell that has the key's hash stands for that key. `wanted` is the key's own cell.
-  is_key(keys: Keys<K, Self>, cell: Cell<Self>, wanted: Cell<Self>, key: K) -> Bool
-
-  // Whether two bags' cells, which have the same hash, stand for the same key.
-  is_same(
-    keys: Keys<K, Self>,
-    cell: Cell<Self>,
-    others: Keys<K, Self>,
-    other: Cell<Self>,
-  ) -> Bool uses nothing
-
-  // Whether the cells alone show that.
+  // Whether the cells alone show that two entries with the same hash have the same key.
   is_plainly_same(cell: Cell<Self>, other: Cell<Self>) -> Bool uses nothing
 
-  // A key is kept after its entry has gone. This says whether too many are, if `used` are left.
-  is_wasteful(keys: Keys<K, Self>, used: Size) -> Bool uses nothing
-
-  // Lets go of the keys that the slots don't use, and gives the slots their new ids.
-  keep_only(edit keys: Keys<K, Self>, edit slots: Table<Self>) uses nothing
+  // Whether the cells alone show that they don't.
+  is_plainly_different(cell: Cell<Self>, other: Cell<Self>) -> Bool uses nothing
 }
 
-// Returns copies of the keys that the slots use, and gives the slots their new ids.
-pub fn pick<K: Copy, F: Form<K>>(edit slots: Table<F>, source: Keys<K, F>) -> Keys<K, F> {
-  var picked = Keys<K, F>.new()
-  slots.renumber(
-    cell => F.prefetch(source, cell),
-    (hash, cell) => F.keep(edit picked, cell, F.key(source, hash, cell)),
-  )
-  picked
-}
-
-// Suits any type. A cell's id is its key's place in the list.
-pub data Listed<K: Equal + Copy> {}
+// Suits any type.
+pub data Listed<K> {}
 
 pub Listed<K> is Extra {
   fn blank() -> Self { Listed {} }
 }
 
 pub Listed<K> is Form<K> {
-  Shared = ()
-  is_cheap_to_copy = false
+  is_listed = true
 
-  fn new_shared() -> () { () }
-
-  fn keep(edit keys: Keys<K, Self>, _cell: Cell<Self>, take key: K) -> Id {
-    keys.list.push(key)
-    keys.list.size - 1
-  }
-
-  fn adopt(edit keys: Keys<K, Self>, take others: Keys<K, Self>) {
-    keys.list.append(take others.list)
-  }
-
-  fn next_id(keys: Keys<K, Self>) -> Id { keys.list.size }
-
-  fn key(keys: Keys<K, Self>, _hash: u32, cell: Cell<Self>) -> read K { keys.list[cell.id()] }
-
-  inline fn prefetch(keys: Keys<K, Self>, cell: Cell<Self>) { keys.list.prefetch(cell.id()) }
-
-  fn is_key(keys: Keys<K, Self>, cell: Cell<Self>, _wanted: Cell<Self>, key: K) -> Bool {
-    keys.list[cell.id()] == key
-  }
-
-  fn is_same(
-    keys: Keys<K, Self>,
-    cell: Cell<Self>,
-    others: Keys<K, Self>,
-    other: Cell<Self>,
-  ) -> Bool {
-    keys.list[cell.id()] == others.list[other.id()]
-  }
+  fn key(list: [K], _hash: u32, cell: Cell<Self>) -> read K { list[cell.id()] }
 
   fn is_plainly_same(_cell: Cell<Self>, _other: Cell<Self>) -> Bool { false }
 
-  fn is_wasteful(keys: Keys<K, Self>, used: Size) -> Bool { keys.list.size > 2 * used }
+  fn is_plainly_different(_cell: Cell<Self>, _other: Cell<Self>) -> Bool { false }
+}
 
-  // With `pick`, the new keys would count as borrowing the old ones.
-  fn keep_only(edit keys: Keys<K, Self>, edit slots: Table<Self>) {
-    var used = List<K>()
-    slots.renumber(
-      cell => keys.list.prefetch(cell.id()),
-      (_, cell) => {
-        used.push(keys.list[cell.id()])
-        used.size - 1
-      },
-    )
+// Each bag has its own keys. Sharing them would be quicker, but a constant can't hold a Frozen.
+pub type Keys<K: Equal + Copy, F: Form<K>> { pub readonly list: List<K> }
 
-    keys.list = used
-  }
+pub fn Keys.new() -> Keys<K, F> { Keys { list: [] } }
+
+pub fn Keys.reserve(edit self, more: Size) {
+  if F.is_listed { @list.reserve_exact(more) }
+}
+
+// Keeps a new key, and returns its cell with the id that it now has.
+pub inline fn Keys.keep(edit self, cell: Cell<F>, take key: K) -> Cell<F> {
+  if not F.is_listed { return cell }
+  @list.push(key)
+  cell.with_id(@list.size - 1)
+}
+
+// Keeps all of another bag's keys, and returns how much the ids in that bag's cells go up by.
+// That's quicker than picking out the new ones, since they're copied in order.
+pub fn Keys.adopt(edit self, take others: Keys<K, F>) -> Size {
+  first_id = @list.size
+  @list.reserve_exact(others.list.size)
+  @list.append(take others.list)
+  first_id
+}
+
+// Starts to load a key. A gap's cell does no harm.
+pub inline fn Keys.prefetch(self, cell: Cell<F>) {
+  if F.is_listed { @list.prefetch(cell.id()) }
+}
+
+// Whether a cell that has the key's hash stands for that key. `wanted` is the key's own cell.
+pub inline fn Keys.is_key(self, cell: Cell<F>, wanted: Cell<F>, key: K) -> Bool {
+  F.is_plainly_same(cell, wanted)
+    or (not F.is_plainly_different(cell, wanted) and @list[cell.id()] == key)
+}
+
+// Whether two bags' cells, which have the same hash, stand for the same key.
+pub inline fn Keys.is_same(self, cell: Cell<F>, others: Keys<K, F>, other: Cell<F>) -> Bool {
+  F.is_plainly_same(cell, other)
+    or (not F.is_plainly_different(cell, other) and @list[cell.id()] == others.list[other.id()])
+}
+
+// A key is kept after its entry has gone. This says whether too many are, if `used` are left.
+pub fn Keys.is_wasteful(self, used: Size) -> Bool { @list.size > 2 * used }
+
+// Returns copies of the keys that the slots use, and gives the slots their new ids.
+pub fn Keys.picked(self, edit slots: Table<F>) -> Keys<K, F> {
+  // Copying them all in order is quicker than picking out nearly all.
+  if 4 * slots.size >= 3 * @list.size { return self }
+  var list = List<K>()
+  list.reserve_exact(slots.size)
+  slots.renumber(
+    cell => @list.prefetch(cell.id()),
+    cell => {
+      list.push(@list[cell.id()])
+      list.size - 1
+    },
+  )
+
+  Keys { list }
+}
+
+// Lets go of the keys that the slots don't use, if they're too many. With `picked`, the new keys
+// would count as borrowing the old ones.
+pub fn Keys.tidy(edit self, edit slots: Table<F>) {
+  if not @is_wasteful(slots.size) { return }
+  var list = List<K>()
+  slots.renumber(
+    cell => @list.prefetch(cell.id()),
+    cell => {
+      list.push(@list[cell.id()])
+      list.size - 1
+    },
+  )
+
+  @list = list
 }

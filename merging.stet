@@ -24,14 +24,8 @@ pub fn merge<K: Equal + Copy, F: Form<K>, E>(
   if left.slots.size > far_larger * right.slots.size {
     // A bag that's given a few keys is likely to be given more, so it's left with room to spare.
     if not left.slots.has_room_for(room) { return sweep(left, right, with_spare(room), combine) }
-    absorb(edit left, copy right, combine)
+    absorb(edit left, right, combine)
     return left
-  }
-
-  if right.slots.size > far_larger * left.slots.size and right.slots.has_room_for(room) {
-    var large = copy right
-    absorb(edit large, left, combine)
-    return large
   }
 
   sweep(left, right, room, combine)
@@ -40,9 +34,11 @@ pub fn merge<K: Equal + Copy, F: Form<K>, E>(
 // Makes one pass over the larger table, which skips the slots that don't change.
 fn absorb<K: Equal + Copy, F: Form<K>, E>(
   edit large: Store<K, F>,
-  take small: Store<K, F>,
+  small: Store<K, F>,
   combine: fn(Count, Count) -> Count fails E,
 ) fails E {
+  from small
+
   var shared = List<(Int, Int)>(), fresh = List<Int>()
   _ = small.probe(large, (at, large_at, is_found) => {
     if is_found { shared.push((at, large_at)) } else { fresh.push(at) }
@@ -52,11 +48,9 @@ fn absorb<K: Equal + Copy, F: Form<K>, E>(
   for at in fresh { small.prefetch_key(at) }
   var entries = List<Entry<F>>()
   for at in fresh {
-    cell = small.slots.cells.items[at]
-    id = F.keep(edit large.keys, cell, small.key(at))
     entries.push(Entry {
       hash: small.slots.hashes[at],
-      cell: cell.with_id(id),
+      cell: large.keys.keep(small.slots.cells.items[at], small.key(at)),
       count: small.slots.cells.count(at),
     })
   }
@@ -79,22 +73,30 @@ fn sweep<K: Equal + Copy, F: Form<K>, E>(
   var layout = Layout<F>.new(room), total = left.slots.total + right.slots.total
   var both = Sweep.new(left.slots.hashes.size + right.slots.hashes.size)
   var cells = Cells<F>.new(0), combined = List<Count>(), merged = Lineup.new()
-  id_offset = F.next_id(left.keys)
+  id_offset = left.keys.adopt(copy right.keys)
   while both.advance(right, left) {
     both.recount(edit combined, combine)
     total += counts.total(combined)
       - counts.total(both.own_counts())
       - counts.total(both.other_counts())
     cells.clear()
-    cells.extend(left.slots.cells, both.other.start, both.other.end, 0)
-    cells.extend(right.slots.cells, both.own.start, both.own.end, id_offset)
+    cells.extend(left.slots.cells, both.other.start, both.other.end)
+    cells.extend(right.slots.cells, both.own.start, both.own.end)
     cells.set_counts(0, both.shared_partners(), combined)
     both.merge_into(edit merged)
+    if F.is_listed {
+      for source in both.entries.sources[..both.entries.size] {
+        edit cell = cells.items[source]
+        cell = cell.with_id(cell.id() + id_offset)
+      }
+    }
+
     layout.place_all(merged, cells, 0)
   }
 
-  F.adopt(edit left.keys, copy right.keys)
-  Store.of(layout.finish(total), take left.keys)
+  var slots = layout.finish(total)
+  left.keys.tidy(edit slots)
+  Store { slots, keys: take left.keys }
 }
 
 // Sweeps two small tables together, and places each entry as it's passed.
@@ -104,7 +106,7 @@ fn sweep_handful<K: Equal + Copy, F: Form<K>, E>(
   combine: fn(Count, Count) -> Count fails E,
 ) -> Store<K, F> fails E {
   var layout = Layout<F>.new(left.slots.size + right.slots.size), added: i128 = 0, next = 0
-  id_offset = F.next_id(left.keys)
+  left.keys.reserve(right.slots.size)
   for at, hash in right.slots.hashes {
     if hash == gap { continue }
     count = right.slots.cells.count(at)
@@ -118,12 +120,10 @@ fn sweep_handful<K: Equal + Copy, F: Form<K>, E>(
     end = left.slots.seek(hash)
     layout.place_slots(left.slots.hashes[..end], left.slots.cells, next)
     next = end
-    cell = right.slots.cells.items[at]
-    layout.place(hash, cell.with_id(cell.id() + id_offset), count)
+    layout.place(hash, left.keys.keep(right.slots.cells.items[at], right.key(at)), count)
     added += count
   }
 
   layout.place_slots(left.slots.hashes, left.slots.cells, next)
-  F.adopt(edit left.keys, copy right.keys)
-  Store.of(layout.finish(left.slots.total + added), take left.keys)
+  Store { slots: layout.finish(left.slots.total + added), keys: take left.keys }
 }

@@ -1,7 +1,6 @@
 // Integers aren't kept at all. Scrambling one loses nothing, so its slot is enough to rebuild it.
 import ./cells { Cell, Extra, Id, id_bits }
-import ./keys { Form, Keys }
-import ./slots { Table }
+import ./keys { Form }
 
 // An integer type. `from_hash` undoes its `Hashed.hash`. It says `read` because only a known
 // type can be lent without being stored somewhere.
@@ -41,39 +40,13 @@ pub fn unscramble(scrambled: u64) -> u64 {
 }
 
 pub Scrambled<K> is Form<K> {
-  Shared = ()
-  is_cheap_to_copy = true
+  is_listed = false
 
-  fn new_shared() -> () { () }
-
-  fn keep(edit _keys: Keys<K, Self>, cell: Cell<Self>, take _key: K) -> Id { cell.id() }
-
-  fn adopt(edit _keys: Keys<K, Self>, take _others: Keys<K, Self>) {}
-
-  fn next_id(_keys: Keys<K, Self>) -> Id { 0 }
-
-  fn key(_keys: Keys<K, Self>, hash: u32, cell: Cell<Self>) -> read K {
+  fn key(_list: [K], hash: u32, cell: Cell<Self>) -> read K {
     K.from_hash(unscramble(u64(hash >> (id_bits - 32)) << id_bits | u64(cell.id())))
-  }
-
-  inline fn prefetch(_keys: Keys<K, Self>, _cell: Cell<Self>) {}
-
-  fn is_key(_keys: Keys<K, Self>, cell: Cell<Self>, wanted: Cell<Self>, _key: K) -> Bool {
-    cell.id() == wanted.id()
-  }
-
-  fn is_same(
-    _keys: Keys<K, Self>,
-    cell: Cell<Self>,
-    _others: Keys<K, Self>,
-    other: Cell<Self>,
-  ) -> Bool {
-    cell.id() == other.id()
   }
 
   fn is_plainly_same(cell: Cell<Self>, other: Cell<Self>) -> Bool { cell.id() == other.id() }
 
-  fn is_wasteful(_keys: Keys<K, Self>, _used: Size) -> Bool { false }
-
-  fn keep_only(edit _keys: Keys<K, Self>, edit _slots: Table<Self>) {}
+  fn is_plainly_different(cell: Cell<Self>, other: Cell<Self>) -> Bool { cell.id() != other.id() }
 }

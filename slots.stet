@@ -5,6 +5,7 @@
 // and an entry is at its home or in the first slot after the entries that sort before it. So the
 // entries are sorted by hash from the first slot to the last, whatever the table's size.
 import hint
+import masks
 import ./cells { Cell, Cells, Extra, Id }
 import ./counts { Count }
 import ./lineups
@@ -180,14 +181,23 @@ pub fn Table.vacate(edit self, start: Int) {
   if @is_sparse() { @resize() }
 }
 
-// Gives each entry a new id. `prepare` is shown the cells some way ahead, whether or not they're
-// gaps.
-pub fn Table.renumber(edit self, prepare: fn(Cell<X>), id_for: fn(u32, Cell<X>) -> Id) {
-  for at, hash in @hashes {
-    if @cells.items.get(at + 32) is some(coming) { prepare(coming) }
+// Gives each entry a new id. `prepare` is shown a batch of cells before `id_for` is.
+pub inline fn Table.renumber(edit self, prepare: fn(Cell<X>), id_for: fn(Cell<X>) -> Id) {
+  for start in 0..@hashes.size by 64 {
+    entries = @entries_from(start)
+    each_bit(entries, bit => prepare(@cells.items[start + bit]))
+    each_bit(entries, bit => {
+      edit cell = @cells.items[start + bit]
+      cell = cell.with_id(id_for(cell))
+    })
+  }
+}
 
-    edit cell = @cells.items[at]
-    if hash != gap { cell = cell.with_id(id_for(hash, cell)) }
+pub inline fn each_bit(bits: u64, visit: fn(Int)) {
+  var rest = bits
+  while rest != 0 {
+    visit(masks.first_set_bit(rest))
+    rest = masks.clear_first_set_bit(rest)
   }
 }
 

@@ -3,8 +3,8 @@ import masks
 import ./cells { Cell, Extra }
 import ./counts
 import ./counts { Count, Overflow }
-import ./keys { Form, Keys, pick }
-import ./slots { Hash, Table, gap }
+import ./keys { Form, Keys }
+import ./slots { Hash, Table, each_bit, gap, with_spare }
 
 pub data Store<K: Equal + Copy, F: Form<K>> { slots: Table<F>, keys: Keys<K, F> }
 
@@ -15,21 +15,14 @@ pub fn Print.blank() -> Print<X> { Print { hash: 0, cell: Cell.new(0, X.blank())
 
 pub fn Store.new() -> Store<K, F> { Store { slots: Table.new(), keys: Keys.new() } }
 
-// Makes a store that takes over `keys`, or just those that the slots use if the rest are too many.
-pub fn Store.of(take slots: Table<F>, take keys: Keys<K, F>) -> Store<K, F> {
-  if F.is_wasteful(keys, slots.size) { F.keep_only(edit keys, edit slots) }
-  Store { slots, keys }
-}
-
 // Makes a store whose keys are all among this one's.
 pub fn Store.part(self, take slots: Table<F>) -> Store<K, F> {
-  is_shared = F.is_cheap_to_copy and not F.is_wasteful(@keys, slots.size)
-  keys = if is_shared { copy @keys } else { pick<K, F>(edit slots, @keys) }
+  keys = @keys.picked(edit slots)
   Store { slots, keys }
 }
 
 inline fn Store.search(self, print: Print<F>, key: K) -> (Int, Bool) {
-  @slots.search(print.hash, cell => F.is_key(@keys, cell, print.cell, key))
+  @slots.search(print.hash, cell => @keys.is_key(cell, print.cell, key))
 }
 
 pub fn Store.count(self, print: Print<F>, key: K) -> Count {
@@ -45,8 +38,12 @@ pub fn Store.add(edit self, print: Print<F>, key: K, count: Count) fails Overflo
   if is_found {
     @slots.set_count(at, counts.sum(@slots.cells.count(at), count))
   } else {
-    cell = print.cell.with_id(F.keep(edit @keys, print.cell, key))
-    @slots.insert(at, print.hash, cell, count)
+    // The list grows in step with the table, which wastes less than doubling would.
+    if not @slots.has_room_for(@slots.size + 1) {
+      @keys.reserve(with_spare(@slots.size) - @slots.size)
+    }
+
+    @slots.insert(at, print.hash, @keys.keep(print.cell, key), count)
   }
 }
 
@@ -61,14 +58,14 @@ pub fn Store.remove(edit self, print: Print<F>, key: K, count: Count) -> Count {
   }
 
   @slots.vacate(at)
-  if F.is_wasteful(@keys, @slots.size) { F.keep_only(edit @keys, edit @slots) }
+  @keys.tidy(edit @slots)
   held
 }
 
 // Searches another store for the key of one of this store's entries.
 pub inline fn Store.search_in(self, other: Store<K, F>, at: Int) -> (Int, Bool) {
   wanted = @slots.cells.items[at]
-  other.slots.search(@slots.hashes[at], cell => F.is_same(@keys, wanted, other.keys, cell))
+  other.slots.search(@slots.hashes[at], cell => @keys.is_same(wanted, other.keys, cell))
 }
 
 // Goes straight to each key's home in `other`, by its stored hash. `visit` is given the entry's
@@ -77,12 +74,8 @@ pub inline fn Store.search_in(self, other: Store<K, F>, at: Int) -> (Int, Bool) 
 pub inline fn Store.probe(self, other: Store<K, F>, visit: fn(Int, Int, Bool) -> Bool) -> Bool {
   for start in 0..@slots.hashes.size by 64 {
     // The cache misses overlap if a whole batch is asked for first.
-    var entries = @slots.entries_from(start), coming = entries
-    while coming != 0 {
-      other.slots.prefetch(@slots.hashes[start + masks.first_set_bit(coming)])
-      coming = masks.clear_first_set_bit(coming)
-    }
-
+    var entries = @slots.entries_from(start)
+    each_bit(entries, bit => other.slots.prefetch(@slots.hashes[start + bit]))
     while entries != 0 {
       at = start + masks.first_set_bit(entries)
       entries = masks.clear_first_set_bit(entries)
@@ -96,19 +89,19 @@ pub inline fn Store.probe(self, other: Store<K, F>, visit: fn(Int, Int, Bool) ->
 
 // Returns the key of the entry in a slot.
 pub fn Store.key(self, at: Int) -> read K {
-  F.key(@keys, @slots.hashes[at], @slots.cells.items[at])
+  F.key(@keys.list, @slots.hashes[at], @slots.cells.items[at])
 }
 
-pub inline fn Store.prefetch_key(self, at: Int) { F.prefetch(@keys, @slots.cells.items[at]) }
+pub inline fn Store.prefetch_key(self, at: Int) { @keys.prefetch(@slots.cells.items[at]) }
 
 // Whether two entries that have the same hash have the same key.
 pub inline fn Store.is_same(self, at: Int, other: Store<K, F>, other_at: Int) -> Bool {
-  F.is_same(@keys, @slots.cells.items[at], other.keys, other.slots.cells.items[other_at])
+  @keys.is_same(@slots.cells.items[at], other.keys, other.slots.cells.items[other_at])
 }
 
 // What every store keeps to. Only tests run this.
 pub fn Store.is_sound(self) -> Bool {
-  if not @slots.is_sound() or F.is_wasteful(@keys, @slots.size) { return false }
+  if not @slots.is_sound() or @keys.is_wasteful(@slots.size) { return false }
 
   // No key is in two slots.
   for at, hash in @slots.hashes {

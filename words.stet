@@ -1,11 +1,8 @@
-// Texts are kept in pages that bags share, so combining bags seldom copies one.
-//
-// Nor does it read one, if it's short. A text of up to 12 bytes is spelled out by its slot: the
-// first 8 bytes are in the cell, and the hash determines the other 4.
+// A short text is compared without being read. Up to 12 bytes are spelled out by its slot: the
+// first 8 are in the cell, and the hash determines the other 4.
 import splitmix
-import ./cells { Cell, Extra, Id }
-import ./keys { Form, Keys, pick }
-import ./pages { Pages }
+import ./cells { Cell, Extra }
+import ./keys { Form }
 import ./slots { Table, gap }
 import ./storing { Print }
 
@@ -16,9 +13,6 @@ pub type Word { front: u64 }
 const unspelled = 0xff
 
 const longest_spelled = 12
-
-// A bag may hold on to this many texts for each that it uses.
-const most_kept_per_key = 8
 
 pub Word is Extra {
   fn blank() -> Self { Word { front: 0 } }
@@ -62,56 +56,13 @@ pub inline fn spelled_print(text: Str) -> Print<Word>? {
 pub fn unspelled_cell(hash: u64) -> Cell<Word> { Cell.new(0, Word { front: hash | unspelled }) }
 
 pub Word is Form<Text> {
-  Shared = Pages
-  is_cheap_to_copy = true
+  is_listed = true
 
-  fn new_shared() -> Pages { Pages.new() }
-
-  fn keep(edit keys: Keys<Text, Word>, _cell: Cell<Word>, take key: Text) -> Id {
-    keys.shared.push(key)
-  }
-
-  fn adopt(edit keys: Keys<Text, Word>, take others: Keys<Text, Word>) {
-    keys.shared.append(take others.shared)
-  }
-
-  fn next_id(keys: Keys<Text, Word>) -> Id { keys.shared.id_after_pages() }
-
-  fn key(keys: Keys<Text, Word>, _hash: u32, cell: Cell<Word>) -> read Text {
-    keys.shared.at(cell.id())[0]
-  }
-
-  inline fn prefetch(keys: Keys<Text, Word>, cell: Cell<Word>) { keys.shared.prefetch(cell.id()) }
-
-  inline fn is_key(
-    keys: Keys<Text, Word>,
-    cell: Cell<Word>,
-    wanted: Cell<Word>,
-    key: Text,
-  ) -> Bool {
-    cell.extra == wanted.extra and (cell.extra.is_spelled() or keys.shared.at(cell.id())[0] == key)
-  }
-
-  inline fn is_same(
-    keys: Keys<Text, Word>,
-    cell: Cell<Word>,
-    others: Keys<Text, Word>,
-    other: Cell<Word>,
-  ) -> Bool {
-    cell.extra == other.extra
-      and (cell.extra.is_spelled()
-        or keys.shared.at(cell.id())[0] == others.shared.at(other.id())[0])
-  }
+  fn key(list: [Text], _hash: u32, cell: Cell<Word>) -> read Text { list[cell.id()] }
 
   fn is_plainly_same(cell: Cell<Word>, other: Cell<Word>) -> Bool {
     (cell.extra.front == other.extra.front) & cell.extra.is_spelled()
   }
 
-  fn is_wasteful(keys: Keys<Text, Word>, used: Size) -> Bool {
-    keys.shared.size > most_kept_per_key * used
-  }
-
-  fn keep_only(edit keys: Keys<Text, Word>, edit slots: Table<Word>) {
-    keys = pick(edit slots, keys)
-  }
+  fn is_plainly_different(cell: Cell<Word>, other: Cell<Word>) -> Bool { cell.extra != other.extra }
 }

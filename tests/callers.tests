@@ -53,3 +53,10 @@ test "a way of combining can be passed or stored as a function" {
   rule = Rule { apply: Bag<Int>.union }
   expect rule.apply(bag, bag) == bag
 }
+
+const evens = Bag<Text>.of(List.filled_by(600, n => "{2 * n}"))
+const shared_evens = evens.union(Bag<Text>.of(["1"])).intersection(evens)
+
+test "a bag can be a constant" {
+  expect shared_evens == evens and evens.sum(shared_evens).count("8") == 2
+}
