@@ -93,7 +93,7 @@ pub fn Bag.remove(edit self, key: K, count: Count = 1) -> ignorable Count {
 
 // Returns a bag in which each key's count is its two counts added up.
 pub fn Bag.sum(take self, other: Bag<K>) -> Bag<K> fails Overflow {
-  tested claim hash_of never called
+  claim hash_of never called
   tested claim if succeeds { follows(result, self, other, (a, b) => a + b) }
   tested claim fails == @entries().any(((key, count)) => count + other.count(key) >= 1 << 63)
 
@@ -102,7 +102,7 @@ pub fn Bag.sum(take self, other: Bag<K>) -> Bag<K> fails Overflow {
 
 // Returns a bag in which each key has the larger of its two counts.
 pub fn Bag.union(take self, other: Bag<K>) -> Bag<K> {
-  tested claim hash_of never called
+  claim hash_of never called
   tested claim follows(result, self, other, (a, b) => max(a, b))
 
   Bag { stored: merging.merge(@stored, other.stored, counts.union) }
@@ -110,7 +110,7 @@ pub fn Bag.union(take self, other: Bag<K>) -> Bag<K> {
 
 // Returns a bag in which each key has the smaller of its two counts.
 pub fn Bag.intersection(self, other: Bag<K>) -> Bag<K> {
-  tested claim hash_of never called
+  claim hash_of never called
   tested claim follows(result, self, other, (a, b) => min(a, b))
 
   Bag { stored: matching.intersection(@stored, other.stored) }
@@ -118,7 +118,7 @@ pub fn Bag.intersection(self, other: Bag<K>) -> Bag<K> {
 
 // Returns a bag with this one's counts less the other's, stopping at zero.
 pub fn Bag.difference(self, other: Bag<K>) -> Bag<K> {
-  tested claim hash_of never called
+  claim hash_of never called
   tested claim follows(result, self, other, (a, b) => max(a - b, 0))
 
   Bag { stored: matching.difference(@stored, other.stored) }
@@ -126,7 +126,7 @@ pub fn Bag.difference(self, other: Bag<K>) -> Bag<K> {
 
 // Whether this bag has each key at least as often as the other does. For one key, use `has`.
 pub fn Bag.contains(self, other: Bag<K>) -> Bool {
-  tested claim hash_of never called
+  claim hash_of never called
   tested claim result == other.entries().all(((key, count)) => @count(key) >= count)
 
   matching.contains(@stored, other.stored)

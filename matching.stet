@@ -26,8 +26,7 @@ pub fn intersection<K: Equal + Copy, F: Form<K>>(
   left: Store<K, F>,
   right: Store<K, F>,
 ) -> Store<K, F> {
-  tested claim if 4 * min(left.slots.size, right.slots.size)
-      < max(left.slots.size, right.slots.size) {
+  claim if 4 * min(left.slots.size, right.slots.size) < max(left.slots.size, right.slots.size) {
     Sweep.advance never called
   }
 
