@@ -1,5 +1,4 @@
 // What a slot holds besides its hash. Cells are small and plain, so they're quick to move.
-import hint
 import ./counts { Count }
 
 const count_bits = 24
@@ -67,7 +66,6 @@ fn Cells.set_high_count(edit self, at: Int, high: Int) {
 
 // Catches up with a cell that was inserted at `at`, which moved those up to `end` along by one.
 pub fn Cells.insert_high_count(edit self, at: Int, end: Int, count: Count) {
-  hint.no_inline()
   @high_counts.grow_to(@items.size, 0)
   @high_counts.copy_items(at, at + 1, end - at - 1)
   @high_counts[at] = count >> count_bits
@@ -107,8 +105,7 @@ pub inline fn Cells.push(edit self, cell: Cell<X>, count: Count) {
 }
 
 // Appends the cells of another row that the sources count from `start`.
-pub fn Cells.extend_by_sources(edit self, other: Cells<X>, start: Size, sources: [u32]) {
-  hint.no_inline()
+pub simd fn Cells.extend_by_sources(edit self, other: Cells<X>, start: Size, sources: [u32]) {
   first = @items.size
   stretch = other.items[start..]
   for source in sources { @items.push(stretch[source]) }
@@ -117,10 +114,9 @@ pub fn Cells.extend_by_sources(edit self, other: Cells<X>, start: Size, sources:
 }
 
 // Gives new counts to the cells at these places, which count from `start`.
-pub fn Cells.set_counts(edit self, start: Size, places: [u32], counts: [Count]) {
+pub simd fn Cells.set_counts(edit self, start: Size, places: [u32], counts: [Count]) {
   require counts.size == places.size
 
-  hint.no_inline()
   edit stretch = @items[start..]
   var all_bits = 0
   for k, count in counts {
@@ -134,10 +130,9 @@ pub fn Cells.set_counts(edit self, start: Size, places: [u32], counts: [Count]) 
 }
 
 // Appends the cells that the sources pick, with new counts.
-pub fn Cells.extend_recounted(edit self, cells: [Cell<X>], sources: [u32], counts: [Count]) {
+pub simd fn Cells.extend_recounted(edit self, cells: [Cell<X>], sources: [u32], counts: [Count]) {
   require counts.size == sources.size
 
-  hint.no_inline()
   first = @items.size
   var all_bits = 0
   for k, count in counts {

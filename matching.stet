@@ -1,5 +1,4 @@
 // Operations that look for each of one store's keys in another, and need none of the other's own.
-import hint
 import ./cells { Cells, Extra }
 import ./counts
 import ./counts { Count }
@@ -102,8 +101,7 @@ fn shared_part<K: Equal + Copy, F: Form<K>>(
   smaller.part(kept.laid_out())
 }
 
-fn pick(edit picked: List<u32>, items: [u32], places: [u32]) {
-  hint.no_inline()
+simd fn pick(edit picked: List<u32>, items: [u32], places: [u32]) {
   for place in places { picked.push(items[place]) }
 }
 
@@ -138,10 +136,9 @@ pub fn difference<K: Equal + Copy, F: Form<K>>(
 }
 
 // Returns how many were struck off.
-fn strike_zeros(edit hashes: [u32], places: [u32], rest: [Count]) -> Size {
+simd fn strike_zeros(edit hashes: [u32], places: [u32], rest: [Count]) -> Size {
   require rest.size == places.size
 
-  hint.no_inline()
   var struck: Size = 0
   for k, count in rest {
     hashes[places[k]] |= u32(Int(count == 0)) * gap

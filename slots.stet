@@ -4,7 +4,6 @@
 // Each hash has a *home*, which is the slot where a search for it starts. Homes rise with hashes,
 // and an entry is at its home or in the first slot after the entries that sort before it. So the
 // entries are sorted by hash from the first slot to the last, whatever the table's size.
-import hint
 import masks
 import ./cells { Cell, Cells, Extra, Id }
 import ./counts { Count }
@@ -111,7 +110,6 @@ pub inline fn Table.set_count(edit self, at: Int, count: Count) {
 pub inline fn Table.insert(edit self, slot: Int, hash: Hash, cell: Cell<X>, count: Count) {
   var at = slot
   if not @has_room_for(@size + 1) {
-    hint.cold_path()
     @resize()
     at = @seek(hash)
   }
@@ -228,7 +226,6 @@ pub inline fn Table.rows_of(self, stretch: Stretch) -> [u32] {
 }
 
 fn Table.resize(edit self) {
-  hint.no_inline()
   self = Table.laid_out(@hashes, @cells, with_spare(@size), @total)
 }
 
@@ -309,8 +306,7 @@ pub fn Layout.place_all(edit self, lineup: Lineup, cells: Cells<X>, start: Size)
 }
 
 // Places entries until the cleared slots run out, and returns how many that was.
-fn Layout.place_narrow(edit self, lineup: Lineup, source_cells: [Cell<X>]) -> Size {
-  hint.no_inline()
+simd fn Layout.place_narrow(edit self, lineup: Lineup, source_cells: [Cell<X>]) -> Size {
   cleared = @filling.hashes.size - margin
   edit hashes = @filling.hashes[..cleared]
   edit cells = @filling.cells.items[..cleared]

@@ -1,6 +1,5 @@
 // Goes through two stores together from front to back, a stretch of hashes at a time, and finds the
 // keys that they share. Each job is a short loop of its own, which keeps its values in registers.
-import hint
 import ./cells { Cell, Extra }
 import ./counts { Count }
 import ./keys { Form }
@@ -36,9 +35,8 @@ pub inline fn Sweep.shared_places(self) -> [u32] { @shared.sources[..@shared.siz
 pub inline fn Sweep.shared_partners(self) -> [u32] { @shared.hashes[..@shared.size] }
 
 // Replaces `made` with what `rule` makes of each shared key's own count and the other's.
-pub fn Sweep.recount<E>(self, edit made: List<Count>, rule: fn(Count, Count) -> Count fails E)
+pub simd fn Sweep.recount<E>(self, edit made: List<Count>, rule: fn(Count, Count) -> Count fails E)
     fails E {
-  hint.no_inline()
   made.clear()
   made.grow_to(@shared.size, 0)
   own = @own_counts[..made.size]
@@ -88,8 +86,11 @@ fn Sweep.find_partners<F: Extra>(edit self, own: Table<F>, other: Table<F>) {
 
 // Reads the counts that the cells hold. It lists the partners that may not have the same key, and
 // returns how many there are.
-fn Sweep.read_counts<K, F: Form<K>>(edit self, cells: [Cell<F>], other_cells: [Cell<F>]) -> Size {
-  hint.no_inline()
+simd fn Sweep.read_counts<K, F: Form<K>>(
+  edit self,
+  cells: [Cell<F>],
+  other_cells: [Cell<F>],
+) -> Size {
   @own_counts.grow_to(@shared.sources.size, 0)
   @other_counts.grow_to(@shared.sources.size, 0)
   @doubts.grow_to(@shared.sources.size, 0)
