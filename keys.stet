@@ -51,10 +51,12 @@ pub inline fn Keys.keep(edit self, cell: Cell<F>, take key: K) -> Cell<F> {
 
 // Keeps all of another bag's keys, and returns how much the ids in that bag's cells go up by.
 // That's quicker than picking out the new ones, since they're copied in order.
-pub fn Keys.adopt(edit self, take others: Keys<K, F>) -> Size {
+pub fn Keys.adopt(edit self, others: Keys<K, F>) -> Size {
+  from others
+
   first_id = @list.size
   @list.reserve_exact(others.list.size)
-  @list.append(take others.list)
+  @list.extend(others.list)
   first_id
 }
 

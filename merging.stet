@@ -73,7 +73,7 @@ fn sweep<K: Equal + Copy, F: Form<K>, E>(
   var layout = Layout<F>.new(room), total = left.slots.total + right.slots.total
   var both = Sweep.new(left.slots.hashes.size + right.slots.hashes.size)
   var cells = Cells<F>.new(0), combined = List<Count>(), merged = Lineup.new()
-  id_offset = left.keys.adopt(copy right.keys)
+  id_offset = left.keys.adopt(right.keys)
   while both.advance(right, left) {
     both.recount(edit combined, combine)
     total += counts.total(combined)
