@@ -1,6 +1,6 @@
 // Where a bag keeps its keys. A table's cells only stand for them.
 import ./cells { Cell, Extra }
-import ./slots { Table }
+import ./slots { Table, with_spare }
 
 // A way for cells to stand for keys. The type that meets it is what each cell has besides its id.
 pub trait Form<K>: Extra {
@@ -14,6 +14,10 @@ pub trait Form<K>: Extra {
 
   // Whether the cells alone show that they don't.
   is_plainly_different(cell: Cell<Self>, other: Cell<Self>) -> Bool uses nothing
+
+  // Called as the table grows. It may put the list in an order that's quicker to copy, and then
+  // gives the slots their new ids.
+  arrange(edit list: [K], edit slots: Table<Self>) uses nothing {}
 }
 
 // Suits any type.
@@ -40,6 +44,13 @@ pub fn Keys.new() -> Keys<K, F> { Keys { list: [] } }
 
 pub fn Keys.reserve(edit self, more: Size) {
   if F.is_listed { @list.reserve_exact(more) }
+}
+
+// Gets ready for the table to grow. The list grows in step with it, which wastes less than doubling
+// would.
+pub fn Keys.grow(edit self, edit slots: Table<F>) {
+  F.arrange(edit @list, edit slots)
+  @reserve(with_spare(slots.size) - slots.size)
 }
 
 // Keeps a new key, and returns its cell with the id that it now has.

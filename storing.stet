@@ -4,7 +4,7 @@ import ./cells { Cell, Extra }
 import ./counts
 import ./counts { Count, Overflow }
 import ./keys { Form, Keys }
-import ./slots { Hash, Table, each_bit, gap, with_spare }
+import ./slots { Hash, Table, each_bit, gap }
 
 pub data Store<K: Equal + Copy, F: Form<K>> { slots: Table<F>, keys: Keys<K, F> }
 
@@ -38,11 +38,7 @@ pub fn Store.add(edit self, print: Print<F>, key: K, count: Count) fails Overflo
   if is_found {
     @slots.set_count(at, counts.sum(@slots.cells.count(at), count))
   } else {
-    // The list grows in step with the table, which wastes less than doubling would.
-    if not @slots.has_room_for(@slots.size + 1) {
-      @keys.reserve(with_spare(@slots.size) - @slots.size)
-    }
-
+    if not @slots.has_room_for(@slots.size + 1) { @keys.grow(edit @slots) }
     @slots.insert(at, print.hash, @keys.keep(print.cell, key), count)
   }
 }

@@ -1,9 +1,9 @@
 // A short text is compared without being read. Up to 12 bytes are spelled out by its slot: the
 // first 8 are in the cell, and the hash determines the other 4.
 import splitmix
-import ./cells { Cell, Extra }
+import ./cells { Cell, Extra, Id }
 import ./keys { Form }
-import ./slots { Table, gap }
+import ./slots { Table, gap, handful }
 import ./storing { Print }
 
 // For a text that isn't spelled out, `front` has more bits of its hash, and then `unspelled`.
@@ -65,4 +65,32 @@ pub Word is Form<Text> {
   }
 
   fn is_plainly_different(cell: Cell<Word>, other: Cell<Word>) -> Bool { cell.extra != other.extra }
+
+  fn arrange(edit list: [Text], edit slots: Table<Word>) {
+    if handful < list.size <= most_grouped { group_by_size(edit list, edit slots) }
+  }
+}
+
+// Grouping goes through the slots and the texts in different orders, so it's only cheap while they
+// all stay in the cache.
+const most_grouped = 4096
+
+// A text is copied in one of four ways, which take over at 4, 8 and 16 bytes.
+inline fn size_group(text: Str) -> Int { (min(text.size, 16) / 4).bit_width() }
+
+// Sorts the texts by their group, so that the processor can predict how each is copied.
+simd fn group_by_size(edit texts: [Text], edit slots: Table<Word>) {
+  var sizes = [0; 4]
+  for text in texts { sizes[size_group(text)] += 1 }
+
+  var next = [0, sizes[0], sizes[0] + sizes[1], texts.size - sizes[3]], moved = List<(Id, Text)>()
+  moved.reserve_exact(texts.size)
+  for edit text in texts {
+    edit id = next[size_group(text)]
+    moved.push((id, replace(edit text, "")))
+    id += 1
+  }
+
+  for edit (id, text) in moved { swap(edit texts[id], edit text) }
+  slots.renumber(_ => {}, cell => moved[cell.id()].0)
 }

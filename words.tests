@@ -1,3 +1,6 @@
+import ./hashing { Printing }
+import ./storing { Store }
+
 test "a text is padded with zeros" {
   size = each(1..=longest_spelled)
   bytes = List.filled_by(16, at => if at < size { u8(0x81 + at) } else { 0 })
@@ -15,4 +18,19 @@ test "a text that padding could confuse with another isn't spelled out" {
   }
 
   expect not unspelled_cell(0).extra.is_spelled()
+}
+
+test "grouping texts by size leaves each with its slot" (sizes: List<u8>) {
+  var store = Store<Text, Word>.new()
+  for n, size in sizes {
+    text = "{n}".pad_end(size % 20)
+    store.add(Word.print(text), text, n + 1)
+  }
+
+  var list = copy store.keys.list, slots = copy store.slots
+  group_by_size(edit list, edit slots)
+  expect list == store.keys.list.sorted_by(text => size_group(text))
+  for at, hash in slots.hashes {
+    if hash != gap { expect list[slots.cells.items[at].id()] == store.key(at) }
+  }
 }
