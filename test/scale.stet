@@ -72,6 +72,48 @@ fn verify_copying(left: Bag<Int>, right: Bag<Int>, allowed: Duration) {
   verify(filled == right, "removing entries")
 }
 
+// The words have from 1 to 22 bytes, and the lower numbers come up in many documents.
+fn document(number: Int) -> List<Text> {
+  List.filled_by(2000, at => {
+    word = (number * 2000 + at) * 7919 % (at * 100 + 1)
+    "{word}".pad_end(word % 23, 'x')
+  })
+}
+
+fn verify_words(bag: Bag<Text>, plain: Map<Text, Int>, what: Str) {
+  verify(bag.size() == plain.count((_, count) => count > 0), what)
+  verify(bag.total() == plain.values().sum(), what)
+  for word, count in plain { verify(bag.count(word) == count, what) }
+  for (word, count) in bag.entries() { verify(plain.get(word) == count, what) }
+}
+
+// Gathers many small bags into large ones, and then combines those, beside Maps of the same counts.
+fn verify_word_bags() {
+  var sum = Bag<Text>.new(), union = Bag<Text>.new()
+  var plain_sum = Map<Text, Int>(), plain_union = Map<Text, Int>()
+  for number in 0..200 {
+    words = document(number)
+    bag = Bag.of(words)
+    sum = sum.sum(bag)
+    union = union.union(bag)
+
+    var plain = Map<Text, Int>()
+    for word in words { plain.increment(word) }
+    for word, count in plain {
+      plain_sum.get_or_insert(word, 0) += count
+      edit most = plain_union.get_or_insert(word, 0)
+      most = max(most, count)
+    }
+  }
+
+  verify(plain_sum.size > 100_000, "too few words to test a large bag")
+  verify_words(sum, plain_sum, "a sum of word bags")
+  verify_words(union, plain_union, "a union of word bags")
+  verify_words(sum.intersection(union), plain_union, "an intersection of word bags")
+  for word, count in plain_union { plain_sum.get_or_insert(word, 0) -= count }
+  verify_words(sum.difference(union), plain_sum, "a difference of word bags")
+}
+
 fn main() {
   start = Clock.monotonic()
   left = bag_by(left_count)
@@ -82,4 +124,5 @@ fn main() {
   verify_arithmetic(left, right)
   verify_probing(left, allowed)
   verify_copying(left, right, allowed)
+  verify_word_bags()
 }
