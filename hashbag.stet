@@ -92,6 +92,9 @@ pub fn Bag.remove(edit self, key: K, count: Count = 1) -> ignorable Count {
 }
 
 // Returns a bag in which each key's count is its two counts added up.
+//
+// This bag is copied if the caller still needs it, and otherwise its memory is used again. So
+// `all = all.sum(few)` usually takes time in proportion to `few`.
 pub fn Bag.sum(take self, other: Bag<K>) -> Bag<K> fails Overflow {
   claim hash_of never called
   tested claim if succeeds { follows(result, self, other, (a, b) => a + b) }
@@ -100,7 +103,8 @@ pub fn Bag.sum(take self, other: Bag<K>) -> Bag<K> fails Overflow {
   Bag { stored: merging.merge(@stored, other.stored, counts.sum) }
 }
 
-// Returns a bag in which each key has the larger of its two counts.
+// Returns a bag in which each key has the larger of its two counts. It takes this bag as `sum`
+// does.
 pub fn Bag.union(take self, other: Bag<K>) -> Bag<K> {
   claim hash_of never called
   tested claim follows(result, self, other, (a, b) => max(a, b))

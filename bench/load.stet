@@ -111,8 +111,8 @@ fn check_inventories(edit watch: Stopwatch) -> Text {
 
   var totals = [i128(0); 4], contained = 0
   for _ in 0..10 {
-    totals[0] += stock.sum(other).total()
-    union = stock.union(other)
+    totals[0] += (copy stock).sum(other).total()
+    union = (copy stock).union(other)
     totals[1] += union.total()
     contained += Int(union.contains(stock))
     totals[2] += stock.intersection(other).total()
