@@ -6,6 +6,9 @@
 - **Do keys come from people who might attack the table?** Two bags can only be swept together if
   they order keys alike, so a key's hash depends on the key alone, and no bag has a secret seed.
   Someone who picks keys to collide can make a bag slow, though never wrong.
+- **Does a `Bag<Text>` have to work as a `const`?** It does today, so each result copies its words.
+  Sharing them between bags was timed to make combining word bags about twice as fast. But that
+  needs a Frozen, which a constant can't hold, so callers with such a constant would stop compiling.
 
 ## Rules that must always hold
 1. Every result has exactly the counts that ordinary arithmetic on the two bags gives, even when
@@ -21,5 +24,6 @@
 - `entries` must not give keys in hash order. Adding them to another bag in that order would take
   quadratic time (listing.stet).
 - A bag's memory follows its number of keys: it shrinks as keys are removed, and a small result of
-  two large bags is small.
+  two large bags is small. It may hold on to keys that it no longer counts, or to second copies, but
+  never to more than twice as many keys as it has.
 - Adding a count of 0 stores nothing. A negative count is the caller's mistake, and panics.

@@ -37,7 +37,11 @@ fn main() {
 
 Combining returns a new bag, and leaves both inputs as they were. If one bag has over four times as
 many keys as the other, an intersection takes time in proportion to the smaller one. So do
-`small.difference(large)` and `large.contains(small)`.
+`small.difference(large)` and `large.contains(small)`. A bag keeps its total, so that's free to read.
+
+`sum` and `union` use their first bag's memory again if you've finished with it. So gathering small
+bags by `all = all.sum(bag)` takes time in proportion to the small ones. If you still need the first
+bag, it's copied for you. In a loop the compiler may warn of that, and `(copy a).sum(b)` quiets it.
 
 demo/main.stet is a longer program to start from.
 
@@ -75,43 +79,77 @@ fn word(secret: [u8; 16], text: Str) -> Word {
 }
 ```
 
+## How a bag is stored
+A slot is a 32-bit hash and a small plain cell, in two separate lists (slots.stet, cells.stet). Sweeps
+go through the hashes eight at a time, in vector code (sweeping.stet, lineups.stet).
+
+| Keys | Bytes in a slot | Where the key is |
+|-|-:|-|
+| Int, u64, i32 and u32 | 12 | In the slot alone (numbers.stet) |
+| Text | 20 | In a list. One of up to 12 bytes is also spelled out by its slot (words.stet) |
+| Any other | 12 | In a list (keys.stet) |
+
+Once any count in a bag reaches 2^24, each of its slots takes 8 bytes more, and sweeps are slower.
+
 ## Speed
+These times are from a shared machine, whose runs varied by up to a half.
+
+`stet build bench/load.stet -o tmp/load && tmp/load 3` runs the two jobs that the package was tuned on.
+Together they peak at 124 MB, down from 179 MB.
+
+| Milliseconds to | Before tuning | Now |
+|-|-:|-:|
+| Count 1,000 documents of 2,000 words | 236 | 231 |
+| Combine 20,000 pairs of those bags in five ways | 7,628 | 2,684 |
+| Sum all 1,000, a bag at a time | 5,192 | 72 |
+| Fill two bags with a million parts each | 185 | 175 |
+| Combine those two in five ways, ten times | 1,882 | 615 |
+| Look up two million parts | 108 | 81 |
+| Make and check 100,000 orders of 20 parts | 414 | 254 |
+
+About half of the time for the pairs goes on copying and freeing the words that each result owns.
+Bags of a few keys didn't gain, and combining two can take up to 0.3 microseconds longer than it did.
+
 `stet build bench/main.stet -o tmp/bench && tmp/bench 1000000` times two bags that share half of their
-keys, beside the same work on a `Map` of counts. These are milliseconds for a million keys in each,
-on a shared machine whose runs varied by up to a half.
+keys, beside the same work on a `Map` of counts. These are milliseconds for a million keys in each.
 
 | | Int keys | in a Map | Text keys | in a Map |
 |-|-:|-:|-:|-:|
-| Sum | 30 | 65 | 179 | 263 |
-| Union | 32 | 67 | 160 | 237 |
-| Intersection | 26 | 69 | 64 | 178 |
-| Intersection with 1,000 keys | 0.006 | 0.010 | 0.012 | 0.025 |
-| Difference | 27 | 50 | 65 | 113 |
-| Containing a bag of half the size | 12 | 21 | 23 | 39 |
-| Counting a million keys | 54 | 36 | 172 | 104 |
-| A million lookups | 46 | 39 | 132 | 117 |
+| Sum | 20 | 72 | 79 | 194 |
+| Union | 20 | 71 | 80 | 193 |
+| Intersection | 9 | 60 | 33 | 140 |
+| Intersection with 1,000 keys | 0.009 | 0.013 | 0.017 | 0.024 |
+| Difference | 10 | 43 | 35 | 99 |
+| Containing a bag of half the size | 4 | 18 | 5 | 36 |
+| Counting a million keys | 65 | 35 | 135 | 69 |
+| A million lookups | 37 | 39 | 55 | 80 |
 
-The gain is in combining bags that don't fit in the cache. At 30,000 keys, most ways of combining
-take about as long as with a Map, and counting takes about three times as long.
+The gain is in combining bags. At 30,000 keys, that's from about as fast as with a Map to three times
+as fast, and counting takes about three times as long.
 
 ## What's proved, and what's tested
 Proved:
 - The arithmetic on one key's two counts is exact for a sum, a union, an intersection and a
   difference, and adding them fails only if the answer is too large for an Int. Pairing each key
-  with its counts is only tested.
-- `sum`, `union`, `intersection`, `difference` and `contains` never call the function that hashes a
-  key for the table.
+  with its counts, and storing the answer, are only tested.
+- `sum`, `union`, `intersection`, `difference` and `contains` never call `hash_of`, which is how `add`,
+  `remove` and `count` hash a key.
 - An intersection never calls the sweep if one bag has over four times as many keys as the other.
   That probing is quick is only tested.
 
-The compiler sees to it that combining bags can't change them, and that the code which does it has no
-way to hash a key. Indexes that it can't prove safe are checked at run time.
+The last two are proved for Int, Text and `(Int, Int)` keys, which cover the three ways that a bag
+stores them.
 
-Only tested, against plain lists of counts, with keys that are spread evenly, share a hash or crowd
-either end of the table:
+The compiler sees to it that combining bags can't change one that the caller still has. Indexes that
+it can't prove safe are checked at run time.
+
+Only tested, against plain lists and Maps of counts, with counts of every size, and with keys that are
+spread evenly, share a hash or crowd either end of the table:
 - Whole results have the right counts, and so does a bag after `add` or `remove`. `contains`, `==`,
   `entries` and `total` give the right answers, and an `add` that fails changes nothing.
 - No zero count is stored, the slots stay sorted, and no gap hides a key.
+- The vector code agrees with a plain filter, sort and search.
+- An integer comes back from its slot as it went in, and texts that share a hash are told apart.
 
-test/scale.stet repeats the arithmetic on a million keys. It also checks that probing is quick, and
-that adding one bag's entries to another doesn't take quadratic time.
+test/scale.stet repeats the arithmetic on a million numbers, and on over 100,000 words. It also checks
+that probing is quick, and that adding one bag's entries to another doesn't take quadratic time.
