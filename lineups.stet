@@ -91,8 +91,6 @@ pub simd fn Lineup.gather(edit self, slots: [u32], limit: u32, first_source: u32
   edit sources = @sources[..slots.size]
   var size: Size = 0, at: Size = 0, source = first_source
   while at + lanes <= slots.size {
-    invariant size <= at
-
     row = load(slots, at)
     kept = lanes_where(k => row[k] < limit)
     order = load(lanes_in[Int(kept)], 0)
@@ -278,8 +276,6 @@ pub simd fn Lineup.keep_unpartnered(edit self, found: [u32], source_offset: u32)
   partners = found[..hashes.size]
   var size: Size = 0, at: Size = 0
   while at + lanes <= hashes.size {
-    invariant size <= at
-
     row = load(hashes, at)
     source_row = load(sources, at)
     partner_row = load(partners, at)

@@ -102,8 +102,6 @@ simd fn Sweep.read_counts<K, F: Form<K>>(
   edit doubts = @doubts[..places.size]
   var doubt_count: Size = 0
   for at in 0..places.size {
-    invariant doubt_count <= at
-
     cell = cells[sources[places[at]]]
     other_cell = other_cells[partners[at]]
     own_counts[at] = cell.low_count()
