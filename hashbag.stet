@@ -4,6 +4,7 @@ pub module
 
 import ./counts
 import ./hashing
+import ./hashing { hash_of }
 import ./listing
 import ./matching
 import ./merging
@@ -30,8 +31,6 @@ pub type Entries<K: Hashed> = listing.Entries<K, K.Form>
 // A set of keys, each with a count above zero.
 pub type Bag<K: Hashed> { stored: Store<K, K.Form> }
   tested claim @stored.is_sound()
-
-fn hash_of<K: Hashed>(key: K) -> Print<K.Form> { K.Form.print(key) }
 
 pub fn Bag.new() -> Bag<K> { Bag { stored: Store.new() } }
 
@@ -96,7 +95,7 @@ pub fn Bag.remove(edit self, key: K, count: Count = 1) -> ignorable Count {
 // This bag is copied if the caller still needs it, and otherwise its memory is used again. So
 // `all = all.sum(few)` usually takes time in proportion to `few`.
 pub fn Bag.sum(take self, other: Bag<K>) -> Bag<K> fails Overflow {
-  claim hash_of never called
+  claim never uses hash_of
   tested claim if succeeds { follows(result, self, other, (a, b) => a + b) }
   tested claim fails == @entries().any(((key, count)) => count + other.count(key) >= 1 << 63)
 
@@ -106,7 +105,7 @@ pub fn Bag.sum(take self, other: Bag<K>) -> Bag<K> fails Overflow {
 // Returns a bag in which each key has the larger of its two counts. It takes this bag as `sum`
 // does.
 pub fn Bag.union(take self, other: Bag<K>) -> Bag<K> {
-  claim hash_of never called
+  claim never uses hash_of
   tested claim follows(result, self, other, (a, b) => max(a, b))
 
   Bag { stored: merging.merge(@stored, other.stored, counts.union) }
@@ -114,7 +113,7 @@ pub fn Bag.union(take self, other: Bag<K>) -> Bag<K> {
 
 // Returns a bag in which each key has the smaller of its two counts.
 pub fn Bag.intersection(self, other: Bag<K>) -> Bag<K> {
-  claim hash_of never called
+  claim never uses hash_of
   tested claim follows(result, self, other, (a, b) => min(a, b))
 
   Bag { stored: matching.intersection(@stored, other.stored) }
@@ -122,7 +121,7 @@ pub fn Bag.intersection(self, other: Bag<K>) -> Bag<K> {
 
 // Returns a bag with this one's counts less the other's, stopping at zero.
 pub fn Bag.difference(self, other: Bag<K>) -> Bag<K> {
-  claim hash_of never called
+  claim never uses hash_of
   tested claim follows(result, self, other, (a, b) => max(a - b, 0))
 
   Bag { stored: matching.difference(@stored, other.stored) }
@@ -130,7 +129,7 @@ pub fn Bag.difference(self, other: Bag<K>) -> Bag<K> {
 
 // Whether this bag has each key at least as often as the other does. For one key, use `has`.
 pub fn Bag.contains(self, other: Bag<K>) -> Bool {
-  claim hash_of never called
+  claim never uses hash_of
   tested claim result == other.entries().all(((key, count)) => @count(key) >= count)
 
   matching.contains(@stored, other.stored)
@@ -138,7 +137,11 @@ pub fn Bag.contains(self, other: Bag<K>) -> Bool {
 
 // Two bags are equal if they have the same counts, however their slots are laid out.
 Bag<K> is Equal {
-  fn equals(self, other: Self) -> Bool { matching.have_same_counts(@stored, other.stored) }
+  fn equals(self, other: Self) -> Bool {
+    claim never uses hash_of
+
+    matching.have_same_counts(@stored, other.stored)
+  }
 }
 
 // Whether each key of the three bags has the count in `made` that the rule gives it.

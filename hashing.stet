@@ -26,8 +26,10 @@ every wrapper of Hashed is Hashed {
   }
 }
 
-// A form that can also hash a key. Code that combines bags isn't given this trait.
-pub trait Printing<K>: Form<K> { print(key: K) -> Print<Self> }
+// A form that can also hash a key. It's private, so other modules have to go through `hash_of`.
+trait Printing<K>: Form<K> { print(key: K) -> Print<Self> }
+
+pub fn hash_of<K: Hashed>(key: K) -> Print<K.Form> { K.Form.print(key) }
 
 // The table goes by a hash's top bits, so every bit of the key's own hash has to reach them.
 pub Listed<K: Hashed> is Printing<K> {

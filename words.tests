@@ -1,4 +1,4 @@
-import ./hashing { Printing }
+import ./hashing { hash_of }
 import ./storing { Store }
 
 test "a text is padded with zeros" {
@@ -24,7 +24,7 @@ test "grouping texts by size leaves each with its slot" (sizes: List<u8>) {
   var store = Store<Text, Word>.new()
   for n, size in sizes {
     text = "{n}".pad_end(size % 20)
-    store.add(Word.print(text), text, n + 1)
+    store.add(hash_of(text), text, n + 1)
   }
 
   var list = copy store.keys.list, slots = copy store.slots

@@ -1,0 +1,40 @@
+// Watches a key's own `hash`, to see that it's only called when the key is given to a bag.
+import ../hashbag { Bag, Hashed }
+
+port Watcher {
+  hashed()
+}
+
+data Watched { id: Int }
+
+Watched is Hashed {
+  fn hash(self) -> u64 {
+    Watcher.hashed()
+    u64.wrap(@id / 2)
+  }
+}
+
+fn watched(start: Int, size: Int) -> List<Watched> {
+  List.filled_by(size, n => Watched { id: start + n })
+}
+
+test "a key is hashed once for each call that names it, however the bag grows or shrinks" {
+  keys = watched(0, 200)
+  var bag = Bag.of(keys[..100])
+  for key in keys[100..] { bag.add(key) }
+  expect Watcher.hashed.calls.size == 200
+  for key in keys { bag.remove(key) }
+  expect Watcher.hashed.calls.size == 400
+}
+
+// The sizes lead to plain loops, to sweeps, to probing, and to adding one bag to the other in
+// place.
+test "combining, comparing and listing bags hashes no key" {
+  (left_size, right_size) = each((9, 9), (90, 90), (200, 9), (9, 200))
+  left = Bag.of(watched(0, left_size))
+  right = Bag.of(watched(5, right_size))
+  both = left.union(right)
+  expect left.sum(right).difference(left.intersection(right)) == both
+  expect both.contains(right) and both.difference(right).entries().count() < both.size()
+  expect Watcher.hashed.calls.size == left_size + right_size
+}
