@@ -21,13 +21,16 @@ inline fn is_worth_probing<K: Equal + Copy, F: Form<K>>(
     or source.slots.size + other.slots.size <= handful
 }
 
+// No function here that sweeps is ever given a far smaller bag. The rule is written out, so that it
+// doesn't change along with `far_smaller`. Claims have to allow for keys whose `==` compares bags,
+// which is why they all name `contains_by_sweeping`.
+spec fn is_far_smaller(size: Int, other_size: Int) -> Bool { 4 * size < other_size }
+
 pub fn intersection<K: Equal + Copy, F: Form<K>>(
   left: Store<K, F>,
   right: Store<K, F>,
 ) -> Store<K, F> {
-  claim if 4 * min(left.slots.size, right.slots.size) < max(left.slots.size, right.slots.size) {
-    Sweep.advance never called
-  }
+  claim never uses Sweep.advance except [shared_by_sweeping, contains_by_sweeping]
 
   if left.slots.size <= right.slots.size {
     shared_part(left, right)
@@ -82,9 +85,21 @@ fn shared_part<K: Equal + Copy, F: Form<K>>(
   smaller: Store<K, F>,
   larger: Store<K, F>,
 ) -> Store<K, F> {
+  proved require smaller.slots.size <= larger.slots.size
+
   if is_worth_probing(smaller, larger) {
-    return recount_by_probing(smaller, larger, counts.intersection)
+    recount_by_probing(smaller, larger, counts.intersection)
+  } else {
+    shared_by_sweeping(smaller, larger)
   }
+}
+
+fn shared_by_sweeping<K: Equal + Copy, F: Form<K>>(
+  smaller: Store<K, F>,
+  larger: Store<K, F>,
+) -> Store<K, F> {
+  proved require not is_far_smaller(smaller.slots.size, larger.slots.size)
+  proved require not is_far_smaller(larger.slots.size, smaller.slots.size)
 
   var kept = Survivors<F>.new(smaller.slots.size), lowest = List<Count>(), sources = List<u32>()
   var both = Sweep.new(smaller.slots.hashes.size + larger.slots.hashes.size)
@@ -109,7 +124,20 @@ pub fn difference<K: Equal + Copy, F: Form<K>>(
   left: Store<K, F>,
   right: Store<K, F>,
 ) -> Store<K, F> {
-  if is_worth_probing(left, right) { return recount_by_probing(left, right, counts.difference) }
+  claim never uses Sweep.advance except [difference_by_sweeping, contains_by_sweeping]
+
+  if is_worth_probing(left, right) {
+    recount_by_probing(left, right, counts.difference)
+  } else {
+    difference_by_sweeping(left, right)
+  }
+}
+
+fn difference_by_sweeping<K: Equal + Copy, F: Form<K>>(
+  left: Store<K, F>,
+  right: Store<K, F>,
+) -> Store<K, F> {
+  proved require not is_far_smaller(left.slots.size, right.slots.size)
 
   var kept = Survivors<F> {
     ..Survivors<F>.new(left.slots.size),
@@ -150,8 +178,18 @@ simd fn strike_zeros(edit hashes: [u32], places: [u32], rest: [Count]) -> Size {
 
 // Whether `whole` has each key at least as often as `part` does.
 pub fn contains<K: Equal + Copy, F: Form<K>>(whole: Store<K, F>, part: Store<K, F>) -> Bool {
+  claim never uses Sweep.advance except [contains_by_sweeping]
+
   if part.slots.size > whole.slots.size or part.slots.total > whole.slots.total { return false }
   if is_worth_probing(part, whole) { return contains_by_probing(whole, part) }
+  contains_by_sweeping(whole, part)
+}
+
+fn contains_by_sweeping<K: Equal + Copy, F: Form<K>>(
+  whole: Store<K, F>,
+  part: Store<K, F>,
+) -> Bool {
+  proved require not is_far_smaller(part.slots.size, whole.slots.size)
 
   var both = Sweep.new(part.slots.hashes.size + whole.slots.hashes.size)
   while both.advance(part, whole) {
