@@ -18,6 +18,8 @@ pub fn merge<K: Equal + Copy, F: Form<K>, E>(
   right: Store<K, F>,
   combine: fn(Count, Count) -> Count fails E,
 ) -> Store<K, F> fails E {
+  claim never uses Layout.new except [sweep, sweep_handful]
+
   // At least half of this room is used, so it isn't worth a pass to count the shared keys first.
   room = left.slots.size + right.slots.size
   if room <= handful { return sweep_handful(left, right, combine) }
@@ -70,6 +72,13 @@ fn sweep<K: Equal + Copy, F: Form<K>, E>(
   room: Size,
   combine: fn(Count, Count) -> Count fails E,
 ) -> Store<K, F> fails E {
+  // A far larger bag is only swept when it's full, and then gets room for a third more keys. The
+  // numbers are written out, so that they don't change along with the code's.
+  spec most_keys = (old left).slots.size + right.slots.size
+  proved require if left.slots.size > 8 * right.slots.size {
+    not left.slots.has_room_for(most_keys) and room >= most_keys + most_keys / 3
+  }
+
   var layout = Layout<F>.new(room), total = left.slots.total + right.slots.total
   var both = Sweep.new(left.slots.hashes.size + right.slots.hashes.size)
   var cells = Cells<F>.new(0), combined = List<Count>(), merged = Lineup.new()
@@ -105,6 +114,8 @@ fn sweep_handful<K: Equal + Copy, F: Form<K>, E>(
   right: Store<K, F>,
   combine: fn(Count, Count) -> Count fails E,
 ) -> Store<K, F> fails E {
+  proved require left.slots.size + right.slots.size <= 64
+
   var layout = Layout<F>.new(left.slots.size + right.slots.size), added: i128 = 0, next = 0
   left.keys.reserve(right.slots.size)
   for at, hash in right.slots.hashes {

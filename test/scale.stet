@@ -1,5 +1,5 @@
 // Runs every operation on bags of a million keys, and checks the costs that small tests can't see.
-import hashbag { Bag }
+import hashbag { Bag, Hashed }
 
 const keys = 1_000_000
 
@@ -72,6 +72,22 @@ fn verify_copying(left: Bag<Int>, right: Bag<Int>, allowed: Duration) {
   verify(filled == right, "removing entries")
 }
 
+// If each step swept or copied the large bag, this would take minutes.
+fn verify_gathering<K: Hashed + Owned>(allowed: Duration, key_for: fn(Int) -> K) {
+  start = Clock.monotonic()
+  var sum = Bag<K>.new(), union = Bag<K>.new()
+  for step in 0..50_000 {
+    // Each small bag has eight new keys, and two of the last one's.
+    few = Bag.of(List.filled_by(10, n => key_for(8 * step + n)))
+    sum = sum.sum(few)
+    union = union.union(few)
+    verify(Clock.monotonic() - start < allowed, "gathering small bags is slow")
+  }
+
+  verify(sum.size() == 400_002 and sum.total() == 500_000, "a sum of small bags")
+  verify(union.size() == 400_002 and union.total() == 400_002, "a union of small bags")
+}
+
 // The words have from 1 to 22 bytes, and the lower numbers come up in many documents.
 fn document(number: Int) -> List<Text> {
   List.filled_by(2000, at => {
@@ -124,5 +140,8 @@ fn main() {
   verify_arithmetic(left, right)
   verify_probing(left, allowed)
   verify_copying(left, right, allowed)
+  verify_gathering(allowed, n => n)
+  verify_gathering(allowed, n => "{n}")
+  verify_gathering(allowed, n => (n, -n))
   verify_word_bags()
 }
