@@ -1,5 +1,9 @@
 // Claims about several operations together, and the types of key that generic code is proved for.
+import ./cells { Cell, Id }
+import ./counts { Count }
 import ./hashbag { Bag, Hashed }
+import ./hashing { hash_of }
+import ./numbers { Scrambled, Whole, unscramble_undoes_mix }
 
 fn combine_every_way<K: Hashed>(left: Bag<K>, right: Bag<K>) -> Bool {
   left.sum(right).contains(left.union(right))
@@ -25,4 +29,53 @@ pub fn combine_own_keys(left: Bag<OwnKey>, right: Bag<OwnKey>) -> Bool {
   claim never uses OwnKey.hash
 
   combine_every_way(left, right)
+}
+
+// The key that `entries` gives for the slot that an integer was put in.
+fn rebuilt<K: Hashed + Whole>(key: K, count: Count) -> K {
+  print = hash_of(key)
+  K.Form.key([], print.hash, print.cell.with_low_count(count))
+}
+
+pub proof fn integers_are_rebuilt(a: Int, b: u64, c: i32, d: u32, count: Count) {
+  claim rebuilt(a, count) == a
+  claim rebuilt(b, count) == b
+  claim rebuilt(c, count) == c
+  claim rebuilt(d, count) == d
+
+  unscramble_undoes_mix(a.hash())
+  unscramble_undoes_mix(b.hash())
+  unscramble_undoes_mix(c.hash())
+  unscramble_undoes_mix(d.hash())
+}
+
+// Whether two slots that have the same hash show if their integers are equal, and show it rightly.
+fn is_told_by_slots<K: Hashed + Whole>(a: K, b: K, a_count: Count, b_count: Count) -> Bool {
+  a_cell = hash_of(a).cell.with_low_count(a_count)
+  b_cell = hash_of(b).cell.with_low_count(b_count)
+  hash_of(a).hash != hash_of(b).hash
+    or (K.Form.is_plainly_same(a_cell, b_cell) == (a == b)
+      and K.Form.is_plainly_different(a_cell, b_cell) == (a != b))
+}
+
+pub proof fn integers_are_told_apart(a_count: Count, b_count: Count) {
+  claim every a: Int, b: Int { is_told_by_slots(a, b, a_count, b_count) } by {
+    unscramble_undoes_mix(a.hash())
+    unscramble_undoes_mix(b.hash())
+  }
+
+  claim every a: u64, b: u64 { is_told_by_slots(a, b, a_count, b_count) } by {
+    unscramble_undoes_mix(a.hash())
+    unscramble_undoes_mix(b.hash())
+  }
+
+  claim every a: i32, b: i32 { is_told_by_slots(a, b, a_count, b_count) } by {
+    unscramble_undoes_mix(a.hash())
+    unscramble_undoes_mix(b.hash())
+  }
+
+  claim every a: u32, b: u32 { is_told_by_slots(a, b, a_count, b_count) } by {
+    unscramble_undoes_mix(a.hash())
+    unscramble_undoes_mix(b.hash())
+  }
 }
