@@ -4,6 +4,7 @@ import ./counts { Count }
 import ./hashbag { Bag, Hashed }
 import ./hashing { hash_of }
 import ./numbers { Scrambled, Whole, unscramble_undoes_mix }
+import ./words { Word, spelled_print, spelling_determines_text }
 
 fn combine_every_way<K: Hashed>(left: Bag<K>, right: Bag<K>) -> Bool {
   left.sum(right).contains(left.union(right))
@@ -78,4 +79,27 @@ pub proof fn integers_are_told_apart(a_count: Count, b_count: Count) {
     unscramble_undoes_mix(a.hash())
     unscramble_undoes_mix(b.hash())
   }
+}
+
+// Where a text isn't read, its slot gives the answer that reading it would.
+pub proof fn texts_are_told_apart(
+  a: Text,
+  b: Text,
+  a_id: Id,
+  b_id: Id,
+  a_count: Count,
+  b_count: Count,
+) {
+  spec a_cell = hash_of(a).cell.with_id(a_id).with_low_count(a_count)
+  spec b_cell = hash_of(b).cell.with_id(b_id).with_low_count(b_count)
+
+  require hash_of(a).hash == hash_of(b).hash
+
+  claim if Word.is_plainly_same(a_cell, b_cell) { a == b }
+  claim if Word.is_plainly_different(a_cell, b_cell) { a != b }
+
+  spelling_determines_text(a, b)
+  prove a_cell.extra == hash_of(a).cell.extra and b_cell.extra == hash_of(b).cell.extra
+  prove if spelled_print(a) is none { not Word.is_plainly_same(a_cell, b_cell) }
+  prove if spelled_print(b) is none { not Word.is_plainly_same(a_cell, b_cell) }
 }

@@ -1,5 +1,7 @@
 // A short text is compared without being read. Up to 12 bytes are spelled out by its slot: the
 // first 8 are in the cell, and the hash determines the other 4.
+part proofs/words
+
 import splitmix
 import ./cells { Cell, Extra, Id }
 import ./keys { Form }
@@ -20,10 +22,25 @@ pub Word is Extra {
 
 inline fn Word.is_spelled(self) -> Bool { @front & 0xff != unspelled }
 
+spec fn byte_or_zero(bytes: [u8], at: Int) -> Int {
+  if 0 <= at < bytes.size { bytes[at] } else { 0 }
+}
+
+// The number that four bytes make, with zeros for any that are past the end.
+spec fn quad(bytes: [u8], at: Int) -> Int {
+  byte_or_zero(bytes, at)
+    + (byte_or_zero(bytes, at + 1) << 8)
+    + (byte_or_zero(bytes, at + 2) << 16)
+    + (byte_or_zero(bytes, at + 3) << 24)
+}
+
 // Returns the first 8 bytes and the next 4, padded with zeros. Word lengths are hard to predict, so
 // this makes loads that overlap, and shifts out what's repeated.
 inline fn padded(bytes: [u8]) -> (u64, u32) {
   require 1 <= bytes.size <= longest_spelled
+  claim result.0 == quad(bytes, 0) + (quad(bytes, 4) << 32) and result.1 == quad(bytes, 8) by {
+    cases bytes.size
+  }
 
   size = bytes.size
   if size < 4 {
@@ -53,7 +70,11 @@ pub inline fn spelled_print(text: Str) -> Print<Word>? {
   Print { hash, cell: Cell.new(0, Word { front }) }
 }
 
-pub fn unspelled_cell(hash: u64) -> Cell<Word> { Cell.new(0, Word { front: hash | unspelled }) }
+pub fn unspelled_cell(hash: u64) -> Cell<Word> {
+  claim not result.extra.is_spelled()
+
+  Cell.new(0, Word { front: hash | unspelled })
+}
 
 pub Word is Form<Text> {
   is_listed = true
