@@ -3,6 +3,8 @@
 // Whether a slot is a gap can't be predicted, and nor can which of two hashes is lower. So this
 // works on rows of eight hashes at a time, and doesn't branch on any of them.
 
+part proofs/lineups
+
 // A gap is marked by a number that's above every hash, so a search stops there with no second test.
 pub const gap: u32 = 0xffff_ffff
 
@@ -68,31 +70,66 @@ pub type Lineup {
   pub readonly hashes: List<u32> = [],
   pub readonly sources: List<u32> = [],
   pub readonly size: Size = 0,
-} where hashes.size == sources.size
+} where hashes.size == sources.size and size <= hashes.size
 
 pub fn Lineup.new() -> Lineup { Lineup {} }
 
+// Whether there's room for the row of gaps. Only a new lineup has none.
+pub inline fn Lineup.is_ended(self) -> Bool { @size + lanes <= @hashes.size }
+
 inline fn Lineup.make_room(edit self, entries: Size) {
+  claim @hashes.size >= entries + 2 * lanes
+
   if @hashes.size >= entries + 2 * lanes { return }
   size = entries + entries / 4 + 2 * lanes
   self = Lineup { hashes: List.filled(size, 0), sources: List.filled(size, 0) }
 }
 
 inline fn Lineup.end_at(edit self, size: Size) {
+  require size + lanes <= @hashes.size
+
   store(edit @hashes, size, _ => gap)
   @size = size
+}
+
+// How many of the first `end` slots have a hash that's below the limit.
+pub spec fn rank(slots: [u32], limit: u32, end: Int) -> Int {
+  claim 0 <= result <= max(end, 0)
+
+  if 0 < end <= slots.size { rank(slots, limit, end - 1) + Int(slots[end - 1] < limit) } else { 0 }
+}
+
+// Whether this is the slot with a hash below the limit that has `before` others ahead of it.
+pub spec fn is_picked(slots: [u32], limit: u32, at: Int, before: Int) -> Bool {
+  0 <= at < slots.size and slots[at] < limit and rank(slots, limit, at) == before
 }
 
 // Lines up the hashes that are below `limit`. Their sources count the slots from `first_source`.
 // It only reads whole rows, so the slots have to go on for a row past the last that's wanted.
 pub simd fn Lineup.gather(edit self, slots: [u32], limit: u32, first_source: u32) {
+  claim @is_ended()
+  claim @size == rank(slots, limit, slots.size - slots.size % lanes)
+  claim every k in 0..@size {
+    at = @sources[k] - first_source
+    is_picked(slots, limit, at, k) and @hashes[k] == slots[at]
+  }
+
   @make_room(slots.size)
   edit hashes = @hashes[..slots.size]
   edit sources = @sources[..slots.size]
   var size: Size = 0, at: Size = 0, source = first_source
   while at + lanes <= slots.size {
+    invariant size <= at <= slots.size and at % lanes == 0 and source == first_source + at
+    invariant size == rank(slots, limit, at)
+    invariant every k in 0..size {
+      is_picked(slots, limit, sources[k] - first_source, k)
+        and hashes[k] == slots[sources[k] - first_source]
+    }
+
     row = load(slots, at)
     kept = lanes_where(k => row[k] < limit)
+    prove is_row_mask(slots, limit, at, kept)
+    proof row_is_gathered(slots, limit, at, kept)
     order = load(lanes_in[Int(kept)], 0)
     store(edit hashes, size, k => row[Int(order[k] % lanes)])
     store(edit sources, size, k => source +% order[k])
