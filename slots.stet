@@ -4,6 +4,8 @@
 // Each hash has a *home*, which is the slot where a search for it starts. Homes rise with hashes,
 // and an entry is at its home or in the first slot after the entries that sort before it. So the
 // entries are sorted by hash from the first slot to the last, whatever the table's size.
+part proofs/slots
+
 import masks
 import ./cells { Cell, Cells, Extra, Id }
 import ./counts { Count }
@@ -18,11 +20,27 @@ pub type Hash = u32 where it < gap
 pub type Table<X: Extra> {
   pub readonly hashes: List<u32>,
   pub readonly cells: Cells<X>,
-  homes: Size,
   scale: Scale,
   pub readonly size: Size,
   pub readonly total: i128,
 }
+  where hashes.size == cells.items.size
+    and scale.homes + margin <= hashes.size
+    and hashes[hashes.size - margin] == gap
+
+// An entry that's past its home directly follows another, whose hash is no larger. So no gap hides
+// it from a search, and the entries are sorted.
+spec fn is_in_place(hashes: [u32], scale: Scale, at: Int) -> Bool {
+  if not 0 <= at < hashes.size or hashes[at] == gap { return true }
+  home = scale.exact_home(hashes[at])
+  home <= at and (at == home or hashes[at - 1] <= hashes[at])
+}
+
+spec fn is_ordered(hashes: [u32], scale: Scale) -> Bool {
+  every at in 0..hashes.size { is_in_place(hashes, scale, at) }
+}
+
+pub spec fn Table.is_ordered(self) -> Bool { is_ordered(@hashes, @scale) }
 
 // A table always ends with this many gaps, so that a whole row can be read from any entry on.
 const margin = lanes
@@ -38,27 +56,50 @@ pub const handful = 64
 
 pub fn Table.new() -> Table<X> { Layout<X>.new(with_spare(0)).finish(0) }
 
-fn Table.grow_to(edit self, slots: Int) {
-  @hashes.grow_to(slots, gap)
-  @cells.grow_to(slots)
+// Adds gaps until there are this many slots.
+fn grow_to<X: Extra>(edit hashes: List<u32>, edit cells: Cells<X>, slots: Int) {
+  require hashes.size == cells.items.size
+  claim hashes.size == max(slots, old hashes.size) and cells.items.size == hashes.size
+  claim every at in 0..old hashes.size { hashes[at] == (old hashes)[at] }
+  claim every at in old hashes.size..hashes.size { hashes[at] == gap }
+  claim cells.is_narrow() == (old cells).is_narrow()
+
+  hashes.grow_to(slots, gap)
+  cells.grow_to(slots)
 }
 
-pub inline fn Table.has_room_for(self, size: Int) -> Bool { 5 * size <= 4 * @homes }
+pub inline fn Table.has_room_for(self, size: Int) -> Bool { 5 * size <= 4 * @scale.homes }
 
 // The room that a growing table gets, which leaves it far from both full and sparse.
 pub fn with_spare(size: Size) -> Size { size + max(size / 3, min(size, 32) + 12) }
 
-fn Table.is_sparse(self) -> Bool { @homes > 8 * (@size + 2) }
+fn Table.is_sparse(self) -> Bool { @scale.homes > 8 * (@size + 2) }
 
 // Scales the range of hashes down to the range of homes, by one multiplication that can't overflow.
-type Scale { factor: u32, shift: Int where 0 <= it <= 32 }
+type Scale { homes: Size, factor: u32, shift: Int where 0 <= it <= 32 }
+  where factor << (32 - shift) <= homes
 
 fn Scale.new(homes: Size) -> Scale {
+  claim result.homes == homes
+
   excess = max(homes.bit_width() - 32, 0)
-  Scale { factor: u32(homes >> excess), shift: 32 - excess }
+  Scale { homes, factor: u32(homes >> excess), shift: 32 - excess }
 }
 
-inline fn Scale.home(self, hash: u32) -> Int { Int.wrap((u64(hash) * u64(@factor)) >> @shift) }
+spec fn Scale.exact_home(self, hash: u32) -> Int {
+  opaque
+
+  claim 0 <= result <= @homes by { cases @shift }
+
+  (Int(hash) * @factor) >> @shift
+}
+
+inline fn Scale.home(self, hash: u32) -> Int {
+  claim 0 <= result <= @homes
+  claim result == @exact_home(hash)
+
+  Int.wrap((u64(hash) * u64(@factor)) >> @shift)
+}
 
 inline fn Table.home(self, hash: u32) -> Int { @scale.home(hash) }
 
@@ -73,20 +114,53 @@ pub inline fn Table.prefetch(self, hash: u32) {
 pub inline fn Table.seek(self, hash: u32) -> Int { @seek_from(@home(hash), hash) }
 
 inline fn Table.seek_from(self, start: Int, hash: u32) -> Int {
+  require 0 <= start <= @hashes.size - margin
+  claim start <= result <= @hashes.size - margin
+  claim @hashes[result] >= hash and every at in start..result { @hashes[at] < hash }
+
   var at = start
   while @hashes[at] < hash { at += 1 }
   at
 }
 
+// Whether an entry with this hash can go in this slot, if the others are moved up.
+pub spec fn Table.is_place_for(self, hash: u32, at: Int) -> Bool {
+  home = @scale.exact_home(hash)
+  home <= at <= @hashes.size - margin
+    and hash <= @hashes[at]
+    and (at == home or @hashes[at - 1] <= hash)
+}
+
 // Returns the wanted entry's slot and true, or else the slot where it belongs and false.
 pub inline fn Table.search(self, hash: u32, is_wanted: fn(Cell<X>) -> Bool) -> (Int, Bool) {
+  require hash != gap
+  claim 0 <= result.0 <= @hashes.size - margin
+  claim if result.1 {
+    @hashes[result.0] == hash and is_wanted(@cells.items[result.0])
+  }
+
+  // It only gives up if no slot in the whole table has what's wanted.
+  claim if @is_ordered() and not result.1 {
+    @is_place_for(hash, result.0)
+      and every at in 0..@hashes.size { @hashes[at] != hash or not is_wanted(@cells.items[at]) }
+  }
+
   @cells.items.prefetch(@home(hash))
   var at = @seek(hash)
   while @hashes[at] == hash {
+    invariant @scale.exact_home(hash) <= at <= @hashes.size - margin
+    invariant every i in @scale.exact_home(hash)..at {
+      @hashes[i] < hash or (@hashes[i] == hash and not is_wanted(@cells.items[i]))
+    }
+
+    invariant if @is_ordered() { @hashes[at] >= hash }
+
     if is_wanted(@cells.items[at]) { return (at, true) }
+    proof if @is_ordered() { entries_are_sorted(@hashes, @scale, at, at + 1) }
     at += 1
   }
 
+  proof if @is_ordered() { is_all_before(@hashes, @scale, hash, at) }
   (at, false)
 }
 
@@ -125,7 +199,7 @@ pub inline fn Table.insert(edit self, slot: Int, hash: Hash, cell: Cell<X>, coun
   }
 
   if not @cells.holds_whole(count) { @cells.insert_high_count(at, end, count) }
-  if end + margin > @hashes.size { @grow_to(end + margin) }
+  if end + margin > @hashes.size { grow_to(edit @hashes, edit @cells, end + margin) }
   @size += 1
   @total += count
 }
@@ -141,7 +215,7 @@ pub fn Table.insert_all(edit self, entries: [Entry<X>]) {
       at = @seek_from(max(at, @home(entries[done].hash)), entries[done].hash)
     }
 
-    if at + margin >= @hashes.size { @grow_to(at + 1 + margin) }
+    if at + margin >= @hashes.size { grow_to(edit @hashes, edit @cells, at + 1 + margin) }
     if @hashes[at] != gap {
       carried.push_back(Entry {
         hash: @hashes[at],
@@ -251,35 +325,34 @@ pub fn Table.laid_out(hashes: [u32], cells: Cells<X>, room: Size, total: i128) -
 // order of hash, with different keys, and with counts above zero.
 //
 // Slots are only cleared just ahead of the entries, so a large table passes through the cache once.
-pub type Layout<X: Extra> { filling: Table<X>, usual_slots: Size, next: Size }
+pub type Layout<X: Extra> {
+  hashes: List<u32>,
+  cells: Cells<X>,
+  scale: Scale,
+  usual_slots: Size,
+  size: Size = 0,
+  next: Size = 0,
+} where hashes.size == cells.items.size and scale.homes + margin <= usual_slots
 
 // Starts a table that `room` entries would leave a fifth empty.
 pub fn Layout.new(room: Size) -> Layout<X> {
   homes = room + room.ceil_div(4)
   usual_slots = homes + min(homes / 4, usual_spill) + margin
-  var filling = Table {
-    hashes: [],
-    cells: Cells<X>.new(usual_slots),
-    homes,
-    scale: Scale.new(homes),
-    size: 0,
-    total: 0,
-  }
-
-  filling.hashes.reserve_exact(usual_slots)
-  Layout { filling, usual_slots, next: 0 }
+  var hashes = List<u32>()
+  hashes.reserve_exact(usual_slots)
+  Layout { hashes, cells: Cells<X>.new(usual_slots), scale: Scale.new(homes), usual_slots }
 }
 
 fn Layout.clear_past(edit self, at: Int, ahead: Int) {
-  @filling.grow_to(max(min(at + ahead, @usual_slots), at + 1 + margin))
+  grow_to(edit @hashes, edit @cells, max(min(at + ahead, @usual_slots), at + 1 + margin))
 }
 
 pub inline fn Layout.place(edit self, hash: u32, cell: Cell<X>, count: Count) {
-  at = max(@next, @filling.home(hash))
-  if at + margin >= @filling.hashes.size { @clear_past(at, stretch_slots) }
-  @filling.hashes[at] = hash
-  @filling.cells.set(at, cell, count)
-  @filling.size += 1
+  at = max(@next, @scale.home(hash))
+  if at + margin >= @hashes.size { @clear_past(at, stretch_slots) }
+  @hashes[at] = hash
+  @cells.set(at, cell, count)
+  @size += 1
   @next = at + 1
 }
 
@@ -294,8 +367,8 @@ pub fn Layout.place_slots(edit self, hashes: [u32], cells: Cells<X>, start: Int)
 pub fn Layout.place_all(edit self, lineup: Lineup, cells: Cells<X>, start: Size) {
   if lineup.size == 0 { return }
   var placed = 0
-  if cells.is_narrow() and @filling.cells.is_narrow() {
-    @clear_past(max(@next, @filling.home(lineup.hashes[lineup.size - 1])), usual_spill)
+  if cells.is_narrow() and @cells.is_narrow() {
+    @clear_past(max(@next, @scale.home(lineup.hashes[lineup.size - 1])), usual_spill)
     placed = @place_narrow(lineup, cells.items[start..])
   }
 
@@ -307,10 +380,10 @@ pub fn Layout.place_all(edit self, lineup: Lineup, cells: Cells<X>, start: Size)
 
 // Places entries until the cleared slots run out, and returns how many that was.
 simd fn Layout.place_narrow(edit self, lineup: Lineup, source_cells: [Cell<X>]) -> Size {
-  cleared = @filling.hashes.size - margin
-  edit hashes = @filling.hashes[..cleared]
-  edit cells = @filling.cells.items[..cleared]
-  scale = @filling.scale
+  cleared = @hashes.size - margin
+  edit hashes = @hashes[..cleared]
+  edit cells = @cells.items[..cleared]
+  scale = @scale
   lined_up = lineup.hashes[..lineup.size]
   sources = lineup.sources[..lineup.size]
   var next: Int = @next, placed: Size = 0
@@ -325,14 +398,14 @@ simd fn Layout.place_narrow(edit self, lineup: Lineup, source_cells: [Cell<X>]) 
   }
 
   @next = next
-  @filling.size += placed
+  @size += placed
   placed
 }
 
 // `total` is the sum of the counts that were placed.
 pub fn Layout.finish(take self, total: i128) -> Table<X> {
-  @filling.grow_to(@usual_slots)
-  Table { ..take @filling, total }
+  grow_to(edit @hashes, edit @cells, @usual_slots)
+  Table { hashes: take @hashes, cells: take @cells, scale: @scale, size: @size, total }
 }
 
 // What every table keeps to. Only tests run this.
@@ -345,12 +418,12 @@ pub fn Table.is_sound(self) -> Bool {
     total += @cells.count(at)
   }
 
-  @hashes.size >= @homes + margin
+  @hashes.size >= @scale.homes + margin
     and @hashes.size == @cells.items.size
     and @hashes.last_items(margin).all(hash => hash == gap)
     and @size == size
     and @total == total
-    and 5 * @size <= 4 * @homes
+    and 5 * @size <= 4 * @scale.homes
     and not @is_sparse()
 }
 
