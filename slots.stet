@@ -10,7 +10,9 @@ import masks
 import ./cells { Cell, Cells, Extra, Id }
 import ./counts { Count }
 import ./lineups
-import ./lineups { Lineup, lanes }
+import ./lineups { Lineup, lanes, rank }
+import ./model
+import ./model { Held, Slots, has_no_zero, total_of }
 
 pub const gap = lineups.gap
 pub type Hash = u32 where it < gap
@@ -42,6 +44,19 @@ spec fn is_ordered(hashes: [u32], scale: Scale) -> Bool {
 
 pub spec fn Table.is_ordered(self) -> Bool { is_ordered(@hashes, @scale) }
 
+pub spec fn Table.slots(self) -> Slots<X> { Slots { hashes: @hashes, cells: @cells } }
+
+pub spec fn Table.entries(self) -> [Held<X>] { @slots().entries() }
+
+// No gap hides an entry, no count is zero, and the stored size and total are right.
+pub spec fn Table.is_valid(self) -> Bool {
+  @is_ordered()
+    and (every at in @hashes.size - margin..@hashes.size { @hashes[at] == gap })
+    and has_no_zero(@entries())
+    and @size == @entries().size
+    and @total == total_of(@entries())
+}
+
 // A table always ends with this many gaps, so that a whole row can be read from any entry on.
 const margin = lanes
 
@@ -54,7 +69,11 @@ const stretch_slots = 1024
 // Up to this many entries, plain loops are quicker than vector code, which has lists to allocate.
 pub const handful = 64
 
-pub fn Table.new() -> Table<X> { Layout<X>.new(with_spare(0)).finish(0) }
+pub fn Table.new() -> Table<X> {
+  claim result.is_valid() and result.entries() == []
+
+  Layout<X>.new(with_spare(0)).finish(0)
+}
 
 // Adds gaps until there are this many slots.
 fn grow_to<X: Extra>(edit hashes: List<u32>, edit cells: Cells<X>, slots: Int) {
@@ -63,9 +82,15 @@ fn grow_to<X: Extra>(edit hashes: List<u32>, edit cells: Cells<X>, slots: Int) {
   claim every at in 0..old hashes.size { hashes[at] == (old hashes)[at] }
   claim every at in old hashes.size..hashes.size { hashes[at] == gap }
   claim cells.is_narrow() == (old cells).is_narrow()
+  claim every at in 0..old hashes.size { cells.content(at) == (old cells).content(at) }
+  claim Slots { hashes, cells }.entries()
+    == Slots { hashes: old hashes, cells: old cells }.entries()
 
+  spec before = Slots { hashes, cells }
   hashes.grow_to(slots, gap)
   cells.grow_to(slots)
+  proof model.moved(before, Slots { hashes, cells }, 0, before.hashes.size, 0)
+  proof model.ends_by(Slots { hashes, cells }, before.hashes.size)
 }
 
 pub inline fn Table.has_room_for(self, size: Int) -> Bool { 5 * size <= 4 * @scale.homes }
@@ -300,12 +325,33 @@ pub inline fn Table.rows_of(self, stretch: Stretch) -> [u32] {
 }
 
 fn Table.resize(edit self) {
+  claim if (old self).is_valid() { @is_valid() and @entries() == (old self).entries() }
+
+  proof if @is_ordered() { all_are_sorted(@hashes, @scale) }
   self = Table.laid_out(@hashes, @cells, with_spare(@size), @total)
+}
+
+pub spec fn is_sorted(hashes: [u32]) -> Bool {
+  every at in 0..hashes.size, earlier in 0..at {
+    hashes[earlier] == gap or hashes[earlier] <= hashes[at]
+  }
+}
+
+pub spec fn is_ready(hashes: [u32]) -> Bool {
+  is_sorted(hashes) and every at in max(hashes.size - lanes, 0)..hashes.size { hashes[at] == gap }
 }
 
 // Makes a table of the entries in a row of slots, which is in order of hash and ends with a row of
 // gaps. `total` is the sum of their counts.
 pub fn Table.laid_out(hashes: [u32], cells: Cells<X>, room: Size, total: i128) -> Table<X> {
+  spec slots = Slots { hashes, cells }
+  claim if is_ready(hashes) {
+    result.entries() == slots.entries()
+      and if has_no_zero(slots.entries()) and total == total_of(slots.entries()) {
+        result.is_valid()
+      }
+  }
+
   var layout = Layout<X>.new(room)
   if hashes.size <= handful {
     layout.place_slots(hashes, cells, 0)
@@ -313,9 +359,24 @@ pub fn Table.laid_out(hashes: [u32], cells: Cells<X>, room: Size, total: i128) -
   }
 
   var lineup = Lineup.new()
-  for start in 0..hashes.size by stretch_slots {
-    lineup.gather(hashes[start..].first_items(stretch_slots), gap, 0)
+  var start: Size = 0
+  while start < hashes.size {
+    invariant start <= hashes.size and (start == hashes.size or start % lanes == 0)
+    invariant if is_ready(hashes) {
+      layout.is_valid()
+        and layout.entries() == slots.between(0, start)
+        and every at in start..hashes.size { layout.last_hash() <= hashes[at] }
+    }
+
+    end = min(start + stretch_slots, hashes.size)
+    lineup.gather(hashes[start..end], gap, 0)
+    proof if is_ready(hashes) {
+      gathered_is_between(slots, lineup, start, end)
+      model.split(slots, 0, start, end)
+    }
+
     layout.place_all(lineup, cells, start)
+    start = end
   }
 
   layout.finish(total)
@@ -334,8 +395,26 @@ pub type Layout<X: Extra> {
   next: Size = 0,
 } where hashes.size == cells.items.size and scale.homes + margin <= usual_slots
 
+spec fn Layout.slots(self) -> Slots<X> { Slots { hashes: @hashes, cells: @cells } }
+
+pub spec fn Layout.entries(self) -> [Held<X>] { @slots().between(0, @next) }
+
+// The next entry's hash can't be below this.
+pub spec fn Layout.last_hash(self) -> Int {
+  if 0 < @next <= @hashes.size { @hashes[@next - 1] } else { 0 }
+}
+
+pub spec fn Layout.is_valid(self) -> Bool {
+  is_ordered(@hashes, @scale)
+    and (@next == 0 or @next + margin <= @hashes.size)
+    and (every at in @next..@hashes.size { @hashes[at] == gap })
+    and @size == @entries().size
+}
+
 // Starts a table that `room` entries would leave a fifth empty.
 pub fn Layout.new(room: Size) -> Layout<X> {
+  claim result.is_valid() and result.entries() == [] and result.last_hash() == 0
+
   homes = room + room.ceil_div(4)
   usual_slots = homes + min(homes / 4, usual_spill) + margin
   var hashes = List<u32>()
@@ -343,56 +422,148 @@ pub fn Layout.new(room: Size) -> Layout<X> {
   Layout { hashes, cells: Cells<X>.new(usual_slots), scale: Scale.new(homes), usual_slots }
 }
 
-fn Layout.clear_past(edit self, at: Int, ahead: Int) {
+fn Layout.clear_past(edit self, at: Size, ahead: Size) {
+  claim at + margin < @hashes.size and @next == old @next and @scale == old @scale
+  claim @cells.is_narrow() == (old @cells).is_narrow()
+  claim if (old self).is_valid() {
+    @is_valid() and @entries() == (old self).entries() and @last_hash() == (old self).last_hash()
+  }
+
   grow_to(edit @hashes, edit @cells, max(min(at + ahead, @usual_slots), at + 1 + margin))
+  proof if (old self).is_valid() { model.moved((old self).slots(), @slots(), 0, @next, 0) }
 }
 
 pub inline fn Layout.place(edit self, hash: u32, cell: Cell<X>, count: Count) {
+  claim if (old self).is_valid() and (old self).last_hash() <= hash < gap {
+    @is_valid()
+      and @last_hash() == hash
+      and @entries() == (old self).entries() + [Held { hash, content: cell.holding(count) }]
+  }
+
   at = max(@next, @scale.home(hash))
   if at + margin >= @hashes.size { @clear_past(at, stretch_slots) }
+  spec before = self
   @hashes[at] = hash
   @cells.set(at, cell, count)
   @size += 1
   @next = at + 1
+  proof if before.is_valid() and before.last_hash() <= hash < gap {
+    placed_last(before.slots(), @slots(), @scale, before.next, at)
+  }
 }
 
 // Places the entries in a row of slots, from `start` on.
-pub fn Layout.place_slots(edit self, hashes: [u32], cells: Cells<X>, start: Int) {
+pub fn Layout.place_slots(edit self, hashes: [u32], cells: Cells<X>, start: Size) {
+  spec slots = Slots { hashes, cells }
+  spec can_follow = (old self).is_valid()
+    and is_sorted(hashes)
+    and every at in start..hashes.size { (old self).last_hash() <= hashes[at] }
+  claim if can_follow {
+    @is_valid() and @entries() == (old self).entries() + slots.between(start, hashes.size)
+  }
+
   for at in start..hashes.size {
+    invariant if can_follow {
+      @is_valid()
+        and @entries() == (old self).entries() + slots.between(start, at)
+        and every later in at..hashes.size { @last_hash() <= hashes[later] }
+    }
+
     if hashes[at] != gap { @place(hashes[at], cells.items[at], cells.count(at)) }
   }
 }
 
+// The first `size` entries of a lineup, whose sources count from `start`.
+spec fn lined_up<X: Extra>(lineup: Lineup, cells: Cells<X>, start: Int, size: Int) -> [Held<X>] {
+  if not 0 < size <= lineup.size { return [] }
+  lined_up(lineup, cells, start, size - 1) + [
+    Held {
+      hash: lineup.hashes[size - 1],
+      content: cells.content(start + lineup.sources[size - 1]),
+    },
+  ]
+}
+
+spec fn Layout.can_take(self, lineup: Lineup) -> Bool {
+  @is_valid() and every k in 0..lineup.size {
+    (if k == 0 { @last_hash() } else { lineup.hashes[k - 1] }) <= lineup.hashes[k] < gap
+  }
+}
+
+// Whether this is what an earlier layout makes of a lineup's first `size` entries.
+spec fn Layout.has_taken(
+  self,
+  earlier: Layout<X>,
+  lineup: Lineup,
+  cells: Cells<X>,
+  start: Int,
+  size: Int,
+) -> Bool {
+  0 <= size <= lineup.size
+    and @is_valid()
+    and @entries() == earlier.entries() + lined_up(lineup, cells, start, size)
+    and @last_hash() == if size == 0 { earlier.last_hash() } else { lineup.hashes[size - 1] }
+}
+
 // Places each entry of a lineup. Its cell is the one that its source counts from `start`.
 pub fn Layout.place_all(edit self, lineup: Lineup, cells: Cells<X>, start: Size) {
+  claim if (old self).can_take(lineup) { @has_taken(old self, lineup, cells, start, lineup.size) }
+
   if lineup.size == 0 { return }
-  var placed = 0
+  var placed: Size = 0
   if cells.is_narrow() and @cells.is_narrow() {
     @clear_past(max(@next, @scale.home(lineup.hashes[lineup.size - 1])), usual_spill)
-    placed = @place_narrow(lineup, cells.items[start..])
+    placed = @place_narrow(lineup, cells, start)
   }
 
   for k in placed..lineup.size {
+    invariant if (old self).can_take(lineup) { @has_taken(old self, lineup, cells, start, k) }
+
     at = start + lineup.sources[k]
     @place(lineup.hashes[k], cells.items[at], cells.count(at))
   }
 }
 
 // Places entries until the cleared slots run out, and returns how many that was.
-simd fn Layout.place_narrow(edit self, lineup: Lineup, source_cells: [Cell<X>]) -> Size {
+simd fn Layout.place_narrow(edit self, lineup: Lineup, source: Cells<X>, start: Size) -> Size {
+  require margin <= @hashes.size
+  proved require source.is_narrow() and @cells.is_narrow()
+  claim result <= lineup.size
+  claim if (old self).can_take(lineup) { @has_taken(old self, lineup, source, start, result) }
+
+  source_cells = source.items[start..]
   cleared = @hashes.size - margin
   edit hashes = @hashes[..cleared]
   edit cells = @cells.items[..cleared]
   scale = @scale
-  lined_up = lineup.hashes[..lineup.size]
+  wanted = lineup.hashes[..lineup.size]
   sources = lineup.sources[..lineup.size]
-  var next: Int = @next, placed: Size = 0
-  while placed < lined_up.size {
-    hash = lined_up[placed]
+  var next: Size = @next, placed: Size = 0
+  while placed < wanted.size {
+    spec before = Slots { hashes: @hashes, cells: @cells }
+
+    invariant placed <= wanted.size and @cells.is_narrow()
+    invariant if (old self).can_take(lineup) {
+      is_ordered(@hashes, scale)
+        and (next == 0 or next <= cleared)
+        and (every at in next..@hashes.size { @hashes[at] == gap })
+        and before.between(0, next)
+          == (old self).entries() + lined_up(lineup, source, start, placed)
+        and before.between(0, next).size == @size + placed
+        and (if next == 0 { 0 } else { @hashes[next - 1] })
+          == if placed == 0 { (old self).last_hash() } else { wanted[placed - 1] }
+    }
+
+    spec earlier = before
+    hash = wanted[placed]
     at = max(next, scale.home(hash))
     if not 0 <= at < cleared { break }
     hashes[at] = hash
     cells[at] = source_cells[Int(sources[placed])]
+    proof if (old self).can_take(lineup) {
+      placed_last(earlier, Slots { hashes: @hashes, cells: @cells }, scale, next, at)
+    }
+
     next = at + 1
     placed += 1
   }
@@ -404,6 +575,12 @@ simd fn Layout.place_narrow(edit self, lineup: Lineup, source_cells: [Cell<X>]) 
 
 // `total` is the sum of the counts that were placed.
 pub fn Layout.finish(take self, total: i128) -> Table<X> {
+  claim if @is_valid() {
+    result.entries() == @entries()
+      and if has_no_zero(@entries()) and total == total_of(@entries()) { result.is_valid() }
+  }
+
+  proof if @is_valid() { model.ends_by(@slots(), @next) }
   grow_to(edit @hashes, edit @cells, @usual_slots)
   Table { hashes: take @hashes, cells: take @cells, scale: @scale, size: @size, total }
 }

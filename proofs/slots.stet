@@ -45,3 +45,97 @@ proof fn is_all_before(hashes: [u32], scale: Scale, hash: u32, end: Int) {
     if end <= at { run_is_unbroken(hashes, scale, at, end) }
   }
 }
+
+proof fn all_are_sorted(hashes: [u32], scale: Scale) {
+  require is_ordered(hashes, scale)
+  claim is_sorted(hashes)
+
+  prove every at in 0..hashes.size, earlier in 0..at {
+    if hashes[earlier] != gap { hashes[earlier] <= hashes[at] }
+  } by {
+    entries_are_sorted(hashes, scale, earlier, at)
+  }
+}
+
+// A layout has put an entry at `at`, after all the others.
+proof fn placed_last<X: Extra>(
+  before: Slots<X>,
+  after: Slots<X>,
+  scale: Scale,
+  next: Int,
+  at: Int,
+) {
+  require 0 <= next <= at < before.hashes.size, after.hashes.size == before.hashes.size
+  require is_ordered(before.hashes, scale)
+  require every i in next..before.hashes.size { before.hashes[i] == gap }
+  require after.hashes[at] != gap, at == max(next, scale.exact_home(after.hashes[at]))
+  require next == 0 or before.hashes[next - 1] <= after.hashes[at]
+  require every i in 0..before.hashes.size {
+    i == at
+      or (after.hashes[i] == before.hashes[i] and after.cells.content(i) == before.cells.content(i))
+  }
+
+  claim is_ordered(after.hashes, scale)
+  claim after.between(0, at + 1) == before.between(0, next) + after.at(at)
+
+  model.moved(before, after, 0, next, 0)
+  model.only_gaps(after, next, at)
+  model.split(after, 0, next, at)
+}
+
+spec fn is_gathered(lineup: Lineup, hashes: [u32]) -> Bool {
+  lineup.size == rank(hashes, gap, hashes.size - hashes.size % lanes)
+    and every k in 0..lineup.size {
+      lineups.is_picked(hashes, gap, lineup.sources[k], k)
+        and lineup.hashes[k] == hashes[lineup.sources[k]]
+    }
+}
+
+proof fn gathered_is_between<X: Extra>(slots: Slots<X>, lineup: Lineup, start: Int, end: Int) {
+  require 0 <= start <= end <= slots.hashes.size, is_gathered(lineup, slots.hashes[start..end])
+  require every at in end - (end - start) % lanes..end { slots.hashes[at] == gap }
+  claim lined_up(lineup, slots.cells, start, lineup.size) == slots.between(start, end)
+  claim every k in 1..lineup.size { lineup.sources[k - 1] < lineup.sources[k] } by {
+    rank_rises(slots.hashes[start..end], lineup.sources[k], lineup.sources[k - 1])
+  }
+
+  whole = end - (end - start) % lanes
+  gathered_up_to(slots, lineup, start, end, whole - start)
+  model.only_gaps(slots, whole, end)
+  model.split(slots, start, whole, end)
+}
+
+proof fn gathered_up_to<X: Extra>(
+  slots: Slots<X>,
+  lineup: Lineup,
+  start: Int,
+  end: Int,
+  size: Int,
+) {
+  spec hashes = slots.hashes[start..end]
+
+  require 0 <= start <= end <= slots.hashes.size, is_gathered(lineup, hashes)
+  require 0 <= size <= hashes.size - hashes.size % lanes
+  decreases size
+
+  claim lined_up(lineup, slots.cells, start, rank(hashes, gap, size))
+    == slots.between(start, start + size)
+
+  if size > 0 {
+    gathered_up_to(slots, lineup, start, end, size - 1)
+    rank_rises(hashes, size, hashes.size - hashes.size % lanes)
+    if hashes[size - 1] != gap {
+      source = lineup.sources[rank(hashes, gap, size - 1)]
+      rank_rises(hashes, source + 1, size - 1)
+      rank_rises(hashes, size, source)
+      prove source == size - 1
+    }
+  }
+}
+
+proof fn rank_rises(hashes: [u32], low: Int, high: Int) {
+  decreases max(high - low, 0)
+  claim if low <= high <= hashes.size { rank(hashes, gap, low) <= rank(hashes, gap, high) }
+
+  if low < high { rank_rises(hashes, low, high - 1) }
+}

@@ -1,0 +1,70 @@
+// What a table holds, as claims see it: a plain list of its entries. None of this is compiled.
+import ./cells { Cells, Content, Extra }
+import ./lineups { gap }
+
+pub spec data Held<X: Extra> { hash: u32, content: Content<X> }
+
+pub spec data Slots<X: Extra> { hashes: [u32], cells: Cells<X> }
+
+// The entry in a slot, as a list that's empty for a gap.
+pub spec fn Slots.at(self, at: Int) -> [Held<X>] {
+  if not 0 <= at < @hashes.size or @hashes[at] == gap { return [] }
+  [Held { hash: @hashes[at], content: @cells.content(at) }]
+}
+
+pub spec fn Slots.between(self, start: Int, end: Int) -> [Held<X>] {
+  decreases max(end - start, 0)
+
+  if start < end { @between(start, end - 1) + @at(end - 1) } else { [] }
+}
+
+pub spec fn Slots.entries(self) -> [Held<X>] { @between(0, @hashes.size) }
+
+pub spec fn total_of<X: Extra>(entries: [Held<X>]) -> Int {
+  entries.sum(held => held.content.count)
+}
+
+pub spec fn has_no_zero<X: Extra>(entries: [Held<X>]) -> Bool {
+  every held in entries { held.content.count > 0 }
+}
+
+pub proof fn split<X: Extra>(slots: Slots<X>, start: Int, middle: Int, end: Int) {
+  require start <= middle <= end
+  decreases end - middle
+  claim slots.between(start, end) == slots.between(start, middle) + slots.between(middle, end)
+
+  if middle < end { split(slots, start, middle, end - 1) }
+}
+
+pub proof fn split_at<X: Extra>(slots: Slots<X>, start: Int, at: Int, end: Int) {
+  require start <= at < end
+  claim slots.between(start, end)
+    == slots.between(start, at) + slots.at(at) + slots.between(at + 1, end)
+
+  split(slots, start, at + 1, end)
+}
+
+pub proof fn moved<X: Extra>(before: Slots<X>, after: Slots<X>, start: Int, end: Int, shift: Int) {
+  require every at in start..end { before.at(at) == after.at(at + shift) }
+  decreases max(end - start, 0)
+  claim before.between(start, end) == after.between(start + shift, end + shift)
+
+  if start < end { moved(before, after, start, end - 1, shift) }
+}
+
+pub proof fn only_gaps<X: Extra>(slots: Slots<X>, start: Int, end: Int) {
+  require every at in max(start, 0)..min(end, slots.hashes.size) { slots.hashes[at] == gap }
+  decreases max(end - start, 0)
+  claim slots.between(start, end) == []
+
+  if start < end { only_gaps(slots, start, end - 1) }
+}
+
+// The entries are the same whether or not the gaps at the end are counted.
+pub proof fn ends_by<X: Extra>(slots: Slots<X>, end: Int) {
+  require end >= 0, every at in end..slots.hashes.size { slots.hashes[at] == gap }
+  claim slots.entries() == slots.between(0, end)
+
+  only_gaps(slots, min(end, slots.hashes.size), max(end, slots.hashes.size))
+  split(slots, 0, min(end, slots.hashes.size), max(end, slots.hashes.size))
+}
