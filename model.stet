@@ -4,6 +4,10 @@ import ./lineups { gap }
 
 pub spec data Held<X: Extra> { hash: u32, content: Content<X> }
 
+pub spec fn Held.recounted(self, count: Int) -> Held<X> {
+  Held { ..self, content: Content { ..@content, count } }
+}
+
 pub spec data Slots<X: Extra> { hashes: [u32], cells: Cells<X> }
 
 // The entry in a slot, as a list that's empty for a gap.
@@ -67,4 +71,22 @@ pub proof fn ends_by<X: Extra>(slots: Slots<X>, end: Int) {
 
   only_gaps(slots, min(end, slots.hashes.size), max(end, slots.hashes.size))
   split(slots, 0, min(end, slots.hashes.size), max(end, slots.hashes.size))
+}
+
+// One slot's entry has been replaced by another.
+pub proof fn replaced<X: Extra>(before: Slots<X>, after: Slots<X>, at: Int) {
+  spec size = before.hashes.size
+  spec front = before.between(0, at)
+  spec back = before.between(at + 1, size)
+
+  require 0 <= at < size, after.hashes.size == size
+  require every i in 0..size { i == at or before.at(i) == after.at(i) }
+
+  claim before.entries() == front + before.at(at) + back
+  claim after.entries() == front + after.at(at) + back
+
+  moved(before, after, 0, at, 0)
+  moved(before, after, at + 1, size, 0)
+  split_at(before, 0, at, size)
+  split_at(after, 0, at, size)
 }

@@ -199,31 +199,83 @@ pub inline fn Table.entries_from(self, start: Size) -> u64 {
   entries
 }
 
+pub spec fn Table.has_entry_at(self, at: Int) -> Bool {
+  0 <= at < @hashes.size and @hashes[at] != gap
+}
+
+pub spec fn Table.held(self, at: Int) -> Held<X> {
+  Held { hash: @hashes.get(at) else gap, content: @cells.content(at) }
+}
+
 // Gives an entry another count, which has to be above zero.
 pub inline fn Table.set_count(edit self, at: Int, count: Count) {
+  require 0 <= at < @hashes.size
+  claim @hashes == old @hashes and @scale == old @scale and @size == old @size
+  claim @held(at) == (old self).held(at).recounted(count)
+  claim every i in 0..@hashes.size { i == at or @held(i) == (old self).held(i) }
+  claim if (old self).is_valid() and @has_entry_at(at) and count > 0 {
+    @is_valid()
+      and is_permutation(@entries() + [(old self).held(at)], (old self).entries() + [@held(at)])
+  }
+
   @total += count - @cells.count(at)
   @cells.set_count(at, count)
+  proof if @has_entry_at(at) { model.replaced((old self).slots(), @slots(), at) }
 }
 
 // Adds an entry where a search has said that it belongs.
 pub inline fn Table.insert(edit self, slot: Int, hash: Hash, cell: Cell<X>, count: Count) {
+  spec added = Held { hash, content: cell.holding(count) }
+  claim if (old self).is_valid() and (old self).is_place_for(hash, slot) and count > 0 {
+    @is_valid() and is_permutation(@entries(), (old self).entries() + [added])
+  }
+
   var at = slot
   if not @has_room_for(@size + 1) {
     @resize()
     at = @seek(hash)
   }
 
-  // The entries from here to the next gap each move up by one.
+  @shift_in(at, hash, cell, count)
+}
+
+// The entries from `at` to the next gap each move up by one.
+inline fn Table.shift_in(edit self, at: Int, hash: Hash, cell: Cell<X>, count: Count) {
+  require 0 <= at <= @hashes.size - margin
+  spec added = Held { hash, content: cell.holding(count) }
+  claim if (old self).is_valid() and (old self).is_place_for(hash, at) and count > 0 {
+    @is_valid() and is_permutation(@entries(), (old self).entries() + [added])
+  }
+
   edit hashes = @hashes[..]
   edit cells = @cells.items[..hashes.size]
   var end = at, moving: u32 = hash, moving_cell = cell.with_low_count(count)
   while moving != gap {
+    invariant at <= end <= hashes.size - margin + Int(moving == gap)
+    invariant end > hashes.size - margin or hashes[hashes.size - margin] == gap
+    invariant moving == if end == at { hash } else { (old @hashes)[end - 1] }
+    invariant moving_cell
+      == if end == at { cell.with_low_count(count) } else { (old @cells).items[end - 1] }
+    invariant every i in at..end - 1 { (old @hashes)[i] != gap }
+    invariant every i in 0..hashes.size {
+      from = if at < i < end { i - 1 } else { i }
+      if i == at < end {
+        hashes[i] == hash and cells[i] == cell.with_low_count(count)
+      } else {
+        hashes[i] == (old @hashes)[from] and cells[i] == (old @cells).items[from]
+      }
+    }
+
     swap(edit moving, edit hashes[end])
     swap(edit moving_cell, edit cells[end])
     end += 1
   }
 
   if not @cells.holds_whole(count) { @cells.insert_high_count(at, end, count) }
+  proof if (old self).is_valid() and (old self).is_place_for(hash, at) {
+    shifted_in((old self).slots(), Slots { hashes: @hashes, cells: @cells }, @scale, at, end, added)
+  }
+
   if end + margin > @hashes.size { grow_to(edit @hashes, edit @cells, end + margin) }
   @size += 1
   @total += count
@@ -262,17 +314,32 @@ pub fn Table.insert_all(edit self, entries: [Entry<X>]) {
 }
 
 // Empties a slot, and moves back each entry that it had pushed past its home.
-pub fn Table.vacate(edit self, start: Int) {
+pub fn Table.vacate(edit self, start: Size) {
+  require start < @hashes.size - margin
+  claim if (old self).is_valid() and (old self).has_entry_at(start) {
+    @is_valid() and is_permutation(@entries() + [(old self).held(start)], (old self).entries())
+  }
+
   @size -= 1
   @total -= @cells.count(start)
   var at = start
-  while @hashes[at + 1] != gap and @home(@hashes[at + 1]) <= at {
+  while @hashes[at + 1] != gap and @scale.home(@hashes[at + 1]) <= at {
+    invariant start <= at < @hashes.size - margin and @hashes[@hashes.size - margin] == gap
+    invariant every i in 0..@hashes.size {
+      @hashes[i] == (old @hashes)[if start <= i < at { i + 1 } else { i }]
+    }
+
+    invariant every i in start..at { @hashes[i] != gap and @scale.exact_home(@hashes[i]) <= i }
+
     @hashes[at] = @hashes[at + 1]
     at += 1
   }
 
   @hashes[at] = gap
   @cells.shift_back(start, at - start)
+  proof if (old self).is_valid() and (old self).has_entry_at(start) {
+    shifted_out((old self).slots(), @slots(), @scale, start, at)
+  }
 
   // A sweep visits every slot, so a table mustn't stay much larger than what it holds.
   if @is_sparse() { @resize() }

@@ -139,3 +139,91 @@ proof fn rank_rises(hashes: [u32], low: Int, high: Int) {
 
   if low < high { rank_rises(hashes, low, high - 1) }
 }
+
+// An entry has gone in at `at`, and pushed the others up as far as the gap before `end`.
+proof fn shifted_in<X: Extra>(
+  before: Slots<X>,
+  after: Slots<X>,
+  scale: Scale,
+  at: Int,
+  end: Int,
+  added: Held<X>,
+) {
+  spec size = before.hashes.size
+  spec home = scale.exact_home(added.hash)
+
+  require 0 <= at < end <= size, after.hashes.size == size, is_ordered(before.hashes, scale)
+  require home <= at,
+    added.hash <= before.hashes[at],
+    at == home or before.hashes[at - 1] <= added.hash
+  require before.hashes[end - 1] == gap, every i in at..end - 1 { before.hashes[i] != gap }
+  require after.at(at) == [added]
+  require every i in 0..size {
+    from = if at < i < end { i - 1 } else { i }
+    i == at
+      or (after.hashes[i] == before.hashes[from]
+        and after.cells.content(i) == before.cells.content(from))
+  }
+
+  claim is_ordered(after.hashes, scale)
+  claim after.entries() == before.between(0, at) + [added] + before.between(at, size)
+  claim before.entries() == before.between(0, at) + before.between(at, size)
+
+  prove every i in 0..size { is_in_place(after.hashes, scale, i) } by {
+    prove is_in_place(before.hashes, scale, i) and is_in_place(before.hashes, scale, i - 1)
+    if at + 1 < i < end { entries_are_sorted(before.hashes, scale, i - 2, i - 1) }
+  }
+
+  model.moved(before, after, 0, at, 0)
+  model.moved(before, after, at, end - 1, 1)
+  model.moved(before, after, end, size, 0)
+  model.split(before, 0, at, size)
+  model.split_at(before, at, end - 1, size)
+  model.split_at(after, 0, at, size)
+  model.split(after, at + 1, end, size)
+}
+
+// The entry at `start` has gone, and those after it have moved back, leaving a gap at `end`.
+proof fn shifted_out<X: Extra>(
+  before: Slots<X>,
+  after: Slots<X>,
+  scale: Scale,
+  start: Int,
+  end: Int,
+) {
+  spec size = before.hashes.size
+
+  require 0 <= start <= end < size - 1, after.hashes.size == size, is_ordered(before.hashes, scale)
+  require before.hashes[start] != gap, after.hashes[end] == gap
+  require before.hashes[end + 1] == gap or scale.exact_home(before.hashes[end + 1]) > end
+  require every i in start..end {
+    after.hashes[i] != gap and scale.exact_home(after.hashes[i]) <= i
+  }
+
+  require every i in 0..size {
+    from = if start <= i < end { i + 1 } else { i }
+    i == end
+      or (after.hashes[i] == before.hashes[from]
+        and after.cells.content(i) == before.cells.content(from))
+  }
+
+  claim is_ordered(after.hashes, scale)
+  claim after.entries() == before.between(0, start) + before.between(start + 1, size)
+  claim before.entries()
+    == before.between(0, start) + before.at(start) + before.between(start + 1, size)
+
+  prove every i in 0..size { is_in_place(after.hashes, scale, i) } by {
+    prove is_in_place(before.hashes, scale, i) and is_in_place(before.hashes, scale, i + 1)
+    if start <= i < end and scale.exact_home(after.hashes[i]) < i {
+      run_is_unbroken(before.hashes, scale, i + 1, if i == start { i - 1 } else { i })
+    }
+  }
+
+  model.moved(before, after, 0, start, 0)
+  model.moved(before, after, start + 1, end + 1, -1)
+  model.moved(before, after, end + 1, size, 0)
+  model.split_at(before, 0, start, size)
+  model.split(before, start + 1, end + 1, size)
+  model.split(after, 0, start, size)
+  model.split_at(after, start, end, size)
+}
