@@ -12,7 +12,12 @@ pub const id_bits = 64 - count_bits
 pub type Id = Int where 0 <= it < 1 << id_bits
 
 // What else a form wants in each cell.
-pub trait Extra: Plain { blank() -> Self uses nothing }
+pub trait Extra: Plain {
+  blank() -> Self uses nothing
+
+  // Its bits as one number, for claims to compare.
+  spec number(self) -> Int { 0 }
+}
 
 // `bits` has the id, and below that the low bits of the count.
 pub type Cell<X: Extra> { bits: u64, pub readonly extra: X }
@@ -22,7 +27,7 @@ pub inline fn Cell.new(id: Id, extra: X) -> Cell<X> { Cell { bits: u64(id) << co
 pub inline fn Cell.id(self) -> Id { Int(@bits >> count_bits) }
 
 pub inline fn Cell.with_id(self, id: Id) -> Cell<X> {
-  claim result.id() == id and result.low_count() == @low_count() and result.extra == @extra
+  claim result.id() == id and result.low_count() == @low_count() and identical(result.extra, @extra)
 
   Cell { bits: u64(id) << count_bits | (@bits & count_mask), extra: @extra }
 }
@@ -31,7 +36,7 @@ pub inline fn Cell.low_count(self) -> Count { Int(@bits & count_mask) }
 
 pub inline fn Cell.with_low_count(self, count: Count) -> Cell<X> {
   claim result.id() == @id() and result.low_count() == count % (1 << count_bits)
-  claim result.extra == @extra
+  claim identical(result.extra, @extra)
 
   Cell { bits: (@bits & ~count_mask) | u64(count & count_mask), extra: @extra }
 }
@@ -42,10 +47,10 @@ pub type Cells<X: Extra> { pub items: List<Cell<X>> = [], high_counts: List<High
   where high_counts.size == 0 or high_counts.size == items.size
 
 // What's stored at one place in a row, as claims see it.
-pub spec data Content<X: Extra> { id: Int, extra: X, count: Int }
+pub spec data Content { id: Int, extra: Int, count: Int }
 
-pub spec fn Cell.holding(self, count: Int) -> Content<X> {
-  Content { id: @id(), extra: @extra, count }
+pub spec fn Cell.holding(self, count: Int) -> Content {
+  Content { id: @id(), extra: @extra.number(), count }
 }
 
 // How much of a count isn't in its cell.
@@ -53,8 +58,8 @@ pub spec fn Cells.overflow(self, at: Int) -> Int {
   if 0 <= at < @high_counts.size { @high_counts[at] << count_bits } else { 0 }
 }
 
-pub spec fn Cells.content(self, at: Int) -> Content<X> {
-  if not 0 <= at < @items.size { return Content { id: 0, extra: X.blank(), count: 0 } }
+pub spec fn Cells.content(self, at: Int) -> Content {
+  if not 0 <= at < @items.size { return Content { id: 0, extra: 0, count: 0 } }
   @items[at].holding(@items[at].low_count() + @overflow(at))
 }
 
@@ -102,7 +107,7 @@ pub inline fn Cells.set_count(edit self, at: Int, count: Count) {
 
 fn Cells.set_high_count(edit self, at: Int, high: HighCount) {
   require 0 <= at < @items.size
-  claim @items == old @items and @overflow(at) == high << count_bits
+  claim identical(@items, old @items) and @overflow(at) == high << count_bits
   claim every i in 0..@items.size { i == at or @overflow(i) == (old self).overflow(i) }
 
   @high_counts.grow_to(@items.size, 0)
@@ -112,7 +117,7 @@ fn Cells.set_high_count(edit self, at: Int, high: HighCount) {
 // Catches up with a cell that was inserted at `at`, which moved those up to `end` along by one.
 pub fn Cells.insert_high_count(edit self, at: Int, end: Int, count: Count) {
   require 0 <= at < end <= @items.size
-  claim @items == old @items and @overflow(at) == count - count % (1 << count_bits)
+  claim identical(@items, old @items) and @overflow(at) == count - count % (1 << count_bits)
   claim every i in 0..@items.size {
     i == at or @overflow(i) == (old self).overflow(if at < i < end { i - 1 } else { i })
   }
@@ -189,9 +194,9 @@ pub simd fn Cells.extend_by_sources(edit self, other: Cells<X>, start: Size, sou
   first = @items.size
   stretch = other.items[start..]
   for k, source in sources {
-    invariant @items.size == first + k and @items[..first] == old @items
+    invariant @items.size == first + k and identical(@items[..first], old @items)
     invariant every j in 0..k {
-      sources[j] < stretch.size and @items[first + j] == stretch[sources[j]]
+      sources[j] < stretch.size and identical(@items[first + j], stretch[sources[j]])
     }
 
     @items.push(stretch[source])
@@ -275,10 +280,11 @@ pub simd fn Cells.extend_recounted(edit self, cells: [Cell<X>], sources: [u32], 
   first = @items.size
   var all_bits = 0
   for k, count in counts {
-    invariant @items.size == first + k and @items[..first] == old @items
+    invariant @items.size == first + k and identical(@items[..first], old @items)
     invariant all_bits >= 0 and every j in 0..k { counts[j] <= all_bits }
     invariant every j in 0..k {
-      sources[j] < cells.size and @items[first + j] == cells[sources[j]].with_low_count(counts[j])
+      sources[j] < cells.size
+        and identical(@items[first + j], cells[sources[j]].with_low_count(counts[j]))
     }
 
     @items.push(cells[sources[k]].with_low_count(count))

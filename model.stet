@@ -2,33 +2,31 @@
 import ./cells { Cells, Content, Extra }
 import ./lineups { gap }
 
-pub spec data Held<X: Extra> { hash: u32, content: Content<X> }
+pub spec data Held { hash: u32, content: Content }
 
-pub spec fn Held.recounted(self, count: Int) -> Held<X> {
+pub spec fn Held.recounted(self, count: Int) -> Held {
   Held { ..self, content: Content { ..@content, count } }
 }
 
 pub spec data Slots<X: Extra> { hashes: [u32], cells: Cells<X> }
 
 // The entry in a slot, as a list that's empty for a gap.
-pub spec fn Slots.at(self, at: Int) -> [Held<X>] {
+pub spec fn Slots.at(self, at: Int) -> [Held] {
   if not 0 <= at < @hashes.size or @hashes[at] == gap { return [] }
   [Held { hash: @hashes[at], content: @cells.content(at) }]
 }
 
-pub spec fn Slots.between(self, start: Int, end: Int) -> [Held<X>] {
+pub spec fn Slots.between(self, start: Int, end: Int) -> [Held] {
   decreases max(end - start, 0)
 
   if start < end { @between(start, end - 1) + @at(end - 1) } else { [] }
 }
 
-pub spec fn Slots.entries(self) -> [Held<X>] { @between(0, @hashes.size) }
+pub spec fn Slots.entries(self) -> [Held] { @between(0, @hashes.size) }
 
-pub spec fn total_of<X: Extra>(entries: [Held<X>]) -> Int {
-  entries.sum(held => held.content.count)
-}
+pub spec fn total_of(entries: [Held]) -> Int { entries.sum(held => held.content.count) }
 
-pub spec fn has_no_zero<X: Extra>(entries: [Held<X>]) -> Bool {
+pub spec fn has_no_zero(entries: [Held]) -> Bool {
   every held in entries { held.content.count > 0 }
 }
 
@@ -89,4 +87,11 @@ pub proof fn replaced<X: Extra>(before: Slots<X>, after: Slots<X>, at: Int) {
   moved(before, after, at + 1, size, 0)
   split_at(before, 0, at, size)
   split_at(after, 0, at, size)
+}
+
+pub proof fn joined(all: [Held], first: [Held], second: [Held]) {
+  require is_permutation(all, first + second)
+  claim has_no_zero(all) == (has_no_zero(first) and has_no_zero(second))
+  claim total_of(all) == total_of(first) + total_of(second)
+  claim all.size == first.size + second.size
 }

@@ -46,7 +46,7 @@ pub spec fn Table.is_ordered(self) -> Bool { is_ordered(@hashes, @scale) }
 
 pub spec fn Table.slots(self) -> Slots<X> { Slots { hashes: @hashes, cells: @cells } }
 
-pub spec fn Table.entries(self) -> [Held<X>] { @slots().entries() }
+pub spec fn Table.entries(self) -> [Held] { @slots().entries() }
 
 // No gap hides an entry, no count is zero, and the stored size and total are right.
 pub spec fn Table.is_valid(self) -> Bool {
@@ -203,7 +203,7 @@ pub spec fn Table.has_entry_at(self, at: Int) -> Bool {
   0 <= at < @hashes.size and @hashes[at] != gap
 }
 
-pub spec fn Table.held(self, at: Int) -> Held<X> {
+pub spec fn Table.held(self, at: Int) -> Held {
   Held { hash: @hashes.get(at) else gap, content: @cells.content(at) }
 }
 
@@ -254,15 +254,17 @@ inline fn Table.shift_in(edit self, at: Int, hash: Hash, cell: Cell<X>, count: C
     invariant at <= end <= hashes.size - margin + Int(moving == gap)
     invariant end > hashes.size - margin or hashes[hashes.size - margin] == gap
     invariant moving == if end == at { hash } else { (old @hashes)[end - 1] }
-    invariant moving_cell
-      == if end == at { cell.with_low_count(count) } else { (old @cells).items[end - 1] }
+    invariant identical(
+      moving_cell,
+      if end == at { cell.with_low_count(count) } else { (old @cells).items[end - 1] },
+    )
     invariant every i in at..end - 1 { (old @hashes)[i] != gap }
     invariant every i in 0..hashes.size {
       from = if at < i < end { i - 1 } else { i }
       if i == at < end {
-        hashes[i] == hash and cells[i] == cell.with_low_count(count)
+        hashes[i] == hash and identical(cells[i], cell.with_low_count(count))
       } else {
-        hashes[i] == (old @hashes)[from] and cells[i] == (old @cells).items[from]
+        hashes[i] == (old @hashes)[from] and identical(cells[i], (old @cells).items[from])
       }
     }
 
@@ -283,16 +285,53 @@ inline fn Table.shift_in(edit self, at: Int, hash: Hash, cell: Cell<X>, count: C
 
 pub data Entry<X: Extra> { hash: u32, cell: Cell<X>, count: Count }
 
+pub spec fn held_in<X: Extra>(entries: [Entry<X>]) -> [Held] {
+  entries.map(entry => Held { hash: entry.hash, content: entry.cell.holding(entry.count) })
+}
+
+pub spec fn are_in_order<X: Extra>(entries: [Entry<X>]) -> Bool {
+  every k in 0..entries.size {
+    entries[k].hash != gap and (k == 0 or entries[k - 1].hash <= entries[k].hash)
+  }
+}
+
 // Adds entries that are in order of hash, and that there's room for. It goes from front to back,
 // and carries along the entries that it pushes out, so that each is only placed once.
 pub fn Table.insert_all(edit self, entries: [Entry<X>]) {
-  var carried = Deque<Entry<X>>(), done = 0, at = 0
+  spec is_fit = (old self).is_valid() and are_in_order(entries) and has_no_zero(held_in(entries))
+  claim if is_fit {
+    @is_valid() and is_permutation(@entries(), (old self).entries() + held_in(entries))
+  }
+
+  spec first = @slots()
+  proof if is_fit { all_are_sorted(@hashes, @scale) }
+  var carried = Deque<Entry<X>>(), done: Size = 0, at: Size = 0
   while done < entries.size or not carried.is_empty() {
-    if carried.is_empty() {
-      at = @seek_from(max(at, @home(entries[done].hash)), entries[done].hash)
+    decreases entries.size - done + carried.size + max(old @hashes.size - at, 0)
+    invariant done <= entries.size and at <= @hashes.size - margin
+    invariant @hashes.size == @cells.items.size and @hashes.size >= old @hashes.size
+    invariant every i in max(at, old @hashes.size)..@hashes.size { @hashes[i] == gap }
+    invariant if is_fit {
+      is_carrying(first, Slots { hashes: @hashes, cells: @cells }, @scale, at, carried.items())
+        and (at == 0 or done == entries.size or @hashes[at - 1] <= entries[done].hash)
+        and is_permutation(
+          Slots { hashes: @hashes, cells: @cells }.between(0, at) + held_in(carried.items()),
+          first.between(0, at) + held_in(entries[..done]),
+        )
     }
 
+    spec from = at
+    spec placed = Slots { hashes: @hashes, cells: @cells }.between(0, at)
+    if carried.is_empty() {
+      at = @seek_from(max(at, @home(entries[done].hash)), entries[done].hash)
+      proof if is_fit { skipped(first, @slots(), @scale, from, at) }
+    }
+
+    spec ungrown = Slots { hashes: @hashes, cells: @cells }
     if at + margin >= @hashes.size { grow_to(edit @hashes, edit @cells, at + 1 + margin) }
+    spec before = Slots { hashes: @hashes, cells: @cells }
+    spec was_carried = carried.items()
+    proof if is_fit { grown(first, ungrown, before, @scale, at, was_carried) }
     if @hashes[at] != gap {
       carried.push_back(Entry {
         hash: @hashes[at],
@@ -301,12 +340,49 @@ pub fn Table.insert_all(edit self, entries: [Entry<X>]) {
       })
     }
 
+    spec all_carried = carried.items()
+    prove if is_fit { held_in(all_carried) == held_in(was_carried) + first.at(at) }
     is_new = done < entries.size and (carried.is_empty() or entries[done].hash <= carried[0].hash)
     entry = if is_new { entries[done] } else { carried.pop_front() else panic("one is carried") }
     @hashes[at] = entry.hash
     @cells.set(at, entry.cell, entry.count)
+    spec after = Slots { hashes: @hashes, cells: @cells }
+    proof if is_fit {
+      carried_on(first, before, after, @scale, at, was_carried, all_carried, carried.items())
+      prove after.at(at) == held_in([entry])
+      added = if is_new { after.at(at) } else { [] }
+      prove held_in(entries[..done + Int(is_new)]) == held_in(entries[..done]) + added
+      prove added + held_in(was_carried) + first.at(at) == after.at(at) + held_in(carried.items())
+      prove after.between(0, at + 1) == placed + first.between(from, at) + after.at(at)
+      prove first.between(0, at + 1)
+        == first.between(0, from) + first.between(from, at) + first.at(at)
+      none_is_lost(
+        placed,
+        held_in(was_carried),
+        first.between(0, from),
+        held_in(entries[..done]),
+        first.between(from, at),
+        first.at(at),
+        added,
+        after.at(at),
+        held_in(carried.items()),
+      )
+    }
+
     done += Int(is_new)
     at += 1
+  }
+
+  proof if is_fit {
+    skipped(first, Slots { hashes: @hashes, cells: @cells }, @scale, at, @hashes.size)
+    model.ends_by(first, @hashes.size)
+    model.split(first, 0, at, @hashes.size)
+    model.joined(
+      Slots { hashes: @hashes, cells: @cells }.entries(),
+      first.entries(),
+      held_in(entries),
+    )
+    prove total_of(held_in(entries)) == entries.sum(entry => entry.count)
   }
 
   @size += entries.size
@@ -464,7 +540,7 @@ pub type Layout<X: Extra> {
 
 spec fn Layout.slots(self) -> Slots<X> { Slots { hashes: @hashes, cells: @cells } }
 
-pub spec fn Layout.entries(self) -> [Held<X>] { @slots().between(0, @next) }
+pub spec fn Layout.entries(self) -> [Held] { @slots().between(0, @next) }
 
 // The next entry's hash can't be below this.
 pub spec fn Layout.last_hash(self) -> Int {
@@ -541,7 +617,7 @@ pub fn Layout.place_slots(edit self, hashes: [u32], cells: Cells<X>, start: Size
 }
 
 // The first `size` entries of a lineup, whose sources count from `start`.
-spec fn lined_up<X: Extra>(lineup: Lineup, cells: Cells<X>, start: Int, size: Int) -> [Held<X>] {
+spec fn lined_up<X: Extra>(lineup: Lineup, cells: Cells<X>, start: Int, size: Int) -> [Held] {
   if not 0 < size <= lineup.size { return [] }
   lined_up(lineup, cells, start, size - 1) + [
     Held {

@@ -18,6 +18,8 @@ const longest_spelled = 12
 
 pub Word is Extra {
   fn blank() -> Self { Word { front: 0 } }
+
+  spec fn number(self) -> Int { @front }
 }
 
 inline fn Word.is_spelled(self) -> Bool { @front & 0xff != unspelled }

@@ -147,7 +147,7 @@ proof fn shifted_in<X: Extra>(
   scale: Scale,
   at: Int,
   end: Int,
-  added: Held<X>,
+  added: Held,
 ) {
   spec size = before.hashes.size
   spec home = scale.exact_home(added.hash)
@@ -226,4 +226,127 @@ proof fn shifted_out<X: Extra>(
   model.split(before, start + 1, end + 1, size)
   model.split(after, 0, start, size)
   model.split_at(after, start, end, size)
+}
+
+// `insert_all` has filled the slots before `at`, and hasn't touched the rest.
+spec fn is_carrying<X: Extra>(
+  first: Slots<X>,
+  now: Slots<X>,
+  scale: Scale,
+  at: Int,
+  carried: [Entry<X>],
+) -> Bool {
+  size = now.hashes.size
+  0 <= at <= size - margin
+    and first.hashes.size <= size
+    and (every i in size - margin..size { now.hashes[i] == gap })
+    and (every i in at..size {
+      now.hashes[i] == (first.hashes.get(i) else gap) and now.at(i) == first.at(i)
+    })
+    and (every i in 0..size {
+      (i == at and carried.size > 0) or is_in_place(now.hashes, scale, i)
+    })
+    and are_in_order(carried)
+    and (carried.size == 0 or (at > 0 and now.hashes[at - 1] <= carried[0].hash))
+    and every k in 0..carried.size {
+      scale.exact_home(carried[k].hash) < at
+        and every i in at..size { carried[k].hash <= now.hashes[i] }
+    }
+}
+
+proof fn skipped<X: Extra>(first: Slots<X>, now: Slots<X>, scale: Scale, from: Int, to: Int) {
+  require is_carrying(first, now, scale, from, []), from <= to <= now.hashes.size
+  claim if to <= now.hashes.size - margin { is_carrying(first, now, scale, to, []) }
+  claim now.between(0, to) == now.between(0, from) + first.between(from, to)
+  claim first.between(0, to) == first.between(0, from) + first.between(from, to)
+
+  model.moved(first, now, from, to, 0)
+  model.split(first, 0, from, to)
+  model.split(now, 0, from, to)
+}
+
+proof fn grown<X: Extra>(
+  first: Slots<X>,
+  before: Slots<X>,
+  after: Slots<X>,
+  scale: Scale,
+  at: Int,
+  carried: [Entry<X>],
+) {
+  require is_carrying(first, before, scale, at, carried), after.hashes.size >= before.hashes.size
+  require every i in 0..before.hashes.size {
+    after.hashes[i] == before.hashes[i] and after.cells.content(i) == before.cells.content(i)
+  }
+
+  require every i in before.hashes.size..after.hashes.size { after.hashes[i] == gap }
+  claim is_carrying(first, after, scale, at, carried)
+  claim after.between(0, at) == before.between(0, at)
+
+  model.moved(before, after, 0, at, 0)
+}
+
+// One slot has been filled. Its entry was picked up, and the lowest that was on hand went in.
+proof fn carried_on<X: Extra>(
+  first: Slots<X>,
+  before: Slots<X>,
+  after: Slots<X>,
+  scale: Scale,
+  at: Int,
+  was: [Entry<X>],
+  all: [Entry<X>],
+  rest: [Entry<X>],
+) {
+  spec size = before.hashes.size
+  spec hash = after.hashes[at]
+
+  require is_ordered(first.hashes, scale), is_sorted(first.hashes)
+  require is_carrying(first, before, scale, at, was), at < size - margin, after.hashes.size == size
+  require every i in 0..size {
+    i == at
+      or (after.hashes[i] == before.hashes[i] and after.cells.content(i) == before.cells.content(i))
+  }
+
+  require if before.hashes[at] == gap {
+    all == was
+  } else {
+    all.size == was.size + 1 and all[..was.size] == was and all[was.size].hash == before.hashes[at]
+  }
+
+  require rest == all or (was.size > 0 and rest == all[1..] and hash == all[0].hash)
+  require hash != gap, all.size == 0 or hash <= all[0].hash
+  require was.size > 0 or scale.exact_home(hash) <= at
+  require at == scale.exact_home(hash) or (at > 0 and before.hashes[at - 1] <= hash)
+
+  claim is_carrying(first, after, scale, at + 1, rest)
+  claim after.between(0, at + 1) == before.between(0, at) + after.at(at)
+
+  model.moved(before, after, 0, at, 0)
+  prove is_in_place(first.hashes, scale, at) and is_in_place(first.hashes, scale, at + 1)
+  prove are_in_order(all)
+  prove every k in 0..all.size { scale.exact_home(all[k].hash) <= at }
+  prove every k in 0..all.size, i in at + 1..size { all[k].hash <= before.hashes[i] }
+  prove is_in_place(after.hashes, scale, at)
+}
+
+proof fn none_is_lost(
+  placed: [Held],
+  carried: [Held],
+  passed: [Held],
+  done: [Held],
+  skipped: [Held],
+  picked: [Held],
+  added: [Held],
+  put: [Held],
+  rest: [Held],
+) {
+  require is_permutation(placed + carried, passed + done), added + carried + picked == put + rest
+  claim is_permutation(placed + skipped + put + rest, passed + skipped + picked + (done + added))
+
+  prove every held in placed + skipped + put + rest + passed + skipped + picked + (done + added) {
+    (placed + skipped + put + rest).count_of(held)
+      == (passed + skipped + picked + (done + added)).count_of(held)
+  } by {
+    permutation_count_of(placed + carried, passed + done, held)
+    prove (added + carried + picked).count_of(held) == (put + rest).count_of(held)
+  }
 }
