@@ -1,5 +1,5 @@
 // Where a bag keeps its keys. A table's cells only stand for them.
-import ./cells { Cell, Extra }
+import ./cells { Cell, Extra, Id }
 import ./slots { Table, with_spare }
 
 // A way for cells to stand for keys. The type that meets it is what each cell has besides its id.
@@ -95,15 +95,13 @@ pub fn Keys.is_wasteful(self, used: Size) -> Bool { @list.size > 2 * used }
 pub fn Keys.picked(self, edit slots: Table<F>) -> Keys<K, F> {
   // Copying them all in order is quicker than picking out nearly all.
   if 4 * slots.size >= 3 * @list.size { return self }
+  ids = slots.number_entries()
   var list = List<K>()
-  list.reserve_exact(slots.size)
-  slots.renumber(
-    cell => @list.prefetch(cell.id()),
-    cell => {
-      list.push(@list[cell.id()])
-      list.size - 1
-    },
-  )
+  list.reserve_exact(ids.size)
+  for at, id in ids {
+    @prefetch_after(ids, at)
+    list.push(@list[id])
+  }
 
   Keys { list }
 }
@@ -112,14 +110,17 @@ pub fn Keys.picked(self, edit slots: Table<F>) -> Keys<K, F> {
 // would count as borrowing the old ones.
 pub fn Keys.tidy(edit self, edit slots: Table<F>) {
   if not @is_wasteful(slots.size) { return }
+  ids = slots.number_entries()
   var list = List<K>()
-  slots.renumber(
-    cell => @list.prefetch(cell.id()),
-    cell => {
-      list.push(@list[cell.id()])
-      list.size - 1
-    },
-  )
+  list.reserve_exact(ids.size)
+  for at, id in ids {
+    @prefetch_after(ids, at)
+    list.push(@list[id])
+  }
 
   @list = list
+}
+
+inline fn Keys.prefetch_after(self, ids: [Id], at: Size) {
+  if ids.get(at + 16) is some(id) { @list.prefetch(id) }
 }

@@ -4,7 +4,7 @@ import ./counts
 import ./counts { Count }
 import ./keys { Form }
 import ./lineups { lanes }
-import ./slots { Table, gap, handful }
+import ./slots { Table, Walk, gap, handful }
 import ./storing { Store }
 import ./sweeping { Sweep }
 
@@ -62,8 +62,8 @@ simd fn recount_by_probing<K: Equal + Copy, F: Form<K>>(
   other: Store<K, F>,
   rule: fn(Count, Count) -> Count,
 ) -> Store<K, F> {
-  var kept = Survivors<F>.new(source.slots.size)
-  _ = source.probe(other, (at, other_at, is_found) => {
+  var kept = Survivors<F>.new(source.slots.size), walk = Walk.new()
+  while source.probe(other, edit walk) is some((at, other_at, is_found)) {
     count = rule(
       source.slots.cells.count(at),
       if is_found { other.slots.cells.count(other_at) } else { 0 },
@@ -74,9 +74,7 @@ simd fn recount_by_probing<K: Equal + Copy, F: Form<K>>(
       kept.size += 1
       kept.total += count
     }
-
-    true
-  })
+  }
 
   source.part(kept.laid_out())
 }
@@ -213,11 +211,14 @@ simd fn contains_by_probing<K: Equal + Copy, F: Form<K>>(
   whole: Store<K, F>,
   part: Store<K, F>,
 ) -> Bool {
-  part.probe(
-    whole,
-    (at, whole_at, is_found) => is_found
-      and part.slots.cells.count(at) <= whole.slots.cells.count(whole_at),
-  )
+  var walk = Walk.new()
+  while part.probe(whole, edit walk) is some((at, whole_at, is_found)) {
+    if not is_found or part.slots.cells.count(at) > whole.slots.cells.count(whole_at) {
+      return false
+    }
+  }
+
+  true
 }
 
 // If one contains the other and their totals agree, no count can differ.

@@ -4,7 +4,7 @@ import ./counts
 import ./counts { Count }
 import ./keys { Form }
 import ./lineups { Lineup }
-import ./slots { Entry, Layout, gap, handful, with_spare }
+import ./slots { Entry, Layout, Walk, gap, handful, with_spare }
 import ./storing { Store }
 import ./sweeping { Sweep }
 
@@ -42,10 +42,10 @@ fn absorb<K: Equal + Copy, F: Form<K>, E>(
   from small
 
   var shared = List<(Int, Int)>(), fresh = List<Int>()
-  _ = small.probe(large, (at, large_at, is_found) => {
+  var walk = Walk.new()
+  while small.probe(large, edit walk) is some((at, large_at, is_found)) {
     if is_found { shared.push((at, large_at)) } else { fresh.push(at) }
-    true
-  })
+  }
 
   for at in fresh { small.prefetch_key(at) }
   var entries = List<Entry<F>>()

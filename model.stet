@@ -8,6 +8,10 @@ pub spec fn Held.recounted(self, count: Int) -> Held {
   Held { ..self, content: Content { ..@content, count } }
 }
 
+pub spec fn Held.with_id(self, id: Int) -> Held {
+  Held { ..self, content: Content { ..@content, id } }
+}
+
 pub spec data Slots<X: Extra> { hashes: [u32], cells: Cells<X> }
 
 // The entry in a slot, as a list that's empty for a gap.

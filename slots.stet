@@ -190,9 +190,19 @@ pub inline fn Table.search(self, hash: u32, is_wanted: fn(Cell<X>) -> Bool) -> (
 }
 
 // Returns a bit for each of the 64 slots from `start` on, which is set if it has an entry.
-pub inline fn Table.entries_from(self, start: Size) -> u64 {
+inline fn Table.entries_from(self, start: Size) -> u64 {
+  spec whole_rows = (@hashes.size - start) / lanes
+  claim every k in 0..64 {
+    has_bit(result, k) == (k < whole_rows * lanes and @has_entry_at(start + k))
+  }
+
   var entries: u64 = 0
   for row in 0..min((@hashes.size - start) / lanes, 64 / lanes) {
+    invariant every k in 0..64 {
+      has_bit(entries, k) == (k < row * lanes and @has_entry_at(start + k))
+    }
+
+    proof row_is_joined(entries, lineups.lanes_below(@hashes, start + row * lanes, gap), row)
     entries |= u64(lineups.lanes_below(@hashes, start + row * lanes, gap)) << (row * lanes)
   }
 
@@ -421,19 +431,124 @@ pub fn Table.vacate(edit self, start: Size) {
   if @is_sparse() { @resize() }
 }
 
-// Gives each entry a new id. `prepare` is shown a batch of cells before `id_for` is.
-pub inline fn Table.renumber(edit self, prepare: fn(Cell<X>), id_for: fn(Cell<X>) -> Id) {
-  for start in 0..@hashes.size by 64 {
-    entries = @entries_from(start)
-    each_bit(entries, bit => prepare(@cells.items[start + bit]))
-    each_bit(entries, bit => {
-      edit cell = @cells.items[start + bit]
-      cell = cell.with_id(id_for(cell))
-    })
+// Whether the two tables differ in nothing but their ids.
+pub spec fn Table.is_relabeled(self, earlier: Table<X>) -> Bool {
+  @hashes == earlier.hashes
+    and identical(@scale, earlier.scale)
+    and @size == earlier.size
+    and @total == earlier.total
+    and every at in 0..@hashes.size { @held(at).with_id(0) == earlier.held(at).with_id(0) }
+}
+
+pub inline fn Table.set_id(edit self, at: Int, id: Id) {
+  require 0 <= at < @hashes.size
+  claim @is_relabeled(old self) and @held(at).content.id == id
+  claim every i in 0..@hashes.size { i == at or @held(i) == (old self).held(i) }
+
+  edit cell = @cells.items[at]
+  cell = cell.with_id(id)
+}
+
+// Numbers the entries from 0 up, and returns the ids that they had.
+pub fn Table.number_entries(edit self) -> List<Id> {
+  claim if (old self).is_valid() { @is_numbered(old self, result, @hashes.size) }
+
+  var ids = List<Id>(), walk = Walk.new()
+  ids.reserve_exact(@size)
+  while walk.next(self, _ => {}) is some(at) {
+    decreases (@hashes.size + 64 - walk.end, walk.waiting)
+    invariant if (old self).is_valid() {
+      walk.is_on(@hashes)
+        and @is_numbered(old self, ids, walk.passed)
+        and every i in walk.passed..@hashes.size { @held(i) == (old self).held(i) }
+    }
+
+    ids.push(@cells.items[at].id())
+    @set_id(at, ids.size - 1)
+  }
+
+  ids
+}
+
+// Whether each entry before `end` has an id that picks its earlier one from `ids`.
+pub spec fn Table.is_numbered(self, earlier: Table<X>, ids: [Id], end: Int) -> Bool {
+  @is_relabeled(earlier) and every at in 0..end {
+    if @has_entry_at(at) { ids.get(@held(at).content.id) == earlier.held(at).content.id }
   }
 }
 
-pub inline fn each_bit(bits: u64, visit: fn(Int)) {
+// Goes through a table's entries in order, and finds them 64 slots at a time. `waiting` has a bit
+// for each entry that's still to come from the 64 slots before `end`.
+pub type Walk {
+  pub readonly end: Int = 0,
+  pub readonly waiting: u64 = 0,
+  pub readonly passed: ProofOnly<Int> = proof_only(0),
+} where end >= if waiting == 0 { 0 } else { 64 }
+
+pub fn Walk.new() -> Walk {
+  proof zero_has_no_bits()
+  Walk {}
+}
+
+pub spec fn Walk.is_on(self, hashes: [u32]) -> Bool {
+  0 <= @passed <= min(@end, hashes.size)
+    and (every at in hashes.size - margin..hashes.size { at < 0 or hashes[at] == gap })
+    and (every at in @passed..min(@end - 64, hashes.size) { hashes[at] == gap })
+    and every k in 0..64 {
+      at = @end - 64 + k
+      has_bit(@waiting, k) == (@passed <= at < hashes.size and hashes[at] != gap)
+    }
+}
+
+// Returns the next entry's slot. `prepare` is shown a whole batch first, so that it can ask for
+// memory and have the cache misses overlap.
+pub inline fn Walk.next<X: Extra>(edit self, table: Table<X>, prepare: fn(Size)) -> Size? {
+  claim if result is some(at) {
+    at < table.hashes.size
+      and @end >= old @end
+      and (@end > old @end or @waiting < old @waiting)
+      and (@end == old @end or @end < table.hashes.size + 64)
+  }
+
+  claim if (old self).is_on(table.hashes) {
+    end = result else table.hashes.size
+    old @passed <= end
+      and (every at in old @passed..end { table.hashes[at] == gap })
+      and if result is some(at) {
+        @is_on(table.hashes) and @passed == at + 1 and table.has_entry_at(at)
+      }
+  }
+
+  while @waiting == 0 {
+    invariant @passed == old @passed and @end >= old @end
+    invariant if @end == old @end {
+      @waiting == old @waiting
+    } else {
+      @end < table.hashes.size + 64
+    }
+
+    invariant if (old self).is_on(table.hashes) { @is_on(table.hashes) }
+
+    proof zero_has_no_bits()
+    proof if (old self).is_on(table.hashes) { passes_gaps(self, table.hashes, 64) }
+    if @end >= table.hashes.size { return none }
+    start = @end
+    @waiting = table.entries_from(start)
+    @end += 64
+    each_bit(@waiting, bit => prepare(start + bit))
+  }
+
+  bit = masks.first_set_bit(@waiting)
+  at = @end - 64 + bit
+  proof lowest_is_cleared(@waiting)
+  proof if (old self).is_on(table.hashes) { passes_gaps(self, table.hashes, bit) }
+  @waiting = masks.clear_first_set_bit(@waiting)
+  @passed = proof_only(at + 1)
+  if at >= table.hashes.size { panic("a walk stays in one table") }
+  at
+}
+
+inline fn each_bit(bits: u64, visit: fn(Int)) {
   var rest = bits
   while rest != 0 {
     visit(masks.first_set_bit(rest))

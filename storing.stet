@@ -1,10 +1,9 @@
 // A table together with the keys that its cells stand for.
-import masks
 import ./cells { Cell, Extra }
 import ./counts
 import ./counts { Count, Overflow }
 import ./keys { Form, Keys }
-import ./slots { Hash, Table, each_bit, gap }
+import ./slots { Hash, Table, Walk, gap }
 
 pub data Store<K: Equal + Copy, F: Form<K>> { slots: Table<F>, keys: Keys<K, F> }
 
@@ -64,23 +63,12 @@ pub inline fn Store.search_in(self, other: Store<K, F>, at: Int) -> (Int, Bool) 
   other.slots.search(@slots.hashes[at], cell => @keys.is_same(wanted, other.keys, cell))
 }
 
-// Goes straight to each key's home in `other`, by its stored hash. `visit` is given the entry's
-// slot and what the search returned, in order of hash. This stops and returns false as soon as it
-// does.
-pub inline fn Store.probe(self, other: Store<K, F>, visit: fn(Int, Int, Bool) -> Bool) -> Bool {
-  for start in 0..@slots.hashes.size by 64 {
-    // The cache misses overlap if a whole batch is asked for first.
-    var entries = @slots.entries_from(start)
-    each_bit(entries, bit => other.slots.prefetch(@slots.hashes[start + bit]))
-    while entries != 0 {
-      at = start + masks.first_set_bit(entries)
-      entries = masks.clear_first_set_bit(entries)
-      (other_at, is_found) = @search_in(other, at)
-      if not visit(at, other_at, is_found) { return false }
-    }
-  }
-
-  true
+// Goes straight to the next key's home in `other`, by its stored hash. Returns the entry's slot and
+// what the search did, or none when there are no more.
+pub inline fn Store.probe(self, other: Store<K, F>, edit walk: Walk) -> (Size, Int, Bool)? {
+  at = try walk.next(@slots, ahead => other.slots.prefetch(@slots.hashes[ahead]))
+  (other_at, is_found) = @search_in(other, at)
+  (at, other_at, is_found)
 }
 
 // Returns the key of the entry in a slot.

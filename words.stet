@@ -5,7 +5,7 @@ part proofs/words
 import splitmix
 import ./cells { Cell, Extra, Id }
 import ./keys { Form }
-import ./slots { Table, gap, handful }
+import ./slots { Table, Walk, gap, handful }
 import ./storing { Print }
 
 // For a text that isn't spelled out, `front` has more bits of its hash, and then `unspelled`.
@@ -115,5 +115,8 @@ simd fn group_by_size(edit texts: [Text], edit slots: Table<Word>) {
   }
 
   for edit (id, text) in moved { swap(edit texts[id], edit text) }
-  slots.renumber(_ => {}, cell => moved[cell.id()].0)
+  var walk = Walk.new()
+  while walk.next(slots, _ => {}) is some(at) {
+    slots.set_id(at, moved[slots.cells.items[at].id()].0)
+  }
 }

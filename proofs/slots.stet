@@ -350,3 +350,46 @@ proof fn none_is_lost(
     prove (added + carried + picked).count_of(held) == (put + rest).count_of(held)
   }
 }
+
+proof fn row_is_joined(entries: u64, found: u32, row: Int) {
+  require 0 <= row < 64 / lanes
+  claim every k in 0..64 {
+    has_bit(entries | u64(found) <<% (row * lanes), k)
+      == (has_bit(entries, k) or has_bit(found, k - row * lanes))
+  } by {
+    cases row
+  }
+}
+
+proof fn lowest_is_cleared(bits: u64) {
+  spec lowest = masks.first_set_bit(bits)
+
+  require bits != 0
+
+  claim has_bit(bits, lowest) and every k in 0..lowest { not has_bit(bits, k) }
+  claim every k in 0..64 {
+    has_bit(masks.clear_first_set_bit(bits), k) == (has_bit(bits, k) and k != lowest)
+  }
+}
+
+pub proof fn relabeling_keeps_valid<X: Extra>(before: Table<X>, after: Table<X>) {
+  require before.is_valid(), after.is_relabeled(before)
+  claim after.is_valid()
+
+  prove every end in 0..before.hashes.size + 1 {
+    was = before.slots().between(0, end)
+    now = after.slots().between(0, end)
+    now.size == was.size and total_of(now) == total_of(was) and has_no_zero(now) == has_no_zero(was)
+  }
+}
+
+proof fn passes_gaps(walk: Walk, hashes: [u32], clear_bits: Int) {
+  require walk.is_on(hashes),
+    clear_bits <= 64,
+    every k in 0..clear_bits { not has_bit(walk.waiting, k) }
+  claim every at in walk.passed..min(walk.end - 64 + clear_bits, hashes.size) {
+    hashes[at] == gap
+  } by {
+    prove not has_bit(walk.waiting, at - walk.end + 64)
+  }
+}
