@@ -1,23 +1,63 @@
 // Where a bag keeps its keys. A table's cells only stand for them.
+part proofs/keys
+
 import ./cells { Cell, Extra, Id }
-import ./slots { Table, with_spare }
+import ./model
+import ./model { Held, Slots }
+import ./naming { Counted, Name }
+import ./slots { Table, relabeling_keeps_valid, with_spare }
 
 // A way for cells to stand for keys. The type that meets it is what each cell has besides its id.
 pub trait Form<K>: Extra {
   // Whether the keys are kept in a list, where a cell's id is its key's place.
   const is_listed: Bool
 
+  // Whether a cell with this extra stands for only one key, given its hash.
+  spec spells_key(_extra: Int) -> Bool { not Self.is_listed }
+
   key(list: [K], hash: u32, cell: Cell<Self>) -> read K
+    claim if Self.is_listed { identical(list.get(cell.id()), result) }
 
   // Whether the cells alone show that two entries with the same hash have the same key.
   is_plainly_same(cell: Cell<Self>, other: Cell<Self>) -> Bool uses nothing
+    claim result
+      == (are_alike(cell, other, Self.is_listed) and not needs_key<K, Self>(cell.extra.number()))
 
   // Whether the cells alone show that they don't.
   is_plainly_different(cell: Cell<Self>, other: Cell<Self>) -> Bool uses nothing
+    claim result == not are_alike(cell, other, Self.is_listed)
 
   // Called as the table grows. It may put the list in an order that's quicker to copy, and then
   // gives the slots their new ids.
-  arrange(edit list: [K], edit slots: Table<Self>) uses nothing {}
+  arrange(edit list: [K], edit slots: Table<Self>) uses nothing {
+    claim list.size == old list.size
+    claim if (old slots).is_valid() {
+      has_same_keys(old list, old slots, list, slots, Self.is_listed)
+    }
+  }
+}
+
+spec fn are_alike<X: Extra>(cell: Cell<X>, other: Cell<X>, is_listed: Bool) -> Bool {
+  cell.extra.number() == other.extra.number() and (is_listed or cell.id() == other.id())
+}
+
+pub spec fn needs_key<K, F: Form<K>>(extra: Int) -> Bool { F.is_listed and not F.spells_key(extra) }
+
+// Whether each entry stands for the key that it did, though its id may have changed.
+pub spec fn has_same_keys<K, X: Extra>(
+  old_list: [K],
+  old_slots: Table<X>,
+  list: [K],
+  slots: Table<X>,
+  is_listed: Bool,
+) -> Bool {
+  slots.is_relabeled(old_slots) and every at in 0..slots.hashes.size {
+    id = slots.held(at).content.id
+    old_id = old_slots.held(at).content.id
+    if slots.has_entry_at(at) {
+      if is_listed { identical(list.get(id), old_list.get(old_id)) } else { id == old_id }
+    }
+  }
 }
 
 // Suits any type.
@@ -40,21 +80,77 @@ pub Listed<K> is Form<K> {
 // Each bag has its own keys. Sharing them would be quicker, but a constant can't hold a Frozen.
 pub type Keys<K: Equal + Copy, F: Form<K>> { pub readonly list: List<K> }
 
+// The name of an entry whose key, if it needs one, is this.
+pub spec fn name_for<K, F: Form<K>>(held: Held, key: K?) -> Name<K> {
+  Name {
+    hash: held.hash,
+    extra: held.content.extra,
+    id: if F.is_listed { 0 } else { held.content.id },
+    key: if needs_key<K, F>(held.content.extra) { key } else { none },
+  }
+}
+
+// A name lacks its key if an id is out of range.
+pub spec fn is_whole<K, F: Form<K>>(name: Name<K>) -> Bool {
+  name.key is not none or not needs_key<K, F>(name.extra)
+}
+
+pub spec fn Keys.name(self, held: Held) -> Name<K> {
+  name_for<K, F>(held, @list.get(held.content.id))
+}
+
+pub spec fn Keys.counted(self, held: Held) -> Counted<K> {
+  Counted { name: @name(held), count: held.content.count }
+}
+
+pub spec fn Keys.contents(self, entries: [Held]) -> [Counted<K>] {
+  entries.map(held => @counted(held))
+}
+
+// Whether these keys and slots hold just what some earlier ones did.
+pub spec fn Keys.stand_in_for(
+  self,
+  slots: Table<F>,
+  earlier: Keys<K, F>,
+  earlier_slots: Table<F>,
+) -> Bool {
+  slots.is_valid()
+    and slots.is_relabeled(earlier_slots)
+    and identical(@contents(slots.entries()), earlier.contents(earlier_slots.entries()))
+}
+
 pub fn Keys.new() -> Keys<K, F> { Keys { list: [] } }
 
 pub fn Keys.reserve(edit self, more: Size) {
+  claim identical(self, old self)
+
   if F.is_listed { @list.reserve_exact(more) }
 }
 
 // Gets ready for the table to grow. The list grows in step with it, which wastes less than doubling
 // would.
 pub fn Keys.grow(edit self, edit slots: Table<F>) {
+  claim if (old slots).is_valid() { @stand_in_for(slots, old self, old slots) }
+
   F.arrange(edit @list, edit slots)
   @reserve(with_spare(slots.size) - slots.size)
+  proof if (old slots).is_valid() { keys_are_kept(old self, old slots, self, slots) }
+}
+
+pub spec fn Keys.extends(self, earlier: Keys<K, F>) -> Bool {
+  earlier.list.size <= @list.size and identical(@list[..earlier.list.size], earlier.list)
 }
 
 // Keeps a new key, and returns its cell with the id that it now has.
 pub inline fn Keys.keep(edit self, cell: Cell<F>, take key: K) -> Cell<F> {
+  claim @extends(old self)
+  claim every hash: u32 {
+    identical(
+      @name(Held { hash, content: result.holding(0) }),
+      name_for<K, F>(Held { hash, content: cell.holding(0) }, key),
+    )
+  }
+
   if not F.is_listed { return cell }
   @list.push(key)
   cell.with_id(@list.size - 1)
@@ -64,6 +160,7 @@ pub inline fn Keys.keep(edit self, cell: Cell<F>, take key: K) -> Cell<F> {
 // That's quicker than picking out the new ones, since they're copied in order.
 pub fn Keys.adopt(edit self, others: Keys<K, F>) -> Size {
   from others
+  claim result == old @list.size and identical(@list, old @list + others.list)
 
   first_id = @list.size
   @list.reserve_exact(others.list.size)
@@ -93,32 +190,42 @@ pub fn Keys.is_wasteful(self, used: Size) -> Bool { @list.size > 2 * used }
 
 // Returns copies of the keys that the slots use, and gives the slots their new ids.
 pub fn Keys.picked(self, edit slots: Table<F>) -> Keys<K, F> {
+  claim if (old slots).is_valid() { result.stand_in_for(slots, self, old slots) }
+
   // Copying them all in order is quicker than picking out nearly all.
-  if 4 * slots.size >= 3 * @list.size { return self }
+  if not F.is_listed or 4 * slots.size >= 3 * @list.size { return self }
   ids = slots.number_entries()
   var list = List<K>()
   list.reserve_exact(ids.size)
   for at, id in ids {
+    invariant are_picked(@list, ids[..at], list)
+
     @prefetch_after(ids, at)
     list.push(@list[id])
   }
 
+  proof if (old slots).is_valid() { keys_are_kept(self, old slots, Keys<K, F> { list }, slots) }
   Keys { list }
 }
 
 // Lets go of the keys that the slots don't use, if they're too many. With `picked`, the new keys
 // would count as borrowing the old ones.
 pub fn Keys.tidy(edit self, edit slots: Table<F>) {
-  if not @is_wasteful(slots.size) { return }
+  claim if (old slots).is_valid() { @stand_in_for(slots, old self, old slots) }
+
+  if not F.is_listed or not @is_wasteful(slots.size) { return }
   ids = slots.number_entries()
   var list = List<K>()
   list.reserve_exact(ids.size)
   for at, id in ids {
+    invariant are_picked(@list, ids[..at], list)
+
     @prefetch_after(ids, at)
     list.push(@list[id])
   }
 
   @list = list
+  proof if (old slots).is_valid() { keys_are_kept(old self, old slots, self, slots) }
 }
 
 inline fn Keys.prefetch_after(self, ids: [Id], at: Size) {

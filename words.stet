@@ -4,7 +4,7 @@ part proofs/words
 
 import splitmix
 import ./cells { Cell, Extra, Id }
-import ./keys { Form }
+import ./keys { Form, has_same_keys }
 import ./slots { Table, Walk, gap, handful }
 import ./storing { Print }
 
@@ -81,6 +81,8 @@ pub fn unspelled_cell(hash: u64) -> Cell<Word> {
 pub Word is Form<Text> {
   is_listed = true
 
+  spec fn spells_key(front: Int) -> Bool { front % 256 != unspelled }
+
   fn key(list: [Text], _hash: u32, cell: Cell<Word>) -> read Text { list[cell.id()] }
 
   fn is_plainly_same(cell: Cell<Word>, other: Cell<Word>) -> Bool {
@@ -99,24 +101,74 @@ pub Word is Form<Text> {
 const most_grouped = 4096
 
 // A text is copied in one of four ways, which take over at 4, 8 and 16 bytes.
-inline fn size_group(text: Str) -> Int { (min(text.size, 16) / 4).bit_width() }
+inline fn size_group(text: Str) -> Int {
+  claim 0 <= result < 4
+
+  (min(text.size, 16) / 4).bit_width()
+}
 
 // Sorts the texts by their group, so that the processor can predict how each is copied.
 simd fn group_by_size(edit texts: [Text], edit slots: Table<Word>) {
-  var sizes = [0; 4]
-  for text in texts { sizes[size_group(text)] += 1 }
+  claim texts.size == old texts.size
+  claim if (old slots).is_valid() { has_same_keys(old texts, old slots, texts, slots, true) }
 
-  var next = [0, sizes[0], sizes[0] + sizes[1], texts.size - sizes[3]], moved = List<(Id, Text)>()
+  ids = sort_by_group(edit texts)
+  var walk = Walk.new()
+  while walk.next(slots, _ => {}) is some(at) {
+    decreases (slots.hashes.size + 64 - walk.end, walk.waiting)
+    invariant if (old slots).is_valid() {
+      walk.is_on(slots.hashes)
+        and slots.is_relabeled(old slots)
+        and (every i in walk.passed..slots.hashes.size { slots.held(i) == (old slots).held(i) })
+        and every i in 0..walk.passed {
+          if slots.has_entry_at(i) {
+            ids.get((old slots).held(i).content.id) == slots.held(i).content.id
+          }
+        }
+    }
+
+    slots.set_id(at, ids[slots.cells.items[at].id()])
+  }
+}
+
+// Returns where each text has gone.
+inline fn sort_by_group(edit texts: [Text]) -> List<Id> {
+  claim result.size == texts.size and texts.size == old texts.size
+  claim every k, id in result { id < texts.size and texts[id] == (old texts)[k] }
+
+  var sizes = [0; 4]
+  for k, text in texts {
+    invariant every group in 0..4 { sizes[group] == group_size(texts, group, k) }
+
+    sizes[size_group(text)] += 1
+  }
+
+  var next = [0, sizes[0], sizes[0] + sizes[1], texts.size - sizes[3]]
+  var ids = List<Id>()
+  var moved = List<Text>()
+  ids.reserve_exact(texts.size)
   moved.reserve_exact(texts.size)
-  for edit text in texts {
+  proof places_differ(texts)
+  for k, edit text in texts {
+    invariant ids.size == k and moved == (old texts)[..k] and texts[k..] == (old texts)[k..]
+    invariant every group in 0..4 {
+      next[group] == group_start(old texts, group) + group_size(old texts, group, k)
+    }
+
+    invariant every j in 0..k { ids[j] == place_of(old texts, j) }
+
     edit id = next[size_group(text)]
-    moved.push((id, replace(edit text, "")))
+    ids.push(id)
+    moved.push(replace(edit text, ""))
     id += 1
   }
 
-  for edit (id, text) in moved { swap(edit texts[id], edit text) }
-  var walk = Walk.new()
-  while walk.next(slots, _ => {}) is some(at) {
-    slots.set_id(at, moved[slots.cells.items[at].id()].0)
+  for k, id in ids {
+    invariant moved.size == ids.size and moved[k..] == (old texts)[k..]
+    invariant every j in 0..k { texts[ids[j]] == (old texts)[j] }
+
+    swap(edit texts[id], edit moved[k])
   }
+
+  ids
 }

@@ -65,3 +65,53 @@ proof fn padding_determines_text(a: [u8], b: [u8]) {
     prove byte_or_zero(a, at) == byte_or_zero(b, at)
   }
 }
+
+// How many of the first `end` texts are in a group.
+spec fn group_size(texts: [Text], group: Int, end: Int) -> Int {
+  claim 0 <= result <= max(end, 0)
+
+  if not 0 < end <= texts.size { return 0 }
+  group_size(texts, group, end - 1) + Int(size_group(texts[end - 1]) == group)
+}
+
+spec fn group_start(texts: [Text], group: Int) -> Int {
+  (if group > 0 { group_size(texts, 0, texts.size) } else { 0 })
+    + (if group > 1 { group_size(texts, 1, texts.size) } else { 0 })
+    + (if group > 2 { group_size(texts, 2, texts.size) } else { 0 })
+}
+
+spec fn place_of(texts: [Text], at: Int) -> Int {
+  if not 0 <= at < texts.size { return -1 }
+  group_start(texts, size_group(texts[at])) + group_size(texts, size_group(texts[at]), at)
+}
+
+proof fn groups_grow(texts: [Text], group: Int, low: Int, high: Int) {
+  require 0 <= low <= high <= texts.size
+  decreases high - low
+  claim group_size(texts, group, low) <= group_size(texts, group, high)
+
+  if low < high { groups_grow(texts, group, low, high - 1) }
+}
+
+proof fn places_differ(texts: [Text]) {
+  claim group_start(texts, 3) + group_size(texts, 3, texts.size) == texts.size
+  claim every at in 0..texts.size { 0 <= place_of(texts, at) < texts.size } by {
+    groups_grow(texts, size_group(texts[at]), at + 1, texts.size)
+  }
+
+  claim every at in 0..texts.size, earlier in 0..at {
+    place_of(texts, earlier) != place_of(texts, at)
+  } by {
+    groups_grow(texts, size_group(texts[at]), at + 1, texts.size)
+    groups_grow(texts, size_group(texts[earlier]), earlier + 1, texts.size)
+    groups_grow(texts, size_group(texts[earlier]), earlier + 1, at)
+  }
+
+  prove every end in 0..texts.size + 1 {
+    group_size(texts, 0, end)
+        + group_size(texts, 1, end)
+        + group_size(texts, 2, end)
+        + group_size(texts, 3, end)
+      == end
+  }
+}
