@@ -28,3 +28,20 @@ pub proof fn tallies_join<K>(all: [Counted<K>], first: [Counted<K>], second: [Co
     copies_in(all, name) == copies_in(first, name) + copies_in(second, name)
   }
 }
+
+pub proof fn is_tallied<K>(all: [Counted<K>], at: Int) {
+  require 0 <= at < all.size
+  claim copies_in(all, all[at].name) >= 1
+  claim if copies_in(all, all[at].name) == 1 { count_in(all, all[at].name) == all[at].count }
+
+  tallies_join(all, [all[at]], all.without(at))
+  no_copy_counts_nothing(all.without(at), all[at].name)
+}
+
+pub proof fn no_copy_counts_nothing<K>(all: [Counted<K>], name: Name<K>) {
+  decreases all.size
+  claim copies_in(all, name) >= 0
+  claim if copies_in(all, name) == 0 { count_in(all, name) == 0 }
+
+  if all.size > 0 { no_copy_counts_nothing(all[..all.size - 1], name) }
+}

@@ -217,12 +217,19 @@ pub spec fn Table.held(self, at: Int) -> Held {
   Held { hash: @hashes.get(at) else gap, content: @cells.content(at) }
 }
 
+// Whether the two tables differ only in one slot's count.
+pub spec fn Table.is_recounted(self, earlier: Table<X>, at: Int, count: Int) -> Bool {
+  @hashes == earlier.hashes
+    and identical(@scale, earlier.scale)
+    and @size == earlier.size
+    and @held(at) == earlier.held(at).recounted(count)
+    and every i in 0..@hashes.size { i == at or @held(i) == earlier.held(i) }
+}
+
 // Gives an entry another count, which has to be above zero.
 pub inline fn Table.set_count(edit self, at: Int, count: Count) {
   require 0 <= at < @hashes.size
-  claim @hashes == old @hashes and @scale == old @scale and @size == old @size
-  claim @held(at) == (old self).held(at).recounted(count)
-  claim every i in 0..@hashes.size { i == at or @held(i) == (old self).held(i) }
+  claim @is_recounted(old self, at, count)
   claim if (old self).is_valid() and @has_entry_at(at) and count > 0 {
     @is_valid()
       and is_permutation(@entries() + [(old self).held(at)], (old self).entries() + [@held(at)])

@@ -1,66 +1,177 @@
 // A table together with the keys that its cells stand for.
+part proofs/storing
+
 import ./cells { Cell, Extra }
 import ./counts
 import ./counts { Count, Overflow }
-import ./keys { Form, Keys }
+import ./keys { Form, Keys, is_whole, name_for, names_are_kept }
+import ./model
+import ./model { Held }
+import ./naming
+import ./naming { Counted, Name, copies_in, count_in, has_plain_equality }
 import ./slots { Hash, Table, Walk, gap }
 
 pub data Store<K: Equal + Copy, F: Form<K>> { slots: Table<F>, keys: Keys<K, F> }
+
+pub spec fn Store.contents(self) -> [Counted<K>] { @keys.contents(@slots.entries()) }
+
+pub spec fn Store.count_of(self, name: Name<K>) -> Int { count_in(@contents(), name) }
+
+pub spec fn Store.name_at(self, at: Int) -> Name<K> { @keys.name(@slots.held(at)) }
+
+// The table is valid, no key is in two slots, and every id that matters has its key.
+pub spec fn Store.is_valid(self) -> Bool {
+  has_plain_equality<K>()
+    and @slots.is_valid()
+    and every name: Name<K> { copies_in(@contents(), name) <= Int(is_whole<K, F>(name)) }
+}
+
+// Whether one name's count has gone up by this much, and no other's has changed.
+pub spec fn Store.is_raised(self, earlier: Store<K, F>, raised: Name<K>, more: Int) -> Bool {
+  @is_valid() and @slots.total == earlier.slots.total + more and every name: Name<K> {
+    @count_of(name) == earlier.count_of(name) + if identical(name, raised) { more } else { 0 }
+  }
+}
 
 // What hashing makes of a key: its hash, and the cell that it starts with.
 pub data Print<X: Extra> { hash: Hash, cell: Cell<X> }
 
 pub fn Print.blank() -> Print<X> { Print { hash: 0, cell: Cell.new(0, X.blank()) } }
 
-pub fn Store.new() -> Store<K, F> { Store { slots: Table.new(), keys: Keys.new() } }
+pub spec fn name_of<K, F: Form<K>>(print: Print<F>, key: K) -> Name<K> {
+  name_for<K, F>(Held { hash: print.hash, content: print.cell.holding(0) }, key)
+}
+
+pub fn Store.new() -> Store<K, F> {
+  claim if has_plain_equality<K>() { result.is_valid() and result.contents().size == 0 }
+
+  Store { slots: Table.new(), keys: Keys.new() }
+}
 
 // Makes a store whose keys are all among this one's.
 pub fn Store.part(self, take slots: Table<F>) -> Store<K, F> {
+  claim if slots.is_valid() {
+    result.slots.is_valid() and identical(result.contents(), @keys.contents(slots.entries()))
+  }
+
   keys = @keys.picked(edit slots)
   Store { slots, keys }
 }
 
+// Whether a search for this name has given the right answer.
+pub spec fn Store.is_answer(self, name: Name<K>, at: Int, is_found: Bool) -> Bool {
+  if is_found {
+    @slots.has_entry_at(at)
+      and identical(@name_at(at), name)
+      and @count_of(name) == @slots.held(at).content.count
+      and @count_of(name) > 0
+  } else {
+    @count_of(name) == 0
+      and copies_in(@contents(), name) == 0
+      and @slots.is_place_for(name.hash, at)
+  }
+}
+
 inline fn Store.search(self, print: Print<F>, key: K) -> (Int, Bool) {
-  @slots.search(print.hash, cell => @keys.is_key(cell, print.cell, key))
+  claim 0 <= result.0 < @slots.hashes.size
+  claim if @is_valid() { @is_answer(name_of(print, key), result.0, result.1) }
+
+  proof if @is_valid() { slots_are_counted(self) }
+  (at, is_found) = @slots.search(print.hash, cell => @keys.is_key(cell, print.cell, key))
+  proof if @is_valid() and not is_found { is_absent(self, name_of(print, key)) }
+  (at, is_found)
 }
 
 pub fn Store.count(self, print: Print<F>, key: K) -> Count {
+  claim if @is_valid() { result == @count_of(name_of(print, key)) }
+
   (at, is_found) = @search(print, key)
   if is_found { @slots.cells.count(at) } else { 0 }
 }
 
 pub fn Store.add(edit self, print: Print<F>, key: K, count: Count) fails Overflow {
   from key
+  claim if fails { identical(self, old self) }
+  claim if (old self).is_valid() {
+    fails == (count > 0 and (old self).count_of(name_of(print, key)) + count >= 1 << 63)
+  }
+
+  claim if (old self).is_valid() and succeeds { @is_raised(old self, name_of(print, key), count) }
 
   if count == 0 { return }
   (at, is_found) = @search(print, key)
   if is_found {
-    @slots.set_count(at, counts.sum(@slots.cells.count(at), count))
-  } else {
-    if not @slots.has_room_for(@slots.size + 1) { @keys.grow(edit @slots) }
-    @slots.insert(at, print.hash, @keys.keep(print.cell, key), count)
+    @set_count(at, counts.sum(@slots.cells.count(at), count))
+    return
+  }
+
+  if not @slots.has_room_for(@slots.size + 1) { @keys.grow(edit @slots) }
+  spec grown = self
+  cell = @keys.keep(print.cell, key)
+  @slots.insert(at, print.hash, cell, count)
+  proof if (old self).is_valid() {
+    added = Held { hash: print.hash, content: cell.holding(count) }
+    prove identical(@keys.name(added), name_of(print, key))
+    one_is_added(grown, self, added)
+  }
+}
+
+// Gives an entry another count, which has to be above zero.
+pub inline fn Store.set_count(edit self, at: Int, count: Count) {
+  require 0 <= at < @slots.hashes.size
+  spec was = (old self).slots.held(at)
+  claim identical(@keys, old @keys) and @slots.is_recounted(old @slots, at, count)
+  claim if (old self).is_valid() and (old self).slots.has_entry_at(at) and count > 0 {
+    @is_raised(old self, (old self).name_at(at), count - was.content.count)
+  }
+
+  @slots.set_count(at, count)
+  proof if (old self).is_valid() and (old self).slots.has_entry_at(at) and count > 0 {
+    one_is_replaced(old self, self, [was], [was.recounted(count)])
   }
 }
 
 // Returns how many were removed.
 pub fn Store.remove(edit self, print: Print<F>, key: K, count: Count) -> Count {
+  claim if (old self).is_valid() {
+    result == min(count, (old self).count_of(name_of(print, key)))
+      and @is_raised(old self, name_of(print, key), -result)
+  }
+
   (at, is_found) = @search(print, key)
   if not is_found { return 0 }
   held = @slots.cells.count(at)
   if held > count {
-    @slots.set_count(at, held - count)
+    @set_count(at, held - count)
     return count
   }
 
   @slots.vacate(at)
+  proof if (old self).is_valid() {
+    one_is_replaced(old self, self, [(old self).slots.held(at)], [])
+  }
+
   @keys.tidy(edit @slots)
   held
 }
 
 // Searches another store for the key of one of this store's entries.
 pub inline fn Store.search_in(self, other: Store<K, F>, at: Int) -> (Int, Bool) {
+  require 0 <= at < @slots.hashes.size
+  claim 0 <= result.0 < other.slots.hashes.size
+  claim if other.is_valid() and @slots.has_entry_at(at) and is_whole<K, F>(@name_at(at)) {
+    other.is_answer(@name_at(at), result.0, result.1)
+  }
+
+  proof if other.is_valid() { slots_are_counted(other) }
   wanted = @slots.cells.items[at]
-  other.slots.search(@slots.hashes[at], cell => @keys.is_same(wanted, other.keys, cell))
+  (other_at, is_found) =
+    other.slots.search(@slots.hashes[at], cell => @keys.is_same(wanted, other.keys, cell))
+  proof if other.is_valid() and is_whole<K, F>(@name_at(at)) and not is_found {
+    is_absent(other, @name_at(at))
+  }
+
+  (other_at, is_found)
 }
 
 // Goes straight to the next key's home in `other`, by its stored hash. Returns the entry's slot and

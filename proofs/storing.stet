@@ -1,0 +1,91 @@
+// What a store's slots say about its contents, and how a change to one slot changes them.
+part of storing
+
+pub proof fn slots_are_counted<K: Equal + Copy, F: Form<K>>(store: Store<K, F>) {
+  require store.is_valid()
+  claim every at in 0..store.slots.hashes.size {
+    if store.slots.has_entry_at(at) {
+      is_whole<K, F>(store.name_at(at))
+        and store.count_of(store.name_at(at)) == store.slots.held(at).content.count
+        and store.slots.held(at).content.count > 0
+    }
+  } by {
+    model.split_at(store.slots.slots(), 0, at, store.slots.hashes.size)
+    place = store.slots.slots().between(0, at).size
+    prove store.slots.entries()[place] == store.slots.held(at)
+    naming.is_tallied(store.contents(), place)
+  }
+}
+
+pub proof fn is_absent<K: Equal + Copy, F: Form<K>>(store: Store<K, F>, name: Name<K>) {
+  require every at in 0..store.slots.hashes.size {
+    not (store.slots.has_entry_at(at) and identical(store.name_at(at), name))
+  }
+
+  claim copies_in(store.contents(), name) == 0 and store.count_of(name) == 0
+
+  prove every end in 0..store.slots.hashes.size + 1 {
+    copies_in(store.keys.contents(store.slots.slots().between(0, end)), name) == 0
+  }
+
+  naming.no_copy_counts_nothing(store.contents(), name)
+}
+
+// A valid store's contents don't change as it's given more keys.
+pub proof fn contents_are_kept<K: Equal + Copy, F: Form<K>>(store: Store<K, F>, keys: Keys<K, F>) {
+  require store.is_valid(), keys.extends(store.keys)
+  claim identical(keys.contents(store.slots.entries()), store.contents())
+
+  prove every k, held in store.slots.entries() { is_whole<K, F>(store.keys.name(held)) } by {
+    naming.is_tallied(store.contents(), k)
+  }
+
+  names_are_kept(store.keys, keys, store.slots.entries())
+}
+
+proof fn one_is_added<K: Equal + Copy, F: Form<K>>(
+  before: Store<K, F>,
+  after: Store<K, F>,
+  added: Held,
+) {
+  spec name = after.keys.name(added)
+
+  require before.is_valid(), after.slots.is_valid(), after.keys.extends(before.keys)
+  require is_permutation(after.slots.entries(), before.slots.entries() + [added])
+  require is_whole<K, F>(name), copies_in(before.contents(), name) == 0
+
+  claim after.is_raised(before, name, added.content.count)
+
+  contents_are_kept(before, after.keys)
+  model.joined(after.slots.entries(), before.slots.entries(), [added])
+  permutation_map(
+    after.slots.entries(),
+    before.slots.entries() + [added],
+    held => after.keys.counted(held),
+  )
+  naming.tallies_join(after.contents(), before.contents(), [after.keys.counted(added)])
+}
+
+// An entry has been taken out, and perhaps put back with another count.
+proof fn one_is_replaced<K: Equal + Copy, F: Form<K>>(
+  before: Store<K, F>,
+  after: Store<K, F>,
+  out: [Held],
+  back: [Held],
+) {
+  require before.is_valid(), after.slots.is_valid(), identical(after.keys, before.keys)
+  require is_permutation(after.slots.entries() + out, before.slots.entries() + back)
+  require out.size == 1,
+    back == [] or (back.size == 1 and back[0].recounted(0) == out[0].recounted(0))
+  claim after.is_raised(
+    before,
+    before.keys.name(out[0]),
+    model.total_of(back) - model.total_of(out),
+  )
+
+  both = after.slots.entries() + out
+  model.joined(both, before.slots.entries(), back)
+  permutation_map(both, before.slots.entries() + back, held => before.keys.counted(held))
+  naming.tallies_join(before.keys.contents(both), before.contents(), before.keys.contents(back))
+  naming.tallies_join(before.keys.contents(both), after.contents(), before.keys.contents(out))
+}
