@@ -1,10 +1,17 @@
 // Operations that look for each of one store's keys in another, and need none of the other's own.
-import ./cells { Cells, Extra }
+part proofs/matching
+
+import ./cells { Cell, Cells, Extra }
 import ./counts
-import ./counts { Count }
+import ./counts { Count, Difference, Intersection, Rule, Way }
 import ./keys { Form }
 import ./lineups { lanes }
-import ./slots { Table, Walk, gap, handful }
+import ./model
+import ./model { Held, Slots, total_of }
+import ./naming
+import ./naming { Name, copies_in, count_in }
+import ./slots { Table, Walk, all_are_sorted, gap, handful, is_sorted }
+import ./storing
 import ./storing { Store }
 import ./sweeping { Sweep }
 
@@ -45,38 +52,107 @@ pub fn intersection<K: Equal + Copy, F: Form<K>>(
 type Survivors<X: Extra> { hashes: List<u32>, cells: Cells<X>, size: Size = 0, total: i128 = 0 }
 
 fn Survivors.new(most: Size) -> Survivors<X> {
+  claim result.hashes.size == 0 and result.cells.items.size == 0 and result.total == 0
+
   var hashes = List<u32>()
   hashes.reserve_exact(most + lanes)
   Survivors { hashes, cells: Cells.new(most) }
 }
 
-fn Survivors.laid_out(take self) -> Table<X> {
+spec fn Survivors.slots(self) -> Slots<X> { Slots { hashes: @hashes, cells: @cells } }
+
+// What's left of some entries, once each has been given its new count.
+spec fn surviving<K: Equal + Copy, F: Form<K>>(
+  way: Way,
+  source: Store<K, F>,
+  other: Store<K, F>,
+  entries: [Held],
+) -> [Held] {
+  entries.flat_map(held => {
+    count = way.exact(held.content.count, other.count_of(source.keys.name(held)))
+    if count > 0 { [held.recounted(count)] } else { [] }
+  })
+}
+
+inline fn Survivors.push(edit self, hash: u32, cell: Cell<X>, count: Count) {
+  claim @hashes.size == old @hashes.size + 1 and @cells.items.size == old @cells.items.size + 1
+  claim @total == old @total + count
+  claim if @hashes.size == @cells.items.size and hash != gap {
+    @slots().entries()
+      == (old self).slots().entries() + [Held { hash, content: cell.holding(count) }]
+  }
+
+  @hashes.push(hash)
+  @cells.push(cell, count)
+  @size += 1
+  @total += count
+  proof if @hashes.size == @cells.items.size {
+    model.moved((old self).slots(), @slots(), 0, old @hashes.size, 0)
+  }
+}
+
+// Makes the store of what has survived from `source`.
+fn Survivors.store<X: Form<K>, K: Equal + Copy>(take self, source: Store<K, X>) -> Store<K, X> {
+  claim if model.are_sorted(@slots().entries())
+      and model.has_no_zero(@slots().entries())
+      and @total == total_of(@slots().entries()) {
+    result.slots.is_valid()
+      and identical(result.contents(), source.keys.contents(@slots().entries()))
+  }
+
+  spec listed = @slots()
   @hashes.grow_by(lanes, gap)
-  Table.laid_out(@hashes, @cells, @size, @total)
+  proof {
+    model.moved(listed, @slots(), 0, listed.hashes.size, 0)
+    model.ends_by(@slots(), listed.hashes.size)
+    if model.are_sorted(listed.entries()) { hashes_are_sorted(@slots()) }
+  }
+
+  source.part(Table.laid_out(@hashes, @cells, @size, @total))
 }
 
 // Goes straight to each of `source`'s keys in `other`, and keeps the count that `rule` makes of the
 // two unless it's zero.
-simd fn recount_by_probing<K: Equal + Copy, F: Form<K>>(
+simd fn recount_by_probing<K: Equal + Copy, F: Form<K>, R: Rule>(
   source: Store<K, F>,
   other: Store<K, F>,
-  rule: fn(Count, Count) -> Count,
-) -> Store<K, F> {
+  rule: R,
+) -> Store<K, F> fails R.Failure {
+  spec is_fit = source.is_valid() and other.is_valid() and rule.way() is :intersection | :difference
+  claim if is_fit and succeeds { result.is_made(rule.way(), source, other) }
+
   var kept = Survivors<F>.new(source.slots.size), walk = Walk.new()
+  spec var passed = 0
   while source.probe(other, edit walk) is some((at, other_at, is_found)) {
-    count = rule(
+    decreases (source.slots.hashes.size + 64 - walk.end, walk.waiting)
+    invariant kept.hashes.size == kept.cells.items.size
+        and kept.total == total_of(kept.slots().entries())
+      or not is_fit
+    invariant if is_fit {
+      walk.is_on(source.slots.hashes)
+        and passed == walk.passed
+        and kept.slots().entries()
+          == surviving(rule.way(), source, other, source.slots.slots().between(0, passed))
+    }
+
+    count = rule.apply(
       source.slots.cells.count(at),
       if is_found { other.slots.cells.count(other_at) } else { 0 },
     )
     if count > 0 {
-      kept.hashes.push(source.slots.hashes[at])
-      kept.cells.push(source.slots.cells.items[at], count)
-      kept.size += 1
-      kept.total += count
+      kept.push(source.slots.hashes[at], source.slots.cells.items[at], count)
     }
+
+    proof if is_fit { model.skips_to(source.slots.slots(), passed, at) }
+    spec passed = at + 1
   }
 
-  source.part(kept.laid_out())
+  proof if is_fit {
+    model.ends_by(source.slots.slots(), passed)
+    survivors_are_right(rule.way(), source, other)
+  }
+
+  kept.store(source)
 }
 
 fn shared_part<K: Equal + Copy, F: Form<K>>(
@@ -86,7 +162,7 @@ fn shared_part<K: Equal + Copy, F: Form<K>>(
   proved require smaller.slots.size <= larger.slots.size
 
   if is_worth_probing(smaller, larger) {
-    recount_by_probing(smaller, larger, counts.intersection)
+    recount_by_probing(smaller, larger, Intersection {})
   } else {
     shared_by_sweeping(smaller, larger)
   }
@@ -111,7 +187,7 @@ fn shared_by_sweeping<K: Equal + Copy, F: Form<K>>(
     kept.total += counts.total(lowest)
   }
 
-  smaller.part(kept.laid_out())
+  kept.store(smaller)
 }
 
 simd fn pick(edit picked: List<u32>, items: [u32], places: [u32]) {
@@ -125,7 +201,7 @@ pub fn difference<K: Equal + Copy, F: Form<K>>(
   claim never uses Sweep.advance except [difference_by_sweeping, contains_by_sweeping]
 
   if is_worth_probing(left, right) {
-    recount_by_probing(left, right, counts.difference)
+    recount_by_probing(left, right, Difference {})
   } else {
     difference_by_sweeping(left, right)
   }
@@ -158,7 +234,7 @@ fn difference_by_sweeping<K: Equal + Copy, F: Form<K>>(
     kept.total += counts.total(rest) - counts.total(both.own_counts())
   }
 
-  left.part(kept.laid_out())
+  kept.store(left)
 }
 
 // Returns how many were struck off.

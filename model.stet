@@ -99,3 +99,30 @@ pub proof fn joined(all: [Held], first: [Held], second: [Held]) {
   claim total_of(all) == total_of(first) + total_of(second)
   claim all.size == first.size + second.size
 }
+
+pub spec fn are_sorted(entries: [Held]) -> Bool {
+  every at in 0..entries.size, earlier in 0..at { entries[earlier].hash <= entries[at].hash }
+}
+
+// An entry's place in the list is the number of entries in the slots before it.
+pub proof fn is_listed<X: Extra>(slots: Slots<X>, at: Int) {
+  spec place = slots.between(0, at).size
+
+  require 0 <= at < slots.hashes.size, slots.hashes[at] != gap
+
+  claim place < slots.entries().size and [slots.entries()[place]] == slots.at(at)
+  claim every later in at + 1..slots.hashes.size { place < slots.between(0, later).size } by {
+    split_at(slots, 0, at, later)
+  }
+
+  split_at(slots, 0, at, slots.hashes.size)
+}
+
+// Only gaps come between `start` and the slot at `at`.
+pub proof fn skips_to<X: Extra>(slots: Slots<X>, start: Int, at: Int) {
+  require 0 <= start <= at <= slots.hashes.size, every i in start..at { slots.hashes[i] == gap }
+  claim slots.between(0, at + 1) == slots.between(0, start) + slots.at(at)
+
+  only_gaps(slots, start, at)
+  split(slots, 0, start, at)
+}

@@ -45,3 +45,54 @@ pub proof fn no_copy_counts_nothing<K>(all: [Counted<K>], name: Name<K>) {
 
   if all.size > 0 { no_copy_counts_nothing(all[..all.size - 1], name) }
 }
+
+pub spec fn total_in<K>(all: [Counted<K>]) -> Int { all.sum(each => each.count) }
+
+spec fn others<K>(all: [Counted<K>], name: Name<K>) -> [Counted<K>] {
+  all.filter(each => not identical(each.name, name))
+}
+
+proof fn one_is_left_out<K>(all: [Counted<K>], left_out: Name<K>) {
+  spec rest = others(all, left_out)
+
+  decreases all.size
+
+  claim total_in(rest) == total_in(all) - count_in(all, left_out)
+  claim rest.size == all.size - copies_in(all, left_out)
+  claim every name: Name<K> {
+    count_in(rest, name) == if identical(name, left_out) { 0 } else { count_in(all, name) }
+  }
+
+  claim every name: Name<K> {
+    copies_in(rest, name) == if identical(name, left_out) { 0 } else { copies_in(all, name) }
+  }
+
+  if all.size > 0 { one_is_left_out(all[..all.size - 1], left_out) }
+}
+
+// A list that has no more of any name has no larger total, even if one name is left out.
+pub proof fn total_is_within<K>(part: [Counted<K>], whole: [Counted<K>], left_out: Name<K>) {
+  require every name: Name<K> { count_in(part, name) <= count_in(whole, name) }
+  claim total_in(part) - count_in(part, left_out) <= total_in(whole) - count_in(whole, left_out)
+
+  one_is_left_out(part, left_out)
+  one_is_left_out(whole, left_out)
+  totals_compare(others(part, left_out), others(whole, left_out))
+}
+
+pub proof fn totals_compare<K>(part: [Counted<K>], whole: [Counted<K>]) {
+  require every name: Name<K> { count_in(part, name) <= count_in(whole, name) }
+  decreases part.size + whole.size
+  claim total_in(part) <= total_in(whole)
+  claim if every name: Name<K> { copies_in(part, name) <= copies_in(whole, name) } {
+    part.size <= whole.size
+  }
+
+  if part.size + whole.size > 0 {
+    first = if part.size > 0 { part[0].name } else { whole[0].name }
+    if part.size > 0 { is_tallied(part, 0) } else { is_tallied(whole, 0) }
+    one_is_left_out(part, first)
+    one_is_left_out(whole, first)
+    totals_compare(others(part, first), others(whole, first))
+  }
+}

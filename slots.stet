@@ -321,7 +321,7 @@ pub fn Table.insert_all(edit self, entries: [Entry<X>]) {
   }
 
   spec first = @slots()
-  proof if is_fit { all_are_sorted(@hashes, @scale) }
+  proof if is_fit { all_are_sorted(self) }
   var carried = Deque<Entry<X>>(), done: Size = 0, at: Size = 0
   while done < entries.size or not carried.is_empty() {
     decreases entries.size - done + carried.size + max(old @hashes.size - at, 0)
@@ -507,14 +507,16 @@ pub spec fn Walk.is_on(self, hashes: [u32]) -> Bool {
     }
 }
 
+// Every step goes further, so a loop over a walk ends.
+pub inline fn Walk.is_past(self, earlier: Walk, slots: Size) -> Bool {
+  earlier.end < @end < slots + 64 or (@end == earlier.end and @waiting < earlier.waiting)
+}
+
 // Returns the next entry's slot. `prepare` is shown a whole batch first, so that it can ask for
 // memory and have the cache misses overlap.
 pub inline fn Walk.next<X: Extra>(edit self, table: Table<X>, prepare: fn(Size)) -> Size? {
   claim if result is some(at) {
-    at < table.hashes.size
-      and @end >= old @end
-      and (@end > old @end or @waiting < old @waiting)
-      and (@end == old @end or @end < table.hashes.size + 64)
+    at < table.hashes.size and @is_past(old self, table.hashes.size)
   }
 
   claim if (old self).is_on(table.hashes) {
@@ -592,7 +594,7 @@ pub inline fn Table.rows_of(self, stretch: Stretch) -> [u32] {
 fn Table.resize(edit self) {
   claim if (old self).is_valid() { @is_valid() and @entries() == (old self).entries() }
 
-  proof if @is_ordered() { all_are_sorted(@hashes, @scale) }
+  proof if @is_ordered() { all_are_sorted(self) }
   self = Table.laid_out(@hashes, @cells, with_spare(@size), @total)
 }
 

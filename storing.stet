@@ -3,7 +3,7 @@ part proofs/storing
 
 import ./cells { Cell, Extra }
 import ./counts
-import ./counts { Count, Overflow }
+import ./counts { Count, Overflow, Way }
 import ./keys { Form, Keys, is_whole, name_for, names_are_kept }
 import ./model
 import ./model { Held }
@@ -24,6 +24,17 @@ pub spec fn Store.is_valid(self) -> Bool {
   has_plain_equality<K>()
     and @slots.is_valid()
     and every name: Name<K> { copies_in(@contents(), name) <= Int(is_whole<K, F>(name)) }
+}
+
+// Whether each name has the count that this way of combining makes of its other two.
+pub spec fn Store.is_made(self, way: Way, left: Store<K, F>, right: Store<K, F>) -> Bool {
+  @is_valid() and every name: Name<K> {
+    @count_of(name) == way.exact(left.count_of(name), right.count_of(name))
+  }
+}
+
+pub spec fn Store.is_within(self, whole: Store<K, F>) -> Bool {
+  every name: Name<K> { @count_of(name) <= whole.count_of(name) }
 }
 
 // Whether one name's count has gone up by this much, and no other's has changed.
@@ -177,6 +188,25 @@ pub inline fn Store.search_in(self, other: Store<K, F>, at: Int) -> (Int, Bool) 
 // Goes straight to the next key's home in `other`, by its stored hash. Returns the entry's slot and
 // what the search did, or none when there are no more.
 pub inline fn Store.probe(self, other: Store<K, F>, edit walk: Walk) -> (Size, Int, Bool)? {
+  claim if result is some((at, other_at, _)) {
+    at < @slots.hashes.size
+      and 0 <= other_at < other.slots.hashes.size
+      and walk.is_past(old walk, @slots.hashes.size)
+  }
+
+  claim if @is_valid() and other.is_valid() and (old walk).is_on(@slots.hashes) {
+    end = result?.0 else @slots.hashes.size
+    old walk.passed <= end
+      and (every at in old walk.passed..end { @slots.hashes[at] == gap })
+      and if result is some((at, other_at, is_found)) {
+        walk.is_on(@slots.hashes)
+          and walk.passed == at + 1
+          and @slots.has_entry_at(at)
+          and other.is_answer(@name_at(at), other_at, is_found)
+      }
+  }
+
+  proof if @is_valid() { slots_are_counted(self) }
   at = try walk.next(@slots, ahead => other.slots.prefetch(@slots.hashes[ahead]))
   (other_at, is_found) = @search_in(other, at)
   (at, other_at, is_found)

@@ -46,14 +46,17 @@ proof fn is_all_before(hashes: [u32], scale: Scale, hash: u32, end: Int) {
   }
 }
 
-proof fn all_are_sorted(hashes: [u32], scale: Scale) {
-  require is_ordered(hashes, scale)
+pub proof fn all_are_sorted<X: Extra>(table: Table<X>) {
+  spec hashes = table.hashes
+
+  require table.is_ordered()
+
   claim is_sorted(hashes)
 
   prove every at in 0..hashes.size, earlier in 0..at {
     if hashes[earlier] != gap { hashes[earlier] <= hashes[at] }
   } by {
-    entries_are_sorted(hashes, scale, earlier, at)
+    entries_are_sorted(hashes, table.scale, earlier, at)
   }
 }
 

@@ -7,13 +7,11 @@ pub proof fn slots_are_counted<K: Equal + Copy, F: Form<K>>(store: Store<K, F>) 
     if store.slots.has_entry_at(at) {
       is_whole<K, F>(store.name_at(at))
         and store.count_of(store.name_at(at)) == store.slots.held(at).content.count
-        and store.slots.held(at).content.count > 0
+        and 0 < store.slots.held(at).content.count < 1 << 63
     }
   } by {
-    model.split_at(store.slots.slots(), 0, at, store.slots.hashes.size)
-    place = store.slots.slots().between(0, at).size
-    prove store.slots.entries()[place] == store.slots.held(at)
-    naming.is_tallied(store.contents(), place)
+    model.is_listed(store.slots.slots(), at)
+    naming.is_tallied(store.contents(), store.slots.slots().between(0, at).size)
   }
 }
 
@@ -88,4 +86,23 @@ proof fn one_is_replaced<K: Equal + Copy, F: Form<K>>(
   permutation_map(both, before.slots.entries() + back, held => before.keys.counted(held))
   naming.tallies_join(before.keys.contents(both), before.contents(), before.keys.contents(back))
   naming.tallies_join(before.keys.contents(both), after.contents(), before.keys.contents(out))
+}
+
+// A name has a count if and only if it's in the store, and the stored total is the sum of those.
+pub proof fn counts_are_positive<K: Equal + Copy, F: Form<K>>(store: Store<K, F>) {
+  require store.is_valid()
+  claim store.slots.total == naming.total_in(store.contents())
+    and store.slots.size == store.contents().size
+  claim every name: Name<K> {
+    0 <= store.count_of(name) < 1 << 63
+      and copies_in(store.contents(), name) == Int(store.count_of(name) > 0)
+  } by {
+    slots_are_counted(store)
+    naming.no_copy_counts_nothing(store.contents(), name)
+    if every at in 0..store.slots.hashes.size {
+      not (store.slots.has_entry_at(at) and identical(store.name_at(at), name))
+    } {
+      is_absent(store, name)
+    }
+  }
 }
