@@ -80,6 +80,16 @@ pub fn Lineup.new() -> Lineup { Lineup {} }
 // Whether there's room for the row of gaps. Only a new lineup has none.
 pub inline fn Lineup.is_ended(self) -> Bool { @size + lanes <= @hashes.size }
 
+spec fn Lineup.ends_in_gaps(self) -> Bool {
+  @is_ended() and every k in @size..@size + lanes { @hashes[k] == gap }
+}
+
+pub spec fn Lineup.is_in_order(self) -> Bool {
+  @ends_in_gaps()
+    and (every k in 0..@size { @hashes[k] != gap })
+    and every k in 0..@size, earlier in 0..k { @hashes[earlier] <= @hashes[k] }
+}
+
 inline fn Lineup.make_room(edit self, entries: Size) {
   claim @hashes.size >= entries + 2 * lanes
 
@@ -107,15 +117,38 @@ pub spec fn is_picked(slots: [u32], limit: u32, at: Int, before: Int) -> Bool {
   0 <= at < slots.size and slots[at] < limit and rank(slots, limit, at) == before
 }
 
+// Whether this lines up just the hashes below the limit that are in the first `end` slots.
+pub spec fn Lineup.is_filter_of(self, slots: [u32], limit: u32, end: Int) -> Bool {
+  0 <= end <= slots.size
+    and @ends_in_gaps()
+    and @size == rank(slots, limit, end)
+    and @size <= gap
+    and (every k in 0..@size {
+      at = @sources[k]
+      at < min(end, gap) and is_picked(slots, limit, at, k) and @hashes[k] == slots[at]
+    })
+    and (every k in 0..@size, earlier in 0..k { @sources[earlier] < @sources[k] })
+    and every at in 0..end {
+      k = rank(slots, limit, at)
+      slots[at] >= limit or (k < @size and @sources[k] == at)
+    }
+}
+
+pub spec fn Lineup.is_gathered(self, slots: [u32], limit: u32, first_source: u32) -> Bool {
+  @ends_in_gaps()
+    and @size == rank(slots, limit, slots.size - slots.size % lanes)
+    and @size <= gap
+    and every k in 0..@size {
+      at = @sources[k] - first_source
+      @sources[k] < gap and is_picked(slots, limit, at, k) and @hashes[k] == slots[at]
+    }
+}
+
 // Lines up the hashes that are below `limit`. Their sources count the slots from `first_source`.
 // It only reads whole rows, so the slots have to go on for a row past the last that's wanted.
 pub simd fn Lineup.gather(edit self, slots: [u32], limit: u32, first_source: u32) {
   claim @is_ended()
-  claim @size == rank(slots, limit, slots.size - slots.size % lanes)
-  claim every k in 0..@size {
-    at = @sources[k] - first_source
-    is_picked(slots, limit, at, k) and @hashes[k] == slots[at]
-  }
+  claim @is_gathered(slots, limit, first_source)
 
   @make_room(slots.size)
   edit hashes = @hashes[..slots.size]
@@ -125,7 +158,8 @@ pub simd fn Lineup.gather(edit self, slots: [u32], limit: u32, first_source: u32
     invariant size <= at <= slots.size and at % lanes == 0 and source == first_source + at
     invariant size == rank(slots, limit, at)
     invariant every k in 0..size {
-      is_picked(slots, limit, sources[k] - first_source, k)
+      sources[k] < source
+        and is_picked(slots, limit, sources[k] - first_source, k)
         and hashes[k] == slots[sources[k] - first_source]
     }
 
@@ -262,9 +296,52 @@ pub simd fn Lineup.merge(edit self, left: Lineup, right: Lineup) {
   @end_at(size)
 }
 
+// Each lane does a binary search of the facing row, for the first hash that's no smaller than its
+// own.
+inline fn places_in(row: Row, facing: Row) -> Row {
+  claim if every k in 1..lanes { facing[k - 1] <= facing[k] } {
+    every k in 0..lanes, j in 0..lanes {
+      facing[j] != row[k] or facing[result[k] % lanes] == row[k]
+    }
+  }
+
+  var place = [u32(0); lanes]
+  for k in 0..lanes {
+    place[k] = if facing[3] >= row[k] { 0 } else { 4 }
+  }
+
+  for k in 0..lanes {
+    place[k] |= if facing[Int((place[k] | 1) % lanes)] >= row[k] { 0 } else { 2 }
+  }
+
+  for k in 0..lanes {
+    place[k] |= if facing[Int(place[k] % lanes)] >= row[k] { 0 } else { 1 }
+  }
+
+  place
+}
+
+// Whether a partner is a gap, or else the source of an entry that has this hash.
+pub spec fn Lineup.could_partner(self, hash: u32, partner: u32) -> Bool {
+  partner == gap or any j in 0..@size { @hashes[j] == hash and @sources[j] == partner }
+}
+
 // Gives each entry a partner: the source of the first entry in `other` that has its hash, or else a
 // gap. It moves through both lineups a row at a time, and calls `meanwhile` at each step.
 pub simd fn Lineup.find_partners(self, other: Lineup, edit found: List<u32>, meanwhile: fn()) {
+  require @is_ended() and other.is_ended()
+  spec is_fit = @is_in_order()
+    and other.is_in_order()
+    and every j in 0..other.size { other.sources[j] < gap }
+  claim found.size == @size + 2 * lanes
+  claim every k in @size..@size + lanes { found[k] == gap }
+  claim if is_fit {
+    (every k in 0..@size { other.could_partner(@hashes[k], found[k]) })
+      and every k in 0..@size, j in 0..other.size {
+        @hashes[k] != other.hashes[j] or found[k] != gap
+      }
+  }
+
   found.clear()
   found.grow_to(@size + 2 * lanes, gap)
   edit partners = found[..@size + lanes - 1]
@@ -273,30 +350,48 @@ pub simd fn Lineup.find_partners(self, other: Lineup, edit found: List<u32>, mea
   sources = other.sources[..others.size]
   var i: Size = 0, j: Size = 0
   while i + lanes <= hashes.size and j + lanes <= others.size {
-    meanwhile()
+    invariant if is_fit {
+      every k in 0..@size { other.could_partner(@hashes[k], partners[k]) }
+    }
 
-    // Each lane does a binary search of the other's row.
+    invariant if is_fit {
+      every k in 0..@size, at in 0..other.size {
+        if (k < i or at < j) and @hashes[k] == other.hashes[at] { partners[k] != gap }
+      }
+    }
+
+    meanwhile()
     row = load(hashes, i)
     facing = load(others, j)
-    var place = [u32(0); lanes]
-    for k in 0..lanes {
-      place[k] = if facing[3] >= row[k] { 0 } else { 4 }
-    }
-
-    for k in 0..lanes {
-      place[k] |= if facing[Int((place[k] | 1) % lanes)] >= row[k] { 0 } else { 2 }
-    }
-
-    for k in 0..lanes {
-      place[k] |= if facing[Int(place[k] % lanes)] >= row[k] { 0 } else { 1 }
-    }
+    place = places_in(row, facing)
 
     // Sources rise with hashes, so the lowest is the first.
     source_row = load(sources, j)
     var best = load(partners, i)
     for k in 0..lanes {
+      invariant every lane in k..lanes { best[lane] == partners[i + lane] }
+      invariant every lane in 0..k {
+        at = j + place[lane] % lanes
+        best[lane]
+          == if others[at] == hashes[i + lane] {
+            min(partners[i + lane], sources[at])
+          } else {
+            partners[i + lane]
+          }
+      }
+
       at = Int(place[k] % lanes)
       best[k] = min(best[k], source_row[at] | if facing[at] == row[k] { 0 } else { gap })
+    }
+
+    prove if is_fit {
+      every k in i..min(i + lanes, @size), at in j..min(j + lanes, other.size) {
+        @hashes[k] != other.hashes[at] or best[k - i] != gap
+      }
+    }
+
+    prove if is_fit {
+      every k in i..min(i + lanes, @size) { other.could_partner(@hashes[k], best[k - i]) }
     }
 
     store(edit partners, i, k => best[k])

@@ -566,17 +566,55 @@ inline fn each_bit(bits: u64, visit: fn(Int)) {
 }
 
 // The slots that have the entries from one range of hashes, which ends just below `limit`.
-pub data Stretch { start: Size = 0, end: Size = 0, limit: u32 = 0 }
+pub data Stretch { start: Size = 0, end: Size = 0, limit: u32 = 0 } where start <= end
 
 pub inline fn Stretch.size(self) -> Size { @end - @start }
 
-// Returns the range of hashes that a stretch covers, if a sweep has this many slots to get through.
-pub fn stretch_width(slots: Size) -> u32 { u32(Int(gap).ceil_div(slots / stretch_slots + 1)) }
+// Whether the entries before a stretch's end are just those that are below its limit.
+pub spec fn Table.is_cut(self, stretch: Stretch) -> Bool {
+  stretch.end <= @hashes.size - margin and every at in 0..@hashes.size {
+    @hashes[at] == gap or (@hashes[at] < stretch.limit) == (at < stretch.end)
+  }
+}
 
-pub inline fn Table.stretch_after(self, last: Stretch, width: u32) -> Stretch? {
+// Whether a lineup has just the entries of a stretch.
+pub spec fn Table.is_lined_up(self, lineup: Lineup, stretch: Stretch) -> Bool {
+  stretch.end <= @hashes.size
+    and lineup.is_in_order()
+    and lined_up(lineup, @cells, stretch.start, lineup.size)
+      == @slots().between(stretch.start, stretch.end)
+    and (every k in 0..lineup.size {
+      at = stretch.start + lineup.sources[k]
+      lineup.sources[k] < gap and at < stretch.end and @hashes[at] == lineup.hashes[k]
+    })
+    and (every k in 0..lineup.size, earlier in 0..k { lineup.sources[earlier] < lineup.sources[k] })
+    and every at in stretch.start..stretch.end {
+      @hashes[at] == gap or any k in 0..lineup.size { stretch.start + lineup.sources[k] == at }
+    }
+}
+
+// The range of hashes that a stretch covers.
+pub type Width = u32 where it > 0
+
+// Returns the width that suits a sweep with this many slots to get through.
+pub fn stretch_width(slots: Size) -> Width { u32(Int(gap).ceil_div(slots / stretch_slots + 1)) }
+
+pub inline fn Table.stretch_after(self, last: Stretch, width: Width) -> Stretch? {
+  require last.end + lanes <= @hashes.size
+  claim (result is none) == (last.limit == gap)
+  claim if result is some(next) {
+    next.start == last.end
+      and next.end + lanes <= @hashes.size
+      and next.limit == min(last.limit + width, gap)
+  }
+
+  claim if result is some(next) and @is_ordered() and @is_cut(last) { @is_cut(next) }
+
   if last.limit == gap { return none }
   limit = last.limit + min(width, gap - last.limit)
-  Stretch { start: last.end, end: @seek_from(max(last.end, @home(limit)), limit), limit }
+  next = Stretch { start: last.end, end: @seek_from(max(last.end, @home(limit)), limit), limit }
+  proof if @is_ordered() and @is_cut(last) { seek_makes_a_cut(self, last, next) }
+  next
 }
 
 // Starts to load a row of slots.
@@ -638,7 +676,8 @@ pub fn Table.laid_out(hashes: [u32], cells: Cells<X>, room: Size, total: i128) -
     end = min(start + stretch_slots, hashes.size)
     lineup.gather(hashes[start..end], gap, 0)
     proof if is_ready(hashes) {
-      gathered_is_between(slots, lineup, start, end)
+      lineups.gathered_up_to(lineup, hashes[start..end], gap, end - start)
+      lined_up_is_between(slots, lineup, hashes[start..end], gap, start, end)
       model.split(slots, 0, start, end)
     }
 
@@ -741,7 +780,12 @@ pub fn Layout.place_slots(edit self, hashes: [u32], cells: Cells<X>, start: Size
 }
 
 // The first `size` entries of a lineup, whose sources count from `start`.
-spec fn lined_up<X: Extra>(lineup: Lineup, cells: Cells<X>, start: Int, size: Int) -> [Held] {
+pub spec fn lined_up<X: Extra>(lineup: Lineup, cells: Cells<X>, start: Int, size: Int) -> [Held] {
+  claim result.size == if 0 < size <= lineup.size { size } else { 0 }
+  claim every k, held in result {
+    held == Held { hash: lineup.hashes[k], content: cells.content(start + lineup.sources[k]) }
+  }
+
   if not 0 < size <= lineup.size { return [] }
   lined_up(lineup, cells, start, size - 1) + [
     Held {

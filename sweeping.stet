@@ -4,12 +4,12 @@ import ./cells { Cell, Extra }
 import ./counts { Count }
 import ./keys { Form }
 import ./lineups { Lineup, gap, lanes }
-import ./slots { Stretch, Table, stretch_width }
+import ./slots { Stretch, Table, Width, stretch_width }
 import ./storing { Store }
 
 // Sources count the slots from the start of their own side's stretch.
 pub type Sweep {
-  width: u32,
+  width: Width,
   pub readonly own: Stretch = Stretch {},
   pub readonly other: Stretch = Stretch {},
   pub readonly entries: Lineup = Lineup.new(),

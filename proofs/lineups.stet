@@ -42,3 +42,42 @@ proof fn row_is_gathered(slots: [u32], limit: u32, at: Int, set: u32) {
     rank(slots, limit, at + lane) == rank(slots, limit, at) + lanes_before(set, lane)
   }
 }
+
+proof fn rank_rises(slots: [u32], limit: u32, low: Int, high: Int) {
+  decreases max(high - low, 0)
+  claim if low <= high <= slots.size { rank(slots, limit, low) <= rank(slots, limit, high) }
+  claim if 0 <= low <= high <= slots.size and (every at in low..high { slots[at] >= limit }) {
+    rank(slots, limit, low) == rank(slots, limit, high)
+  }
+
+  if low < high { rank_rises(slots, limit, low, high - 1) }
+}
+
+// It doesn't matter where the last whole row ends, if nothing there is below the limit.
+pub proof fn gathered_up_to(lineup: Lineup, slots: [u32], limit: u32, end: Int) {
+  spec whole = slots.size - slots.size % lanes
+
+  require lineup.is_gathered(slots, limit, 0), 0 <= end <= slots.size
+  require every at in min(end, whole)..slots.size { slots[at] >= limit }
+
+  claim lineup.is_filter_of(slots, limit, end)
+
+  rank_rises(slots, limit, min(end, whole), max(end, whole))
+  prove every k in 0..lineup.size, earlier in 0..k {
+    lineup.sources[earlier] < lineup.sources[k]
+  } by {
+    rank_rises(slots, limit, lineup.sources[k], lineup.sources[earlier])
+  }
+
+  prove every at in 0..end {
+    k = rank(slots, limit, at)
+    slots[at] >= limit or (k < lineup.size and lineup.sources[k] == at)
+  } by {
+    rank_rises(slots, limit, at + 1, end)
+    if slots[at] < limit {
+      source = lineup.sources[rank(slots, limit, at)]
+      rank_rises(slots, limit, source + 1, at)
+      rank_rises(slots, limit, at + 1, source)
+    }
+  }
+}

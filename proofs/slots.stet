@@ -86,61 +86,60 @@ proof fn placed_last<X: Extra>(
   model.split(after, 0, next, at)
 }
 
-spec fn is_gathered(lineup: Lineup, hashes: [u32]) -> Bool {
-  lineup.size == rank(hashes, gap, hashes.size - hashes.size % lanes)
-    and every k in 0..lineup.size {
-      lineups.is_picked(hashes, gap, lineup.sources[k], k)
-        and lineup.hashes[k] == hashes[lineup.sources[k]]
-    }
-}
-
-proof fn gathered_is_between<X: Extra>(slots: Slots<X>, lineup: Lineup, start: Int, end: Int) {
-  require 0 <= start <= end <= slots.hashes.size, is_gathered(lineup, slots.hashes[start..end])
-  require every at in end - (end - start) % lanes..end { slots.hashes[at] == gap }
-  claim lined_up(lineup, slots.cells, start, lineup.size) == slots.between(start, end)
-  claim every k in 1..lineup.size { lineup.sources[k - 1] < lineup.sources[k] } by {
-    rank_rises(slots.hashes[start..end], lineup.sources[k], lineup.sources[k - 1])
-  }
-
-  whole = end - (end - start) % lanes
-  gathered_up_to(slots, lineup, start, end, whole - start)
-  model.only_gaps(slots, whole, end)
-  model.split(slots, start, whole, end)
-}
-
-proof fn gathered_up_to<X: Extra>(
+// `rows` has the hashes from `start` on, and the limit only keeps out gaps before `end`.
+proof fn lined_up_is_between<X: Extra>(
   slots: Slots<X>,
   lineup: Lineup,
+  rows: [u32],
+  limit: u32,
   start: Int,
   end: Int,
-  size: Int,
 ) {
-  spec hashes = slots.hashes[start..end]
+  require 0 <= start <= end <= slots.hashes.size, lineup.is_filter_of(rows, limit, end - start)
+  require every at in start..end {
+    rows[at - start] == slots.hashes[at] and (slots.hashes[at] < limit or slots.hashes[at] == gap)
+  }
 
-  require 0 <= start <= end <= slots.hashes.size, is_gathered(lineup, hashes)
-  require 0 <= size <= hashes.size - hashes.size % lanes
-  decreases size
+  claim lined_up(lineup, slots.cells, start, lineup.size) == slots.between(start, end)
 
-  claim lined_up(lineup, slots.cells, start, rank(hashes, gap, size))
-    == slots.between(start, start + size)
-
-  if size > 0 {
-    gathered_up_to(slots, lineup, start, end, size - 1)
-    rank_rises(hashes, size, hashes.size - hashes.size % lanes)
-    if hashes[size - 1] != gap {
-      source = lineup.sources[rank(hashes, gap, size - 1)]
-      rank_rises(hashes, source + 1, size - 1)
-      rank_rises(hashes, size, source)
-      prove source == size - 1
-    }
+  prove every size in 0..end - start + 1 {
+    lined_up(lineup, slots.cells, start, rank(rows, limit, size))
+      == slots.between(start, start + size)
   }
 }
 
-proof fn rank_rises(hashes: [u32], low: Int, high: Int) {
-  decreases max(high - low, 0)
-  claim if low <= high <= hashes.size { rank(hashes, gap, low) <= rank(hashes, gap, high) }
+pub proof fn stretch_is_lined_up<X: Extra>(table: Table<X>, lineup: Lineup, stretch: Stretch) {
+  require table.is_ordered(), table.is_cut(stretch)
+  require lineup.is_gathered(table.hashes[stretch.start..stretch.end + lanes], stretch.limit, 0)
+  claim table.is_lined_up(lineup, stretch)
 
-  if low < high { rank_rises(hashes, low, high - 1) }
+  rows = table.hashes[stretch.start..stretch.end + lanes]
+  lineups.gathered_up_to(lineup, rows, stretch.limit, stretch.end - stretch.start)
+  lined_up_is_between(table.slots(), lineup, rows, stretch.limit, stretch.start, stretch.end)
+  all_are_sorted(table)
+  prove every at in stretch.start..stretch.end {
+    k = rank(rows, stretch.limit, at - stretch.start)
+    table.hashes[at] == gap or (k < lineup.size and stretch.start + lineup.sources[k] == at)
+  }
+}
+
+proof fn seek_makes_a_cut<X: Extra>(table: Table<X>, last: Stretch, next: Stretch) {
+  spec from = max(last.end, table.scale.exact_home(next.limit))
+
+  require table.is_ordered(), table.is_cut(last), last.limit <= next.limit
+  require from <= next.end <= table.hashes.size - margin, table.hashes[next.end] >= next.limit
+  require every at in from..next.end { table.hashes[at] < next.limit }
+
+  claim table.is_cut(next)
+
+  prove every at in 0..table.hashes.size {
+    table.hashes[at] == gap or (table.hashes[at] < next.limit) == (at < next.end)
+  } by {
+    prove is_in_place(table.hashes, table.scale, at)
+    if next.end <= at and table.hashes[at] < next.limit {
+      run_is_unbroken(table.hashes, table.scale, at, next.end)
+    }
+  }
 }
 
 // An entry has gone in at `at`, and pushed the others up as far as the gap before `end`.
