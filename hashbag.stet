@@ -99,7 +99,7 @@ pub fn Bag.sum(take self, other: Bag<K>) -> Bag<K> fails Overflow {
   tested claim if succeeds { follows(result, self, other, (a, b) => a + b) }
   tested claim fails == @entries().any(((key, count)) => count + other.count(key) >= 1 << 63)
 
-  Bag { stored: merging.merge(@stored, other.stored, counts.sum) }
+  Bag { stored: merging.merge(@stored, other.stored, counts.Sum {}) }
 }
 
 // Returns a bag in which each key has the larger of its two counts. It takes this bag as `sum`
@@ -108,7 +108,7 @@ pub fn Bag.union(take self, other: Bag<K>) -> Bag<K> {
   claim never uses hash_of
   tested claim follows(result, self, other, (a, b) => max(a, b))
 
-  Bag { stored: merging.merge(@stored, other.stored, counts.union) }
+  Bag { stored: merging.merge(@stored, other.stored, counts.Union {}) }
 }
 
 // Returns a bag in which each key has the smaller of its two counts.

@@ -326,6 +326,13 @@ pub spec fn Lineup.could_partner(self, hash: u32, partner: u32) -> Bool {
   partner == gap or any j in 0..@size { @hashes[j] == hash and @sources[j] == partner }
 }
 
+// Whether each entry has a partner with the same hash, if there's any.
+pub spec fn Lineup.has_partners(self, other: Lineup, found: [u32]) -> Bool {
+  @size <= found.size
+    and (every k in 0..@size { other.could_partner(@hashes[k], found[k]) })
+    and every k in 0..@size, j in 0..other.size { @hashes[k] != other.hashes[j] or found[k] != gap }
+}
+
 // Gives each entry a partner: the source of the first entry in `other` that has its hash, or else a
 // gap. It moves through both lineups a row at a time, and calls `meanwhile` at each step.
 pub simd fn Lineup.find_partners(self, other: Lineup, edit found: List<u32>, meanwhile: fn()) {
@@ -335,12 +342,7 @@ pub simd fn Lineup.find_partners(self, other: Lineup, edit found: List<u32>, mea
     and every j in 0..other.size { other.sources[j] < gap }
   claim found.size == @size + 2 * lanes
   claim every k in @size..@size + lanes { found[k] == gap }
-  claim if is_fit {
-    (every k in 0..@size { other.could_partner(@hashes[k], found[k]) })
-      and every k in 0..@size, j in 0..other.size {
-        @hashes[k] != other.hashes[j] or found[k] != gap
-      }
-  }
+  claim if is_fit { @has_partners(other, found) }
 
   found.clear()
   found.grow_to(@size + 2 * lanes, gap)

@@ -178,7 +178,7 @@ fn shared_by_sweeping<K: Equal + Copy, F: Form<K>>(
   var kept = Survivors<F>.new(smaller.slots.size), lowest = List<Count>(), sources = List<u32>()
   var both = Sweep.new(smaller.slots.hashes.size + larger.slots.hashes.size)
   while both.advance(smaller, larger) {
-    both.recount(edit lowest, counts.intersection)
+    both.recount(edit lowest, Intersection {})
     pick(edit kept.hashes, both.entries.hashes, both.shared_places())
     sources.clear()
     pick(edit sources, both.entries.sources, both.shared_places())
@@ -228,7 +228,7 @@ fn difference_by_sweeping<K: Equal + Copy, F: Form<K>>(
       both.own.start,
       both.entries.sources[..both.entries.size],
     )
-    both.recount(edit rest, counts.difference)
+    both.recount(edit rest, Difference {})
     kept.cells.set_counts(first, both.shared_places(), rest)
     kept.size -= strike_zeros(edit kept.hashes[first..], both.shared_places(), rest)
     kept.total += counts.total(rest) - counts.total(both.own_counts())

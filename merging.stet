@@ -1,7 +1,7 @@
 // Sums and unions, which keep every key of both stores.
 import ./cells { Cells }
 import ./counts
-import ./counts { Count }
+import ./counts { Count, Rule }
 import ./keys { Form }
 import ./lineups { Lineup }
 import ./slots { Entry, Layout, Walk, gap, handful, with_spare }
@@ -11,34 +11,34 @@ import ./sweeping { Sweep }
 // With over this many times the other's entries, most of a table is best left where it is.
 const far_larger = 8
 
-// `combine` gives the count of a key that's in both. The order of its arguments mustn't matter, and
+// `rule` gives the count of a key that's in both. The order of its arguments mustn't matter, and
 // it mustn't return zero.
-pub fn merge<K: Equal + Copy, F: Form<K>, E>(
+pub fn merge<K: Equal + Copy, F: Form<K>, R: Rule>(
   take left: Store<K, F>,
   right: Store<K, F>,
-  combine: fn(Count, Count) -> Count fails E,
-) -> Store<K, F> fails E {
+  rule: R,
+) -> Store<K, F> fails R.Failure {
   claim never uses Layout.new except [sweep, sweep_handful]
 
   // At least half of this room is used, so it isn't worth a pass to count the shared keys first.
   room = left.slots.size + right.slots.size
-  if room <= handful { return sweep_handful(left, right, combine) }
+  if room <= handful { return sweep_handful(left, right, rule) }
   if left.slots.size > far_larger * right.slots.size {
     // A bag that's given a few keys is likely to be given more, so it's left with room to spare.
-    if not left.slots.has_room_for(room) { return sweep(left, right, with_spare(room), combine) }
-    absorb(edit left, right, combine)
+    if not left.slots.has_room_for(room) { return sweep(left, right, with_spare(room), rule) }
+    absorb(edit left, right, rule)
     return left
   }
 
-  sweep(left, right, room, combine)
+  sweep(left, right, room, rule)
 }
 
 // Makes one pass over the larger table, which skips the slots that don't change.
-fn absorb<K: Equal + Copy, F: Form<K>, E>(
+fn absorb<K: Equal + Copy, F: Form<K>, R: Rule>(
   edit large: Store<K, F>,
   small: Store<K, F>,
-  combine: fn(Count, Count) -> Count fails E,
-) fails E {
+  rule: R,
+) fails R.Failure {
   from small
 
   var shared = List<(Int, Int)>(), fresh = List<Int>()
@@ -58,7 +58,7 @@ fn absorb<K: Equal + Copy, F: Form<K>, E>(
   }
 
   for (at, large_at) in shared {
-    count = combine(large.slots.cells.count(large_at), small.slots.cells.count(at))
+    count = rule.apply(large.slots.cells.count(large_at), small.slots.cells.count(at))
     large.slots.set_count(large_at, count)
   }
 
@@ -66,12 +66,12 @@ fn absorb<K: Equal + Copy, F: Form<K>, E>(
 }
 
 // Sweeps both tables together, and places each stretch as it's passed.
-fn sweep<K: Equal + Copy, F: Form<K>, E>(
+fn sweep<K: Equal + Copy, F: Form<K>, R: Rule>(
   take left: Store<K, F>,
   right: Store<K, F>,
   room: Size,
-  combine: fn(Count, Count) -> Count fails E,
-) -> Store<K, F> fails E {
+  rule: R,
+) -> Store<K, F> fails R.Failure {
   // A far larger bag is only swept when it's full, and then gets room for a third more keys. The
   // numbers are written out, so that they don't change along with the code's.
   spec most_keys = (old left).slots.size + right.slots.size
@@ -84,7 +84,7 @@ fn sweep<K: Equal + Copy, F: Form<K>, E>(
   var cells = Cells<F>.new(0), combined = List<Count>(), merged = Lineup.new()
   id_offset = left.keys.adopt(right.keys)
   while both.advance(right, left) {
-    both.recount(edit combined, combine)
+    both.recount(edit combined, rule)
     total += counts.total(combined)
       - counts.total(both.own_counts())
       - counts.total(both.other_counts())
@@ -109,11 +109,11 @@ fn sweep<K: Equal + Copy, F: Form<K>, E>(
 }
 
 // Sweeps two small tables together, and places each entry as it's passed.
-fn sweep_handful<K: Equal + Copy, F: Form<K>, E>(
+fn sweep_handful<K: Equal + Copy, F: Form<K>, R: Rule>(
   take left: Store<K, F>,
   right: Store<K, F>,
-  combine: fn(Count, Count) -> Count fails E,
-) -> Store<K, F> fails E {
+  rule: R,
+) -> Store<K, F> fails R.Failure {
   proved require left.slots.size + right.slots.size <= 64
 
   var layout = Layout<F>.new(left.slots.size + right.slots.size), added: i128 = 0, next = 0
@@ -123,7 +123,7 @@ fn sweep_handful<K: Equal + Copy, F: Form<K>, E>(
     count = right.slots.cells.count(at)
     (left_at, is_found) = right.search_in(left, at)
     if is_found {
-      left.slots.set_count(left_at, combine(left.slots.cells.count(left_at), count))
+      left.slots.set_count(left_at, rule.apply(left.slots.cells.count(left_at), count))
       continue
     }
 

@@ -1,0 +1,81 @@
+// Why a partner that isn't in doubt has the right key.
+part of sweeping
+
+// The place in `entries` that a doubt is about.
+spec fn Sweep.place_of(self, doubt: Int) -> Int {
+  @shared.sources.get(@doubts.get(doubt) else 0) else 0
+}
+
+spec fn Sweep.has_same_hash<K: Equal + Copy, F: Form<K>>(
+  self,
+  own: Store<K, F>,
+  other: Store<K, F>,
+  place: Int,
+) -> Bool {
+  at = @other.start + (@partners.get(place) else gap)
+  0 <= place < @entries.size
+    and (@partners.get(place) else gap) != gap
+    and @own.start <= @slot(place) < @own.end
+    and own.slots.has_entry_at(@slot(place))
+    and at < @other.end
+    and other.slots.held(at).hash == own.slots.held(@slot(place)).hash
+}
+
+// All that's left to do is to settle the doubts, and to read any count that's too large for its
+// cell.
+spec fn Sweep.is_in_doubt<K: Equal + Copy, F: Form<K>>(
+  self,
+  own: Store<K, F>,
+  other: Store<K, F>,
+  count: Int,
+) -> Bool {
+  @is_lined_up(own, other)
+    and @is_shared_listed()
+    and @is_counted()
+    and @are_doubts(count)
+    and (every d in 0..count { @has_same_hash(own, other, @place_of(d)) })
+    and (every k in 0..@entries.size {
+      @is_partnered(own, other, k) or any d in 0..count { @place_of(d) == k }
+    })
+    and if own.slots.cells.is_narrow() and other.slots.cells.is_narrow() {
+      every at in 0..@shared.size {
+        @own_counts[at] == own.slots.held(@slot(@shared.sources[at])).content.count
+          and @other_counts[at] == other.slots.held(@other.start + @shared.hashes[at]).content.count
+      }
+    }
+}
+
+proof fn only_doubts_are_left<K: Equal + Copy, F: Form<K>>(
+  sweep: Sweep,
+  own: Store<K, F>,
+  other: Store<K, F>,
+  count: Int,
+) {
+  spec cells = own.slots.cells.items[sweep.own.start..]
+  spec other_cells = other.slots.cells.items[sweep.other.start..]
+
+  require sweep.is_lined_up(own, other), sweep.is_shared_listed(), sweep.is_counted()
+  require sweep.entries.has_partners(sweep.others, sweep.partners), sweep.are_doubts(count)
+  require every at in 0..sweep.shared.size { sweep.is_read<K, F>(cells, other_cells, at, count) }
+
+  claim sweep.is_in_doubt(own, other, count)
+
+  prove every k in 0..sweep.entries.size {
+    sweep.partners[k] == gap or sweep.has_same_hash(own, other, k)
+  }
+
+  prove every k in 0..sweep.entries.size {
+    sweep.is_partnered(own, other, k) or any d in 0..count { sweep.place_of(d) == k }
+  } by {
+    if sweep.partners[k] == gap {
+      prove every at in 0..other.slots.hashes.size {
+        other.slots.hashes[at] != sweep.entries.hashes[k]
+      }
+
+      storing.is_absent(other, own.name_at(sweep.slot(k)))
+    } else {
+      prove sweep.shared.sources[sweep.shared_before(k)] == k
+      prove sweep.is_read<K, F>(cells, other_cells, sweep.shared_before(k), count)
+    }
+  }
+}
