@@ -256,8 +256,12 @@ pub simd fn Cells.set_counts(edit self, start: Size, places: [u32], counts: [Cou
 
 // The last of the first `size` counts that's for this place.
 pub spec fn last_count(places: [u32], counts: [Count], place: Int, size: Int) -> Int? {
-  claim if result is some(count) {
-    any k in 0..min(size, counts.size) { counts[k] == count }
+  claim if 0 <= size <= min(places.size, counts.size) {
+    if result is some(count) {
+      any k in 0..size { places[k] == place and counts[k] == count }
+    } else {
+      every k in 0..size { places[k] != place }
+    }
   }
 
   if not 0 < size <= min(places.size, counts.size) { return none }

@@ -1,7 +1,7 @@
 // Operations that look for each of one store's keys in another, and need none of the other's own.
 part proofs/matching
 
-import ./cells { Cell, Cells, Extra }
+import ./cells { Cell, Cells, Extra, last_count }
 import ./counts
 import ./counts { Count, Difference, Intersection, Rule, Way }
 import ./keys { Form }
@@ -13,7 +13,7 @@ import ./naming { Name, copies_in, count_in }
 import ./slots { Table, Walk, all_are_sorted, gap, handful, is_sorted }
 import ./storing
 import ./storing { Store }
-import ./sweeping { Sweep }
+import ./sweeping { Sweep, shared_are_counted }
 
 // A table is far smaller than one that has over this many times its entries. From about there, a
 // search for each key is clearly quicker than a sweep.
@@ -38,6 +38,7 @@ pub fn intersection<K: Equal + Copy, F: Form<K>>(
   right: Store<K, F>,
 ) -> Store<K, F> {
   claim never uses Sweep.advance except [shared_by_sweeping, contains_by_sweeping]
+  claim if left.is_valid() and right.is_valid() { result.is_made(:intersection, left, right) }
 
   if left.slots.size <= right.slots.size {
     shared_part(left, right)
@@ -160,6 +161,9 @@ fn shared_part<K: Equal + Copy, F: Form<K>>(
   larger: Store<K, F>,
 ) -> Store<K, F> {
   proved require smaller.slots.size <= larger.slots.size
+  claim if smaller.is_valid() and larger.is_valid() {
+    result.is_made(:intersection, smaller, larger)
+  }
 
   if is_worth_probing(smaller, larger) {
     recount_by_probing(smaller, larger, Intersection {})
@@ -174,10 +178,24 @@ fn shared_by_sweeping<K: Equal + Copy, F: Form<K>>(
 ) -> Store<K, F> {
   proved require not is_far_smaller(smaller.slots.size, larger.slots.size)
   proved require not is_far_smaller(larger.slots.size, smaller.slots.size)
+  spec is_fit = smaller.is_valid() and larger.is_valid()
+  claim if is_fit { result.is_made(:intersection, smaller, larger) }
 
   var kept = Survivors<F>.new(smaller.slots.size), lowest = List<Count>(), sources = List<u32>()
   var both = Sweep.new(smaller.slots.hashes.size + larger.slots.hashes.size)
+  spec var passed = 0
   while both.advance(smaller, larger) {
+    decreases gap - both.own.limit
+    invariant kept.hashes.size == kept.cells.items.size
+    invariant if is_fit {
+      both.is_on(smaller, larger)
+        and passed == both.own.end
+        and kept.total == total_of(kept.slots().entries())
+        and kept.slots().entries()
+          == surviving(:intersection, smaller, larger, smaller.slots.slots().between(0, passed))
+    }
+
+    spec before = kept.slots()
     both.recount(edit lowest, Intersection {})
     pick(edit kept.hashes, both.entries.hashes, both.shared_places())
     sources.clear()
@@ -185,12 +203,26 @@ fn shared_by_sweeping<K: Equal + Copy, F: Form<K>>(
     kept.cells.extend_recounted(smaller.slots.cells.items[both.own.start..], sources, lowest)
     kept.size += lowest.size
     kept.total += counts.total(lowest)
+    proof if is_fit {
+      shared_survive(both, smaller, larger, lowest, before, kept.slots())
+      model.split(smaller.slots.slots(), 0, passed, both.own.end)
+    }
+
+    spec passed = both.own.end
+  }
+
+  proof if is_fit {
+    model.ends_by(smaller.slots.slots(), passed)
+    survivors_are_right(:intersection, smaller, larger)
   }
 
   kept.store(smaller)
 }
 
 simd fn pick(edit picked: List<u32>, items: [u32], places: [u32]) {
+  claim picked.size == old picked.size + places.size and picked[..old picked.size] == old picked
+  claim every k, place in places { items.get(place) == picked[old picked.size + k] }
+
   for place in places { picked.push(items[place]) }
 }
 
@@ -199,6 +231,7 @@ pub fn difference<K: Equal + Copy, F: Form<K>>(
   right: Store<K, F>,
 ) -> Store<K, F> {
   claim never uses Sweep.advance except [difference_by_sweeping, contains_by_sweeping]
+  claim if left.is_valid() and right.is_valid() { result.is_made(:difference, left, right) }
 
   if is_worth_probing(left, right) {
     recount_by_probing(left, right, Difference {})
@@ -212,6 +245,8 @@ fn difference_by_sweeping<K: Equal + Copy, F: Form<K>>(
   right: Store<K, F>,
 ) -> Store<K, F> {
   proved require not is_far_smaller(left.slots.size, right.slots.size)
+  spec is_fit = left.is_valid() and right.is_valid()
+  claim if is_fit { result.is_made(:difference, left, right) }
 
   var kept = Survivors<F> {
     ..Survivors<F>.new(left.slots.size),
@@ -220,7 +255,20 @@ fn difference_by_sweeping<K: Equal + Copy, F: Form<K>>(
   }
 
   var both = Sweep.new(left.slots.hashes.size + right.slots.hashes.size), rest = List<Count>()
+  spec var passed = 0
   while both.advance(left, right) {
+    spec swept = left.slots.slots().between(0, passed)
+
+    decreases gap - both.own.limit
+    invariant kept.hashes.size == kept.cells.items.size
+    invariant if is_fit {
+      both.is_on(left, right)
+        and passed == both.own.end
+        and kept.total - total_of(kept.slots().entries()) == left.slots.total - total_of(swept)
+        and kept.slots().entries() == surviving(:difference, left, right, swept)
+    }
+
+    spec before = kept.slots()
     first = kept.hashes.size
     kept.hashes.extend(both.entries.hashes[..both.entries.size])
     kept.cells.extend_by_sources(
@@ -232,6 +280,17 @@ fn difference_by_sweeping<K: Equal + Copy, F: Form<K>>(
     kept.cells.set_counts(first, both.shared_places(), rest)
     kept.size -= strike_zeros(edit kept.hashes[first..], both.shared_places(), rest)
     kept.total += counts.total(rest) - counts.total(both.own_counts())
+    proof if is_fit {
+      rest_survive(both, left, right, rest, before, kept.slots())
+      model.split(left.slots.slots(), 0, passed, both.own.end)
+    }
+
+    spec passed = both.own.end
+  }
+
+  proof if is_fit {
+    model.ends_by(left.slots.slots(), passed)
+    survivors_are_right(:difference, left, right)
   }
 
   kept.store(left)
@@ -240,9 +299,24 @@ fn difference_by_sweeping<K: Equal + Copy, F: Form<K>>(
 // Returns how many were struck off.
 simd fn strike_zeros(edit hashes: [u32], places: [u32], rest: [Count]) -> Size {
   require rest.size == places.size
+  claim hashes.size == old hashes.size
+  claim every at in 0..hashes.size {
+    hashes[at]
+      == if any k in 0..rest.size { places[k] == at and rest[k] == 0 } {
+        gap
+      } else {
+        (old hashes)[at]
+      }
+  }
 
   var struck: Size = 0
   for k, count in rest {
+    invariant struck <= k and hashes.size == old hashes.size
+    invariant every at in 0..hashes.size {
+      hashes[at]
+        == if any i in 0..k { places[i] == at and rest[i] == 0 } { gap } else { (old hashes)[at] }
+    }
+
     hashes[places[k]] |= u32(Int(count == 0)) * gap
     struck += Int(count == 0)
   }

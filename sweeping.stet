@@ -164,6 +164,11 @@ pub spec fn Sweep.is_matched<K: Equal + Copy, F: Form<K>>(
     }
 }
 
+// The entries in this side's stretch.
+pub spec fn Sweep.stretch<K: Equal + Copy, F: Form<K>>(self, own: Store<K, F>) -> [Held] {
+  own.slots.slots().between(@own.start, @own.end)
+}
+
 // Moves on to the next stretch of both stores, or returns false at their end.
 pub fn Sweep.advance<K: Equal + Copy, F: Form<K>>(
   edit self,

@@ -84,3 +84,115 @@ proof fn survivors_are_counted<K: Equal + Copy, F: Form<K>>(
       == surviving(way, source, other, rest) + surviving(way, source, other, [last])
   }
 }
+
+// Whether `after` starts with the slots of `before`, and has this many more.
+spec fn is_longer<X: Extra>(before: Slots<X>, after: Slots<X>, more: Int) -> Bool {
+  more >= 0
+    and after.hashes.size == before.hashes.size + more
+    and every at in 0..before.hashes.size {
+      after.hashes[at] == before.hashes[at] and after.cells.content(at) == before.cells.content(at)
+    }
+}
+
+proof fn shared_survive<K: Equal + Copy, F: Form<K>>(
+  both: Sweep,
+  own: Store<K, F>,
+  other: Store<K, F>,
+  lowest: [Count],
+  before: Slots<F>,
+  after: Slots<F>,
+) {
+  spec first = before.hashes.size
+  spec stretch = both.stretch(own)
+
+  require both.is_matched(own, other),
+    both.is_recounted(:intersection, lowest),
+    is_longer(before, after, lowest.size)
+  require every at, place in both.shared_places() {
+    after.hashes[first + at] == both.entries.hashes[place]
+      and after.cells.content(first + at)
+        == own.slots.held(both.slot(place)).recounted(lowest[at]).content
+  }
+
+  claim after.entries() == before.entries() + surviving(:intersection, own, other, stretch)
+  claim total_of(after.entries()) == total_of(before.entries()) + lowest.sum()
+
+  shared_are_counted(both, own, other)
+  prove every k in 0..stretch.size + 1 {
+    kept = after.between(first, first + both.shared_before(k))
+    both.shared_before(k) <= lowest.size
+      and kept == surviving(:intersection, own, other, stretch[..k])
+      and total_of(kept) == lowest[..both.shared_before(k)].sum()
+  } by {
+    if k > 0 { one_more_survives(:intersection, own, other, stretch, k - 1) }
+  }
+
+  model.moved(before, after, 0, first, 0)
+  model.split(after, 0, first, after.hashes.size)
+}
+
+proof fn rest_survive<K: Equal + Copy, F: Form<K>>(
+  both: Sweep,
+  own: Store<K, F>,
+  other: Store<K, F>,
+  rest: [Count],
+  before: Slots<F>,
+  after: Slots<F>,
+) {
+  spec first = before.hashes.size
+  spec stretch = both.stretch(own)
+  spec places = both.shared_places()
+
+  require both.is_matched(own, other),
+    both.is_recounted(:difference, rest),
+    is_longer(before, after, both.entries.size)
+  require every k in 0..both.entries.size {
+    held = own.slots.held(both.slot(k))
+    is_struck = any at in 0..rest.size { places[at] == k and rest[at] == 0 }
+    after.hashes[first + k] == (if is_struck { gap } else { both.entries.hashes[k] })
+      and after.cells.content(first + k)
+        == held.recounted(last_count(places, rest, k, rest.size) else held.content.count).content
+  }
+
+  claim after.entries() == before.entries() + surviving(:difference, own, other, stretch)
+  claim total_of(after.entries()) - total_of(before.entries())
+    == total_of(stretch) + rest.sum() - both.own_counts().sum()
+
+  shared_are_counted(both, own, other)
+  prove every k in 0..stretch.size {
+    after.at(first + k) == surviving(:difference, own, other, [stretch[k]])
+  }
+
+  prove every k in 0..stretch.size + 1 {
+    kept = after.between(first, first + k)
+    shared = both.shared_before(k)
+    shared <= rest.size
+      and kept == surviving(:difference, own, other, stretch[..k])
+      and total_of(kept)
+        == total_of(stretch[..k]) + rest[..shared].sum() - both.own_counts()[..shared].sum()
+  } by {
+    if k > 0 { one_more_survives(:difference, own, other, stretch, k - 1) }
+  }
+
+  model.moved(before, after, 0, first, 0)
+  model.split(after, 0, first, after.hashes.size)
+}
+
+proof fn one_more_survives<K: Equal + Copy, F: Form<K>>(
+  way: Way,
+  source: Store<K, F>,
+  other: Store<K, F>,
+  entries: [Held],
+  k: Int,
+) {
+  spec count = way.exact(entries[k].content.count, other.count_of(source.keys.name(entries[k])))
+
+  require 0 <= k < entries.size
+
+  claim surviving(way, source, other, [entries[k]])
+    == if count > 0 { [entries[k].recounted(count)] } else { [] }
+  claim surviving(way, source, other, entries[..k + 1])
+    == surviving(way, source, other, entries[..k]) + surviving(way, source, other, [entries[k]])
+
+  prove entries[..k + 1] == entries[..k] + [entries[k]]
+}

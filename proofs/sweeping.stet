@@ -79,3 +79,45 @@ proof fn only_doubts_are_left<K: Equal + Copy, F: Form<K>>(
     }
   }
 }
+
+// What a matched stretch comes to, entry by entry.
+pub proof fn shared_are_counted<K: Equal + Copy, F: Form<K>>(
+  sweep: Sweep,
+  own: Store<K, F>,
+  other: Store<K, F>,
+) {
+  spec stretch = sweep.stretch(own)
+
+  require sweep.is_matched(own, other)
+
+  claim stretch.size == sweep.entries.size
+  claim sweep.shared_before(0) == 0 and sweep.shared_before(stretch.size) == sweep.shared_size()
+  claim every k, held in stretch {
+    at = sweep.shared_before(k)
+    other_count = other.count_of(own.keys.name(held))
+    held == own.slots.held(sweep.slot(k))
+      and own.slots.has_entry_at(sweep.slot(k))
+      and held.content.count > 0
+      and other_count >= 0
+      and (other_count > 0) == (sweep.partners[k] != gap)
+      and sweep.shared_before(k + 1) == at + Int(other_count > 0)
+      and if other_count > 0 {
+        at < sweep.shared_size()
+          and sweep.shared_places()[at] == k
+          and sweep.own_counts()[at] == held.content.count
+          and sweep.other_counts()[at] == other_count
+      }
+  } by {
+    prove sweep.is_partnered(own, other, k)
+  }
+
+  claim every at, place in sweep.shared_places() {
+    place < stretch.size
+      and sweep.shared_before(place) == at
+      and sweep.partners[place] != gap
+      and sweep.shared_partners()[at] == sweep.partners[place]
+  }
+
+  storing.slots_are_counted(own)
+  storing.slots_are_counted(other)
+}
