@@ -327,7 +327,9 @@ simd fn strike_zeros(edit hashes: [u32], places: [u32], rest: [Count]) -> Size {
 // Whether `whole` has each key at least as often as `part` does.
 pub fn contains<K: Equal + Copy, F: Form<K>>(whole: Store<K, F>, part: Store<K, F>) -> Bool {
   claim never uses Sweep.advance except [contains_by_sweeping]
+  claim if whole.is_valid() and part.is_valid() { result == part.is_within(whole) }
 
+  proof if whole.is_valid() and part.is_valid() { within_is_smaller(part, whole) }
   if part.slots.size > whole.slots.size or part.slots.total > whole.slots.total { return false }
   if is_worth_probing(part, whole) { return contains_by_probing(whole, part) }
   contains_by_sweeping(whole, part)
@@ -338,9 +340,18 @@ fn contains_by_sweeping<K: Equal + Copy, F: Form<K>>(
   part: Store<K, F>,
 ) -> Bool {
   proved require not is_far_smaller(part.slots.size, whole.slots.size)
+  spec is_fit = whole.is_valid() and part.is_valid()
+  claim if is_fit { result == part.is_within(whole) }
 
+  proof if is_fit { within_by_slots(part, whole) }
   var both = Sweep.new(part.slots.hashes.size + whole.slots.hashes.size)
   while both.advance(part, whole) {
+    decreases gap - both.own.limit
+    invariant if is_fit {
+      both.is_on(part, whole) and fits_between(part, whole, 0, both.own.end)
+    }
+
+    proof if is_fit { stretch_fits(both, part, whole) }
     if both.shared_size() < both.entries.size or exceeds(both.own_counts(), both.other_counts()) {
       return false
     }
@@ -351,9 +362,15 @@ fn contains_by_sweeping<K: Equal + Copy, F: Form<K>>(
 
 simd fn exceeds(wanted: [Count], held: [Count]) -> Bool {
   require held.size == wanted.size
+  claim result == any k in 0..wanted.size { wanted[k] > held[k] }
 
   var signs = 0
-  for k in 0..wanted.size { signs |= held[k] - wanted[k] }
+  for k in 0..wanted.size {
+    invariant (signs < 0) == any i in 0..k { wanted[i] > held[i] }
+
+    signs |= held[k] - wanted[k]
+  }
+
   signs < 0
 }
 
@@ -361,8 +378,17 @@ simd fn contains_by_probing<K: Equal + Copy, F: Form<K>>(
   whole: Store<K, F>,
   part: Store<K, F>,
 ) -> Bool {
+  spec is_fit = whole.is_valid() and part.is_valid()
+  claim if is_fit { result == part.is_within(whole) }
+
+  proof if is_fit { within_by_slots(part, whole) }
   var walk = Walk.new()
   while part.probe(whole, edit walk) is some((at, whole_at, is_found)) {
+    decreases (part.slots.hashes.size + 64 - walk.end, walk.waiting)
+    invariant if is_fit {
+      walk.is_on(part.slots.hashes) and fits_between(part, whole, 0, walk.passed)
+    }
+
     if not is_found or part.slots.cells.count(at) > whole.slots.cells.count(whole_at) {
       return false
     }
@@ -376,5 +402,14 @@ pub fn have_same_counts<K: Equal + Copy, F: Form<K>>(
   left: Store<K, F>,
   right: Store<K, F>,
 ) -> Bool {
+  claim if left.is_valid() and right.is_valid() {
+    result == (left.is_within(right) and right.is_within(left))
+  }
+
+  proof if left.is_valid() and right.is_valid() {
+    within_is_smaller(left, right)
+    within_is_smaller(right, left)
+  }
+
   left.slots.total == right.slots.total and contains(left, right)
 }

@@ -196,3 +196,87 @@ proof fn one_more_survives<K: Equal + Copy, F: Form<K>>(
 
   prove entries[..k + 1] == entries[..k] + [entries[k]]
 }
+
+spec fn fits_between<K: Equal + Copy, F: Form<K>>(
+  part: Store<K, F>,
+  whole: Store<K, F>,
+  start: Int,
+  end: Int,
+) -> Bool {
+  every at in start..end {
+    not part.slots.has_entry_at(at)
+      or part.slots.held(at).content.count <= whole.count_of(part.name_at(at))
+  }
+}
+
+proof fn within_by_slots<K: Equal + Copy, F: Form<K>>(part: Store<K, F>, whole: Store<K, F>) {
+  require part.is_valid(), whole.is_valid()
+  claim part.is_within(whole) == fits_between(part, whole, 0, part.slots.hashes.size)
+  claim every at in 0..part.slots.hashes.size {
+    not part.slots.has_entry_at(at) or part.slots.held(at).content.count > 0
+  }
+
+  storing.slots_are_counted(part)
+  storing.counts_are_positive(whole)
+  if fits_between(part, whole, 0, part.slots.hashes.size) {
+    prove every name: Name<K> { part.count_of(name) <= whole.count_of(name) } by {
+      storing.is_absent(part, name)
+    }
+  }
+}
+
+// Why the stored sizes and totals can settle a comparison.
+proof fn within_is_smaller<K: Equal + Copy, F: Form<K>>(part: Store<K, F>, whole: Store<K, F>) {
+  require part.is_valid(), whole.is_valid()
+  claim if part.is_within(whole) {
+    part.slots.size <= whole.slots.size and part.slots.total <= whole.slots.total
+  }
+
+  claim if part.is_within(whole) and part.slots.total == whole.slots.total { whole.is_within(part) }
+
+  storing.counts_are_positive(part)
+  storing.counts_are_positive(whole)
+  if part.is_within(whole) {
+    naming.totals_compare(part.contents(), whole.contents())
+    if part.slots.total == whole.slots.total {
+      prove every name: Name<K> { whole.count_of(name) <= part.count_of(name) } by {
+        naming.total_is_within(part.contents(), whole.contents(), name)
+      }
+    }
+  }
+}
+
+proof fn stretch_fits<K: Equal + Copy, F: Form<K>>(
+  both: Sweep,
+  part: Store<K, F>,
+  whole: Store<K, F>,
+) {
+  spec stretch = both.stretch(part)
+  spec is_covered = both.shared_size() >= both.entries.size
+    and every at in 0..both.shared_size() { both.own_counts()[at] <= both.other_counts()[at] }
+
+  require both.is_matched(part, whole)
+
+  claim fits_between(part, whole, both.own.start, both.own.end) == is_covered
+
+  shared_are_counted(both, part, whole)
+  prove every end in 0..stretch.size + 1 {
+    both.shared_before(end) <= end
+      and (both.shared_before(end) == end) == every k in 0..end { both.partners[k] != gap }
+  } by {
+    if end > 0 { prove stretch[end - 1].content.count > 0 }
+  }
+
+  if is_covered {
+    prove every k in 0..stretch.size {
+      fits_between(part, whole, both.slot(k), both.slot(k) + 1)
+    } by {
+      prove stretch[k].content.count <= whole.count_of(part.keys.name(stretch[k]))
+    }
+  } else if fits_between(part, whole, both.own.start, both.own.end) {
+    prove every k in 0..stretch.size {
+      both.partners[k] != gap
+        and stretch[k].content.count <= whole.count_of(part.keys.name(stretch[k]))
+    }
+  }
+}

@@ -16,14 +16,18 @@ pub proof fn slots_are_counted<K: Equal + Copy, F: Form<K>>(store: Store<K, F>) 
 }
 
 pub proof fn is_absent<K: Equal + Copy, F: Form<K>>(store: Store<K, F>, name: Name<K>) {
-  require every at in 0..store.slots.hashes.size {
+  spec is_missing = every at in 0..store.slots.hashes.size {
     not (store.slots.has_entry_at(at) and identical(store.name_at(at), name))
   }
 
-  claim copies_in(store.contents(), name) == 0 and store.count_of(name) == 0
+  claim if is_missing {
+    copies_in(store.contents(), name) == 0 and store.count_of(name) == 0
+  }
 
-  prove every end in 0..store.slots.hashes.size + 1 {
-    copies_in(store.keys.contents(store.slots.slots().between(0, end)), name) == 0
+  if is_missing {
+    prove every end in 0..store.slots.hashes.size + 1 {
+      copies_in(store.keys.contents(store.slots.slots().between(0, end)), name) == 0
+    }
   }
 
   naming.no_copy_counts_nothing(store.contents(), name)
@@ -99,10 +103,6 @@ pub proof fn counts_are_positive<K: Equal + Copy, F: Form<K>>(store: Store<K, F>
   } by {
     slots_are_counted(store)
     naming.no_copy_counts_nothing(store.contents(), name)
-    if every at in 0..store.slots.hashes.size {
-      not (store.slots.has_entry_at(at) and identical(store.name_at(at), name))
-    } {
-      is_absent(store, name)
-    }
+    is_absent(store, name)
   }
 }
