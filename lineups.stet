@@ -3,7 +3,7 @@
 // Whether a slot is a gap can't be predicted, and nor can which of two hashes is lower. So this
 // works on rows of eight hashes at a time, and doesn't branch on any of them.
 
-part proofs/lineups
+part proofs/lineups, proofs/networks
 
 // A gap is marked by a number that's above every hash, so a search stops there with no second test.
 pub const gap: u32 = 0xffff_ffff
@@ -88,6 +88,28 @@ pub spec fn Lineup.is_in_order(self) -> Bool {
   @ends_in_gaps()
     and (every k in 0..@size { @hashes[k] != gap })
     and every k in 0..@size, earlier in 0..k { @hashes[earlier] <= @hashes[k] }
+}
+
+// One entry of a lineup.
+pub spec data Lined { hash: u32, source: u32 }
+
+spec fn zipped(hashes: [u32], sources: [u32]) -> [Lined] {
+  opaque
+
+  claim result.size == hashes.size
+  claim every k, lined in result {
+    lined == Lined { hash: hashes[k], source: sources.get(k) else 0 }
+  }
+
+  range_list(0, hashes.size)
+    .map(k => Lined { hash: hashes.get(k) else 0, source: sources.get(k) else 0 })
+}
+
+pub spec fn Lineup.lined(self) -> [Lined] {
+  claim result.size == @size
+  claim every k, lined in result { lined == Lined { hash: @hashes[k], source: @sources[k] } }
+
+  zipped(@hashes, @sources)[..@size]
 }
 
 inline fn Lineup.make_room(edit self, entries: Size) {
@@ -180,6 +202,16 @@ pub simd fn Lineup.gather(edit self, slots: [u32], limit: u32, first_source: u32
 
 // One level of a sorting network. Each lane is compared with the one that's `distance` away.
 inline fn exchange<distance>(edit hashes: Row, edit sources: Row) {
+  claim every k in 0..lanes {
+    other = (old hashes)[k ^ distance]
+    hashes[k]
+      == if k & distance == 0 { min((old hashes)[k], other) } else { max((old hashes)[k], other) }
+  }
+
+  claim every lined: Lined {
+    copies(hashes, sources, lanes, lined) == copies(old hashes, old sources, lanes, lined)
+  }
+
   var facing = [u32(0); lanes], facing_sources = [u32(0); lanes], sorted = [u32(0); lanes]
   for k in 0..lanes { facing[k] = hashes[k ^ distance] }
   for k in 0..lanes { facing_sources[k] = sources[k ^ distance] }
@@ -196,47 +228,148 @@ inline fn exchange<distance>(edit hashes: Row, edit sources: Row) {
   }
 
   hashes = sorted
+  proof pairs_are_kept(old hashes, old sources, hashes, sources, distance)
+}
+
+// Sorts hashes that rise and then fall. Three levels are enough for that.
+inline fn sort_row(edit hashes: Row, edit sources: Row) {
+  claim every lined: Lined {
+    copies(hashes, sources, lanes, lined) == copies(old hashes, old sources, lanes, lined)
+  }
+
+  claim if any peak in 0..lanes + 1 { rises_and_falls(old hashes, peak) } { rises(hashes) }
+
+  exchange<4>(edit hashes, edit sources)
+  exchange<2>(edit hashes, edit sources)
+  exchange<1>(edit hashes, edit sources)
+}
+
+// With one row reversed, the lower of each pair are the lowest of all sixteen. Returns their hashes
+// and sources, and how many came from the left.
+inline fn lowest_of(
+  lefts: Row,
+  left_sources: Row,
+  rights: Row,
+  right_sources: Row,
+) -> (Row, Row, Size) {
+  claim result.2 <= lanes
+  claim if rises(lefts) and rises(rights) {
+    (hashes, sources, taken) = result
+    rises_and_falls(hashes, taken)
+      and (taken == 0 or lefts[taken - 1] <= rights[lanes - taken])
+      and (taken == lanes or rights[lanes - 1 - taken] < lefts[taken])
+      and every lined: Lined {
+        copies(hashes, sources, lanes, lined)
+          == copies(lefts, left_sources, taken, lined)
+            + copies(rights, right_sources, lanes - taken, lined)
+      }
+  }
+
+  facing = reversed(rights)
+  facing_sources = reversed(right_sources)
+  var hashes = [u32(0); lanes], sources = [u32(0); lanes]
+  for k in 0..lanes { hashes[k] = min(lefts[k], facing[k]) }
+  for k in 0..lanes {
+    sources[k] = if hashes[k] == lefts[k] { left_sources[k] } else { facing_sources[k] }
+  }
+
+  taken = lanes_where(k => hashes[k] == lefts[k])
+  proof lanes_are_listed(taken)
+  prove every k in 0..lanes { has_lane(taken, k) == (lefts[k] <= facing[k]) }
+  prove if rises(lefts) and rises(rights) {
+    every k in 0..lanes { has_lane(taken, k) == (k < taken.count_ones()) }
+  }
+
+  proof if rises(lefts) and rises(rights) {
+    lanes_are_shared(
+      hashes,
+      sources,
+      lefts,
+      left_sources,
+      rights,
+      right_sources,
+      taken.count_ones(),
+    )
+  }
+
+  (hashes, sources, taken.count_ones())
 }
 
 // Merges the next row of entries, given how many of the first `at` came from the left. Returns how
 // many of this row did.
 inline fn merge_row(
-  lefts: [u32],
-  left_sources: [u32],
-  rights: [u32],
-  right_sources: [u32],
+  left: Lineup,
+  right: Lineup,
   edit merged: [u32],
-  edit merged_sources: [u32],
+  edit sources: [u32],
   at: Size,
   from_left: Size,
 ) -> Size {
-  // With one row reversed, the lower of each pair are the lowest of all sixteen. They rise and then
-  // fall, so three levels are enough to sort them.
-  left_row = load(lefts, from_left)
-  left_source_row = load(left_sources, from_left)
-  right_row = reversed(load(rights, at - from_left))
-  right_source_row = reversed(load(right_sources, at - from_left))
-  var hashes = [u32(0); lanes], sources = [u32(0); lanes]
-  for k in 0..lanes { hashes[k] = min(left_row[k], right_row[k]) }
-  for k in 0..lanes {
-    sources[k] = if hashes[k] == left_row[k] { left_source_row[k] } else { right_source_row[k] }
+  require at + lanes <= merged.size and merged.size == sources.size
+  spec size = left.size + right.size
+  spec is_fit = left.is_in_order()
+    and right.is_in_order()
+    and at < size
+    and is_split(left.lined(), right.lined(), at, from_left)
+  claim result <= lanes and merged.size == old merged.size and sources.size == merged.size
+  claim every k in 0..merged.size {
+    at <= k < at + lanes or (merged[k] == (old merged)[k] and sources[k] == (old sources)[k])
   }
 
-  taken = lanes_where(k => hashes[k] == left_row[k]).count_ones()
-  exchange<4>(edit hashes, edit sources)
-  exchange<2>(edit hashes, edit sources)
-  exchange<1>(edit hashes, edit sources)
-  store(edit merged, at, k => hashes[k])
-  store(edit merged_sources, at, k => sources[k])
+  claim if is_fit {
+    row = zipped(merged, sources)[at..min(at + lanes, size)]
+    is_merge(left.lined(), right.lined(), at, from_left, row, min(from_left + result, left.size))
+      and (at + lanes > size or from_left + result <= left.size)
+  }
+
+  lefts = load(left.hashes, from_left)
+  left_sources = load(left.sources, from_left)
+  rights = load(right.hashes, at - from_left)
+  right_sources = load(right.sources, at - from_left)
+  var (row, source_row, taken) = lowest_of(lefts, left_sources, rights, right_sources)
+  sort_row(edit row, edit source_row)
+  store(edit merged, at, k => row[k])
+  store(edit sources, at, k => source_row[k])
+  proof if is_fit {
+    prove rises(lefts) and rises(rights)
+    copies_are_permuted(row, source_row, lefts, left_sources, rights, right_sources, taken)
+    row_is_merged(
+      left.lined(),
+      right.lined(),
+      at,
+      from_left,
+      zipped(lefts, left_sources),
+      zipped(rights, right_sources),
+      taken,
+      zipped(row, source_row),
+    )
+    prove zipped(merged, sources)[at..min(at + lanes, size)]
+      == zipped(row, source_row)[..min(lanes, size - at)]
+  }
+
   taken
 }
 
 // Returns how many of the lowest `count` hashes come from the left, which goes first in a tie.
-inline fn left_share(lefts: [u32], rights: [u32], count: Size) -> Size {
-  var low = max(count - rights.size, 0), span = min(count, lefts.size) - low
+inline fn left_share(left: Lineup, right: Lineup, count: Size) -> Size {
+  require count <= left.size + right.size
+  claim if left.is_in_order() and right.is_in_order() {
+    is_split(left.lined(), right.lined(), count, result)
+  }
+
+  var low = max(count - right.size, 0), span = min(count, left.size) - low
   while span > 0 {
+    invariant span >= 0
+      and max(count - right.size, 0) <= low
+      and low + span <= min(count, left.size)
+    invariant if left.is_in_order() and right.is_in_order() {
+      high = low + span
+      (low == max(count - right.size, 0) or left.hashes[low - 1] <= right.hashes[count - low])
+        and (high == min(count, left.size) or right.hashes[count - high - 1] < left.hashes[high])
+    }
+
     middle = low + span / 2
-    low += Int(lefts[middle] <= rights[count - middle - 1]) * (span - span / 2)
+    low += Int(left.hashes[middle] <= right.hashes[count - middle - 1]) * (span - span / 2)
     span /= 2
   }
 
@@ -245,55 +378,90 @@ inline fn left_share(lefts: [u32], rights: [u32], count: Size) -> Size {
 
 // Lines up the entries of two lineups together. Equal hashes end up in no particular order.
 pub simd fn Lineup.merge(edit self, left: Lineup, right: Lineup) {
+  spec is_fit = left.is_in_order() and right.is_in_order()
+  claim if is_fit {
+    @is_in_order() and is_permutation(@lined(), left.lined() + right.lined())
+  }
+
   size = left.size + right.size
   @make_room(size)
   edit merged = @hashes[..size + lanes]
   edit sources = @sources[..size + lanes]
-  lefts = left.hashes[..]
-  rights = right.hashes[..]
-  left_sources = left.sources[..lefts.size]
-  right_sources = right.sources[..rights.size]
 
   // Each row has to wait for the last one's count, so the two halves are merged side by side.
   half = (size + lanes - 1) / (2 * lanes) * lanes
-  var first: Size = 0, second = left_share(lefts[..left.size], rights[..right.size], half)
-  for at in 0..half by lanes {
-    first += merge_row(
+  var at: Size = 0, first: Size = 0, second = left_share(left, right, half)
+  spec middle = second
+  spec lefts = left.lined()
+  spec rights = right.lined()
+  while at < half {
+    spec all = zipped(merged, sources)
+
+    invariant at <= half and at % lanes == 0 and first <= at
+    invariant if is_fit {
+      is_merge(lefts, rights, 0, 0, all[..at], first)
+        and is_merge(
+          lefts,
+          rights,
+          half,
+          middle,
+          all[half..min(half + at, size)],
+          min(second, left.size),
+        )
+        and (half + at > size or second <= left.size)
+    }
+
+    spec front = all[..at]
+    spec back = all[half..half + at]
+    spec (was_first, was_second) = (first, second)
+    first += merge_row(left, right, edit merged, edit sources, at, first)
+    spec front_row = zipped(merged, sources)[at..at + lanes]
+    second += merge_row(left, right, edit merged, edit sources, half + at, second)
+    proof if is_fit {
+      now = zipped(merged, sources)
+      back_row = now[half + at..min(half + at + lanes, size)]
+      merges_join(lefts, rights, 0, 0, front, was_first, front_row, first)
+      merges_join(lefts, rights, half, middle, back, was_second, back_row, min(second, left.size))
+      prove now[..at + lanes] == front + front_row
+      prove now[half..min(half + at + lanes, size)] == back + back_row
+    }
+
+    at += lanes
+  }
+
+  spec halves = zipped(merged, sources)[..min(2 * half, size)]
+  proof if is_fit {
+    splits_agree(lefts, rights, half, first, middle)
+    merges_join(
       lefts,
-      left_sources,
       rights,
-      right_sources,
-      edit merged,
-      edit sources,
-      at,
-      first,
+      0,
+      0,
+      zipped(merged, sources)[..half],
+      middle,
+      zipped(merged, sources)[half..min(2 * half, size)],
+      min(second, left.size),
     )
-    second += merge_row(
-      lefts,
-      left_sources,
-      rights,
-      right_sources,
-      edit merged,
-      edit sources,
-      half + at,
-      second,
-    )
+    prove is_merge(lefts, rights, 0, 0, halves, min(second, left.size))
   }
 
   if 2 * half < size {
-    _ = merge_row(
-      lefts,
-      left_sources,
-      rights,
-      right_sources,
-      edit merged,
-      edit sources,
-      2 * half,
-      second,
-    )
+    _last = merge_row(left, right, edit merged, edit sources, 2 * half, second)
+    proof if is_fit {
+      last_row = zipped(merged, sources)[2 * half..size]
+      merges_join(lefts, rights, 0, 0, halves, second, last_row, min(second + _last, left.size))
+      prove zipped(merged, sources)[..size] == halves + last_row
+    }
   }
 
+  spec whole = zipped(merged, sources)[..size]
+  prove if is_fit { is_merge(lefts, rights, 0, 0, whole, left.size) }
   @end_at(size)
+  proof if is_fit {
+    prove @lined() == whole
+    merge_is_whole(lefts, rights, whole)
+    prove every k in 0..size { @hashes[k] == whole[k].hash }
+  }
 }
 
 // Each lane does a binary search of the facing row, for the first hash that's no smaller than its
