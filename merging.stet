@@ -1,18 +1,46 @@
 // Sums and unions, which keep every key of both stores.
-import ./cells { Cells }
+part proofs/merging
+
+import ./cells { Cells, Extra }
 import ./counts
-import ./counts { Count, Rule }
-import ./keys { Form }
+import ./counts { Count, Rule, Way }
+import ./keys { Form, is_whole, names_are_kept }
 import ./lineups { Lineup }
-import ./slots { Entry, Layout, Walk, gap, handful, with_spare }
+import ./model
+import ./model { Held, Slots, has_no_zero, total_of }
+import ./naming
+import ./naming { Counted, Name, copies_in, count_in }
+import ./slots {
+  Entry, Layout, Table, Walk, all_are_sorted, are_in_order, gap, handful, held_in, seek_is_a_cut,
+  with_spare,
+}
+import ./storing
 import ./storing { Store }
 import ./sweeping { Sweep }
 
 // With over this many times the other's entries, most of a table is best left where it is.
 const far_larger = 8
 
-// `rule` gives the count of a key that's in both. The order of its arguments mustn't matter, and
-// it mustn't return zero.
+spec fn can_merge<K: Equal + Copy, F: Form<K>>(
+  way: Way,
+  left: Store<K, F>,
+  right: Store<K, F>,
+) -> Bool {
+  left.is_valid() and right.is_valid() and way is :sum | :union
+}
+
+// Whether some key's count would be too large for an Int.
+pub spec fn overflows<K: Equal + Copy, F: Form<K>>(
+  way: Way,
+  left: Store<K, F>,
+  right: Store<K, F>,
+) -> Bool {
+  any name: Name<K> {
+    way.exact(left.count_of(name), right.count_of(name)) >= 1 << 63
+  }
+}
+
+// `rule` is a sum or a union, and gives the count of a key that's in both.
 pub fn merge<K: Equal + Copy, F: Form<K>, R: Rule>(
   take left: Store<K, F>,
   right: Store<K, F>,
@@ -40,29 +68,105 @@ fn absorb<K: Equal + Copy, F: Form<K>, R: Rule>(
   rule: R,
 ) fails R.Failure {
   from small
+  spec is_fit = can_merge(rule.way(), old large, small)
+  claim if is_fit and succeeds { large.is_made(rule.way(), old large, small) }
+  claim if is_fit and fails { overflows(rule.way(), old large, small) }
 
-  var shared = List<(Int, Int)>(), fresh = List<Int>()
-  var walk = Walk.new()
+  var fresh = List<Size>(), walk = Walk.new()
+  spec var passed = 0
+  proof if is_fit { nothing_is_merged(rule.way(), large, small) }
   while small.probe(large, edit walk) is some((at, large_at, is_found)) {
-    if is_found { shared.push((at, large_at)) } else { fresh.push(at) }
+    decreases (small.slots.hashes.size + 64 - walk.end, walk.waiting)
+    invariant if is_fit {
+      walk.is_on(small.slots.hashes)
+        and passed == walk.passed
+        and are_entries(small, fresh, passed)
+        and is_merged_to(rule.way(), old large, small, passed, large, counted_at(small, fresh))
+    }
+
+    spec (before, was_fresh) = (large, counted_at(small, fresh))
+    proof if is_fit {
+      next_is_known(rule.way(), old large, small, passed, at, large, was_fresh)
+    }
+
+    if is_found {
+      large.set_count(
+        large_at,
+        rule.apply(large.slots.cells.count(large_at), small.slots.cells.count(at)),
+      )
+    } else {
+      fresh.push(at)
+    }
+
+    proof if is_fit {
+      one_is_merged(
+        rule.way(),
+        old large,
+        small,
+        at,
+        before,
+        was_fresh,
+        large,
+        counted_at(small, fresh),
+      )
+    }
+
+    spec passed = at + 1
+  }
+
+  entries = kept_entries(edit large, small, fresh)
+  spec grown = large
+  large.slots.insert_all(entries)
+  proof if is_fit {
+    all_is_merged(rule.way(), old large, small, passed, grown, held_in(entries), large)
+  }
+}
+
+// Keeps the keys in these slots of `small`, and returns their entries as they'll be in `large`.
+inline fn kept_entries<K: Equal + Copy, F: Form<K>>(
+  edit large: Store<K, F>,
+  small: Store<K, F>,
+  fresh: [Size],
+) -> List<Entry<F>> {
+  from small
+  spec is_fit = (old large).is_valid()
+    and small.is_valid()
+    and are_entries(small, fresh, small.slots.hashes.size)
+  claim if is_fit {
+    large.is_valid()
+      and identical(large.contents(), (old large).contents())
+      and are_in_order(result)
+      and has_no_zero(held_in(result))
+      and identical(large.keys.contents(held_in(result)), counted_at(small, fresh))
+  }
+
+  proof if is_fit {
+    storing.slots_are_counted(small)
+    all_are_sorted(small.slots)
   }
 
   for at in fresh { small.prefetch_key(at) }
   var entries = List<Entry<F>>()
-  for at in fresh {
+  for done, at in fresh {
+    invariant entries.size == done
+    invariant if is_fit {
+      large.is_valid()
+        and identical(large.contents(), (old large).contents())
+        and every k, entry in entries {
+          held = Held { hash: entry.hash, content: entry.cell.holding(entry.count) }
+          entry.hash == small.slots.hashes[fresh[k]]
+            and identical(large.keys.counted(held), small.keys.counted(small.slots.held(fresh[k])))
+        }
+    }
+
     entries.push(Entry {
       hash: small.slots.hashes[at],
-      cell: large.keys.keep(small.slots.cells.items[at], small.key(at)),
+      cell: large.keep_from(small, at),
       count: small.slots.cells.count(at),
     })
   }
 
-  for (at, large_at) in shared {
-    count = rule.apply(large.slots.cells.count(large_at), small.slots.cells.count(at))
-    large.slots.set_count(large_at, count)
-  }
-
-  large.slots.insert_all(entries)
+  entries
 }
 
 // Sweeps both tables together, and places each stretch as it's passed.
@@ -115,26 +219,116 @@ fn sweep_handful<K: Equal + Copy, F: Form<K>, R: Rule>(
   rule: R,
 ) -> Store<K, F> fails R.Failure {
   proved require left.slots.size + right.slots.size <= 64
+  spec is_fit = can_merge(rule.way(), old left, right)
+  claim if is_fit and succeeds { result.is_made(rule.way(), left, right) }
+  claim if is_fit and fails { overflows(rule.way(), left, right) }
 
-  var layout = Layout<F>.new(left.slots.size + right.slots.size), added: i128 = 0, next = 0
+  var layout = Layout<F>.new(left.slots.size + right.slots.size), added: i128 = 0, next: Size = 0
+  spec var fresh: [Held] = []
   left.keys.reserve(right.slots.size)
+  proof if is_fit {
+    nothing_is_merged(rule.way(), left, right)
+    all_are_sorted(right.slots)
+  }
+
   for at, hash in right.slots.hashes {
+    invariant if is_fit {
+      is_merged_to(rule.way(), old left, right, at, left, left.keys.contents(fresh))
+        and has_no_zero(fresh)
+        and added == total_of(fresh)
+        and (every held in fresh { is_whole<K, F>(left.keys.name(held)) })
+        and is_laid_to(layout, left.slots, next, fresh)
+        and every later in at..right.slots.hashes.size {
+          layout.last_hash() <= right.slots.hashes[later]
+        }
+    }
+
     if hash == gap { continue }
+    spec (before, was_fresh) = (left, left.keys.contents(fresh))
+    proof if is_fit {
+      next_is_known(rule.way(), old left, right, at, at, left, was_fresh)
+    }
+
     count = right.slots.cells.count(at)
     (left_at, is_found) = right.search_in(left, at)
     if is_found {
-      left.slots.set_count(left_at, rule.apply(left.slots.cells.count(left_at), count))
+      left.set_count(left_at, rule.apply(left.slots.cells.count(left_at), count))
+      proof if is_fit {
+        one_is_merged(rule.way(), old left, right, at, before, was_fresh, left, was_fresh)
+        model.moved(before.slots.slots(), left.slots.slots(), 0, next, 0)
+      }
+
       continue
     }
 
-    // The left entries that have the same hash wait, since their counts may still change.
-    end = left.slots.seek(hash)
-    layout.place_slots(left.slots.hashes[..end], left.slots.cells, next)
-    next = end
-    layout.place(hash, left.keys.keep(right.slots.cells.items[at], right.key(at)), count)
+    cell = left.keep_from(right, at)
+    next =
+      place_after(edit layout, left.slots, next, Entry { hash, cell, count }, proof_only(fresh))
     added += count
+    proof if is_fit { names_are_kept(before.keys, left.keys, fresh) }
+    spec fresh = fresh + [Held { hash, content: cell.holding(count) }]
+    proof if is_fit {
+      one_is_merged(
+        rule.way(),
+        old left,
+        right,
+        at,
+        before,
+        was_fresh,
+        left,
+        left.keys.contents(fresh),
+      )
+    }
   }
 
+  proof if is_fit { all_are_sorted(left.slots) }
   layout.place_slots(left.slots.hashes, left.slots.cells, next)
-  Store { slots: layout.finish(left.slots.total + added), keys: take left.keys }
+  proof if is_fit {
+    model.split(left.slots.slots(), 0, next, left.slots.hashes.size)
+    model.joined(layout.entries(), left.slots.entries(), fresh)
+  }
+
+  spec raised = left
+  merged = Store { slots: layout.finish(left.slots.total + added), keys: take left.keys }
+  proof if is_fit {
+    all_is_merged(rule.way(), old left, right, right.slots.hashes.size, raised, fresh, merged)
+  }
+
+  merged
+}
+
+// Places a table's entries from `next` on that come before a fresh one, and then that one. Those
+// that have the same hash wait, since their counts may still change. Returns where they start.
+inline fn place_after<X: Extra>(
+  edit layout: Layout<X>,
+  table: Table<X>,
+  next: Size,
+  entry: Entry<X>,
+  fresh: ProofOnly<List<Held>>,
+) -> Size {
+  spec held = Held { hash: entry.hash, content: entry.cell.holding(entry.count) }
+  spec is_fit = table.is_valid()
+    and is_laid_to(old layout, table, next, fresh)
+    and (old layout).last_hash() <= entry.hash < gap
+  claim if is_fit {
+    is_laid_to(layout, table, result, fresh + [held]) and layout.last_hash() == entry.hash
+  }
+
+  end = max(table.seek(entry.hash), next)
+  proof if is_fit {
+    all_are_sorted(table)
+    seek_is_a_cut(table, entry.hash)
+    model.split(table.slots(), 0, next, end)
+    model.moved(
+      table.slots(),
+      Slots { hashes: table.hashes[..end], cells: table.cells },
+      next,
+      end,
+      0,
+    )
+  }
+
+  layout.place_slots(table.hashes[..end], table.cells, next)
+  layout.place(entry.hash, entry.cell, entry.count)
+  end
 }

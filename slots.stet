@@ -765,13 +765,18 @@ pub fn Layout.place_slots(edit self, hashes: [u32], cells: Cells<X>, start: Size
     and is_sorted(hashes)
     and every at in start..hashes.size { (old self).last_hash() <= hashes[at] }
   claim if can_follow {
-    @is_valid() and @entries() == (old self).entries() + slots.between(start, hashes.size)
+    @is_valid()
+      and @entries() == (old self).entries() + slots.between(start, hashes.size)
+      and (@last_hash() == (old self).last_hash()
+        or any at in start..hashes.size { hashes[at] != gap and hashes[at] == @last_hash() })
   }
 
   for at in start..hashes.size {
     invariant if can_follow {
       @is_valid()
         and @entries() == (old self).entries() + slots.between(start, at)
+        and (@last_hash() == (old self).last_hash()
+          or any i in start..at { hashes[i] != gap and hashes[i] == @last_hash() })
         and every later in at..hashes.size { @last_hash() <= hashes[later] }
     }
 

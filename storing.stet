@@ -26,6 +26,11 @@ pub spec fn Store.is_valid(self) -> Bool {
     and every name: Name<K> { copies_in(@contents(), name) <= Int(is_whole<K, F>(name)) }
 }
 
+// The contents of the slots before `end`.
+pub spec fn Store.contents_to(self, end: Int) -> [Counted<K>] {
+  @keys.contents(@slots.slots().between(0, end))
+}
+
 // Whether each name has the count that this way of combining makes of its other two.
 pub spec fn Store.is_made(self, way: Way, left: Store<K, F>, right: Store<K, F>) -> Bool {
   @is_valid() and every name: Name<K> {
@@ -183,6 +188,25 @@ pub inline fn Store.search_in(self, other: Store<K, F>, at: Int) -> (Int, Bool) 
   }
 
   (other_at, is_found)
+}
+
+// Keeps the key of another store's entry, and returns that entry's cell as it is in this store.
+pub inline fn Store.keep_from(edit self, other: Store<K, F>, at: Size) -> Cell<F> {
+  from other
+  require at < other.slots.hashes.size
+  claim identical(@slots, old @slots) and @keys.extends(old @keys)
+  claim if (old self).is_valid() {
+    @is_valid() and identical(@contents(), (old self).contents())
+  }
+
+  claim identical(
+    @keys.name(Held { hash: other.slots.hashes[at], content: result.holding(0) }),
+    other.name_at(at),
+  )
+
+  cell = @keys.keep(other.slots.cells.items[at], other.key(at))
+  proof if (old self).is_valid() { contents_are_kept(old self, @keys) }
+  cell
 }
 
 // Goes straight to the next key's home in `other`, by its stored hash. Returns the entry's slot and

@@ -395,3 +395,13 @@ proof fn passes_gaps(walk: Walk, hashes: [u32], clear_bits: Int) {
     prove not has_bit(walk.waiting, at - walk.end + 64)
   }
 }
+
+pub proof fn seek_is_a_cut<X: Extra>(table: Table<X>, hash: u32) {
+  spec stretch = Stretch { end: table.seek(hash), limit: hash }
+
+  require table.is_ordered()
+
+  claim table.is_cut(stretch)
+
+  seek_makes_a_cut(table, Stretch {}, stretch)
+}

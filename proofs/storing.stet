@@ -106,3 +106,30 @@ pub proof fn counts_are_positive<K: Equal + Copy, F: Form<K>>(store: Store<K, F>
     is_absent(store, name)
   }
 }
+
+// No earlier slot has the name that this one does.
+pub proof fn name_is_new<K: Equal + Copy, F: Form<K>>(store: Store<K, F>, at: Int) {
+  spec name = store.name_at(at)
+
+  require store.is_valid(), store.slots.has_entry_at(at)
+
+  claim count_in(store.contents_to(at), name) == 0
+  claim every earlier in 0..at {
+    not (store.slots.has_entry_at(earlier) and identical(store.name_at(earlier), name))
+  } by {
+    model.split_at(store.slots.slots(), 0, earlier, at)
+    naming.no_copy_counts_nothing(store.contents_to(earlier), name)
+    naming.no_copy_counts_nothing(
+      store.keys.contents(store.slots.slots().between(earlier + 1, at)),
+      name,
+    )
+  }
+
+  model.split_at(store.slots.slots(), 0, at, store.slots.hashes.size)
+  naming.no_copy_counts_nothing(store.contents_to(at), name)
+  naming.no_copy_counts_nothing(
+    store.keys.contents(store.slots.slots().between(at + 1, store.slots.hashes.size)),
+    name,
+  )
+  prove copies_in(store.contents_to(at), name) == 0
+}
