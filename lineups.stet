@@ -574,17 +574,47 @@ pub simd fn Lineup.find_partners(self, other: Lineup, edit found: List<u32>, mea
   store(edit found, @size, _ => gap)
 }
 
+// Those of the first `end` entries that have no partner, with an offset added to their sources.
+pub spec fn Lineup.unpartnered(self, found: [u32], offset: u32, end: Int) -> [Lined] {
+  decreases max(end, 0)
+
+  if end <= 0 { return [] }
+  if not @is_alone(found, end - 1) { return @unpartnered(found, offset, end - 1) }
+  @unpartnered(found, offset, end - 1)
+    + [Lined { hash: @hashes[end - 1], source: @sources[end - 1] +% offset }]
+}
+
+pub spec fn Lineup.is_alone(self, found: [u32], k: Int) -> Bool {
+  0 <= k < @size and found.get(k) == gap
+}
+
 // Takes out the entries that have a partner, and adds an offset to the sources of the rest.
 pub simd fn Lineup.keep_unpartnered(edit self, found: [u32], source_offset: u32) {
+  require @is_ended() and @size + lanes <= found.size
+  spec wanted = (old self).unpartnered(found, source_offset, old @size)
+  claim if (old self).is_in_order() { @is_in_order() and @lined() == wanted }
+
   edit hashes = @hashes[..@size + lanes - 1]
   edit sources = @sources[..hashes.size]
   partners = found[..hashes.size]
   var size: Size = 0, at: Size = 0
   while at + lanes <= hashes.size {
+    invariant size <= at <= hashes.size
+    invariant every k in at..hashes.size {
+      hashes[k] == (old @hashes)[k] and sources[k] == (old @sources)[k]
+    }
+
+    invariant if (old self).is_in_order() {
+      size == (old self).unpartnered(found, source_offset, at).size and every k in 0..size {
+        wanted.get(k) == Lined { hash: hashes[k], source: sources[k] }
+      }
+    }
+
     row = load(hashes, at)
     source_row = load(sources, at)
     partner_row = load(partners, at)
     kept = lanes_where(k => (partner_row[k] == gap) & (row[k] != gap))
+    proof if (old self).is_in_order() { row_is_kept(old self, found, source_offset, at, kept) }
     order = load(lanes_in[Int(kept)], 0)
     store(edit hashes, size, k => row[Int(order[k] % lanes)])
     store(edit sources, size, k => source_row[Int(order[k] % lanes)] +% source_offset)
@@ -592,5 +622,13 @@ pub simd fn Lineup.keep_unpartnered(edit self, found: [u32], source_offset: u32)
     at += lanes
   }
 
+  proof if (old self).is_in_order() {
+    unpartnered_grows(old self, found, source_offset, old @size, at)
+    unpartnered_is_in_order(old self, found, source_offset, old @size)
+  }
+
   @end_at(size)
+  prove if (old self).is_in_order() {
+    every k in 0..size { @hashes[k] == wanted[k].hash }
+  }
 }

@@ -6,7 +6,7 @@ import ./cells { Cell, Extra }
 import ./counts { Count, Rule, Way }
 import ./keys { Form }
 import ./lineups
-import ./lineups { Lineup, gap, lanes, rank }
+import ./lineups { Lined, Lineup, gap, lanes, rank }
 import ./model { Held }
 import ./slots { Stretch, Table, Width, stretch_is_lined_up, stretch_width }
 import ./storing
@@ -177,6 +177,7 @@ pub fn Sweep.advance<K: Equal + Copy, F: Form<K>>(
 ) -> Bool {
   claim if result { @own.limit > old @own.limit }
   claim if result { @is_counted() and @entries.is_ended() }
+  claim if result { @entries.size + lanes <= @partners.size }
   claim if result {
     @own.end <= own.slots.hashes.size and @other.end <= other.slots.hashes.size
   }
@@ -212,7 +213,7 @@ inline fn Sweep.pair_up<K: Equal + Copy, F: Form<K>>(
   require @entries.is_ended() and @others.is_ended()
   require @own.end <= own.slots.hashes.size and @other.end <= other.slots.hashes.size
   claim @is_still_at(old self)
-  claim @is_counted()
+  claim @is_counted() and @entries.size + lanes <= @partners.size
   claim if (old self).is_lined_up(own, other) { @is_matched(own, other) }
 
   @find_partners(own.slots, other.slots)
@@ -349,7 +350,7 @@ fn Sweep.settle<K: Equal + Copy, F: Form<K>>(
   require doubt_count <= @shared.size <= @doubts.size and @entries.size + lanes <= @partners.size
   spec is_fit = (old self).is_in_doubt(own, other, doubt_count)
   claim @is_still_at(old self)
-  claim @is_counted()
+  claim @is_counted() and @entries.size + lanes <= @partners.size
   claim if is_fit { @is_matched(own, other) }
 
   for doubt in @doubts[..doubt_count] {
@@ -414,6 +415,20 @@ fn Sweep.settle<K: Equal + Copy, F: Form<K>>(
 // Lines up the other's entries together with those that only this side has, whose sources come
 // after all of the other's slots.
 pub fn Sweep.merge_into(edit self, edit merged: Lineup) {
+  require @entries.is_ended() and @entries.size + lanes <= @partners.size
+  require @own.size() + @other.size() <= gap
+  claim @own == old @own and @other == old @other
+  claim if (old @entries).is_in_order() and (old @others).is_in_order() {
+    @entries.lined() == (old self).unshared_to(old @entries.size)
+      and merged.is_in_order()
+      and is_permutation(merged.lined(), (old @others).lined() + @entries.lined())
+  }
+
   @entries.keep_unpartnered(@partners, u32(@other.size()))
   merged.merge(@others, @entries)
+}
+
+// The first `end` of this side's entries, without those that the other has too.
+pub spec fn Sweep.unshared_to(self, end: Int) -> [Lined] {
+  @entries.unpartnered(@partners, u32.wrap(@other.size()), end)
 }

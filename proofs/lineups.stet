@@ -81,3 +81,50 @@ pub proof fn gathered_up_to(lineup: Lineup, slots: [u32], limit: u32, end: Int) 
     }
   }
 }
+
+proof fn unpartnered_grows(lineup: Lineup, found: [u32], offset: u32, low: Int, high: Int) {
+  spec front = lineup.unpartnered(found, offset, low)
+  spec all = lineup.unpartnered(found, offset, high)
+
+  require 0 <= low <= high
+  decreases high - low
+
+  claim front.is_prefix_of(all) and (low < lineup.size or front == all)
+
+  if low < high { unpartnered_grows(lineup, found, offset, low, high - 1) }
+}
+
+proof fn unpartnered_is_in_order(lineup: Lineup, found: [u32], offset: u32, end: Int) {
+  spec kept = lineup.unpartnered(found, offset, end)
+
+  require lineup.is_in_order(), 0 <= end <= lineup.size
+  decreases end
+
+  claim are_in_order(kept)
+  claim every lined in kept, k in end..lineup.size { lined.hash <= lineup.hashes[k] }
+
+  if end > 0 { unpartnered_is_in_order(lineup, found, offset, end - 1) }
+}
+
+proof fn row_is_kept(lineup: Lineup, found: [u32], offset: u32, at: Int, set: u32) {
+  spec before = lineup.unpartnered(found, offset, at).size
+
+  require at >= 0, set < 1 << lanes
+  require every lane in 0..lanes { has_lane(set, lane) == lineup.is_alone(found, at + lane) }
+
+  claim lineup.unpartnered(found, offset, at + lanes).size == before + set.count_ones()
+  claim every k in 0..set.count_ones() {
+    lane = lanes_in[Int(set)][k]
+    lane < lanes
+      and at + lane < lineup.size
+      and lineup.unpartnered(found, offset, lineup.size).get(before + k)
+        == Lined { hash: lineup.hashes[at + lane], source: lineup.sources[at + lane] +% offset }
+  } by {
+    unpartnered_grows(lineup, found, offset, at + lanes_in[Int(set)][k] + 1, lineup.size)
+  }
+
+  lanes_are_listed(set)
+  prove every lane in 0..lanes + 1 {
+    lineup.unpartnered(found, offset, at + lane).size == before + lanes_before(set, lane)
+  }
+}

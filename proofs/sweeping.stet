@@ -121,3 +121,43 @@ pub proof fn shared_are_counted<K: Equal + Copy, F: Form<K>>(
   storing.slots_are_counted(own)
   storing.slots_are_counted(other)
 }
+
+// Each entry in the other's stretch is the partner of a shared key, unless this side lacks its key.
+pub proof fn partner_is_listed<K: Equal + Copy, F: Form<K>>(
+  sweep: Sweep,
+  own: Store<K, F>,
+  other: Store<K, F>,
+  partner: Int,
+) {
+  spec at = sweep.other.start + partner
+  spec name = other.name_at(at)
+
+  require sweep.is_matched(own, other),
+    sweep.other.start <= at < sweep.other.end,
+    other.slots.has_entry_at(at)
+
+  claim every k, listed in sweep.shared_partners() {
+    if listed == partner {
+      sweep.own_counts()[k] == own.count_of(name)
+        and sweep.other_counts()[k] == other.slots.held(at).content.count
+    }
+  } by {
+    prove sweep.is_partnered(own, other, sweep.shared_places()[k])
+  }
+
+  claim own.count_of(name) == 0 or any listed in sweep.shared_partners() { listed == partner }
+
+  shared_are_counted(sweep, own, other)
+  storing.slots_are_counted(own)
+  storing.slots_are_counted(other)
+  storing.name_is_new(other, at)
+  storing.is_absent(own, name)
+  if every listed in sweep.shared_partners() { listed != partner } {
+    prove every k in 0..sweep.entries.size { not identical(own.name_at(sweep.slot(k)), name) } by {
+      prove sweep.is_partnered(own, other, k)
+      prove sweep.stretch(own)[k] == own.slots.held(sweep.slot(k))
+      storing.name_is_new(other, sweep.other.start + sweep.partners[k])
+      prove sweep.shared_partners()[sweep.shared_before(k)] == sweep.partners[k]
+    }
+  }
+}
