@@ -215,6 +215,28 @@ pub simd fn Cells.extend_by_sources(edit self, other: Cells<X>, start: Size, sou
   }
 }
 
+// Adds an offset to the ids from `start` on.
+pub simd fn Cells.raise_ids(edit self, start: Size, offset: Size) {
+  claim @items.size == old @items.size
+  claim every i in 0..@items.size {
+    was = (old self).content(i)
+    @content(i) == Content { ..was, id: was.id + if i < start { 0 } else { offset } }
+  }
+
+  for at in start..@items.size {
+    invariant @items.size == old @items.size
+    invariant every i in 0..@items.size {
+      was = (old @items)[i]
+      @items[i].low_count() == was.low_count()
+        and identical(@items[i].extra, was.extra)
+        and @items[i].id() == was.id() + if start <= i < at { offset } else { 0 }
+    }
+
+    edit cell = @items[at]
+    cell = cell.with_id(cell.id() + offset)
+  }
+}
+
 // Gives new counts to the cells at these places, which count from `start`.
 pub simd fn Cells.set_counts(edit self, start: Size, places: [u32], counts: [Count]) {
   require counts.size == places.size and start <= @items.size

@@ -1,22 +1,22 @@
 // Sums and unions, which keep every key of both stores.
 part proofs/merging
 
-import ./cells { Cells, Extra }
+import ./cells { Cells, Extra, last_count }
 import ./counts
 import ./counts { Count, Rule, Way }
-import ./keys { Form, is_whole, names_are_kept }
-import ./lineups { Lineup }
+import ./keys { Form, Keys, is_whole, names_are_kept }
+import ./lineups { Lined, Lineup }
 import ./model
 import ./model { Held, Slots, has_no_zero, total_of }
 import ./naming
 import ./naming { Counted, Name, copies_in, count_in }
 import ./slots {
-  Entry, Layout, Table, Walk, all_are_sorted, are_in_order, gap, handful, held_in, seek_is_a_cut,
-  with_spare,
+  Entry, Layout, Table, Walk, all_are_sorted, are_in_order, gap, handful, held_in, lined_up,
+  seek_is_a_cut, with_spare,
 }
 import ./storing
 import ./storing { Store }
-import ./sweeping { Sweep }
+import ./sweeping { Sweep, partner_is_listed, shared_are_counted }
 
 // With over this many times the other's entries, most of a table is best left where it is.
 const far_larger = 8
@@ -47,6 +47,9 @@ pub fn merge<K: Equal + Copy, F: Form<K>, R: Rule>(
   rule: R,
 ) -> Store<K, F> fails R.Failure {
   claim never uses Layout.new except [sweep, sweep_handful]
+  spec is_fit = can_merge(rule.way(), old left, right)
+  claim if is_fit and succeeds { result.is_made(rule.way(), left, right) }
+  claim if is_fit and fails { overflows(rule.way(), left, right) }
 
   // At least half of this room is used, so it isn't worth a pass to count the shared keys first.
   room = left.slots.size + right.slots.size
@@ -183,33 +186,90 @@ fn sweep<K: Equal + Copy, F: Form<K>, R: Rule>(
     not left.slots.has_room_for(most_keys) and room >= most_keys + most_keys / 3
   }
 
+  spec is_fit = can_merge(rule.way(), old left, right)
+  claim if is_fit and succeeds { result.is_made(rule.way(), left, right) }
+  claim if is_fit and fails { overflows(rule.way(), left, right) }
+
   var layout = Layout<F>.new(room), total = left.slots.total + right.slots.total
   var both = Sweep.new(left.slots.hashes.size + right.slots.hashes.size)
   var cells = Cells<F>.new(0), combined = List<Count>(), merged = Lineup.new()
   id_offset = left.keys.adopt(right.keys)
+  spec pair = Pair {
+    way: rule.way(),
+    left,
+    right,
+    id_offset: if F.is_listed { id_offset } else { 0 },
+  }
+
+  proof if is_fit { storing.contents_are_kept(old left, left.keys) }
+  spec var passed = both
   while both.advance(right, left) {
+    decreases gap - both.own.limit
+    invariant if is_fit {
+      both.is_on(right, left)
+        and passed.own == both.own
+        and passed.other == both.other
+        and pair.is_swept(layout, total, both)
+    }
+
+    proof if is_fit { overflow_is_real(pair, both) }
     both.recount(edit combined, rule)
     total += counts.total(combined)
       - counts.total(both.own_counts())
       - counts.total(both.other_counts())
-    cells.clear()
-    cells.extend(left.slots.cells, both.other.start, both.other.end)
-    cells.extend(right.slots.cells, both.own.start, both.own.end)
-    cells.set_counts(0, both.shared_partners(), combined)
+    list_cells(
+      edit cells,
+      both,
+      left.slots,
+      right.slots,
+      combined,
+      if F.is_listed { id_offset } else { 0 },
+    )
+    spec (matched, before) = (both, layout)
     both.merge_into(edit merged)
-    if F.is_listed {
-      for source in both.entries.sources[..both.entries.size] {
-        edit cell = cells.items[source]
-        cell = cell.with_id(cell.id() + id_offset)
-      }
+    proof if is_fit {
+      stretch_is_merged(pair, passed, matched, combined, cells, merged)
     }
 
     layout.place_all(merged, cells, 0)
+    proof if is_fit {
+      one_more_is_swept(
+        pair,
+        passed,
+        matched,
+        before.entries(),
+        lined_up(merged, cells, 0, merged.size),
+      )
+    }
+
+    spec passed = both
   }
 
+  proof if is_fit { all_is_swept(pair, old left.keys, passed, layout.entries()) }
   var slots = layout.finish(total)
   left.keys.tidy(edit slots)
   Store { slots, keys: take left.keys }
+}
+
+// Lists the cells of the left stretch, with their new counts, and then those of the right one, with
+// their new ids.
+inline fn list_cells<X: Extra>(
+  edit cells: Cells<X>,
+  both: Sweep,
+  left: Table<X>,
+  right: Table<X>,
+  combined: [Count],
+  id_offset: Size,
+) {
+  require both.other.end <= left.hashes.size and both.own.end <= right.hashes.size
+  require combined.size == both.shared_size()
+  claim are_listed(cells, both, left, right, combined, id_offset)
+
+  cells.clear()
+  cells.extend(left.cells, both.other.start, both.other.end)
+  cells.extend(right.cells, both.own.start, both.own.end)
+  cells.set_counts(0, both.shared_partners(), combined)
+  if id_offset > 0 { cells.raise_ids(both.other.size(), id_offset) }
 }
 
 // Sweeps two small tables together, and places each entry as it's passed.

@@ -158,3 +158,373 @@ spec fn is_laid_to<X: Extra>(layout: Layout<X>, table: Table<X>, next: Int, fres
       table.hashes[at] == gap or (table.hashes[at] < layout.last_hash()) == (at < next)
     }
 }
+
+// Two stores that are being swept. The left one has been given the right one's keys already.
+spec data Pair<K: Equal + Copy, F: Form<K>> {
+  way: Way,
+  left: Store<K, F>,
+  right: Store<K, F>,
+  id_offset: Int,
+}
+
+spec fn Pair.is_valid(self) -> Bool { can_merge(@way, @left, @right) }
+
+spec fn Pair.raised(self, held: Held) -> Held {
+  held.recounted(@way.exact(held.content.count, @right.count_of(@left.keys.name(held))))
+}
+
+// What some of the left entries become.
+spec fn Pair.from_left(self, entries: [Held]) -> [Held] { entries.map(held => @raised(held)) }
+
+spec fn Pair.left_count(self, held: Held) -> Int { @left.count_of(@right.keys.name(held)) }
+
+spec fn Pair.fresh(self, held: Held) -> [Held] {
+  if @left_count(held) == 0 { [held.with_id(held.content.id + @id_offset)] } else { [] }
+}
+
+// What some of the right entries become.
+spec fn Pair.from_right(self, entries: [Held]) -> [Held] { entries.flat_map(held => @fresh(held)) }
+
+// How far a right entry takes the result's total from the two totals added up.
+spec fn Pair.gain(self, held: Held) -> Int {
+  @way.exact(@left_count(held), held.content.count) - @left_count(held) - held.content.count
+}
+
+spec fn Pair.gains(self, entries: [Held]) -> Int { entries.sum(held => @gain(held)) }
+
+spec fn Pair.swept(self, both: Sweep) -> [Held] {
+  @from_left(@left.slots.slots().between(0, both.other.end))
+    + @from_right(@right.slots.slots().between(0, both.own.end))
+}
+
+spec fn Pair.is_swept(self, layout: Layout<F>, total: Int, both: Sweep) -> Bool {
+  layout.is_valid()
+    and layout.last_hash() <= both.own.limit
+    and is_permutation(layout.entries(), @swept(both))
+    and total
+      == @left.slots.total
+        + @right.slots.total
+        + @gains(@right.slots.slots().between(0, both.own.end))
+}
+
+spec fn are_listed<X: Extra>(
+  cells: Cells<X>,
+  both: Sweep,
+  left: Table<X>,
+  right: Table<X>,
+  combined: [Count],
+  id_offset: Int,
+) -> Bool {
+  partners = both.shared_partners()
+  (every at in 0..both.other.size() {
+    held = left.held(both.other.start + at)
+    cells.content(at)
+      == held.recounted(
+        last_count(partners, combined, at, combined.size) else held.content.count
+      ).content
+  })
+    and every at in 0..both.own.size() {
+      held = right.held(both.own.start + at)
+      any_partner = any partner in partners { partner == both.other.size() + at }
+      any_partner
+        or cells.content(both.other.size() + at)
+          == held.with_id(held.content.id + id_offset).content
+    }
+}
+
+proof fn overflow_is_real<K: Equal + Copy, F: Form<K>>(pair: Pair<K, F>, both: Sweep) {
+  require pair.is_valid(), both.is_matched(pair.right, pair.left)
+  claim every at in 0..both.shared_size() {
+    pair.way.exact(both.own_counts()[at], both.other_counts()[at]) < 1 << 63
+      or overflows(pair.way, pair.left, pair.right)
+  } by {
+    held = both.stretch(pair.right)[both.shared_places()[at]]
+    prove both.own_counts()[at] == pair.right.count_of(pair.right.keys.name(held))
+    prove both.other_counts()[at] == pair.left_count(held)
+  }
+
+  shared_are_counted(both, pair.right, pair.left)
+  storing.slots_are_counted(pair.right)
+}
+
+spec fn held_at<X: Extra>(cells: Cells<X>, all: [Lined]) -> [Held] {
+  all.map(lined => Held { hash: lined.hash, content: cells.content(lined.source) })
+}
+
+proof fn left_is_raised<K: Equal + Copy, F: Form<K>>(
+  pair: Pair<K, F>,
+  both: Sweep,
+  combined: [Count],
+  cells: Cells<F>,
+) {
+  spec stretch = pair.left.slots.slots().between(both.other.start, both.other.end)
+
+  require pair.is_valid(),
+    both.is_matched(pair.right, pair.left),
+    both.is_recounted(pair.way, combined)
+  require are_listed(cells, both, pair.left.slots, pair.right.slots, combined, pair.id_offset)
+
+  claim held_at(cells, both.others.lined()) == pair.from_left(stretch)
+
+  storing.slots_are_counted(pair.left)
+  prove every k, lined in both.others.lined() {
+    Held { hash: lined.hash, content: cells.content(lined.source) } == pair.raised(stretch[k])
+  } by {
+    partner_is_listed(both, pair.right, pair.left, lined.source)
+    prove stretch[k] == pair.left.slots.held(both.other.start + lined.source)
+  }
+}
+
+proof fn right_is_added<K: Equal + Copy, F: Form<K>>(
+  pair: Pair<K, F>,
+  both: Sweep,
+  combined: [Count],
+  cells: Cells<F>,
+  end: Int,
+) {
+  spec stretch = both.stretch(pair.right)
+  spec shared = both.shared_before(end)
+
+  require pair.is_valid(),
+    both.is_matched(pair.right, pair.left),
+    both.is_recounted(pair.way, combined)
+  require are_listed(cells, both, pair.left.slots, pair.right.slots, combined, pair.id_offset)
+  require both.own.size() + both.other.size() <= gap, 0 <= end <= both.entries.size
+  decreases end
+
+  claim end <= stretch.size
+    and held_at(cells, both.unshared_to(end)) == pair.from_right(stretch[..end])
+  claim shared <= combined.size
+    and pair.gains(stretch[..end])
+      == combined[..shared].sum()
+        - both.own_counts()[..shared].sum()
+        - both.other_counts()[..shared].sum()
+
+  shared_are_counted(both, pair.right, pair.left)
+  if end > 0 {
+    last = stretch[end - 1]
+    right_is_added(pair, both, combined, cells, end - 1)
+    prove stretch[..end] == stretch[..end - 1] + [last]
+    prove every partner in both.shared_partners() { partner < both.other.size() }
+    prove pair.from_right(stretch[..end]) == pair.from_right(stretch[..end - 1]) + pair.fresh(last)
+    prove cells.content(both.other.size() + both.entries.sources[end - 1])
+      == last.with_id(last.content.id + pair.id_offset).content
+    prove held_at(cells, both.unshared_to(end))
+      == held_at(cells, both.unshared_to(end - 1)) + pair.fresh(last)
+  }
+}
+
+proof fn unshared_are_within(both: Sweep, low: Int, high: Int, end: Int) {
+  require 0 <= end <= both.entries.size, every k in 0..end { low <= both.entries.hashes[k] < high }
+  decreases end
+  claim every lined in both.unshared_to(end) { low <= lined.hash < high }
+
+  if end > 0 { unshared_are_within(both, low, high, end - 1) }
+}
+
+proof fn stretch_is_merged<K: Equal + Copy, F: Form<K>>(
+  pair: Pair<K, F>,
+  passed: Sweep,
+  both: Sweep,
+  combined: [Count],
+  cells: Cells<F>,
+  merged: Lineup,
+) {
+  spec lefts = pair.left.slots.slots().between(both.other.start, both.other.end)
+  spec rights = both.stretch(pair.right)
+  spec both_sides = both.others.lined() + both.unshared_to(both.entries.size)
+
+  require pair.is_valid(),
+    both.is_matched(pair.right, pair.left),
+    both.is_recounted(pair.way, combined)
+  require passed.is_on(pair.right, pair.left),
+    passed.own.end == both.own.start,
+    passed.other.end == both.other.start
+  require are_listed(cells, both, pair.left.slots, pair.right.slots, combined, pair.id_offset)
+  require both.own.size() + both.other.size() <= gap, is_permutation(merged.lined(), both_sides)
+
+  claim is_permutation(
+    lined_up(merged, cells, 0, merged.size),
+    pair.from_left(lefts) + pair.from_right(rights),
+  )
+  claim pair.gains(rights) == combined.sum() - both.own_counts().sum() - both.other_counts().sum()
+  claim every k in 0..merged.size { passed.own.limit <= merged.hashes[k] < both.own.limit }
+
+  shared_are_counted(both, pair.right, pair.left)
+  left_is_raised(pair, both, combined, cells)
+  right_is_added(pair, both, combined, cells, both.entries.size)
+  permutation_map(merged.lined(), both_sides, lined => Held {
+    hash: lined.hash,
+    content: cells.content(lined.source),
+  })
+
+  prove lined_up(merged, cells, 0, merged.size) == held_at(cells, merged.lined())
+  unshared_are_within(both, passed.own.limit, both.own.limit, both.entries.size)
+  permutation_all(
+    merged.lined(),
+    both_sides,
+    lined => passed.own.limit <= lined.hash < both.own.limit,
+  )
+  prove every k in 0..merged.size { passed.own.limit <= merged.lined()[k].hash < both.own.limit }
+}
+
+proof fn one_more_is_swept<K: Equal + Copy, F: Form<K>>(
+  pair: Pair<K, F>,
+  passed: Sweep,
+  both: Sweep,
+  placed: [Held],
+  more: [Held],
+) {
+  spec lefts = pair.left.slots.slots()
+  spec rights = pair.right.slots.slots()
+
+  require passed.own.end == both.own.start, passed.other.end == both.other.start
+  require is_permutation(placed, pair.swept(passed))
+  require is_permutation(
+    more,
+    pair.from_left(lefts.between(both.other.start, both.other.end))
+      + pair.from_right(both.stretch(pair.right)),
+  )
+
+  claim is_permutation(placed + more, pair.swept(both))
+  claim pair.gains(rights.between(0, both.own.end))
+    == pair.gains(rights.between(0, passed.own.end)) + pair.gains(both.stretch(pair.right))
+
+  model.split(lefts, 0, both.other.start, both.other.end)
+  model.split(rights, 0, both.own.start, both.own.end)
+}
+
+proof fn left_is_counted<K: Equal + Copy, F: Form<K>>(
+  pair: Pair<K, F>,
+  entries: [Held],
+  name: Name<K>,
+) {
+  spec before = pair.left.keys.contents(entries)
+  spec after = pair.left.keys.contents(pair.from_left(entries))
+
+  decreases entries.size
+
+  claim copies_in(after, name) == copies_in(before, name)
+  claim if copies_in(before, name) == 1 {
+    count_in(after, name) == pair.way.exact(count_in(before, name), pair.right.count_of(name))
+  }
+
+  if entries.size > 0 {
+    rest = entries[..entries.size - 1]
+    left_is_counted(pair, rest, name)
+    naming.no_copy_counts_nothing(pair.left.keys.contents(rest), name)
+    naming.no_copy_counts_nothing(pair.left.keys.contents(pair.from_left(rest)), name)
+    prove entries == rest + [entries[entries.size - 1]]
+  }
+}
+
+// How much each right entry adds to its key's count on the left.
+spec fn Pair.rises(self, entries: [Held]) -> [Counted<K>] {
+  entries.map(held => Counted {
+    name: @right.keys.name(held),
+    count: @gain(held) + held.content.count,
+  })
+}
+
+proof fn right_is_counted<K: Equal + Copy, F: Form<K>>(
+  pair: Pair<K, F>,
+  own_keys: Keys<K, F>,
+  entries: [Held],
+  name: Name<K>,
+) {
+  spec before = pair.right.keys.contents(entries)
+  spec after = pair.left.keys.contents(pair.from_right(entries))
+  spec count = pair.left.count_of(name)
+
+  require pair.has_keys(own_keys),
+    has_no_zero(entries),
+    every held in entries { held.content.id >= 0 }
+  decreases entries.size
+
+  claim copies_in(after, name) == if count == 0 { copies_in(before, name) } else { 0 }
+  claim count_in(after, name) == if count == 0 { count_in(before, name) } else { 0 }
+  claim if copies_in(before, name) == 0 { count_in(pair.rises(entries), name) == 0 }
+  claim if copies_in(before, name) == 1 {
+    count_in(pair.rises(entries), name) == pair.way.exact(count, count_in(before, name)) - count
+  }
+
+  claim naming.total_in(pair.rises(entries)) == total_of(entries) + pair.gains(entries)
+  claim has_no_zero(pair.from_right(entries))
+
+  if entries.size > 0 {
+    rest = entries[..entries.size - 1]
+    last = entries[entries.size - 1]
+    right_is_counted(pair, own_keys, rest, name)
+    naming.no_copy_counts_nothing(pair.right.keys.contents(rest), name)
+    prove entries == rest + [last]
+    prove pair.from_right(entries) == pair.from_right(rest) + pair.fresh(last)
+    prove identical(
+      pair.left.keys.name(last.with_id(last.content.id + pair.id_offset)),
+      pair.right.keys.name(last),
+    )
+  }
+}
+
+// Whether the left store has its own keys and then the right one's.
+spec fn Pair.has_keys(self, own_keys: Keys<K, F>) -> Bool {
+  identical(@left.keys.list, own_keys.list + @right.keys.list)
+    and @id_offset == if F.is_listed { own_keys.list.size } else { 0 }
+}
+
+proof fn all_is_swept<K: Equal + Copy, F: Form<K>>(
+  pair: Pair<K, F>,
+  own_keys: Keys<K, F>,
+  both: Sweep,
+  entries: [Held],
+) {
+  spec contents = pair.left.keys.contents(entries)
+
+  require pair.is_valid(),
+    pair.has_keys(own_keys),
+    both.is_on(pair.right, pair.left),
+    both.own.limit == gap
+  require is_permutation(entries, pair.swept(both))
+
+  claim has_no_zero(entries)
+  claim total_of(entries)
+    == pair.left.slots.total
+      + pair.right.slots.total
+      + pair.gains(pair.right.slots.slots().between(0, both.own.end))
+  claim every name: Name<K> {
+    copies_in(contents, name) <= Int(is_whole<K, F>(name))
+      and count_in(contents, name)
+        == pair.way.exact(pair.left.count_of(name), pair.right.count_of(name))
+  }
+
+  (lefts, rights) = (pair.left.slots.entries(), pair.right.slots.entries())
+  (raised, fresh) = (pair.from_left(lefts), pair.from_right(rights))
+  model.ends_by(pair.left.slots.slots(), both.other.end)
+  model.ends_by(pair.right.slots.slots(), both.own.end)
+  storing.counts_are_positive(pair.left)
+  storing.counts_are_positive(pair.right)
+  prove every end in 0..pair.right.slots.hashes.size + 1 {
+    every held in pair.right.slots.slots().between(0, end) { held.content.id >= 0 }
+  }
+
+  right_is_counted(pair, own_keys, rights, Name<K> { hash: 0, extra: 0, id: 0, key: none })
+  prove has_no_zero(raised)
+  model.joined(entries, raised, fresh)
+  permutation_map(entries, raised + fresh, held => pair.left.keys.counted(held))
+  naming.tallies_join(contents, pair.left.keys.contents(raised), pair.left.keys.contents(fresh))
+  risen = pair.left.contents() + pair.rises(rights)
+  naming.tallies_join(risen, pair.left.contents(), pair.rises(rights))
+  prove every name: Name<K> {
+    copies_in(contents, name) <= Int(is_whole<K, F>(name))
+      and count_in(contents, name)
+        == pair.way.exact(pair.left.count_of(name), pair.right.count_of(name))
+      and count_in(contents, name) == count_in(risen, name)
+  } by {
+    left_is_counted(pair, lefts, name)
+    right_is_counted(pair, own_keys, rights, name)
+    naming.no_copy_counts_nothing(pair.left.keys.contents(raised), name)
+  }
+
+  naming.totals_compare(contents, risen)
+  naming.totals_compare(risen, contents)
+  prove total_of(entries) == naming.total_in(contents)
+}
