@@ -8,8 +8,9 @@ import ./hashing { hash_of }
 import ./listing
 import ./matching
 import ./merging
+import ./naming { Name, has_plain_equality }
 import ./slots { gap }
-import ./storing { Print, Store }
+import ./storing { Print, Store, counts_are_positive, name_of }
 
 // A type can be a bag's key if it has a line such as
 //
@@ -30,29 +31,82 @@ pub type Entries<K: Hashed> = listing.Entries<K, K.Form>
 
 // A set of keys, each with a count above zero.
 pub type Bag<K: Hashed> { stored: Store<K, K.Form> }
+  // No count is zero, no gap hides a key, no key is in two slots, and the size and total are right.
+  claim if has_plain_keys<K>() { @stored.is_valid() and has_only_keys(@stored) }
   tested claim @stored.is_sound()
 
-pub fn Bag.new() -> Bag<K> { Bag { stored: Store.new() } }
+// What the proved claims need of a type: two keys are `==`, and look the same to a bag, only if
+// they're the same value. proved.stet shows this of the built-in types. The tested claims hold for
+// a type with its own test for `==` too.
+pub spec fn has_plain_keys<K: Hashed>() -> Bool {
+  has_plain_equality<K>()
+    and (every key: K { hash_of(key) returns _ })
+    and every a: K, b: K { identical(name(a), name(b)) == (a == b) }
+}
+
+spec fn name<K: Hashed>(key: K) -> Name<K> { name_of(hash_of(key), key) }
+
+// Whether each entry is one that some key would find.
+spec fn has_only_keys<K: Hashed>(stored: Store<K, K.Form>) -> Bool {
+  every held: Name<K> {
+    stored.count_of(held) == 0 or any key: K { identical(name(key), held) }
+  }
+}
+
+// The count that's stored for a key, in whichever slot. `count` is proved to find it.
+pub spec fn Bag.count_of(self, key: K) -> Int { @stored.count_of(name(key)) }
+
+pub fn Bag.new() -> Bag<K> {
+  claim if has_plain_keys<K>() { result.size() == 0 and result.total() == 0 }
+  claim if has_plain_keys<K>() {
+    every key: K { result.count_of(key) == 0 }
+  }
+
+  Bag { stored: Store.new() }
+}
 
 const batch_size = 16
 
 // Counts how often each key comes up.
 pub fn Bag.of(keys: [K]) -> Bag<K> {
-  var bag = Bag<K>.new()
-  var prints = [Print<K.Form>.blank(); batch_size]
-  for batch in keys.chunks(batch_size) {
-    // A large table's cache misses overlap if a whole batch is asked for first.
-    for at, key in batch {
-      prints[at] = hash_of(key)
-      bag.stored.slots.prefetch(prints[at].hash)
-    }
-
-    for at, key in batch {
-      bag.stored.add(prints[at], key, 1) catch _ { panic("a slice's size fits in an Int") }
-    }
+  claim if has_plain_keys<K>() { result.total() == keys.size }
+  claim if has_plain_keys<K>() {
+    every key: K { result.count_of(key) == keys.count(each => each == key) }
   }
 
-  bag
+  var stored = Store<K, K.Form>.new()
+  var prints = [Print<K.Form>.blank(); batch_size], start: Size = 0
+  while start < keys.size {
+    invariant start <= keys.size
+    invariant if has_plain_keys<K>() { has_counted(stored, keys[..start]) }
+
+    // A large table's cache misses overlap if a whole batch is asked for first.
+    batch = keys[start..min(start + batch_size, keys.size)]
+    for at, key in batch {
+      invariant every k in 0..at { identical(hash_of(batch[k]), prints[k]) }
+
+      prints[at] = hash_of(key)
+      stored.slots.prefetch(prints[at].hash)
+    }
+
+    for at, key in batch {
+      invariant if has_plain_keys<K>() { has_counted(stored, keys[..start + at]) }
+
+      stored.add(prints[at], key, 1) catch _ { panic("a slice's size fits in an Int") }
+      prove identical(name(key), name_of(prints[at], key))
+      prove identical(keys[..start + at + 1], keys[..start + at] + [key])
+    }
+
+    start += batch.size
+  }
+
+  Bag { stored }
+}
+
+spec fn has_counted<K: Hashed>(stored: Store<K, K.Form>, keys: [K]) -> Bool {
+  stored.is_valid() and has_only_keys(stored) and stored.slots.total == keys.size and every key: K {
+    stored.count_of(name(key)) == keys.count(each => each == key)
+  }
 }
 
 // The number of different keys.
@@ -69,21 +123,45 @@ pub fn Bag.total(self) -> i128 { @stored.slots.total }
 pub fn Bag.entries(self) -> Entries<K> { listing.entries(@stored) }
 
 // Returns 0 for a key that isn't in the bag.
-pub fn Bag.count(self, key: K) -> Count { @stored.count(hash_of(key), key) }
+pub fn Bag.count(self, key: K) -> Count {
+  claim if has_plain_keys<K>() { result == @count_of(key) }
 
-pub fn Bag.has(self, key: K) -> Bool { @count(key) > 0 }
+  @stored.count(hash_of(key), key)
+}
+
+pub fn Bag.has(self, key: K) -> Bool {
+  claim if has_plain_keys<K>() { result == (@count_of(key) > 0) }
+
+  @count(key) > 0
+}
 
 // Raises a key's count. The key is copied only if it's new. If this fails, nothing has changed.
 pub fn Bag.add(edit self, key: K, count: Count = 1) fails Overflow {
   from key
-  tested claim if succeeds { @count(key) == (old self).count(key) + count }
-  tested claim if fails { identical(self, old self) }
+  claim if fails { identical(self, old self) }
+  claim if has_plain_keys<K>() { fails == ((old self).count_of(key) + count >= 1 << 63) }
+  claim if has_plain_keys<K>() and succeeds {
+    @total() == (old self).total() + count and every other: K {
+      @count_of(other) == (old self).count_of(other) + if other == key { count } else { 0 }
+    }
+  }
 
+  tested claim if succeeds { @count(key) == (old self).count(key) + count }
+
+  proof if has_plain_keys<K>() { counts_are_positive(@stored) }
   @stored.add(hash_of(key), key, count)
 }
 
 // Lowers a key's count, stopping at zero, and returns how many were removed.
 pub fn Bag.remove(edit self, key: K, count: Count = 1) -> ignorable Count {
+  claim if has_plain_keys<K>() {
+    result == min(count, (old self).count_of(key))
+      and @total() == (old self).total() - result
+      and every other: K {
+        @count_of(other) == (old self).count_of(other) - if other == key { result } else { 0 }
+      }
+  }
+
   tested claim result == min(count, (old self).count(key))
   tested claim @count(key) == (old self).count(key) - result
 
@@ -96,16 +174,32 @@ pub fn Bag.remove(edit self, key: K, count: Count = 1) -> ignorable Count {
 // `all = all.sum(few)` usually takes time in proportion to `few`.
 pub fn Bag.sum(take self, other: Bag<K>) -> Bag<K> fails Overflow {
   claim never uses hash_of
+  claim if has_plain_keys<K>() {
+    fails == any key: K { @count_of(key) + other.count_of(key) >= 1 << 63 }
+  }
+
+  claim if has_plain_keys<K>() and succeeds {
+    every key: K { result.count_of(key) == @count_of(key) + other.count_of(key) }
+  }
+
   tested claim if succeeds { follows(result, self, other, (a, b) => a + b) }
   tested claim fails == @entries().any(((key, count)) => count + other.count(key) >= 1 << 63)
 
-  Bag { stored: merging.merge(@stored, other.stored, counts.Sum {}) }
+  stored = merging.merge(@stored, other.stored, counts.Sum {})
+  proof if has_plain_keys<K>() { counts_are_positive(stored) }
+  Bag { stored }
 }
 
 // Returns a bag in which each key has the larger of its two counts. It takes this bag as `sum`
 // does.
 pub fn Bag.union(take self, other: Bag<K>) -> Bag<K> {
   claim never uses hash_of
+  claim if has_plain_keys<K>() {
+    every key: K {
+      result.count_of(key) == max(@count_of(key), other.count_of(key))
+    }
+  }
+
   tested claim follows(result, self, other, (a, b) => max(a, b))
 
   Bag { stored: merging.merge(@stored, other.stored, counts.Union {}) }
@@ -114,6 +208,12 @@ pub fn Bag.union(take self, other: Bag<K>) -> Bag<K> {
 // Returns a bag in which each key has the smaller of its two counts.
 pub fn Bag.intersection(self, other: Bag<K>) -> Bag<K> {
   claim never uses hash_of
+  claim if has_plain_keys<K>() {
+    every key: K {
+      result.count_of(key) == min(@count_of(key), other.count_of(key))
+    }
+  }
+
   tested claim follows(result, self, other, (a, b) => min(a, b))
 
   Bag { stored: matching.intersection(@stored, other.stored) }
@@ -122,6 +222,12 @@ pub fn Bag.intersection(self, other: Bag<K>) -> Bag<K> {
 // Returns a bag with this one's counts less the other's, stopping at zero.
 pub fn Bag.difference(self, other: Bag<K>) -> Bag<K> {
   claim never uses hash_of
+  claim if has_plain_keys<K>() {
+    every key: K {
+      result.count_of(key) == max(@count_of(key) - other.count_of(key), 0)
+    }
+  }
+
   tested claim follows(result, self, other, (a, b) => max(a - b, 0))
 
   Bag { stored: matching.difference(@stored, other.stored) }
@@ -130,8 +236,13 @@ pub fn Bag.difference(self, other: Bag<K>) -> Bag<K> {
 // Whether this bag has each key at least as often as the other does. For one key, use `has`.
 pub fn Bag.contains(self, other: Bag<K>) -> Bool {
   claim never uses hash_of
+  claim if has_plain_keys<K>() {
+    result == every key: K { @count_of(key) >= other.count_of(key) }
+  }
+
   tested claim result == other.entries().all(((key, count)) => @count(key) >= count)
 
+  proof if has_plain_keys<K>() { counts_are_positive(@stored) }
   matching.contains(@stored, other.stored)
 }
 
@@ -139,6 +250,9 @@ pub fn Bag.contains(self, other: Bag<K>) -> Bool {
 Bag<K> is Equal {
   fn equals(self, other: Self) -> Bool {
     claim never uses hash_of
+    claim if has_plain_keys<K>() {
+      result == every key: K { @count_of(key) == other.count_of(key) }
+    }
 
     matching.have_same_counts(@stored, other.stored)
   }

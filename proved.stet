@@ -1,9 +1,10 @@
 // Claims about several operations together, and the types of key that generic code is proved for.
 import ./cells { Cell, Id }
 import ./counts { Count }
-import ./hashbag { Bag, Hashed }
+import ./hashbag { Bag, Hashed, has_plain_keys }
 import ./hashing { hash_of }
 import ./numbers { Scrambled, Whole, unscramble_undoes_mix }
+import ./storing { name_of }
 import ./words { Word, spelled_print, spelling_determines_text }
 
 fn combine_every_way<K: Hashed>(left: Bag<K>, right: Bag<K>) -> Bool {
@@ -102,4 +103,26 @@ pub proof fn texts_are_told_apart(
   prove a_cell.extra == hash_of(a).cell.extra and b_cell.extra == hash_of(b).cell.extra
   prove if spelled_print(a) is none { not Word.is_plainly_same(a_cell, b_cell) }
   prove if spelled_print(b) is none { not Word.is_plainly_same(a_cell, b_cell) }
+}
+
+// The condition on a bag's claims holds for the built-in types, and for a plain record.
+pub proof fn keys_are_plain() {
+  claim has_plain_keys<Int>()
+    and has_plain_keys<u64>()
+    and has_plain_keys<i32>()
+    and has_plain_keys<u32>()
+  claim has_plain_keys<Text>()
+  claim has_plain_keys<i16>()
+    and has_plain_keys<u16>()
+    and has_plain_keys<i8>()
+    and has_plain_keys<u8>()
+  claim has_plain_keys<Bool>() and has_plain_keys<Char>() and has_plain_keys<Str>()
+  claim has_plain_keys<(Int, Text)>() and has_plain_keys<List<Int>>() and has_plain_keys<OwnKey>()
+
+  integers_are_told_apart(0, 0)
+  prove every a: Text, b: Text {
+    identical(name_of(hash_of(a), a), name_of(hash_of(b), b)) == (a == b)
+  } by {
+    if hash_of(a).hash == hash_of(b).hash { texts_are_told_apart(a, b, 0, 0, 0, 0) }
+  }
 }
