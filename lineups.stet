@@ -55,6 +55,7 @@ inline fn store(edit items: [u32], at: Size, item_for: fn(Int) -> u32) {
 // Returns a bit for each hash in a row, which is set if it's below `limit`.
 pub inline fn lanes_below(hashes: [u32], at: Size, limit: u32) -> u32 {
   require at + lanes <= hashes.size
+  claim result < 1 << lanes
   claim every k in 0..64 { has_bit(result, k) == (k < lanes and hashes[at + k] < limit) }
 
   row = load(hashes, at)

@@ -13,11 +13,11 @@ const block_size = 32
 
 pub type Entries<K: Equal + Copy, F: Form<K>> {
   stored: read Store<K, F>,
-  at: Int,  // What's left of the current block is from here to `block_end`.
-  block_end: Int,
+  at: Size,  // What's left of the current block is from here to `block_end`.
+  block_end: Size,
   counter: u64,
-  counter_bits: Int,
-}
+  counter_bits: Int where 1 <= it <= 48,
+} where block_end <= stored.slots.hashes.size
 
 pub fn entries<K: Equal + Copy, F: Form<K>>(stored: Store<K, F>) -> Entries<K, F> {
   last_block = (stored.slots.hashes.size - 1) / block_size
@@ -28,6 +28,8 @@ pub fn entries<K: Equal + Copy, F: Form<K>>(stored: Store<K, F>) -> Entries<K, F
 pub Entries<K, F> is Iterator {
   fn next(edit self) -> (read K, Count)? {
     loop {
+      decreases (1 << 48) - min(@counter, 1 << 48)
+
       while @at < @block_end {
         at = @at
         @at += 1

@@ -186,6 +186,7 @@ fn shared_by_sweeping<K: Equal + Copy, F: Form<K>>(
   spec var passed = 0
   while both.advance(smaller, larger) {
     decreases gap - both.own.limit
+    invariant both.is_inside(smaller.slots, larger.slots)
     invariant kept.hashes.size == kept.cells.items.size
     invariant if is_fit {
       both.is_on(smaller, larger)
@@ -260,6 +261,7 @@ fn difference_by_sweeping<K: Equal + Copy, F: Form<K>>(
     spec swept = left.slots.slots().between(0, passed)
 
     decreases gap - both.own.limit
+    invariant both.is_inside(left.slots, right.slots)
     invariant kept.hashes.size == kept.cells.items.size
     invariant if is_fit {
       both.is_on(left, right)
@@ -347,6 +349,7 @@ fn contains_by_sweeping<K: Equal + Copy, F: Form<K>>(
   var both = Sweep.new(part.slots.hashes.size + whole.slots.hashes.size)
   while both.advance(part, whole) {
     decreases gap - both.own.limit
+    invariant both.is_inside(part.slots, whole.slots)
     invariant if is_fit {
       both.is_on(part, whole) and fits_between(part, whole, 0, both.own.end)
     }

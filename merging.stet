@@ -205,6 +205,7 @@ fn sweep<K: Equal + Copy, F: Form<K>, R: Rule>(
   spec var passed = both
   while both.advance(right, left) {
     decreases gap - both.own.limit
+    invariant both.is_inside(right.slots, left.slots)
     invariant if is_fit {
       both.is_on(right, left)
         and passed.own == both.own

@@ -8,16 +8,26 @@ import ./storing { name_of }
 import ./words { Word, spelled_print, spelling_determines_text }
 
 fn combine_every_way<K: Hashed>(left: Bag<K>, right: Bag<K>) -> Bool {
+  var entries = left.entries()
   left.sum(right).contains(left.union(right))
     and left.intersection(right) == left.difference(left.difference(right))
-    and left.entries().count() == left.size()
+    and (entries.next() is none) == left.is_empty()
 }
 
-// The prover can only follow a form's code where it knows the type of the keys. So these combine
-// bags of one type for each form.
-pub fn combine_numbers(left: Bag<Int>, right: Bag<Int>) -> Bool { combine_every_way(left, right) }
+fn use_every_way<K: Hashed>(keys: [K], key: K) -> Bool {
+  var bag = Bag.of(keys)
+  bag.add(key)
+  bag.remove(key)
+  bag.has(key) == keys.has(key) and combine_every_way(bag, Bag.new())
+}
 
-pub fn combine_words(left: Bag<Text>, right: Bag<Text>) -> Bool { combine_every_way(left, right) }
+// Generic code is proved for a type about which nothing is known but its traits. These have it
+// proved on each form's own code as well.
+pub fn use_numbers(keys: [Int], key: Int) -> Bool { use_every_way(keys, key) }
+
+pub fn use_words(keys: [Text], key: Text) -> Bool { use_every_way(keys, key) }
+
+pub fn use_own_keys(keys: [OwnKey], key: OwnKey) -> Bool { use_every_way(keys, key) }
 
 // Stands for any type of a caller's own, since generic code can't tell one from another.
 pub data OwnKey { id: u64 }

@@ -144,7 +144,12 @@ inline fn Table.seek_from(self, start: Int, hash: u32) -> Int {
   claim @hashes[result] >= hash and every at in start..result { @hashes[at] < hash }
 
   var at = start
-  while @hashes[at] < hash { at += 1 }
+  while @hashes[at] < hash {
+    invariant start <= at <= @hashes.size - margin
+
+    at += 1
+  }
+
   at
 }
 
@@ -159,7 +164,7 @@ pub spec fn Table.is_place_for(self, hash: u32, at: Int) -> Bool {
 // Returns the wanted entry's slot and true, or else the slot where it belongs and false.
 pub inline fn Table.search(self, hash: u32, is_wanted: fn(Cell<X>) -> Bool) -> (Int, Bool) {
   require hash != gap
-  claim 0 <= result.0 <= @hashes.size - margin
+  claim 0 <= result.0 <= @hashes.size - margin - Int(result.1)
   claim if result.1 {
     @hashes[result.0] == hash and is_wanted(@cells.items[result.0])
   }
@@ -173,7 +178,8 @@ pub inline fn Table.search(self, hash: u32, is_wanted: fn(Cell<X>) -> Bool) -> (
   @cells.items.prefetch(@home(hash))
   var at = @seek(hash)
   while @hashes[at] == hash {
-    invariant @scale.exact_home(hash) <= at <= @hashes.size - margin
+    invariant 0 <= at <= @hashes.size - margin
+    invariant @scale.exact_home(hash) <= at
     invariant every i in @scale.exact_home(hash)..at {
       @hashes[i] < hash or (@hashes[i] == hash and not is_wanted(@cells.items[i]))
     }
@@ -268,7 +274,7 @@ inline fn Table.shift_in(edit self, at: Int, hash: Hash, cell: Cell<X>, count: C
   edit cells = @cells.items[..hashes.size]
   var end = at, moving: u32 = hash, moving_cell = cell.with_low_count(count)
   while moving != gap {
-    invariant at <= end <= hashes.size - margin + Int(moving == gap)
+    invariant at + Int(moving == gap) <= end <= hashes.size - margin + Int(moving == gap)
     invariant end > hashes.size - margin or hashes[hashes.size - margin] == gap
     invariant moving == if end == at { hash } else { (old @hashes)[end - 1] }
     invariant identical(
@@ -322,9 +328,10 @@ pub fn Table.insert_all(edit self, entries: [Entry<X>]) {
 
   spec first = @slots()
   proof if is_fit { all_are_sorted(self) }
+  first_size = @hashes.size
   var carried = Deque<Entry<X>>(), done: Size = 0, at: Size = 0
   while done < entries.size or not carried.is_empty() {
-    decreases entries.size - done + carried.size + max(old @hashes.size - at, 0)
+    decreases entries.size - done + carried.size + max(first_size - at, 0)
     invariant done <= entries.size and at <= @hashes.size - margin
     invariant @hashes.size == @cells.items.size and @hashes.size >= old @hashes.size
     invariant every i in max(at, old @hashes.size)..@hashes.size { @hashes[i] == gap }
@@ -349,7 +356,7 @@ pub fn Table.insert_all(edit self, entries: [Entry<X>]) {
     spec before = Slots { hashes: @hashes, cells: @cells }
     spec was_carried = carried.items()
     proof if is_fit { grown(first, ungrown, before, @scale, at, was_carried) }
-    if @hashes[at] != gap {
+    if at < first_size and @hashes[at] != gap {
       carried.push_back(Entry {
         hash: @hashes[at],
         cell: @cells.items[at],
@@ -842,7 +849,7 @@ pub fn Layout.place_all(edit self, lineup: Lineup, cells: Cells<X>, start: Size)
 
 // Places entries until the cleared slots run out, and returns how many that was.
 simd fn Layout.place_narrow(edit self, lineup: Lineup, source: Cells<X>, start: Size) -> Size {
-  require margin <= @hashes.size
+  require margin <= @hashes.size and start <= source.items.size
   proved require source.is_narrow() and @cells.is_narrow()
   claim result <= lineup.size
   claim if (old self).can_take(lineup) { @has_taken(old self, lineup, source, start, result) }
@@ -923,6 +930,8 @@ pub fn Table.is_sound(self) -> Bool {
 // An entry that's past its home directly follows another, whose hash is no larger. So no gap hides
 // it from a search, and the entries are sorted.
 fn Table.is_sound_at(self, at: Int) -> Bool {
+  require 0 <= at < @hashes.size
+
   home = @home(@hashes[at])
   @cells.count(at) > 0 and home <= at and (at == home or @hashes[at - 1] <= @hashes[at])
 }

@@ -5,6 +5,7 @@ import ./cells { Cell, Extra }
 import ./counts
 import ./counts { Count, Overflow, Way }
 import ./keys { Form, Keys, is_whole, name_for, names_are_kept }
+import ./lineups { lanes }
 import ./model
 import ./model { Held }
 import ./naming
@@ -89,7 +90,8 @@ pub spec fn Store.is_answer(self, name: Name<K>, at: Int, is_found: Bool) -> Boo
 }
 
 inline fn Store.search(self, print: Print<F>, key: K) -> (Int, Bool) {
-  claim 0 <= result.0 < @slots.hashes.size
+  claim 0 <= result.0 and result.0 + lanes <= @slots.hashes.size
+  claim if result.1 { result.0 + lanes < @slots.hashes.size }
   claim if @is_valid() { @is_answer(name_of(print, key), result.0, result.1) }
 
   proof if @is_valid() { slots_are_counted(self) }
@@ -238,6 +240,8 @@ pub inline fn Store.probe(self, other: Store<K, F>, edit walk: Walk) -> (Size, I
 
 // Returns the key of the entry in a slot.
 pub fn Store.key(self, at: Int) -> read K {
+  require 0 <= at < @slots.hashes.size
+
   F.key(@keys.list, @slots.hashes[at], @slots.cells.items[at])
 }
 

@@ -169,19 +169,22 @@ pub spec fn Sweep.stretch<K: Equal + Copy, F: Form<K>>(self, own: Store<K, F>) -
   own.slots.slots().between(@own.start, @own.end)
 }
 
+// Whether a whole row can be read from the end of each stretch.
+pub inline fn Sweep.is_inside<X: Extra>(self, own: Table<X>, other: Table<X>) -> Bool {
+  @own.end + lanes <= own.hashes.size and @other.end + lanes <= other.hashes.size
+}
+
 // Moves on to the next stretch of both stores, or returns false at their end.
 pub fn Sweep.advance<K: Equal + Copy, F: Form<K>>(
   edit self,
   own: Store<K, F>,
   other: Store<K, F>,
 ) -> Bool {
+  require @is_inside(own.slots, other.slots)
+  claim if result { @is_inside(own.slots, other.slots) }
   claim if result { @own.limit > old @own.limit }
   claim if result { @is_counted() and @entries.is_ended() }
   claim if result { @entries.size + lanes <= @partners.size }
-  claim if result {
-    @own.end <= own.slots.hashes.size and @other.end <= other.slots.hashes.size
-  }
-
   claim if (old self).is_on(own, other) {
     if result {
       @own.start == old @own.end and @other.start == old @other.end and @is_matched(own, other)
