@@ -9,7 +9,6 @@ import ./listing
 import ./matching
 import ./merging
 import ./naming { Name, has_plain_equality }
-import ./slots { gap }
 import ./storing { Print, Store, counts_are_positive, name_of }
 
 // A type can be a bag's key if it has a line such as
@@ -33,11 +32,10 @@ pub type Entries<K: Hashed> = listing.Entries<K, K.Form>
 pub type Bag<K: Hashed> { stored: Store<K, K.Form> }
   // No count is zero, no gap hides a key, no key is in two slots, and the size and total are right.
   claim if has_plain_keys<K>() { @stored.is_valid() and has_only_keys(@stored) }
-  tested claim @stored.is_sound()
 
-// What the proved claims need of a type: two keys are `==`, and look the same to a bag, only if
-// they're the same value. proved.stet shows this of the built-in types. The tested claims hold for
-// a type with its own test for `==` too.
+// What the proved claims need of a type: every key can be hashed, and two keys are `==`, and look
+// the same to a bag, just when they're the same value. proved.stet shows this of the built-in
+// types.
 pub spec fn has_plain_keys<K: Hashed>() -> Bool {
   has_plain_equality<K>()
     and (every key: K { hash_of(key) returns _ })
@@ -146,8 +144,6 @@ pub fn Bag.add(edit self, key: K, count: Count = 1) fails Overflow {
     }
   }
 
-  tested claim if succeeds { @count(key) == (old self).count(key) + count }
-
   proof if has_plain_keys<K>() { counts_are_positive(@stored) }
   @stored.add(hash_of(key), key, count)
 }
@@ -161,9 +157,6 @@ pub fn Bag.remove(edit self, key: K, count: Count = 1) -> ignorable Count {
         @count_of(other) == (old self).count_of(other) - if other == key { result } else { 0 }
       }
   }
-
-  tested claim result == min(count, (old self).count(key))
-  tested claim @count(key) == (old self).count(key) - result
 
   @stored.remove(hash_of(key), key, count)
 }
@@ -182,9 +175,6 @@ pub fn Bag.sum(take self, other: Bag<K>) -> Bag<K> fails Overflow {
     every key: K { result.count_of(key) == @count_of(key) + other.count_of(key) }
   }
 
-  tested claim if succeeds { follows(result, self, other, (a, b) => a + b) }
-  tested claim fails == @entries().any(((key, count)) => count + other.count(key) >= 1 << 63)
-
   stored = merging.merge(@stored, other.stored, counts.Sum {})
   proof if has_plain_keys<K>() { counts_are_positive(stored) }
   Bag { stored }
@@ -200,8 +190,6 @@ pub fn Bag.union(take self, other: Bag<K>) -> Bag<K> {
     }
   }
 
-  tested claim follows(result, self, other, (a, b) => max(a, b))
-
   Bag { stored: merging.merge(@stored, other.stored, counts.Union {}) }
 }
 
@@ -213,8 +201,6 @@ pub fn Bag.intersection(self, other: Bag<K>) -> Bag<K> {
       result.count_of(key) == min(@count_of(key), other.count_of(key))
     }
   }
-
-  tested claim follows(result, self, other, (a, b) => min(a, b))
 
   Bag { stored: matching.intersection(@stored, other.stored) }
 }
@@ -228,8 +214,6 @@ pub fn Bag.difference(self, other: Bag<K>) -> Bag<K> {
     }
   }
 
-  tested claim follows(result, self, other, (a, b) => max(a - b, 0))
-
   Bag { stored: matching.difference(@stored, other.stored) }
 }
 
@@ -239,8 +223,6 @@ pub fn Bag.contains(self, other: Bag<K>) -> Bool {
   claim if has_plain_keys<K>() {
     result == every key: K { @count_of(key) >= other.count_of(key) }
   }
-
-  tested claim result == other.entries().all(((key, count)) => @count(key) >= count)
 
   proof if has_plain_keys<K>() { counts_are_positive(@stored) }
   matching.contains(@stored, other.stored)
@@ -255,22 +237,5 @@ Bag<K> is Equal {
     }
 
     matching.have_same_counts(@stored, other.stored)
-  }
-}
-
-// Whether each key of the three bags has the count in `made` that the rule gives it.
-spec fn follows<K: Hashed>(
-  made: Bag<K>,
-  left: Bag<K>,
-  right: Bag<K>,
-  rule: fn(Int, Int) -> Int,
-) -> Bool {
-  every bag in [made, left, right] {
-    every at in 0..bag.stored.slots.hashes.size {
-      if bag.stored.slots.hashes[at] != gap {
-        key = bag.stored.key(at)
-        made.count(key) == rule(left.count(key), right.count(key))
-      }
-    }
   }
 }

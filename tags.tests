@@ -15,8 +15,8 @@ pub Tag is Hashed {
       :three_hashes => id % 3
       :one_hash => 7
       :at_front => landing_at(id)
-      :at_back => landing_at(last_hash - id)
-      :both_ends => landing_at(if id % 2 == 0 { id / 4 } else { last_hash - id / 4 })
+      :at_back => landing_at(last_hash -% id)
+      :both_ends => landing_at(if id % 2 == 0 { id / 4 } else { last_hash -% id / 4 })
     }
   }
 }
@@ -24,6 +24,6 @@ pub Tag is Hashed {
 const last_hash: u64 = (1 << 32) - 1
 
 // Undoes the bag's scrambling, so that the table stores `hash`.
-fn landing_at(hash: u64) -> u64 { unscramble(hash << 32) }
+fn landing_at(hash: u64) -> u64 { unscramble(hash <<% 32) }
 
 test "unscramble undoes the scrambling" (n: u64) { expect splitmix.mix(unscramble(n)) == n }

@@ -33,6 +33,8 @@ fn expect_steps<K: Hashed + Key + Owned>(steps: [Step], key_for: fn(Int) -> K) {
         if twins[left].combine(way, twins[right]) is some(made) { twins[at] = made }
       }
     }
+
+    for twin in twins { expect twin.bag.stored.is_sound() }
   }
 
   for twin in twins { twin.expect_same() }
