@@ -128,28 +128,48 @@ The gain is in combining bags. At 30,000 keys, that's from about as fast as with
 as fast, and counting takes about three times as long.
 
 ## What's proved, and what's tested
-Proved:
-- The arithmetic on one key's two counts is exact for a sum, a union, an intersection and a
-  difference, and adding them fails only if the answer is too large for an Int. Pairing each key
-  with its counts, and storing the answer, are only tested.
-- `sum`, `union`, `intersection`, `difference` and `contains` never call `hash_of`, which is how `add`,
-  `remove` and `count` hash a key.
-- An intersection never calls the sweep if one bag has over four times as many keys as the other.
-  That probing is quick is only tested.
+Proved, for bags of any size and counts of any size, whichever keys share a hash:
+- `sum`, `union`, `intersection` and `difference` give every key exactly the count that arithmetic
+  does. `Bag.of`, `add` and `remove` change the right count by the right amount, and no other.
+  `add` and `sum` fail just when a count would pass the largest Int, and a failed `add` changes nothing.
+- `count` and `has` find every key that's stored. `contains` and `==` give the right answers.
+- In every bag, no zero count is stored, no key is stored twice, the slots are sorted by hash, and no
+  gap hides a key. `size` is the number of stored keys, and `total` is the sum of their counts.
+- An Int, u64, i32 or u32 is rebuilt from its slot as it went in. Two texts that are compared without
+  being read get the answer that reading them would give.
+- An intersection doesn't sweep if one bag has over four times as many keys as the other. Nor do
+  `small.difference(large)` and `large.contains(small)`.
+- `sum` and `union` don't lay out a first bag again if it has over eight times as many keys as the
+  second, unless the two have at most 64 between them or the first is full. If it's full, the new
+  table is asked for with room for a third more keys.
 
-The last two are proved for Int, Text and `(Int, Int)` keys, which cover the three ways that a bag
-stores them.
+These proofs cover the vector code and the counts that are split at 2^24. They stop here:
+- The first three need keys whose `hash` always returns, and whose `==` is only true of identical
+  values. That's `has_plain_keys` in hashbag.stet. It's proved of the integers, Bool, Char, Text and
+  Str, and of one pair, one List and one record. The last two hold for every type of key.
+- They're about calls that return, so they don't rule out a panic. `stet add` reports 86 guards that
+  are checked at run time. Most are indexes that one list holds into another, and the rest are mostly
+  on totals, and on sizes that no machine could reach. The compiler finds no loop that may not end.
+- None is about time or memory.
 
-The compiler sees to it that combining bags can't change one that the caller still has. Indexes that
-it can't prove safe are checked at run time.
+Checked by the compiler, for every type of key:
+- Combining bags can't change one that the caller still has.
+- Combining and comparing never reach `hash_of`, which is the only way to make a slot's hash. A key's
+  own `hash` is never reached either. That's checked on one record type, which stands for the rest,
+  since generic code can't tell types apart.
 
-Only tested, against plain lists and Maps of counts, with counts of every size, and with keys that are
-spread evenly, share a hash or crowd either end of the table:
-- Whole results have the right counts, and so does a bag after `add` or `remove`. `contains`, `==`,
-  `entries` and `total` give the right answers, and an `add` that fails changes nothing.
-- No zero count is stored, the slots stay sorted, and no gap hides a key.
-- The vector code agrees with a plain filter, sort and search.
-- An integer comes back from its slot as it went in, and texts that share a hash are told apart.
+Only tested:
+- `entries` gives each key once, with its count, and not in hash order.
+- Keys that have their own test for `==` are counted rightly.
+- A bag's memory follows its number of keys.
+- Each call hashes each key that it's given just once.
+- Probing is quick, gathering small bags by `all = all.sum(bag)` or `union` doesn't take quadratic time,
+  and nor does adding one bag's entries to another. test/scale.stet times those on large bags.
 
-test/scale.stet repeats the arithmetic on a million numbers, and on over 100,000 words. It also checks
-that probing is quick, and that adding one bag's entries to another doesn't take quadratic time.
+The tests also compare every operation with plain lists and Maps of counts, with keys that are spread
+evenly, share a hash or crowd either end of the table. test/scale.stet repeats the arithmetic on a
+million numbers, and on over 100,000 words.
+
+To read the proofs, start with the claims in hashbag.stet. model.stet and naming.stet say what a table
+and a bag hold, as plain lists, and the lemmas are in proofs/. `stet doc FILE --code` prints a file
+without its proofs.
