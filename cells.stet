@@ -194,7 +194,6 @@ pub simd fn Cells.extend_by_sources(edit self, other: Cells<X>, start: Size, sou
   first = @items.size
   stretch = other.items[start..]
   for k, source in sources {
-    invariant @items.size == first + k and identical(@items[..first], old @items)
     invariant every j in 0..k {
       sources[j] < stretch.size and identical(@items[first + j], stretch[sources[j]])
     }
@@ -206,7 +205,6 @@ pub simd fn Cells.extend_by_sources(edit self, other: Cells<X>, start: Size, sou
   @high_counts.grow_to(first, 0)
   for k, source in sources {
     invariant @high_counts.size == first + k
-    invariant every i in 0..first { @high_counts[i] << count_bits == (old self).overflow(i) }
     invariant every j in 0..k {
       @high_counts[first + j] << count_bits == other.overflow(start + sources[j])
     }
@@ -224,14 +222,6 @@ pub simd fn Cells.raise_ids(edit self, start: Size, offset: Size) {
   }
 
   for at in start..@items.size {
-    invariant @items.size == old @items.size
-    invariant every i in 0..@items.size {
-      was = (old @items)[i]
-      @items[i].low_count() == was.low_count()
-        and identical(@items[i].extra, was.extra)
-        and @items[i].id() == was.id() + if start <= i < at { offset } else { 0 }
-    }
-
     edit cell = @items[at]
     cell = cell.with_id(cell.id() + offset)
   }
@@ -266,7 +256,6 @@ pub simd fn Cells.set_counts(edit self, start: Size, places: [u32], counts: [Cou
   if @holds_whole(all_bits) { return }
   @high_counts.grow_to(@items.size, 0)
   for k, count in counts {
-    invariant @high_counts.size == @items.size
     invariant every i in 0..@items.size {
       @high_counts[i]
         == (last_count(places, counts, i - start, k) else (old self).overflow(i)) >> count_bits
@@ -306,8 +295,6 @@ pub simd fn Cells.extend_recounted(edit self, cells: [Cell<X>], sources: [u32], 
   first = @items.size
   var all_bits = 0
   for k, count in counts {
-    invariant @items.size == first + k and identical(@items[..first], old @items)
-    invariant all_bits >= 0 and every j in 0..k { counts[j] <= all_bits }
     invariant every j in 0..k {
       sources[j] < cells.size
         and identical(@items[first + j], cells[sources[j]].with_low_count(counts[j]))
@@ -321,7 +308,6 @@ pub simd fn Cells.extend_recounted(edit self, cells: [Cell<X>], sources: [u32], 
   @high_counts.grow_to(first, 0)
   for k, count in counts {
     invariant @high_counts.size == first + k
-    invariant every i in 0..first { @high_counts[i] << count_bits == (old self).overflow(i) }
     invariant every j in 0..k { @high_counts[first + j] == counts[j] >> count_bits }
 
     @high_counts.push(count >> count_bits)

@@ -93,7 +93,6 @@ pub simd fn total(all: [Count]) -> i128 {
     invariant all_bits >= 0 and 0 <= all[..at].sum() <= at * all_bits
     invariant all[..at].sum() >= 1 << 63 or wrapped == all[..at].sum()
 
-    proof mul_monotonic(all_bits, all_bits | count, at)
     wrapped +%= count
     all_bits |= count
   }

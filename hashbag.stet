@@ -224,7 +224,6 @@ pub fn Bag.contains(self, other: Bag<K>) -> Bool {
     result == every key: K { @count_of(key) >= other.count_of(key) }
   }
 
-  proof if has_plain_keys<K>() { counts_are_positive(@stored) }
   matching.contains(@stored, other.stored)
 }
 

@@ -198,8 +198,6 @@ pub fn Keys.picked(self, edit slots: Table<F>) -> Keys<K, F> {
   var list = List<K>()
   list.reserve_exact(ids.size)
   for at, id in ids {
-    invariant are_picked(@list, ids[..at], list)
-
     @prefetch_after(ids, at)
     list.push(@list[id])
   }
@@ -218,8 +216,6 @@ pub fn Keys.tidy(edit self, edit slots: Table<F>) {
   var list = List<K>()
   list.reserve_exact(ids.size)
   for at, id in ids {
-    invariant are_picked(@list, ids[..at], list)
-
     @prefetch_after(ids, at)
     list.push(@list[id])
   }

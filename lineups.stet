@@ -188,7 +188,6 @@ pub simd fn Lineup.gather(edit self, slots: [u32], limit: u32, first_source: u32
 
     row = load(slots, at)
     kept = lanes_where(k => row[k] < limit)
-    prove is_row_mask(slots, limit, at, kept)
     proof row_is_gathered(slots, limit, at, kept)
     order = load(lanes_in[Int(kept)], 0)
     store(edit hashes, size, k => row[Int(order[k] % lanes)])
@@ -277,9 +276,6 @@ inline fn lowest_of(
   taken = lanes_where(k => hashes[k] == lefts[k])
   proof lanes_are_listed(taken)
   prove every k in 0..lanes { has_lane(taken, k) == (lefts[k] <= facing[k]) }
-  prove if rises(lefts) and rises(rights) {
-    every k in 0..lanes { has_lane(taken, k) == (k < taken.count_ones()) }
-  }
 
   proof if rises(lefts) and rises(rights) {
     lanes_are_shared(
@@ -443,7 +439,6 @@ pub simd fn Lineup.merge(edit self, left: Lineup, right: Lineup) {
       zipped(merged, sources)[half..min(2 * half, size)],
       min(second, left.size),
     )
-    prove is_merge(lefts, rights, 0, 0, halves, min(second, left.size))
   }
 
   if 2 * half < size {
@@ -461,7 +456,6 @@ pub simd fn Lineup.merge(edit self, left: Lineup, right: Lineup) {
   proof if is_fit {
     prove @lined() == whole
     merge_is_whole(lefts, rights, whole)
-    prove every k in 0..size { @hashes[k] == whole[k].hash }
   }
 }
 
@@ -540,29 +534,8 @@ pub simd fn Lineup.find_partners(self, other: Lineup, edit found: List<u32>, mea
     source_row = load(sources, j)
     var best = load(partners, i)
     for k in 0..lanes {
-      invariant every lane in k..lanes { best[lane] == partners[i + lane] }
-      invariant every lane in 0..k {
-        at = j + place[lane] % lanes
-        best[lane]
-          == if others[at] == hashes[i + lane] {
-            min(partners[i + lane], sources[at])
-          } else {
-            partners[i + lane]
-          }
-      }
-
       at = Int(place[k] % lanes)
       best[k] = min(best[k], source_row[at] | if facing[at] == row[k] { 0 } else { gap })
-    }
-
-    prove if is_fit {
-      every k in i..min(i + lanes, @size), at in j..min(j + lanes, other.size) {
-        @hashes[k] != other.hashes[at] or best[k - i] != gap
-      }
-    }
-
-    prove if is_fit {
-      every k in i..min(i + lanes, @size) { other.could_partner(@hashes[k], best[k - i]) }
     }
 
     store(edit partners, i, k => best[k])
@@ -624,12 +597,8 @@ pub simd fn Lineup.keep_unpartnered(edit self, found: [u32], source_offset: u32)
   }
 
   proof if (old self).is_in_order() {
-    unpartnered_grows(old self, found, source_offset, old @size, at)
     unpartnered_is_in_order(old self, found, source_offset, old @size)
   }
 
   @end_at(size)
-  prove if (old self).is_in_order() {
-    every k in 0..size { @hashes[k] == wanted[k].hash }
-  }
 }

@@ -87,9 +87,6 @@ inline fn Survivors.push(edit self, hash: u32, cell: Cell<X>, count: Count) {
   @cells.push(cell, count)
   @size += 1
   @total += count
-  proof if @hashes.size == @cells.items.size {
-    model.moved((old self).slots(), @slots(), 0, old @hashes.size, 0)
-  }
 }
 
 // Makes the store of what has survived from `source`.
@@ -313,12 +310,6 @@ simd fn strike_zeros(edit hashes: [u32], places: [u32], rest: [Count]) -> Size {
 
   var struck: Size = 0
   for k, count in rest {
-    invariant struck <= k and hashes.size == old hashes.size
-    invariant every at in 0..hashes.size {
-      hashes[at]
-        == if any i in 0..k { places[i] == at and rest[i] == 0 } { gap } else { (old hashes)[at] }
-    }
-
     hashes[places[k]] |= u32(Int(count == 0)) * gap
     struck += Int(count == 0)
   }
@@ -368,11 +359,7 @@ simd fn exceeds(wanted: [Count], held: [Count]) -> Bool {
   claim result == any k in 0..wanted.size { wanted[k] > held[k] }
 
   var signs = 0
-  for k in 0..wanted.size {
-    invariant (signs < 0) == any i in 0..k { wanted[i] > held[i] }
-
-    signs |= held[k] - wanted[k]
-  }
+  for k in 0..wanted.size { signs |= held[k] - wanted[k] }
 
   signs < 0
 }

@@ -46,8 +46,6 @@ pub proof fn split_at<X: Extra>(slots: Slots<X>, start: Int, at: Int, end: Int) 
   require start <= at < end
   claim slots.between(start, end)
     == slots.between(start, at) + slots.at(at) + slots.between(at + 1, end)
-
-  split(slots, start, at + 1, end)
 }
 
 pub proof fn moved<X: Extra>(before: Slots<X>, after: Slots<X>, start: Int, end: Int, shift: Int) {
@@ -87,8 +85,6 @@ pub proof fn replaced<X: Extra>(before: Slots<X>, after: Slots<X>, at: Int) {
   claim before.entries() == front + before.at(at) + back
   claim after.entries() == front + after.at(at) + back
 
-  moved(before, after, 0, at, 0)
-  moved(before, after, at + 1, size, 0)
   split_at(before, 0, at, size)
   split_at(after, 0, at, size)
 }
@@ -111,11 +107,7 @@ pub proof fn is_listed<X: Extra>(slots: Slots<X>, at: Int) {
   require 0 <= at < slots.hashes.size, slots.hashes[at] != gap
 
   claim place < slots.entries().size and [slots.entries()[place]] == slots.at(at)
-  claim every later in at + 1..slots.hashes.size { place < slots.between(0, later).size } by {
-    split_at(slots, 0, at, later)
-  }
-
-  split_at(slots, 0, at, slots.hashes.size)
+  claim every later in at + 1..slots.hashes.size { place < slots.between(0, later).size }
 }
 
 // Only gaps come between `start` and the slot at `at`.
@@ -123,6 +115,5 @@ pub proof fn skips_to<X: Extra>(slots: Slots<X>, start: Int, at: Int) {
   require 0 <= start <= at <= slots.hashes.size, every i in start..at { slots.hashes[i] == gap }
   claim slots.between(0, at + 1) == slots.between(0, start) + slots.at(at)
 
-  only_gaps(slots, start, at)
   split(slots, 0, start, at)
 }

@@ -33,9 +33,6 @@ pub proof fn is_tallied<K>(all: [Counted<K>], at: Int) {
   require 0 <= at < all.size
   claim copies_in(all, all[at].name) >= 1
   claim if copies_in(all, all[at].name) == 1 { count_in(all, all[at].name) == all[at].count }
-
-  tallies_join(all, [all[at]], all.without(at))
-  no_copy_counts_nothing(all.without(at), all[at].name)
 }
 
 pub proof fn no_copy_counts_nothing<K>(all: [Counted<K>], name: Name<K>) {
@@ -76,7 +73,6 @@ pub proof fn total_is_within<K>(part: [Counted<K>], whole: [Counted<K>], left_ou
   claim total_in(part) - count_in(part, left_out) <= total_in(whole) - count_in(whole, left_out)
 
   one_is_left_out(part, left_out)
-  one_is_left_out(whole, left_out)
   totals_compare(others(part, left_out), others(whole, left_out))
 }
 
@@ -90,7 +86,6 @@ pub proof fn totals_compare<K>(part: [Counted<K>], whole: [Counted<K>]) {
 
   if part.size + whole.size > 0 {
     first = if part.size > 0 { part[0].name } else { whole[0].name }
-    if part.size > 0 { is_tallied(part, 0) } else { is_tallied(whole, 0) }
     one_is_left_out(part, first)
     one_is_left_out(whole, first)
     totals_compare(others(part, first), others(whole, first))

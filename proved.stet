@@ -110,9 +110,6 @@ pub proof fn texts_are_told_apart(
   claim if Word.is_plainly_different(a_cell, b_cell) { a != b }
 
   spelling_determines_text(a, b)
-  prove a_cell.extra == hash_of(a).cell.extra and b_cell.extra == hash_of(b).cell.extra
-  prove if spelled_print(a) is none { not Word.is_plainly_same(a_cell, b_cell) }
-  prove if spelled_print(b) is none { not Word.is_plainly_same(a_cell, b_cell) }
 }
 
 // The condition on a bag's claims holds for the built-in types, and for a plain record.

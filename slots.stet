@@ -89,7 +89,6 @@ fn grow_to<X: Extra>(edit hashes: List<u32>, edit cells: Cells<X>, slots: Int) {
   spec before = Slots { hashes, cells }
   hashes.grow_to(slots, gap)
   cells.grow_to(slots)
-  proof model.moved(before, Slots { hashes, cells }, 0, before.hashes.size, 0)
   proof model.ends_by(Slots { hashes, cells }, before.hashes.size)
 }
 
@@ -208,7 +207,6 @@ inline fn Table.entries_from(self, start: Size) -> u64 {
       has_bit(entries, k) == (k < row * lanes and @has_entry_at(start + k))
     }
 
-    proof row_is_joined(entries, lineups.lanes_below(@hashes, start + row * lanes, gap), row)
     entries |= u64(lineups.lanes_below(@hashes, start + row * lanes, gap)) << (row * lanes)
   }
 
@@ -545,8 +543,6 @@ pub inline fn Walk.next<X: Extra>(edit self, table: Table<X>, prepare: fn(Size))
 
     invariant if (old self).is_on(table.hashes) { @is_on(table.hashes) }
 
-    proof zero_has_no_bits()
-    proof if (old self).is_on(table.hashes) { passes_gaps(self, table.hashes, 64) }
     if @end >= table.hashes.size { return none }
     start = @end
     @waiting = table.entries_from(start)
@@ -673,7 +669,6 @@ pub fn Table.laid_out(hashes: [u32], cells: Cells<X>, room: Size, total: i128) -
   var lineup = Lineup.new()
   var start: Size = 0
   while start < hashes.size {
-    invariant start <= hashes.size and (start == hashes.size or start % lanes == 0)
     invariant if is_ready(hashes) {
       layout.is_valid()
         and layout.entries() == slots.between(0, start)
@@ -743,7 +738,6 @@ fn Layout.clear_past(edit self, at: Size, ahead: Size) {
   }
 
   grow_to(edit @hashes, edit @cells, max(min(at + ahead, @usual_slots), at + 1 + margin))
-  proof if (old self).is_valid() { model.moved((old self).slots(), @slots(), 0, @next, 0) }
 }
 
 pub inline fn Layout.place(edit self, hash: u32, cell: Cell<X>, count: Count) {
@@ -865,7 +859,6 @@ simd fn Layout.place_narrow(edit self, lineup: Lineup, source: Cells<X>, start: 
   while placed < wanted.size {
     spec before = Slots { hashes: @hashes, cells: @cells }
 
-    invariant placed <= wanted.size and @cells.is_narrow()
     invariant if (old self).can_take(lineup) {
       is_ordered(@hashes, scale)
         and (next == 0 or next <= cleared)

@@ -129,7 +129,6 @@ pub fn Store.add(edit self, print: Print<F>, key: K, count: Count) fails Overflo
   @slots.insert(at, print.hash, cell, count)
   proof if (old self).is_valid() {
     added = Held { hash: print.hash, content: cell.holding(count) }
-    prove identical(@keys.name(added), name_of(print, key))
     one_is_added(grown, self, added)
   }
 }

@@ -57,12 +57,7 @@ pub simd fn Sweep.recount<R: Rule>(self, edit made: List<Count>, rule: R) fails 
   made.grow_to(@shared.size, 0)
   own = @own_counts[..made.size]
   other = @other_counts[..made.size]
-  for at in 0..made.size {
-    invariant made.size == @shared.size
-    invariant every i in 0..at { made[i] == rule.way().exact(own[i], other[i]) }
-
-    made[at] = rule.apply(own[at], other[at])
-  }
+  for at in 0..made.size { made[at] = rule.apply(own[at], other[at]) }
 }
 
 pub spec fn Sweep.is_recounted(self, way: Way, made: [Count]) -> Bool {
@@ -197,11 +192,7 @@ pub fn Sweep.advance<K: Equal + Copy, F: Form<K>>(
   @other = other.slots.stretch_after(@other, @width) else return false
   @entries.gather(own.slots.rows_of(@own), @own.limit, 0)
   @others.gather(other.slots.rows_of(@other), @other.limit, 0)
-  proof if (old self).is_on(own, other) {
-    stretch_is_lined_up(own.slots, @entries, @own)
-    stretch_is_lined_up(other.slots, @others, @other)
-    prove @is_lined_up(own, other)
-  }
+  proof if (old self).is_on(own, other) { stretch_is_lined_up(own.slots, @entries, @own) }
 
   @pair_up(own, other)
   true
@@ -248,9 +239,6 @@ inline fn Sweep.list_shared(edit self) {
   }
 
   @shared.gather(@partners[..@entries.size + lanes], gap, 0)
-  proof if every k in @entries.size..@entries.size + lanes { @partners[k] == gap } {
-    lineups.gathered_up_to(@shared, @partner_rows(), gap, @entries.size)
-  }
 }
 
 // Memory is slow to arrive, so this asks for the next stretch bit by bit as it goes. The positions
@@ -324,7 +312,6 @@ simd fn Sweep.read_counts<K, F: Form<K>>(
   edit doubts = @doubts[..places.size]
   var doubt_count: Size = 0
   for at in 0..places.size {
-    invariant doubt_count <= at
     invariant if @shared.size <= gap {
       (every d in 0..doubt_count { doubts[d] < at })
         and (every d in 0..doubt_count, earlier in 0..d { doubts[earlier] < doubts[d] })
@@ -364,7 +351,6 @@ fn Sweep.settle<K: Equal + Copy, F: Form<K>>(
   var is_right = own.slots.cells.is_narrow() and other.slots.cells.is_narrow()
   proof if is_fit { storing.slots_are_counted(own) }
   for done, doubt in @doubts[..doubt_count] {
-    invariant @partners.size == old @partners.size
     invariant if is_right {
       @partners == old @partners and own.slots.cells.is_narrow() and other.slots.cells.is_narrow()
     }
@@ -398,18 +384,11 @@ fn Sweep.settle<K: Equal + Copy, F: Form<K>>(
 
     @partners[place] = if is_found { u32(other_at - @other.start) } else { gap }
     is_right = false
-    prove if is_fit { @is_partnered(own, other, place) }
   }
 
   if is_right { return }
   @list_shared()
   for at in 0..@shared.size {
-    invariant at <= @doubts.size
-    invariant every i in 0..at {
-      @own_counts[i] == own.slots.held(@slot(@shared.sources[i])).content.count
-        and @other_counts[i] == other.slots.held(@other.start + @shared.hashes[i]).content.count
-    }
-
     @own_counts[at] = own.slots.cells.count(@own.start + @entries.sources[@shared.sources[at]])
     @other_counts[at] = other.slots.cells.count(@other.start + @shared.hashes[at])
   }

@@ -40,9 +40,7 @@ spec fn quad(bytes: [u8], at: Int) -> Int {
 // this makes loads that overlap, and shifts out what's repeated.
 inline fn padded(bytes: [u8]) -> (u64, u32) {
   require 1 <= bytes.size <= longest_spelled
-  claim result.0 == quad(bytes, 0) + (quad(bytes, 4) << 32) and result.1 == quad(bytes, 8) by {
-    cases bytes.size
-  }
+  claim result.0 == quad(bytes, 0) + (quad(bytes, 4) << 32) and result.1 == quad(bytes, 8)
 
   size = bytes.size
   if size < 4 {
@@ -164,7 +162,6 @@ inline fn sort_by_group(edit texts: [Text]) -> List<Id> {
   }
 
   for k, id in ids {
-    invariant moved.size == ids.size and moved[k..] == (old texts)[k..]
     invariant every j in 0..k { texts[ids[j]] == (old texts)[j] }
 
     swap(edit texts[id], edit moved[k])

@@ -1,10 +1,6 @@
 // Why moving keys about leaves a bag's contents as they were.
 part of keys
 
-spec fn are_picked<K>(all: [K], ids: [Id], picked: [K]) -> Bool {
-  picked.size == ids.size and every k in 0..ids.size { identical(picked.get(k), all.get(ids[k])) }
-}
-
 proof fn keys_are_kept<K: Equal + Copy, F: Form<K>>(
   earlier: Keys<K, F>,
   earlier_slots: Table<F>,

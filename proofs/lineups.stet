@@ -62,22 +62,13 @@ pub proof fn gathered_up_to(lineup: Lineup, slots: [u32], limit: u32, end: Int) 
 
   claim lineup.is_filter_of(slots, limit, end)
 
-  rank_rises(slots, limit, min(end, whole), max(end, whole))
-  prove every k in 0..lineup.size, earlier in 0..k {
-    lineup.sources[earlier] < lineup.sources[k]
-  } by {
-    rank_rises(slots, limit, lineup.sources[k], lineup.sources[earlier])
-  }
-
   prove every at in 0..end {
     k = rank(slots, limit, at)
     slots[at] >= limit or (k < lineup.size and lineup.sources[k] == at)
   } by {
-    rank_rises(slots, limit, at + 1, end)
     if slots[at] < limit {
       source = lineup.sources[rank(slots, limit, at)]
       rank_rises(slots, limit, source + 1, at)
-      rank_rises(slots, limit, at + 1, source)
     }
   }
 }

@@ -8,10 +8,7 @@ proof fn hashes_are_sorted<X: Extra>(slots: Slots<X>) {
   prove every at in 0..slots.hashes.size, earlier in 0..at {
     slots.hashes[earlier] == gap or slots.hashes[earlier] <= slots.hashes[at]
   } by {
-    if slots.hashes[earlier] != gap and slots.hashes[at] != gap {
-      model.is_listed(slots, earlier)
-      model.is_listed(slots, at)
-    }
+    if slots.hashes[earlier] != gap and slots.hashes[at] != gap { model.is_listed(slots, earlier) }
   }
 }
 
@@ -193,8 +190,6 @@ proof fn one_more_survives<K: Equal + Copy, F: Form<K>>(
     == if count > 0 { [entries[k].recounted(count)] } else { [] }
   claim surviving(way, source, other, entries[..k + 1])
     == surviving(way, source, other, entries[..k]) + surviving(way, source, other, [entries[k]])
-
-  prove entries[..k + 1] == entries[..k] + [entries[k]]
 }
 
 spec fn fits_between<K: Equal + Copy, F: Form<K>>(
@@ -217,7 +212,6 @@ proof fn within_by_slots<K: Equal + Copy, F: Form<K>>(part: Store<K, F>, whole: 
   }
 
   storing.slots_are_counted(part)
-  storing.counts_are_positive(whole)
   if fits_between(part, whole, 0, part.slots.hashes.size) {
     prove every name: Name<K> { part.count_of(name) <= whole.count_of(name) } by {
       storing.is_absent(part, name)
@@ -263,20 +257,9 @@ proof fn stretch_fits<K: Equal + Copy, F: Form<K>>(
   prove every end in 0..stretch.size + 1 {
     both.shared_before(end) <= end
       and (both.shared_before(end) == end) == every k in 0..end { both.partners[k] != gap }
-  } by {
-    if end > 0 { prove stretch[end - 1].content.count > 0 }
   }
 
   if is_covered {
-    prove every k in 0..stretch.size {
-      fits_between(part, whole, both.slot(k), both.slot(k) + 1)
-    } by {
-      prove stretch[k].content.count <= whole.count_of(part.keys.name(stretch[k]))
-    }
-  } else if fits_between(part, whole, both.own.start, both.own.end) {
-    prove every k in 0..stretch.size {
-      both.partners[k] != gap
-        and stretch[k].content.count <= whole.count_of(part.keys.name(stretch[k]))
-    }
-  }
+    prove every k in 0..stretch.size { fits_between(part, whole, both.slot(k), both.slot(k) + 1) }
+  } else if fits_between(part, whole, both.own.start, both.own.end) {}
 }

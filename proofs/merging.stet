@@ -56,8 +56,6 @@ proof fn nothing_is_merged<K: Equal + Copy, F: Form<K>>(
 ) {
   require can_merge(way, left, right)
   claim is_merged_to(way, left, right, 0, left, [])
-
-  storing.counts_are_positive(left)
 }
 
 // The key at `at` comes next, so it still has the count that it had on the left.
@@ -138,11 +136,6 @@ proof fn all_is_merged<K: Equal + Copy, F: Form<K>>(
   claim merged.is_made(way, left, right)
 
   model.ends_by(right.slots.slots(), end)
-  permutation_map(
-    merged.slots.entries(),
-    raised.slots.entries() + fresh,
-    held => raised.keys.counted(held),
-  )
   naming.tallies_join(merged.contents(), raised.contents(), raised.keys.contents(fresh))
   storing.counts_are_positive(left)
   storing.counts_are_positive(right)
@@ -240,7 +233,6 @@ proof fn overflow_is_real<K: Equal + Copy, F: Form<K>>(pair: Pair<K, F>, both: S
   } by {
     held = both.stretch(pair.right)[both.shared_places()[at]]
     prove both.own_counts()[at] == pair.right.count_of(pair.right.keys.name(held))
-    prove both.other_counts()[at] == pair.left_count(held)
   }
 
   shared_are_counted(both, pair.right, pair.left)
@@ -350,22 +342,11 @@ proof fn stretch_is_merged<K: Equal + Copy, F: Form<K>>(
   claim pair.gains(rights) == combined.sum() - both.own_counts().sum() - both.other_counts().sum()
   claim every k in 0..merged.size { passed.own.limit <= merged.hashes[k] < both.own.limit }
 
-  shared_are_counted(both, pair.right, pair.left)
   left_is_raised(pair, both, combined, cells)
   right_is_added(pair, both, combined, cells, both.entries.size)
-  permutation_map(merged.lined(), both_sides, lined => Held {
-    hash: lined.hash,
-    content: cells.content(lined.source),
-  })
 
   prove lined_up(merged, cells, 0, merged.size) == held_at(cells, merged.lined())
   unshared_are_within(both, passed.own.limit, both.own.limit, both.entries.size)
-  permutation_all(
-    merged.lined(),
-    both_sides,
-    lined => passed.own.limit <= lined.hash < both.own.limit,
-  )
-  prove every k in 0..merged.size { passed.own.limit <= merged.lined()[k].hash < both.own.limit }
 }
 
 proof fn one_more_is_swept<K: Equal + Copy, F: Form<K>>(
@@ -512,7 +493,6 @@ proof fn all_is_swept<K: Equal + Copy, F: Form<K>>(
   permutation_map(entries, raised + fresh, held => pair.left.keys.counted(held))
   naming.tallies_join(contents, pair.left.keys.contents(raised), pair.left.keys.contents(fresh))
   risen = pair.left.contents() + pair.rises(rights)
-  naming.tallies_join(risen, pair.left.contents(), pair.rises(rights))
   prove every name: Name<K> {
     copies_in(contents, name) <= Int(is_whole<K, F>(name))
       and count_in(contents, name)

@@ -56,8 +56,6 @@ proof fn pairs_are_kept(
         == copy_at(old_hashes, old_sources, lanes, k, lined)
           + copy_at(old_hashes, old_sources, lanes, k ^ distance, lined)
     }
-
-    cases distance
   }
 }
 
@@ -195,32 +193,11 @@ proof fn merges_join(
   require is_merge(lefts, rights, at, start, front, middle),
     is_merge(lefts, rights, at + front.size, middle, back, end)
   claim is_merge(lefts, rights, at, start, front + back, end)
-
-  (right_start, right_middle, right_end) =
-    (at - start, at + front.size - middle, at + front.size + back.size - end)
-  border = min(hash_at(lefts, middle), hash_at(rights, right_middle))
-  permutation_all(
-    front,
-    lefts[start..middle] + rights[right_start..right_middle],
-    lined => lined.hash <= border,
-  )
-  permutation_all(
-    back,
-    lefts[middle..end] + rights[right_middle..right_end],
-    lined => lined.hash >= border,
-  )
-  prove every lined in front { lined.hash <= border }
-  prove every lined in back { lined.hash >= border }
-  prove lefts[start..end] == lefts[start..middle] + lefts[middle..end]
-  prove rights[right_start..right_end]
-    == rights[right_start..right_middle] + rights[right_middle..right_end]
 }
 
 proof fn merge_is_whole(lefts: [Lined], rights: [Lined], all: [Lined]) {
   require all.size == lefts.size + rights.size, is_merge(lefts, rights, 0, 0, all, lefts.size)
   claim are_in_order(all) and is_permutation(all, lefts + rights)
-
-  permutation_all(all, lefts + rights, lined => lined.hash != gap)
 }
 
 // Whether a row has the entries from `start` on, and then gaps.
@@ -256,7 +233,6 @@ proof fn row_is_merged(
   claim is_merge(lefts, rights, at, start, row[..size], end)
   claim size < lanes or start + taken <= lefts.size
 
-  prove at + size - end == at - start + lanes - taken and at + size - end <= rights.size
   prove right_row[..lanes - taken] == rights[at - start..at + size - end]
   prove left_row[..end - start] == lefts[start..end]
   permutation_filter(
@@ -267,13 +243,7 @@ proof fn row_is_merged(
   gaps_come_last(left_row[..taken])
   gaps_come_last(right_row[..lanes - taken])
   gaps_come_last(row)
-  prove end == start or left_row[..taken][end - start - 1].hash != gap
   prove end == start + taken or left_row[..taken][end - start].hash == gap
-  prove entries_in(left_row[..taken]).size == end - start
-  prove entries_in(left_row[..taken]) == lefts[start..end]
-  prove entries_in(right_row[..lanes - taken]) == rights[at - start..at + size - end]
-  prove is_permutation(entries_in(row), lefts[start..end] + rights[at - start..at + size - end])
-  prove entries_in(row) == row[..size]
 }
 
 spec fn entries_in(row: [Lined]) -> [Lined] { row.filter(lined => lined.hash != gap) }

@@ -11,12 +11,11 @@ pub proof fn unscramble_undoes_mix(n: u64) {
   third = second ^ (second >> 27)
   fourth = third *% 0x94d0_49bb_1331_11eb
   mixed = fourth ^ (fourth >> 31)
-  prove mixed == splitmix.mix(n)
   prove mixed ^ (mixed >> 31) ^ (mixed >> 62) == fourth by bits
   inverse_undoes(third, 0x94d0_49bb_1331_11eb, 0x3196_42b2_d24d_8ec3)
   prove third ^ (third >> 27) ^ (third >> 54) == second by bits
   inverse_undoes(first, 0xbf58_476d_1ce4_e5b9, 0x96de_1b17_3f11_9089)
-  prove first ^ (first >> 30) ^ (first >> 60) == n by bits
+  prove first ^ (first >> 30) ^ (first >> 60) == n by bits  // The last of the five steps is undone.
 }
 
 proof fn inverse_undoes(n: u64, factor: u64, inverse: u64) {
@@ -24,10 +23,6 @@ proof fn inverse_undoes(n: u64, factor: u64, inverse: u64) {
   claim (n *% factor) *% inverse == n
 
   whole = 1 << 64
-  lost = Int(n) * factor / whole
   over = Int(factor) * inverse / whole
-  prove n *% factor == Int(n) * factor - lost * whole
-  prove Int(factor) * inverse == over * whole + 1
   prove Int(n) * factor * inverse == n * (over * whole + 1)
-  prove Int(n *% factor) * inverse == n + (n * over - lost * inverse) * whole
 }

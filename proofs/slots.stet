@@ -6,9 +6,7 @@ proof fn homes_rise(scale: Scale, low: u32, high: u32) {
 
   require low <= high
 
-  claim scale.exact_home(low) <= scale.exact_home(high) by { cases scale.shift }
-
-  mul_monotonic(low, high, scale.factor)
+  claim scale.exact_home(low) <= scale.exact_home(high)
 }
 
 // No gap and no larger hash comes between an entry and its home.
@@ -18,21 +16,12 @@ proof fn run_is_unbroken(hashes: [u32], scale: Scale, at: Int, earlier: Int) {
   decreases at - earlier
   claim hashes[earlier] <= hashes[at]
 
-  if earlier < at {
-    run_is_unbroken(hashes, scale, at, earlier + 1)
-    prove is_in_place(hashes, scale, earlier + 1)
-  }
+  if earlier < at { run_is_unbroken(hashes, scale, at, earlier + 1) }
 }
 
 proof fn entries_are_sorted(hashes: [u32], scale: Scale, earlier: Int, at: Int) {
   require is_ordered(hashes, scale), 0 <= earlier <= at < hashes.size, hashes[earlier] != gap
   claim hashes[earlier] <= hashes[at]
-
-  prove is_in_place(hashes, scale, earlier)
-
-  if hashes[at] != gap and scale.exact_home(hashes[at]) <= earlier {
-    run_is_unbroken(hashes, scale, at, earlier)
-  }
 }
 
 // A search that has reached a larger hash has passed every entry with its own.
@@ -41,7 +30,6 @@ proof fn is_all_before(hashes: [u32], scale: Scale, hash: u32, end: Int) {
   claim every at in 0..hashes.size {
     if hashes[at] == hash { scale.exact_home(hash) <= at < end }
   } by {
-    prove is_in_place(hashes, scale, at)
     if end <= at { run_is_unbroken(hashes, scale, at, end) }
   }
 }
@@ -117,10 +105,6 @@ pub proof fn stretch_is_lined_up<X: Extra>(table: Table<X>, lineup: Lineup, stre
   lineups.gathered_up_to(lineup, rows, stretch.limit, stretch.end - stretch.start)
   lined_up_is_between(table.slots(), lineup, rows, stretch.limit, stretch.start, stretch.end)
   all_are_sorted(table)
-  prove every at in stretch.start..stretch.end {
-    k = rank(rows, stretch.limit, at - stretch.start)
-    table.hashes[at] == gap or (k < lineup.size and stretch.start + lineup.sources[k] == at)
-  }
 }
 
 proof fn seek_makes_a_cut<X: Extra>(table: Table<X>, last: Stretch, next: Stretch) {
@@ -135,7 +119,6 @@ proof fn seek_makes_a_cut<X: Extra>(table: Table<X>, last: Stretch, next: Stretc
   prove every at in 0..table.hashes.size {
     table.hashes[at] == gap or (table.hashes[at] < next.limit) == (at < next.end)
   } by {
-    prove is_in_place(table.hashes, table.scale, at)
     if next.end <= at and table.hashes[at] < next.limit {
       run_is_unbroken(table.hashes, table.scale, at, next.end)
     }
@@ -171,10 +154,7 @@ proof fn shifted_in<X: Extra>(
   claim after.entries() == before.between(0, at) + [added] + before.between(at, size)
   claim before.entries() == before.between(0, at) + before.between(at, size)
 
-  prove every i in 0..size { is_in_place(after.hashes, scale, i) } by {
-    prove is_in_place(before.hashes, scale, i) and is_in_place(before.hashes, scale, i - 1)
-    if at + 1 < i < end { entries_are_sorted(before.hashes, scale, i - 2, i - 1) }
-  }
+  prove every i in 0..size { is_in_place(after.hashes, scale, i) }
 
   model.moved(before, after, 0, at, 0)
   model.moved(before, after, at, end - 1, 1)
@@ -214,16 +194,10 @@ proof fn shifted_out<X: Extra>(
   claim before.entries()
     == before.between(0, start) + before.at(start) + before.between(start + 1, size)
 
-  prove every i in 0..size { is_in_place(after.hashes, scale, i) } by {
-    prove is_in_place(before.hashes, scale, i) and is_in_place(before.hashes, scale, i + 1)
-    if start <= i < end and scale.exact_home(after.hashes[i]) < i {
-      run_is_unbroken(before.hashes, scale, i + 1, if i == start { i - 1 } else { i })
-    }
-  }
+  prove every i in 0..size { is_in_place(after.hashes, scale, i) }
 
   model.moved(before, after, 0, start, 0)
   model.moved(before, after, start + 1, end + 1, -1)
-  model.moved(before, after, end + 1, size, 0)
   model.split_at(before, 0, start, size)
   model.split(before, start + 1, end + 1, size)
   model.split(after, 0, start, size)
@@ -261,10 +235,6 @@ proof fn skipped<X: Extra>(first: Slots<X>, now: Slots<X>, scale: Scale, from: I
   claim if to <= now.hashes.size - margin { is_carrying(first, now, scale, to, []) }
   claim now.between(0, to) == now.between(0, from) + first.between(from, to)
   claim first.between(0, to) == first.between(0, from) + first.between(from, to)
-
-  model.moved(first, now, from, to, 0)
-  model.split(first, 0, from, to)
-  model.split(now, 0, from, to)
 }
 
 proof fn grown<X: Extra>(
@@ -283,8 +253,6 @@ proof fn grown<X: Extra>(
   require every i in before.hashes.size..after.hashes.size { after.hashes[i] == gap }
   claim is_carrying(first, after, scale, at, carried)
   claim after.between(0, at) == before.between(0, at)
-
-  model.moved(before, after, 0, at, 0)
 }
 
 // One slot has been filled. Its entry was picked up, and the lowest that was on hand went in.
@@ -325,9 +293,6 @@ proof fn carried_on<X: Extra>(
   model.moved(before, after, 0, at, 0)
   prove is_in_place(first.hashes, scale, at) and is_in_place(first.hashes, scale, at + 1)
   prove are_in_order(all)
-  prove every k in 0..all.size { scale.exact_home(all[k].hash) <= at }
-  prove every k in 0..all.size, i in at + 1..size { all[k].hash <= before.hashes[i] }
-  prove is_in_place(after.hashes, scale, at)
 }
 
 proof fn none_is_lost(
@@ -348,18 +313,7 @@ proof fn none_is_lost(
     (placed + skipped + put + rest).count_of(held)
       == (passed + skipped + picked + (done + added)).count_of(held)
   } by {
-    permutation_count_of(placed + carried, passed + done, held)
     prove (added + carried + picked).count_of(held) == (put + rest).count_of(held)
-  }
-}
-
-proof fn row_is_joined(entries: u64, found: u32, row: Int) {
-  require 0 <= row < 64 / lanes
-  claim every k in 0..64 {
-    has_bit(entries | u64(found) <<% (row * lanes), k)
-      == (has_bit(entries, k) or has_bit(found, k - row * lanes))
-  } by {
-    cases row
   }
 }
 
@@ -389,11 +343,7 @@ proof fn passes_gaps(walk: Walk, hashes: [u32], clear_bits: Int) {
   require walk.is_on(hashes),
     clear_bits <= 64,
     every k in 0..clear_bits { not has_bit(walk.waiting, k) }
-  claim every at in walk.passed..min(walk.end - 64 + clear_bits, hashes.size) {
-    hashes[at] == gap
-  } by {
-    prove not has_bit(walk.waiting, at - walk.end + 64)
-  }
+  claim every at in walk.passed..min(walk.end - 64 + clear_bits, hashes.size) { hashes[at] == gap }
 }
 
 pub proof fn seek_is_a_cut<X: Extra>(table: Table<X>, hash: u32) {

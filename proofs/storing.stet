@@ -37,12 +37,6 @@ pub proof fn is_absent<K: Equal + Copy, F: Form<K>>(store: Store<K, F>, name: Na
 pub proof fn contents_are_kept<K: Equal + Copy, F: Form<K>>(store: Store<K, F>, keys: Keys<K, F>) {
   require store.is_valid(), keys.extends(store.keys)
   claim identical(keys.contents(store.slots.entries()), store.contents())
-
-  prove every k, held in store.slots.entries() { is_whole<K, F>(store.keys.name(held)) } by {
-    naming.is_tallied(store.contents(), k)
-  }
-
-  names_are_kept(store.keys, keys, store.slots.entries())
 }
 
 proof fn one_is_added<K: Equal + Copy, F: Form<K>>(

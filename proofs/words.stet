@@ -9,7 +9,6 @@ pub proof fn spelling_determines_text(a: Str, b: Str) {
   if spelled_print(a) is some(print) and spelled_print(b) is some(other) {
     if print.hash == other.hash and print.cell.extra == other.cell.extra {
       hash_determines_back(padded(a).0, padded(a).1, padded(b).1)
-      padding_determines_text(a, b)
     }
   }
 }
@@ -21,6 +20,8 @@ proof fn hash_determines_back(front: u64, back: u32, other_back: u32) {
   salt = u32(splitmix.mix(front) >> 32)
   n = (salt ^ back) *% 0x85eb_ca6b
   other_n = (salt ^ other_back) *% 0x85eb_ca6b
+
+  // The steps are undone from last to first, starting with this product.
   product_determines(n ^ (n >> 15), other_n ^ (other_n >> 15), 0xc2b2_ae35, 0x7ed1_b41d)
   shift_is_undone(n)
   shift_is_undone(other_n)
@@ -44,26 +45,7 @@ proof fn product_determines(a: u32, b: u32, factor: u32, inverse: u32) {
   apart = Int(a) * factor / whole - Int(b) * factor / whole
   over = Int(factor) * inverse / whole
   prove (Int(a) - b) * factor == apart * whole
-  prove Int(factor) * inverse == over * whole + 1
-  prove (Int(a) - b) * factor * inverse == (Int(a) - b) * (over * whole + 1)
   prove Int(a) - b == (apart * inverse - (Int(a) - b) * over) * whole
-}
-
-proof fn padding_determines_text(a: [u8], b: [u8]) {
-  require 1 <= a.size <= longest_spelled, a[a.size - 1] != 0
-  require 1 <= b.size <= longest_spelled, b[b.size - 1] != 0
-  require quad(a, 0) == quad(b, 0), quad(a, 4) == quad(b, 4), quad(a, 8) == quad(b, 8)
-  claim a == b
-
-  prove every at in 0..longest_spelled { byte_or_zero(a, at) == byte_or_zero(b, at) } by {
-    cases at
-  }
-
-  prove byte_or_zero(a, a.size - 1) == byte_or_zero(b, a.size - 1)
-  prove byte_or_zero(a, b.size - 1) == byte_or_zero(b, b.size - 1)
-  prove every at in 0..a.size { a[at] == b[at] } by {
-    prove byte_or_zero(a, at) == byte_or_zero(b, at)
-  }
 }
 
 // How many of the first `end` texts are in a group.
@@ -105,13 +87,5 @@ proof fn places_differ(texts: [Text]) {
     groups_grow(texts, size_group(texts[at]), at + 1, texts.size)
     groups_grow(texts, size_group(texts[earlier]), earlier + 1, texts.size)
     groups_grow(texts, size_group(texts[earlier]), earlier + 1, at)
-  }
-
-  prove every end in 0..texts.size + 1 {
-    group_size(texts, 0, end)
-        + group_size(texts, 1, end)
-        + group_size(texts, 2, end)
-        + group_size(texts, 3, end)
-      == end
   }
 }
