@@ -19,6 +19,7 @@
    and the slot where the search for it starts.
 5. A result is laid out in one pass, and no key is hashed again.
 6. Intersecting a small bag with a far larger one probes the larger one, and doesn't sweep it.
+7. Gathering small bags by `all = all.sum(bag)` or `union` takes time in proportion to the small ones.
 
 ## Other rules
 - `entries` must not give keys in hash order. Adding them to another bag in that order would take

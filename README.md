@@ -150,19 +150,19 @@ These proofs cover the vector code and the counts that are split at 2^24. They s
 - They're about calls that return, so they don't rule out a panic. `stet add` reports 86 guards that
   are checked at run time. Most are indexes that one list holds into another, and the rest are mostly
   on totals, and on sizes that no machine could reach. The compiler finds no loop that may not end.
-- None is about time or memory.
+- None is about time or memory, and "full" means whatever the table says it does.
 
 Checked by the compiler, for every type of key:
 - Combining bags can't change one that the caller still has.
-- Combining and comparing never reach `hash_of`, which is the only way to make a slot's hash. A key's
-  own `hash` is never reached either. That's checked on one record type, which stands for the rest,
-  since generic code can't tell types apart.
+- Combining and comparing never reach `hash_of`, which is generic code's only way to make a slot's
+  hash. A key's own `hash` is never reached either. That's checked on one record type, which stands
+  for the rest, since generic code can't tell types apart.
 
 Only tested:
 - `entries` gives each key once, with its count, and not in hash order.
 - Keys that have their own test for `==` are counted rightly.
 - A bag's memory follows its number of keys.
-- Each call hashes each key that it's given just once.
+- `Bag.of`, `add` and `remove` hash each key that they're given just once, even if the table is resized.
 - Probing is quick, gathering small bags by `all = all.sum(bag)` or `union` doesn't take quadratic time,
   and nor does adding one bag's entries to another. test/scale.stet times those on large bags.
 

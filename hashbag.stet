@@ -8,8 +8,10 @@ import ./hashing { hash_of }
 import ./listing
 import ./matching
 import ./merging
-import ./naming { Name, has_plain_equality }
+import ./naming { Name, has_plain_equality, total_in }
+import ./slots { Layout }
 import ./storing { Print, Store, counts_are_positive, name_of }
+import ./sweeping { Sweep }
 
 // A type can be a bag's key if it has a line such as
 //
@@ -108,12 +110,24 @@ spec fn has_counted<K: Hashed>(stored: Store<K, K.Form>, keys: [K]) -> Bool {
 }
 
 // The number of different keys.
-pub fn Bag.size(self) -> Size { @stored.slots.size }
+pub fn Bag.size(self) -> Size {
+  claim if has_plain_keys<K>() { result == @stored.contents().size }
 
-pub fn Bag.is_empty(self) -> Bool { @stored.slots.size == 0 }
+  @stored.slots.size
+}
+
+pub fn Bag.is_empty(self) -> Bool {
+  claim result == (@size() == 0)
+
+  @stored.slots.size == 0
+}
 
 // All the counts added up, which can be too large for an Int.
-pub fn Bag.total(self) -> i128 { @stored.slots.total }
+pub fn Bag.total(self) -> i128 {
+  claim if has_plain_keys<K>() { result == total_in(@stored.contents()) }
+
+  @stored.slots.total
+}
 
 // Gives each key once, with its count, in no particular order:
 //
@@ -167,6 +181,7 @@ pub fn Bag.remove(edit self, key: K, count: Count = 1) -> ignorable Count {
 // `all = all.sum(few)` usually takes time in proportion to `few`.
 pub fn Bag.sum(take self, other: Bag<K>) -> Bag<K> fails Overflow {
   claim never uses hash_of
+  claim never uses Layout.new except [merging.merge]
   claim if has_plain_keys<K>() {
     fails == any key: K { @count_of(key) + other.count_of(key) >= 1 << 63 }
   }
@@ -184,6 +199,7 @@ pub fn Bag.sum(take self, other: Bag<K>) -> Bag<K> fails Overflow {
 // does.
 pub fn Bag.union(take self, other: Bag<K>) -> Bag<K> {
   claim never uses hash_of
+  claim never uses Layout.new except [merging.merge]
   claim if has_plain_keys<K>() {
     every key: K {
       result.count_of(key) == max(@count_of(key), other.count_of(key))
@@ -196,6 +212,7 @@ pub fn Bag.union(take self, other: Bag<K>) -> Bag<K> {
 // Returns a bag in which each key has the smaller of its two counts.
 pub fn Bag.intersection(self, other: Bag<K>) -> Bag<K> {
   claim never uses hash_of
+  claim never uses Sweep.advance except [matching.intersection, matching.contains]
   claim if has_plain_keys<K>() {
     every key: K {
       result.count_of(key) == min(@count_of(key), other.count_of(key))
@@ -208,6 +225,7 @@ pub fn Bag.intersection(self, other: Bag<K>) -> Bag<K> {
 // Returns a bag with this one's counts less the other's, stopping at zero.
 pub fn Bag.difference(self, other: Bag<K>) -> Bag<K> {
   claim never uses hash_of
+  claim never uses Sweep.advance except [matching.difference, matching.contains]
   claim if has_plain_keys<K>() {
     every key: K {
       result.count_of(key) == max(@count_of(key) - other.count_of(key), 0)
@@ -220,6 +238,7 @@ pub fn Bag.difference(self, other: Bag<K>) -> Bag<K> {
 // Whether this bag has each key at least as often as the other does. For one key, use `has`.
 pub fn Bag.contains(self, other: Bag<K>) -> Bool {
   claim never uses hash_of
+  claim never uses Sweep.advance except [matching.contains]
   claim if has_plain_keys<K>() {
     result == every key: K { @count_of(key) >= other.count_of(key) }
   }
