@@ -21,8 +21,12 @@ fn use_every_way<K: Hashed>(keys: [K], key: K) -> Bool {
   bag.has(key) == keys.has(key) and combine_every_way(bag, Bag.new())
 }
 
-// Generic code is proved for a type about which nothing is known but its traits. These have it
-// proved on each form's own code as well.
+// Generic code is only proved for the types that it's called with. Nothing may call this, since
+// then the prover gives it a type about which nothing is known but its traits. That covers every
+// key.
+pub fn use_any_keys<K: Hashed>(keys: [K], key: K) -> Bool { use_every_way(keys, key) }
+
+// These have it proved on each form's own code as well.
 pub fn use_numbers(keys: [Int], key: Int) -> Bool { use_every_way(keys, key) }
 
 pub fn use_words(keys: [Text], key: Text) -> Bool { use_every_way(keys, key) }
