@@ -137,6 +137,8 @@ Proved, for bags of any size and counts of any size, whichever keys share a hash
   gap hides a key. `size` is the number of stored keys, and `total` is the sum of their counts.
 - An Int, u64, i32 or u32 is rebuilt from its slot as it went in. Two texts that are compared without
   being read get the answer that reading them would give.
+- Combining two bags fills at most one new table, or else adds one sorted batch of entries in place.
+  That's proved for Int, Text and one record, which is a type for each way of storing a key.
 - An intersection doesn't sweep if one bag has over four times as many keys as the other. Nor do
   `small.difference(large)` and `large.contains(small)`.
 - `sum` and `union` don't lay out a first bag again if it has over eight times as many keys as the
@@ -154,6 +156,7 @@ These proofs cover the vector code and the counts that are split at 2^24. They s
 
 Checked by the compiler, for every type of key:
 - Combining bags can't change one that the caller still has.
+- Combining never resizes a table, so a result isn't built by adding a key at a time.
 - Combining and comparing never reach `hash_of`, which is generic code's only way to make a slot's
   hash. A key's own `hash` is never reached either. That's checked on one record type, which stands
   for the rest, since generic code can't tell types apart.

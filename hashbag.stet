@@ -9,7 +9,7 @@ import ./listing
 import ./matching
 import ./merging
 import ./naming { Name, has_plain_equality, total_in }
-import ./slots { Layout }
+import ./slots { Layout, Table }
 import ./storing { Print, Store, counts_are_positive, name_of }
 import ./sweeping { Sweep }
 
@@ -181,6 +181,7 @@ pub fn Bag.remove(edit self, key: K, count: Count = 1) -> ignorable Count {
 // `all = all.sum(few)` usually takes time in proportion to `few`.
 pub fn Bag.sum(take self, other: Bag<K>) -> Bag<K> fails Overflow {
   claim never uses hash_of
+  claim never uses Table.resize
   claim never uses Layout.new except [merging.merge]
   claim if has_plain_keys<K>() {
     fails == any key: K { @count_of(key) + other.count_of(key) >= 1 << 63 }
@@ -199,6 +200,7 @@ pub fn Bag.sum(take self, other: Bag<K>) -> Bag<K> fails Overflow {
 // does.
 pub fn Bag.union(take self, other: Bag<K>) -> Bag<K> {
   claim never uses hash_of
+  claim never uses Table.resize
   claim never uses Layout.new except [merging.merge]
   claim if has_plain_keys<K>() {
     every key: K {
@@ -212,6 +214,7 @@ pub fn Bag.union(take self, other: Bag<K>) -> Bag<K> {
 // Returns a bag in which each key has the smaller of its two counts.
 pub fn Bag.intersection(self, other: Bag<K>) -> Bag<K> {
   claim never uses hash_of
+  claim never uses Table.resize
   claim never uses Sweep.advance except [matching.intersection, matching.contains]
   claim if has_plain_keys<K>() {
     every key: K {
@@ -225,6 +228,7 @@ pub fn Bag.intersection(self, other: Bag<K>) -> Bag<K> {
 // Returns a bag with this one's counts less the other's, stopping at zero.
 pub fn Bag.difference(self, other: Bag<K>) -> Bag<K> {
   claim never uses hash_of
+  claim never uses Table.resize
   claim never uses Sweep.advance except [matching.difference, matching.contains]
   claim if has_plain_keys<K>() {
     every key: K {

@@ -1,9 +1,10 @@
 // Claims about several operations together, and the types of key that generic code is proved for.
 import ./cells { Cell, Id }
-import ./counts { Count }
+import ./counts { Count, Way }
 import ./hashbag { Bag, Hashed, has_plain_keys }
 import ./hashing { hash_of }
 import ./numbers { Scrambled, Whole, unscramble_undoes_mix }
+import ./slots { Layout, Table }
 import ./storing { name_of }
 import ./words { Word, spelled_print, spelling_determines_text }
 
@@ -45,6 +46,37 @@ pub fn combine_own_keys(left: Bag<OwnKey>, right: Bag<OwnKey>) -> Bool {
   claim never uses OwnKey.hash
 
   combine_every_way(left, right)
+}
+
+fn combined<K: Hashed>(way: Way, left: Bag<K>, right: Bag<K>) -> Bag<K> {
+  match way {
+    :sum => left.sum(right)
+    :union => left.union(right)
+    :intersection => left.intersection(right)
+    :difference => left.difference(right)
+  }
+}
+
+// A pass either fills a new table, or adds sorted entries to one in place. Calls can't be counted
+// through an unknown `==`, so this is claimed of one type of key in each form.
+spec fn takes_one_pass() -> Bool { Layout.new.calls.size + Table.insert_all.calls.size <= 1 }
+
+pub fn combined_numbers(way: Way, left: Bag<Int>, right: Bag<Int>) -> Bag<Int> {
+  claim takes_one_pass()
+
+  combined(way, left, right)
+}
+
+pub fn combined_words(way: Way, left: Bag<Text>, right: Bag<Text>) -> Bag<Text> {
+  claim takes_one_pass()
+
+  combined(way, left, right)
+}
+
+pub fn combined_records(way: Way, left: Bag<OwnKey>, right: Bag<OwnKey>) -> Bag<OwnKey> {
+  claim takes_one_pass()
+
+  combined(way, left, right)
 }
 
 // The key that `entries` gives for the slot that an integer was put in.
