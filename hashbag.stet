@@ -10,7 +10,7 @@ import ./matching
 import ./merging
 import ./naming { Name, has_plain_equality, total_in }
 import ./slots { Layout, Table }
-import ./storing { Print, Store, counts_are_positive, name_of }
+import ./storing { Print, Store, counts_are_positive, is_print_of, name_of }
 import ./sweeping { Sweep }
 
 // A type can be a bag's key if it has a line such as
@@ -40,7 +40,7 @@ pub type Bag<K: Hashed> { stored: Store<K, K.Form> }
 // types.
 pub spec fn has_plain_keys<K: Hashed>() -> Bool {
   has_plain_equality<K>()
-    and (every key: K { hash_of(key) returns _ })
+    and (every key: K { hash_of(key) returns _ and is_print_of(hash_of(key), key) })
     and every a: K, b: K { identical(name(a), name(b)) == (a == b) }
 }
 

@@ -15,6 +15,9 @@ pub trait Form<K>: Extra {
   // Whether a cell with this extra stands for only one key, given its hash.
   spec spells_key(_extra: Int) -> Bool { not Self.is_listed }
 
+  // Whether that's this key.
+  spec is_spelling(_hash: u32, _extra: Int, _key: K) -> Bool { true }
+
   key(list: [K], hash: u32, cell: Cell<Self>) -> read K
     claim if Self.is_listed { identical(list.get(cell.id()), result) }
 
@@ -87,12 +90,15 @@ pub spec fn name_for<K, F: Form<K>>(held: Held, key: K?) -> Name<K> {
     extra: held.content.extra,
     id: if F.is_listed { 0 } else { held.content.id },
     key: if needs_key<K, F>(held.content.extra) { key } else { none },
+    is_misspelled: F.is_listed
+      and F.spells_key(held.content.extra)
+      and not (key is some(kept) and F.is_spelling(held.hash, held.content.extra, kept)),
   }
 }
 
-// A name lacks its key if an id is out of range.
+// A name lacks its key if an id is out of range, or leads to a key that the slot doesn't spell.
 pub spec fn is_whole<K, F: Form<K>>(name: Name<K>) -> Bool {
-  name.key is not none or not needs_key<K, F>(name.extra)
+  not name.is_misspelled and (name.key is not none or not needs_key<K, F>(name.extra))
 }
 
 pub spec fn Keys.name(self, held: Held) -> Name<K> {

@@ -1,7 +1,8 @@
 // What a bag holds, as claims see it: a plain list of names and counts. None of this is compiled.
 
 // All that a bag compares, to tell one key from another. `key` is none if the rest is enough.
-pub spec data Name<K> { hash: u32, extra: Int, id: Int, key: K? }
+// `is_misspelled` says that a slot spells out one key, and the list has another for it, or none.
+pub spec data Name<K> { hash: u32, extra: Int, id: Int, key: K?, is_misspelled: Bool = false }
 
 pub spec data Counted<K> { name: Name<K>, count: Int }
 

@@ -20,7 +20,7 @@ pub spec fn Store.count_of(self, name: Name<K>) -> Int { count_in(@contents(), n
 
 pub spec fn Store.name_at(self, at: Int) -> Name<K> { @keys.name(@slots.held(at)) }
 
-// The table is valid, no key is in two slots, and every id that matters has its key.
+// The table is valid, no key is in two slots, and every id leads to its entry's key.
 pub spec fn Store.is_valid(self) -> Bool {
   has_plain_equality<K>()
     and @slots.is_valid()
@@ -59,6 +59,11 @@ pub spec fn name_of<K, F: Form<K>>(print: Print<F>, key: K) -> Name<K> {
   name_for<K, F>(Held { hash: print.hash, content: print.cell.holding(0) }, key)
 }
 
+// Whether a print is one that this key could have.
+pub spec fn is_print_of<K, F: Form<K>>(print: Print<F>, key: K) -> Bool {
+  is_whole<K, F>(name_of(print, key))
+}
+
 pub fn Store.new() -> Store<K, F> {
   claim if has_plain_equality<K>() { result.is_valid() and result.contents().size == 0 }
 
@@ -92,7 +97,9 @@ pub spec fn Store.is_answer(self, name: Name<K>, at: Int, is_found: Bool) -> Boo
 inline fn Store.search(self, print: Print<F>, key: K) -> (Int, Bool) {
   claim 0 <= result.0 and result.0 + lanes <= @slots.hashes.size
   claim if result.1 { result.0 + lanes < @slots.hashes.size }
-  claim if @is_valid() { @is_answer(name_of(print, key), result.0, result.1) }
+  claim if @is_valid() and is_print_of(print, key) {
+    @is_answer(name_of(print, key), result.0, result.1)
+  }
 
   proof if @is_valid() { slots_are_counted(self) }
   (at, is_found) = @slots.search(print.hash, cell => @keys.is_key(cell, print.cell, key))
@@ -101,7 +108,7 @@ inline fn Store.search(self, print: Print<F>, key: K) -> (Int, Bool) {
 }
 
 pub fn Store.count(self, print: Print<F>, key: K) -> Count {
-  claim if @is_valid() { result == @count_of(name_of(print, key)) }
+  claim if @is_valid() and is_print_of(print, key) { result == @count_of(name_of(print, key)) }
 
   (at, is_found) = @search(print, key)
   if is_found { @slots.cells.count(at) } else { 0 }
@@ -109,12 +116,13 @@ pub fn Store.count(self, print: Print<F>, key: K) -> Count {
 
 pub fn Store.add(edit self, print: Print<F>, key: K, count: Count) fails Overflow {
   from key
+  spec is_fit = (old self).is_valid() and is_print_of(print, key)
   claim if fails { identical(self, old self) }
-  claim if (old self).is_valid() {
+  claim if is_fit {
     fails == (count > 0 and (old self).count_of(name_of(print, key)) + count >= 1 << 63)
   }
 
-  claim if (old self).is_valid() and succeeds { @is_raised(old self, name_of(print, key), count) }
+  claim if is_fit and succeeds { @is_raised(old self, name_of(print, key), count) }
 
   if count == 0 { return }
   (at, is_found) = @search(print, key)
@@ -127,7 +135,7 @@ pub fn Store.add(edit self, print: Print<F>, key: K, count: Count) fails Overflo
   spec grown = self
   cell = @keys.keep(print.cell, key)
   @slots.insert(at, print.hash, cell, count)
-  proof if (old self).is_valid() {
+  proof if is_fit {
     added = Held { hash: print.hash, content: cell.holding(count) }
     one_is_added(grown, self, added)
   }
@@ -150,7 +158,8 @@ pub inline fn Store.set_count(edit self, at: Int, count: Count) {
 
 // Returns how many were removed.
 pub fn Store.remove(edit self, print: Print<F>, key: K, count: Count) -> Count {
-  claim if (old self).is_valid() {
+  spec is_fit = (old self).is_valid() and is_print_of(print, key)
+  claim if is_fit {
     result == min(count, (old self).count_of(name_of(print, key)))
       and @is_raised(old self, name_of(print, key), -result)
   }
@@ -164,7 +173,7 @@ pub fn Store.remove(edit self, print: Print<F>, key: K, count: Count) -> Count {
   }
 
   @slots.vacate(at)
-  proof if (old self).is_valid() {
+  proof if is_fit {
     one_is_replaced(old self, self, [(old self).slots.held(at)], [])
   }
 

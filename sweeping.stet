@@ -349,7 +349,11 @@ fn Sweep.settle<K: Equal + Copy, F: Form<K>>(
   }
 
   var is_right = own.slots.cells.is_narrow() and other.slots.cells.is_narrow()
-  proof if is_fit { storing.slots_are_counted(own) }
+  proof if is_fit {
+    storing.slots_are_counted(own)
+    storing.slots_are_counted(other)
+  }
+
   for done, doubt in @doubts[..doubt_count] {
     invariant if is_right {
       @partners == old @partners and own.slots.cells.is_narrow() and other.slots.cells.is_narrow()

@@ -70,6 +70,12 @@ pub inline fn spelled_print(text: Str) -> Print<Word>? {
   Print { hash, cell: Cell.new(0, Word { front }) }
 }
 
+pub spec fn spells(hash: u32, front: Int, text: Str) -> Bool {
+  opaque
+
+  spelled_print(text) is some(print) and print.hash == hash and print.cell.extra.front == front
+}
+
 pub fn unspelled_cell(hash: u64) -> Cell<Word> {
   claim not result.extra.is_spelled()
 
@@ -80,6 +86,8 @@ pub Word is Form<Text> {
   is_listed = true
 
   spec fn spells_key(front: Int) -> Bool { front % 256 != unspelled }
+
+  spec fn is_spelling(hash: u32, front: Int, text: Text) -> Bool { spells(hash, front, text) }
 
   fn key(list: [Text], _hash: u32, cell: Cell<Word>) -> read Text { list[cell.id()] }
 

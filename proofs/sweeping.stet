@@ -60,6 +60,8 @@ proof fn only_doubts_are_left<K: Equal + Copy, F: Form<K>>(
 
   claim sweep.is_in_doubt(own, other, count)
 
+  storing.slots_are_counted(own)
+  storing.slots_are_counted(other)
   prove every k in 0..sweep.entries.size {
     sweep.partners[k] == gap or sweep.has_same_hash(own, other, k)
   }
