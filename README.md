@@ -133,6 +133,7 @@ Proved, for bags of any size and counts of any size, whichever keys share a hash
   does. `Bag.of`, `add` and `remove` change the right count by the right amount, and no other.
   `add` and `sum` fail just when a count would pass the largest Int, and a failed `add` changes nothing.
 - `count` and `has` find every key that's stored. `contains` and `==` give the right answers.
+- `entries` gives each of a bag's keys just once, with its count, and gives no other key.
 - In every bag, no zero count is stored, no key is stored twice, the slots are sorted by hash, and no
   gap hides a key. `size` is the number of stored keys, and `total` is the sum of their counts.
 - An Int, u64, i32 or u32 is rebuilt from its slot as it went in. Two texts that are compared without
@@ -146,9 +147,10 @@ Proved, for bags of any size and counts of any size, whichever keys share a hash
   table is asked for with room for a third more keys.
 
 These proofs cover the vector code and the counts that are split at 2^24. They stop here:
-- The first three need keys whose `hash` always returns, and whose `==` is only true of identical
-  values. That's `has_plain_keys` in hashbag.stet. It's proved of the integers, Bool, Char, Text and
-  Str, and of one pair, one List and one record. The last two hold for every type of key.
+- The first four need keys whose `hash` always returns, and whose `==` is only true of identical
+  values. That's `has_plain_keys` in hashbag.stet, with `gives_keys_back` for `entries`. Both are
+  proved of the integers, Bool, Char, Text and Str, and of one pair, one List and one record. The last
+  two in the list hold for every type of key.
 - They're about calls that return, so they don't rule out a panic. `stet add` reports 86 guards that
   are checked at run time. Most are indexes that one list holds into another, and the rest are mostly
   on totals, and on sizes that no machine could reach. The compiler finds no loop that may not end.
@@ -162,7 +164,7 @@ Checked by the compiler, for every type of key:
   for the rest, since generic code can't tell types apart.
 
 Only tested:
-- `entries` gives each key once, with its count, and not in hash order.
+- `entries` doesn't give keys in hash order.
 - Keys that have their own test for `==` are counted rightly.
 - A bag's memory follows its number of keys.
 - `Bag.of`, `add` and `remove` hash each key that they're given just once, even if the table is resized.

@@ -2,6 +2,8 @@
 
 pub module
 
+part proofs/hashbag
+
 import ./counts
 import ./hashing
 import ./hashing { hash_of }
@@ -10,6 +12,7 @@ import ./matching
 import ./merging
 import ./naming { Name, has_plain_equality, total_in }
 import ./slots { Layout, Table }
+import ./storing
 import ./storing { Print, Store, counts_are_positive, is_print_of, name_of }
 import ./sweeping { Sweep }
 

@@ -40,8 +40,18 @@ pub type Entries<K: Equal + Copy, F: Form<K>> {
   claim @stored.slots.hashes.size <= block_size << @counter_bits
   claim every at in @at..@block_end { turn_of(at, @counter_bits) < @counter }
 
+internal spec fn Entries.source(self) -> Store<K, F> { @stored }
+
+// The slot of the entry that was just given.
+internal spec fn Entries.last_slot(self) -> Int { @at - 1 }
+
+// No more slots than this are still to be looked at. So a loop over the entries ends.
+internal inline fn Entries.slots_left(self) -> Int {
+  Int((1 << 48) - min(@counter, 1 << 48)) * block_size + max(@block_end - @at, 0)
+}
+
 // Whether a slot has an entry that's still to be given.
-pub spec fn Entries.is_due(self, at: Int) -> Bool {
+internal spec fn Entries.is_due(self, at: Int) -> Bool {
   @stored.slots.has_entry_at(at)
     and (@at <= at < @block_end or turn_of(at, @counter_bits) >= @counter)
 }
@@ -58,8 +68,9 @@ pub fn entries<K: Equal + Copy, F: Form<K>>(stored: Store<K, F>) -> Entries<K, F
 pub Entries<K, F> is Iterator {
   fn next(edit self) -> (read K, Count)? {
     claim identical(@stored, old @stored)
+    claim result is none or @slots_left() < (old self).slots_left()
     claim if result is some((key, count)) {
-      given = @at - 1
+      given = @last_slot()
       (old self).is_due(given)
         and identical(key, @stored.key(given))
         and count == @stored.slots.cells.count(given)
@@ -70,9 +81,11 @@ pub Entries<K, F> is Iterator {
 
     loop {
       decreases (1 << 48) - min(@counter, 1 << 48)
+      invariant @slots_left() <= (old self).slots_left()
       invariant every at: Int { @is_due(at) == (old self).is_due(at) }
 
       while @at < @block_end {
+        invariant @slots_left() <= (old self).slots_left()
         invariant every at: Int { @is_due(at) == (old self).is_due(at) }
 
         at = @at

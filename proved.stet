@@ -1,12 +1,12 @@
 // Claims about several operations together, and the types of key that generic code is proved for.
 import ./cells { Cell, Id }
 import ./counts { Count, Way }
-import ./hashbag { Bag, Hashed, has_plain_keys }
+import ./hashbag { Bag, Hashed, counts_given, gives_back, gives_keys_back, has_plain_keys }
 import ./hashing { hash_of }
 import ./numbers { Scrambled, Whole, unscramble_undoes_mix }
 import ./slots { Layout, Table }
-import ./storing { name_of }
-import ./words { Word, spelled_print, spelling_determines_text }
+import ./storing { Store, name_of }
+import ./words { Word, spells, spelled_print, spelling_determines_text }
 
 fn combine_every_way<K: Hashed>(left: Bag<K>, right: Bag<K>) -> Bool {
   var entries = left.entries()
@@ -19,7 +19,9 @@ fn use_every_way<K: Hashed>(keys: [K], key: K) -> Bool {
   var bag = Bag.of(keys)
   bag.add(key)
   bag.remove(key)
-  bag.has(key) == keys.has(key) and combine_every_way(bag, Bag.new())
+  counts_given(bag, key).is_empty() != bag.has(key)
+    and bag.size() <= bag.total()
+    and combine_every_way(bag, Bag.new())
 }
 
 // Generic code is only proved for the types that it's called with. Nothing may call this, since
@@ -167,5 +169,61 @@ pub proof fn keys_are_plain() {
     identical(name_of(hash_of(a), a), name_of(hash_of(b), b)) == (a == b)
   } by {
     if hash_of(a).hash == hash_of(b).hash { texts_are_told_apart(a, b, 0, 0, 0, 0) }
+  }
+}
+
+// The condition on the claim about `entries` holds for the same types.
+pub proof fn keys_are_given_back() {
+  claim gives_keys_back<Int>()
+    and gives_keys_back<u64>()
+    and gives_keys_back<i32>()
+    and gives_keys_back<u32>()
+  claim gives_keys_back<Text>()
+  claim gives_keys_back<i16>()
+    and gives_keys_back<u16>()
+    and gives_keys_back<i8>()
+    and gives_keys_back<u8>()
+  claim gives_keys_back<Bool>() and gives_keys_back<Char>() and gives_keys_back<Str>()
+  claim gives_keys_back<(Int, Text)>()
+    and gives_keys_back<List<Int>>()
+    and gives_keys_back<OwnKey>()
+
+  prove every stored: Store<Int, Scrambled<Int>>, at: Int, key: Int {
+    gives_back(stored, at, key)
+  } by {
+    unscramble_undoes_mix(key.hash())
+  }
+
+  prove every stored: Store<u64, Scrambled<u64>>, at: Int, key: u64 {
+    gives_back(stored, at, key)
+  } by {
+    unscramble_undoes_mix(key.hash())
+  }
+
+  prove every stored: Store<i32, Scrambled<i32>>, at: Int, key: i32 {
+    gives_back(stored, at, key)
+  } by {
+    unscramble_undoes_mix(key.hash())
+  }
+
+  prove every stored: Store<u32, Scrambled<u32>>, at: Int, key: u32 {
+    gives_back(stored, at, key)
+  } by {
+    unscramble_undoes_mix(key.hash())
+  }
+
+  prove every stored: Store<Text, Word>, at: Int, key: Text { gives_back(stored, at, key) } by {
+    text_is_given_back(stored, at, key)
+  }
+}
+
+proof fn text_is_given_back(stored: Store<Text, Word>, at: Int, key: Text) {
+  spec held = stored.slots.held(at)
+  claim gives_back(stored, at, key)
+
+  unfold spells(held.hash, held.content.extra, key)
+  if stored.keys.list.get(held.content.id) is some(kept) {
+    unfold spells(held.hash, held.content.extra, kept)
+    spelling_determines_text(kept, key)
   }
 }
