@@ -428,7 +428,6 @@ pub simd fn Lineup.merge(edit self, left: Lineup, right: Lineup) {
 
   spec halves = zipped(merged, sources)[..min(2 * half, size)]
   proof if is_fit {
-    splits_agree(lefts, rights, half, first, middle)
     merges_join(
       lefts,
       rights,
@@ -451,7 +450,6 @@ pub simd fn Lineup.merge(edit self, left: Lineup, right: Lineup) {
   }
 
   spec whole = zipped(merged, sources)[..size]
-  prove if is_fit { is_merge(lefts, rights, 0, 0, whole, left.size) }
   @end_at(size)
   proof if is_fit {
     prove @lined() == whole

@@ -85,9 +85,6 @@ pub Entries<K, F> is Iterator {
       invariant every at: Int { @is_due(at) == (old self).is_due(at) }
 
       while @at < @block_end {
-        invariant @slots_left() <= (old self).slots_left()
-        invariant every at: Int { @is_due(at) == (old self).is_due(at) }
-
         at = @at
         @at += 1
         if @stored.slots.hashes[at] != gap {

@@ -114,6 +114,4 @@ pub proof fn is_listed<X: Extra>(slots: Slots<X>, at: Int) {
 pub proof fn skips_to<X: Extra>(slots: Slots<X>, start: Int, at: Int) {
   require 0 <= start <= at <= slots.hashes.size, every i in start..at { slots.hashes[i] == gap }
   claim slots.between(0, at + 1) == slots.between(0, start) + slots.at(at)
-
-  split(slots, 0, start, at)
 }

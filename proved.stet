@@ -221,9 +221,5 @@ proof fn text_is_given_back(stored: Store<Text, Word>, at: Int, key: Text) {
   spec held = stored.slots.held(at)
   claim gives_back(stored, at, key)
 
-  unfold spells(held.hash, held.content.extra, key)
-  if stored.keys.list.get(held.content.id) is some(kept) {
-    unfold spells(held.hash, held.content.extra, kept)
-    spelling_determines_text(kept, key)
-  }
+  if stored.keys.list.get(held.content.id) is some(kept) { spelling_determines_text(kept, key) }
 }

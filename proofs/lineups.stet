@@ -43,16 +43,6 @@ proof fn row_is_gathered(slots: [u32], limit: u32, at: Int, set: u32) {
   }
 }
 
-proof fn rank_rises(slots: [u32], limit: u32, low: Int, high: Int) {
-  decreases max(high - low, 0)
-  claim if low <= high <= slots.size { rank(slots, limit, low) <= rank(slots, limit, high) }
-  claim if 0 <= low <= high <= slots.size and (every at in low..high { slots[at] >= limit }) {
-    rank(slots, limit, low) == rank(slots, limit, high)
-  }
-
-  if low < high { rank_rises(slots, limit, low, high - 1) }
-}
-
 // It doesn't matter where the last whole row ends, if nothing there is below the limit.
 pub proof fn gathered_up_to(lineup: Lineup, slots: [u32], limit: u32, end: Int) {
   spec whole = slots.size - slots.size % lanes
@@ -61,16 +51,6 @@ pub proof fn gathered_up_to(lineup: Lineup, slots: [u32], limit: u32, end: Int) 
   require every at in min(end, whole)..slots.size { slots[at] >= limit }
 
   claim lineup.is_filter_of(slots, limit, end)
-
-  prove every at in 0..end {
-    k = rank(slots, limit, at)
-    slots[at] >= limit or (k < lineup.size and lineup.sources[k] == at)
-  } by {
-    if slots[at] < limit {
-      source = lineup.sources[rank(slots, limit, at)]
-      rank_rises(slots, limit, source + 1, at)
-    }
-  }
 }
 
 proof fn unpartnered_grows(lineup: Lineup, found: [u32], offset: u32, low: Int, high: Int) {

@@ -296,13 +296,8 @@ proof fn right_is_added<K: Equal + Copy, F: Form<K>>(
   if end > 0 {
     last = stretch[end - 1]
     right_is_added(pair, both, combined, cells, end - 1)
-    prove stretch[..end] == stretch[..end - 1] + [last]
     prove every partner in both.shared_partners() { partner < both.other.size() }
     prove pair.from_right(stretch[..end]) == pair.from_right(stretch[..end - 1]) + pair.fresh(last)
-    prove cells.content(both.other.size() + both.entries.sources[end - 1])
-      == last.with_id(last.content.id + pair.id_offset).content
-    prove held_at(cells, both.unshared_to(end))
-      == held_at(cells, both.unshared_to(end - 1)) + pair.fresh(last)
   }
 }
 
@@ -488,9 +483,7 @@ proof fn all_is_swept<K: Equal + Copy, F: Form<K>>(
   }
 
   right_is_counted(pair, own_keys, rights, Name<K> { hash: 0, extra: 0, id: 0, key: none })
-  prove has_no_zero(raised)
   model.joined(entries, raised, fresh)
-  permutation_map(entries, raised + fresh, held => pair.left.keys.counted(held))
   naming.tallies_join(contents, pair.left.keys.contents(raised), pair.left.keys.contents(fresh))
   risen = pair.left.contents() + pair.rises(rights)
   prove every name: Name<K> {

@@ -172,14 +172,6 @@ spec fn is_merge(
     and is_permutation(part, lefts[start..end] + rights[at - start..at + part.size - end])
 }
 
-proof fn splits_agree(lefts: [Lined], rights: [Lined], count: Int, first: Int, second: Int) {
-  require are_in_order(lefts),
-    are_in_order(rights),
-    is_split(lefts, rights, count, first),
-    is_split(lefts, rights, count, second)
-  claim first == second
-}
-
 proof fn merges_join(
   lefts: [Lined],
   rights: [Lined],

@@ -109,8 +109,6 @@ pub proof fn shared_are_counted<K: Equal + Copy, F: Form<K>>(
           and sweep.own_counts()[at] == held.content.count
           and sweep.other_counts()[at] == other_count
       }
-  } by {
-    prove sweep.is_partnered(own, other, k)
   }
 
   claim every at, place in sweep.shared_places() {
