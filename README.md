@@ -158,7 +158,7 @@ These proofs cover the vector code and the counts that are split at 2^24. They s
 
 Checked by the compiler, for every type of key:
 - Combining bags can't change one that the caller still has.
-- Combining never resizes a table, so a result isn't built by adding a key at a time.
+- Combining never reaches `Table.resize`, so a result isn't built by adding a key at a time.
 - Combining and comparing never reach `hash_of`, which is generic code's only way to make a slot's
   hash. A key's own `hash` is never reached either. That's checked on one record type, which stands
   for the rest, since generic code can't tell types apart.
@@ -175,6 +175,6 @@ The tests also compare every operation with plain lists and Maps of counts, with
 evenly, share a hash or crowd either end of the table. test/scale.stet repeats the arithmetic on a
 million numbers, and on over 100,000 words.
 
-To read the proofs, start with the claims in hashbag.stet. model.stet and naming.stet say what a table
-and a bag hold, as plain lists, and the lemmas are in proofs/. `stet doc FILE --code` prints a file
-without its proofs.
+To read the proofs, start with the claims in hashbag.stet, and the one about `entries` in
+proofs/hashbag.stet. model.stet and naming.stet say what a table and a bag hold, as plain lists, and
+the lemmas are in proofs/. `stet doc FILE --code` prints a file without its proofs.
