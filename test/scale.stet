@@ -1,5 +1,6 @@
 // Runs every operation on bags of a million keys, and checks the costs that small tests can't see.
 import hashbag { Bag, Hashed }
+import splitmix
 
 const keys = 1_000_000
 
@@ -88,6 +89,21 @@ fn verify_gathering<K: Hashed + Owned>(allowed: Duration, key_for: fn(Int) -> K)
   verify(union.size() == 400_002 and union.total() == 400_002, "a union of small bags")
 }
 
+// A program that splits its ids among 16 workers gives each bag the ids from one range of its own
+// hash. If the bag ordered them by that hash too, they'd pile up, and this would take minutes.
+fn verify_sharding(allowed: Duration) {
+  start = Clock.monotonic()
+  var shard = Bag<Int>.new(), id = 0
+  while shard.size() < keys {
+    if splitmix.mix(u64(id)) >> 60 == 3 {
+      shard.add(id)
+      verify(Clock.monotonic() - start < allowed, "counting one shard of the ids is slow")
+    }
+
+    id += 1
+  }
+}
+
 // The words have from 1 to 22 bytes, and the lower numbers come up in many documents.
 fn document(number: Int) -> List<Text> {
   List.filled_by(2000, at => {
@@ -143,5 +159,6 @@ fn main() {
   verify_gathering(allowed, n => n)
   verify_gathering(allowed, n => "{n}")
   verify_gathering(allowed, n => (n, -n))
+  verify_sharding(allowed)
   verify_word_bags()
 }
