@@ -3,7 +3,7 @@ import splitmix
 import xxh
 import ./cells { Cell }
 import ./keys { Form, Listed }
-import ./numbers { Scrambled, Whole, id_of }
+import ./numbers { Scrambled, Whole, id_of, scramble }
 import ./slots { Hash, gap }
 import ./storing { Print }
 import ./words { Word, spelled_print, unspelled_cell }
@@ -31,16 +31,15 @@ trait Printing<K>: Form<K> { print(key: K) -> Print<Self> }
 
 pub fn hash_of<K: Hashed>(key: K) -> Print<K.Form> { K.Form.print(key) }
 
-// The table goes by a hash's top bits, so every bit of the key's own hash has to reach them.
 pub Listed<K: Hashed> is Printing<K> {
   fn print(key: K) -> Print<Self> {
-    Print { hash: top_of(splitmix.mix(key.hash())), cell: Cell.new(0, Listed {}) }
+    Print { hash: top_of(scramble(key.hash())), cell: Cell.new(0, Listed {}) }
   }
 }
 
 pub Scrambled<K: Whole + Hashed> is Printing<K> {
   fn print(key: K) -> Print<Self> {
-    scrambled = splitmix.mix(key.hash())
+    scrambled = scramble(key.hash())
     Print { hash: top_of(scrambled), cell: Cell.new(id_of(scrambled), Scrambled {}) }
   }
 }
@@ -50,7 +49,7 @@ pub Word is Printing<Text> {
 }
 
 fn unspelled_print(key: Str) -> Print<Word> {
-  mixed = splitmix.mix(key.hash())
+  mixed = scramble(key.hash())
   Print { hash: top_of(mixed), cell: unspelled_cell(mixed) }
 }
 

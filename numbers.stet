@@ -1,6 +1,7 @@
 // Integers aren't kept at all. Scrambling one loses nothing, so its slot is enough to rebuild it.
 part proofs/numbers
 
+import splitmix
 import ./cells { Cell, Extra, Id, id_bits }
 import ./keys { Form }
 
@@ -33,12 +34,19 @@ pub Scrambled<K> is Extra {
 
 pub inline fn id_of(scrambled: u64) -> Id { Int(scrambled & ((1 << id_bits) - 1)) }
 
-// Undoes `splitmix.mix`.
+// Callers use `splitmix.mix` too, to split their keys into shards or to sample them. If a bag went
+// by the same order, one shard's keys would pile up in one part of it. Any random number will do.
+const salt: u64 = 0x4c1f_a7d3_92e6_5b38
+
+// A table goes by the top bits of this, so every bit of a key's own hash has to reach them.
+pub inline fn scramble(hash: u64) -> u64 { splitmix.mix(hash ^ salt) }
+
+// Undoes `scramble`.
 pub fn unscramble(scrambled: u64) -> u64 {
   var n = scrambled
   n = (n ^ (n >> 31) ^ (n >> 62)) *% 0x3196_42b2_d24d_8ec3
   n = (n ^ (n >> 27) ^ (n >> 54)) *% 0x96de_1b17_3f11_9089
-  n ^ (n >> 30) ^ (n >> 60)
+  n ^ (n >> 30) ^ (n >> 60) ^ salt
 }
 
 pub Scrambled<K> is Form<K> {

@@ -3,7 +3,7 @@ import ./cells { Cell, Id }
 import ./counts { Count, Way }
 import ./hashbag { Bag, Hashed, counts_given, gives_back, gives_keys_back, has_plain_keys }
 import ./hashing { hash_of }
-import ./numbers { Scrambled, Whole, unscramble_undoes_mix }
+import ./numbers { Scrambled, Whole, scramble_is_undone }
 import ./slots { Layout, Table }
 import ./storing { Store, name_of }
 import ./words { Word, spells, spelled_print, spelling_determines_text }
@@ -93,10 +93,10 @@ pub proof fn integers_are_rebuilt(a: Int, b: u64, c: i32, d: u32, count: Count) 
   claim rebuilt(c, count) == c
   claim rebuilt(d, count) == d
 
-  unscramble_undoes_mix(a.hash())
-  unscramble_undoes_mix(b.hash())
-  unscramble_undoes_mix(c.hash())
-  unscramble_undoes_mix(d.hash())
+  scramble_is_undone(a.hash())
+  scramble_is_undone(b.hash())
+  scramble_is_undone(c.hash())
+  scramble_is_undone(d.hash())
 }
 
 // Whether two slots that have the same hash show if their integers are equal, and show it rightly.
@@ -110,23 +110,23 @@ fn is_told_by_slots<K: Hashed + Whole>(a: K, b: K, a_count: Count, b_count: Coun
 
 pub proof fn integers_are_told_apart(a_count: Count, b_count: Count) {
   claim every a: Int, b: Int { is_told_by_slots(a, b, a_count, b_count) } by {
-    unscramble_undoes_mix(a.hash())
-    unscramble_undoes_mix(b.hash())
+    scramble_is_undone(a.hash())
+    scramble_is_undone(b.hash())
   }
 
   claim every a: u64, b: u64 { is_told_by_slots(a, b, a_count, b_count) } by {
-    unscramble_undoes_mix(a.hash())
-    unscramble_undoes_mix(b.hash())
+    scramble_is_undone(a.hash())
+    scramble_is_undone(b.hash())
   }
 
   claim every a: i32, b: i32 { is_told_by_slots(a, b, a_count, b_count) } by {
-    unscramble_undoes_mix(a.hash())
-    unscramble_undoes_mix(b.hash())
+    scramble_is_undone(a.hash())
+    scramble_is_undone(b.hash())
   }
 
   claim every a: u32, b: u32 { is_told_by_slots(a, b, a_count, b_count) } by {
-    unscramble_undoes_mix(a.hash())
-    unscramble_undoes_mix(b.hash())
+    scramble_is_undone(a.hash())
+    scramble_is_undone(b.hash())
   }
 }
 
@@ -191,25 +191,25 @@ pub proof fn keys_are_given_back() {
   prove every stored: Store<Int, Scrambled<Int>>, at: Int, key: Int {
     gives_back(stored, at, key)
   } by {
-    unscramble_undoes_mix(key.hash())
+    scramble_is_undone(key.hash())
   }
 
   prove every stored: Store<u64, Scrambled<u64>>, at: Int, key: u64 {
     gives_back(stored, at, key)
   } by {
-    unscramble_undoes_mix(key.hash())
+    scramble_is_undone(key.hash())
   }
 
   prove every stored: Store<i32, Scrambled<i32>>, at: Int, key: i32 {
     gives_back(stored, at, key)
   } by {
-    unscramble_undoes_mix(key.hash())
+    scramble_is_undone(key.hash())
   }
 
   prove every stored: Store<u32, Scrambled<u32>>, at: Int, key: u32 {
     gives_back(stored, at, key)
   } by {
-    unscramble_undoes_mix(key.hash())
+    scramble_is_undone(key.hash())
   }
 
   prove every stored: Store<Text, Word>, at: Int, key: Text { gives_back(stored, at, key) } by {

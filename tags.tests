@@ -1,7 +1,6 @@
 // Keys that land wherever a test wants them in the table.
-import splitmix
 import ./hashbag { Hashed }
-import ./numbers { unscramble }
+import ./numbers { scramble, unscramble }
 
 pub type Spread = even | three_hashes | one_hash | at_front | at_back | both_ends
 
@@ -26,4 +25,4 @@ const last_hash: u64 = (1 << 32) - 1
 // Undoes the bag's scrambling, so that the table stores `hash`.
 fn landing_at(hash: u64) -> u64 { unscramble(hash <<% 32) }
 
-test "unscramble undoes the scrambling" (n: u64) { expect splitmix.mix(unscramble(n)) == n }
+test "unscramble undoes the scrambling" (n: u64) { expect scramble(unscramble(n)) == n }

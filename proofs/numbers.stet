@@ -1,11 +1,10 @@
 // Why scrambling an integer loses nothing.
 part of numbers
 
-import splitmix
+pub proof fn scramble_is_undone(hash: u64) {
+  claim unscramble(scramble(hash)) == hash
 
-pub proof fn unscramble_undoes_mix(n: u64) {
-  claim unscramble(splitmix.mix(n)) == n
-
+  n = hash ^ salt
   first = n ^ (n >> 30)
   second = first *% 0xbf58_476d_1ce4_e5b9
   third = second ^ (second >> 27)
@@ -15,7 +14,8 @@ pub proof fn unscramble_undoes_mix(n: u64) {
   inverse_undoes(third, 0x94d0_49bb_1331_11eb, 0x3196_42b2_d24d_8ec3)
   prove third ^ (third >> 27) ^ (third >> 54) == second by bits
   inverse_undoes(first, 0xbf58_476d_1ce4_e5b9, 0x96de_1b17_3f11_9089)
-  prove first ^ (first >> 30) ^ (first >> 60) == n by bits  // The last of the five steps is undone.
+  prove first ^ (first >> 30) ^ (first >> 60) == n by bits
+  prove n ^ salt == hash by bits  // The last of the six steps is undone.
 }
 
 proof fn inverse_undoes(n: u64, factor: u64, inverse: u64) {

@@ -13,7 +13,7 @@ fn Picker.hash(self, own: u64) -> u64 {
     :mixed => splitmix.mix(own)
     :generated => splitmix.mix(own +% splitmix.increment)
     :multiplied => own *% splitmix.increment
-    :joined => join_hashes(0, own)
+    :joined => join_hashes(own, 0)
     :xxh => xxh.xxh64(own.le_bytes())
     :fnv => fnv.hash_64(own.le_bytes())
   }
