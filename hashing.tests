@@ -15,6 +15,19 @@ test "small pairs and lists all have different hashes" {
   expect pairs.size == 40 * 40 and lists.size == 40 + 40 * 40
 }
 
+test "the order of a key's parts matters, when they're joined from the right" {
+  expect (1, (2, 3)).hash() != (2, (1, 3)).hash()
+
+  anagrams = ["least", "slate", "stale", "steal", "tales"]
+  hashes = anagrams.map(word => {
+    var hash: u64 = 0
+    for letter in word.chars { hash = join(letter.hash(), hash) }
+    hash
+  })
+
+  expect Set.of(hashes).size == anagrams.size
+}
+
 test "a number is its own hash, whatever its width" (n: u8) {
   expect [n.hash(), u16(n).hash(), u32(n).hash(), u64(n).hash()].all(hash => hash == n)
   expect [Int(n).hash(), i16(n).hash(), i32(n).hash(), Char(n).hash()].all(hash => hash == n)
