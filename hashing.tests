@@ -28,6 +28,24 @@ test "the order of a key's parts matters, when they're joined from the right" {
   expect Set.of(hashes).size == anagrams.size
 }
 
+// Each step joins two neighbors, so the choices cover every way to bracket five parts.
+test "different parts give different hashes, however the joins are nested" {
+  steps = [each(0..4), each(0..3), each(0..2), 0]
+  values: [u64; 3] = each([0, 1, 2], [0, 1 << 63, u64.max_value()])
+  var hashes = Set<u64>()
+  for key in 0..3.pow(5) {
+    var parts = List.filled_by(5, at => values[key / 3.pow(at) % 3])
+    for at in steps {
+      second = parts.remove(at + 1)
+      parts[at] = join(parts[at], second)
+    }
+
+    hashes.add(parts[0])
+  }
+
+  expect hashes.size == 3.pow(5)
+}
+
 test "a number is its own hash, whatever its width" (n: u8) {
   expect [n.hash(), u16(n).hash(), u32(n).hash(), u64(n).hash()].all(hash => hash == n)
   expect [Int(n).hash(), i16(n).hash(), i32(n).hash(), Char(n).hash()].all(hash => hash == n)
