@@ -55,8 +55,11 @@ fn unspelled_print(key: Str) -> Print<Word> {
 
 fn top_of(mixed: u64) -> Hash { min(u32(mixed >> 32), gap - 1) }
 
-// Joins the hashes of two parts of a key. The order of the parts matters.
-pub fn join(first: u64, second: u64) -> u64 { splitmix.mix(first +% splitmix.increment) +% second }
+// Joins the hashes of two parts of a key. The order of the parts matters. Either may be a join
+// itself, so mixing has to come last: nested sums would lose that order.
+pub fn join(first: u64, second: u64) -> u64 {
+  splitmix.mix(first +% splitmix.mix(second +% splitmix.increment))
+}
 
 // Most words and names fit in two loads, which may overlap. That's much quicker than xxHash.
 inline fn hash_bytes(bytes: [u8]) -> u64 {
@@ -72,7 +75,8 @@ inline fn hash_bytes(bytes: [u8]) -> u64 {
     (u64(0), u64(0))
   }
 
-  join(front +% u64(size) *% splitmix.increment, back)
+  // Neither half is a join, so mixing one of them is enough.
+  splitmix.mix(front +% u64(size + 1) *% splitmix.increment) +% back
 }
 
 Int is Hashed {
