@@ -33,6 +33,11 @@ inline fn is_worth_probing<K: Equal + Copy, F: Form<K>>(
 // which is why they all name `contains_by_sweeping`.
 spec fn is_far_smaller(size: Int, other_size: Int) -> Bool { 4 * size < other_size }
 
+// Probing goes through all of its source, so with the two bags swapped it would be a sweep too.
+spec fn may_probe(source_size: Int, other_size: Int) -> Bool {
+  source_size <= other_size or source_size + other_size <= 64
+}
+
 pub fn intersection<K: Equal + Copy, F: Form<K>>(
   left: Store<K, F>,
   right: Store<K, F>,
@@ -116,6 +121,7 @@ simd fn recount_by_probing<K: Equal + Copy, F: Form<K>, R: Rule>(
   other: Store<K, F>,
   rule: R,
 ) -> Store<K, F> fails R.Failure {
+  proved require may_probe(source.slots.size, other.slots.size)
   spec is_fit = source.is_valid() and other.is_valid() and rule.way() is :intersection | :difference
   claim if is_fit and succeeds { result.is_made(rule.way(), source, other) }
 
@@ -368,6 +374,7 @@ simd fn contains_by_probing<K: Equal + Copy, F: Form<K>>(
   whole: Store<K, F>,
   part: Store<K, F>,
 ) -> Bool {
+  proved require may_probe(part.slots.size, whole.slots.size)
   spec is_fit = whole.is_valid() and part.is_valid()
   claim if is_fit { result == part.is_within(whole) }
 
