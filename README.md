@@ -43,6 +43,13 @@ many keys as the other, an intersection takes time in proportion to the smaller 
 bags by `all = all.sum(bag)` takes time in proportion to the small ones. If you still need the first
 bag, it's copied for you. In a loop the compiler may warn of that, and `(copy a).sum(b)` quiets it.
 
+Two loops take quadratic time, though they look as if they wouldn't:
+- **Gathering by `sum`, if the bag has to outlast an `Overflow`.** It's then copied at every step. That
+  happens if you catch the failure and carry on, and can if the bag is in a field or a Map. If the
+  compiler warns there, write `for (key, count) in bag.entries() { all.add(key, count) }`.
+- **Emptying a bag by removing the first of its `entries` again and again.** Each call starts in the
+  same place, and passes the slots that you've emptied. Loop once over a copy's entries instead.
+
 demo/main.stet is a longer program to start from.
 
 ## Keys
