@@ -30,6 +30,8 @@
 ## Other rules
 - `entries` must not give keys in hash order. Adding them to another bag in that order would take
   quadratic time (listing.stet).
+- A bag must not order its keys by a hash that callers use too. One shard of a program's keys would
+  pile up in one part of the table (`scramble` in numbers.stet).
 - A bag's memory follows its number of keys: it shrinks as keys are removed, and a small result of
   two large bags is small. It may hold on to keys that it no longer counts, or to second copies, but
   never to more than twice as many keys as it has.

@@ -148,16 +148,18 @@ Proved, for bags of any size and counts of any size, whichever keys share a hash
 - Combining two bags fills at most one new table, or else adds one sorted batch of entries in place.
   That's proved for Int, Text and one record, which is a type for each way of storing a key.
 - An intersection doesn't sweep if one bag has over four times as many keys as the other. Nor do
-  `small.difference(large)` and `large.contains(small)`.
+  `small.difference(large)` and `large.contains(small)`. When any of these probes, it looks up the
+  smaller bag's keys in the larger, unless the two have at most 64 between them.
 - `sum` and `union` don't lay out a first bag again if it has over eight times as many keys as the
   second, unless the two have at most 64 between them or the first is full. If it's full, the new
   table is asked for with room for a third more keys.
 
 These proofs cover the vector code and the counts that are split at 2^24. They stop here:
-- The first four need keys whose `hash` always returns, and whose `==` is only true of identical
-  values. That's `has_plain_keys` in hashbag.stet, with `gives_keys_back` for `entries`. Both are
-  proved of the integers, Bool, Char, Text and Str, and of one pair, one List and one record. The last
-  two in the list hold for every type of key.
+- The first four need keys that always give the same `hash`, and that are `==` just when they're
+  identical. That leaves out a key that holds a float, or has its own test for `==`. The conditions are
+  `has_plain_keys` in hashbag.stet, and `gives_keys_back` for `entries`. Both are proved of the
+  integers, Bool, Char, Text and Str, and of one pair, one List and one record. The last two in the
+  list hold for every type of key.
 - They're about calls that return, so they don't rule out a panic. `stet add` reports 86 guards that
   are checked at run time. Most are indexes that one list holds into another, and the rest are mostly
   on totals, and on sizes that no machine could reach. The compiler finds no loop that may not end.
@@ -174,6 +176,8 @@ Only tested:
 - `entries` doesn't give keys in hash order.
 - Keys that have their own test for `==` are counted rightly.
 - A bag's memory follows its number of keys.
+- Keys are spread evenly over a bag, even if you picked them by a hash such as `splitmix.mix`. The
+  order of a key's parts changes its hash, however the calls of `join_hashes` are nested.
 - `Bag.of`, `add` and `remove` hash each key that they're given just once, even if the table is resized.
 - Probing is quick, gathering small bags by `all = all.sum(bag)` or `union` doesn't take quadratic time,
   and nor does adding one bag's entries to another. test/scale.stet times those on large bags.
