@@ -9,9 +9,6 @@
 - **Does a `Bag<Text>` have to work as a `const`?** It does today, so each result copies its words.
   Sharing them between bags was timed to make combining word bags about twice as fast. But that
   needs a Frozen, which a constant can't hold, so callers with such a constant would stop compiling.
-- **Should there be a sum in place, such as `all.add_all(bag)`?** There's none today. `sum` can fail,
-  so a caller that keeps its bag after a failure has it copied for every call. Gathering 40,000 small
-  bags into one that's in a Map took 17 s. Adding each entry is quick, but can fail halfway.
 - **Should a bag work as a worklist, with a call that takes out any one key?** There's none today.
   Taking the first of `entries` until 80,000 keys are gone took 4 s, and that grows with the square.
 
@@ -24,8 +21,12 @@
    and the slot where the search for it starts.
 5. A result is laid out in one pass, and no key is hashed again.
 6. Intersecting a small bag with a far larger one probes the larger one, and doesn't sweep it.
-7. Gathering small bags by `all = all.sum(bag)` or `union` takes time in proportion to the small ones,
-   unless the caller still needs the old bag, as it does if it carries on after an `Overflow`.
+7. Gathering small bags in place takes time in proportion to the small ones, even if the caller carries
+   on after an `Overflow`. That's over a run of calls of `add_all`, including those that fail, wherever
+   the bag is kept and whatever its keys. So does gathering by `all = all.sum(bag)` or `union`, where
+   the old bag isn't needed again.
+8. Adding a bag in place adds all of it, with exact counts, or changes nothing. It fails just when
+   `sum` would, and leaves the bag that's added as it was.
 
 ## Other rules
 - `entries` must not give keys in hash order. Adding them to another bag in that order would take
@@ -36,5 +37,6 @@
   two large bags is small. It may hold on to keys that it no longer counts, or to second copies, but
   never to more than twice as many keys as it has.
 - Keys can be `==` and still differ. A bag then keeps the one that it was given first. A sum, union or
-  difference keeps the first bag's, and an intersection keeps that of the bag with fewer keys.
+  difference keeps the first bag's, and so does `add_all`. An intersection keeps that of the bag with
+  fewer keys.
 - Adding a count of 0 stores nothing. A negative count is the caller's mistake, and panics.

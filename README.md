@@ -26,6 +26,7 @@ fn main() {
 |-|-|
 | `Bag<K>.new()`, `Bag.of(keys)` | Makes an empty bag, or counts a slice's keys. |
 | `add(key, count = 1)` | Raises a count. It fails with `Overflow` past the largest Int. |
+| `add_all(bag)` | Adds all of a bag's counts in place, or fails with `Overflow` and changes nothing. |
 | `remove(key, count = 1)` | Lowers a count, stopping at zero, and returns how many it removed. |
 | `count(key)`, `has(key)` | Looks up one key. A missing key's count is 0. |
 | `size()`, `is_empty()`, `total()` | `size` counts the different keys, and `total` adds up their counts. |
@@ -39,14 +40,23 @@ Combining returns a new bag, and leaves both inputs as they were. If one bag has
 many keys as the other, an intersection takes time in proportion to the smaller one. So do
 `small.difference(large)` and `large.contains(small)`. A bag keeps its total, so that's free to read.
 
-`sum` and `union` use their first bag's memory again if you've finished with it. So gathering small
-bags by `all = all.sum(bag)` takes time in proportion to the small ones. If you still need the first
-bag, it's copied for you. In a loop the compiler may warn of that, and `(copy a).sum(b)` quiets it.
+**To gather many bags into one, use `add_all`.** Over a run of calls, it takes time in proportion to
+the bags that you add, however large `all` is. That holds if `all` is in a field, a List or a Map, and
+if you carry on after a failure:
+
+```stet
+for bag in deliveries {
+  all.add_all(bag) catch _ { Log.line("skipped a delivery, and booked none of it") }
+}
+```
+
+`sum` and `union` use their first bag's memory again if you've finished with it. If you still need the
+first bag, it's copied for you. In a loop the compiler may warn of that, and `(copy a).sum(b)` quiets it.
 
 Two loops take quadratic time, though they look as if they wouldn't:
-- **Gathering by `sum`, if the bag has to outlast an `Overflow`.** It's then copied at every step. That
-  happens if you catch the failure and carry on, and can if the bag is in a field or a Map. If the
-  compiler warns there, write `for (key, count) in bag.entries() { all.add(key, count) }`.
+- **Gathering by `all = all.sum(bag)`, if the bag has to outlast an `Overflow`.** It's then copied at
+  every step. That happens if you catch the failure and carry on, and can if the bag is in a field or a
+  Map. Write `all.add_all(bag)` instead.
 - **Emptying a bag by removing the first of its `entries` again and again.** Each call starts in the
   same place, and passes the slots that you've emptied. Loop once over a copy's entries instead.
 

@@ -165,6 +165,19 @@ pub fn Bag.add(edit self, key: K, count: Count = 1) fails Overflow {
   @stored.add(hash_of(key), key, count)
 }
 
+// Adds all of another bag's counts to this one's, as `sum` would. If this fails, nothing has
+// changed. Over a run of calls, the time is in proportion to the bags that are added.
+pub fn Bag.add_all(edit self, other: Bag<K>) fails Overflow {
+  from other
+
+  if merging.sum_overflows(@stored, other.stored) { fail Overflow {} }
+
+  // If a failure could get out of here, the store would have to be copied for it, and not moved.
+  @stored = merging.merge(@stored, other.stored, counts.Sum {}) catch _ {
+    panic("every sum was found to fit")
+  }
+}
+
 // Lowers a key's count, stopping at zero, and returns how many were removed.
 pub fn Bag.remove(edit self, key: K, count: Count = 1) -> ignorable Count {
   claim if has_plain_keys<K>() {
@@ -181,7 +194,7 @@ pub fn Bag.remove(edit self, key: K, count: Count = 1) -> ignorable Count {
 // Returns a bag in which each key's count is its two counts added up.
 //
 // This bag is copied if the caller still needs it, and otherwise its memory is used again. So
-// `all = all.sum(few)` usually takes time in proportion to `few`.
+// `all = all.sum(few)` copies `all` if it has to outlast a failure. To gather bags, use `add_all`.
 pub fn Bag.sum(take self, other: Bag<K>) -> Bag<K> fails Overflow {
   claim never uses hash_of
   claim never uses Table.resize

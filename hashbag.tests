@@ -242,3 +242,74 @@ test "a sum with a far smaller bag that fails leaves the larger one as it was" {
   expect large.sum(Bag.of(["3", "7", "new"])) fails Overflow {}
   expect large.size() == 40 and large.count("3") == 1 and large.stored.is_sound()
 }
+
+test "a delivery is added to a stock in place" {
+  var stock = Bag<Text>.of(["nut"])
+  stock.add("bolt", 40)
+  delivery = Bag<Text>.of(["nut", "nut", "nut", "washer", "washer"])
+  stock.add_all(delivery)
+  expect stock.count("bolt") == 40 and stock.count("nut") == 4 and stock.count("washer") == 2
+  expect stock.size() == 3 and stock.total() == 46
+  expect delivery.count("nut") == 3 and delivery.count("washer") == 2 and delivery.total() == 5
+}
+
+test "adding an empty bag in place changes nothing" {
+  keys = List.filled_by(each(0, 3, 200), n => "{n}")
+  var bag = Bag.of(keys)
+  bag.add_all(Bag.new())
+  expect bag == Bag.of(keys) and bag.stored.is_sound()
+}
+
+test "an empty bag equals the one that's added to it, and they stay separate" {
+  keys = List.filled_by(each(3, 200), n => "{n}")
+  var all = Bag<Text>.new(), bag = Bag.of(keys)
+  all.add_all(bag)
+  expect all == bag
+  all.remove("0")
+  expect bag == Bag.of(keys)
+  bag.remove(keys[keys.size - 1])
+  expect all == Bag.of(keys[1..])
+}
+
+test "a bag that overflows isn't added at all, and can be once it fits" {
+  var all = Bag.of(List.filled_by(1000, n => n + 1))
+  all.add(0, Int.max_value())
+  bag = Bag.of(List.filled_by(50, n => n) + List.filled_by(10, n => 2000 + n))
+  before = copy all
+  expect all.add_all(bag) fails Overflow {}
+  expect all == before and all.size() == 1001
+  for key in 1..50 { expect all.count(key) == 1 }
+  for key in 2000..2010 { expect not all.has(key) }
+
+  all.remove(0)
+  all.add_all(bag)
+  expect all.size() == 1011 and all.count(0) == Int.max_value()
+  for key in 1..50 { expect all.count(key) == 2 }
+}
+
+// The sizes lead to plain loops, to sweeps, and to adding entries among a larger bag's.
+test "adding in place fails only if one key's count is too large, wherever that key is" {
+  spread = each(Spread.all)
+  (size, step) = each((9, 1), (90, 1), (90, 15))
+  crowded = each(0, size / 2, size - step)
+  var model = List.filled(size, 1)
+  model[crowded] = Int.max_value() - 2
+  var all = bag_from(model, spread)
+
+  // The last key is new.
+  more = List.filled_by(size + 1, id => if id % step == 0 { 2 } else { 0 })
+  bag = bag_from(more, spread, is_reversed: true)
+  all.add_all(bag)
+  model.push(0)
+  for id, count in more { model[id] += count }
+  expect_counts(all, spread, model)
+  expect all.add_all(bag) fails Overflow {}
+  expect_counts(all, spread, model)
+  expect_counts(bag, spread, more)
+}
+
+test "a bag can be added to itself" {
+  var bag = Bag<Text>.of(["tea", "jam", "tea"])
+  bag.add_all(bag)
+  expect bag.count("tea") == 4 and bag.count("jam") == 2 and bag.size() == 2
+}

@@ -40,6 +40,22 @@ pub spec fn overflows<K: Equal + Copy, F: Form<K>>(
   }
 }
 
+// Whether a sum would fail. It goes through `right`, and only probes `left`.
+pub fn sum_overflows<K: Equal + Copy, F: Form<K>>(left: Store<K, F>, right: Store<K, F>) -> Bool {
+  // No count is above its store's total, so there's seldom any need to look.
+  if left.slots.total + right.slots.total <= Int.max_value() { return false }
+
+  var walk = Walk.new()
+  while right.probe(left, edit walk) is some((at, left_at, is_found)) {
+    decreases (right.slots.hashes.size + 64 - walk.end, walk.waiting)
+
+    room = Int.max_value() - right.slots.cells.count(at)
+    if is_found and left.slots.cells.count(left_at) > room { return true }
+  }
+
+  false
+}
+
 // `rule` is a sum or a union, and gives the count of a key that's in both.
 pub fn merge<K: Equal + Copy, F: Form<K>, R: Rule>(
   take left: Store<K, F>,

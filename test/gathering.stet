@@ -32,17 +32,17 @@ fn gather<K: Hashed + Owned>(
   match place {
     :variable => {
       var all = first
-      skipped = try add_each(bags, allowed, bag => { all = all.sum(bag) })
+      skipped = try add_each(bags, allowed, bag => all.add_all(bag))
       Gathered { all, skipped }
     }
     :field => {
       var depot = Depot { stock: first }
-      skipped = try add_each(bags, allowed, bag => { depot.stock = depot.stock.sum(bag) })
+      skipped = try add_each(bags, allowed, bag => depot.stock.add_all(bag))
       Gathered { all: depot.stock, skipped }
     }
     :list => {
       var shelves: List<Bag<K>> = [Bag.new(), first]
-      skipped = try add_each(bags, allowed, bag => { shelves[1] = shelves[1].sum(bag) })
+      skipped = try add_each(bags, allowed, bag => shelves[1].add_all(bag))
       Gathered { all: shelves.remove(1), skipped }
     }
     :map => {
@@ -50,7 +50,7 @@ fn gather<K: Hashed + Owned>(
       sites["north"] = first
       skipped = try add_each(bags, allowed, bag => {
         edit site = sites.get("north") else panic("it was put there")
-        site = site.sum(bag)
+        site.add_all(bag)
       })
 
       Gathered { all: sites.swap_remove("north") else panic("it was put there"), skipped }
@@ -78,8 +78,8 @@ fn verify_run<K: Hashed + Owned>(
   }
 }
 
-// The time limit goes by how long gathering takes if an overflow ends the program. So it suits a
-// slow machine, and a build that isn't optimized.
+// The time limit goes by how long gathering by `sum` takes if an overflow ends the program. So it
+// suits a slow machine, and a build that isn't optimized.
 fn time_allowed<K: Hashed + Owned>(bags: [Bag<K>]) -> Duration {
   start = Clock.monotonic()
   var all = Bag<K>.new()
