@@ -20,6 +20,15 @@ fn summed<K: Hashed + Owned>(bags: [Bag<K>]) -> Bag<K> {
   all
 }
 
+fn gathered<K: Hashed>(bags: [Bag<K>]) -> Bag<K> {
+  var all = Bag<K>.new()
+  for bag in bags {
+    all.add_all(bag) catch _ {}
+  }
+
+  all
+}
+
 fn most_common<K: Hashed>(bag: Bag<K>) -> read K? {
   var best: read K? = none, most = 0
   for (key, count) in bag.entries() {
@@ -38,6 +47,7 @@ test "generic code can use bags, whether or not their keys borrow" {
   bag = bag.intersection(bag).sum(bag).difference(Bag.new())
   bag.add(text[..1], 9)
   expect most_common(bag) == "a" and bag.size() == 3
+  expect gathered([bag, Bag.of([text[2..3]])]).count("b") == bag.count("b") + 1
   expect summed([Bag.of([1, 2]), Bag.of([2, 3])]) == Bag.of([1, 2, 3])
 }
 

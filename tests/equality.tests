@@ -37,3 +37,17 @@ test "keys that are equal are counted as one, though they aren't identical" {
   expect_counts(left.difference(right), part => max(left.count(part) - right.count(part), 0))
   expect left == parts(left_size, 1, "other") and left.contains(parts(5, 2, "other"))
 }
+
+test "adding in place keeps the bag's own keys, and overflows on an equal one" {
+  (left_size, right_size) = each((9, 9), (150, 100), (150, 9), (9, 100))
+  left = parts(left_size, 1, "left")
+  var right = parts(right_size, 2, "right"), all = copy left
+  all.add_all(right)
+  expect_counts(all, part => left.count(part) + right.count(part))
+  for (part, _) in all.entries() { expect part.label.starts_with("left") == left.has(part) }
+
+  right.add(Part { number: 4, label: "" }, Int.max_value() - 1)
+  before = copy all
+  expect all.add_all(right) fails _
+  expect_counts(all, part => before.count(part))
+}

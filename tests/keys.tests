@@ -16,6 +16,7 @@ type Step =
   | add(Place, Pick, Amount)
   | remove(Place, Pick, Amount)
   | fill(Place, Pick)
+  | add_all(Place, Place)
   | combine(Place, Way, Place, Place)
 
 // Results are edited and combined again, and so are the bags that they came from.
@@ -28,6 +29,7 @@ fn expect_steps<K: Hashed + Key + Owned>(steps: [Step], key_for: fn(Int) -> K) {
       :fill(at, size) => {
         for id in 0..size { twins[at].add(key_for(id), id % 3) }
       }
+      :add_all(at, other) => twins[at].add_all(twins[other])
       :combine(at, way, left, right) => {
         twins[left].expect_compares(twins[right])
         if twins[left].combine(way, twins[right]) is some(made) { twins[at] = made }
@@ -94,6 +96,10 @@ fn expect_large<K: Hashed + Key + Owned>(size: Int, other_size: Int, key_for: fn
 
   left.expect_same()
   right.expect_same()
+
+  // The second time, this key's count is too large.
+  right.add(key_for(1), most / 2 + 1)
+  for _ in 0..2 { left.add_all(right) }
 }
 
 test "large bags agree with the plain version" {
@@ -134,6 +140,15 @@ test "words that collide are told apart" {
     left.expect_compares(right)
     for way in Way.all { _ = left.combine(way, right) }
   }
+}
+
+test "large counts of words that only collide don't overflow when they're added in place" {
+  var all = Twin<Text>.new(), bag = Twin<Text>.new()
+  for id in 0..each(0, 99) { all.add("{id}", 1) }
+  for id in [0, 2] { all.add(rare_words[id], most) }
+  for id in [1, 3] { bag.add(rare_words[id], most) }
+  all.add_all(bag)
+  expect rare_words[..4].all(word => all.bag.count(word) == most)
 }
 
 test "a sum of large bags can outgrow its cells, and fails only past the largest Int" {

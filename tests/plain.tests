@@ -56,6 +56,18 @@ pub fn Twin.remove<K: Hashed + Key + Owned>(edit self, key: K, count: Int) {
   expect @bag.has(key) == (held > count)
 }
 
+pub fn Twin.add_all<K: Hashed + Key + Owned>(edit self, other: Twin<K>) {
+  raised = combined(@plain, other.plain, (a, b) => a + b)
+  if raised.any((_, count) => count > Int.max_value()) {
+    expect @bag.add_all(other.bag) fails _
+  } else {
+    @bag.add_all(other.bag)
+    @plain = raised
+  }
+
+  @expect_same()
+}
+
 pub type Way = sum | union | intersection | difference
 
 // Returns none for a sum that's rightly refused.

@@ -38,3 +38,13 @@ test "combining, comparing and listing bags hashes no key" {
   expect both.contains(right) and both.difference(right).entries().count() < both.size()
   expect Watcher.hashed.calls.size == left_size + right_size
 }
+
+test "adding in place hashes no key, whether or not it fails" {
+  (left_size, right_size) = each((9, 9), (90, 90), (200, 9), (9, 200))
+  var all = Bag.of(watched(0, left_size)), bag = Bag.of(watched(5, right_size))
+  all.add_all(bag)
+  bag.add(Watched { id: 5 }, Int.max_value() / 2)
+  all.add_all(bag)
+  expect all.add_all(bag) fails _
+  expect Watcher.hashed.calls.size == left_size + right_size + 1
+}
