@@ -121,7 +121,7 @@ fn verify_keys<K: Hashed + Owned>(keys: Str, key_for: fn(Int) -> K) {
   })
 }
 
-fn main() {
+pub fn verify() {
   verify_keys("numbers", n => n)
   verify_keys("texts", n => "{n}")
   verify_keys("pairs", n => (n, -n))

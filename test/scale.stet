@@ -1,6 +1,7 @@
 // Runs every operation on bags of a million keys, and checks the costs that small tests can't see.
 import hashbag { Bag, Hashed }
 import splitmix
+import ./gathering
 
 const keys = 1_000_000
 
@@ -159,6 +160,7 @@ fn main() {
   verify_gathering(allowed, n => n)
   verify_gathering(allowed, n => "{n}")
   verify_gathering(allowed, n => (n, -n))
+  gathering.verify()
   verify_sharding(allowed)
   verify_word_bags()
 }
