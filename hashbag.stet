@@ -169,13 +169,30 @@ pub fn Bag.add(edit self, key: K, count: Count = 1) fails Overflow {
 // changed. Over a run of calls, the time is in proportion to the bags that are added.
 pub fn Bag.add_all(edit self, other: Bag<K>) fails Overflow {
   from other
+  claim never uses hash_of
+  claim never uses Table.resize
+  claim never uses Layout.new except [merging.merge]
+  claim if fails { identical(self, old self) }
+  claim if has_plain_keys<K>() {
+    fails == any key: K { (old self).count_of(key) + other.count_of(key) >= 1 << 63 }
+  }
+
+  claim if has_plain_keys<K>() and succeeds {
+    every key: K {
+      @count_of(key) == (old self).count_of(key) + other.count_of(key)
+    }
+  }
 
   if merging.sum_overflows(@stored, other.stored) { fail Overflow {} }
 
   // If a failure could get out of here, the store would have to be copied for it, and not moved.
   @stored = merging.merge(@stored, other.stored, counts.Sum {}) catch _ {
+    // A claim allows any call to panic, so this shows that a bag with plain keys never does here.
+    prove not has_plain_keys<K>()
     panic("every sum was found to fit")
   }
+
+  proof if has_plain_keys<K>() { counts_are_positive(@stored) }
 }
 
 // Lowers a key's count, stopping at zero, and returns how many were removed.

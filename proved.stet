@@ -1,6 +1,6 @@
 // Claims about several operations together, and the types of key that generic code is proved for.
 import ./cells { Cell, Id }
-import ./counts { Count, Way }
+import ./counts { Count }
 import ./hashbag { Bag, Hashed, counts_given, gives_back, gives_keys_back, has_plain_keys }
 import ./hashing { hash_of }
 import ./numbers { Scrambled, Whole, scramble_is_undone }
@@ -8,9 +8,16 @@ import ./slots { Layout, Table }
 import ./storing { Store, name_of }
 import ./words { Word, spells, spelled_print, spelling_determines_text }
 
+fn added_in_place<K: Hashed>(left: Bag<K>, right: Bag<K>) -> Bag<K> {
+  var all = copy left
+  all.add_all(right)
+  all
+}
+
 fn combine_every_way<K: Hashed>(left: Bag<K>, right: Bag<K>) -> Bool {
   var entries = left.entries()
   left.sum(right).contains(left.union(right))
+    and added_in_place(left, right).contains(right)
     and left.intersection(right) == left.difference(left.difference(right))
     and (entries.next() is none) == left.is_empty()
 }
@@ -50,9 +57,13 @@ pub fn combine_own_keys(left: Bag<OwnKey>, right: Bag<OwnKey>) -> Bool {
   combine_every_way(left, right)
 }
 
-fn combined<K: Hashed>(way: Way, left: Bag<K>, right: Bag<K>) -> Bag<K> {
-  match way {
+// Each call that combines two bags.
+pub type Call = sum | add_all | union | intersection | difference
+
+fn combined<K: Hashed>(call: Call, left: Bag<K>, right: Bag<K>) -> Bag<K> {
+  match call {
     :sum => left.sum(right)
+    :add_all => added_in_place(left, right)
     :union => left.union(right)
     :intersection => left.intersection(right)
     :difference => left.difference(right)
@@ -63,22 +74,22 @@ fn combined<K: Hashed>(way: Way, left: Bag<K>, right: Bag<K>) -> Bag<K> {
 // through an unknown `==`, so this is claimed of one type of key in each form.
 spec fn takes_one_pass() -> Bool { Layout.new.calls.size + Table.insert_all.calls.size <= 1 }
 
-pub fn combined_numbers(way: Way, left: Bag<Int>, right: Bag<Int>) -> Bag<Int> {
+pub fn combined_numbers(call: Call, left: Bag<Int>, right: Bag<Int>) -> Bag<Int> {
   claim takes_one_pass()
 
-  combined(way, left, right)
+  combined(call, left, right)
 }
 
-pub fn combined_words(way: Way, left: Bag<Text>, right: Bag<Text>) -> Bag<Text> {
+pub fn combined_words(call: Call, left: Bag<Text>, right: Bag<Text>) -> Bag<Text> {
   claim takes_one_pass()
 
-  combined(way, left, right)
+  combined(call, left, right)
 }
 
-pub fn combined_records(way: Way, left: Bag<OwnKey>, right: Bag<OwnKey>) -> Bag<OwnKey> {
+pub fn combined_records(call: Call, left: Bag<OwnKey>, right: Bag<OwnKey>) -> Bag<OwnKey> {
   claim takes_one_pass()
 
-  combined(way, left, right)
+  combined(call, left, right)
 }
 
 // The key that `entries` gives for the slot that an integer was put in.
