@@ -20,7 +20,8 @@
 4. A key that's in a bag is always found: slots stay sorted by hash, and no gap comes between a key
    and the slot where the search for it starts.
 5. A result is laid out in one pass, and no key is hashed again.
-6. Intersecting a small bag with a far larger one probes the larger one, and doesn't sweep it.
+6. Intersecting a small bag with a far larger one probes the larger one, and never goes through it,
+   whatever the keys are. The same goes for `small.difference(large)` and `large.contains(small)`.
 7. Gathering small bags in place takes time in proportion to the small ones, even if the caller carries
    on after an `Overflow`. That's over a run of calls of `add_all`, including those that fail, wherever
    the bag is kept and whatever its keys. So does gathering by `all = all.sum(bag)` or `union`, where

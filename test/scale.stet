@@ -2,6 +2,7 @@
 import hashbag { Bag, Hashed }
 import splitmix
 import ./gathering
+import ./probing
 
 const keys = 1_000_000
 
@@ -156,6 +157,7 @@ fn main() {
   allowed = (Clock.monotonic() - start) * 20
   verify_arithmetic(left, right)
   verify_probing(left, allowed)
+  probing.verify()
   verify_copying(left, right, allowed)
   verify_gathering(allowed, n => n)
   verify_gathering(allowed, n => "{n}")

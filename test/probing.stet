@@ -1,0 +1,106 @@
+// Checks that comparing a small bag with a far larger one takes no longer as that one grows. A
+// claim can rule out a sweep, but only the time shows a loop of any other kind.
+import hashbag { Bag, Hashed }
+
+const large_size = 1_000_000
+
+// Even this has over four times the keys of any small bag.
+const modest_size = 1000
+
+// Going through the large bag takes hundreds of times as long as probing it.
+const allowed_ratio = 10
+
+type Call = small_and_large | large_and_small | small_less_large | large_contains_small
+
+// The larger bags have `shared` of this bag's keys, and have too few of `short` of them.
+type Small<K: Hashed> { name: Text, bag: Bag<K>, shared: Size, short: Size }
+
+fn is_right<K: Hashed>(call: Call, small: Small<K>, large: Bag<K>) -> Bool {
+  match call {
+    :small_and_large => small.bag.intersection(large).size() == small.shared
+    :large_and_small => large.intersection(small.bag).size() == small.shared
+    :small_less_large => small.bag.difference(large).size() == small.short
+    :large_contains_small => large.contains(small.bag) == (small.short == 0)
+  }
+}
+
+fn time_of<K: Hashed>(call: Call, small: Small<K>, large: Bag<K>) -> Duration {
+  start = Clock.monotonic()
+  for _ in 0..100 {
+    if not is_right(call, small, large) { panic("wrong: {call.name}, with {small.name}") }
+  }
+
+  Clock.monotonic() - start
+}
+
+// A busy machine can stall a run, so each bag is given its quickest of several.
+fn verify_times<K: Hashed>(what: Str, smalls: [Small<K>], modest: Bag<K>, large: Bag<K>) {
+  for small in smalls {
+    for call in Call.all {
+      var modest_time = 1h, large_time = 1h
+      for _ in 0..10 {
+        modest_time = min(modest_time, time_of(call, small, modest))
+        large_time = min(large_time, time_of(call, small, large))
+      }
+
+      // A shorter time than this says more about the clock than about the call.
+      if large_time > max(modest_time, 100us) * allowed_ratio {
+        panic("{call.name} goes through a far larger bag of {what}, with {small.name}")
+      }
+    }
+  }
+}
+
+// Whether 10,000 rounds of the four calls take under a second. Each has to give the right keys.
+fn are_rounds_quick<K: Hashed + Owned>(large: Bag<K>, key_for: fn(Int) -> K) -> Bool {
+  shared = Bag.of([key_for(1), key_for(2)])
+  absent = Bag.of([key_for(-1)])
+  small = Bag.of([key_for(1), key_for(2), key_for(-1)])
+  start = Clock.monotonic()
+  for _ in 0..10_000 {
+    if small.intersection(large) != shared or large.intersection(small) != shared {
+      panic("wrong: an intersection")
+    }
+
+    if small.difference(large) != absent or large.contains(small) { panic("wrong: what's absent") }
+    if Clock.monotonic() - start > 1s { return false }
+  }
+
+  true
+}
+
+fn verify_keys<K: Hashed + Owned>(keys: Str, key_for: fn(Int) -> K) {
+  // The larger bags have no key for a negative number, and each of the others just once.
+  smalls = [
+    ("no keys", List<Int>(), 0, 0),
+    ("keys that are all there", [1, 2, 3], 3, 0),
+    ("one key that's absent", [1, 2, -1], 2, 1),
+    ("keys that are all absent", [-1, -2, -3], 0, 3),
+    ("too many of one key", [1, 2, 2], 2, 1),
+    ("more than a handful of keys", List.filled_by(200, n => n + 1), 200, 0),
+  ].map(((name, ids, shared, short)) => Small {
+    name,
+    bag: Bag.of(ids.map(key_for)),
+    shared,
+    short,
+  })
+
+  var modest = Bag.of(List.filled_by(modest_size, key_for))
+  var large = Bag.of(List.filled_by(large_size, key_for))
+  verify_times(keys, smalls, modest, large)
+  if not [1, 2, 3].any(_ => are_rounds_quick(large, key_for)) {
+    panic("10,000 rounds with a large bag of {keys} took over a second, in each of three tries")
+  }
+
+  // A count that outgrows its cell gives a bag one more list that could be gone through.
+  modest.add(key_for(0), 1 << 40)
+  large.add(key_for(0), 1 << 40)
+  verify_times("{keys} with a huge count", smalls, modest, large)
+}
+
+pub fn verify() {
+  verify_keys("numbers", n => n)
+  verify_keys("short words", n => if n == -1 { "absent" } else { "w{n}" })
+  verify_keys("long words", n => "too long for a slot: {n}")
+  verify_keys("pairs", n => (n, -n))
+}
