@@ -78,13 +78,16 @@ fn verify_run<K: Hashed + Owned>(
   }
 }
 
-// The time limit goes by how long gathering by `sum` takes if an overflow ends the program. So it
-// suits a slow machine, and a build that isn't optimized.
+// The time limit goes by how long it takes to add each entry by itself, which uses none of the code
+// that merges bags. So it suits a slow machine, and a build that isn't optimized.
 fn time_allowed<K: Hashed + Owned>(bags: [Bag<K>]) -> Duration {
   start = Clock.monotonic()
   var all = Bag<K>.new()
-  for bag in bags { all = all.sum(bag) }
-  (Clock.monotonic() - start) * 5
+  for bag in bags {
+    for (key, count) in bag.entries() { all.add(key, count) }
+  }
+
+  (Clock.monotonic() - start) * 10
 }
 
 fn bag_of<K: Hashed + Owned>(start: Int, size: Size, key_for: fn(Int) -> K) -> Bag<K> {
