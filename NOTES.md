@@ -1,16 +1,7 @@
 # Notes
 
 ## Open questions about the spec
-- **How large may a count be?** The spec asks for ordinary arithmetic, and gives no limit. A count
-  is an Int here, and a call whose answer would pass 2^63 - 1 fails. It never wraps or clamps.
-- **Do keys come from people who might attack the table?** Two bags can only be swept together if
-  they order keys alike, so a key's hash depends on the key alone, and no bag has a secret seed.
-  Someone who picks keys to collide can make a bag slow, though never wrong.
-- **Does a `Bag<Text>` have to work as a `const`?** It does today, so each result copies its words.
-  Sharing them between bags was timed to make combining word bags about twice as fast. But that
-  needs a Frozen, which a constant can't hold, so callers with such a constant would stop compiling.
-- **Should a bag work as a worklist, with a call that takes out any one key?** There's none today.
-  Taking the first of `entries` until 80,000 keys are gone took 4 s, and that grows with the square.
+None.
 
 ## Rules that must always hold
 1. Every result has exactly the counts that ordinary arithmetic on the two bags gives, even when
@@ -41,3 +32,6 @@
   difference keeps the first bag's, and so does `add_all`. An intersection keeps that of the bag with
   fewer keys.
 - Adding a count of 0 stores nothing. A negative count is the caller's mistake, and panics.
+- A bag of texts has to work as a `const`. So each result copies its words, and doesn't share them.
+- Hashes have no secret seed. Keys that are chosen to collide make a bag slow, though never wrong, and
+  the times in rules 6 and 7 don't allow for them.
