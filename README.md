@@ -148,7 +148,8 @@ as fast, and counting takes about three times as long.
 Proved, for bags of any size and counts of any size, whichever keys share a hash:
 - `sum`, `union`, `intersection` and `difference` give every key exactly the count that arithmetic
   does. `Bag.of`, `add` and `remove` change the right count by the right amount, and no other.
-  `add` and `sum` fail just when a count would pass the largest Int, and a failed `add` changes nothing.
+  `add_all` leaves exactly the counts that `sum` gives. `add`, `add_all` and `sum` fail just when a
+  count would pass the largest Int, and a failed `add` or `add_all` changes nothing.
 - `count` and `has` find every key that's stored. `contains` and `==` give the right answers.
 - `entries` gives each of a bag's keys just once, with its count, and gives no other key.
 - In every bag, no zero count is stored, no key is stored twice, the slots are sorted by hash, and no
@@ -156,13 +157,13 @@ Proved, for bags of any size and counts of any size, whichever keys share a hash
 - An Int, u64, i32 or u32 is rebuilt from its slot as it went in. Two texts that are compared without
   being read get the answer that reading them would give.
 - Combining two bags fills at most one new table, or else adds one sorted batch of entries in place.
-  That's proved for Int, Text and one record, which is a type for each way of storing a key.
+  So does `add_all`. That's proved for Int, Text and one record, a type for each way of storing a key.
 - An intersection doesn't sweep if one bag has over four times as many keys as the other. Nor do
   `small.difference(large)` and `large.contains(small)`. When any of these probes, it looks up the
   smaller bag's keys in the larger, unless the two have at most 64 between them.
-- `sum` and `union` don't lay out a first bag again if it has over eight times as many keys as the
-  second, unless the two have at most 64 between them or the first is full. If it's full, the new
-  table is asked for with room for a third more keys.
+- `sum`, `union` and `add_all` don't lay out a first bag again if it has over eight times as many keys
+  as the second, unless the two have at most 64 between them or the first is full. If it's full, the
+  new table is asked for with room for a third more keys.
 
 These proofs cover the vector code and the counts that are split at 2^24. They stop here:
 - The first four need keys that always give the same `hash`, and that are `==` just when they're
@@ -170,27 +171,31 @@ These proofs cover the vector code and the counts that are split at 2^24. They s
   `has_plain_keys` in hashbag.stet, and `gives_keys_back` for `entries`. Both are proved of the
   integers, Bool, Char, Text and Str, and of one pair, one List and one record. The last two in the
   list hold for every type of key.
-- They're about calls that return, so they don't rule out a panic. `stet add` reports 86 guards that
+- They're about calls that return, so they don't rule out a panic. `stet add` reports 87 guards that
   are checked at run time. Most are indexes that one list holds into another, and the rest are mostly
   on totals, and on sizes that no machine could reach. The compiler finds no loop that may not end.
 - None is about time or memory, and "full" means whatever the table says it does.
 
 Checked by the compiler, for every type of key:
-- Combining bags can't change one that the caller still has.
-- Combining never reaches `Table.resize`, so a result isn't built by adding a key at a time.
-- Combining and comparing never reach `hash_of`, which is generic code's only way to make a slot's
-  hash. A key's own `hash` is never reached either. That's checked on one record type, which stands
-  for the rest, since generic code can't tell types apart.
+- Combining bags can't change one that the caller still has, and `a.add_all(b)` can't change `b`.
+- Combining and `add_all` never reach `Table.resize`, so a result isn't built by adding a key at a time.
+- Combining, comparing and `add_all` never reach `hash_of`, which is generic code's only way to make a
+  slot's hash. A key's own `hash` is never reached either. That's checked on one record type, which
+  stands for the rest, since generic code can't tell types apart.
 
 Only tested:
 - `entries` doesn't give keys in hash order.
-- Keys that have their own test for `==` are counted rightly.
+- Keys that have their own test for `==` are counted rightly, and `add_all` keeps a bag's own.
 - A bag's memory follows its number of keys.
 - Keys are spread evenly over a bag, even if you picked them by a hash such as `splitmix.mix`. The
   order of a key's parts changes its hash, however the calls of `join_hashes` are nested.
 - `Bag.of`, `add` and `remove` hash each key that they're given just once, even if the table is resized.
-- Probing is quick, gathering small bags by `all = all.sum(bag)` or `union` doesn't take quadratic time,
-  and nor does adding one bag's entries to another. test/scale.stet times those on large bags.
+- An intersection, `small.difference(large)` and `large.contains(small)` don't go through a far larger
+  bag by some other loop than a sweep. test/probing.stet times each, for each way of storing a key.
+- Gathering by `add_all` takes time in proportion to the small bags, even if calls fail.
+  test/gathering.stet times that in a variable, a field, a List and a Map, for each way of storing a key.
+- Gathering small bags by `all = all.sum(bag)` or `union` doesn't take quadratic time if no failure is
+  caught, and nor does adding one bag's entries to another. test/scale.stet times those on large bags.
 
 The tests also compare every operation with plain lists and Maps of counts, with keys that are spread
 evenly, share a hash or crowd either end of the table. test/scale.stet repeats the arithmetic on a
