@@ -19,6 +19,14 @@ None.
    the old bag isn't needed again.
 8. Adding a bag in place adds all of it, with exact counts, or changes nothing. It fails just when
    `sum` would, and leaves the bag that's added as it was.
+9. Filling an order makes no part and loses none. What leaves the stock and what stays add up to what
+   it had, what's shipped and what's owed add up to the order, and a take that fails changes nothing.
+   The order or the kit is left as it was, and no key is hashed again.
+10. The answers about a kit agree. Taking it n times succeeds just when at least n fit, and just when
+    nothing is short for n. A product that passes the largest Int is no failure by itself.
+11. Filling orders takes time in proportion to the orders and kits, however large the stock and the
+    number of times are. That's over a run of calls, including those that fail, that use up keys or
+    that are as large as the stock, wherever the stock is kept and whatever its keys.
 
 ## Other rules
 - `entries` must not give keys in hash order. Adding them to another bag in that order would take
@@ -30,8 +38,9 @@ None.
   never to more than twice as many keys as it has.
 - Keys can be `==` and still differ. A bag then keeps the one that it was given first. A sum, union or
   difference keeps the first bag's, and so does `add_all`. An intersection keeps that of the bag with
-  fewer keys.
-- Adding a count of 0 stores nothing. A negative count is the caller's mistake, and panics.
+  fewer keys. A stock keeps its own, and what's short, shipped or owed has the order's or the kit's.
+- Adding a count of 0 stores nothing. A negative count is the caller's mistake, and panics. So does a
+  negative number of times, even for an empty kit.
 - A bag of texts has to work as a `const`. So each result copies its words, and doesn't share them.
 - Hashes have no secret seed. Keys that are chosen to collide make a bag slow, though never wrong, and
-  the times in rules 6 and 7 don't allow for them.
+  the times in rules 6, 7 and 11 don't allow for them.
