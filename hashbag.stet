@@ -5,6 +5,7 @@ pub module
 part proofs/hashbag
 
 import ./counts
+import ./filling
 import ./hashing
 import ./hashing { hash_of }
 import ./listing
@@ -29,6 +30,9 @@ pub type Count = counts.Count
 
 // A key's count would have been larger than the largest Int.
 pub type Overflow = counts.Overflow
+
+// How many of a kit a stock can supply: `:up_to(n)`, or `:unlimited` if the kit is empty.
+pub type Supply = filling.Supply
 
 // An iterator over a bag's keys and their counts.
 pub type Entries<K: Hashed> = listing.Entries<K, K.Form>
@@ -282,6 +286,9 @@ pub fn Bag.contains(self, other: Bag<K>) -> Bool {
 
   matching.contains(@stored, other.stored)
 }
+
+// The largest whole number of a kit that this stock can supply.
+pub fn Bag.how_many_fit(self, kit: Bag<K>) -> Supply { filling.how_many_fit(@stored, kit.stored) }
 
 // Two bags are equal if they have the same counts, however their slots are laid out.
 Bag<K> is Equal {

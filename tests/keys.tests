@@ -32,6 +32,7 @@ fn expect_steps<K: Hashed + Key + Owned>(steps: [Step], key_for: fn(Int) -> K) {
       :add_all(at, other) => twins[at].add_all(twins[other])
       :combine(at, way, left, right) => {
         twins[left].expect_compares(twins[right])
+        twins[left].expect_fits(twins[right])
         if twins[left].combine(way, twins[right]) is some(made) { twins[at] = made }
       }
     }

@@ -101,3 +101,15 @@ pub fn Twin.expect_compares<K: Hashed + Key + Owned>(self, other: Twin<K>) {
   expect @bag.contains(other.bag) == is_within
   expect (@bag == other.bag) == (@plain == other.plain)
 }
+
+// How many of a kit the counts can supply, or none if there's no limit.
+fn most_kits<K: Key + Copy + Owned>(stock: Counts<K>, kit: Counts<K>) -> i128? {
+  kit.map((key, count) => (stock.get(key) else 0) / count).min()
+}
+
+pub fn Twin.expect_fits<K: Hashed + Key + Owned>(self, kit: Twin<K>) {
+  match @bag.how_many_fit(kit.bag) {
+    :up_to(fit) => expect most_kits(@plain, kit.plain) == i128(fit)
+    :unlimited => expect kit.plain.is_empty()
+  }
+}
