@@ -34,8 +34,13 @@ pub fn difference(left: Count, right: Count) -> Count {
   max(left - right, 0)
 }
 
+// The product is taken in an i128, since it may be too large for an Int when the answer isn't.
+pub fn shortfall(each: Count, times: Count, held: Count) -> Count fails Overflow {
+  Count.of(max(i128(each) * times - held, 0)) else fail Overflow {}
+}
+
 // What each way of combining makes of a key's two counts, in exact arithmetic.
-pub type Way = sum | union | intersection | difference
+pub type Way = sum | union | intersection | difference | shortfall(Count)
 
 pub spec fn Way.exact(self, left: Int, right: Int) -> Int {
   match self {
@@ -43,6 +48,7 @@ pub spec fn Way.exact(self, left: Int, right: Int) -> Int {
     :union => max(left, right)
     :intersection => min(left, right)
     :difference => max(left - right, 0)
+    :shortfall(times) => max(left * times - right, 0)
   }
 }
 
@@ -59,6 +65,7 @@ pub data Sum {}
 pub data Union {}
 pub data Intersection {}
 pub data Difference {}
+pub data Shortfall { times: Count }
 
 pub Sum is Rule {
   spec fn way(self) -> Way { :sum }
@@ -82,6 +89,14 @@ pub Difference is Rule {
   spec fn way(self) -> Way { :difference }
 
   fn apply(self, left: Count, right: Count) -> Count { difference(left, right) }
+}
+
+pub Shortfall is Rule {
+  spec fn way(self) -> Way { :shortfall(@times) }
+
+  fn apply(self, left: Count, right: Count) -> Count fails Overflow {
+    shortfall(left, @times, right)
+  }
 }
 
 pub simd fn total(all: [Count]) -> i128 {

@@ -1,6 +1,7 @@
 // Fills orders and kits from a stock. Each call goes through the order, and only probes the stock.
-import ./counts { Count }
+import ./counts { Count, Overflow, Shortfall }
 import ./keys { Form }
+import ./matching
 import ./slots { Walk }
 import ./storing { Store }
 
@@ -19,4 +20,14 @@ pub fn how_many_fit<K: Equal + Copy, F: Form<K>>(stock: Store<K, F>, kit: Store<
   }
 
   :up_to(fewest)
+}
+
+pub fn shortfall<K: Equal + Copy, F: Form<K>>(
+  stock: Store<K, F>,
+  kit: Store<K, F>,
+  times: Count,
+) -> Store<K, F> fails Overflow {
+  from kit
+
+  matching.recount(kit, stock, Shortfall { times })
 }

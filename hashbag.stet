@@ -290,6 +290,14 @@ pub fn Bag.contains(self, other: Bag<K>) -> Bool {
 // The largest whole number of a kit that this stock can supply.
 pub fn Bag.how_many_fit(self, kit: Bag<K>) -> Supply { filling.how_many_fit(@stored, kit.stored) }
 
+// Returns what this stock lacks, to supply a kit this many times. It has the kit's own keys. This
+// only fails if one of its own counts would be too large.
+pub fn Bag.shortfall(self, kit: Bag<K>, times: Count) -> Bag<K> fails Overflow {
+  from kit
+
+  Bag { stored: filling.shortfall(@stored, kit.stored, times) }
+}
+
 // Two bags are equal if they have the same counts, however their slots are laid out.
 Bag<K> is Equal {
   fn equals(self, other: Self) -> Bool {

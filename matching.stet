@@ -43,6 +43,7 @@ pub fn intersection<K: Equal + Copy, F: Form<K>>(
   right: Store<K, F>,
 ) -> Store<K, F> {
   claim never uses Sweep.advance except [shared_by_sweeping, contains_by_sweeping]
+  claim never uses recount except [recount_by_probing]
   claim if left.is_valid() and right.is_valid() { result.is_made(:intersection, left, right) }
 
   if left.slots.size <= right.slots.size {
@@ -114,14 +115,26 @@ fn Survivors.store<X: Form<K>, K: Equal + Copy>(take self, source: Store<K, X>) 
   source.part(Table.laid_out(@hashes, @cells, @size, @total))
 }
 
-// Goes straight to each of `source`'s keys in `other`, and keeps the count that `rule` makes of the
-// two unless it's zero.
-simd fn recount_by_probing<K: Equal + Copy, F: Form<K>, R: Rule>(
+// Intersections and differences have to come this way, so that they start from the smaller bag.
+inline fn recount_by_probing<K: Equal + Copy, F: Form<K>, R: Rule>(
   source: Store<K, F>,
   other: Store<K, F>,
   rule: R,
 ) -> Store<K, F> fails R.Failure {
+  from source
   proved require may_probe(source.slots.size, other.slots.size)
+
+  recount(source, other, rule)
+}
+
+// Goes straight to each of `source`'s keys in `other`, and keeps the count that `rule` makes of the
+// two unless it's zero. The result has `source`'s own keys.
+pub simd fn recount<K: Equal + Copy, F: Form<K>, R: Rule>(
+  source: Store<K, F>,
+  other: Store<K, F>,
+  rule: R,
+) -> Store<K, F> fails R.Failure {
+  from source
   spec is_fit = source.is_valid() and other.is_valid() and rule.way() is :intersection | :difference
   claim if is_fit and succeeds { result.is_made(rule.way(), source, other) }
 
@@ -235,6 +248,7 @@ pub fn difference<K: Equal + Copy, F: Form<K>>(
   right: Store<K, F>,
 ) -> Store<K, F> {
   claim never uses Sweep.advance except [difference_by_sweeping, contains_by_sweeping]
+  claim never uses recount except [recount_by_probing]
   claim if left.is_valid() and right.is_valid() { result.is_made(:difference, left, right) }
 
   if is_worth_probing(left, right) {

@@ -7,10 +7,12 @@ import ./plain { Twin, Way }
 
 const most = (1 << 63) - 1
 const counts = [1, 2, 500, (1 << 24) - 1, 1 << 24, (1 << 32) + 1, most / 2 + 1, most]
+const times = [0, 1, 2, 3, 500, 1 << 24, most / 2 + 1, most]
 
 type Place = Int where 0 <= it < 3
 type Pick = Int where 0 <= it < 40
 type Amount = Int where 0 <= it < counts.size
+type Times = Int where 0 <= it < times.size
 
 type Step =
   | add(Place, Pick, Amount)
@@ -18,6 +20,7 @@ type Step =
   | fill(Place, Pick)
   | add_all(Place, Place)
   | combine(Place, Way, Place, Place)
+  | shortfall(Place, Place, Place, Times)
 
 // Results are edited and combined again, and so are the bags that they came from.
 fn expect_steps<K: Hashed + Key + Owned>(steps: [Step], key_for: fn(Int) -> K) {
@@ -34,6 +37,9 @@ fn expect_steps<K: Hashed + Key + Owned>(steps: [Step], key_for: fn(Int) -> K) {
         twins[left].expect_compares(twins[right])
         twins[left].expect_fits(twins[right])
         if twins[left].combine(way, twins[right]) is some(made) { twins[at] = made }
+      }
+      :shortfall(at, stock, kit, pick) => {
+        if twins[stock].shortfall(twins[kit], times[pick]) is some(short) { twins[at] = short }
       }
     }
 

@@ -113,3 +113,16 @@ pub fn Twin.expect_fits<K: Hashed + Key + Owned>(self, kit: Twin<K>) {
     :unlimited => expect kit.plain.is_empty()
   }
 }
+
+// Returns none for an answer that's rightly refused.
+pub fn Twin.shortfall<K: Hashed + Key + Owned>(self, kit: Twin<K>, times: Int) -> Twin<K>? {
+  plain = combined(kit.plain, @plain, (each, held) => each * times - held)
+  if plain.any((_, count) => count > Int.max_value()) {
+    expect @bag.shortfall(kit.bag, times) fails _
+    return none
+  }
+
+  short = Twin { bag: @bag.shortfall(kit.bag, times), plain }
+  short.expect_same()
+  short
+}
