@@ -411,7 +411,8 @@ pub fn Table.insert_all(edit self, entries: [Entry<X>]) {
   @total += entries.sum(entry => i128(entry.count))
 }
 
-// Empties a slot, and moves back each entry that it had pushed past its home.
+// Empties a slot, and moves back each entry that it had pushed past its home. Call `shrink` after
+// the last of these.
 pub fn Table.vacate(edit self, start: Size) {
   require start < @hashes.size - margin
   claim if (old self).is_valid() and (old self).has_entry_at(start) {
@@ -438,8 +439,12 @@ pub fn Table.vacate(edit self, start: Size) {
   proof if (old self).is_valid() and (old self).has_entry_at(start) {
     shifted_out((old self).slots(), @slots(), @scale, start, at)
   }
+}
 
-  // A sweep visits every slot, so a table mustn't stay much larger than what it holds.
+// A sweep visits every slot, so a table mustn't stay much larger than what it holds.
+pub inline fn Table.shrink(edit self) {
+  claim if (old self).is_valid() { @is_valid() and @entries() == (old self).entries() }
+
   if @is_sparse() { @resize() }
 }
 

@@ -172,13 +172,33 @@ pub fn Store.remove(edit self, print: Print<F>, key: K, count: Count) -> Count {
     return count
   }
 
-  @slots.vacate(at)
-  proof if is_fit {
-    one_is_replaced(old self, self, [(old self).slots.held(at)], [])
+  @vacate(at)
+  @shrink()
+  held
+}
+
+// Takes an entry out. Its memory is kept until `shrink` is called.
+pub inline fn Store.vacate(edit self, at: Int) {
+  spec was = (old self).slots.held(at)
+  spec is_fit = (old self).is_valid() and (old self).slots.has_entry_at(at)
+  claim if is_fit {
+    @is_raised(old self, (old self).name_at(at), -was.content.count)
   }
 
+  @slots.vacate(at)
+  proof if is_fit { one_is_replaced(old self, self, [was], []) }
+}
+
+// Lets go of the slots and keys that are no longer used, if they're too many.
+pub inline fn Store.shrink(edit self) {
+  claim if (old self).is_valid() {
+    @is_valid()
+      and @slots.total == old @slots.total
+      and identical(@contents(), (old self).contents())
+  }
+
+  @slots.shrink()
   @keys.tidy(edit @slots)
-  held
 }
 
 // Searches another store for the key of one of this store's entries.
