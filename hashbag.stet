@@ -34,6 +34,9 @@ pub type Overflow = counts.Overflow
 // How many of a kit a stock can supply: `:up_to(n)`, or `:unlimited` if the kit is empty.
 pub type Supply = filling.Supply
 
+// A stock couldn't supply as many as were asked for. Its field `fit` says how many it could.
+pub type Shortage = filling.Shortage
+
 // An iterator over a bag's keys and their counts.
 pub type Entries<K: Hashed> = listing.Entries<K, K.Form>
 
@@ -296,6 +299,12 @@ pub fn Bag.shortfall(self, kit: Bag<K>, times: Count) -> Bag<K> fails Overflow {
   from kit
 
   Bag { stored: filling.shortfall(@stored, kit.stored, times) }
+}
+
+// Takes an order or a kit out of this stock, this many times. If any key is short, it fails, and
+// nothing has changed. Over a run of calls, the time is in proportion to the orders.
+pub fn Bag.take_all(edit self, kit: Bag<K>, times: Count = 1) fails Shortage {
+  filling.take_all(edit @stored, kit.stored, times)
 }
 
 // Two bags are equal if they have the same counts, however their slots are laid out.

@@ -313,3 +313,18 @@ test "a bag can be added to itself" {
   bag.add_all(bag)
   expect bag.count("tea") == 4 and bag.count("jam") == 2 and bag.size() == 2
 }
+
+// The largest kits use up so many keys that the stock shrinks.
+test "a take leaves the stock's other keys, wherever they land" {
+  spread = each(Spread.all)
+  kit_size = each(1, 30, 97, 100)
+  held = List.filled_by(100, id => 6 + Int(id % 40 == 9))
+  wanted = List.filled_by(100, id => if id * 7 % 100 < kit_size { 2 } else { 0 })
+  var stock = bag_from(held, spread)
+  kit = bag_from(wanted, spread, is_reversed: true)
+  expect stock.take_all(kit, 4) fails Shortage { fit: 3 }
+  expect_counts(stock, spread, held)
+  stock.take_all(kit, 3)
+  expect_counts(stock, spread, List.filled_by(100, id => held[id] - 3 * wanted[id]))
+  expect_counts(kit, spread, wanted)
+}

@@ -21,6 +21,7 @@ type Step =
   | add_all(Place, Place)
   | combine(Place, Way, Place, Place)
   | shortfall(Place, Place, Place, Times)
+  | take_all(Place, Place, Times)
 
 // Results are edited and combined again, and so are the bags that they came from.
 fn expect_steps<K: Hashed + Key + Owned>(steps: [Step], key_for: fn(Int) -> K) {
@@ -41,6 +42,7 @@ fn expect_steps<K: Hashed + Key + Owned>(steps: [Step], key_for: fn(Int) -> K) {
       :shortfall(at, stock, kit, pick) => {
         if twins[stock].shortfall(twins[kit], times[pick]) is some(short) { twins[at] = short }
       }
+      :take_all(stock, kit, pick) => twins[stock].take_all(twins[kit], times[pick])
     }
 
     for twin in twins { expect twin.bag.stored.is_sound() }

@@ -1,5 +1,7 @@
 // Filling orders and kits from a stock, in examples.
-import ../hashbag { Bag, Overflow }
+import sim
+import tasks
+import ../hashbag { Bag, Overflow, Shortage }
 
 const most = Int.max_value()
 
@@ -47,4 +49,49 @@ test "what's short only overflows if the answer does, whatever the product" {
   expect stock.shortfall(bag([("bolt", 3)]), most) fails Overflow {}
   expect stock.shortfall(stock, most) fails Overflow {}
   expect bag([("bolt", most - 1)]).shortfall(bag([("bolt", 2)]), most) fails Overflow {}
+}
+
+test "a take gets all that it asks for, or nothing" {
+  var stock = full_stock()
+  kit = usual_kit()
+  expect stock.take_all(kit, 4) fails Shortage { fit: 3 }
+  expect stock == full_stock()
+  stock.take_all(kit, 3)
+  expect stock == bag([("bolt", 28), ("nut", 1), ("washer", 7)])
+  stock.take_all(bag([("nut", 1), ("washer", 7)]))
+  expect stock.count("bolt") == 28 and stock.size() == 1 and stock.total() == 28
+
+  stock.take_all(kit, 0)
+  stock.take_all(Bag.new(), most)
+  expect stock == bag([("bolt", 28)]) and kit == usual_kit()
+}
+
+test "a demand beyond the largest Int is a shortage" {
+  var stock = bag([("bolt", most)])
+  expect stock.take_all(bag([("bolt", 3)]), most) fails Shortage { fit: 3_074_457_345_618_258_602 }
+  stock.take_all(bag([("bolt", 2)]), (1 << 62) - 1)
+  expect stock == bag([("bolt", 1)])
+}
+
+expect "{Shortage { fit: 3 }}" == "the stock is short, and can only supply 3 of the order or kit"
+
+test "a stock can be taken from itself" {
+  var stock = full_stock()
+  expect stock.take_all(stock, 2) fails Shortage { fit: 1 }
+  stock.take_all(stock)
+  expect stock.is_empty()
+}
+
+test "a negative number of times is the caller's mistake" {
+  sim.allow_panics(2)
+  kit = if each(true, false) { usual_kit() } else { Bag.new() }
+  times = each(-1, Int.min_value())
+  expect tasks.isolated(() => full_stock().shortfall(kit, times).size()) fails tasks.StopReport {
+    ..,
+  }
+
+  expect tasks.isolated(() => {
+    var stock = full_stock()
+    stock.take_all(kit, times)
+  }) fails tasks.StopReport { .. }
 }

@@ -1,5 +1,5 @@
 // A plain version of a bag, which the real one is compared with: a Map from keys to counts.
-import ../hashbag { Bag, Hashed }
+import ../hashbag { Bag, Hashed, Shortage }
 
 pub type Counts<K: Key> = Map<K, i128>
 
@@ -125,4 +125,16 @@ pub fn Twin.shortfall<K: Hashed + Key + Owned>(self, kit: Twin<K>, times: Int) -
   short = Twin { bag: @bag.shortfall(kit.bag, times), plain }
   short.expect_same()
   short
+}
+
+pub fn Twin.take_all<K: Hashed + Key + Owned>(edit self, kit: Twin<K>, times: Int) {
+  if kit.plain.all((key, each) => each * times <= (@plain.get(key) else 0)) {
+    @bag.take_all(kit.bag, times)
+    @plain = combined(@plain, kit.plain, (held, each) => held - each * times)
+  } else {
+    fit = Int(most_kits(@plain, kit.plain) else panic("some key is short"))
+    expect @bag.take_all(kit.bag, times) fails Shortage { fit }
+  }
+
+  @expect_same()
 }
