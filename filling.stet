@@ -1,5 +1,5 @@
 // Fills orders and kits from a stock. Each call goes through the order, and only probes the stock.
-import ./counts { Count, Overflow, Shortfall }
+import ./counts { Count, Difference, Intersection, Overflow, Shortfall }
 import ./keys { Form }
 import ./matching
 import ./slots { Walk }
@@ -49,6 +49,20 @@ pub fn take_all<K: Equal + Copy, F: Form<K>>(
   if times == 0 { return }
   if how_many_fit(stock, kit) is :up_to(fit) and fit < times { fail Shortage { fit } }
   deduct(edit stock, kit, times)
+}
+
+// Returns what was shipped, and what's still owed.
+pub fn ship<K: Equal + Copy, F: Form<K>>(
+  edit stock: Store<K, F>,
+  order: Store<K, F>,
+) -> (Store<K, F>, Store<K, F>) {
+  from order
+
+  // `matching.intersection` would give the stock's keys, if it had fewer than the order.
+  shipped = matching.recount(order, stock, Intersection {})
+  owed = matching.recount(order, stock, Difference {})
+  deduct(edit stock, shipped, 1)
+  (shipped, owed)
 }
 
 // Takes a kit out of a stock that has enough of it.

@@ -307,6 +307,18 @@ pub fn Bag.take_all(edit self, kit: Bag<K>, times: Count = 1) fails Shortage {
   filling.take_all(edit @stored, kit.stored, times)
 }
 
+// The two parts of an order, which add up to it. Both have the order's own keys.
+pub data Shipment<K: Hashed> { shipped: Bag<K>, owed: Bag<K> }
+
+// Takes out as much of each of an order's keys as this stock has. Over a run of calls, the time is
+// in proportion to the orders.
+pub fn Bag.ship(edit self, order: Bag<K>) -> Shipment<K> {
+  from order
+
+  (shipped, owed) = filling.ship(edit @stored, order.stored)
+  Shipment { shipped: Bag { stored: shipped }, owed: Bag { stored: owed } }
+}
+
 // Two bags are equal if they have the same counts, however their slots are laid out.
 Bag<K> is Equal {
   fn equals(self, other: Self) -> Bool {

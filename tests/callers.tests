@@ -51,6 +51,30 @@ test "generic code can use bags, whether or not their keys borrow" {
   expect summed([Bag.of([1, 2]), Bag.of([2, 3])]) == Bag.of([1, 2, 3])
 }
 
+// A shipment and a shortfall borrow from the order alone, so the stock is free to change.
+fn back_orders<K: Hashed>(edit stock: Bag<K>, orders: [Bag<K>]) -> List<Bag<K>> {
+  from orders
+
+  var owed = List<Bag<K>>()
+  for order in orders {
+    owed.push(stock.shortfall(order, 2))
+    stock.take_all(order, 2) catch _ { owed.push(stock.ship(order).owed) }
+  }
+
+  owed
+}
+
+test "a stock and an order don't borrow each other's words" {
+  var stocked = "a a " + "b", ordered = "a " + "c"
+  var stock = Bag.of(stocked.words().list())
+  expect back_orders(edit stock, [Bag.of(ordered.words().list())]).map(bag => bag.total()) == [2, 1]
+  ordered.add(" a")
+  owed = stock.ship(Bag.of(ordered.words().list())).owed
+  expect stock == Bag.of(["b"])
+  stocked.clear()
+  expect owed == Bag.of(["a", "c"])
+}
+
 fn applied<E>(bag: Bag<Int>, f: fn(Bag<Int>, Bag<Int>) -> Bag<Int> fails E) -> i128 fails E {
   f(bag, bag).total()
 }

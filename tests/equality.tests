@@ -1,5 +1,5 @@
 // Keys that have their own test for `==`, which the proofs leave out.
-import ../hashbag { Bag, Hashed }
+import ../hashbag { Bag, Hashed, Shortage }
 
 // Parts are the same if their numbers are, whatever their labels.
 type Part { number: u8, label: Text }
@@ -50,4 +50,68 @@ test "adding in place keeps the bag's own keys, and overflows on an equal one" {
   before = copy all
   expect all.add_all(right) fails _
   expect_counts(all, part => before.count(part))
+}
+
+// A name is the same whatever its capitals.
+type Name { text: Text }
+
+Name is Equal {
+  fn equals(self, other: Self) -> Bool { @text.equals_no_case_ascii(other.text) }
+}
+
+Name is Hashed {
+  fn hash(self) -> u64 { @text.lower_ascii().hash() }
+}
+
+fn names(texts: [Str]) -> Bag<Name> { Bag.of(texts.map(text => Name { text })) }
+
+fn listed(bag: Bag<Name>) -> List<Text> {
+  bag.entries().map(((name, count)) => "{count} {name.text}").sorted()
+}
+
+test "a stock keeps its own names, and a shipment has the order's" {
+  var stock = names(["Bolt", "Bolt", "Bolt", "Bolt", "Bolt", "Nut"])
+  shipment = stock.ship(names(["BOLT", "BOLT", "NUT", "NUT", "NUT"]))
+  expect listed(shipment.shipped) == ["1 NUT", "2 BOLT"] and listed(shipment.owed) == ["2 NUT"]
+  expect listed(stock) == ["3 Bolt"]
+}
+
+fn is_labeled(bag: Bag<Part>, label: Str) -> Bool {
+  bag.entries().all(((part, _)) => part.label.starts_with(label))
+}
+
+test "filling gives the order's keys and keeps the stock's, whichever bag is larger" {
+  (stock_size, order_size, fit) = each((9, 9, 1), (250, 100, 1), (250, 9, 2), (9, 250, 1))
+  before = parts(stock_size, 1, "stock")
+  order = parts(order_size, 2, "order")
+  short = before.shortfall(order, 3)
+  expect_counts(short, part => max(3 * order.count(part) - before.count(part), 0))
+  expect is_labeled(short, "order")
+
+  var stock = copy before
+  shipment = stock.ship(order)
+  expect_counts(shipment.shipped, part => min(order.count(part), before.count(part)))
+  expect_counts(shipment.owed, part => max(order.count(part) - before.count(part), 0))
+  expect_counts(stock, part => max(before.count(part) - order.count(part), 0))
+  expect is_labeled(shipment.shipped, "order") and is_labeled(shipment.owed, "order")
+  expect is_labeled(stock, "stock")
+
+  var taken = copy before
+  expect taken.how_many_fit(shipment.shipped) == :up_to(fit)
+  taken.take_all(shipment.shipped)
+  expect taken == stock and is_labeled(taken, "stock")
+}
+
+data Length { meters: F64 }
+
+Length is Hashed {
+  fn hash(self) -> u64 { @meters.bits() }
+}
+
+test "a key that isn't equal to itself is never found, so it's owed" {
+  order = Bag.of([Length { meters: 1.0 }, Length { meters: 0.0 / 0.0 }])
+  var stock = copy order
+  expect stock.take_all(order) fails Shortage { fit: 0 }
+  shipment = stock.ship(order)
+  expect shipment.shipped.total() == 1 and shipment.owed.total() == 1 and stock.total() == 1
 }

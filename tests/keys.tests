@@ -22,6 +22,7 @@ type Step =
   | combine(Place, Way, Place, Place)
   | shortfall(Place, Place, Place, Times)
   | take_all(Place, Place, Times)
+  | ship(Place, Place, Place, Place)
 
 // Results are edited and combined again, and so are the bags that they came from.
 fn expect_steps<K: Hashed + Key + Owned>(steps: [Step], key_for: fn(Int) -> K) {
@@ -43,6 +44,11 @@ fn expect_steps<K: Hashed + Key + Owned>(steps: [Step], key_for: fn(Int) -> K) {
         if twins[stock].shortfall(twins[kit], times[pick]) is some(short) { twins[at] = short }
       }
       :take_all(stock, kit, pick) => twins[stock].take_all(twins[kit], times[pick])
+      :ship(stock, order, shipped_at, owed_at) => {
+        (shipped, owed) = twins[stock].ship(twins[order])
+        twins[shipped_at] = shipped
+        twins[owed_at] = owed
+      }
     }
 
     for twin in twins { expect twin.bag.stored.is_sound() }
@@ -126,6 +132,34 @@ fn tripled_number(id: Int) -> u64 {
 test "large bags whose keys collide agree with the plain version" {
   set_time_limit(120s)
   expect_large(1000, each(40, 900), tripled_number)
+}
+
+// The stock is far larger than the order, or far smaller, or is used up by it.
+fn expect_filling<K: Hashed + Key + Owned>(key_for: fn(Int) -> K) {
+  (stock_size, order_size) = each((600, 20), (20, 600), (600, 590))
+  unit = each(1, 1 << 40)
+  var stock = Twin<K>.new(), order = Twin<K>.new()
+  for id in 0..stock_size { stock.add(key_for(id), (id % 3 + 2) * unit) }
+  for id in 0..order_size { order.add(key_for(id), id % 2 + 1) }
+  for sets in [3 * unit, unit] {
+    stock.expect_fits(order)
+    expect stock.shortfall(order, sets) is not none
+    stock.take_all(order, sets)
+  }
+
+  for id in 0..order_size { order.add(key_for(id), 2 * unit) }
+  (_, owed) = stock.ship(order)
+  _ = stock.ship(owed)
+  order.expect_same()
+}
+
+test "large orders agree with the plain version" {
+  set_time_limit(120s)
+  match each(0..3) {
+    0 => expect_filling(number)
+    1 => expect_filling(word)
+    else => expect_filling(tripled_number)
+  }
 }
 
 // A search found these. The first two share a hash, the next two share all 64 bits of theirs, and

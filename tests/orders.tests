@@ -95,3 +95,29 @@ test "a negative number of times is the caller's mistake" {
     stock.take_all(kit, times)
   }) fails tasks.StopReport { .. }
 }
+
+test "what isn't shipped is owed, until a delivery comes" {
+  var stock = full_stock()
+  order = bag([("bolt", 12), ("nut", 12), ("spring", 2)])
+  first = stock.ship(order)
+  expect first.shipped == bag([("bolt", 12), ("nut", 10)])
+  expect first.owed == bag([("nut", 2), ("spring", 2)])
+  expect stock == bag([("bolt", 28), ("washer", 7)]) and stock.size() == 2 and stock.total() == 35
+  expect order == bag([("bolt", 12), ("nut", 12), ("spring", 2)])
+
+  second = stock.ship(first.owed)
+  expect second.shipped.is_empty() and second.owed == first.owed
+
+  stock.add_all(bag([("nut", 5), ("spring", 2)]))
+  third = stock.ship(second.owed)
+  expect third.shipped == first.owed and third.owed.is_empty()
+  expect stock == bag([("bolt", 28), ("nut", 3), ("washer", 7)])
+}
+
+test "a stock can ship nothing, or all of itself" {
+  var stock = full_stock()
+  nothing = stock.ship(Bag.new())
+  expect nothing.shipped.is_empty() and nothing.owed.is_empty() and stock == full_stock()
+  all = stock.ship(stock)
+  expect all.shipped == full_stock() and all.owed.is_empty() and stock.is_empty()
+}

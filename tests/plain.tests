@@ -138,3 +138,16 @@ pub fn Twin.take_all<K: Hashed + Key + Owned>(edit self, kit: Twin<K>, times: In
 
   @expect_same()
 }
+
+// Returns what was shipped, and what's owed.
+pub fn Twin.ship<K: Hashed + Key + Owned>(edit self, order: Twin<K>) -> (Twin<K>, Twin<K>) {
+  shipment = @bag.ship(order.bag)
+  sent = combined(order.plain, @plain, (wanted, held) => min(wanted, held))
+  shipped = Twin { bag: shipment.shipped, plain: sent }
+  owed = Twin { bag: shipment.owed, plain: combined(order.plain, sent, (a, b) => a - b) }
+  @plain = combined(@plain, sent, (a, b) => a - b)
+  @expect_same()
+  shipped.expect_same()
+  owed.expect_same()
+  (shipped, owed)
+}

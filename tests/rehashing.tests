@@ -48,3 +48,14 @@ test "adding in place hashes no key, whether or not it fails" {
   expect all.add_all(bag) fails _
   expect Watcher.hashed.calls.size == left_size + right_size + 1
 }
+
+test "filling orders hashes no key, even if it fails or the stock shrinks" {
+  (stock_size, order_size) = each((9, 9), (200, 9), (200, 195))
+  var stock = Bag.of(watched(0, stock_size)), other = copy stock
+  order = Bag.of(watched(0, order_size))
+  expect stock.how_many_fit(order) == :up_to(1) and stock.shortfall(order, 2) == order
+  expect stock.take_all(order, 2) fails _
+  stock.take_all(order)
+  expect other.ship(order).shipped == order and stock.ship(order).owed == order
+  expect Watcher.hashed.calls.size == stock_size + order_size
+}
