@@ -328,3 +328,12 @@ test "a take leaves the stock's other keys, wherever they land" {
   expect_counts(stock, spread, List.filled_by(100, id => held[id] - 3 * wanted[id]))
   expect_counts(kit, spread, wanted)
 }
+
+test "a stock's memory is small again after an order uses up nearly all of it" {
+  words = List.filled_by(2000, n => "{n}")
+  var stock = Bag.of(words)
+  order = Bag.of(words[10..])
+  if each(true, false) { stock.take_all(order) } else { expect stock.ship(order).owed.is_empty() }
+  expect stock == Bag.of(words[..10])
+  expect stock.stored.slots.hashes.size < 100 and stock.stored.keys.list.size <= 20
+}

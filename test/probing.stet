@@ -1,5 +1,5 @@
-// Checks that comparing a small bag with a far larger one takes no longer as that one grows. A
-// claim can rule out a sweep, but only the time shows a loop of any other kind.
+// Checks that comparing a small bag with a far larger one, or filling it from that one, takes no
+// longer as that one grows. A claim can rule out a sweep, but only the time shows any other loop.
 import hashbag { Bag, Hashed }
 
 const large_size = 1_000_000
@@ -10,37 +10,63 @@ const modest_size = 1000
 // Going through the large bag takes hundreds of times as long as probing it.
 const allowed_ratio = 10
 
-type Call = small_and_large | large_and_small | small_less_large | large_contains_small
+type Call =
+  | small_and_large
+  | large_and_small
+  | small_less_large
+  | large_contains_small
+  | how_many_fit
+  | shortfall
+  | take_all
+  | ship
 
 // The larger bags have `shared` of this bag's keys, and have too few of `short` of them.
 type Small<K: Hashed> { name: Text, bag: Bag<K>, shared: Size, short: Size }
 
-fn is_right<K: Hashed>(call: Call, small: Small<K>, large: Bag<K>) -> Bool {
+// Whatever is taken out of the large bag is put back.
+fn is_right<K: Hashed + Owned>(call: Call, small: Small<K>, edit large: Bag<K>) -> Bool {
   match call {
     :small_and_large => small.bag.intersection(large).size() == small.shared
     :large_and_small => large.intersection(small.bag).size() == small.shared
     :small_less_large => small.bag.difference(large).size() == small.short
     :large_contains_small => large.contains(small.bag) == (small.short == 0)
+    :how_many_fit => (large.how_many_fit(small.bag) == :up_to(0)) == (small.short > 0)
+    :shortfall => large.shortfall(small.bag, 1).size() == small.short
+    :take_all => {
+      large.take_all(small.bag) catch _ { return small.short > 0 }
+      large.add_all(small.bag)
+      small.short == 0
+    }
+    :ship => {
+      shipment = large.ship(small.bag)
+      large.add_all(shipment.shipped)
+      shipment.shipped.size() == small.shared and shipment.owed.size() == small.short
+    }
   }
 }
 
-fn time_of<K: Hashed>(call: Call, small: Small<K>, large: Bag<K>) -> Duration {
+fn time_of<K: Hashed + Owned>(call: Call, small: Small<K>, edit large: Bag<K>) -> Duration {
   start = Clock.monotonic()
   for _ in 0..100 {
-    if not is_right(call, small, large) { panic("wrong: {call.name}, with {small.name}") }
+    if not is_right(call, small, edit large) { panic("wrong: {call.name}, with {small.name}") }
   }
 
   Clock.monotonic() - start
 }
 
 // A busy machine can stall a run, so each bag is given its quickest of several.
-fn verify_times<K: Hashed>(what: Str, smalls: [Small<K>], modest: Bag<K>, large: Bag<K>) {
+fn verify_times<K: Hashed + Owned>(
+  what: Str,
+  smalls: [Small<K>],
+  edit modest: Bag<K>,
+  edit large: Bag<K>,
+) {
   for small in smalls {
     for call in Call.all {
       var modest_time = 1h, large_time = 1h
       for _ in 0..10 {
-        modest_time = min(modest_time, time_of(call, small, modest))
-        large_time = min(large_time, time_of(call, small, large))
+        modest_time = min(modest_time, time_of(call, small, edit modest))
+        large_time = min(large_time, time_of(call, small, edit large))
       }
 
       // A shorter time than this says more about the clock than about the call.
@@ -87,7 +113,7 @@ fn verify_keys<K: Hashed + Owned>(keys: Str, key_for: fn(Int) -> K) {
 
   var modest = Bag.of(List.filled_by(modest_size, key_for))
   var large = Bag.of(List.filled_by(large_size, key_for))
-  verify_times(keys, smalls, modest, large)
+  verify_times(keys, smalls, edit modest, edit large)
   if not [1, 2, 3].any(_ => are_rounds_quick(large, key_for)) {
     panic("10,000 rounds with a large bag of {keys} took over a second, in each of three tries")
   }
@@ -95,7 +121,7 @@ fn verify_keys<K: Hashed + Owned>(keys: Str, key_for: fn(Int) -> K) {
   // A count that outgrows its cell gives a bag one more list that could be gone through.
   modest.add(key_for(0), 1 << 40)
   large.add(key_for(0), 1 << 40)
-  verify_times("{keys} with a huge count", smalls, modest, large)
+  verify_times("{keys} with a huge count", smalls, edit modest, edit large)
 }
 
 pub fn verify() {

@@ -2,6 +2,7 @@
 import hashbag { Bag, Hashed }
 import splitmix
 import ./gathering
+import ./ordering
 import ./probing
 
 const keys = 1_000_000
@@ -163,6 +164,7 @@ fn main() {
   verify_gathering(allowed, n => "{n}")
   verify_gathering(allowed, n => (n, -n))
   gathering.verify()
+  ordering.verify()
   verify_sharding(allowed)
   verify_word_bags()
 }
