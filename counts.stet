@@ -36,6 +36,9 @@ pub fn difference(left: Count, right: Count) -> Count {
 
 // The product is taken in an i128, since it may be too large for an Int when the answer isn't.
 pub fn shortfall(each: Count, times: Count, held: Count) -> Count fails Overflow {
+  claim fails == (each * times - held >= 1 << 63)
+  claim if succeeds { result == max(each * times - held, 0) }
+
   Count.of(max(i128(each) * times - held, 0)) else fail Overflow {}
 }
 
@@ -51,6 +54,9 @@ pub spec fn Way.exact(self, left: Int, right: Int) -> Int {
     :shortfall(times) => max(left * times - right, 0)
   }
 }
+
+// Whether a result only has keys of the left bag.
+pub spec fn Way.adds_no_key(self) -> Bool { self is :intersection | :difference | :shortfall(_) }
 
 // Tells generic code, and its claims, which way to combine counts.
 pub trait Rule: Plain {

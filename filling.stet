@@ -2,7 +2,12 @@
 import ./counts { Count, Difference, Intersection, Overflow, Shortfall }
 import ./keys { Form }
 import ./matching
+import ./merging { overflows }
+import ./model
+import ./naming
+import ./naming { Counted, Name, count_in }
 import ./slots { Walk }
+import ./storing
 import ./storing { Store }
 
 // How many of a kit a stock can supply. Only an empty kit has no limit.
@@ -17,15 +22,65 @@ Shortage is Shown {
   }
 }
 
+// Whether a stock has enough of every key, for this many of a kit.
+pub spec fn has_enough<K: Equal + Copy, F: Form<K>>(
+  stock: Store<K, F>,
+  kit: Store<K, F>,
+  times: Int,
+) -> Bool {
+  every name: Name<K> { kit.count_of(name) * times <= stock.count_of(name) }
+}
+
+// Whether this many of a kit have gone from a stock, and nothing else has changed.
+pub spec fn is_lowered<K: Equal + Copy, F: Form<K>>(
+  stock: Store<K, F>,
+  earlier: Store<K, F>,
+  kit: [Counted<K>],
+  times: Int,
+) -> Bool {
+  stock.is_valid() and every name: Name<K> {
+    stock.count_of(name) == earlier.count_of(name) - count_in(kit, name) * times
+  }
+}
+
 pub fn how_many_fit<K: Equal + Copy, F: Form<K>>(stock: Store<K, F>, kit: Store<K, F>) -> Supply {
+  spec is_fit = stock.is_valid() and kit.is_valid()
+  claim (result is :unlimited) == (kit.slots.size == 0)
+  claim if is_fit and result is :up_to(fit) {
+    has_enough(stock, kit, fit) and not has_enough(stock, kit, fit + 1)
+  }
+
   if kit.slots.size == 0 { return :unlimited }
 
   var fewest: Count = Int.max_value(), walk = Walk.new()
+  proof if is_fit {
+    storing.counts_are_positive(stock)
+    storing.counts_are_positive(kit)
+    storing.slots_are_counted(kit)
+  }
+
   while kit.probe(stock, edit walk) is some((at, stock_at, is_found)) {
     decreases (kit.slots.hashes.size + 64 - walk.end, walk.waiting)
+    invariant if is_fit {
+      walk.is_on(kit.slots.hashes)
+        and (every i in 0..walk.passed {
+          not kit.slots.has_entry_at(i)
+            or kit.count_of(kit.name_at(i)) * fewest <= stock.count_of(kit.name_at(i))
+        })
+        and (fewest == Int.max_value() or not has_enough(stock, kit, fewest + 1))
+    }
 
     if not is_found { return :up_to(0) }
     fewest = min(fewest, stock.slots.cells.count(stock_at) / kit.slots.cells.count(at))
+  }
+
+  proof if is_fit {
+    prove every name: Name<K> { kit.count_of(name) * fewest <= stock.count_of(name) } by {
+      storing.is_absent(kit, name)
+    }
+
+    naming.is_tallied(kit.contents(), 0)
+    prove kit.count_of(kit.contents()[0].name) > 0
   }
 
   :up_to(fewest)
@@ -37,6 +92,9 @@ pub fn shortfall<K: Equal + Copy, F: Form<K>>(
   times: Count,
 ) -> Store<K, F> fails Overflow {
   from kit
+  spec is_fit = stock.is_valid() and kit.is_valid()
+  claim if is_fit and succeeds { result.is_made(:shortfall(times), kit, stock) }
+  claim if is_fit and fails { overflows(:shortfall(times), kit, stock) }
 
   matching.recount(kit, stock, Shortfall { times })
 }
@@ -46,6 +104,19 @@ pub fn take_all<K: Equal + Copy, F: Form<K>>(
   kit: Store<K, F>,
   times: Count,
 ) fails Shortage {
+  spec is_fit = (old stock).is_valid() and kit.is_valid()
+  claim if fails { identical(stock, old stock) }
+  claim if is_fit { succeeds == has_enough(old stock, kit, times) }
+  claim if is_fit and succeeds { is_lowered(stock, old stock, kit.contents(), times) }
+  claim if is_fit and fails Shortage { fit } {
+    has_enough(stock, kit, fit) and not has_enough(stock, kit, fit + 1)
+  }
+
+  proof if is_fit {
+    storing.counts_are_positive(stock)
+    storing.counts_are_positive(kit)
+  }
+
   if times == 0 { return }
   if how_many_fit(stock, kit) is :up_to(fit) and fit < times { fail Shortage { fit } }
   deduct(edit stock, kit, times)
@@ -57,6 +128,12 @@ pub fn ship<K: Equal + Copy, F: Form<K>>(
   order: Store<K, F>,
 ) -> (Store<K, F>, Store<K, F>) {
   from order
+  spec is_fit = (old stock).is_valid() and order.is_valid()
+  claim if is_fit {
+    result.0.is_made(:intersection, order, old stock)
+      and result.1.is_made(:difference, order, old stock)
+      and is_lowered(stock, old stock, result.0.contents(), 1)
+  }
 
   // `matching.intersection` would give the stock's keys, if it had fewer than the order.
   shipped = matching.recount(order, stock, Intersection {})
@@ -67,14 +144,40 @@ pub fn ship<K: Equal + Copy, F: Form<K>>(
 
 // Takes a kit out of a stock that has enough of it.
 fn deduct<K: Equal + Copy, F: Form<K>>(edit stock: Store<K, F>, kit: Store<K, F>, times: Count) {
+  spec is_fit =
+    (old stock).is_valid() and kit.is_valid() and times > 0 and has_enough(old stock, kit, times)
+  claim if is_fit { is_lowered(stock, old stock, kit.contents(), times) }
+
   var walk = Walk.new()
+  spec var passed = 0
+  proof if is_fit { storing.slots_are_counted(kit) }
   while kit.probe(stock, edit walk) is some((at, stock_at, is_found)) {
     decreases (kit.slots.hashes.size + 64 - walk.end, walk.waiting)
+    invariant if is_fit {
+      walk.is_on(kit.slots.hashes)
+        and passed == walk.passed
+        and is_lowered(stock, old stock, kit.contents_to(passed), times)
+    }
+
+    proof if is_fit {
+      next = kit.keys.counted(kit.slots.held(at))
+      model.only_gaps(kit.slots.slots(), passed, at)
+      model.split(kit.slots.slots(), 0, passed, at)
+      storing.name_is_new(kit, at)
+      prove identical(kit.contents_to(at + 1), kit.contents_to(passed) + [next])
+      naming.tallies_join(kit.contents_to(at + 1), kit.contents_to(passed), [next])
+
+      // A claim allows any call to panic, so this shows that valid stores never do here.
+      prove is_found and next.count * times <= stock.count_of(next.name)
+    }
 
     if not is_found { panic("the stock was found to have every key") }
     rest = stock.slots.cells.count(stock_at) - kit.slots.cells.count(at) * times
     if rest == 0 { stock.vacate(stock_at) } else { stock.set_count(stock_at, rest) }
+    spec passed = at + 1
   }
+
+  proof if is_fit { model.ends_by(kit.slots.slots(), passed) }
 
   // This has to wait until the end. Keys go in order of hash, so partway through, those that are
   // left would pile up at the back of a smaller table, and a large order would take quadratic time.

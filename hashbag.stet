@@ -11,6 +11,7 @@ import ./hashing { hash_of }
 import ./listing
 import ./matching
 import ./merging
+import ./naming
 import ./naming { Name, has_plain_equality, total_in }
 import ./slots { Layout, Table }
 import ./storing
@@ -290,20 +291,77 @@ pub fn Bag.contains(self, other: Bag<K>) -> Bool {
   matching.contains(@stored, other.stored)
 }
 
+// Whether this stock has enough of every key, for this many of a kit.
+pub spec fn Bag.has_enough(self, kit: Bag<K>, times: Int) -> Bool {
+  every key: K { kit.count_of(key) * times <= @count_of(key) }
+}
+
 // The largest whole number of a kit that this stock can supply.
-pub fn Bag.how_many_fit(self, kit: Bag<K>) -> Supply { filling.how_many_fit(@stored, kit.stored) }
+pub fn Bag.how_many_fit(self, kit: Bag<K>) -> Supply {
+  claim never uses hash_of
+  claim (result is :unlimited) == kit.is_empty()
+  claim if has_plain_keys<K>() {
+    match result {
+      :up_to(fit) => @has_enough(kit, fit) and not @has_enough(kit, fit + 1)
+      :unlimited => every key: K { kit.count_of(key) == 0 }
+    }
+  }
+
+  proof if has_plain_keys<K>() { keys_show_enough(self, kit) }
+  filling.how_many_fit(@stored, kit.stored)
+}
 
 // Returns what this stock lacks, to supply a kit this many times. It has the kit's own keys. This
 // only fails if one of its own counts would be too large.
 pub fn Bag.shortfall(self, kit: Bag<K>, times: Count) -> Bag<K> fails Overflow {
   from kit
+  claim never uses hash_of
+  claim never uses Table.resize
+  claim if has_plain_keys<K>() {
+    fails == any key: K { kit.count_of(key) * times - @count_of(key) >= 1 << 63 }
+  }
 
-  Bag { stored: filling.shortfall(@stored, kit.stored, times) }
+  claim if has_plain_keys<K>() and succeeds {
+    every key: K {
+      result.count_of(key) == max(kit.count_of(key) * times - @count_of(key), 0)
+    }
+  }
+
+  claim if has_plain_keys<K>() { (succeeds and result.is_empty()) == @has_enough(kit, times) }
+
+  stored = filling.shortfall(@stored, kit.stored, times)
+  proof if has_plain_keys<K>() {
+    keys_show_enough(self, kit)
+    counts_are_positive(@stored)
+    counts_are_positive(stored)
+    if @has_enough(kit, times) { naming.totals_compare(stored.contents(), []) }
+  }
+
+  Bag { stored }
 }
 
 // Takes an order or a kit out of this stock, this many times. If any key is short, it fails, and
 // nothing has changed. Over a run of calls, the time is in proportion to the orders.
 pub fn Bag.take_all(edit self, kit: Bag<K>, times: Count = 1) fails Shortage {
+  claim never uses hash_of
+  claim if fails { identical(self, old self) }
+  claim if has_plain_keys<K>() { succeeds == (old self).has_enough(kit, times) }
+  claim if has_plain_keys<K>() and fails Shortage { fit } {
+    @has_enough(kit, fit) and not @has_enough(kit, fit + 1)
+  }
+
+  claim if has_plain_keys<K>() and succeeds {
+    every key: K {
+      @count_of(key) + kit.count_of(key) * times == (old self).count_of(key)
+    }
+  }
+
+  proof if has_plain_keys<K>() {
+    counts_are_positive(@stored)
+    counts_are_positive(kit.stored)
+    keys_show_enough(self, kit)
+  }
+
   filling.take_all(edit @stored, kit.stored, times)
 }
 
@@ -314,6 +372,25 @@ pub data Shipment<K: Hashed> { shipped: Bag<K>, owed: Bag<K> }
 // in proportion to the orders.
 pub fn Bag.ship(edit self, order: Bag<K>) -> Shipment<K> {
   from order
+  claim never uses hash_of
+  claim if has_plain_keys<K>() {
+    every key: K {
+      result.shipped.count_of(key) == min(order.count_of(key), (old self).count_of(key))
+    }
+  }
+
+  // No part is made or lost.
+  claim if has_plain_keys<K>() {
+    every key: K {
+      result.shipped.count_of(key) + @count_of(key) == (old self).count_of(key)
+        and result.shipped.count_of(key) + result.owed.count_of(key) == order.count_of(key)
+    }
+  }
+
+  proof if has_plain_keys<K>() {
+    counts_are_positive(@stored)
+    counts_are_positive(order.stored)
+  }
 
   (shipped, owed) = filling.ship(edit @stored, order.stored)
   Shipment { shipped: Bag { stored: shipped }, owed: Bag { stored: owed } }

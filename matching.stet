@@ -6,6 +6,7 @@ import ./counts
 import ./counts { Count, Difference, Intersection, Rule, Way }
 import ./keys { Form }
 import ./lineups { lanes }
+import ./merging { overflows }
 import ./model
 import ./model { Held, Slots, total_of }
 import ./naming
@@ -135,11 +136,13 @@ pub simd fn recount<K: Equal + Copy, F: Form<K>, R: Rule>(
   rule: R,
 ) -> Store<K, F> fails R.Failure {
   from source
-  spec is_fit = source.is_valid() and other.is_valid() and rule.way() is :intersection | :difference
+  spec is_fit = source.is_valid() and other.is_valid() and rule.way().adds_no_key()
   claim if is_fit and succeeds { result.is_made(rule.way(), source, other) }
+  claim if is_fit and fails { overflows(rule.way(), source, other) }
 
   var kept = Survivors<F>.new(source.slots.size), walk = Walk.new()
   spec var passed = 0
+  proof if is_fit { storing.slots_are_counted(source) }
   while source.probe(other, edit walk) is some((at, other_at, is_found)) {
     decreases (source.slots.hashes.size + 64 - walk.end, walk.waiting)
     invariant kept.hashes.size == kept.cells.items.size

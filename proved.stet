@@ -22,6 +22,26 @@ fn combine_every_way<K: Hashed>(left: Bag<K>, right: Bag<K>) -> Bool {
     and (entries.next() is none) == left.is_empty()
 }
 
+// Asks about a kit in all three ways, and says whether the answers agree.
+fn answers_agree<K: Hashed>(stock: Bag<K>, kit: Bag<K>, times: Count) -> Bool {
+  claim if has_plain_keys<K>() { result }
+
+  do_fit = match stock.how_many_fit(kit) {
+    :up_to(fit) => times <= fit
+    :unlimited => true
+  }
+
+  is_nothing_short = stock.shortfall(kit, times).is_empty() catch _ { false }
+  var rest = copy stock, is_taken = true
+  rest.take_all(kit, times) catch _ { is_taken = false }
+  is_taken == do_fit and is_taken == is_nothing_short
+}
+
+fn fill_every_way<K: Hashed>(stock: Bag<K>, order: Bag<K>, times: Count) -> Bool {
+  var rest = copy stock
+  answers_agree(stock, order, times) and order.contains(rest.ship(order).owed)
+}
+
 fn use_every_way<K: Hashed>(keys: [K], key: K) -> Bool {
   var bag = Bag.of(keys)
   bag.add(key)
@@ -29,6 +49,7 @@ fn use_every_way<K: Hashed>(keys: [K], key: K) -> Bool {
   counts_given(bag, key).is_empty() != bag.has(key)
     and bag.size() <= bag.total()
     and combine_every_way(bag, Bag.new())
+    and fill_every_way(bag, Bag.of(keys), keys.size)
 }
 
 // Generic code is only proved for the types that it's called with. Nothing may call this, since
@@ -54,7 +75,7 @@ pub fn combine_own_keys(left: Bag<OwnKey>, right: Bag<OwnKey>) -> Bool {
   // A key's own `hash` is never called, by any route.
   claim never uses OwnKey.hash
 
-  combine_every_way(left, right)
+  combine_every_way(left, right) and fill_every_way(left, right, 2)
 }
 
 // Each call that combines two bags.

@@ -1,4 +1,4 @@
-// What a loop over `entries` is given, in terms of keys.
+// What a loop over `entries` is given, and when a stock has enough, in terms of keys.
 part of hashbag
 
 // Whether the slot that a key would find gives that key back. proved.stet shows this of each form.
@@ -78,4 +78,14 @@ proof fn one_slot_gives<K: Hashed>(stored: Store<K, K.Form>, wanted: K) {
   storing.slots_are_counted(stored)
   storing.is_absent(stored, name(wanted))
   if slot >= 0 { storing.name_is_new(stored, slot) }
+}
+
+// A kit only has names that some key would find, so it's enough to ask about keys.
+proof fn keys_show_enough<K: Hashed>(stock: Bag<K>, kit: Bag<K>) {
+  require has_plain_keys<K>()
+  claim every times: Int {
+    stock.has_enough(kit, times) == filling.has_enough(stock.stored, kit.stored, times)
+  }
+
+  counts_are_positive(stock.stored)
 }

@@ -1,4 +1,5 @@
-// Why the survivors of one store's entries are its intersection with another, or its difference.
+// Why the survivors of one store's entries are its intersection with another, its difference or a
+// shortfall.
 part of matching
 
 proof fn hashes_are_sorted<X: Extra>(slots: Slots<X>) {
@@ -20,7 +21,7 @@ proof fn survivors_are_right<K: Equal + Copy, F: Form<K>>(
   spec kept = surviving(way, source, other, source.slots.entries())
   spec contents = source.keys.contents(kept)
 
-  require source.is_valid(), other.is_valid(), way is :intersection | :difference
+  require source.is_valid(), other.is_valid(), way.adds_no_key()
 
   claim model.are_sorted(kept) and model.has_no_zero(kept)
   claim every name: Name<K> {
@@ -63,7 +64,7 @@ proof fn survivors_are_counted<K: Equal + Copy, F: Form<K>>(
   spec before = source.keys.contents(entries)
   spec after = source.keys.contents(surviving(way, source, other, entries))
 
-  require way is :intersection | :difference, model.has_no_zero(entries)
+  require way.adds_no_key(), model.has_no_zero(entries)
   decreases entries.size
 
   claim copies_in(after, name) <= copies_in(before, name)
