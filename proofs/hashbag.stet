@@ -87,5 +87,6 @@ proof fn keys_show_enough<K: Hashed>(stock: Bag<K>, kit: Bag<K>) {
     stock.has_enough(kit, times) == filling.has_enough(stock.stored, kit.stored, times)
   }
 
+  // For any other name the kit asks for nothing, and the stock has at least that.
   counts_are_positive(stock.stored)
 }

@@ -14,6 +14,8 @@ pub proof fn scramble_is_undone(hash: u64) {
   inverse_undoes(third, 0x94d0_49bb_1331_11eb, 0x3196_42b2_d24d_8ec3)
   prove third ^ (third >> 27) ^ (third >> 54) == second by bits
   inverse_undoes(first, 0xbf58_476d_1ce4_e5b9, 0x96de_1b17_3f11_9089)
+
+  // The first shift is undone last.
   prove first ^ (first >> 30) ^ (first >> 60) == n by bits
 
   // That leaves only the salt.
