@@ -35,6 +35,10 @@ fn main() {
 | `a.union(b)`, `a.intersection(b)` | Takes the larger or the smaller of each key's counts. |
 | `a.difference(b)` | Subtracts the counts, stopping at zero. |
 | `a.contains(b)`, `a == b` | Whether `a` has each key at least as often as `b`, or exactly as often. |
+| `stock.how_many_fit(kit)` | Gives `:up_to(n)` whole kits, or `:unlimited` if the kit is empty. |
+| `stock.shortfall(kit, times)` | Gives the bag to buy for that many kits. It fails with `Overflow` if a count of that bag would pass the largest Int. |
+| `stock.take_all(kit, times = 1)` | Takes that many kits out in place, or fails with `Shortage { fit }` and changes nothing. |
+| `stock.ship(order)` | Takes out in place what there is of an order, and gives a `Shipment { shipped, owed }`. |
 
 Combining returns a new bag, and leaves both inputs as they were. If one bag has over four times as
 many keys as the other, an intersection takes time in proportion to the smaller one. So do
@@ -53,7 +57,9 @@ for bag in deliveries {
 `sum` and `union` use their first bag's memory again if you've finished with it. If you still need the
 first bag, it's copied for you. In a loop the compiler may warn of that, and `(copy a).sum(b)` quiets it.
 
-Two loops take quadratic time, though they look as if they wouldn't:
+Three loops take quadratic time, though they look as if they wouldn't:
+- **Shipping by `stock = stock.difference(order)`.** That lays out the whole stock again for each
+  order. Write `stock.take_all(order)` or `stock.ship(order)` instead.
 - **Gathering by `all = all.sum(bag)`, if the bag has to outlast an `Overflow`.** It's then copied at
   every step. That happens if you catch the failure and carry on, and can if the bag is in a field or a
   Map. Write `all.add_all(bag)` instead.
@@ -61,6 +67,40 @@ Two loops take quadratic time, though they look as if they wouldn't:
   same place, and passes the slots that you've emptied. Loop once over a copy's entries instead.
 
 demo/main.stet is a longer program to start from.
+
+## Filling orders
+An order or a kit is an ordinary bag, and is left as it was. `ship` sends what the stock has, and
+what's still owed is a back order that you can ship later:
+
+```stet
+var stock = Bag<Text>.new(), order = Bag<Text>.new()
+stock.add("bolt", 40)
+stock.add("nut", 10)
+order.add("bolt", 12)
+order.add("nut", 12)
+
+first = stock.ship(order)  // 12 bolts and 10 nuts are shipped, and 2 nuts are owed.
+stock.add_all(Bag.of(["nut", "nut", "nut", "nut", "nut"]))
+second = stock.ship(first.owed)  // The 2 nuts are shipped, and nothing is owed.
+Console.print("sent {second.shipped.total()} more, and owe {second.owed.total()}")
+```
+
+`take_all` is for all or nothing. That stock now has 28 bolts and 3 nuts:
+
+```stet
+kit = Bag<Text>.of(["bolt", "nut", "nut"])
+stock.take_all(kit, 4) catch shortage {
+  to_buy = stock.shortfall(kit, 4)
+  Console.print("only {shortage.fit} fit, so buy {to_buy.count("nut")} nuts")  // 1 fits, and 5 nuts
+}
+```
+
+- A kit's count times `times` may pass the largest Int. For `take_all`, that's just a shortage.
+- Zero times, or an empty kit, asks for nothing. A negative number of times panics.
+- If two keys are equal but differ, the stock keeps its own, and the bags that you get have the order's.
+- Over a run of calls, the time is in proportion to the orders and kits, however large the stock and
+  the number of times are. That holds if calls fail, and if the stock is in a field, a List or a Map.
+  A key that runs out is gone, and now and then a call shrinks the stock's memory to fit.
 
 ## Keys
 Integers of up to 64 bits, Bool, Char, Text and Str are keys, and so are pairs and Lists of keys. A
@@ -144,12 +184,20 @@ keys, beside the same work on a `Map` of counts. These are milliseconds for a mi
 The gain is in combining bags. At 30,000 keys, that's from about as fast as with a Map to three times
 as fast, and counting takes about three times as long.
 
+Filling 100,000 orders of 20 parts from a stock of a million takes about 0.15 seconds by `take_all`, and
+0.2 by `ship`. With Text keys it's 0.35 and 0.5.
+
 ## What's proved, and what's tested
 Proved, for bags of any size and counts of any size, whichever keys share a hash:
 - `sum`, `union`, `intersection` and `difference` give every key exactly the count that arithmetic
   does. `Bag.of`, `add` and `remove` change the right count by the right amount, and no other.
   `add_all` leaves exactly the counts that `sum` gives. `add`, `add_all` and `sum` fail just when a
   count would pass the largest Int, and a failed `add` or `add_all` changes nothing.
+- `how_many_fit` gives the largest number of kits that the stock has enough for, and `:unlimited` just
+  for an empty kit. `shortfall` gives exact counts, and fails just when one would pass the largest Int.
+  `take_all` takes exactly what's asked for, or else changes nothing and says how many fit. It succeeds
+  just when that many fit, and just when nothing is short. `ship` sends as much of each key as it can.
+  What's shipped and what stays add up to the stock, and what's shipped and what's owed to the order.
 - `count` and `has` find every key that's stored. `contains` and `==` give the right answers.
 - `entries` gives each of a bag's keys just once, with its count, and gives no other key.
 - In every bag, no zero count is stored, no key is stored twice, the slots are sorted by hash, and no
@@ -166,27 +214,30 @@ Proved, for bags of any size and counts of any size, whichever keys share a hash
   new table is asked for with room for a third more keys.
 
 These proofs cover the vector code and the counts that are split at 2^24. They stop here:
-- The first four need keys that always give the same `hash`, and that are `==` just when they're
+- The first five need keys that always give the same `hash`, and that are `==` just when they're
   identical. That leaves out a key that holds a float, or has its own test for `==`. The conditions are
   `has_plain_keys` in hashbag.stet, and `gives_keys_back` for `entries`. Both are proved of the
   integers, Bool, Char, Text and Str, and of one pair, one List and one record. The last two in the
   list hold for every type of key.
-- They're about calls that return, so they don't rule out a panic. `stet add` reports 87 guards that
+- They're about calls that return, so they don't rule out a panic. `stet add` reports 92 guards that
   are checked at run time. Most are indexes that one list holds into another, and the rest are mostly
   on totals, and on sizes that no machine could reach. The compiler finds no loop that may not end.
 - None is about time or memory, and "full" means whatever the table says it does.
 
 Checked by the compiler, for every type of key:
 - Combining bags can't change one that the caller still has, and `a.add_all(b)` can't change `b`.
-- Combining and `add_all` never reach `Table.resize`, so a result isn't built by adding a key at a time.
-- Combining, comparing and `add_all` never reach `hash_of`, which is generic code's only way to make a
-  slot's hash. A key's own `hash` is never reached either. That's checked on one record type, which
-  stands for the rest, since generic code can't tell types apart.
+  Filling can't change the order or the kit, and `how_many_fit` and `shortfall` can't change the stock.
+- Combining, `add_all` and `shortfall` never reach `Table.resize`, so a result isn't built by adding a
+  key at a time.
+- Combining, comparing, `add_all` and the four calls on a stock never reach `hash_of`, which is generic
+  code's only way to make a slot's hash. A key's own `hash` is never reached either. That's checked on
+  one record type, which stands for the rest, since generic code can't tell types apart.
 
 Only tested:
 - `entries` doesn't give keys in hash order.
-- Keys that have their own test for `==` are counted rightly, and `add_all` keeps a bag's own.
-- A bag's memory follows its number of keys.
+- Keys that have their own test for `==` are counted rightly, and `add_all` keeps a bag's own. So does
+  a stock, and what's short, shipped or owed has the order's.
+- A bag's memory follows its number of keys, also as orders use them up.
 - Keys are spread evenly over a bag, even if you picked them by a hash such as `splitmix.mix`. The
   order of a key's parts changes its hash, however the calls of `join_hashes` are nested.
 - `Bag.of`, `add` and `remove` hash each key that they're given just once, even if the table is resized.
@@ -194,6 +245,9 @@ Only tested:
   bag by some other loop than a sweep. test/probing.stet times each, for each way of storing a key.
 - Gathering by `add_all` takes time in proportion to the small bags, even if calls fail.
   test/gathering.stet times that in a variable, a field, a List and a Map, for each way of storing a key.
+- Filling orders takes time in proportion to the orders. test/ordering.stet times runs of `take_all`
+  and `ship`, and of calls that fail, in those same places and for each way of storing a key. It also
+  times an order as large as the stock. test/probing.stet times each of the four calls as a stock grows.
 - Gathering small bags by `all = all.sum(bag)` or `union` doesn't take quadratic time if no failure is
   caught, and nor does adding one bag's entries to another. test/scale.stet times those on large bags.
 
