@@ -27,6 +27,12 @@ None.
 11. Filling orders takes time in proportion to the orders and kits, however large the stock and the
     number of times are. That's over a run of calls, including those that fail, that use up keys or
     that are as large as the stock, wherever the stock is kept and whatever its keys.
+12. Moving a kit n times takes exactly n times its counts from one stock and adds them to the other, or
+    changes neither. It fails with a take's `Shortage` if the first is short, and otherwise with
+    `Overflow` if a count in the second would pass the largest Int. The kit is left as it was, and no
+    key is hashed again.
+13. Over a run of moves, including those that fail, the time is in proportion to the orders and kits,
+    however large the two stocks and the number of times are.
 
 ## Other rules
 - `entries` must not give keys in hash order. Adding them to another bag in that order would take
@@ -39,8 +45,9 @@ None.
 - Keys can be `==` and still differ. A bag then keeps the one that it was given first. A sum, union or
   difference keeps the first bag's, and so does `add_all`. An intersection keeps that of the bag with
   fewer keys. A stock keeps its own, and what's short, shipped or owed has the order's or the kit's.
+  In a move each stock keeps its own, and a key that's new to the second is the kit's.
 - Adding a count of 0 stores nothing. A negative count is the caller's mistake, and panics. So does a
   negative number of times, even for an empty kit.
 - A bag of texts has to work as a `const`. So each result copies its words, and doesn't share them.
 - Hashes have no secret seed. Keys that are chosen to collide make a bag slow, though never wrong, and
-  the times in rules 6, 7 and 11 don't allow for them.
+  the times in rules 6, 7, 11 and 13 don't allow for them.
