@@ -31,15 +31,16 @@ pub spec fn has_enough<K: Equal + Copy, F: Form<K>>(
   every name: Name<K> { kit.count_of(name) * times <= stock.count_of(name) }
 }
 
-// Whether this many of a kit have gone from a stock, and nothing else has changed.
-pub spec fn is_lowered<K: Equal + Copy, F: Form<K>>(
+// Whether a stock has gained this many of a kit, or lost them if that's negative, and nothing else
+// has changed.
+pub spec fn is_adjusted<K: Equal + Copy, F: Form<K>>(
   stock: Store<K, F>,
   earlier: Store<K, F>,
   kit: [Counted<K>],
   times: Int,
 ) -> Bool {
   stock.is_valid() and every name: Name<K> {
-    stock.count_of(name) == earlier.count_of(name) - count_in(kit, name) * times
+    stock.count_of(name) == earlier.count_of(name) + count_in(kit, name) * times
   }
 }
 
@@ -107,7 +108,7 @@ pub fn take_all<K: Equal + Copy, F: Form<K>>(
   spec is_fit = (old stock).is_valid() and kit.is_valid()
   claim if fails { identical(stock, old stock) }
   claim if is_fit { succeeds == has_enough(old stock, kit, times) }
-  claim if is_fit and succeeds { is_lowered(stock, old stock, kit.contents(), times) }
+  claim if is_fit and succeeds { is_adjusted(stock, old stock, kit.contents(), -times) }
   claim if is_fit and fails Shortage { fit } {
     has_enough(stock, kit, fit) and not has_enough(stock, kit, fit + 1)
   }
@@ -119,7 +120,7 @@ pub fn take_all<K: Equal + Copy, F: Form<K>>(
 
   if times == 0 { return }
   if how_many_fit(stock, kit) is :up_to(fit) and fit < times { fail Shortage { fit } }
-  deduct(edit stock, kit, times)
+  adjust(edit stock, kit, -times)
 }
 
 // Returns what was shipped, and what's still owed.
@@ -132,21 +133,25 @@ pub fn ship<K: Equal + Copy, F: Form<K>>(
   claim if is_fit {
     result.0.is_made(:intersection, order, old stock)
       and result.1.is_made(:difference, order, old stock)
-      and is_lowered(stock, old stock, result.0.contents(), 1)
+      and is_adjusted(stock, old stock, result.0.contents(), -1)
   }
 
   // `matching.intersection` would give the stock's keys, if it had fewer than the order.
   shipped = matching.recount(order, stock, Intersection {})
   owed = matching.recount(order, stock, Difference {})
-  deduct(edit stock, shipped, 1)
+  adjust(edit stock, shipped, -1)
   (shipped, owed)
 }
 
-// Takes a kit out of a stock that has enough of it.
-fn deduct<K: Equal + Copy, F: Form<K>>(edit stock: Store<K, F>, kit: Store<K, F>, times: Count) {
-  spec is_fit =
-    (old stock).is_valid() and kit.is_valid() and times > 0 and has_enough(old stock, kit, times)
-  claim if is_fit { is_lowered(stock, old stock, kit.contents(), times) }
+// Adds this many of a kit to a stock, or takes them out if that's negative. The stock has to have
+// each of the kit's keys already, and enough of it or room for it.
+pub fn adjust<K: Equal + Copy, F: Form<K>>(edit stock: Store<K, F>, kit: Store<K, F>, times: Int) {
+  spec is_fit = (old stock).is_valid() and kit.is_valid() and every name: Name<K> {
+    held = (old stock).count_of(name)
+    kit.count_of(name) == 0 or (held > 0 and 0 <= held + kit.count_of(name) * times < 1 << 63)
+  }
+
+  claim if is_fit { is_adjusted(stock, old stock, kit.contents(), times) }
 
   var walk = Walk.new()
   spec var passed = 0
@@ -156,7 +161,7 @@ fn deduct<K: Equal + Copy, F: Form<K>>(edit stock: Store<K, F>, kit: Store<K, F>
     invariant if is_fit {
       walk.is_on(kit.slots.hashes)
         and passed == walk.passed
-        and is_lowered(stock, old stock, kit.contents_to(passed), times)
+        and is_adjusted(stock, old stock, kit.contents_to(passed), times)
     }
 
     proof if is_fit {
@@ -168,12 +173,12 @@ fn deduct<K: Equal + Copy, F: Form<K>>(edit stock: Store<K, F>, kit: Store<K, F>
       naming.tallies_join(kit.contents_to(at + 1), kit.contents_to(passed), [next])
 
       // A claim allows any call to panic, so this shows that valid stores never do here.
-      prove is_found and next.count * times <= stock.count_of(next.name)
+      prove is_found and 0 <= stock.count_of(next.name) + next.count * times < 1 << 63
     }
 
     if not is_found { panic("the stock was found to have every key") }
-    rest = stock.slots.cells.count(stock_at) - kit.slots.cells.count(at) * times
-    if rest == 0 { stock.vacate(stock_at) } else { stock.set_count(stock_at, rest) }
+    count = stock.slots.cells.count(stock_at) + kit.slots.cells.count(at) * times
+    if count == 0 { stock.vacate(stock_at) } else { stock.set_count(stock_at, count) }
     spec passed = at + 1
   }
 

@@ -191,7 +191,7 @@ pub fn Bag.add_all(edit self, other: Bag<K>) fails Overflow {
     }
   }
 
-  if merging.sum_overflows(@stored, other.stored) { fail Overflow {} }
+  if merging.sum_overflows(@stored, other.stored, 1) { fail Overflow {} }
 
   // If a failure could get out of here, the store would have to be copied for it, and not moved.
   @stored = merging.merge(@stored, other.stored, counts.Sum {}) catch _ {
@@ -363,6 +363,32 @@ pub fn Bag.take_all(edit self, kit: Bag<K>, times: Count = 1) fails Shortage {
   }
 
   filling.take_all(edit @stored, kit.stored, times)
+}
+
+// Takes an order or a kit out of this stock, this many times, and adds it to another. It fails as
+// `take_all` would, or else as `add_all` would, and then neither stock has changed. Over a run of
+// calls, the time is in proportion to the orders.
+pub fn Bag.move_to(edit self, edit other: Bag<K>, kit: Bag<K>, times: Count = 1)
+    fails Shortage | Overflow {
+  from kit
+
+  if @how_many_fit(kit) is :up_to(fit) and fit < times { fail Shortage { fit } }
+
+  // Adding can still fail, so it comes first. Then there's never anything to put back.
+  other.add_kits(kit, times)
+  @take_all(kit, times) catch _ { panic("the stock was found to have enough") }
+}
+
+// Adds a kit this many times. If this fails, nothing has changed.
+fn Bag.add_kits(edit self, kit: Bag<K>, times: Count) fails Overflow {
+  from kit
+
+  if times == 0 { return }
+  if merging.sum_overflows(@stored, kit.stored, times) { fail Overflow {} }
+
+  // The first kit brings in any new keys, so the rest only have counts to raise.
+  @add_all(kit)
+  if times > 1 { filling.adjust(edit @stored, kit.stored, times - 1) }
 }
 
 // The two parts of an order, which add up to it. Both have the order's own keys.

@@ -40,10 +40,19 @@ pub spec fn overflows<K: Equal + Copy, F: Form<K>>(
   }
 }
 
-// Whether a sum would fail. It goes through `right`, and only probes `left`.
-pub fn sum_overflows<K: Equal + Copy, F: Form<K>>(left: Store<K, F>, right: Store<K, F>) -> Bool {
+// Whether adding `right` this many times would fail. It goes through `right`, and only probes
+// `left`.
+pub fn sum_overflows<K: Equal + Copy, F: Form<K>>(
+  left: Store<K, F>,
+  right: Store<K, F>,
+  times: Count,
+) -> Bool {
   spec is_fit = left.is_valid() and right.is_valid()
-  claim if is_fit { result == overflows(:sum, left, right) }
+  claim if is_fit {
+    result == any name: Name<K> {
+      left.count_of(name) + right.count_of(name) * times >= 1 << 63
+    }
+  }
 
   // No count is above its store's total, so there's seldom any need to look.
   proof if is_fit {
@@ -51,28 +60,31 @@ pub fn sum_overflows<K: Equal + Copy, F: Form<K>>(left: Store<K, F>, right: Stor
     storing.counts_are_positive(right)
     storing.slots_are_counted(right)
     prove every name: Name<K> {
-      left.count_of(name) + right.count_of(name) <= left.slots.total + right.slots.total
+      left.count_of(name) <= left.slots.total and right.count_of(name) <= right.slots.total
     } by {
       naming.total_is_within([], left.contents(), name)
       naming.total_is_within([], right.contents(), name)
     }
   }
 
-  if left.slots.total + right.slots.total <= Int.max_value() { return false }
+  most = Int.max_value()
+  if right.slots.total <= most and left.slots.total + right.slots.total * times <= most {
+    return false
+  }
 
   var walk = Walk.new()
   while right.probe(left, edit walk) is some((at, left_at, is_found)) {
     decreases (right.slots.hashes.size + 64 - walk.end, walk.waiting)
     invariant if is_fit {
-      walk.is_on(right.slots.hashes) and sums_fit_to(left, right, walk.passed)
+      walk.is_on(right.slots.hashes) and sums_fit_to(left, right, times, walk.passed)
     }
 
-    room = Int.max_value() - right.slots.cells.count(at)
-    if is_found and left.slots.cells.count(left_at) > room { return true }
+    held = if is_found { left.slots.cells.count(left_at) } else { 0 }
+    if held + i128(right.slots.cells.count(at)) * times > most { return true }
   }
 
   proof if is_fit {
-    prove every name: Name<K> { left.count_of(name) + right.count_of(name) < 1 << 63 } by {
+    prove every name: Name<K> { left.count_of(name) + right.count_of(name) * times < 1 << 63 } by {
       storing.is_absent(right, name)
     }
   }

@@ -1,15 +1,17 @@
 // Why raising one store's counts, and adding the keys that it lacks, makes a sum or a union.
 part of merging
 
-// Whether the count in each of the right store's slots before `end` can be added to the left one's.
+// Whether the count in each of the right store's slots before `end` can be added to the left one's,
+// this many times.
 spec fn sums_fit_to<K: Equal + Copy, F: Form<K>>(
   left: Store<K, F>,
   right: Store<K, F>,
+  times: Int,
   end: Int,
 ) -> Bool {
   every at in 0..end {
     not right.slots.has_entry_at(at)
-      or left.count_of(right.name_at(at)) + right.slots.held(at).content.count < 1 << 63
+      or left.count_of(right.name_at(at)) + right.slots.held(at).content.count * times < 1 << 63
   }
 }
 

@@ -75,6 +75,23 @@ test "a stock and an order don't borrow each other's words" {
   expect owed == Bag.of(["a", "c"])
 }
 
+fn moved<K: Hashed>(first: Bag<K>, kits: [Bag<K>]) -> Bag<K> {
+  var store = copy first, van = Bag<K>.new()
+  for times, kit in kits {
+    store.move_to(edit van, kit, times) catch _ {}
+  }
+
+  van
+}
+
+test "a stock can be given words that outlast the kit that they came in" {
+  text = "a a a " + "b"
+  var store = Bag.of(text.words().list()), van = Bag<Str>.new()
+  for times in 1..=2 { store.move_to(edit van, Bag.of([text[..1]]), times) }
+  expect store == Bag.of(["b"]) and van.count("a") == 3
+  expect moved(van, [store, van, van]) == van
+}
+
 fn applied<E>(bag: Bag<Int>, f: fn(Bag<Int>, Bag<Int>) -> Bag<Int> fails E) -> i128 fails E {
   f(bag, bag).total()
 }

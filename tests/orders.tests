@@ -5,15 +5,15 @@ import ../hashbag { Bag, Overflow, Shortage }
 
 const most = Int.max_value()
 
-fn bag(counts: [(Str, Int)]) -> Bag<Text> {
+pub fn bag(counts: [(Str, Int)]) -> Bag<Text> {
   var made = Bag<Text>.new()
   for (part, count) in counts { made.add(part, count) }
   made
 }
 
-fn full_stock() -> Bag<Text> { bag([("bolt", 40), ("nut", 10), ("washer", 7)]) }
+pub fn full_stock() -> Bag<Text> { bag([("bolt", 40), ("nut", 10), ("washer", 7)]) }
 
-fn usual_kit() -> Bag<Text> { bag([("bolt", 4), ("nut", 3)]) }
+pub fn usual_kit() -> Bag<Text> { bag([("bolt", 4), ("nut", 3)]) }
 
 test "the scarcest part decides how many kits fit" {
   stock = full_stock()
