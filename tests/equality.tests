@@ -102,6 +102,28 @@ test "filling gives the order's keys and keeps the stock's, whichever bag is lar
   expect taken == stock and is_labeled(taken, "stock")
 }
 
+test "in a move each stock keeps its own names, and a new one is the order's" {
+  var first = names(["Bolt", "Bolt", "Bolt", "Bolt", "Bolt", "Nut"]), second = names(["bolt"])
+  first.move_to(edit second, names(["BOLT", "BOLT", "NUT"]))
+  expect listed(first) == ["3 Bolt"] and listed(second) == ["1 NUT", "3 bolt"]
+}
+
+test "a move keeps each stock's keys, whichever bag is larger" {
+  (van_size, kit_size) = each((9, 9), (150, 100), (150, 9), (9, 100))
+  times = each(1, 2)
+  store_before = parts(400, 1, "store")
+  van_before = parts(van_size, 3, "van")
+  kit = parts(kit_size, 2, "kit")
+  var store = copy store_before, van = copy van_before
+  store.move_to(edit van, kit, times)
+  expect_counts(store, part => store_before.count(part) - times * kit.count(part))
+  expect_counts(van, part => van_before.count(part) + times * kit.count(part))
+  expect is_labeled(store, "store")
+  for (part, _) in van.entries() {
+    expect part.label.starts_with(if van_before.has(part) { "van" } else { "kit" })
+  }
+}
+
 data Length { meters: F64 }
 
 Length is Hashed {
@@ -114,4 +136,11 @@ test "a key that isn't equal to itself is never found, so it's owed" {
   expect stock.take_all(order) fails Shortage { fit: 0 }
   shipment = stock.ship(order)
   expect shipment.shipped.total() == 1 and shipment.owed.total() == 1 and stock.total() == 1
+}
+
+test "a key that isn't equal to itself can't be moved, and nor can the rest of its order" {
+  order = Bag.of([Length { meters: 1.0 }, Length { meters: 0.0 / 0.0 }])
+  var store = copy order, van = Bag<Length>.new()
+  expect store.move_to(edit van, order) fails Shortage { fit: 0 }
+  expect store.total() == 2 and van.is_empty()
 }

@@ -23,6 +23,7 @@ type Step =
   | shortfall(Place, Place, Place, Times)
   | take_all(Place, Place, Times)
   | ship(Place, Place, Place, Place)
+  | move_to(Place, Bool, Place, Times)
 
 // Results are edited and combined again, and so are the bags that they came from.
 fn expect_steps<K: Hashed + Key + Owned>(steps: [Step], key_for: fn(Int) -> K) {
@@ -48,6 +49,14 @@ fn expect_steps<K: Hashed + Key + Owned>(steps: [Step], key_for: fn(Int) -> K) {
         (shipped, owed) = twins[stock].ship(twins[order])
         twins[shipped_at] = shipped
         twins[owed_at] = owed
+      }
+      :move_to(stock, is_to_next, kit_at, pick) => {
+        kit = copy twins[kit_at]
+        twins.edit_two(
+          stock,
+          (stock + if is_to_next { 1 } else { 2 }) % 3,
+          (first, second) => first.move_to(edit second, kit, times[pick]),
+        )
       }
     }
 
@@ -159,6 +168,41 @@ test "large orders agree with the plain version" {
     0 => expect_filling(number)
     1 => expect_filling(word)
     else => expect_filling(tripled_number)
+  }
+}
+
+// The second stock is empty, or is far larger or far smaller than the kit, or about its size. The
+// moves are short, then overflow, then use up some of the first stock's keys, and then go back.
+fn expect_moving<K: Hashed + Key + Owned>(key_for: fn(Int) -> K) {
+  (van_size, kit_size) = each((0, 20), (400, 20), (20, 290), (300, 290))
+  sets = each(1, 2, 1 << 40)
+  var store = Twin<K>.new(), van = Twin<K>.new(), kit = Twin<K>.new()
+  for id in 0..300 {
+    store.add(key_for(id), (id % 2 + 1) * sets + Int(id % 9 == 0))
+  }
+
+  for id in 0..van_size { van.add(key_for(2 * id), id % 3 + 1) }
+  for id in 0..kit_size { kit.add(key_for(id), id % 2 + 1) }
+  store.move_to(edit van, kit, sets + 1)
+
+  var crowded = copy van
+  crowded.add(key_for(7), most - 2 * sets + 1)
+  store.move_to(edit crowded, kit, sets)
+  expect store.bag.size() == 300
+
+  store.move_to(edit van, kit, sets)
+  expect store.bag.size() < 300
+  van.move_to(edit store, kit, sets)
+  expect van.bag.size() == van_size
+  kit.expect_same()
+}
+
+test "large moves agree with the plain version" {
+  set_time_limit(120s)
+  match each(0..3) {
+    0 => expect_moving(number)
+    1 => expect_moving(word)
+    else => expect_moving(tripled_number)
   }
 }
 

@@ -1,5 +1,5 @@
 // A plain version of a bag, which the real one is compared with: a Map from keys to counts.
-import ../hashbag { Bag, Hashed, Shortage }
+import ../hashbag { Bag, Hashed, Overflow, Shortage }
 
 pub type Counts<K: Key> = Map<K, i128>
 
@@ -137,6 +137,27 @@ pub fn Twin.take_all<K: Hashed + Key + Owned>(edit self, kit: Twin<K>, times: In
   }
 
   @expect_same()
+}
+
+pub fn Twin.move_to<K: Hashed + Key + Owned>(
+  edit self,
+  edit other: Twin<K>,
+  kit: Twin<K>,
+  times: Int,
+) {
+  raised = combined(other.plain, kit.plain, (held, each) => held + each * times)
+  if most_kits(@plain, kit.plain) is some(fit) and fit < times {
+    expect @bag.move_to(edit other.bag, kit.bag, times) fails Shortage { fit: Int(fit) }
+  } else if raised.any((_, count) => count > Int.max_value()) {
+    expect @bag.move_to(edit other.bag, kit.bag, times) fails Overflow {}
+  } else {
+    @bag.move_to(edit other.bag, kit.bag, times)
+    @plain = combined(@plain, kit.plain, (held, each) => held - each * times)
+    other.plain = raised
+  }
+
+  @expect_same()
+  other.expect_same()
 }
 
 // Returns what was shipped, and what's owed.

@@ -59,3 +59,14 @@ test "filling orders hashes no key, even if it fails or the stock shrinks" {
   expect other.ship(order).shipped == order and stock.ship(order).owed == order
   expect Watcher.hashed.calls.size == stock_size + order_size
 }
+
+test "moving hashes no key, even if it fails or the stocks shrink and grow" {
+  (store_size, kit_size) = each((9, 9), (200, 9), (200, 195))
+  once = Bag.of(watched(0, store_size))
+  kit = Bag.of(watched(0, kit_size))
+  var store = once.sum(once), van = Bag<Watched>.new()
+  expect store.move_to(edit van, kit, 3) fails _
+  store.move_to(edit van, kit, 2)
+  van.move_to(edit store, kit)
+  expect van == kit and Watcher.hashed.calls.size == store_size + kit_size
+}
