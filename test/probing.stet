@@ -19,6 +19,7 @@ type Call =
   | shortfall
   | take_all
   | ship
+  | move_to
 
 // The larger bags have `shared` of this bag's keys, and have too few of `short` of them.
 type Small<K: Hashed> { name: Text, bag: Bag<K>, shared: Size, short: Size }
@@ -41,6 +42,13 @@ fn is_right<K: Hashed + Owned>(call: Call, small: Small<K>, edit large: Bag<K>) 
       shipment = large.ship(small.bag)
       large.add_all(shipment.shipped)
       shipment.shipped.size() == small.shared and shipment.owed.size() == small.short
+    }
+    :move_to => {
+      var van = small.bag.sum(small.bag)
+      van.move_to(edit large, small.bag, 2)
+      large.move_to(edit van, small.bag, 2)
+      large.move_to(edit van, small.bag, 2) catch _ { return van.size() == small.bag.size() }
+      small.bag.is_empty()
     }
   }
 }
