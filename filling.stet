@@ -139,6 +139,11 @@ pub fn ship<K: Equal + Copy, F: Form<K>>(
   // `matching.intersection` would give the stock's keys, if it had fewer than the order.
   shipped = matching.recount(order, stock, Intersection {})
   owed = matching.recount(order, stock, Difference {})
+  proof if is_fit {
+    storing.counts_are_positive(stock)
+    storing.counts_are_positive(shipped)
+  }
+
   adjust(edit stock, shipped, -1)
   (shipped, owed)
 }

@@ -365,23 +365,68 @@ pub fn Bag.take_all(edit self, kit: Bag<K>, times: Count = 1) fails Shortage {
   filling.take_all(edit @stored, kit.stored, times)
 }
 
+// Whether every count would still fit in an Int, if this stock were given this many of a kit.
+pub spec fn Bag.has_room(self, kit: Bag<K>, times: Int) -> Bool {
+  every key: K { @count_of(key) + kit.count_of(key) * times < 1 << 63 }
+}
+
 // Takes an order or a kit out of this stock, this many times, and adds it to another. It fails as
 // `take_all` would, or else as `add_all` would, and then neither stock has changed. Over a run of
 // calls, the time is in proportion to the orders.
 pub fn Bag.move_to(edit self, edit other: Bag<K>, kit: Bag<K>, times: Count = 1)
     fails Shortage | Overflow {
   from kit
+  claim never uses hash_of
+  claim if fails { identical(self, old self) and identical(other, old other) }
+  claim if has_plain_keys<K>() {
+    (fails Shortage { .. }) == not (old self).has_enough(kit, times)
+      and succeeds == ((old self).has_enough(kit, times) and (old other).has_room(kit, times))
+  }
+
+  claim if has_plain_keys<K>() and fails Shortage { fit } {
+    @has_enough(kit, fit) and not @has_enough(kit, fit + 1)
+  }
+
+  claim if has_plain_keys<K>() and succeeds {
+    every key: K {
+      @count_of(key) == (old self).count_of(key) - kit.count_of(key) * times
+        and other.count_of(key) == (old other).count_of(key) + kit.count_of(key) * times
+    }
+  }
+
+  // No part is made or lost, however the call ends.
+  claim if has_plain_keys<K>() {
+    every key: K {
+      @count_of(key) + other.count_of(key) == (old self).count_of(key) + (old other).count_of(key)
+    }
+  }
 
   if @how_many_fit(kit) is :up_to(fit) and fit < times { fail Shortage { fit } }
 
   // Adding can still fail, so it comes first. Then there's never anything to put back.
   other.add_kits(kit, times)
-  @take_all(kit, times) catch _ { panic("the stock was found to have enough") }
+  @take_all(kit, times) catch _ {
+    // A claim allows any call to panic, so this shows that a bag with plain keys never does here.
+    prove not has_plain_keys<K>()
+    panic("the stock was found to have enough")
+  }
 }
 
 // Adds a kit this many times. If this fails, nothing has changed.
 fn Bag.add_kits(edit self, kit: Bag<K>, times: Count) fails Overflow {
   from kit
+  claim if fails { identical(self, old self) }
+  claim if has_plain_keys<K>() { succeeds == (old self).has_room(kit, times) }
+  claim if has_plain_keys<K>() and succeeds {
+    every key: K {
+      @count_of(key) == (old self).count_of(key) + kit.count_of(key) * times
+    }
+  }
+
+  proof if has_plain_keys<K>() {
+    counts_are_positive(@stored)
+    counts_are_positive(kit.stored)
+  }
 
   if times == 0 { return }
   if merging.sum_overflows(@stored, kit.stored, times) { fail Overflow {} }

@@ -38,7 +38,8 @@ fn answers_agree<K: Hashed>(stock: Bag<K>, kit: Bag<K>, times: Count) -> Bool {
 }
 
 fn fill_every_way<K: Hashed>(stock: Bag<K>, order: Bag<K>, times: Count) -> Bool {
-  var rest = copy stock
+  var rest = copy stock, van = copy order
+  rest.move_to(edit van, order, times) catch _ {}
   answers_agree(stock, order, times) and order.contains(rest.ship(order).owed)
 }
 

@@ -113,7 +113,10 @@ fn verify_keys<K: Hashed>(name: Str, keys: [K]) {
   allowed = (Clock.monotonic() - start) * 10
 
   twice = low.sum(low)
-  ends = Bag.of(keys[..10]).sum(Bag.of(keys[large_size - 10..large_size]))
+
+  // Each program here has to call `intersection`, or its lemmas get no type of key to be proved
+  // for.
+  ends = Bag.of(keys[..10]).sum(low.intersection(Bag.of(keys[large_size - 10..])))
   filled = twice.difference(ends).sum(high)
   verify_run(
     "orders of {name}",
