@@ -39,6 +39,7 @@ fn main() {
 | `stock.shortfall(kit, times)` | Gives the bag to buy for that many kits. It fails with `Overflow` if a count of that bag would pass the largest Int. |
 | `stock.take_all(kit, times = 1)` | Takes that many kits out in place, or fails with `Shortage { fit }` and changes nothing. |
 | `stock.ship(order)` | Takes out in place what there is of an order, and gives a `Shipment { shipped, owed }`. |
+| `stock.move_to(edit other, kit, times = 1)` | Moves that many kits to another stock in place, or fails with `Shortage { fit }` or `Overflow` and changes neither. |
 
 Combining returns a new bag, and leaves both inputs as they were. If one bag has over four times as
 many keys as the other, an intersection takes time in proportion to the smaller one. So do
@@ -101,6 +102,30 @@ stock.take_all(kit, 4) catch shortage {
 - Over a run of calls, the time is in proportion to the orders and kits, however large the stock and
   the number of times are. That holds if calls fail, and if the stock is in a field, a List or a Map.
   A key that runs out is gone, and now and then a call shrinks the stock's memory to fit.
+
+## Moving orders between stocks
+`move_to` takes an order or a kit out of one stock, and adds it to another:
+
+```stet
+var store = Bag<Text>.new(), van = Bag<Text>.new()
+store.add("bolt", 40)
+store.add("nut", 10)
+kit = Bag<Text>.of(["bolt", "nut", "nut"])
+
+store.move_to(edit van, kit, 3)  // The van has 3 bolts and 6 nuts, and the store 37 and 4.
+store.move_to(edit van, kit, 3) catch Shortage(shortage) {
+  Console.print("only {shortage.fit} more fit, so none were moved")  // 2 fit
+}
+```
+
+- A move that fails changes neither stock. If the first is short, it fails as `take_all` does.
+  Otherwise it fails with `Overflow` if a count in the second would pass the largest Int.
+- Zero times, or an empty kit, moves nothing. A negative number of times panics.
+- If two keys are equal but differ, each stock keeps its own. A key that's new to the second is the kit's.
+- Over a run of calls, the time is in proportion to the orders and kits, however large the stocks and
+  the number of times are, and even if calls fail.
+- The stocks have to be different bags. For two in one List or Map, write
+  `sites.edit_two(a, b, (first, second) => first.move_to(edit second, kit))`.
 
 ## Keys
 Integers of up to 64 bits, Bool, Char, Text and Str are keys, and so are pairs and Lists of keys. A
@@ -185,7 +210,8 @@ The gain is in combining bags. At 30,000 keys, that's from about as fast as with
 as fast, and counting takes about three times as long.
 
 Filling 100,000 orders of 20 parts from a stock of a million takes about 0.15 seconds by `take_all`, and
-0.2 by `ship`. With Text keys it's 0.35 and 0.5.
+0.2 by `ship`. With Text keys it's 0.35 and 0.5. Moving them to another stock of a million takes about
+0.35 seconds, or 0.65 with Text keys.
 
 ## What's proved, and what's tested
 Proved, for bags of any size and counts of any size, whichever keys share a hash:
@@ -198,6 +224,9 @@ Proved, for bags of any size and counts of any size, whichever keys share a hash
   `take_all` takes exactly what's asked for, or else changes nothing and says how many fit. It succeeds
   just when that many fit, and just when nothing is short. `ship` sends as much of each key as it can.
   What's shipped and what stays add up to the stock, and what's shipped and what's owed to the order.
+- `move_to` takes exactly what's asked for from one stock and adds it to the other, or else changes
+  neither, so no part is made or lost. It fails with a shortage just when `take_all` would, and says how
+  many fit. Otherwise it fails just when a count in the second stock would pass the largest Int.
 - `count` and `has` find every key that's stored. `contains` and `==` give the right answers.
 - `entries` gives each of a bag's keys just once, with its count, and gives no other key.
 - In every bag, no zero count is stored, no key is stored twice, the slots are sorted by hash, and no
@@ -214,29 +243,31 @@ Proved, for bags of any size and counts of any size, whichever keys share a hash
   new table is asked for with room for a third more keys.
 
 These proofs cover the vector code and the counts that are split at 2^24. They stop here:
-- The first five need keys that always give the same `hash`, and that are `==` just when they're
+- The first six need keys that always give the same `hash`, and that are `==` just when they're
   identical. That leaves out a key that holds a float, or has its own test for `==`. The conditions are
   `has_plain_keys` in hashbag.stet, and `gives_keys_back` for `entries`. Both are proved of the
   integers, Bool, Char, Text and Str, and of one pair, one List and one record. The last two in the
   list hold for every type of key.
-- They're about calls that return, so they don't rule out a panic. `stet add` reports 92 guards that
+- They're about calls that return, so they don't rule out a panic. `stet add` reports 94 guards that
   are checked at run time. Most are indexes that one list holds into another, and the rest are mostly
   on totals, and on sizes that no machine could reach. The compiler finds no loop that may not end.
 - None is about time or memory, and "full" means whatever the table says it does.
 
 Checked by the compiler, for every type of key:
 - Combining bags can't change one that the caller still has, and `a.add_all(b)` can't change `b`.
-  Filling can't change the order or the kit, and `how_many_fit` and `shortfall` can't change the stock.
+  Filling and moving can't change the order or the kit, and `how_many_fit` and `shortfall` can't change
+  the stock.
 - Combining, `add_all` and `shortfall` never reach `Table.resize`, so a result isn't built by adding a
   key at a time.
-- Combining, comparing, `add_all` and the four calls on a stock never reach `hash_of`, which is generic
+- Combining, comparing, `add_all` and the five calls on a stock never reach `hash_of`, which is generic
   code's only way to make a slot's hash. A key's own `hash` is never reached either. That's checked on
   one record type, which stands for the rest, since generic code can't tell types apart.
 
 Only tested:
 - `entries` doesn't give keys in hash order.
 - Keys that have their own test for `==` are counted rightly, and `add_all` keeps a bag's own. So does
-  a stock, and what's short, shipped or owed has the order's.
+  a stock, and what's short, shipped or owed has the order's. In a move each stock keeps its own, and
+  a new key is the kit's.
 - A bag's memory follows its number of keys, also as orders use them up.
 - Keys are spread evenly over a bag, even if you picked them by a hash such as `splitmix.mix`. The
   order of a key's parts changes its hash, however the calls of `join_hashes` are nested.
@@ -247,7 +278,9 @@ Only tested:
   test/gathering.stet times that in a variable, a field, a List and a Map, for each way of storing a key.
 - Filling orders takes time in proportion to the orders. test/ordering.stet times runs of `take_all`
   and `ship`, and of calls that fail, in those same places and for each way of storing a key. It also
-  times an order as large as the stock. test/probing.stet times each of the four calls as a stock grows.
+  times an order as large as the stock. test/probing.stet times each of the five calls as a stock grows.
+- Moving orders takes time in proportion to the orders. test/moving.stet times runs of moves in those
+  same places and for each way of storing a key, with a trillion of each kit and with calls that fail.
 - Gathering small bags by `all = all.sum(bag)` or `union` doesn't take quadratic time if no failure is
   caught, and nor does adding one bag's entries to another. test/scale.stet times those on large bags.
 
