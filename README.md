@@ -214,44 +214,45 @@ Filling 100,000 orders of 20 parts from a stock of a million takes about 0.15 se
 0.35 seconds, or 0.65 with Text keys.
 
 ## What's proved, and what's tested
-Proved, for bags of any size and counts of any size, whichever keys share a hash:
+**The counts are proved** for bags and counts of any size, whichever keys share a hash. The keys have
+to be *plain*: a key always gives the same `hash`, and is `==` only to an identical key. That's proved
+of the integers, Bool, Char, Text and Str, and of one example each of a pair, a List and a record. A
+key that holds a float isn't plain, and nor is one with its own `==`, such as a name that ignores capitals.
 - `sum`, `union`, `intersection` and `difference` give every key exactly the count that arithmetic
   does. `Bag.of`, `add` and `remove` change the right count by the right amount, and no other.
   `add_all` leaves exactly the counts that `sum` gives. `add`, `add_all` and `sum` fail just when a
   count would pass the largest Int, and a failed `add` or `add_all` changes nothing.
 - `how_many_fit` gives the largest number of kits that the stock has enough for, and `:unlimited` just
   for an empty kit. `shortfall` gives exact counts, and fails just when one would pass the largest Int.
-  `take_all` takes exactly what's asked for, or else changes nothing and says how many fit. It succeeds
-  just when that many fit, and just when nothing is short. `ship` sends as much of each key as it can.
-  What's shipped and what stays add up to the stock, and what's shipped and what's owed to the order.
+- `take_all` takes exactly what's asked for, or else changes nothing and says how many fit. It succeeds
+  just when `how_many_fit` allows that many, and just when `shortfall` is empty.
+- `ship` sends as much of each key as it can. What's shipped and what stays add up to the stock.
+  What's shipped and what's owed add up to the order.
 - `move_to` takes exactly what's asked for from one stock and adds it to the other, or else changes
   neither, so no part is made or lost. It fails with a shortage just when `take_all` would, and says how
   many fit. Otherwise it fails just when a count in the second stock would pass the largest Int.
 - `count` and `has` find every key that's stored. `contains` and `==` give the right answers.
-- `entries` gives each of a bag's keys just once, with its count, and gives no other key.
+- `entries` gives each of a bag's keys just once, as it went in, with its count. It gives no other key.
 - In every bag, no zero count is stored, no key is stored twice, the slots are sorted by hash, and no
   gap hides a key. `size` is the number of stored keys, and `total` is the sum of their counts.
-- An Int, u64, i32 or u32 is rebuilt from its slot as it went in. Two texts that are compared without
-  being read get the answer that reading them would give.
-- Combining two bags fills at most one new table, or else adds one sorted batch of entries in place.
-  So does `add_all`. That's proved for Int, Text and one record, a type for each way of storing a key.
-- An intersection doesn't sweep if one bag has over four times as many keys as the other. Nor do
-  `small.difference(large)` and `large.contains(small)`. When any of these probes, it looks up the
-  smaller bag's keys in the larger, unless the two have at most 64 between them.
-- `sum`, `union` and `add_all` don't lay out a first bag again if it has over eight times as many keys
-  as the second, unless the two have at most 64 between them or the first is full. If it's full, the
-  new table is asked for with room for a third more keys.
 
-These proofs cover the vector code and the counts that are split at 2^24. They stop here:
-- The first six need keys that always give the same `hash`, and that are `==` just when they're
-  identical. That leaves out a key that holds a float, or has its own test for `==`. The conditions are
-  `has_plain_keys` in hashbag.stet, and `gives_keys_back` for `entries`. Both are proved of the
-  integers, Bool, Char, Text and Str, and of one pair, one List and one record. The last two in the
-  list hold for every type of key.
-- They're about calls that return, so they don't rule out a panic. `stet add` reports 94 guards that
-  are checked at run time. Most are indexes that one list holds into another, and the rest are mostly
-  on totals, and on sizes that no machine could reach. The compiler finds no loop that may not end.
-- None is about time or memory, and "full" means whatever the table says it does.
+**How bags are combined is proved** too. The first of these is proved for Int, Text and one record, a
+type for each way of storing a key. The other two hold for every type of key.
+- Combining two bags fills at most one new table, or else adds one sorted batch of entries in place.
+  So does `add_all`.
+- An intersection doesn't sweep if one bag has over four times as many keys as the other. Nor do
+  `small.difference(large)` and `large.contains(small)`. They look up the smaller bag's keys in the
+  larger, unless the two have at most 64 keys between them.
+- `sum`, `union` and `add_all` don't rebuild a first bag that has over eight times as many keys as the
+  second, unless the two have at most 64 keys between them or the first is full. If it's full, they ask
+  for a new table with room for a third more keys.
+
+The proofs cover the vector code and counts of 2^24 or more. They don't cover:
+- **Panics.** They're about calls that return. `stet add` reports 94 guards that are checked at run
+  time, and 5 calls of `panic`. Most of the guards are on indexes, and the rest are mostly on totals,
+  and on sizes that no machine could reach. The compiler finds no loop that may not end.
+- **Time and memory.** They don't say how soon a table is full, or how long a lookup takes. Nor do they
+  count the copy that `sum` and `union` make of a first bag that you still need.
 
 Checked by the compiler, for every type of key:
 - Combining bags can't change one that the caller still has, and `a.add_all(b)` can't change `b`.
@@ -264,7 +265,7 @@ Checked by the compiler, for every type of key:
   one record type, which stands for the rest, since generic code can't tell types apart.
 
 Only tested:
-- `entries` doesn't give keys in hash order.
+- Adding all of a large bag's `entries` to another bag doesn't take quadratic time.
 - Keys that have their own test for `==` are counted rightly, and `add_all` keeps a bag's own. So does
   a stock, and what's short, shipped or owed has the order's. In a move each stock keeps its own, and
   a new key is the kit's.
@@ -282,7 +283,11 @@ Only tested:
 - Moving orders takes time in proportion to the orders. test/moving.stet times runs of moves in those
   same places and for each way of storing a key, with a trillion of each kit and with calls that fail.
 - Gathering small bags by `all = all.sum(bag)` or `union` doesn't take quadratic time if no failure is
-  caught, and nor does adding one bag's entries to another. test/scale.stet times those on large bags.
+  caught. test/scale.stet times that on large bags.
+
+**Two cases are known to be slower than this page says** (REVIEWS.md). A small bag's `entries` do come in
+hash order, so gathering just the first few from each of many bags takes quadratic time. And very long
+keys in a stock slow down moves of its other keys.
 
 The tests also compare every operation with plain lists and Maps of counts, with keys that are spread
 evenly, share a hash or crowd either end of the table. test/scale.stet repeats the arithmetic on a
@@ -290,4 +295,5 @@ million numbers, and on over 100,000 words.
 
 To read the proofs, start with the claims in hashbag.stet, and the one about `entries` in
 proofs/hashbag.stet. model.stet and naming.stet say what a table and a bag hold, as plain lists, and
-the lemmas are in proofs/. `stet doc FILE --code` prints a file without its proofs.
+the lemmas are in proofs/. The conditions for plain keys are `has_plain_keys` and `gives_keys_back`.
+`stet doc FILE --code` prints a file without its proofs.
