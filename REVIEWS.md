@@ -66,3 +66,72 @@ These look deliberate, and each is in README.md, NOTES.md or a test. I tried the
 - **A key that holds a NaN is stored, and never found.** Adding it twice gives a size of 2 and a count
   of 0, and the bag isn't `==` to itself. Nothing fails. Should such a key be refused?
 - **A move can fail with `Overflow`,** which the ticket doesn't mention. It then changes neither stock.
+
+## 2027-01-07, a second review, at 610b413
+I found no wrong count, lost part or panic either. Bug 1 reaches further than is recorded above, and
+there's one new bug in speed, which is minor. The code hasn't changed since the review above.
+
+I looked where that one didn't, from another program that had added the package:
+- 277,800 random steps beside plain lists of counts, drawing on up to 200,000 keys, with counts up to the
+  largest Int. The keys were u64, u32, u16, i8, Bool, Char, non-ASCII texts, Lists, Lists of Lists, a refined
+  Text, a Frozen and a Box. For three of those, shorter runs as JavaScript, with `--dev` and with `--no-avx512`.
+- A million keys in each of 15 patterns, such as grids, URLs and shared prefixes. None was slow.
+- Results that go straight back in, as in `stock.take_all(stock.intersection(order))`, with keys that own
+  and keys that borrow. Stocks in an optional, a variant, a Frozen and a Map, and two that 64 tasks share.
+- Large `const` bags, `==` on bags inside Lists, tuples and Maps, and the memory of 100 small results
+  of large bags. `stet prove deps` passes in the calling program.
+
+### Bug 1 again: it also affects large bags, and callers who use every entry
+README.md warns only of the first few entries of a *small* bag. A cure should be tried on these too.
+In each, bag i has the Ints from `size * i` up to `size * (i + 1)`, once each, and `all` starts empty.
+
+```stet
+// A. Add all of every bag, taking an entry from each in turn. 4,000 bags of 1,000 keys.
+lists = bags.map(bag => bag.entries().list())
+for at in 0..1000 { for list in lists { all.add(list[at].0, list[at].1) } }
+
+// B. Take 20 entries from each large bag. 20,000 bags of 1,000 keys.
+for bag in bags { for (key, count) in bag.entries().list()[..20] { all.add(key, count) } }
+
+// C. Tally each bag's commonest key, where counts tie. 400,000 bags of 10 keys.
+for bag in bags {
+  (key, _) = bag.entries().list().max_by(((_, count)) => count) else continue
+  all.add(key)
+}
+```
+
+**Right:** a second or so. A takes 0.7 s if each list is sorted by key first, and C takes 0.12 s if ties go
+to the highest key. Nobody chose these keys to collide, and NOTES.md says that `entries` must not be
+in an order that makes adding them quadratic.
+
+**Seen:** about a minute each, and four times as long for twice the bags. The sizes were right.
+
+| | A quarter of the bags | Half | All |
+|-|-:|-:|-:|
+| A | 4.0 s | 16 s | 67 s |
+| B | 2.9 s | 13 s | 56 s |
+| C | 3.6 s | 14 s | 59 s |
+
+### Bug 3: gathering by `union` into a Map's entry takes quadratic time
+```stet
+bags = List.filled_by(100_000, i => Bag.of(List.filled_by(10, j => 10 * i + j)))
+var sites = Map<Text, Bag<Int>>()
+sites["north"] = Bag.new()
+for bag in bags { sites["north"] = sites["north"].union(bag) }
+```
+
+**Right:** about 0.2 s. Rule 7 in NOTES.md says that gathering by `union` takes time in proportion to the small
+bags, where the old bag isn't needed again. README.md excepts only a `sum` that has to outlast an
+`Overflow`. A union can't fail, and the `add_all` that README.md offers instead gives other counts.
+
+**Seen:** 74 s, after 4.7 s for 25,000 bags and 19 s for 50,000. The size was right. It's minor, since the
+compiler warns of a copy, and `edit site = sites.get_or_insert(…)` with `site = site.union(bag)` takes 0.2 s.
+A union into a field, a List's item or an `edit` parameter is quick.
+
+### For the owner to decide
+- **`all = bag.sum(all)` and `all = bag.union(all)` are quadratic,** with no warning from the compiler.
+  40,000 bags of ten keys took 42 s, against 0.08 s with `all` first. README.md says that it's the first
+  bag's memory that's used again, but its list of slow loops leaves this one out. Should either order be quick?
+- **Generic code can't pass a result back to the bag that it came from.** With `K: Hashed`,
+  `stock.take_all(stock.intersection(order))` is refused as `edit-overlap`. It compiles with
+  `K: Hashed + Owned`, and for `Bag<Str>`. README.md doesn't mention that.
