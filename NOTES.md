@@ -33,10 +33,11 @@ None.
     key is hashed again.
 13. Over a run of moves, including those that fail, the time is in proportion to the orders and kits,
     however large the two stocks and the number of times are.
+14. Gathering entries from many bags never becomes quadratic because of the order in which bags list
+    them. It takes time in proportion to the entries that are read, for bags of any size, and also
+    where they share keys. A program gets the same order on every run.
 
 ## Other rules
-- `entries` must not give keys in hash order. Adding them to another bag in that order would take
-  quadratic time (listing.stet).
 - A bag must not order its keys by a hash that callers use too. One shard of a program's keys would
   pile up in one part of the table (`scramble` in numbers.stet).
 - A bag's memory follows its number of keys: it shrinks as keys are removed, and a small result of
@@ -50,4 +51,4 @@ None.
   negative number of times, even for an empty kit.
 - A bag of texts has to work as a `const`. So each result copies its words, and doesn't share them.
 - Hashes have no secret seed. Keys that are chosen to collide make a bag slow, though never wrong, and
-  the times in rules 6, 7, 11 and 13 don't allow for them.
+  the times in rules 6, 7, 11, 13 and 14 don't allow for them.

@@ -30,7 +30,7 @@ fn main() {
 | `remove(key, count = 1)` | Lowers a count, stopping at zero, and returns how many it removed. |
 | `count(key)`, `has(key)` | Looks up one key. A missing key's count is 0. |
 | `size()`, `is_empty()`, `total()` | `size` counts the different keys, and `total` adds up their counts. |
-| `entries()` | Gives each key and its count, in no particular order. |
+| `entries()` | Gives each key and its count, in a shuffled order. |
 | `a.sum(b)` | Adds the counts. It fails with `Overflow` past the largest Int. |
 | `a.union(b)`, `a.intersection(b)` | Takes the larger or the smaller of each key's counts. |
 | `a.difference(b)` | Subtracts the counts, stopping at zero. |
@@ -45,6 +45,10 @@ Combining returns a new bag, and leaves both inputs as they were. If one bag has
 many keys as the other, an intersection takes time in proportion to the smaller one. So do
 `small.difference(large)` and `large.contains(small)`. A bag keeps its total, so that's free to read.
 
+`entries` takes time in proportion to the entries that you read, and you can gather any of them into
+another bag, such as the first few of each of many bags. A program gets the same order on every run.
+But any change to a bag may shuffle it afresh, and equal bags may list their keys differently.
+
 **To gather many bags into one, use `add_all`.** Over a run of calls, it takes time in proportion to
 the bags that you add, however large `all` is. That holds if `all` is in a field, a List or a Map, and
 if you carry on after a failure:
@@ -58,14 +62,12 @@ for bag in deliveries {
 `sum` and `union` use their first bag's memory again if you've finished with it. If you still need the
 first bag, it's copied for you. In a loop the compiler may warn of that, and `(copy a).sum(b)` quiets it.
 
-Three loops take quadratic time, though they look as if they wouldn't:
+Two loops take quadratic time, though they look as if they wouldn't:
 - **Shipping by `stock = stock.difference(order)`.** That lays out the whole stock again for each
   order. Write `stock.take_all(order)` or `stock.ship(order)` instead.
 - **Gathering by `all = all.sum(bag)`, if the bag has to outlast an `Overflow`.** It's then copied at
   every step. That happens if you catch the failure and carry on, and can if the bag is in a field or a
   Map. Write `all.add_all(bag)` instead.
-- **Emptying a bag by removing the first of its `entries` again and again.** Each call starts in the
-  same place, and passes the slots that you've emptied. Loop once over a copy's entries instead.
 
 demo/main.stet is a longer program to start from.
 
@@ -265,7 +267,9 @@ Checked by the compiler, for every type of key:
   one record type, which stands for the rest, since generic code can't tell types apart.
 
 Only tested:
-- Adding all of a large bag's `entries` to another bag doesn't take quadratic time.
+- Gathering a bag's `entries` into another doesn't take quadratic time. tests/spread.tests checks that
+  the keys which many bags list at one place don't pile up, also where the bags share keys.
+  test/listing.stet times gathering them, and emptying a bag by removing its first entry each time.
 - Keys that have their own test for `==` are counted rightly, and `add_all` keeps a bag's own. So does
   a stock, and what's short, shipped or owed has the order's. In a move each stock keeps its own, and
   a new key is the kit's.
@@ -285,9 +289,8 @@ Only tested:
 - Gathering small bags by `all = all.sum(bag)` or `union` doesn't take quadratic time if no failure is
   caught. test/scale.stet times that on large bags.
 
-**Two cases are known to be slower than this page says** (REVIEWS.md). A small bag's `entries` do come in
-hash order, so gathering just the first few from each of many bags takes quadratic time. And very long
-keys in a stock slow down moves of its other keys.
+**One case is known to be slower than this page says** (REVIEWS.md). Very long keys in a stock slow down
+moves of its other keys.
 
 The tests also compare every operation with plain lists and Maps of counts, with keys that are spread
 evenly, share a hash or crowd either end of the table. test/scale.stet repeats the arithmetic on a

@@ -140,7 +140,7 @@ pub fn Bag.total(self) -> i128 {
   @stored.slots.total
 }
 
-// Gives each key once, with its count, in no particular order:
+// Gives each key once, with its count, in a shuffled order that's the same on every run:
 //
 //     for (key, count) in bag.entries() { … }
 pub fn Bag.entries(self) -> Entries<K> { listing.entries(@stored) }

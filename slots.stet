@@ -19,10 +19,13 @@ pub type Hash = u32 where it < gap
 
 // A slot is a hash and a cell. The first `homes` slots are homes. The rest take what spills over
 // the end, since wrapping around would break the order. A gap's cell means nothing.
+//
+// `digest` is the wrapped sum of the entries' hashes, which seeds the order that they're listed in.
 pub type Table<X: Extra> {
   pub readonly hashes: List<u32>,
   pub readonly cells: Cells<X>,
   scale: Scale,
+  pub readonly digest: u32,
   pub readonly size: Size,
   pub readonly total: i128,
 }
@@ -300,6 +303,7 @@ inline fn Table.shift_in(edit self, at: Int, hash: Hash, cell: Cell<X>, count: C
   }
 
   if end + margin > @hashes.size { grow_to(edit @hashes, edit @cells, end + margin) }
+  @digest +%= hash
   @size += 1
   @total += count
 }
@@ -407,6 +411,7 @@ pub fn Table.insert_all(edit self, entries: [Entry<X>]) {
     prove total_of(held_in(entries)) == entries.sum(entry => entry.count)
   }
 
+  for entry in entries { @digest +%= entry.hash }
   @size += entries.size
   @total += entries.sum(entry => i128(entry.count))
 }
@@ -419,6 +424,7 @@ pub fn Table.vacate(edit self, start: Size) {
     @is_valid() and is_permutation(@entries() + [(old self).held(start)], (old self).entries())
   }
 
+  @digest -%= @hashes[start]
   @size -= 1
   @total -= @cells.count(start)
   var at = start
@@ -704,6 +710,7 @@ pub type Layout<X: Extra> {
   cells: Cells<X>,
   scale: Scale,
   usual_slots: Size,
+  digest: u32 = 0,
   size: Size = 0,
   next: Size = 0,
 } where hashes.size == cells.items.size and scale.homes + margin <= usual_slots
@@ -757,6 +764,7 @@ pub inline fn Layout.place(edit self, hash: u32, cell: Cell<X>, count: Count) {
   spec before = self
   @hashes[at] = hash
   @cells.set(at, cell, count)
+  @digest +%= hash
   @size += 1
   @next = at + 1
   proof if before.is_valid() and before.last_hash() <= hash < gap {
@@ -860,7 +868,7 @@ simd fn Layout.place_narrow(edit self, lineup: Lineup, source: Cells<X>, start: 
   scale = @scale
   wanted = lineup.hashes[..lineup.size]
   sources = lineup.sources[..lineup.size]
-  var next: Size = @next, placed: Size = 0
+  var next: Size = @next, placed: Size = 0, digest = @digest
   while placed < wanted.size {
     spec before = Slots { hashes: @hashes, cells: @cells }
 
@@ -885,10 +893,12 @@ simd fn Layout.place_narrow(edit self, lineup: Lineup, source: Cells<X>, start: 
       placed_last(earlier, Slots { hashes: @hashes, cells: @cells }, scale, next, at)
     }
 
+    digest +%= hash
     next = at + 1
     placed += 1
   }
 
+  @digest = digest
   @next = next
   @size += placed
   placed
@@ -903,15 +913,23 @@ pub fn Layout.finish(take self, total: i128) -> Table<X> {
 
   proof if @is_valid() { model.ends_by(@slots(), @next) }
   grow_to(edit @hashes, edit @cells, @usual_slots)
-  Table { hashes: take @hashes, cells: take @cells, scale: @scale, size: @size, total }
+  Table {
+    hashes: take @hashes,
+    cells: take @cells,
+    scale: @scale,
+    digest: @digest,
+    size: @size,
+    total,
+  }
 }
 
 // What every table keeps to. Only tests run this.
 pub fn Table.is_sound(self) -> Bool {
-  var size = 0, total: i128 = 0
+  var digest: u32 = 0, size = 0, total: i128 = 0
   for at, hash in @hashes {
     if hash == gap { continue }
     if not @is_sound_at(at) { return false }
+    digest +%= hash
     size += 1
     total += @cells.count(at)
   }
@@ -919,6 +937,7 @@ pub fn Table.is_sound(self) -> Bool {
   @hashes.size >= @scale.homes + margin
     and @hashes.size == @cells.items.size
     and @hashes.last_items(margin).all(hash => hash == gap)
+    and @digest == digest
     and @size == size
     and @total == total
     and 5 * @size <= 4 * @scale.homes

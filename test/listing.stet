@@ -90,6 +90,25 @@ fn verify_large_bags() {
   verify_gathering("the last 20", 200_000, lists.flat_map(list => copy list[980..]), n => n)
 }
 
+// Reading one entry mustn't go through the bag, or through the slots that have been emptied.
+fn verify_emptying() {
+  full = Bag.of(List.filled_by(400_000, n => n))
+  allowed = time_allowed(1_000_000, n => n)
+  for _ in 0..3 {
+    var bag = copy full
+    is_done = is_quick(full.size(), allowed, _ => {
+      (key, _) = bag.entries().first() else panic("wrong: a bag listed nothing")
+      bag.remove(key)
+    })
+
+    if not is_done { continue }
+    if not bag.is_empty() { panic("wrong: removing the first entry again and again") }
+    return
+  }
+
+  panic("slow: removing the first entry again and again")
+}
+
 fn main() {
   verify_moving_halves()
   verify_small_bags("numbers", n => n)
@@ -97,4 +116,5 @@ fn main() {
   verify_small_bags("pairs", n => (n, n))
   verify_shared_keys()
   verify_large_bags()
+  verify_emptying()
 }
