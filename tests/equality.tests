@@ -1,5 +1,8 @@
 // Keys that have their own test for `==`, which the proofs leave out.
-import ../hashbag { Bag, Hashed, Shortage }
+import runtime
+import sim
+import tasks
+import ../hashbag { Bag, Hashed, Overflow, Shortage }
 
 // Parts are the same if their numbers are, whatever their labels.
 type Part { number: u8, label: Text }
@@ -143,4 +146,45 @@ test "a key that isn't equal to itself can't be moved, and nor can the rest of i
   var store = copy order, van = Bag<Length>.new()
   expect store.move_to(edit van, order) fails Shortage { fit: 0 }
   expect store.total() == 2 and van.is_empty()
+}
+
+// Returns the message of the panic that a call ends in, or none if it returns.
+fn panic_of(call: concurrent fn() -> Size fails Overflow) -> Text? {
+  sim.allow_panics(1)
+  _ = tasks.isolated(call) catch tasks.StopReport(_) { return runtime.last_stop()?.message }
+  none
+}
+
+const refusal = "a bag can't store a key that isn't equal to itself, such as one that holds a NaN"
+
+// These all have the same hash, so only `==` tells them apart.
+data Weight { grams: F64 }
+
+Weight is Hashed {
+  fn hash(self) -> u64 { 7 }
+}
+
+const light = Weight { grams: 1.5 }
+const unknown = Weight { grams: 0.0 / 0.0 }
+
+test "a key that isn't equal to itself is never found, and adding none of it stores nothing" {
+  var bag = Bag<Weight>.new()
+  for _ in 0..2 { bag.add(light) }
+  expect bag.size() == 1 and bag.count(light) == 2
+  expect bag.count(unknown) == 0 and not bag.has(unknown) and bag.remove(unknown) == 0
+  bag.add(unknown, 0)
+  expect bag == Bag.of([light, light])
+}
+
+test "adding a key that isn't equal to itself panics" {
+  size = each(0, 2)
+  expect refusal == panic_of(() => {
+    var bag = Bag.of(List.filled(size, light))
+    bag.add(unknown)
+    bag.size()
+  })
+}
+
+test "counting keys panics if one isn't equal to itself" {
+  expect refusal == panic_of(() => Bag.of([light, unknown, Weight { grams: 2.5 }]).size())
 }
