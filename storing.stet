@@ -284,11 +284,11 @@ pub inline fn Store.is_same(self, at: Int, other: Store<K, F>, other_at: Int) ->
 pub fn Store.is_sound(self) -> Bool {
   if not @slots.is_sound() or @keys.is_wasteful(@slots.size) { return false }
 
-  // No key is in two slots.
+  // Each key is equal to the one in its own slot, and to no other.
   for at, hash in @slots.hashes {
     if hash == gap { continue }
-    for before in @slots.seek(hash)..at {
-      if @key(before) == @key(at) { return false }
+    for other in @slots.seek(hash)..=at {
+      if (@key(other) == @key(at)) != (other == at) { return false }
     }
   }
 

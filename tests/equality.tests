@@ -188,3 +188,42 @@ test "adding a key that isn't equal to itself panics" {
 test "counting keys panics if one isn't equal to itself" {
   expect refusal == panic_of(() => Bag.of([light, unknown, Weight { grams: 2.5 }]).size())
 }
+
+// Gives a bag these keys, all at once or one by one. It may refuse them only if one isn't equal to
+// itself, and has to find again every key that it does store.
+fn expect_found_again<K: Hashed + Owned>(keys: [K]) {
+  is_at_once = each(true, false)
+  stop = panic_of(() => {
+    var bag = Bag.of(if is_at_once { keys } else { [] })
+    if not is_at_once {
+      for key in keys { bag.add(key) }
+    }
+
+    expect bag.stored.is_sound() and bag == copy bag and bag.total() == keys.size
+    for (key, count) in bag.entries() { expect bag.count(key) == count }
+    for key in keys { expect bag.remove(key) == 1 }
+    bag.size()
+  })
+
+  expect stop == if keys.all(key => key == key) { none } else { refusal }
+}
+
+// A reading that has no value is equal to nothing, as in SQL.
+type Reading { value: u8? }
+
+Reading is Equal {
+  fn equals(self, other: Self) -> Bool { @value is not none and @value == other.value }
+}
+
+Reading is Hashed {
+  fn hash(self) -> u64 { @value else 0 }
+}
+
+test "every key that a bag stores can be found again" (floats: List<F64>, values: List<u8?>) {
+  match each(0..4) {
+    0 => expect_found_again(floats.map(grams => Weight { grams }))
+    1 => expect_found_again(floats.map(grams => (7, Weight { grams })))
+    2 => expect_found_again(floats.map(grams => List.filled(2, Weight { grams })))
+    else => expect_found_again(values.map(value => Reading { value }))
+  }
+}
