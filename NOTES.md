@@ -36,6 +36,8 @@ None.
 14. Gathering entries from many bags never becomes quadratic because of the order in which bags list
     them. It takes time in proportion to the entries that are read, for bags of any size, and also
     where they share keys. A program gets the same order on every run.
+15. Every key that a bag stores can be found again. So storing one that isn't equal to itself is the
+    caller's mistake, and panics. Looking it up or removing it just finds nothing.
 
 ## Other rules
 - A bag must not order its keys by a hash that callers use too. One shard of a program's keys would
@@ -47,8 +49,8 @@ None.
   difference keeps the first bag's, and so does `add_all`. An intersection keeps that of the bag with
   fewer keys. A stock keeps its own, and what's short, shipped or owed has the order's or the kit's.
   In a move each stock keeps its own, and a key that's new to the second is the kit's.
-- Adding a count of 0 stores nothing. A negative count is the caller's mistake, and panics. So does a
-  negative number of times, even for an empty kit.
+- Adding a count of 0 stores nothing, and so doesn't panic for any key. A negative count is the caller's
+  mistake, and panics. So does a negative number of times, even for an empty kit.
 - A bag of texts has to work as a `const`. So each result copies its words, and doesn't share them.
 - Hashes have no secret seed. Keys that are chosen to collide make a bag slow, though never wrong, and
   the times in rules 6, 7, 11, 13 and 14 don't allow for them.

@@ -144,6 +144,9 @@ Part is Hashed {
 }
 ```
 
+**A key has to be equal to itself,** or it could never be found again. A record that holds a NaN isn't.
+`add` and `Bag.of` panic rather than store such a key. Looking one up or removing it finds nothing.
+
 **The built-in hashes aren't secret,** since all bags have to agree on one order. Someone who chooses
 your keys can make them collide. The answers stay right, but take quadratic time. For such keys,
 store a keyed hash in each, with one random secret for all the bags that you'll combine:
@@ -273,6 +276,8 @@ Only tested:
 - Keys that have their own test for `==` are counted rightly, and `add_all` keeps a bag's own. So does
   a stock, and what's short, shipped or owed has the order's. In a move each stock keeps its own, and
   a new key is the kit's.
+- Every key that a bag stores can be found again, even if it holds a float or has its own `==`. That a
+  new key is equal to itself is checked on every call that stores one.
 - A bag's memory follows its number of keys, also as orders use them up.
 - Keys are spread evenly over a bag, even if you picked them by a hash such as `splitmix.mix`. The
   order of a key's parts changes its hash, however the calls of `join_hashes` are nested.

@@ -78,7 +78,7 @@ pub fn Bag.new() -> Bag<K> {
 
 const batch_size = 16
 
-// Counts how often each key comes up.
+// Counts how often each key comes up. It panics if one isn't equal to itself.
 pub fn Bag.of(keys: [K]) -> Bag<K> {
   claim if has_plain_keys<K>() { result.total() == keys.size }
   claim if has_plain_keys<K>() {
@@ -159,6 +159,7 @@ pub fn Bag.has(self, key: K) -> Bool {
 }
 
 // Raises a key's count. The key is copied only if it's new. If this fails, nothing has changed.
+// It panics rather than store a key that isn't equal to itself.
 pub fn Bag.add(edit self, key: K, count: Count = 1) fails Overflow {
   from key
   claim if fails { identical(self, old self) }

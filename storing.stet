@@ -131,6 +131,11 @@ pub fn Store.add(edit self, print: Print<F>, key: K, count: Count) fails Overflo
     return
   }
 
+  // Every key that's in a bag came this way, into that bag or another.
+  if key != key {
+    panic("a bag can't store a key that isn't equal to itself, such as one that holds a NaN")
+  }
+
   if not @slots.has_room_for(@slots.size + 1) { @keys.grow(edit @slots) }
   spec grown = self
   cell = @keys.keep(print.cell, key)

@@ -2,7 +2,7 @@
 import runtime
 import sim
 import tasks
-import ../hashbag { Bag, Hashed, Overflow, Shortage }
+import ../hashbag { Bag, Hashed, Overflow }
 
 // Parts are the same if their numbers are, whatever their labels.
 type Part { number: u8, label: Text }
@@ -125,27 +125,6 @@ test "a move keeps each stock's keys, whichever bag is larger" {
   for (part, _) in van.entries() {
     expect part.label.starts_with(if van_before.has(part) { "van" } else { "kit" })
   }
-}
-
-data Length { meters: F64 }
-
-Length is Hashed {
-  fn hash(self) -> u64 { @meters.bits() }
-}
-
-test "a key that isn't equal to itself is never found, so it's owed" {
-  order = Bag.of([Length { meters: 1.0 }, Length { meters: 0.0 / 0.0 }])
-  var stock = copy order
-  expect stock.take_all(order) fails Shortage { fit: 0 }
-  shipment = stock.ship(order)
-  expect shipment.shipped.total() == 1 and shipment.owed.total() == 1 and stock.total() == 1
-}
-
-test "a key that isn't equal to itself can't be moved, and nor can the rest of its order" {
-  order = Bag.of([Length { meters: 1.0 }, Length { meters: 0.0 / 0.0 }])
-  var store = copy order, van = Bag<Length>.new()
-  expect store.move_to(edit van, order) fails Shortage { fit: 0 }
-  expect store.total() == 2 and van.is_empty()
 }
 
 // Returns the message of the panic that a call ends in, or none if it returns.
