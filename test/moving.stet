@@ -1,6 +1,7 @@
 // Times moving orders between two large stocks. It tries each way of storing a key, and each kind
 // of place that the stocks can be kept in.
 import hashbag { Bag, Hashed, Overflow, Shortage }
+import ./lengths
 
 const large_size = 1_000_000
 
@@ -172,4 +173,5 @@ fn main() {
   verify_keys("numbers", List.filled_by(texts.size, n => n))
   verify_keys("texts", texts)
   verify_keys("borrowed texts", texts.map(text => text[..]))
+  lengths.verify()
 }
