@@ -38,6 +38,8 @@ None.
     where they share keys. A program gets the same order on every run.
 15. Every key that a bag stores can be found again. So storing one that isn't equal to itself is the
     caller's mistake, and panics. Looking it up or removing it just finds nothing.
+16. Over a run of calls, adding, removing, filling and moving aren't slowed by the length of keys that
+    they don't touch. That includes keys that a stock, an order or a kit once had.
 
 ## Other rules
 - A bag must not order its keys by a hash that callers use too. One shard of a program's keys would

@@ -144,6 +144,9 @@ Part is Hashed {
 }
 ```
 
+Keys can be of any length. Over a run of calls, adding, removing, filling and moving aren't slowed by
+long keys that they don't touch.
+
 **A key has to be equal to itself,** or it could never be found again. A record that holds a NaN isn't.
 `add` and `Bag.of` panic rather than store such a key. Looking one up or removing it finds nothing.
 
@@ -291,11 +294,10 @@ Only tested:
   times an order as large as the stock. test/probing.stet times each of the five calls as a stock grows.
 - Moving orders takes time in proportion to the orders. test/moving.stet times runs of moves in those
   same places and for each way of storing a key, with a trillion of each kit and with calls that fail.
+- Adding, removing, filling and moving aren't slowed by long keys that they don't touch.
+  tests/copying.tests checks that they copy none, and test/lengths.stet times them beside such keys.
 - Gathering small bags by `all = all.sum(bag)` or `union` doesn't take quadratic time if no failure is
   caught. test/scale.stet times that on large bags.
-
-**One case is known to be slower than this page says** (REVIEWS.md). Very long keys in a stock slow down
-moves of its other keys.
 
 The tests also compare every operation with plain lists and Maps of counts, with keys that are spread
 evenly, share a hash or crowd either end of the table. test/scale.stet repeats the arithmetic on a

@@ -213,17 +213,35 @@ pub simd fn Cells.extend_by_sources(edit self, other: Cells<X>, start: Size, sou
   }
 }
 
-// Adds an offset to the ids from `start` on.
-pub simd fn Cells.raise_ids(edit self, start: Size, offset: Size) {
+// What some cells' ids become. They all go up by one amount, or each has its own new one in a list.
+pub type NewIds = raised(Size) | listed(List<Id>)
+
+// A gap's id may not be in the list, and then any new one will do.
+pub spec fn NewIds.of(self, id: Int) -> Int {
+  match self {
+    :raised(offset) => id + offset
+    :listed(ids) => ids.get(id) else 0
+  }
+}
+
+// Changes the ids from `start` on.
+pub simd fn Cells.change_ids(edit self, start: Size, new_ids: NewIds) {
   claim @items.size == old @items.size
   claim every i in 0..@items.size {
     was = (old self).content(i)
-    @content(i) == Content { ..was, id: was.id + if i < start { 0 } else { offset } }
+    @content(i) == Content { ..was, id: if i < start { was.id } else { new_ids.of(was.id) } }
   }
 
-  for at in start..@items.size {
-    edit cell = @items[at]
-    cell = cell.with_id(cell.id() + offset)
+  match new_ids {
+    :raised(0) => {}
+    :raised(offset) => for at in start..@items.size {
+      edit cell = @items[at]
+      cell = cell.with_id(cell.id() + offset)
+    }
+    :listed(ids) => for at in start..@items.size {
+      edit cell = @items[at]
+      cell = cell.with_id(ids.get(cell.id()) else 0)
+    }
   }
 }
 

@@ -97,7 +97,11 @@ inline fn Survivors.push(edit self, hash: u32, cell: Cell<X>, count: Count) {
 }
 
 // Makes the store of what has survived from `source`.
-fn Survivors.store<X: Form<K>, K: Equal + Copy>(take self, source: Store<K, X>) -> Store<K, X> {
+fn Survivors.store<X: Form<K>, K: Equal + Copy>(
+  take self,
+  source: Store<K, X>,
+  may_copy_all: Bool = true,
+) -> Store<K, X> {
   claim if model.are_sorted(@slots().entries())
       and model.has_no_zero(@slots().entries())
       and @total == total_of(@slots().entries()) {
@@ -113,7 +117,7 @@ fn Survivors.store<X: Form<K>, K: Equal + Copy>(take self, source: Store<K, X>) 
     if model.are_sorted(listed.entries()) { hashes_are_sorted(@slots()) }
   }
 
-  source.part(Table.laid_out(@hashes, @cells, @size, @total))
+  source.part(Table.laid_out(@hashes, @cells, @size, @total), may_copy_all)
 }
 
 // Intersections and differences have to come this way, so that they start from the smaller bag.
@@ -172,7 +176,8 @@ pub simd fn recount<K: Equal + Copy, F: Form<K>, R: Rule>(
     survivors_are_right(rule.way(), source, other)
   }
 
-  kept.store(source)
+  // An order may hold on to a long key that it no longer has, and filling it mustn't copy that.
+  kept.store(source, may_copy_all: not source.keys.has_unused(source.slots.size))
 }
 
 fn shared_part<K: Equal + Copy, F: Form<K>>(

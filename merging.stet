@@ -1,7 +1,7 @@
 // Sums and unions, which keep every key of both stores.
 part proofs/merging
 
-import ./cells { Cells, Extra, last_count }
+import ./cells { Cells, Extra, NewIds, last_count }
 import ./counts
 import ./counts { Count, Rule, Way }
 import ./keys { Form, Keys, is_whole, names_are_kept }
@@ -245,14 +245,8 @@ fn sweep<K: Equal + Copy, F: Form<K>, R: Rule>(
   var layout = Layout<F>.new(room), total = left.slots.total + right.slots.total
   var both = Sweep.new(left.slots.hashes.size + right.slots.hashes.size)
   var cells = Cells<F>.new(0), combined = List<Count>(), merged = Lineup.new()
-  id_offset = left.keys.adopt(right.keys)
-  spec pair = Pair {
-    way: rule.way(),
-    left,
-    right,
-    id_offset: if F.is_listed { id_offset } else { 0 },
-  }
-
+  new_ids = left.keys.adopt(right.keys, right.slots)
+  spec pair = Pair { way: rule.way(), left, right, new_ids }
   proof if is_fit { storing.contents_are_kept(old left, left.keys) }
   spec var passed = both
   while both.advance(right, left) {
@@ -270,14 +264,7 @@ fn sweep<K: Equal + Copy, F: Form<K>, R: Rule>(
     total += counts.total(combined)
       - counts.total(both.own_counts())
       - counts.total(both.other_counts())
-    list_cells(
-      edit cells,
-      both,
-      left.slots,
-      right.slots,
-      combined,
-      if F.is_listed { id_offset } else { 0 },
-    )
+    list_cells(edit cells, both, left.slots, right.slots, combined, new_ids)
     spec (matched, before) = (both, layout)
     both.merge_into(edit merged)
     proof if is_fit {
@@ -298,7 +285,7 @@ fn sweep<K: Equal + Copy, F: Form<K>, R: Rule>(
     spec passed = both
   }
 
-  proof if is_fit { all_is_swept(pair, old left.keys, passed, layout.entries()) }
+  proof if is_fit { all_is_swept(pair, passed, layout.entries()) }
   var slots = layout.finish(total)
   left.keys.tidy(edit slots)
   Store { slots, keys: take left.keys }
@@ -312,17 +299,17 @@ inline fn list_cells<X: Extra>(
   left: Table<X>,
   right: Table<X>,
   combined: [Count],
-  id_offset: Size,
+  new_ids: NewIds,
 ) {
   require both.other.end <= left.hashes.size and both.own.end <= right.hashes.size
   require combined.size == both.shared_size()
-  claim are_listed(cells, both, left, right, combined, id_offset)
+  claim are_listed(cells, both, left, right, combined, new_ids)
 
   cells.clear()
   cells.extend(left.cells, both.other.start, both.other.end)
   cells.extend(right.cells, both.own.start, both.own.end)
   cells.set_counts(0, both.shared_partners(), combined)
-  if id_offset > 0 { cells.raise_ids(both.other.size(), id_offset) }
+  cells.change_ids(both.other.size(), new_ids)
 }
 
 // Sweeps two small tables together, and places each entry as it's passed.

@@ -463,13 +463,37 @@ pub spec fn Table.is_relabeled(self, earlier: Table<X>) -> Bool {
     and every at in 0..@hashes.size { @held(at).with_id(0) == earlier.held(at).with_id(0) }
 }
 
-pub inline fn Table.set_id(edit self, at: Int, id: Id) {
+inline fn Table.set_id(edit self, at: Int, id: Id) {
   require 0 <= at < @hashes.size
   claim @is_relabeled(old self) and @held(at).content.id == id
   claim every i in 0..@hashes.size { i == at or @held(i) == (old self).held(i) }
 
   edit cell = @cells.items[at]
   cell = cell.with_id(id)
+}
+
+// Gives each entry the id that's at its own id's place in a list.
+pub simd fn Table.renumber(edit self, ids: [Id]) {
+  claim if (old self).is_valid() { @is_renumbered(old self, ids, @hashes.size) }
+
+  var walk = Walk.new()
+  while walk.next(self, _ => {}) is some(at) {
+    decreases (@hashes.size + 64 - walk.end, walk.waiting)
+    invariant if (old self).is_valid() {
+      walk.is_on(@hashes)
+        and @is_renumbered(old self, ids, walk.passed)
+        and every i in walk.passed..@hashes.size { @held(i) == (old self).held(i) }
+    }
+
+    @set_id(at, ids[@cells.items[at].id()])
+  }
+}
+
+// Whether each entry before `end` has the id that its earlier one picks from `ids`.
+pub spec fn Table.is_renumbered(self, earlier: Table<X>, ids: [Id], end: Int) -> Bool {
+  @is_relabeled(earlier) and every at in 0..end {
+    if @has_entry_at(at) { ids.get(earlier.held(at).content.id) == @held(at).content.id }
+  }
 }
 
 // Numbers the entries from 0 up, and returns the ids that they had.

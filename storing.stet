@@ -70,13 +70,13 @@ pub fn Store.new() -> Store<K, F> {
   Store { slots: Table.new(), keys: Keys.new() }
 }
 
-// Makes a store whose keys are all among this one's.
-pub fn Store.part(self, take slots: Table<F>) -> Store<K, F> {
+// Makes a store whose keys are all among this one's. `may_copy_all` is for `Keys.picked`.
+pub fn Store.part(self, take slots: Table<F>, may_copy_all: Bool) -> Store<K, F> {
   claim if slots.is_valid() {
     result.slots.is_valid() and identical(result.contents(), @keys.contents(slots.entries()))
   }
 
-  keys = @keys.picked(edit slots)
+  keys = @keys.picked(edit slots, may_copy_all)
   Store { slots, keys }
 }
 

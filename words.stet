@@ -5,7 +5,7 @@ part proofs/words
 import splitmix
 import ./cells { Cell, Extra, Id }
 import ./keys { Form, has_same_keys }
-import ./slots { Table, Walk, gap, handful }
+import ./slots { Table, gap, handful }
 import ./storing { Print }
 
 // For a text that isn't spelled out, `front` has more bits of its hash, and then `unspelled`.
@@ -114,27 +114,11 @@ inline fn size_group(text: Str) -> Int {
 }
 
 // Sorts the texts by their group, so that the processor can predict how each is copied.
-simd fn group_by_size(edit texts: [Text], edit slots: Table<Word>) {
+fn group_by_size(edit texts: [Text], edit slots: Table<Word>) {
   claim texts.size == old texts.size
   claim if (old slots).is_valid() { has_same_keys(old texts, old slots, texts, slots, true) }
 
-  ids = sort_by_group(edit texts)
-  var walk = Walk.new()
-  while walk.next(slots, _ => {}) is some(at) {
-    decreases (slots.hashes.size + 64 - walk.end, walk.waiting)
-    invariant if (old slots).is_valid() {
-      walk.is_on(slots.hashes)
-        and slots.is_relabeled(old slots)
-        and (every i in walk.passed..slots.hashes.size { slots.held(i) == (old slots).held(i) })
-        and every i in 0..walk.passed {
-          if slots.has_entry_at(i) {
-            ids.get((old slots).held(i).content.id) == slots.held(i).content.id
-          }
-        }
-    }
-
-    slots.set_id(at, ids[slots.cells.items[at].id()])
-  }
+  slots.renumber(sort_by_group(edit texts))
 }
 
 // Returns where each text has gone.

@@ -171,7 +171,7 @@ spec data Pair<K: Equal + Copy, F: Form<K>> {
   way: Way,
   left: Store<K, F>,
   right: Store<K, F>,
-  id_offset: Int,
+  new_ids: NewIds,
 }
 
 spec fn Pair.is_valid(self) -> Bool { can_merge(@way, @left, @right) }
@@ -186,7 +186,7 @@ spec fn Pair.from_left(self, entries: [Held]) -> [Held] { entries.map(held => @r
 spec fn Pair.left_count(self, held: Held) -> Int { @left.count_of(@right.keys.name(held)) }
 
 spec fn Pair.fresh(self, held: Held) -> [Held] {
-  if @left_count(held) == 0 { [held.with_id(held.content.id + @id_offset)] } else { [] }
+  if @left_count(held) == 0 { [held.with_id(@new_ids.of(held.content.id))] } else { [] }
 }
 
 // What some of the right entries become.
@@ -220,7 +220,7 @@ spec fn are_listed<X: Extra>(
   left: Table<X>,
   right: Table<X>,
   combined: [Count],
-  id_offset: Int,
+  new_ids: NewIds,
 ) -> Bool {
   partners = both.shared_partners()
   (every at in 0..both.other.size() {
@@ -235,7 +235,7 @@ spec fn are_listed<X: Extra>(
       any_partner = any partner in partners { partner == both.other.size() + at }
       any_partner
         or cells.content(both.other.size() + at)
-          == held.with_id(held.content.id + id_offset).content
+          == held.with_id(new_ids.of(held.content.id)).content
     }
 }
 
@@ -268,7 +268,7 @@ proof fn left_is_raised<K: Equal + Copy, F: Form<K>>(
   require pair.is_valid(),
     both.is_matched(pair.right, pair.left),
     both.is_recounted(pair.way, combined)
-  require are_listed(cells, both, pair.left.slots, pair.right.slots, combined, pair.id_offset)
+  require are_listed(cells, both, pair.left.slots, pair.right.slots, combined, pair.new_ids)
 
   claim held_at(cells, both.others.lined()) == pair.from_left(stretch)
 
@@ -294,7 +294,7 @@ proof fn right_is_added<K: Equal + Copy, F: Form<K>>(
   require pair.is_valid(),
     both.is_matched(pair.right, pair.left),
     both.is_recounted(pair.way, combined)
-  require are_listed(cells, both, pair.left.slots, pair.right.slots, combined, pair.id_offset)
+  require are_listed(cells, both, pair.left.slots, pair.right.slots, combined, pair.new_ids)
   require both.own.size() + both.other.size() <= gap, 0 <= end <= both.entries.size
   decreases end
 
@@ -341,7 +341,7 @@ proof fn stretch_is_merged<K: Equal + Copy, F: Form<K>>(
   require passed.is_on(pair.right, pair.left),
     passed.own.end == both.own.start,
     passed.other.end == both.other.start
-  require are_listed(cells, both, pair.left.slots, pair.right.slots, combined, pair.id_offset)
+  require are_listed(cells, both, pair.left.slots, pair.right.slots, combined, pair.new_ids)
   require both.own.size() + both.other.size() <= gap, is_permutation(merged.lined(), both_sides)
 
   claim is_permutation(
@@ -418,7 +418,6 @@ spec fn Pair.rises(self, entries: [Held]) -> [Counted<K>] {
 
 proof fn right_is_counted<K: Equal + Copy, F: Form<K>>(
   pair: Pair<K, F>,
-  own_keys: Keys<K, F>,
   entries: [Held],
   name: Name<K>,
 ) {
@@ -426,9 +425,7 @@ proof fn right_is_counted<K: Equal + Copy, F: Form<K>>(
   spec after = pair.left.keys.contents(pair.from_right(entries))
   spec count = pair.left.count_of(name)
 
-  require pair.has_keys(own_keys),
-    has_no_zero(entries),
-    every held in entries { held.content.id >= 0 }
+  require has_no_zero(entries), every held in entries { pair.has_key(held) }
   decreases entries.size
 
   claim copies_in(after, name) == if count == 0 { copies_in(before, name) } else { 0 }
@@ -444,35 +441,27 @@ proof fn right_is_counted<K: Equal + Copy, F: Form<K>>(
   if entries.size > 0 {
     rest = entries[..entries.size - 1]
     last = entries[entries.size - 1]
-    right_is_counted(pair, own_keys, rest, name)
+    right_is_counted(pair, rest, name)
     naming.no_copy_counts_nothing(pair.right.keys.contents(rest), name)
     prove entries == rest + [last]
     prove pair.from_right(entries) == pair.from_right(rest) + pair.fresh(last)
-    prove identical(
-      pair.left.keys.name(last.with_id(last.content.id + pair.id_offset)),
-      pair.right.keys.name(last),
-    )
+    prove pair.has_key(last)
   }
 }
 
-// Whether the left store has its own keys and then the right one's.
-spec fn Pair.has_keys(self, own_keys: Keys<K, F>) -> Bool {
-  identical(@left.keys.list, own_keys.list + @right.keys.list)
-    and @id_offset == if F.is_listed { own_keys.list.size } else { 0 }
+// Whether the left store has been given the key of this right entry.
+spec fn Pair.has_key(self, held: Held) -> Bool {
+  @left.keys.has_adopted(@right.keys, held, @new_ids)
 }
 
-proof fn all_is_swept<K: Equal + Copy, F: Form<K>>(
-  pair: Pair<K, F>,
-  own_keys: Keys<K, F>,
-  both: Sweep,
-  entries: [Held],
-) {
+proof fn all_is_swept<K: Equal + Copy, F: Form<K>>(pair: Pair<K, F>, both: Sweep, entries: [Held]) {
   spec contents = pair.left.keys.contents(entries)
 
-  require pair.is_valid(),
-    pair.has_keys(own_keys),
-    both.is_on(pair.right, pair.left),
-    both.own.limit == gap
+  require pair.is_valid(), both.is_on(pair.right, pair.left), both.own.limit == gap
+  require every at in 0..pair.right.slots.hashes.size {
+    if pair.right.slots.has_entry_at(at) { pair.has_key(pair.right.slots.held(at)) }
+  }
+
   require is_permutation(entries, pair.swept(both))
 
   claim has_no_zero(entries)
@@ -493,10 +482,10 @@ proof fn all_is_swept<K: Equal + Copy, F: Form<K>>(
   storing.counts_are_positive(pair.left)
   storing.counts_are_positive(pair.right)
   prove every end in 0..pair.right.slots.hashes.size + 1 {
-    every held in pair.right.slots.slots().between(0, end) { held.content.id >= 0 }
+    every held in pair.right.slots.slots().between(0, end) { pair.has_key(held) }
   }
 
-  right_is_counted(pair, own_keys, rights, Name<K> { hash: 0, extra: 0, id: 0, key: none })
+  right_is_counted(pair, rights, Name<K> { hash: 0, extra: 0, id: 0, key: none })
   model.joined(entries, raised, fresh)
   naming.tallies_join(contents, pair.left.keys.contents(raised), pair.left.keys.contents(fresh))
   risen = pair.left.contents() + pair.rises(rights)
@@ -507,7 +496,7 @@ proof fn all_is_swept<K: Equal + Copy, F: Form<K>>(
       and count_in(contents, name) == count_in(risen, name)
   } by {
     left_is_counted(pair, lefts, name)
-    right_is_counted(pair, own_keys, rights, name)
+    right_is_counted(pair, rights, name)
     naming.no_copy_counts_nothing(pair.left.keys.contents(raised), name)
   }
 

@@ -1,4 +1,5 @@
-// A call mustn't copy a key that it doesn't touch. Here it has too little memory to copy a long one.
+// A call mustn't copy a key that it doesn't touch. Here it has too little memory to copy a long
+// one.
 import tasks
 import ../hashbag { Bag, Hashed }
 
