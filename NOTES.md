@@ -16,7 +16,9 @@ None.
 7. Gathering small bags in place takes time in proportion to the small ones, even if the caller carries
    on after an `Overflow`. That's over a run of calls of `add_all`, including those that fail, wherever
    the bag is kept and whatever its keys. So does gathering by `all = all.sum(bag)` or `union`, where
-   the old bag isn't needed again.
+   the old bag isn't needed again. The one limit is an assignment to a Map's entry, as in
+   `sites[name] = sites[name].union(bag)`, for which the compiler copies the bag, as it may for a List's
+   item. Naming the entry with `edit` first makes the union quick.
 8. Adding a bag in place adds all of it, with exact counts, or changes nothing. It fails just when
    `sum` would, and leaves the bag that's added as it was.
 9. Filling an order makes no part and loses none. What leaves the stock and what stays add up to what

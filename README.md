@@ -62,12 +62,21 @@ for bag in deliveries {
 `sum` and `union` use their first bag's memory again if you've finished with it. If you still need the
 first bag, it's copied for you. In a loop the compiler may warn of that, and `(copy a).sum(b)` quiets it.
 
-Two loops take quadratic time, though they look as if they wouldn't:
+Three loops take quadratic time, though they look as if they wouldn't:
 - **Shipping by `stock = stock.difference(order)`.** That lays out the whole stock again for each
   order. Write `stock.take_all(order)` or `stock.ship(order)` instead.
 - **Gathering by `all = all.sum(bag)`, if the bag has to outlast an `Overflow`.** It's then copied at
   every step. That happens if you catch the failure and carry on, and can if the bag is in a field or a
   Map. Write `all.add_all(bag)` instead.
+- **Gathering into a Map's entry by `sites["north"] = sites["north"].union(bag)`.** The compiler copies
+  the entry at every step, and warns of that. Some builds copy a List's item too. Name it with `edit` first:
+
+  ```stet
+  for bag in deliveries {
+    edit site = sites.get_or_insert("north", Bag.new())
+    site = site.union(bag)
+  }
+  ```
 
 demo/main.stet is a longer program to start from.
 
@@ -297,7 +306,8 @@ Only tested:
 - Adding, removing, filling and moving aren't slowed by long keys that they don't touch.
   tests/copying.tests checks that they copy none, and test/lengths.stet times them beside such keys.
 - Gathering small bags by `all = all.sum(bag)` or `union` doesn't take quadratic time if no failure is
-  caught. test/scale.stet times that on large bags.
+  caught. test/scale.stet times that on large bags, and test/gathering.stet times unions into a Map's
+  entry that's named with `edit`.
 
 The tests also compare every operation with plain lists and Maps of counts, with keys that are spread
 evenly, share a hash or crowd either end of the table. test/scale.stet repeats the arithmetic on a

@@ -124,7 +124,38 @@ fn verify_keys<K: Hashed + Owned>(keys: Str, key_for: fn(Int) -> K) {
   })
 }
 
+// Gathers the bags twice over, as README.md shows. Returns none if the time ran out.
+fn unite_in_map(bags: [Bag<Int>], allowed: Duration) -> Bag<Int>? {
+  var sites = Map<Text, Bag<Int>>()
+  sites["north"] = Bag.new()
+  start = Clock.monotonic()
+  for _ in 0..2 {
+    for bag in bags {
+      edit site = sites.get_or_insert("north", Bag.new())
+      site = site.union(bag)
+      if Clock.monotonic() - start > allowed { return none }
+    }
+  }
+
+  sites.swap_remove("north")
+}
+
+fn verify_uniting() {
+  tens = List.filled_by(100_000, n => bag_of(10 * n, 10, key => key))
+  allowed = time_allowed(tens)
+  var north: Bag<Int>? = none
+  for _ in 0..3 {
+    if north is none { north = unite_in_map(tens, allowed) }
+  }
+
+  all = north else panic("slow: unions into a map's entry")
+  if all.size() != 1_000_000 or all.total() != 1_000_000 {
+    panic("wrong: unions into a map's entry")
+  }
+}
+
 pub fn verify() {
+  verify_uniting()
   verify_keys("numbers", n => n)
   verify_keys("texts", n => "{n}")
   verify_keys("pairs", n => (n, -n))
