@@ -62,12 +62,15 @@ for bag in deliveries {
 `sum` and `union` use their first bag's memory again if you've finished with it. If you still need the
 first bag, it's copied for you. In a loop the compiler may warn of that, and `(copy a).sum(b)` quiets it.
 
-Three loops take quadratic time, though they look as if they wouldn't:
+Four loops take quadratic time, though they look as if they wouldn't:
 - **Shipping by `stock = stock.difference(order)`.** That lays out the whole stock again for each
   order. Write `stock.take_all(order)` or `stock.ship(order)` instead.
 - **Gathering by `all = all.sum(bag)`, if the bag has to outlast an `Overflow`.** It's then copied at
   every step. That happens if you catch the failure and carry on, and can if the bag is in a field or a
   Map. Write `all.add_all(bag)` instead.
+- **Gathering by `all = bag.sum(all)` or `all = bag.union(all)`, with the small bag first.** That copies
+  all of `all` at every step, and the compiler doesn't warn of it. Put the large bag first, and write
+  `all.add_all(bag)` or `all = all.union(bag)`.
 - **Gathering into a Map's entry by `sites["north"] = sites["north"].union(bag)`.** The compiler copies
   the entry at every step, and warns of that. Some builds copy a List's item too. Name it with `edit` first:
 
