@@ -52,10 +52,7 @@ fn verify_moving_halves() {
     var store = copy full, van = Bag<Int>.new()
     if not is_quick(halves.size, allowed, n => store.move_to(edit van, halves[n])) { continue }
     are_halves = [store, van].all(bag => bag.size() == 500_000 and bag.total() == 500_000)
-
-    // Each program here has to call `intersection`, or its lemmas get no type of key to be proved
-    // for.
-    if not are_halves or store.sum(van) != full or not store.intersection(van).is_empty() {
+    if not are_halves or store.sum(van) != full {
       panic("wrong: moving the first five entries of each order")
     }
 
@@ -109,7 +106,7 @@ fn verify_emptying() {
   panic("slow: removing the first entry again and again")
 }
 
-fn main() {
+pub fn verify() {
   verify_moving_halves()
   verify_small_bags("numbers", n => n)
   verify_small_bags<Text>("texts", n => "part-{n}")

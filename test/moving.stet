@@ -1,7 +1,9 @@
 // Times moving orders between two large stocks. It tries each way of storing a key, and each kind
-// of place that the stocks can be kept in.
+// of place that the stocks can be kept in. It also runs lengths.stet and listing.stet, since each
+// program here is proved by itself, which takes a minute or two.
 import hashbag { Bag, Hashed, Overflow, Shortage }
 import ./lengths
+import ./listing
 
 const large_size = 1_000_000
 
@@ -174,4 +176,5 @@ fn main() {
   verify_keys("texts", texts)
   verify_keys("borrowed texts", texts.map(text => text[..]))
   lengths.verify()
+  listing.verify()
 }
