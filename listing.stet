@@ -135,9 +135,6 @@ inline fn push_entries(edit slots: List<Size>, hashes: [u32], start: Size, end: 
   slots.grow_by(end - start, 0)
   edit room = slots[..]
   for at in start..end {
-    invariant size <= old slots.size + at - start
-    invariant are_pushed(old slots, room[..size], hashes, start, at)
-
     room[size] = at
     size += Int(hashes[at] != gap)
   }

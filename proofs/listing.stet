@@ -21,9 +21,10 @@ proof fn turns_are_taken(counter: u64, first: u64, bits: Bits) {
       and (turn_of(at, first, bits) == counter)
         == (counter < 1 << bits and at / block_size == mirror(counter, bits) ^ first)
   } by {
-    // A block's turn leads back to that block, and a turn's block leads back to that turn.
     block = u64(at / block_size)
     flip_is_undone(block, first, bits)
+
+    // A block's turn leads back to that block, and a turn's block leads back to that turn.
     mirror_is_undone(block ^ first, bits)
     if counter < 1 << bits {
       mirror_is_undone(counter, bits)
