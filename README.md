@@ -268,7 +268,7 @@ type for each way of storing a key. The other two hold for every type of key.
   for a new table with room for a third more keys.
 
 The proofs cover the vector code and counts of 2^24 or more. They don't cover:
-- **Panics.** They're about calls that return. `stet add` reports 94 guards that are checked at run
+- **Panics.** They're about calls that return. `stet add` reports 98 guards that are checked at run
   time, and 5 calls of `panic`. Most of the guards are on indexes, and the rest are mostly on totals,
   and on sizes that no machine could reach. The compiler finds no loop that may not end.
 - **Time and memory.** They don't say how soon a table is full, or how long a lookup takes. Nor do they

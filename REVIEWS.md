@@ -1,4 +1,6 @@
 # Reviews
+Nothing below is still open. Bugs 1 and 2 are fixed, a key that holds a NaN is refused, and README.md
+lists bug 3 with the other loops that stay slow. The owner has settled the other questions.
 
 ## 2027-01-07, at 7094a69
 I found no wrong count, lost part or panic. I found two bugs in speed, and the first is serious.
