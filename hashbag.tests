@@ -1,4 +1,4 @@
-import ./tags { Spread, Tag }
+import ./tests/helpers/tags { Spread, Tag }
 
 test "a bag counts its keys" {
   var bag = Bag.of(["tea", "jam", "tea"])

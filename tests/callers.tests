@@ -111,3 +111,34 @@ const shared_evens = evens.union(Bag<Text>.of(["1"])).intersection(evens)
 test "a bag can be a constant" {
   expect shared_evens == evens and evens.sum(shared_evens).count("8") == 2
 }
+
+fn expect_listed<K: Hashed + Ordered + Owned>(keys: [K]) {
+  var listed = List<K>()
+  for (key, _) in Bag.of(keys).entries() { listed.push(key) }
+  expect listed.sorted() == keys.sorted()
+}
+
+type Digit = Int where 0 <= it <= 9
+type Name = Text where it.size > 0
+
+test "every type of key comes back as it went in" {
+  expect_listed<u64>([0, 1 << 63, u64.max_value()])
+  expect_listed<u32>([0, 1 << 31, u32.max_value()])
+  expect_listed<u16>([0, 65_535])
+  expect_listed<u8>([0, 255])
+  expect_listed<i32>([-1, 0, i32.min_value(), i32.max_value()])
+  expect_listed<i16>([-32_768, -1, 32_767])
+  expect_listed<i8>([-128, -1, 127])
+  expect_listed<Char>(['a', 'é'])
+  expect_listed([true, false])
+  expect_listed<Size>([0, 7])
+  expect_listed<Digit>([0, 9])
+  expect_listed<Name>(["a", "b"])
+}
+
+test "the words that entries gives can be kept as long as their bag" {
+  bag = Bag<Text>.of(["tea", "jam"]).union(Bag.of(["egg"]))
+  var words = List<Str>()
+  for (word, _) in bag.entries() { words.push(word) }
+  expect words.sorted() == ["egg", "jam", "tea"]
+}

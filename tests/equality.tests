@@ -1,8 +1,6 @@
 // Keys that have their own test for `==`, which the proofs leave out.
-import runtime
-import sim
-import tasks
-import ../hashbag { Bag, Hashed, Overflow }
+import ../hashbag { Bag, Hashed }
+import ./helpers/panics { panic_of }
 
 // Parts are the same if their numbers are, whatever their labels.
 type Part { number: u8, label: Text }
@@ -127,13 +125,6 @@ test "a move keeps each stock's keys, whichever bag is larger" {
   }
 }
 
-// Returns the message of the panic that a call ends in, or none if it returns.
-fn panic_of(call: concurrent fn() -> Size fails Overflow) -> Text? {
-  sim.allow_panics(1)
-  _ = tasks.isolated(call) catch tasks.StopReport(_) { return runtime.last_stop()?.message }
-  none
-}
-
 const refusal = "a bag can't store a key that isn't equal to itself, such as one that holds a NaN"
 
 // These all have the same hash, so only `==` tells them apart.
@@ -160,12 +151,11 @@ test "adding a key that isn't equal to itself panics" {
   expect refusal == panic_of(() => {
     var bag = Bag.of(List.filled(size, light))
     bag.add(unknown)
-    bag.size()
   })
 }
 
 test "counting keys panics if one isn't equal to itself" {
-  expect refusal == panic_of(() => Bag.of([light, unknown, Weight { grams: 2.5 }]).size())
+  expect refusal == panic_of(() => { _ = Bag.of([light, unknown, Weight { grams: 2.5 }]) })
 }
 
 // Gives a bag these keys, all at once or one by one. It may refuse them only if one isn't equal to
@@ -181,7 +171,6 @@ fn expect_found_again<K: Hashed + Owned>(keys: [K]) {
     expect bag.stored.is_sound() and bag == copy bag and bag.total() == keys.size
     for (key, count) in bag.entries() { expect bag.count(key) == count }
     for key in keys { expect bag.remove(key) == 1 }
-    bag.size()
   })
 
   expect stop == if keys.all(key => key == key) { none } else { refusal }

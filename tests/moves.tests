@@ -1,8 +1,7 @@
 // Moving orders and kits from one stock to another, in examples.
-import sim
-import tasks
 import ../hashbag { Bag, Overflow, Shortage }
-import ./orders { bag, full_stock, usual_kit }
+import ./helpers/panics { panic_of }
+import ./helpers/stocks { bag, full_stock, usual_kit }
 
 const most = Int.max_value()
 
@@ -79,11 +78,10 @@ test "either stock can serve as the order" {
 }
 
 test "moving a negative number of times is the caller's mistake" {
-  sim.allow_panics(1)
   kit = if each(true, false) { usual_kit() } else { Bag.new() }
   times = each(-1, Int.min_value())
-  expect tasks.isolated(() => {
+  expect panic_of(() => {
     var store = full_stock(), van = usual_van()
     store.move_to(edit van, kit, times)
-  }) fails tasks.StopReport { .. }
+  }) is not none
 }

@@ -1,19 +1,9 @@
 // Filling orders and kits from a stock, in examples.
-import sim
-import tasks
 import ../hashbag { Bag, Overflow, Shortage }
+import ./helpers/panics { panic_of }
+import ./helpers/stocks { bag, full_stock, usual_kit }
 
 const most = Int.max_value()
-
-pub fn bag(counts: [(Str, Int)]) -> Bag<Text> {
-  var made = Bag<Text>.new()
-  for (part, count) in counts { made.add(part, count) }
-  made
-}
-
-pub fn full_stock() -> Bag<Text> { bag([("bolt", 40), ("nut", 10), ("washer", 7)]) }
-
-pub fn usual_kit() -> Bag<Text> { bag([("bolt", 4), ("nut", 3)]) }
 
 test "the scarcest part decides how many kits fit" {
   stock = full_stock()
@@ -83,17 +73,13 @@ test "a stock can be taken from itself" {
 }
 
 test "a negative number of times is the caller's mistake" {
-  sim.allow_panics(2)
   kit = if each(true, false) { usual_kit() } else { Bag.new() }
   times = each(-1, Int.min_value())
-  expect tasks.isolated(() => full_stock().shortfall(kit, times).size()) fails tasks.StopReport {
-    ..,
-  }
-
-  expect tasks.isolated(() => {
+  expect panic_of(() => { _ = full_stock().shortfall(kit, times) }) is not none
+  expect panic_of(() => {
     var stock = full_stock()
     stock.take_all(kit, times)
-  }) fails tasks.StopReport { .. }
+  }) is not none
 }
 
 test "what isn't shipped is owed, until a delivery comes" {

@@ -1,6 +1,6 @@
 // Keys that land wherever a test wants them in the table.
-import ./hashbag { Hashed }
-import ./numbers { scramble, unscramble }
+import ../../hashbag { Hashed }
+import ../../numbers { unscramble }
 
 pub type Spread = even | three_hashes | one_hash | at_front | at_back | both_ends
 
@@ -24,5 +24,3 @@ const last_hash: u64 = (1 << 32) - 1
 
 // Undoes the bag's scrambling, so that the table stores `hash`.
 fn landing_at(hash: u64) -> u64 { unscramble(hash <<% 32) }
-
-test "unscramble undoes the scrambling" (n: u64) { expect scramble(unscramble(n)) == n }

@@ -1,5 +1,5 @@
 // A plain version of a bag, which the real one is compared with: a Map from keys to counts.
-import ../hashbag { Bag, Hashed, Overflow, Shortage }
+import ../../hashbag { Bag, Hashed, Overflow, Shortage }
 
 pub type Counts<K: Key> = Map<K, i128>
 

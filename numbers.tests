@@ -1,0 +1,1 @@
+test "unscramble undoes the scrambling" (n: u64) { expect scramble(unscramble(n)) == n }
