@@ -1,3 +1,4 @@
+import ./tests/helpers/panics { panic_of }
 import ./tests/helpers/tags { Spread, Tag }
 
 test "a bag counts its keys" {
@@ -17,6 +18,24 @@ test "removing stops at zero, and then the key is gone" {
   var bag = Bag.of(["tea", "tea", "tea"])
   expect bag.remove("tea") == 1 and bag.remove("jam") == 0
   expect bag.remove("tea", 9) == 2 and bag.is_empty()
+}
+
+test "a count of zero removes nothing, and a negative one panics even if the key is absent" {
+  var bag = Bag.of([1])
+  expect bag.remove(1, 0) == 0 and bag.count(1) == 1
+  count = each(-1, Int.min_value())
+  expect panic_of(() => {
+    var other = copy bag
+    other.remove(2, count)
+  }) is not none
+}
+
+test "lists are keys, and so is the empty one" {
+  lists: List<List<Int>> = [[], [0], [0, 0], [0, 1], [1, 0], []]
+  var bag = Bag.of(lists)
+  expect bag.size() == 5 and bag.total() == 6
+  expect lists.map(list => bag.count(list)) == [2, 1, 1, 1, 1, 2]
+  expect bag.remove([], 5) == 2 and bag.size() == 4 and bag.total() == 4
 }
 
 test "a count can reach the largest Int, and no further" {
@@ -221,6 +240,23 @@ test "a bag lets go of the words that it no longer has" {
   expect bag.stored.keys.list.size <= 20 and bag == few
 }
 
+test "the words that a bag no longer has aren't summed, united, shipped or owed" {
+  var a = Bag.of(List.filled_by(1000, n => "{n}")), b = Bag<Text>.new()
+  for n in 500..1500 { b.add("{n}", 2) }
+  for n in 501..1500 by 3 { b.remove("{n}", 2) }
+  expect b.size() == 667 and b.total() == 1334
+
+  (sum, union) = (a.sum(b), a.union(b))
+  expect sum.size() == 1334 and sum.total() == 2334
+  expect union.size() == 1334 and union.total() == 2001
+
+  Shipment { shipped, owed } = a.ship(b)
+  expect shipped.size() == 333 and shipped.total() == 333
+  expect owed.size() == 667 and owed.total() == 1001
+  expect a.size() == 667 and a.total() == 667
+  expect a.count("501") == 1 and not shipped.has("501") and not owed.has("501")
+}
+
 // The small bags' keys fall before, among and after the large one's, and some are in it already.
 test "summing small bags into a large one, a bag at a time" {
   spread = each(Spread.all)
@@ -336,4 +372,16 @@ test "a stock's memory is small again after an order uses up nearly all of it" {
   if each(true, false) { stock.take_all(order) } else { expect stock.ship(order).owed.is_empty() }
   expect stock == Bag.of(words[..10])
   expect stock.stored.slots.hashes.size < 100 and stock.stored.keys.list.size <= 20
+}
+
+fn listed(bag: Bag<Int>) -> List<(Int, Int)> { bag.entries().map(((key, count)) => (key, count)) }
+
+test "calls that fail leave a stock's entries in the same order, as a copy does" {
+  var stock = Bag.of(List.filled_by(1000, n => n)), van = Bag<Int>.new()
+  van.add(7, Int.max_value())
+  before = listed(stock)
+  expect stock.take_all(Bag.of([7]), 2) fails Shortage { fit: 1 }
+  expect stock.add_all(van) fails Overflow {}
+  expect stock.move_to(edit van, Bag.of([6, 7])) fails Overflow {}
+  expect listed(stock) == before and listed(copy stock) == before
 }

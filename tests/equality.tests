@@ -70,6 +70,24 @@ fn listed(bag: Bag<Name>) -> List<Text> {
   bag.entries().map(((name, count)) => "{count} {name.text}").sorted()
 }
 
+test "a result has the first bag's names, but an intersection has the smaller bag's" {
+  a = names(["Bolt", "Bolt", "Bolt", "Nut"])
+  b = names(["BOLT"])
+  expect listed(a.sum(b)) == ["1 Nut", "4 Bolt"] and listed(b.sum(a)) == ["1 Nut", "4 BOLT"]
+  expect listed(b.union(a)) == ["1 Nut", "3 BOLT"]
+  expect listed(a.difference(b)) == ["1 Nut", "2 Bolt"]
+  expect listed(a.intersection(b)) == ["1 BOLT"] and listed(b.intersection(a)) == ["1 BOLT"]
+}
+
+test "a bag keeps the name that it was given first, until that runs out" {
+  var bag = names(["Bolt", "Bolt", "Bolt", "Nut"])
+  bag.add(Name { text: "bolt" })
+  expect listed(bag) == ["1 Nut", "4 Bolt"]
+  bag.remove(Name { text: "BOLT" }, 4)
+  bag.add(Name { text: "bolt" })
+  expect listed(bag) == ["1 Nut", "1 bolt"]
+}
+
 test "a stock keeps its own names, and a shipment has the order's" {
   var stock = names(["Bolt", "Bolt", "Bolt", "Bolt", "Bolt", "Nut"])
   shipment = stock.ship(names(["BOLT", "BOLT", "NUT", "NUT", "NUT"]))
@@ -136,6 +154,14 @@ Weight is Hashed {
 
 const light = Weight { grams: 1.5 }
 const unknown = Weight { grams: 0.0 / 0.0 }
+
+test "the two zeros are one key, and a bag keeps the one that it was given first" {
+  var bag = Bag<Weight>.new()
+  bag.add(Weight { grams: -0.0 })
+  bag.add(Weight { grams: 0.0 })
+  expect bag.size() == 1 and bag.total() == 2
+  expect bag.entries().map(((weight, _)) => 1.0 / weight.grams < 0.0) == [true]
+}
 
 test "a key that isn't equal to itself is never found, and adding none of it stores nothing" {
   var bag = Bag<Weight>.new()
