@@ -1,9 +1,9 @@
 // Times moving orders between two large stocks. It tries each way of storing a key, and each kind
-// of place that the stocks can be kept in. It also runs lengths.stet and listing.stet, since each
+// of place that the stocks can be kept in. It also runs long_keys.stet and listing.stet, since each
 // program here is proved by itself, which takes a minute or two.
 import hashbag { Bag, Hashed, Overflow, Shortage }
-import ./lengths
-import ./listing
+import ./timings/listing
+import ./timings/long_keys
 
 const large_size = 1_000_000
 
@@ -175,6 +175,6 @@ fn main() {
   verify_keys("numbers", List.filled_by(texts.size, n => n))
   verify_keys("texts", texts)
   verify_keys("borrowed texts", texts.map(text => text[..]))
-  lengths.verify()
+  long_keys.verify()
   listing.verify()
 }

@@ -3,7 +3,7 @@ import hashbag { Bag, Hashed }
 import splitmix
 import ./gathering
 import ./ordering
-import ./probing
+import ./timings/probing
 
 const keys = 1_000_000
 

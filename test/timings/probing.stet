@@ -1,6 +1,7 @@
 // Checks that comparing a small bag with a far larger one, or filling it from that one, takes no
 // longer as that one grows. A claim can rule out a sweep, but only the time shows any other loop.
 import hashbag { Bag, Hashed }
+import ./timer { time_of, timed, verify_that }
 
 const large_size = 1_000_000
 
@@ -53,16 +54,14 @@ fn is_right<K: Hashed + Owned>(call: Call, small: Small<K>, edit large: Bag<K>) 
   }
 }
 
-fn time_of<K: Hashed + Owned>(call: Call, small: Small<K>, edit large: Bag<K>) -> Duration {
-  start = Clock.monotonic()
+fn repeat_call<K: Hashed + Owned>(call: Call, small: Small<K>, edit large: Bag<K>) {
   for _ in 0..100 {
     if not is_right(call, small, edit large) { panic("wrong: {call.name}, with {small.name}") }
   }
-
-  Clock.monotonic() - start
 }
 
-// A busy machine can stall a run, so each bag is given its quickest of several.
+// These runs last a millisecond or so, and three tries are too few for that. So this compares each
+// bag's quickest of ten.
 fn verify_times<K: Hashed + Owned>(
   what: Str,
   smalls: [Small<K>],
@@ -73,34 +72,28 @@ fn verify_times<K: Hashed + Owned>(
     for call in Call.all {
       var modest_time = 1h, large_time = 1h
       for _ in 0..10 {
-        modest_time = min(modest_time, time_of(call, small, edit modest))
-        large_time = min(large_time, time_of(call, small, edit large))
+        modest_time = min(modest_time, time_of(() => repeat_call(call, small, edit modest)))
+        large_time = min(large_time, time_of(() => repeat_call(call, small, edit large)))
       }
 
       // A shorter time than this says more about the clock than about the call.
       if large_time > max(modest_time, 100us) * allowed_ratio {
-        panic("{call.name} goes through a far larger bag of {what}, with {small.name}")
+        panic("slow: {call.name} goes through a far larger bag of {what}, with {small.name}")
       }
     }
   }
 }
 
-// Whether 10,000 rounds of the four calls take under a second. Each has to give the right keys.
-fn are_rounds_quick<K: Hashed + Owned>(large: Bag<K>, key_for: fn(Int) -> K) -> Bool {
+// 10,000 rounds of the four calls take under a second, and each gives the right keys.
+fn verify_rounds<K: Hashed + Owned>(keys: Str, large: Bag<K>, key_for: fn(Int) -> K) {
   shared = Bag.of([key_for(1), key_for(2)])
   absent = Bag.of([key_for(-1)])
   small = Bag.of([key_for(1), key_for(2), key_for(-1)])
-  start = Clock.monotonic()
-  for _ in 0..10_000 {
-    if small.intersection(large) != shared or large.intersection(small) != shared {
-      panic("wrong: an intersection")
-    }
-
-    if small.difference(large) != absent or large.contains(small) { panic("wrong: what's absent") }
-    if Clock.monotonic() - start > 1s { return false }
-  }
-
-  true
+  timed("rounds with a large bag of {keys}", 1s, (), 10_000, (_, _) => {
+    verify_that(small.intersection(large) == shared, "an intersection")
+    verify_that(large.intersection(small) == shared, "an intersection")
+    verify_that(small.difference(large) == absent and not large.contains(small), "what's absent")
+  })
 }
 
 fn verify_keys<K: Hashed + Owned>(keys: Str, key_for: fn(Int) -> K) {
@@ -122,9 +115,7 @@ fn verify_keys<K: Hashed + Owned>(keys: Str, key_for: fn(Int) -> K) {
   var modest = Bag.of(List.filled_by(modest_size, key_for))
   var large = Bag.of(List.filled_by(large_size, key_for))
   verify_times(keys, smalls, edit modest, edit large)
-  if not [1, 2, 3].any(_ => are_rounds_quick(large, key_for)) {
-    panic("10,000 rounds with a large bag of {keys} took over a second, in each of three tries")
-  }
+  verify_rounds(keys, large, key_for)
 
   // A count that outgrows its cell gives a bag one more list that could be gone through.
   modest.add(key_for(0), 1 << 40)

@@ -1,5 +1,6 @@
 // Times gathering entries that were picked by where their bags list them.
 import hashbag { Bag, Hashed }
+import ./timer { time_allowed, timed, verify_that }
 
 // Bag i has the keys from `size * i` up to `size * (i + 1)`.
 fn numbered<K: Hashed + Owned>(bags: Size, size: Size, key_for: fn(Int) -> K) -> List<Bag<K>> {
@@ -8,58 +9,33 @@ fn numbered<K: Hashed + Owned>(bags: Size, size: Size, key_for: fn(Int) -> K) ->
 
 fn listed<K: Hashed + Owned>(bag: Bag<K>) -> List<K> { bag.entries().map(((key, _)) => key) }
 
-// The time limit goes by how long it takes to add as many keys in order of their numbers. So it
-// suits a slow machine, and a build that isn't optimized.
-fn time_allowed<K: Hashed + Owned>(size: Size, key_for: fn(Int) -> K) -> Duration {
-  start = Clock.monotonic()
+// Adds keys in order of their numbers, which sets the time limits.
+fn add_in_order<K: Hashed + Owned>(size: Size, key_for: fn(Int) -> K) {
   var all = Bag<K>.new()
   for n in 0..size { all.add(key_for(n)) }
-  (Clock.monotonic() - start) * 10
 }
 
-// Returns whether every step was taken in time.
-fn is_quick<E>(steps: Size, allowed: Duration, step: fn(Size) fails E) -> Bool fails E {
-  start = Clock.monotonic()
-  for n in 0..steps {
-    step(n)
-    if n % 100 == 0 and Clock.monotonic() - start > allowed { return false }
-  }
-
-  true
-}
-
-// A busy machine can stall one run, so a slow one is tried twice more.
 fn gathered<K: Hashed + Owned>(what: Str, keys: [K], key_for: fn(Int) -> K) -> Bag<K> {
-  allowed = time_allowed(keys.size, key_for)
-  for _ in 0..3 {
-    var all = Bag<K>.new()
-    if is_quick(keys.size, allowed, n => all.add(keys[n])) { return all }
-  }
-
-  panic("slow: {what}")
+  allowed = time_allowed(() => add_in_order(keys.size, key_for))
+  timed(what, allowed, Bag<K>.new(), keys.size, (all, n) => all.add(keys[n]))
 }
 
 fn verify_gathering<K: Hashed + Owned>(what: Str, size: Size, keys: [K], key_for: fn(Int) -> K) {
   all = gathered(what, keys, key_for)
-  if all.size() != size or all.total() != size { panic("wrong: {what}") }
+  verify_that(all.size() == size and all.total() == size, what)
 }
 
 fn verify_moving_halves() {
+  what = "moving the first five entries of each order"
   halves = numbered(100_000, 10, n => n).map(order => Bag.of(listed(order)[..5]))
   full = Bag.of(List.filled_by(1_000_000, n => n))
-  allowed = time_allowed(1_000_000, n => n)
-  for _ in 0..3 {
-    var store = copy full, van = Bag<Int>.new()
-    if not is_quick(halves.size, allowed, n => store.move_to(edit van, halves[n])) { continue }
-    are_halves = [store, van].all(bag => bag.size() == 500_000 and bag.total() == 500_000)
-    if not are_halves or store.sum(van) != full {
-      panic("wrong: moving the first five entries of each order")
-    }
+  allowed = time_allowed(() => add_in_order(1_000_000, n => n))
+  (store, van) = timed(what, allowed, (full, Bag<Int>.new()), halves.size, (stocks, n) => {
+    stocks.0.move_to(edit stocks.1, halves[n])
+  })
 
-    return
-  }
-
-  panic("slow: moving the first five entries of each order")
+  are_halves = [store, van].all(bag => bag.size() == 500_000 and bag.total() == 500_000)
+  verify_that(are_halves and store.sum(van) == full, what)
 }
 
 fn verify_small_bags<K: Hashed + Owned>(name: Str, key_for: fn(Int) -> K) {
@@ -73,7 +49,7 @@ fn verify_shared_keys() {
   lists = numbered(400_000, 10, n => n).map(bag => listed(bag.sum(shared)))
   what = "the first two entries of bags that share keys"
   all = gathered(what, lists.flat_map(list => copy list[..2]), n => n)
-  if all.total() != 800_000 { panic("wrong: {what}") }
+  verify_that(all.total() == 800_000, what)
 
   own = lists.filter_map(list => list.first_where(key => key >= 0))
   verify_gathering("each bag's first key that isn't shared", 400_000, own, n => n)
@@ -89,21 +65,15 @@ fn verify_large_bags() {
 
 // Reading one entry mustn't go through the bag, or through the slots that have been emptied.
 fn verify_emptying() {
+  what = "removing the first entry again and again"
   full = Bag.of(List.filled_by(400_000, n => n))
-  allowed = time_allowed(1_000_000, n => n)
-  for _ in 0..3 {
-    var bag = copy full
-    is_done = is_quick(full.size(), allowed, _ => {
-      (key, _) = bag.entries().first() else panic("wrong: a bag listed nothing")
-      bag.remove(key)
-    })
+  allowed = time_allowed(() => add_in_order(1_000_000, n => n))
+  rest = timed(what, allowed, full, full.size(), (bag, _) => {
+    (key, _) = bag.entries().first() else panic("wrong: a bag listed nothing")
+    bag.remove(key)
+  })
 
-    if not is_done { continue }
-    if not bag.is_empty() { panic("wrong: removing the first entry again and again") }
-    return
-  }
-
-  panic("slow: removing the first entry again and again")
+  verify_that(rest.is_empty(), what)
 }
 
 pub fn verify() {

@@ -1,5 +1,8 @@
 // Times calls on short keys, in bags that also have very long ones.
 import hashbag { Bag, Hashed }
+import ./timer { time_of, timed, verify_that }
+
+const trips = 100_000
 
 // The ways for a kit's keys to come into a van and go again.
 type Trip = move | add_and_remove | take_all | ship
@@ -20,41 +23,31 @@ fn Trip.make<K: Hashed + Owned>(self, edit store: Bag<K>, edit van: Bag<K>, kit:
     }
     :ship => {
       van.add_all(kit)
-      if van.ship(kit).shipped.size() != kit.size() { panic("wrong: what was shipped") }
+      verify_that(van.ship(kit).shipped.size() == kit.size(), "what was shipped")
     }
   }
 }
 
-// Returns how long the trips took, or none if time ran out.
-fn time_trips<K: Hashed + Owned>(
-  trip: Trip,
-  kept: [K],
-  kit: Bag<K>,
+fn verify_trips<K: Hashed + Owned>(
+  what: Str,
   allowed: Duration,
-) -> Duration? {
-  var store = copy kit, van = Bag.of(kept)
-  start = Clock.monotonic()
-  for _ in 0..100_000 {
-    trip.make(edit store, edit van, kit)
-    if Clock.monotonic() - start > allowed { return none }
-  }
+  trip: Trip,
+  kit: Bag<K>,
+  kept: [K],
+) {
+  first = (kit, Bag.of(kept))
+  last = timed(what, allowed, first, trips, (stocks, _) => {
+    trip.make(edit stocks.0, edit stocks.1, kit)
+  })
 
-  taken = Clock.monotonic() - start
-  if store != kit or van != Bag.of(kept) { panic("wrong: the stocks after {trip.name}") }
-  taken
+  verify_that(last == first, what)
 }
 
-// The time limit goes by how long the same trips take if the van's keys are short. A busy machine
-// can stall one run, so a slow one is tried twice more.
+// The time limit goes by how long the same trips take if the van's keys are short.
 fn verify_keys<K: Hashed + Owned>(name: Str, kit: Bag<K>, short: [K], long: [K]) {
   for trip in Trip.all {
-    allowed = (time_trips(trip, short, kit, forever) else panic("there's no limit")) * 5
-    var taken: Duration? = none
-    for _ in 0..3 {
-      if taken is none { taken = time_trips(trip, long, kit, allowed) }
-    }
-
-    if taken is none { panic("slow: {trip.name}, beside long {name}") }
+    usual = time_of(() => verify_trips("{trip.name} of {name}", forever, trip, kit, short))
+    verify_trips("{trip.name}, beside long {name}", usual * 5, trip, kit, long)
   }
 }
 

@@ -1,0 +1,43 @@
+// The one way that a run is timed.
+
+pub fn time_of<E>(work: fn() fails E) -> Duration fails E {
+  start = Clock.monotonic()
+  work()
+  Clock.monotonic() - start
+}
+
+// A limit goes by how long some like work takes, which uses none of the code that's being timed. So
+// it suits a slow machine, and a build that isn't optimized.
+pub fn time_allowed<E>(like_work: fn() fails E) -> Duration fails E { time_of(like_work) * 10 }
+
+// Takes each step on a copy of `first`, and returns what they make of it. It panics if they take
+// longer than they're allowed. A busy machine can stall one run, so a slow one is tried twice more.
+pub fn timed<State: Copy, E>(
+  what: Str,
+  allowed: Duration,
+  first: State,
+  steps: Size,
+  step: fn(edit State, Size) fails E,
+) -> State fails E {
+  for _ in 0..3 {
+    var state = copy first
+    if is_quick(allowed, steps, n => step(edit state, n)) { return state }
+  }
+
+  panic("slow: {what}")
+}
+
+// A run that has gone quadratic could take hours, so this gives up as soon as time runs out.
+fn is_quick<E>(allowed: Duration, steps: Size, step: fn(Size) fails E) -> Bool fails E {
+  start = Clock.monotonic()
+  for n in 0..steps {
+    step(n)
+    if Clock.monotonic() - start > allowed { return false }
+  }
+
+  true
+}
+
+pub fn verify_that(holds: Bool, what: Str) {
+  if not holds { panic("wrong: {what}") }
+}
