@@ -1,8 +1,8 @@
 // Runs every operation on bags of a million keys, and checks the costs that small tests can't see.
 import hashbag { Bag, Hashed }
 import splitmix
-import ./gathering
-import ./ordering
+import ./timings/gathering
+import ./timings/listing
 import ./timings/probing
 
 const keys = 1_000_000
@@ -164,7 +164,7 @@ fn main() {
   verify_gathering(allowed, n => "{n}")
   verify_gathering(allowed, n => (n, -n))
   gathering.verify()
-  ordering.verify()
+  listing.verify()
   verify_sharding(allowed)
   verify_word_bags()
 }

@@ -17,7 +17,7 @@ fn add_in_order<K: Hashed + Owned>(size: Size, key_for: fn(Int) -> K) {
 
 fn gathered<K: Hashed + Owned>(what: Str, keys: [K], key_for: fn(Int) -> K) -> Bag<K> {
   allowed = time_allowed(() => add_in_order(keys.size, key_for))
-  timed(what, allowed, Bag<K>.new(), keys.size, (all, n) => all.add(keys[n]))
+  timed(what, allowed, () => Bag<K>.new(), keys.size, (all, n) => all.add(keys[n]))
 }
 
 fn verify_gathering<K: Hashed + Owned>(what: Str, size: Size, keys: [K], key_for: fn(Int) -> K) {
@@ -30,7 +30,7 @@ fn verify_moving_halves() {
   halves = numbered(100_000, 10, n => n).map(order => Bag.of(listed(order)[..5]))
   full = Bag.of(List.filled_by(1_000_000, n => n))
   allowed = time_allowed(() => add_in_order(1_000_000, n => n))
-  (store, van) = timed(what, allowed, (full, Bag<Int>.new()), halves.size, (stocks, n) => {
+  (store, van) = timed(what, allowed, () => (full, Bag<Int>.new()), halves.size, (stocks, n) => {
     stocks.0.move_to(edit stocks.1, halves[n])
   })
 
@@ -68,7 +68,7 @@ fn verify_emptying() {
   what = "removing the first entry again and again"
   full = Bag.of(List.filled_by(400_000, n => n))
   allowed = time_allowed(() => add_in_order(1_000_000, n => n))
-  rest = timed(what, allowed, full, full.size(), (bag, _) => {
+  rest = timed(what, allowed, () => copy full, full.size(), (bag, _) => {
     (key, _) = bag.entries().first() else panic("wrong: a bag listed nothing")
     bag.remove(key)
   })

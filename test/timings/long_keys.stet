@@ -35,12 +35,11 @@ fn verify_trips<K: Hashed + Owned>(
   kit: Bag<K>,
   kept: [K],
 ) {
-  first = (kit, Bag.of(kept))
-  last = timed(what, allowed, first, trips, (stocks, _) => {
+  (store, van) = timed(what, allowed, () => (copy kit, Bag.of(kept)), trips, (stocks, _) => {
     trip.make(edit stocks.0, edit stocks.1, kit)
   })
 
-  verify_that(last == first, what)
+  verify_that(store == kit and van == Bag.of(kept), what)
 }
 
 // The time limit goes by how long the same trips take if the van's keys are short.

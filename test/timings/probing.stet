@@ -89,7 +89,7 @@ fn verify_rounds<K: Hashed + Owned>(keys: Str, large: Bag<K>, key_for: fn(Int) -
   shared = Bag.of([key_for(1), key_for(2)])
   absent = Bag.of([key_for(-1)])
   small = Bag.of([key_for(1), key_for(2), key_for(-1)])
-  timed("rounds with a large bag of {keys}", 1s, (), 10_000, (_, _) => {
+  timed("rounds with a large bag of {keys}", 1s, () => (), 10_000, (_, _) => {
     verify_that(small.intersection(large) == shared, "an intersection")
     verify_that(large.intersection(small) == shared, "an intersection")
     verify_that(small.difference(large) == absent and not large.contains(small), "what's absent")

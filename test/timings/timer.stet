@@ -10,17 +10,19 @@ pub fn time_of<E>(work: fn() fails E) -> Duration fails E {
 // it suits a slow machine, and a build that isn't optimized.
 pub fn time_allowed<E>(like_work: fn() fails E) -> Duration fails E { time_of(like_work) * 10 }
 
-// Takes each step on a copy of `first`, and returns what they make of it. It panics if they take
+// Takes each step on what `start` makes, and returns what they leave. It panics if the steps take
 // longer than they're allowed. A busy machine can stall one run, so a slow one is tried twice more.
-pub fn timed<State: Copy, E>(
+pub fn timed<State, E>(
   what: Str,
   allowed: Duration,
-  first: State,
+  start: fn() -> State,
   steps: Size,
   step: fn(edit State, Size) fails E,
 ) -> State fails E {
+  from start, step
+
   for _ in 0..3 {
-    var state = copy first
+    var state = start()
     if is_quick(allowed, steps, n => step(edit state, n)) { return state }
   }
 
