@@ -1,8 +1,8 @@
-// Times gathering small bags into one, for a caller who skips any bag that overflows. It tries each
-// way of storing a key, and each kind of place that the gathered bag can be kept in.
+// Times gathering small bags into one, by `add_all`, `sum` and `union`. It tries each way of
+// storing a key, and for `add_all`, each kind of place that the gathered bag can be kept in.
 import hashbag { Bag, Hashed }
 import ./places { Place }
-import ./timer { time_allowed, timed, verify_that }
+import ./timer { time_allowed, time_allowed_to_add, timed, verify_that }
 
 const large_size = 1_000_000
 
@@ -40,7 +40,7 @@ fn bag_of<K: Hashed + Owned>(start: Int, size: Size, key_for: fn(Int) -> K) -> B
   Bag.of(List.filled_by(size, n => key_for(start + n)))
 }
 
-fn verify_keys<K: Hashed + Owned>(keys: Str, key_for: fn(Int) -> K) {
+fn verify_add_all<K: Hashed + Owned>(keys: Str, key_for: fn(Int) -> K) {
   fives = List.filled_by(40_000, n => bag_of(5 * n, 5, key_for))
   allowed = time_allowed(() => add_entries(fives))
   verify_adding(
@@ -80,7 +80,7 @@ fn verify_keys<K: Hashed + Owned>(keys: Str, key_for: fn(Int) -> K) {
 }
 
 // Gathers the bags twice over, as README.md shows.
-fn verify_uniting() {
+fn verify_unions_in_a_map() {
   what = "unions into a map's entry"
   tens = List.filled_by(100_000, n => bag_of(10 * n, 10, key => key))
   allowed = time_allowed(() => add_entries(tens))
@@ -92,8 +92,43 @@ fn verify_uniting() {
   verify_that(sites["north"].size() == 1_000_000 and sites["north"].total() == 1_000_000, what)
 }
 
+// Gathers the next thousand small bags. The two large ones are variables here, since a bag that's
+// passed with `edit` would have to outlast a failure of `sum`, and so would be copied.
+fn gather_thousand<K: Hashed + Owned>(
+  edit both: (Bag<K>, Bag<K>),
+  first: Int,
+  key_for: fn(Int) -> K,
+) {
+  var sum = replace(edit both.0, Bag.new()), union = replace(edit both.1, Bag.new())
+  for n in first..first + 1000 {
+    // Each small bag has eight new keys, and two of the last one's.
+    few = bag_of(8 * n, 10, key_for)
+    sum = sum.sum(few)
+    union = union.union(few)
+  }
+
+  both = (sum, union)
+}
+
+// If each step swept or copied the large bag, this would take minutes.
+fn verify_sums_and_unions<K: Hashed + Owned>(keys: Str, key_for: fn(Int) -> K) {
+  what = "sums and unions of {keys}"
+  allowed = time_allowed_to_add(2 * large_size, n => n)
+  (sum, union) = timed(what, allowed, () => (Bag<K>.new(), Bag<K>.new()), 50, (both, n) => {
+    gather_thousand(edit both, 1000 * n, key_for)
+  })
+
+  verify_that(sum.size() == 400_002 and sum.total() == 500_000, what)
+  verify_that(union.size() == 400_002 and union.total() == 400_002, what)
+}
+
+fn verify_keys<K: Hashed + Owned>(keys: Str, key_for: fn(Int) -> K) {
+  verify_add_all(keys, key_for)
+  verify_sums_and_unions(keys, key_for)
+}
+
 pub fn verify() {
-  verify_uniting()
+  verify_unions_in_a_map()
   verify_keys("numbers", n => n)
   verify_keys("texts", n => "{n}")
   verify_keys("pairs", n => (n, -n))

@@ -37,9 +37,6 @@ fn verify_keys<K: Hashed>(name: Str, keys: [K]) {
   })
 
   twice = low.sum(low)
-
-  // Each program here has to call `intersection`, or its lemmas get no type of key to be proved
-  // for.
   ends = Bag.of(keys[..10]).sum(low.intersection(Bag.of(keys[large_size - 10..])))
   filled = twice.difference(ends).sum(high)
   full = Depot { store: twice, van: high }

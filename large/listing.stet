@@ -1,6 +1,6 @@
-// Times gathering entries that were picked by where their bags list them.
-import hashbag { Bag, Hashed }
-import ./timer { time_allowed, timed, verify_that }
+// Times gathering the entries that bags list: all of them, or those that come at some place.
+import hashbag { Bag, Entries, Hashed }
+import ./timer { time_allowed_to_add, timed, verify_that }
 
 // Bag i has the keys from `size * i` up to `size * (i + 1)`.
 fn numbered<K: Hashed + Owned>(bags: Size, size: Size, key_for: fn(Int) -> K) -> List<Bag<K>> {
@@ -9,14 +9,8 @@ fn numbered<K: Hashed + Owned>(bags: Size, size: Size, key_for: fn(Int) -> K) ->
 
 fn listed<K: Hashed + Owned>(bag: Bag<K>) -> List<K> { bag.entries().map(((key, _)) => key) }
 
-// Adds keys in order of their numbers, which sets the time limits.
-fn add_in_order<K: Hashed + Owned>(size: Size, key_for: fn(Int) -> K) {
-  var all = Bag<K>.new()
-  for n in 0..size { all.add(key_for(n)) }
-}
-
 fn gathered<K: Hashed + Owned>(what: Str, keys: [K], key_for: fn(Int) -> K) -> Bag<K> {
-  allowed = time_allowed(() => add_in_order(keys.size, key_for))
+  allowed = time_allowed_to_add(keys.size, key_for)
   timed(what, allowed, () => Bag<K>.new(), keys.size, (all, n) => all.add(keys[n]))
 }
 
@@ -29,7 +23,7 @@ fn verify_moving_halves() {
   what = "moving the first five entries of each order"
   halves = numbered(100_000, 10, n => n).map(order => Bag.of(listed(order)[..5]))
   full = Bag.of(List.filled_by(1_000_000, n => n))
-  allowed = time_allowed(() => add_in_order(1_000_000, n => n))
+  allowed = time_allowed_to_add(1_000_000, n => n)
   (store, van) = timed(what, allowed, () => (full, Bag<Int>.new()), halves.size, (stocks, n) => {
     stocks.0.move_to(edit stocks.1, halves[n])
   })
@@ -67,7 +61,7 @@ fn verify_large_bags() {
 fn verify_emptying() {
   what = "removing the first entry again and again"
   full = Bag.of(List.filled_by(400_000, n => n))
-  allowed = time_allowed(() => add_in_order(1_000_000, n => n))
+  allowed = time_allowed_to_add(1_000_000, n => n)
   rest = timed(what, allowed, () => copy full, full.size(), (bag, _) => {
     (key, _) = bag.entries().first() else panic("wrong: a bag listed nothing")
     bag.remove(key)
@@ -76,7 +70,38 @@ fn verify_emptying() {
   verify_that(rest.is_empty(), what)
 }
 
+fn counted(start: Int, end: Int, most: Int) -> Bag<Int> {
+  var bag = Bag<Int>.new()
+  for key in start..end { bag.add(key, key % most + 1) }
+  bag
+}
+
+// One bag's entries, on their way into an empty bag and a large one.
+type Copying { entries: Entries<Int>, fresh: Bag<Int>, filled: Bag<Int> }
+
+fn Copying.new(source: Bag<Int>, take filled: Bag<Int>) -> Copying {
+  Copying { entries: source.entries(), fresh: Bag.new(), filled }
+}
+
+// If entries came in hash order, they'd pile up in the other bag, and this would take minutes.
+fn verify_whole_bag() {
+  what = "adding one bag's entries to another"
+  (left, right) = (counted(0, 1_000_000, 5), counted(500_000, 1_500_000, 7))
+  allowed = time_allowed_to_add(2_000_000, n => n)
+  var run = timed(what, allowed, () => Copying.new(left, right), left.size(), (copying, _) => {
+    (key, count) = copying.entries.next() else panic("wrong: a bag listed too few")
+    copying.fresh.add(key, count)
+    copying.filled.add(key, count)
+  })
+
+  verify_that(run.entries.next() is none, what)
+  verify_that(run.fresh == left and run.filled == left.sum(right), what)
+  for (key, count) in left.entries() { run.filled.remove(key, count) }
+  verify_that(run.filled == right, "removing one bag's entries from another")
+}
+
 pub fn verify() {
+  verify_whole_bag()
   verify_moving_halves()
   verify_small_bags("numbers", n => n)
   verify_small_bags<Text>("texts", n => "part-{n}")

@@ -1,4 +1,5 @@
 // The one way that a run is timed.
+import hashbag { Bag, Hashed }
 
 pub fn time_of<E>(work: fn() fails E) -> Duration fails E {
   start = Clock.monotonic()
@@ -9,6 +10,14 @@ pub fn time_of<E>(work: fn() fails E) -> Duration fails E {
 // A limit goes by how long some like work takes, which uses none of the code that's being timed. So
 // it suits a slow machine, and a build that isn't optimized.
 pub fn time_allowed<E>(like_work: fn() fails E) -> Duration fails E { time_of(like_work) * 10 }
+
+// The limit for work that's like adding this many keys, in order of their numbers.
+pub fn time_allowed_to_add<K: Hashed + Owned>(size: Size, key_for: fn(Int) -> K) -> Duration {
+  time_allowed(() => {
+    var all = Bag<K>.new()
+    for n in 0..size { all.add(key_for(n)) }
+  })
+}
 
 // Takes each step on what `start` makes, and returns what they leave. It panics if the steps take
 // longer than they're allowed. A busy machine can stall one run, so a slow one is tried twice more.

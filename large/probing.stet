@@ -1,7 +1,7 @@
 // Checks that comparing a small bag with a far larger one, or filling it from that one, takes no
 // longer as that one grows. A claim can rule out a sweep, but only the time shows any other loop.
 import hashbag { Bag, Hashed }
-import ./timer { time_of, timed, verify_that }
+import ./timer { time_allowed_to_add, time_of, timed, verify_that }
 
 const large_size = 1_000_000
 
@@ -123,7 +123,21 @@ fn verify_keys<K: Hashed + Owned>(keys: Str, key_for: fn(Int) -> K) {
   verify_times("{keys} with a huge count", smalls, edit modest, edit large)
 }
 
+// Each round probes other parts of the large bag, which aren't in the cache.
+fn verify_scattered_rounds() {
+  var large = Bag<Int>.new()
+  for key in 0..large_size { large.add(key, key % 5 + 1) }
+  allowed = time_allowed_to_add(large_size, n => n)
+  timed("rounds with other keys each time", allowed, () => (), 10_000, (_, key) => {
+    few = Bag.of([key, key + 500_000, -1])
+    verify_that(large.intersection(few).size() == 2, "an intersection")
+    verify_that(few.intersection(large).size() == 2, "an intersection")
+    verify_that(few.difference(large).size() == 1 and not large.contains(few), "what's absent")
+  })
+}
+
 pub fn verify() {
+  verify_scattered_rounds()
   verify_keys("numbers", n => n)
   verify_keys("short words", n => if n == -1 { "absent" } else { "w{n}" })
   verify_keys("long words", n => "too long for a slot: {n}")

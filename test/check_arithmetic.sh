@@ -1,0 +1,2 @@
+#!/bin/sh
+exec stet run large/main.stet -- arithmetic
