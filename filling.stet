@@ -45,16 +45,16 @@ pub spec fn is_adjusted<K: Equal + Copy, F: Form<K>>(
 }
 
 pub fn how_many_fit<K: Equal + Copy, F: Form<K>>(stock: Store<K, F>, kit: Store<K, F>) -> Supply {
-  spec is_fit = stock.is_valid() and kit.is_valid()
+  spec conditions_hold = stock.is_valid() and kit.is_valid()
   claim (result is :unlimited) == (kit.slots.size == 0)
-  claim if is_fit and result is :up_to(fit) {
+  claim if conditions_hold and result is :up_to(fit) {
     has_enough(stock, kit, fit) and not has_enough(stock, kit, fit + 1)
   }
 
   if kit.slots.size == 0 { return :unlimited }
 
   var fewest: Count = Int.max_value(), walk = Walk.new()
-  proof if is_fit {
+  proof if conditions_hold {
     storing.counts_are_positive(stock)
     storing.counts_are_positive(kit)
     storing.slots_are_counted(kit)
@@ -62,7 +62,7 @@ pub fn how_many_fit<K: Equal + Copy, F: Form<K>>(stock: Store<K, F>, kit: Store<
 
   while kit.probe(stock, edit walk) is some((at, stock_at, is_found)) {
     decreases (kit.slots.hashes.size + 64 - walk.end, walk.waiting)
-    invariant if is_fit {
+    invariant if conditions_hold {
       walk.is_on(kit.slots.hashes)
         and (every i in 0..walk.passed {
           not kit.slots.has_entry_at(i)
@@ -75,7 +75,7 @@ pub fn how_many_fit<K: Equal + Copy, F: Form<K>>(stock: Store<K, F>, kit: Store<
     fewest = min(fewest, stock.slots.cells.count(stock_at) / kit.slots.cells.count(at))
   }
 
-  proof if is_fit {
+  proof if conditions_hold {
     prove every name: Name<K> { kit.count_of(name) * fewest <= stock.count_of(name) } by {
       storing.is_absent(kit, name)
     }
@@ -93,11 +93,11 @@ pub fn shortfall<K: Equal + Copy, F: Form<K>>(
   times: Count,
 ) -> Store<K, F> fails Overflow {
   from kit
-  spec is_fit = stock.is_valid() and kit.is_valid()
-  claim if is_fit and succeeds { result.is_made(:shortfall(times), kit, stock) }
-  claim if is_fit and fails { overflows(:shortfall(times), kit, stock) }
+  spec conditions_hold = stock.is_valid() and kit.is_valid()
+  claim if conditions_hold and succeeds { result.is_made(:shortfall(times), kit, stock) }
+  claim if conditions_hold and fails { overflows(:shortfall(times), kit, stock) }
 
-  matching.recount(kit, stock, Shortfall { times })
+  matching.combine_by_probing(kit, stock, Shortfall { times })
 }
 
 pub fn take_all<K: Equal + Copy, F: Form<K>>(
@@ -105,15 +105,15 @@ pub fn take_all<K: Equal + Copy, F: Form<K>>(
   kit: Store<K, F>,
   times: Count,
 ) fails Shortage {
-  spec is_fit = (old stock).is_valid() and kit.is_valid()
+  spec conditions_hold = (old stock).is_valid() and kit.is_valid()
   claim if fails { identical(stock, old stock) }
-  claim if is_fit { succeeds == has_enough(old stock, kit, times) }
-  claim if is_fit and succeeds { is_adjusted(stock, old stock, kit.contents(), -times) }
-  claim if is_fit and fails Shortage { fit } {
+  claim if conditions_hold { succeeds == has_enough(old stock, kit, times) }
+  claim if conditions_hold and succeeds { is_adjusted(stock, old stock, kit.contents(), -times) }
+  claim if conditions_hold and fails Shortage { fit } {
     has_enough(stock, kit, fit) and not has_enough(stock, kit, fit + 1)
   }
 
-  proof if is_fit {
+  proof if conditions_hold {
     storing.counts_are_positive(stock)
     storing.counts_are_positive(kit)
   }
@@ -129,17 +129,17 @@ pub fn ship<K: Equal + Copy, F: Form<K>>(
   order: Store<K, F>,
 ) -> (Store<K, F>, Store<K, F>) {
   from order
-  spec is_fit = (old stock).is_valid() and order.is_valid()
-  claim if is_fit {
+  spec conditions_hold = (old stock).is_valid() and order.is_valid()
+  claim if conditions_hold {
     result.0.is_made(:intersection, order, old stock)
       and result.1.is_made(:difference, order, old stock)
       and is_adjusted(stock, old stock, result.0.contents(), -1)
   }
 
   // `matching.intersection` would give the stock's keys, if it had fewer than the order.
-  shipped = matching.recount(order, stock, Intersection {})
-  owed = matching.recount(order, stock, Difference {})
-  proof if is_fit {
+  shipped = matching.combine_by_probing(order, stock, Intersection {})
+  owed = matching.combine_by_probing(order, stock, Difference {})
+  proof if conditions_hold {
     storing.counts_are_positive(stock)
     storing.counts_are_positive(shipped)
   }
@@ -151,25 +151,25 @@ pub fn ship<K: Equal + Copy, F: Form<K>>(
 // Adds this many of a kit to a stock, or takes them out if that's negative. The stock has to have
 // each of the kit's keys already, and enough of it or room for it.
 pub fn adjust<K: Equal + Copy, F: Form<K>>(edit stock: Store<K, F>, kit: Store<K, F>, times: Int) {
-  spec is_fit = (old stock).is_valid() and kit.is_valid() and every name: Name<K> {
+  spec conditions_hold = (old stock).is_valid() and kit.is_valid() and every name: Name<K> {
     held = (old stock).count_of(name)
     kit.count_of(name) == 0 or (held > 0 and 0 <= held + kit.count_of(name) * times < 1 << 63)
   }
 
-  claim if is_fit { is_adjusted(stock, old stock, kit.contents(), times) }
+  claim if conditions_hold { is_adjusted(stock, old stock, kit.contents(), times) }
 
   var walk = Walk.new()
   spec var passed = 0
-  proof if is_fit { storing.slots_are_counted(kit) }
+  proof if conditions_hold { storing.slots_are_counted(kit) }
   while kit.probe(stock, edit walk) is some((at, stock_at, is_found)) {
     decreases (kit.slots.hashes.size + 64 - walk.end, walk.waiting)
-    invariant if is_fit {
+    invariant if conditions_hold {
       walk.is_on(kit.slots.hashes)
         and passed == walk.passed
         and is_adjusted(stock, old stock, kit.contents_to(passed), times)
     }
 
-    proof if is_fit {
+    proof if conditions_hold {
       next = kit.keys.counted(kit.slots.held(at))
       model.only_gaps(kit.slots.slots(), passed, at)
       model.split(kit.slots.slots(), 0, passed, at)
@@ -187,7 +187,7 @@ pub fn adjust<K: Equal + Copy, F: Form<K>>(edit stock: Store<K, F>, kit: Store<K
     spec passed = at + 1
   }
 
-  proof if is_fit { model.ends_by(kit.slots.slots(), passed) }
+  proof if conditions_hold { model.ends_by(kit.slots.slots(), passed) }
 
   // This has to wait until the end. Keys go in order of hash, so partway through, those that are
   // left would pile up at the back of a smaller table, and a large order would take quadratic time.

@@ -304,7 +304,7 @@ inline fn merge_row(
 ) -> Size {
   require at + lanes <= merged.size and merged.size == sources.size
   spec size = left.size + right.size
-  spec is_fit = left.is_in_order()
+  spec conditions_hold = left.is_in_order()
     and right.is_in_order()
     and at < size
     and is_split(left.lined(), right.lined(), at, from_left)
@@ -313,7 +313,7 @@ inline fn merge_row(
     at <= k < at + lanes or (merged[k] == (old merged)[k] and sources[k] == (old sources)[k])
   }
 
-  claim if is_fit {
+  claim if conditions_hold {
     row = zipped(merged, sources)[at..min(at + lanes, size)]
     is_merge(left.lined(), right.lined(), at, from_left, row, min(from_left + result, left.size))
       and (at + lanes > size or from_left + result <= left.size)
@@ -327,7 +327,7 @@ inline fn merge_row(
   sort_row(edit row, edit source_row)
   store(edit merged, at, k => row[k])
   store(edit sources, at, k => source_row[k])
-  proof if is_fit {
+  proof if conditions_hold {
     prove rises(lefts) and rises(rights)
     copies_are_permuted(row, source_row, lefts, left_sources, rights, right_sources, taken)
     row_is_merged(
@@ -375,8 +375,8 @@ inline fn left_share(left: Lineup, right: Lineup, count: Size) -> Size {
 
 // Lines up the entries of two lineups together. Equal hashes end up in no particular order.
 pub simd fn Lineup.merge(edit self, left: Lineup, right: Lineup) {
-  spec is_fit = left.is_in_order() and right.is_in_order()
-  claim if is_fit {
+  spec conditions_hold = left.is_in_order() and right.is_in_order()
+  claim if conditions_hold {
     @is_in_order() and is_permutation(@lined(), left.lined() + right.lined())
   }
 
@@ -395,7 +395,7 @@ pub simd fn Lineup.merge(edit self, left: Lineup, right: Lineup) {
     spec all = zipped(merged, sources)
 
     invariant at <= half and at % lanes == 0 and first <= at
-    invariant if is_fit {
+    invariant if conditions_hold {
       is_merge(lefts, rights, 0, 0, all[..at], first)
         and is_merge(
           lefts,
@@ -414,7 +414,7 @@ pub simd fn Lineup.merge(edit self, left: Lineup, right: Lineup) {
     first += merge_row(left, right, edit merged, edit sources, at, first)
     spec front_row = zipped(merged, sources)[at..at + lanes]
     second += merge_row(left, right, edit merged, edit sources, half + at, second)
-    proof if is_fit {
+    proof if conditions_hold {
       now = zipped(merged, sources)
       back_row = now[half + at..min(half + at + lanes, size)]
       merges_join(lefts, rights, 0, 0, front, was_first, front_row, first)
@@ -427,7 +427,7 @@ pub simd fn Lineup.merge(edit self, left: Lineup, right: Lineup) {
   }
 
   spec halves = zipped(merged, sources)[..min(2 * half, size)]
-  proof if is_fit {
+  proof if conditions_hold {
     merges_join(
       lefts,
       rights,
@@ -442,7 +442,7 @@ pub simd fn Lineup.merge(edit self, left: Lineup, right: Lineup) {
 
   if 2 * half < size {
     _last = merge_row(left, right, edit merged, edit sources, 2 * half, second)
-    proof if is_fit {
+    proof if conditions_hold {
       last_row = zipped(merged, sources)[2 * half..size]
       merges_join(lefts, rights, 0, 0, halves, second, last_row, min(second + _last, left.size))
       prove zipped(merged, sources)[..size] == halves + last_row
@@ -451,7 +451,7 @@ pub simd fn Lineup.merge(edit self, left: Lineup, right: Lineup) {
 
   spec whole = zipped(merged, sources)[..size]
   @end_at(size)
-  proof if is_fit {
+  proof if conditions_hold {
     prove @lined() == whole
     merge_is_whole(lefts, rights, whole)
   }
@@ -498,12 +498,12 @@ pub spec fn Lineup.has_partners(self, other: Lineup, found: [u32]) -> Bool {
 // gap. It moves through both lineups a row at a time, and calls `meanwhile` at each step.
 pub simd fn Lineup.find_partners(self, other: Lineup, edit found: List<u32>, meanwhile: fn()) {
   require @is_ended() and other.is_ended()
-  spec is_fit = @is_in_order()
+  spec conditions_hold = @is_in_order()
     and other.is_in_order()
     and every j in 0..other.size { other.sources[j] < gap }
   claim found.size == @size + 2 * lanes
   claim every k in @size..@size + lanes { found[k] == gap }
-  claim if is_fit { @has_partners(other, found) }
+  claim if conditions_hold { @has_partners(other, found) }
 
   found.clear()
   found.grow_to(@size + 2 * lanes, gap)
@@ -513,11 +513,11 @@ pub simd fn Lineup.find_partners(self, other: Lineup, edit found: List<u32>, mea
   sources = other.sources[..others.size]
   var i: Size = 0, j: Size = 0
   while i + lanes <= hashes.size and j + lanes <= others.size {
-    invariant if is_fit {
+    invariant if conditions_hold {
       every k in 0..@size { other.could_partner(@hashes[k], partners[k]) }
     }
 
-    invariant if is_fit {
+    invariant if conditions_hold {
       every k in 0..@size, at in 0..other.size {
         if (k < i or at < j) and @hashes[k] == other.hashes[at] { partners[k] != gap }
       }

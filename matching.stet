@@ -44,7 +44,7 @@ pub fn intersection<K: Equal + Copy, F: Form<K>>(
   right: Store<K, F>,
 ) -> Store<K, F> {
   claim never uses Sweep.advance except [shared_by_sweeping, contains_by_sweeping]
-  claim never uses recount except [recount_by_probing]
+  claim never uses combine_by_probing except [combine_only_from_smaller]
   claim if left.is_valid() and right.is_valid() { result.is_made(:intersection, left, right) }
 
   if left.slots.size <= right.slots.size {
@@ -120,8 +120,10 @@ fn Survivors.store<X: Form<K>, K: Equal + Copy>(
   source.part(Table.laid_out(@hashes, @cells, @size, @total), may_copy_all)
 }
 
-// Intersections and differences have to come this way, so that they start from the smaller bag.
-inline fn recount_by_probing<K: Equal + Copy, F: Form<K>, R: Rule>(
+// Guards the rule that a far larger bag is never gone through (rule 6 in NOTES.md). Intersections
+// and differences may only probe by this call, whose caller has to prove that `source` is the
+// smaller bag. Filling an order needs no such proof, since it goes through the order at any size.
+inline fn combine_only_from_smaller<K: Equal + Copy, F: Form<K>, R: Rule>(
   source: Store<K, F>,
   other: Store<K, F>,
   rule: R,
@@ -129,30 +131,30 @@ inline fn recount_by_probing<K: Equal + Copy, F: Form<K>, R: Rule>(
   from source
   proved require may_probe(source.slots.size, other.slots.size)
 
-  recount(source, other, rule)
+  combine_by_probing(source, other, rule)
 }
 
 // Goes straight to each of `source`'s keys in `other`, and keeps the count that `rule` makes of the
 // two unless it's zero. The result has `source`'s own keys.
-pub simd fn recount<K: Equal + Copy, F: Form<K>, R: Rule>(
+pub simd fn combine_by_probing<K: Equal + Copy, F: Form<K>, R: Rule>(
   source: Store<K, F>,
   other: Store<K, F>,
   rule: R,
 ) -> Store<K, F> fails R.Failure {
   from source
-  spec is_fit = source.is_valid() and other.is_valid() and rule.way().adds_no_key()
-  claim if is_fit and succeeds { result.is_made(rule.way(), source, other) }
-  claim if is_fit and fails { overflows(rule.way(), source, other) }
+  spec conditions_hold = source.is_valid() and other.is_valid() and rule.way().adds_no_key()
+  claim if conditions_hold and succeeds { result.is_made(rule.way(), source, other) }
+  claim if conditions_hold and fails { overflows(rule.way(), source, other) }
 
   var kept = Survivors<F>.new(source.slots.size), walk = Walk.new()
   spec var passed = 0
-  proof if is_fit { storing.slots_are_counted(source) }
+  proof if conditions_hold { storing.slots_are_counted(source) }
   while source.probe(other, edit walk) is some((at, other_at, is_found)) {
     decreases (source.slots.hashes.size + 64 - walk.end, walk.waiting)
     invariant kept.hashes.size == kept.cells.items.size
         and kept.total == total_of(kept.slots().entries())
-      or not is_fit
-    invariant if is_fit {
+      or not conditions_hold
+    invariant if conditions_hold {
       walk.is_on(source.slots.hashes)
         and passed == walk.passed
         and kept.slots().entries()
@@ -167,11 +169,11 @@ pub simd fn recount<K: Equal + Copy, F: Form<K>, R: Rule>(
       kept.push(source.slots.hashes[at], source.slots.cells.items[at], count)
     }
 
-    proof if is_fit { model.skips_to(source.slots.slots(), passed, at) }
+    proof if conditions_hold { model.skips_to(source.slots.slots(), passed, at) }
     spec passed = at + 1
   }
 
-  proof if is_fit {
+  proof if conditions_hold {
     model.ends_by(source.slots.slots(), passed)
     survivors_are_right(rule.way(), source, other)
   }
@@ -190,7 +192,7 @@ fn shared_part<K: Equal + Copy, F: Form<K>>(
   }
 
   if is_worth_probing(smaller, larger) {
-    recount_by_probing(smaller, larger, Intersection {})
+    combine_only_from_smaller(smaller, larger, Intersection {})
   } else {
     shared_by_sweeping(smaller, larger)
   }
@@ -202,8 +204,8 @@ fn shared_by_sweeping<K: Equal + Copy, F: Form<K>>(
 ) -> Store<K, F> {
   proved require not is_far_smaller(smaller.slots.size, larger.slots.size)
   proved require not is_far_smaller(larger.slots.size, smaller.slots.size)
-  spec is_fit = smaller.is_valid() and larger.is_valid()
-  claim if is_fit { result.is_made(:intersection, smaller, larger) }
+  spec conditions_hold = smaller.is_valid() and larger.is_valid()
+  claim if conditions_hold { result.is_made(:intersection, smaller, larger) }
 
   var kept = Survivors<F>.new(smaller.slots.size), lowest = List<Count>(), sources = List<u32>()
   var both = Sweep.new(smaller.slots.hashes.size + larger.slots.hashes.size)
@@ -212,7 +214,7 @@ fn shared_by_sweeping<K: Equal + Copy, F: Form<K>>(
     decreases gap - both.own.limit
     invariant both.is_inside(smaller.slots, larger.slots)
     invariant kept.hashes.size == kept.cells.items.size
-    invariant if is_fit {
+    invariant if conditions_hold {
       both.is_on(smaller, larger)
         and passed == both.own.end
         and kept.total == total_of(kept.slots().entries())
@@ -221,14 +223,14 @@ fn shared_by_sweeping<K: Equal + Copy, F: Form<K>>(
     }
 
     spec before = kept.slots()
-    both.recount(edit lowest, Intersection {})
+    both.combine_counts(edit lowest, Intersection {})
     pick(edit kept.hashes, both.entries.hashes, both.shared_places())
     sources.clear()
     pick(edit sources, both.entries.sources, both.shared_places())
     kept.cells.extend_recounted(smaller.slots.cells.items[both.own.start..], sources, lowest)
     kept.size += lowest.size
     kept.total += counts.total(lowest)
-    proof if is_fit {
+    proof if conditions_hold {
       shared_survive(both, smaller, larger, lowest, before, kept.slots())
       model.split(smaller.slots.slots(), 0, passed, both.own.end)
     }
@@ -236,7 +238,7 @@ fn shared_by_sweeping<K: Equal + Copy, F: Form<K>>(
     spec passed = both.own.end
   }
 
-  proof if is_fit {
+  proof if conditions_hold {
     model.ends_by(smaller.slots.slots(), passed)
     survivors_are_right(:intersection, smaller, larger)
   }
@@ -256,11 +258,11 @@ pub fn difference<K: Equal + Copy, F: Form<K>>(
   right: Store<K, F>,
 ) -> Store<K, F> {
   claim never uses Sweep.advance except [difference_by_sweeping, contains_by_sweeping]
-  claim never uses recount except [recount_by_probing]
+  claim never uses combine_by_probing except [combine_only_from_smaller]
   claim if left.is_valid() and right.is_valid() { result.is_made(:difference, left, right) }
 
   if is_worth_probing(left, right) {
-    recount_by_probing(left, right, Difference {})
+    combine_only_from_smaller(left, right, Difference {})
   } else {
     difference_by_sweeping(left, right)
   }
@@ -271,8 +273,8 @@ fn difference_by_sweeping<K: Equal + Copy, F: Form<K>>(
   right: Store<K, F>,
 ) -> Store<K, F> {
   proved require not is_far_smaller(left.slots.size, right.slots.size)
-  spec is_fit = left.is_valid() and right.is_valid()
-  claim if is_fit { result.is_made(:difference, left, right) }
+  spec conditions_hold = left.is_valid() and right.is_valid()
+  claim if conditions_hold { result.is_made(:difference, left, right) }
 
   var kept = Survivors<F> {
     ..Survivors<F>.new(left.slots.size),
@@ -288,7 +290,7 @@ fn difference_by_sweeping<K: Equal + Copy, F: Form<K>>(
     decreases gap - both.own.limit
     invariant both.is_inside(left.slots, right.slots)
     invariant kept.hashes.size == kept.cells.items.size
-    invariant if is_fit {
+    invariant if conditions_hold {
       both.is_on(left, right)
         and passed == both.own.end
         and kept.total - total_of(kept.slots().entries()) == left.slots.total - total_of(swept)
@@ -303,11 +305,11 @@ fn difference_by_sweeping<K: Equal + Copy, F: Form<K>>(
       both.own.start,
       both.entries.sources[..both.entries.size],
     )
-    both.recount(edit rest, Difference {})
+    both.combine_counts(edit rest, Difference {})
     kept.cells.set_counts(first, both.shared_places(), rest)
     kept.size -= strike_zeros(edit kept.hashes[first..], both.shared_places(), rest)
     kept.total += counts.total(rest) - counts.total(both.own_counts())
-    proof if is_fit {
+    proof if conditions_hold {
       rest_survive(both, left, right, rest, before, kept.slots())
       model.split(left.slots.slots(), 0, passed, both.own.end)
     }
@@ -315,7 +317,7 @@ fn difference_by_sweeping<K: Equal + Copy, F: Form<K>>(
     spec passed = both.own.end
   }
 
-  proof if is_fit {
+  proof if conditions_hold {
     model.ends_by(left.slots.slots(), passed)
     survivors_are_right(:difference, left, right)
   }
@@ -361,19 +363,19 @@ fn contains_by_sweeping<K: Equal + Copy, F: Form<K>>(
   part: Store<K, F>,
 ) -> Bool {
   proved require not is_far_smaller(part.slots.size, whole.slots.size)
-  spec is_fit = whole.is_valid() and part.is_valid()
-  claim if is_fit { result == part.is_within(whole) }
+  spec conditions_hold = whole.is_valid() and part.is_valid()
+  claim if conditions_hold { result == part.is_within(whole) }
 
-  proof if is_fit { within_by_slots(part, whole) }
+  proof if conditions_hold { within_by_slots(part, whole) }
   var both = Sweep.new(part.slots.hashes.size + whole.slots.hashes.size)
   while both.advance(part, whole) {
     decreases gap - both.own.limit
     invariant both.is_inside(part.slots, whole.slots)
-    invariant if is_fit {
+    invariant if conditions_hold {
       both.is_on(part, whole) and fits_between(part, whole, 0, both.own.end)
     }
 
-    proof if is_fit { stretch_fits(both, part, whole) }
+    proof if conditions_hold { stretch_fits(both, part, whole) }
     if both.shared_size() < both.entries.size or exceeds(both.own_counts(), both.other_counts()) {
       return false
     }
@@ -397,14 +399,14 @@ simd fn contains_by_probing<K: Equal + Copy, F: Form<K>>(
   part: Store<K, F>,
 ) -> Bool {
   proved require may_probe(part.slots.size, whole.slots.size)
-  spec is_fit = whole.is_valid() and part.is_valid()
-  claim if is_fit { result == part.is_within(whole) }
+  spec conditions_hold = whole.is_valid() and part.is_valid()
+  claim if conditions_hold { result == part.is_within(whole) }
 
-  proof if is_fit { within_by_slots(part, whole) }
+  proof if conditions_hold { within_by_slots(part, whole) }
   var walk = Walk.new()
   while part.probe(whole, edit walk) is some((at, whole_at, is_found)) {
     decreases (part.slots.hashes.size + 64 - walk.end, walk.waiting)
-    invariant if is_fit {
+    invariant if conditions_hold {
       walk.is_on(part.slots.hashes) and fits_between(part, whole, 0, walk.passed)
     }
 

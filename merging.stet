@@ -47,15 +47,15 @@ pub fn sum_overflows<K: Equal + Copy, F: Form<K>>(
   right: Store<K, F>,
   times: Count,
 ) -> Bool {
-  spec is_fit = left.is_valid() and right.is_valid()
-  claim if is_fit {
+  spec conditions_hold = left.is_valid() and right.is_valid()
+  claim if conditions_hold {
     result == any name: Name<K> {
       left.count_of(name) + right.count_of(name) * times >= 1 << 63
     }
   }
 
   // No count is above its store's total, so there's seldom any need to look.
-  proof if is_fit {
+  proof if conditions_hold {
     storing.counts_are_positive(left)
     storing.counts_are_positive(right)
     storing.slots_are_counted(right)
@@ -75,7 +75,7 @@ pub fn sum_overflows<K: Equal + Copy, F: Form<K>>(
   var walk = Walk.new()
   while right.probe(left, edit walk) is some((at, left_at, is_found)) {
     decreases (right.slots.hashes.size + 64 - walk.end, walk.waiting)
-    invariant if is_fit {
+    invariant if conditions_hold {
       walk.is_on(right.slots.hashes) and sums_fit_to(left, right, times, walk.passed)
     }
 
@@ -83,7 +83,7 @@ pub fn sum_overflows<K: Equal + Copy, F: Form<K>>(
     if held + i128(right.slots.cells.count(at)) * times > most { return true }
   }
 
-  proof if is_fit {
+  proof if conditions_hold {
     prove every name: Name<K> { left.count_of(name) + right.count_of(name) * times < 1 << 63 } by {
       storing.is_absent(right, name)
     }
@@ -99,9 +99,9 @@ pub fn merge<K: Equal + Copy, F: Form<K>, R: Rule>(
   rule: R,
 ) -> Store<K, F> fails R.Failure {
   claim never uses Layout.new except [sweep, sweep_handful]
-  spec is_fit = can_merge(rule.way(), old left, right)
-  claim if is_fit and succeeds { result.is_made(rule.way(), left, right) }
-  claim if is_fit and fails { overflows(rule.way(), left, right) }
+  spec conditions_hold = can_merge(rule.way(), old left, right)
+  claim if conditions_hold and succeeds { result.is_made(rule.way(), left, right) }
+  claim if conditions_hold and fails { overflows(rule.way(), left, right) }
 
   // At least half of this room is used, so it isn't worth a pass to count the shared keys first.
   room = left.slots.size + right.slots.size
@@ -123,16 +123,16 @@ fn absorb<K: Equal + Copy, F: Form<K>, R: Rule>(
   rule: R,
 ) fails R.Failure {
   from small
-  spec is_fit = can_merge(rule.way(), old large, small)
-  claim if is_fit and succeeds { large.is_made(rule.way(), old large, small) }
-  claim if is_fit and fails { overflows(rule.way(), old large, small) }
+  spec conditions_hold = can_merge(rule.way(), old large, small)
+  claim if conditions_hold and succeeds { large.is_made(rule.way(), old large, small) }
+  claim if conditions_hold and fails { overflows(rule.way(), old large, small) }
 
   var fresh = List<Size>(), walk = Walk.new()
   spec var passed = 0
-  proof if is_fit { nothing_is_merged(rule.way(), large, small) }
+  proof if conditions_hold { nothing_is_merged(rule.way(), large, small) }
   while small.probe(large, edit walk) is some((at, large_at, is_found)) {
     decreases (small.slots.hashes.size + 64 - walk.end, walk.waiting)
-    invariant if is_fit {
+    invariant if conditions_hold {
       walk.is_on(small.slots.hashes)
         and passed == walk.passed
         and are_entries(small, fresh, passed)
@@ -140,7 +140,7 @@ fn absorb<K: Equal + Copy, F: Form<K>, R: Rule>(
     }
 
     spec (before, was_fresh) = (large, counted_at(small, fresh))
-    proof if is_fit {
+    proof if conditions_hold {
       next_is_known(rule.way(), old large, small, passed, at, large, was_fresh)
     }
 
@@ -153,7 +153,7 @@ fn absorb<K: Equal + Copy, F: Form<K>, R: Rule>(
       fresh.push(at)
     }
 
-    proof if is_fit {
+    proof if conditions_hold {
       one_is_merged(
         rule.way(),
         old large,
@@ -172,7 +172,7 @@ fn absorb<K: Equal + Copy, F: Form<K>, R: Rule>(
   entries = kept_entries(edit large, small, fresh)
   spec grown = large
   large.slots.insert_all(entries)
-  proof if is_fit {
+  proof if conditions_hold {
     all_is_merged(rule.way(), old large, small, passed, grown, held_in(entries), large)
   }
 }
@@ -184,10 +184,10 @@ inline fn kept_entries<K: Equal + Copy, F: Form<K>>(
   fresh: [Size],
 ) -> List<Entry<F>> {
   from small
-  spec is_fit = (old large).is_valid()
+  spec conditions_hold = (old large).is_valid()
     and small.is_valid()
     and are_entries(small, fresh, small.slots.hashes.size)
-  claim if is_fit {
+  claim if conditions_hold {
     large.is_valid()
       and identical(large.contents(), (old large).contents())
       and are_in_order(result)
@@ -195,7 +195,7 @@ inline fn kept_entries<K: Equal + Copy, F: Form<K>>(
       and identical(large.keys.contents(held_in(result)), counted_at(small, fresh))
   }
 
-  proof if is_fit {
+  proof if conditions_hold {
     storing.slots_are_counted(small)
     all_are_sorted(small.slots)
   }
@@ -204,7 +204,7 @@ inline fn kept_entries<K: Equal + Copy, F: Form<K>>(
   var entries = List<Entry<F>>()
   for done, at in fresh {
     invariant entries.size == done
-    invariant if is_fit {
+    invariant if conditions_hold {
       large.is_valid()
         and identical(large.contents(), (old large).contents())
         and every k, entry in entries {
@@ -238,41 +238,41 @@ fn sweep<K: Equal + Copy, F: Form<K>, R: Rule>(
     not left.slots.has_room_for(most_keys) and room >= most_keys + most_keys / 3
   }
 
-  spec is_fit = can_merge(rule.way(), old left, right)
-  claim if is_fit and succeeds { result.is_made(rule.way(), left, right) }
-  claim if is_fit and fails { overflows(rule.way(), left, right) }
+  spec conditions_hold = can_merge(rule.way(), old left, right)
+  claim if conditions_hold and succeeds { result.is_made(rule.way(), left, right) }
+  claim if conditions_hold and fails { overflows(rule.way(), left, right) }
 
   var layout = Layout<F>.new(room), total = left.slots.total + right.slots.total
   var both = Sweep.new(left.slots.hashes.size + right.slots.hashes.size)
   var cells = Cells<F>.new(0), combined = List<Count>(), merged = Lineup.new()
   new_ids = left.keys.adopt(right.keys, right.slots)
   spec pair = Pair { way: rule.way(), left, right, new_ids }
-  proof if is_fit { storing.contents_are_kept(old left, left.keys) }
+  proof if conditions_hold { storing.contents_are_kept(old left, left.keys) }
   spec var passed = both
   while both.advance(right, left) {
     decreases gap - both.own.limit
     invariant both.is_inside(right.slots, left.slots)
-    invariant if is_fit {
+    invariant if conditions_hold {
       both.is_on(right, left)
         and passed.own == both.own
         and passed.other == both.other
         and pair.is_swept(layout, total, both)
     }
 
-    proof if is_fit { overflow_is_real(pair, both) }
-    both.recount(edit combined, rule)
+    proof if conditions_hold { overflow_is_real(pair, both) }
+    both.combine_counts(edit combined, rule)
     total += counts.total(combined)
       - counts.total(both.own_counts())
       - counts.total(both.other_counts())
     list_cells(edit cells, both, left.slots, right.slots, combined, new_ids)
     spec (matched, before) = (both, layout)
     both.merge_into(edit merged)
-    proof if is_fit {
+    proof if conditions_hold {
       stretch_is_merged(pair, passed, matched, combined, cells, merged)
     }
 
     layout.place_all(merged, cells, 0)
-    proof if is_fit {
+    proof if conditions_hold {
       one_more_is_swept(
         pair,
         passed,
@@ -285,7 +285,7 @@ fn sweep<K: Equal + Copy, F: Form<K>, R: Rule>(
     spec passed = both
   }
 
-  proof if is_fit { all_is_swept(pair, passed, layout.entries()) }
+  proof if conditions_hold { all_is_swept(pair, passed, layout.entries()) }
   var slots = layout.finish(total)
   left.keys.tidy(edit slots)
   Store { slots, keys: take left.keys }
@@ -319,20 +319,20 @@ fn sweep_handful<K: Equal + Copy, F: Form<K>, R: Rule>(
   rule: R,
 ) -> Store<K, F> fails R.Failure {
   proved require left.slots.size + right.slots.size <= 64
-  spec is_fit = can_merge(rule.way(), old left, right)
-  claim if is_fit and succeeds { result.is_made(rule.way(), left, right) }
-  claim if is_fit and fails { overflows(rule.way(), left, right) }
+  spec conditions_hold = can_merge(rule.way(), old left, right)
+  claim if conditions_hold and succeeds { result.is_made(rule.way(), left, right) }
+  claim if conditions_hold and fails { overflows(rule.way(), left, right) }
 
   var layout = Layout<F>.new(left.slots.size + right.slots.size), added: i128 = 0, next: Size = 0
   spec var fresh: [Held] = []
   left.keys.reserve(right.slots.size)
-  proof if is_fit {
+  proof if conditions_hold {
     nothing_is_merged(rule.way(), left, right)
     all_are_sorted(right.slots)
   }
 
   for at, hash in right.slots.hashes {
-    invariant if is_fit {
+    invariant if conditions_hold {
       is_merged_to(rule.way(), old left, right, at, left, left.keys.contents(fresh))
         and has_no_zero(fresh)
         and added == total_of(fresh)
@@ -345,7 +345,7 @@ fn sweep_handful<K: Equal + Copy, F: Form<K>, R: Rule>(
 
     if hash == gap { continue }
     spec (before, was_fresh) = (left, left.keys.contents(fresh))
-    proof if is_fit {
+    proof if conditions_hold {
       next_is_known(rule.way(), old left, right, at, at, left, was_fresh)
     }
 
@@ -353,7 +353,7 @@ fn sweep_handful<K: Equal + Copy, F: Form<K>, R: Rule>(
     (left_at, is_found) = right.search_in(left, at)
     if is_found {
       left.set_count(left_at, rule.apply(left.slots.cells.count(left_at), count))
-      proof if is_fit {
+      proof if conditions_hold {
         one_is_merged(rule.way(), old left, right, at, before, was_fresh, left, was_fresh)
         model.moved(before.slots.slots(), left.slots.slots(), 0, next, 0)
       }
@@ -365,9 +365,9 @@ fn sweep_handful<K: Equal + Copy, F: Form<K>, R: Rule>(
     next =
       place_after(edit layout, left.slots, next, Entry { hash, cell, count }, proof_only(fresh))
     added += count
-    proof if is_fit { names_are_kept(before.keys, left.keys, fresh) }
+    proof if conditions_hold { names_are_kept(before.keys, left.keys, fresh) }
     spec fresh = fresh + [Held { hash, content: cell.holding(count) }]
-    proof if is_fit {
+    proof if conditions_hold {
       one_is_merged(
         rule.way(),
         old left,
@@ -381,16 +381,16 @@ fn sweep_handful<K: Equal + Copy, F: Form<K>, R: Rule>(
     }
   }
 
-  proof if is_fit { all_are_sorted(left.slots) }
+  proof if conditions_hold { all_are_sorted(left.slots) }
   layout.place_slots(left.slots.hashes, left.slots.cells, next)
-  proof if is_fit {
+  proof if conditions_hold {
     model.split(left.slots.slots(), 0, next, left.slots.hashes.size)
     model.joined(layout.entries(), left.slots.entries(), fresh)
   }
 
   spec raised = left
   merged = Store { slots: layout.finish(left.slots.total + added), keys: take left.keys }
-  proof if is_fit {
+  proof if conditions_hold {
     all_is_merged(rule.way(), old left, right, right.slots.hashes.size, raised, fresh, merged)
   }
 
@@ -407,15 +407,15 @@ inline fn place_after<X: Extra>(
   fresh: ProofOnly<List<Held>>,
 ) -> Size {
   spec held = Held { hash: entry.hash, content: entry.cell.holding(entry.count) }
-  spec is_fit = table.is_valid()
+  spec conditions_hold = table.is_valid()
     and is_laid_to(old layout, table, next, fresh)
     and (old layout).last_hash() <= entry.hash < gap
-  claim if is_fit {
+  claim if conditions_hold {
     is_laid_to(layout, table, result, fresh + [held]) and layout.last_hash() == entry.hash
   }
 
   end = max(table.seek(entry.hash), next)
-  proof if is_fit {
+  proof if conditions_hold {
     all_are_sorted(table)
     seek_is_a_cut(table, entry.hash)
     model.split(table.slots(), 0, next, end)

@@ -323,13 +323,14 @@ pub spec fn are_in_order<X: Extra>(entries: [Entry<X>]) -> Bool {
 // Adds entries that are in order of hash, and that there's room for. It goes from front to back,
 // and carries along the entries that it pushes out, so that each is only placed once.
 pub fn Table.insert_all(edit self, entries: [Entry<X>]) {
-  spec is_fit = (old self).is_valid() and are_in_order(entries) and has_no_zero(held_in(entries))
-  claim if is_fit {
+  spec conditions_hold =
+    (old self).is_valid() and are_in_order(entries) and has_no_zero(held_in(entries))
+  claim if conditions_hold {
     @is_valid() and is_permutation(@entries(), (old self).entries() + held_in(entries))
   }
 
   spec first = @slots()
-  proof if is_fit { all_are_sorted(self) }
+  proof if conditions_hold { all_are_sorted(self) }
   first_size = @hashes.size
   var carried = Deque<Entry<X>>(), done: Size = 0, at: Size = 0
   while done < entries.size or not carried.is_empty() {
@@ -337,7 +338,7 @@ pub fn Table.insert_all(edit self, entries: [Entry<X>]) {
     invariant done <= entries.size and at <= @hashes.size - margin
     invariant @hashes.size == @cells.items.size and @hashes.size >= old @hashes.size
     invariant every i in max(at, old @hashes.size)..@hashes.size { @hashes[i] == gap }
-    invariant if is_fit {
+    invariant if conditions_hold {
       is_carrying(first, Slots { hashes: @hashes, cells: @cells }, @scale, at, carried.items())
         and (at == 0 or done == entries.size or @hashes[at - 1] <= entries[done].hash)
         and is_permutation(
@@ -350,14 +351,14 @@ pub fn Table.insert_all(edit self, entries: [Entry<X>]) {
     spec placed = Slots { hashes: @hashes, cells: @cells }.between(0, at)
     if carried.is_empty() {
       at = @seek_from(max(at, @home(entries[done].hash)), entries[done].hash)
-      proof if is_fit { skipped(first, @slots(), @scale, from, at) }
+      proof if conditions_hold { skipped(first, @slots(), @scale, from, at) }
     }
 
     spec ungrown = Slots { hashes: @hashes, cells: @cells }
     if at + margin >= @hashes.size { grow_to(edit @hashes, edit @cells, at + 1 + margin) }
     spec before = Slots { hashes: @hashes, cells: @cells }
     spec was_carried = carried.items()
-    proof if is_fit { grown(first, ungrown, before, @scale, at, was_carried) }
+    proof if conditions_hold { grown(first, ungrown, before, @scale, at, was_carried) }
     if at < first_size and @hashes[at] != gap {
       carried.push_back(Entry {
         hash: @hashes[at],
@@ -367,13 +368,13 @@ pub fn Table.insert_all(edit self, entries: [Entry<X>]) {
     }
 
     spec all_carried = carried.items()
-    prove if is_fit { held_in(all_carried) == held_in(was_carried) + first.at(at) }
+    prove if conditions_hold { held_in(all_carried) == held_in(was_carried) + first.at(at) }
     is_new = done < entries.size and (carried.is_empty() or entries[done].hash <= carried[0].hash)
     entry = if is_new { entries[done] } else { carried.pop_front() else panic("one is carried") }
     @hashes[at] = entry.hash
     @cells.set(at, entry.cell, entry.count)
     spec after = Slots { hashes: @hashes, cells: @cells }
-    proof if is_fit {
+    proof if conditions_hold {
       carried_on(first, before, after, @scale, at, was_carried, all_carried, carried.items())
       prove after.at(at) == held_in([entry])
       added = if is_new { after.at(at) } else { [] }
@@ -399,7 +400,7 @@ pub fn Table.insert_all(edit self, entries: [Entry<X>]) {
     at += 1
   }
 
-  proof if is_fit {
+  proof if conditions_hold {
     skipped(first, Slots { hashes: @hashes, cells: @cells }, @scale, at, @hashes.size)
     model.ends_by(first, @hashes.size)
     model.split(first, 0, at, @hashes.size)

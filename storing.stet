@@ -116,13 +116,13 @@ pub fn Store.count(self, print: Print<F>, key: K) -> Count {
 
 pub fn Store.add(edit self, print: Print<F>, key: K, count: Count) fails Overflow {
   from key
-  spec is_fit = (old self).is_valid() and is_print_of(print, key)
+  spec conditions_hold = (old self).is_valid() and is_print_of(print, key)
   claim if fails { identical(self, old self) }
-  claim if is_fit {
+  claim if conditions_hold {
     fails == (count > 0 and (old self).count_of(name_of(print, key)) + count >= 1 << 63)
   }
 
-  claim if is_fit and succeeds { @is_raised(old self, name_of(print, key), count) }
+  claim if conditions_hold and succeeds { @is_raised(old self, name_of(print, key), count) }
 
   if count == 0 { return }
   (at, is_found) = @search(print, key)
@@ -140,7 +140,7 @@ pub fn Store.add(edit self, print: Print<F>, key: K, count: Count) fails Overflo
   spec grown = self
   cell = @keys.keep(print.cell, key)
   @slots.insert(at, print.hash, cell, count)
-  proof if is_fit {
+  proof if conditions_hold {
     added = Held { hash: print.hash, content: cell.holding(count) }
     one_is_added(grown, self, added)
   }
@@ -163,8 +163,8 @@ pub inline fn Store.set_count(edit self, at: Int, count: Count) {
 
 // Returns how many were removed.
 pub fn Store.remove(edit self, print: Print<F>, key: K, count: Count) -> Count {
-  spec is_fit = (old self).is_valid() and is_print_of(print, key)
-  claim if is_fit {
+  spec conditions_hold = (old self).is_valid() and is_print_of(print, key)
+  claim if conditions_hold {
     result == min(count, (old self).count_of(name_of(print, key)))
       and @is_raised(old self, name_of(print, key), -result)
   }
@@ -185,13 +185,13 @@ pub fn Store.remove(edit self, print: Print<F>, key: K, count: Count) -> Count {
 // Takes an entry out. Its memory is kept until `shrink` is called.
 pub inline fn Store.vacate(edit self, at: Int) {
   spec was = (old self).slots.held(at)
-  spec is_fit = (old self).is_valid() and (old self).slots.has_entry_at(at)
-  claim if is_fit {
+  spec conditions_hold = (old self).is_valid() and (old self).slots.has_entry_at(at)
+  claim if conditions_hold {
     @is_raised(old self, (old self).name_at(at), -was.content.count)
   }
 
   @slots.vacate(at)
-  proof if is_fit { one_is_replaced(old self, self, [was], []) }
+  proof if conditions_hold { one_is_replaced(old self, self, [was], []) }
 }
 
 // Lets go of the slots and keys that are no longer used, if they're too many.

@@ -43,10 +43,10 @@ pub inline fn Sweep.shared_partners(self) -> [u32] { @shared.hashes[..@shared.si
 pub inline fn Sweep.is_counted(self) -> Bool { @shared.size <= @doubts.size }
 
 // Replaces `made` with what `rule` makes of each shared key's own count and the other's.
-pub simd fn Sweep.recount<R: Rule>(self, edit made: List<Count>, rule: R) fails R.Failure {
+pub simd fn Sweep.combine_counts<R: Rule>(self, edit made: List<Count>, rule: R) fails R.Failure {
   require @is_counted()
   claim made.size == @shared.size
-  claim if succeeds { @is_recounted(rule.way(), made) }
+  claim if succeeds { @are_combined(rule.way(), made) }
   claim if fails {
     any at in 0..@shared.size {
       rule.way().exact(@own_counts[at], @other_counts[at]) >= 1 << 63
@@ -60,7 +60,7 @@ pub simd fn Sweep.recount<R: Rule>(self, edit made: List<Count>, rule: R) fails 
   for at in 0..made.size { made[at] = rule.apply(own[at], other[at]) }
 }
 
-pub spec fn Sweep.is_recounted(self, way: Way, made: [Count]) -> Bool {
+pub spec fn Sweep.are_combined(self, way: Way, made: [Count]) -> Bool {
   @is_counted()
     and made.size == @shared.size
     and every at in 0..made.size { made[at] == way.exact(@own_counts[at], @other_counts[at]) }
@@ -338,10 +338,10 @@ fn Sweep.settle<K: Equal + Copy, F: Form<K>>(
   other: Store<K, F>,
 ) {
   require doubt_count <= @shared.size <= @doubts.size and @entries.size + lanes <= @partners.size
-  spec is_fit = (old self).is_in_doubt(own, other, doubt_count)
+  spec conditions_hold = (old self).is_in_doubt(own, other, doubt_count)
   claim @is_still_at(old self)
   claim @is_counted() and @entries.size + lanes <= @partners.size
-  claim if is_fit { @is_matched(own, other) }
+  claim if conditions_hold { @is_matched(own, other) }
 
   for doubt in @doubts[..doubt_count] {
     own.prefetch_key(@own.start + @entries.sources[@shared.sources[doubt]])
@@ -349,7 +349,7 @@ fn Sweep.settle<K: Equal + Copy, F: Form<K>>(
   }
 
   var is_right = own.slots.cells.is_narrow() and other.slots.cells.is_narrow()
-  proof if is_fit {
+  proof if conditions_hold {
     storing.slots_are_counted(own)
     storing.slots_are_counted(other)
   }
@@ -359,7 +359,7 @@ fn Sweep.settle<K: Equal + Copy, F: Form<K>>(
       @partners == old @partners and own.slots.cells.is_narrow() and other.slots.cells.is_narrow()
     }
 
-    invariant if is_fit {
+    invariant if conditions_hold {
       (every k in @entries.size..@entries.size + lanes { @partners[k] == gap })
         and (every d in done..doubt_count {
           @partners[@place_of(d)] == (old @partners)[@place_of(d)]
@@ -371,18 +371,18 @@ fn Sweep.settle<K: Equal + Copy, F: Form<K>>(
 
     place = @shared.sources[doubt]
     at = @own.start + @entries.sources[place]
-    prove if is_fit {
+    prove if conditions_hold {
       place == @place_of(done) and (old self).has_same_hash(own, other, place)
     }
 
     if own.is_same(at, other, @other.start + @partners[place]) {
-      prove if is_fit { @is_partnered(own, other, place) }
+      prove if conditions_hold { @is_partnered(own, other, place) }
       continue
     }
 
     // Keys that share a hash are in no order, so the right one may come later.
     (other_at, is_found) = own.search_in(other, at)
-    prove if is_fit and is_found {
+    prove if conditions_hold and is_found {
       @other.start <= other_at < @other.end and other_at - @other.start < gap
     }
 

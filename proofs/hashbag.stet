@@ -16,18 +16,18 @@ internal spec fn gives_back<K: Hashed>(stored: Store<K, K.Form>, at: Int, key: K
 
 // Lists the count that comes with a key, each time that `entries` gives it.
 internal fn counts_given<K: Hashed>(bag: Bag<K>, wanted: K) -> List<Count> {
-  spec is_fit = has_plain_keys<K>() and gives_keys_back<K>()
-  claim if is_fit {
+  spec conditions_hold = has_plain_keys<K>() and gives_keys_back<K>()
+  claim if conditions_hold {
     result == if bag.count_of(wanted) > 0 { [bag.count_of(wanted)] } else { [] }
   }
 
   spec slot = slot_of(bag.stored, name(wanted), bag.stored.slots.hashes.size)
-  proof if is_fit { one_slot_gives(bag.stored, wanted) }
+  proof if conditions_hold { one_slot_gives(bag.stored, wanted) }
   var entries = bag.entries(), given = List<Count>()
   while entries.next() is some((key, count)) {
     decreases entries.slots_left()
     invariant identical(entries.source(), bag.stored)
-    invariant if is_fit {
+    invariant if conditions_hold {
       given == if slot < 0 or entries.is_due(slot) { [] } else { [bag.count_of(wanted)] }
     }
 

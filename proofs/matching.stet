@@ -104,7 +104,7 @@ proof fn shared_survive<K: Equal + Copy, F: Form<K>>(
   spec stretch = both.stretch(own)
 
   require both.is_matched(own, other),
-    both.is_recounted(:intersection, lowest),
+    both.are_combined(:intersection, lowest),
     is_longer(before, after, lowest.size)
   require every at, place in both.shared_places() {
     after.hashes[first + at] == both.entries.hashes[place]
@@ -142,7 +142,7 @@ proof fn rest_survive<K: Equal + Copy, F: Form<K>>(
   spec places = both.shared_places()
 
   require both.is_matched(own, other),
-    both.is_recounted(:difference, rest),
+    both.are_combined(:difference, rest),
     is_longer(before, after, both.entries.size)
   require every k in 0..both.entries.size {
     held = own.slots.held(both.slot(k))

@@ -267,7 +267,7 @@ proof fn left_is_raised<K: Equal + Copy, F: Form<K>>(
 
   require pair.is_valid(),
     both.is_matched(pair.right, pair.left),
-    both.is_recounted(pair.way, combined)
+    both.are_combined(pair.way, combined)
   require are_listed(cells, both, pair.left.slots, pair.right.slots, combined, pair.new_ids)
 
   claim held_at(cells, both.others.lined()) == pair.from_left(stretch)
@@ -293,7 +293,7 @@ proof fn right_is_added<K: Equal + Copy, F: Form<K>>(
 
   require pair.is_valid(),
     both.is_matched(pair.right, pair.left),
-    both.is_recounted(pair.way, combined)
+    both.are_combined(pair.way, combined)
   require are_listed(cells, both, pair.left.slots, pair.right.slots, combined, pair.new_ids)
   require both.own.size() + both.other.size() <= gap, 0 <= end <= both.entries.size
   decreases end
@@ -337,7 +337,7 @@ proof fn stretch_is_merged<K: Equal + Copy, F: Form<K>>(
 
   require pair.is_valid(),
     both.is_matched(pair.right, pair.left),
-    both.is_recounted(pair.way, combined)
+    both.are_combined(pair.way, combined)
   require passed.is_on(pair.right, pair.left),
     passed.own.end == both.own.start,
     passed.other.end == both.other.start
