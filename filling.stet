@@ -6,9 +6,9 @@ import ./merging { overflows }
 import ./model
 import ./naming
 import ./naming { Counted, Name, count_in }
-import ./slots { Walk }
 import ./storing
 import ./storing { Store }
+import ./walking { Walk }
 
 // How many of a kit a stock can supply. Only an empty kit has no limit.
 pub type Supply = up_to(Count) | unlimited
@@ -61,7 +61,7 @@ pub fn how_many_fit<K: Equal + Copy, F: Form<K>>(stock: Store<K, F>, kit: Store<
   }
 
   while kit.probe(stock, edit walk) is some((at, stock_at, is_found)) {
-    decreases (kit.slots.hashes.size + 64 - walk.end, walk.waiting)
+    decreases walk.steps_left(kit.slots)
     invariant if conditions_hold {
       walk.is_on(kit.slots.hashes)
         and (every i in 0..walk.passed {
@@ -162,7 +162,7 @@ pub fn adjust<K: Equal + Copy, F: Form<K>>(edit stock: Store<K, F>, kit: Store<K
   spec var passed = 0
   proof if conditions_hold { storing.slots_are_counted(kit) }
   while kit.probe(stock, edit walk) is some((at, stock_at, is_found)) {
-    decreases (kit.slots.hashes.size + 64 - walk.end, walk.waiting)
+    decreases walk.steps_left(kit.slots)
     invariant if conditions_hold {
       walk.is_on(kit.slots.hashes)
         and passed == walk.passed

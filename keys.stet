@@ -5,7 +5,8 @@ import ./cells { Cell, Extra, Id, NewIds }
 import ./model
 import ./model { Held, Slots }
 import ./naming { Counted, Name }
-import ./slots { Table, Walk, relabeling_keeps_valid, with_spare }
+import ./slots { Table, relabeling_keeps_valid, with_spare }
+import ./walking { Walk }
 
 // A way for cells to stand for keys. The type that meets it is what each cell has besides its id.
 pub trait Form<K>: Extra {
@@ -173,7 +174,7 @@ fn Keys.used_by(self, slots: Table<F>) -> List<Bool> {
 
   var is_used = List.filled(@list.size, false), walk = Walk.new()
   while walk.next(slots, _ => {}) is some(at) {
-    decreases (slots.hashes.size + 64 - walk.end, walk.waiting)
+    decreases walk.steps_left(slots)
     invariant if slots.is_valid() {
       walk.is_on(slots.hashes) and every i in 0..walk.passed {
         if slots.has_entry_at(i) { is_used.get(slots.held(i).content.id) == true }

@@ -11,10 +11,11 @@ import ./model
 import ./model { Held, Slots, total_of }
 import ./naming
 import ./naming { Name, copies_in, count_in }
-import ./slots { Table, Walk, all_are_sorted, gap, handful, is_sorted }
+import ./slots { Table, all_are_sorted, gap, handful, is_sorted }
 import ./storing
 import ./storing { Store }
 import ./sweeping { Sweep, shared_are_counted }
+import ./walking { Walk }
 
 // A table is far smaller than one that has over this many times its entries. From about there, a
 // search for each key is clearly quicker than a sweep.
@@ -150,7 +151,7 @@ pub simd fn combine_by_probing<K: Equal + Copy, F: Form<K>, R: Rule>(
   spec var passed = 0
   proof if conditions_hold { storing.slots_are_counted(source) }
   while source.probe(other, edit walk) is some((at, other_at, is_found)) {
-    decreases (source.slots.hashes.size + 64 - walk.end, walk.waiting)
+    decreases walk.steps_left(source.slots)
     invariant kept.hashes.size == kept.cells.items.size
         and kept.total == total_of(kept.slots().entries())
       or not conditions_hold
@@ -405,7 +406,7 @@ simd fn contains_by_probing<K: Equal + Copy, F: Form<K>>(
   proof if conditions_hold { within_by_slots(part, whole) }
   var walk = Walk.new()
   while part.probe(whole, edit walk) is some((at, whole_at, is_found)) {
-    decreases (part.slots.hashes.size + 64 - walk.end, walk.waiting)
+    decreases walk.steps_left(part.slots)
     invariant if conditions_hold {
       walk.is_on(part.slots.hashes) and fits_between(part, whole, 0, walk.passed)
     }

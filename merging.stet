@@ -11,12 +11,13 @@ import ./model { Held, Slots, has_no_zero, total_of }
 import ./naming
 import ./naming { Counted, Name, copies_in, count_in }
 import ./slots {
-  Entry, Layout, Table, Walk, all_are_sorted, are_in_order, gap, handful, held_in, lined_up,
+  Entry, Layout, Table, all_are_sorted, are_in_order, gap, handful, held_in, lined_up,
   seek_is_a_cut, with_spare,
 }
 import ./storing
 import ./storing { Store }
 import ./sweeping { Sweep, partner_is_listed, shared_are_counted }
+import ./walking { Walk }
 
 // With over this many times the other's entries, most of a table is best left where it is.
 const far_larger = 8
@@ -74,7 +75,7 @@ pub fn sum_overflows<K: Equal + Copy, F: Form<K>>(
 
   var walk = Walk.new()
   while right.probe(left, edit walk) is some((at, left_at, is_found)) {
-    decreases (right.slots.hashes.size + 64 - walk.end, walk.waiting)
+    decreases walk.steps_left(right.slots)
     invariant if conditions_hold {
       walk.is_on(right.slots.hashes) and sums_fit_to(left, right, times, walk.passed)
     }
@@ -131,7 +132,7 @@ fn absorb<K: Equal + Copy, F: Form<K>, R: Rule>(
   spec var passed = 0
   proof if conditions_hold { nothing_is_merged(rule.way(), large, small) }
   while small.probe(large, edit walk) is some((at, large_at, is_found)) {
-    decreases (small.slots.hashes.size + 64 - walk.end, walk.waiting)
+    decreases walk.steps_left(small.slots)
     invariant if conditions_hold {
       walk.is_on(small.slots.hashes)
         and passed == walk.passed

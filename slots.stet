@@ -6,13 +6,13 @@
 // entries are sorted by hash from the first slot to the last, whatever the table's size.
 part proofs/slots
 
-import masks
 import ./cells { Cell, Cells, Extra, Id }
 import ./counts { Count }
 import ./lineups
 import ./lineups { Lineup, lanes, rank }
 import ./model
 import ./model { Held, Slots, has_no_zero, total_of }
+import ./walking { Walk }
 
 pub const gap = lineups.gap
 pub type Hash = u32 where it < gap
@@ -195,25 +195,6 @@ pub inline fn Table.search(self, hash: u32, is_wanted: fn(Cell<X>) -> Bool) -> (
 
   proof if @is_ordered() { is_all_before(@hashes, @scale, hash, at) }
   (at, false)
-}
-
-// Returns a bit for each of the 64 slots from `start` on, which is set if it has an entry.
-inline fn Table.entries_from(self, start: Size) -> u64 {
-  spec whole_rows = (@hashes.size - start) / lanes
-  claim every k in 0..64 {
-    has_bit(result, k) == (k < whole_rows * lanes and @has_entry_at(start + k))
-  }
-
-  var entries: u64 = 0
-  for row in 0..min((@hashes.size - start) / lanes, 64 / lanes) {
-    invariant every k in 0..64 {
-      has_bit(entries, k) == (k < row * lanes and @has_entry_at(start + k))
-    }
-
-    entries |= u64(lineups.lanes_below(@hashes, start + row * lanes, gap)) << (row * lanes)
-  }
-
-  entries
 }
 
 pub spec fn Table.has_entry_at(self, at: Int) -> Bool {
@@ -479,7 +460,7 @@ pub simd fn Table.renumber(edit self, ids: [Id]) {
 
   var walk = Walk.new()
   while walk.next(self, _ => {}) is some(at) {
-    decreases (@hashes.size + 64 - walk.end, walk.waiting)
+    decreases walk.steps_left(self)
     invariant if (old self).is_valid() {
       walk.is_on(@hashes)
         and @is_renumbered(old self, ids, walk.passed)
@@ -504,7 +485,7 @@ pub fn Table.number_entries(edit self) -> List<Id> {
   var ids = List<Id>(), walk = Walk.new()
   ids.reserve_exact(@size)
   while walk.next(self, _ => {}) is some(at) {
-    decreases (@hashes.size + 64 - walk.end, walk.waiting)
+    decreases walk.steps_left(self)
     invariant if (old self).is_valid() {
       walk.is_on(@hashes)
         and @is_numbered(old self, ids, walk.passed)
@@ -522,85 +503,6 @@ pub fn Table.number_entries(edit self) -> List<Id> {
 pub spec fn Table.is_numbered(self, earlier: Table<X>, ids: [Id], end: Int) -> Bool {
   @is_relabeled(earlier) and every at in 0..end {
     if @has_entry_at(at) { ids.get(@held(at).content.id) == earlier.held(at).content.id }
-  }
-}
-
-// Goes through a table's entries in order, and finds them 64 slots at a time. `waiting` has a bit
-// for each entry that's still to come from the 64 slots before `end`.
-pub type Walk {
-  pub readonly end: Int = 0,
-  pub readonly waiting: u64 = 0,
-  pub readonly passed: ProofOnly<Int> = proof_only(0),
-} where end >= if waiting == 0 { 0 } else { 64 }
-
-pub fn Walk.new() -> Walk {
-  proof zero_has_no_bits()
-  Walk {}
-}
-
-pub spec fn Walk.is_on(self, hashes: [u32]) -> Bool {
-  0 <= @passed <= min(@end, hashes.size)
-    and (every at in hashes.size - margin..hashes.size { at < 0 or hashes[at] == gap })
-    and (every at in @passed..min(@end - 64, hashes.size) { hashes[at] == gap })
-    and every k in 0..64 {
-      at = @end - 64 + k
-      has_bit(@waiting, k) == (@passed <= at < hashes.size and hashes[at] != gap)
-    }
-}
-
-// Every step goes further, so a loop over a walk ends.
-pub inline fn Walk.is_past(self, earlier: Walk, slots: Size) -> Bool {
-  earlier.end < @end < slots + 64 or (@end == earlier.end and @waiting < earlier.waiting)
-}
-
-// Returns the next entry's slot. `prepare` is shown a whole batch first, so that it can ask for
-// memory and have the cache misses overlap.
-pub inline fn Walk.next<X: Extra>(edit self, table: Table<X>, prepare: fn(Size)) -> Size? {
-  claim if result is some(at) {
-    at < table.hashes.size and @is_past(old self, table.hashes.size)
-  }
-
-  claim if (old self).is_on(table.hashes) {
-    end = result else table.hashes.size
-    old @passed <= end
-      and (every at in old @passed..end { table.hashes[at] == gap })
-      and if result is some(at) {
-        @is_on(table.hashes) and @passed == at + 1 and table.has_entry_at(at)
-      }
-  }
-
-  while @waiting == 0 {
-    invariant @passed == old @passed and @end >= old @end
-    invariant if @end == old @end {
-      @waiting == old @waiting
-    } else {
-      @end < table.hashes.size + 64
-    }
-
-    invariant if (old self).is_on(table.hashes) { @is_on(table.hashes) }
-
-    if @end >= table.hashes.size { return none }
-    start = @end
-    @waiting = table.entries_from(start)
-    @end += 64
-    each_bit(@waiting, bit => prepare(start + bit))
-  }
-
-  bit = masks.first_set_bit(@waiting)
-  at = @end - 64 + bit
-  proof lowest_is_cleared(@waiting)
-  proof if (old self).is_on(table.hashes) { passes_gaps(self, table.hashes, bit) }
-  @waiting = masks.clear_first_set_bit(@waiting)
-  @passed = proof_only(at + 1)
-  if at >= table.hashes.size { panic("a walk stays in one table") }
-  at
-}
-
-inline fn each_bit(bits: u64, visit: fn(Int)) {
-  var rest = bits
-  while rest != 0 {
-    visit(masks.first_set_bit(rest))
-    rest = masks.clear_first_set_bit(rest)
   }
 }
 

@@ -10,7 +10,8 @@ import ./model
 import ./model { Held }
 import ./naming
 import ./naming { Counted, Name, copies_in, count_in, has_plain_equality }
-import ./slots { Hash, Table, Walk, gap }
+import ./slots { Hash, Table, gap }
+import ./walking { Walk }
 
 pub data Store<K: Equal + Copy, F: Form<K>> { slots: Table<F>, keys: Keys<K, F> }
 
@@ -250,7 +251,7 @@ pub inline fn Store.probe(self, other: Store<K, F>, edit walk: Walk) -> (Size, I
   claim if result is some((at, other_at, _)) {
     at < @slots.hashes.size
       and 0 <= other_at < other.slots.hashes.size
-      and walk.is_past(old walk, @slots.hashes.size)
+      and 0 <= walk.steps_left(@slots) < (old walk).steps_left(@slots)
   }
 
   claim if @is_valid() and other.is_valid() and (old walk).is_on(@slots.hashes) {

@@ -317,17 +317,6 @@ proof fn none_is_lost(
   }
 }
 
-proof fn lowest_is_cleared(bits: u64) {
-  spec lowest = masks.first_set_bit(bits)
-
-  require bits != 0
-
-  claim has_bit(bits, lowest) and every k in 0..lowest { not has_bit(bits, k) }
-  claim every k in 0..64 {
-    has_bit(masks.clear_first_set_bit(bits), k) == (has_bit(bits, k) and k != lowest)
-  }
-}
-
 pub proof fn relabeling_keeps_valid<X: Extra>(before: Table<X>, after: Table<X>) {
   require before.is_valid(), after.is_relabeled(before)
   claim after.is_valid()
@@ -337,13 +326,6 @@ pub proof fn relabeling_keeps_valid<X: Extra>(before: Table<X>, after: Table<X>)
     now = after.slots().between(0, end)
     now.size == was.size and total_of(now) == total_of(was) and has_no_zero(now) == has_no_zero(was)
   }
-}
-
-proof fn passes_gaps(walk: Walk, hashes: [u32], clear_bits: Int) {
-  require walk.is_on(hashes),
-    clear_bits <= 64,
-    every k in 0..clear_bits { not has_bit(walk.waiting, k) }
-  claim every at in walk.passed..min(walk.end - 64 + clear_bits, hashes.size) { hashes[at] == gap }
 }
 
 pub proof fn seek_is_a_cut<X: Extra>(table: Table<X>, hash: u32) {
