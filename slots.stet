@@ -4,7 +4,10 @@
 // Each hash has a *home*, which is the slot where a search for it starts. Homes rise with hashes,
 // and an entry is at its home or in the first slot after the entries that sort before it. So the
 // entries are sorted by hash from the first slot to the last, whatever the table's size.
-part proofs/slots
+//
+// layouts.stet fills a new table, and stretches.stet cuts one up for a sweep. They're parts of this
+// module, since they need a table's homes.
+part layouts, stretches, proofs/slots, proofs/layouts, proofs/stretches
 
 import ./cells { Cell, Cells, Extra, Id }
 import ./counts { Count }
@@ -16,6 +19,44 @@ import ./walking { Walk }
 
 pub const gap = lineups.gap
 pub type Hash = u32 where it < gap
+
+// Scales the range of hashes down to the range of homes, by one multiplication that can't overflow.
+type Scale { homes: Size, factor: u32, shift: Int where 0 <= it <= 32 }
+  where factor << (32 - shift) <= homes
+
+fn Scale.new(homes: Size) -> Scale {
+  claim result.homes == homes
+
+  excess = max(homes.bit_width() - 32, 0)
+  Scale { homes, factor: u32(homes >> excess), shift: 32 - excess }
+}
+
+spec fn Scale.exact_home(self, hash: u32) -> Int {
+  opaque
+
+  claim 0 <= result <= @homes by { cases @shift }
+
+  (Int(hash) * @factor) >> @shift
+}
+
+inline fn Scale.home(self, hash: u32) -> Int {
+  claim 0 <= result <= @homes
+  claim result == @exact_home(hash)
+
+  Int.wrap((u64(hash) * u64(@factor)) >> @shift)
+}
+
+pub data Entry<X: Extra> { hash: u32, cell: Cell<X>, count: Count }
+
+pub spec fn held_in<X: Extra>(entries: [Entry<X>]) -> [Held] {
+  entries.map(entry => Held { hash: entry.hash, content: entry.cell.holding(entry.count) })
+}
+
+pub spec fn are_in_order<X: Extra>(entries: [Entry<X>]) -> Bool {
+  every k in 0..entries.size {
+    entries[k].hash != gap and (k == 0 or entries[k - 1].hash <= entries[k].hash)
+  }
+}
 
 // A slot is a hash and a cell. The first `homes` slots are homes. The rest take what spills over
 // the end, since wrapping around would break the order. A gap's cell means nothing.
@@ -45,11 +86,25 @@ spec fn is_ordered(hashes: [u32], scale: Scale) -> Bool {
   every at in 0..hashes.size { is_in_place(hashes, scale, at) }
 }
 
+pub spec fn is_sorted(hashes: [u32]) -> Bool {
+  every at in 0..hashes.size, earlier in 0..at {
+    hashes[earlier] == gap or hashes[earlier] <= hashes[at]
+  }
+}
+
 pub spec fn Table.is_ordered(self) -> Bool { is_ordered(@hashes, @scale) }
 
 pub spec fn Table.slots(self) -> Slots<X> { Slots { hashes: @hashes, cells: @cells } }
 
 pub spec fn Table.entries(self) -> [Held] { @slots().entries() }
+
+pub spec fn Table.has_entry_at(self, at: Int) -> Bool {
+  0 <= at < @hashes.size and @hashes[at] != gap
+}
+
+pub spec fn Table.held(self, at: Int) -> Held {
+  Held { hash: @hashes.get(at) else gap, content: @cells.content(at) }
+}
 
 // No gap hides an entry, no count is zero, and the stored size and total are right.
 pub spec fn Table.is_valid(self) -> Bool {
@@ -62,12 +117,6 @@ pub spec fn Table.is_valid(self) -> Bool {
 
 // A table always ends with this many gaps, so that a whole row can be read from any entry on.
 const margin = lanes
-
-// Well-spread hashes all but never spill further than this. If they do, slots are added.
-const usual_spill = 64
-
-// Sweeps go through about this many slots at a time, so that their work stays in the first cache.
-const stretch_slots = 1024
 
 // Up to this many entries, plain loops are quicker than vector code, which has lists to allocate.
 pub const handful = 64
@@ -102,32 +151,6 @@ pub fn with_spare(size: Size) -> Size { size + max(size / 3, min(size, 32) + 12)
 
 fn Table.is_sparse(self) -> Bool { @scale.homes > 8 * (@size + 2) }
 
-// Scales the range of hashes down to the range of homes, by one multiplication that can't overflow.
-type Scale { homes: Size, factor: u32, shift: Int where 0 <= it <= 32 }
-  where factor << (32 - shift) <= homes
-
-fn Scale.new(homes: Size) -> Scale {
-  claim result.homes == homes
-
-  excess = max(homes.bit_width() - 32, 0)
-  Scale { homes, factor: u32(homes >> excess), shift: 32 - excess }
-}
-
-spec fn Scale.exact_home(self, hash: u32) -> Int {
-  opaque
-
-  claim 0 <= result <= @homes by { cases @shift }
-
-  (Int(hash) * @factor) >> @shift
-}
-
-inline fn Scale.home(self, hash: u32) -> Int {
-  claim 0 <= result <= @homes
-  claim result == @exact_home(hash)
-
-  Int.wrap((u64(hash) * u64(@factor)) >> @shift)
-}
-
 inline fn Table.home(self, hash: u32) -> Int { @scale.home(hash) }
 
 // Starts to load the memory that a search for this hash will need.
@@ -135,6 +158,13 @@ pub inline fn Table.prefetch(self, hash: u32) {
   home = @home(hash)
   @hashes.prefetch(home)
   @cells.items.prefetch(home)
+}
+
+// Starts to load a row of slots.
+pub inline fn Table.prefetch_row(self, at: Int) {
+  @hashes.prefetch(at)
+  @cells.items.prefetch(at)
+  @cells.items.prefetch(at + lanes / 2)
 }
 
 // Returns the first slot from the hash's home on that's a gap, or has a hash that's no smaller.
@@ -195,14 +225,6 @@ pub inline fn Table.search(self, hash: u32, is_wanted: fn(Cell<X>) -> Bool) -> (
 
   proof if @is_ordered() { is_all_before(@hashes, @scale, hash, at) }
   (at, false)
-}
-
-pub spec fn Table.has_entry_at(self, at: Int) -> Bool {
-  0 <= at < @hashes.size and @hashes[at] != gap
-}
-
-pub spec fn Table.held(self, at: Int) -> Held {
-  Held { hash: @hashes.get(at) else gap, content: @cells.content(at) }
 }
 
 // Whether the two tables differ only in one slot's count.
@@ -287,18 +309,6 @@ inline fn Table.shift_in(edit self, at: Int, hash: Hash, cell: Cell<X>, count: C
   @digest +%= hash
   @size += 1
   @total += count
-}
-
-pub data Entry<X: Extra> { hash: u32, cell: Cell<X>, count: Count }
-
-pub spec fn held_in<X: Extra>(entries: [Entry<X>]) -> [Held] {
-  entries.map(entry => Held { hash: entry.hash, content: entry.cell.holding(entry.count) })
-}
-
-pub spec fn are_in_order<X: Extra>(entries: [Entry<X>]) -> Bool {
-  every k in 0..entries.size {
-    entries[k].hash != gap and (k == 0 or entries[k - 1].hash <= entries[k].hash)
-  }
 }
 
 // Adds entries that are in order of hash, and that there's room for. It goes from front to back,
@@ -436,6 +446,13 @@ pub inline fn Table.shrink(edit self) {
   if @is_sparse() { @resize() }
 }
 
+fn Table.resize(edit self) {
+  claim if (old self).is_valid() { @is_valid() and @entries() == (old self).entries() }
+
+  proof if @is_ordered() { all_are_sorted(self) }
+  self = Table.laid_out(@hashes, @cells, with_spare(@size), @total)
+}
+
 // Whether the two tables differ in nothing but their ids.
 pub spec fn Table.is_relabeled(self, earlier: Table<X>) -> Bool {
   @hashes == earlier.hashes
@@ -503,350 +520,6 @@ pub fn Table.number_entries(edit self) -> List<Id> {
 pub spec fn Table.is_numbered(self, earlier: Table<X>, ids: [Id], end: Int) -> Bool {
   @is_relabeled(earlier) and every at in 0..end {
     if @has_entry_at(at) { ids.get(@held(at).content.id) == earlier.held(at).content.id }
-  }
-}
-
-// The slots that have the entries from one range of hashes, which ends just below `limit`.
-pub data Stretch { start: Size = 0, end: Size = 0, limit: u32 = 0 } where start <= end
-
-pub inline fn Stretch.size(self) -> Size { @end - @start }
-
-// Whether the entries before a stretch's end are just those that are below its limit.
-pub spec fn Table.is_cut(self, stretch: Stretch) -> Bool {
-  stretch.end <= @hashes.size - margin and every at in 0..@hashes.size {
-    @hashes[at] == gap or (@hashes[at] < stretch.limit) == (at < stretch.end)
-  }
-}
-
-// Whether a lineup has just the entries of a stretch.
-pub spec fn Table.is_lined_up(self, lineup: Lineup, stretch: Stretch) -> Bool {
-  stretch.end <= @hashes.size
-    and lineup.is_in_order()
-    and lined_up(lineup, @cells, stretch.start, lineup.size)
-      == @slots().between(stretch.start, stretch.end)
-    and (every k in 0..lineup.size {
-      at = stretch.start + lineup.sources[k]
-      lineup.sources[k] < gap and at < stretch.end and @hashes[at] == lineup.hashes[k]
-    })
-    and (every k in 0..lineup.size, earlier in 0..k { lineup.sources[earlier] < lineup.sources[k] })
-    and every at in stretch.start..stretch.end {
-      @hashes[at] == gap or any k in 0..lineup.size { stretch.start + lineup.sources[k] == at }
-    }
-}
-
-// The range of hashes that a stretch covers.
-pub type Width = u32 where it > 0
-
-// Returns the width that suits a sweep with this many slots to get through.
-pub fn stretch_width(slots: Size) -> Width { u32(Int(gap).ceil_div(slots / stretch_slots + 1)) }
-
-pub inline fn Table.stretch_after(self, last: Stretch, width: Width) -> Stretch? {
-  require last.end + lanes <= @hashes.size
-  claim (result is none) == (last.limit == gap)
-  claim if result is some(next) {
-    next.start == last.end
-      and next.end + lanes <= @hashes.size
-      and next.limit == min(last.limit + width, gap)
-  }
-
-  claim if result is some(next) and @is_ordered() and @is_cut(last) { @is_cut(next) }
-
-  if last.limit == gap { return none }
-  limit = last.limit + min(width, gap - last.limit)
-  next = Stretch { start: last.end, end: @seek_from(max(last.end, @home(limit)), limit), limit }
-  proof if @is_ordered() and @is_cut(last) { seek_makes_a_cut(self, last, next) }
-  next
-}
-
-// Starts to load a row of slots.
-pub inline fn Table.prefetch_row(self, at: Int) {
-  @hashes.prefetch(at)
-  @cells.items.prefetch(at)
-  @cells.items.prefetch(at + lanes / 2)
-}
-
-// Returns a stretch's hashes, and a row more.
-pub inline fn Table.rows_of(self, stretch: Stretch) -> [u32] {
-  @hashes[stretch.start..stretch.end + lanes]
-}
-
-fn Table.resize(edit self) {
-  claim if (old self).is_valid() { @is_valid() and @entries() == (old self).entries() }
-
-  proof if @is_ordered() { all_are_sorted(self) }
-  self = Table.laid_out(@hashes, @cells, with_spare(@size), @total)
-}
-
-pub spec fn is_sorted(hashes: [u32]) -> Bool {
-  every at in 0..hashes.size, earlier in 0..at {
-    hashes[earlier] == gap or hashes[earlier] <= hashes[at]
-  }
-}
-
-pub spec fn is_ready(hashes: [u32]) -> Bool {
-  is_sorted(hashes) and every at in max(hashes.size - lanes, 0)..hashes.size { hashes[at] == gap }
-}
-
-// Makes a table of the entries in a row of slots, which is in order of hash and ends with a row of
-// gaps. `total` is the sum of their counts.
-pub fn Table.laid_out(hashes: [u32], cells: Cells<X>, room: Size, total: i128) -> Table<X> {
-  spec slots = Slots { hashes, cells }
-  claim if is_ready(hashes) {
-    result.entries() == slots.entries()
-      and if has_no_zero(slots.entries()) and total == total_of(slots.entries()) {
-        result.is_valid()
-      }
-  }
-
-  var layout = Layout<X>.new(room)
-  if hashes.size <= handful {
-    layout.place_slots(hashes, cells, 0)
-    return layout.finish(total)
-  }
-
-  var lineup = Lineup.new()
-  var start: Size = 0
-  while start < hashes.size {
-    invariant if is_ready(hashes) {
-      layout.is_valid()
-        and layout.entries() == slots.between(0, start)
-        and every at in start..hashes.size { layout.last_hash() <= hashes[at] }
-    }
-
-    end = min(start + stretch_slots, hashes.size)
-    lineup.gather(hashes[start..end], gap, 0)
-    proof if is_ready(hashes) {
-      lineups.gathered_up_to(lineup, hashes[start..end], gap, end - start)
-      lined_up_is_between(slots, lineup, hashes[start..end], gap, start, end)
-      model.split(slots, 0, start, end)
-    }
-
-    layout.place_all(lineup, cells, start)
-    start = end
-  }
-
-  layout.finish(total)
-}
-
-// Fills a new table from front to back. No entry is moved once it's placed. Entries have to come in
-// order of hash, with different keys, and with counts above zero.
-//
-// Slots are only cleared just ahead of the entries, so a large table passes through the cache once.
-pub type Layout<X: Extra> {
-  hashes: List<u32>,
-  cells: Cells<X>,
-  scale: Scale,
-  usual_slots: Size,
-  digest: u32 = 0,
-  size: Size = 0,
-  next: Size = 0,
-} where hashes.size == cells.items.size and scale.homes + margin <= usual_slots
-
-spec fn Layout.slots(self) -> Slots<X> { Slots { hashes: @hashes, cells: @cells } }
-
-pub spec fn Layout.entries(self) -> [Held] { @slots().between(0, @next) }
-
-// The next entry's hash can't be below this.
-pub spec fn Layout.last_hash(self) -> Int {
-  if 0 < @next <= @hashes.size { @hashes[@next - 1] } else { 0 }
-}
-
-pub spec fn Layout.is_valid(self) -> Bool {
-  is_ordered(@hashes, @scale)
-    and (@next == 0 or @next + margin <= @hashes.size)
-    and (every at in @next..@hashes.size { @hashes[at] == gap })
-    and @size == @entries().size
-}
-
-// Starts a table that `room` entries would leave a fifth empty.
-pub fn Layout.new(room: Size) -> Layout<X> {
-  claim result.is_valid() and result.entries() == [] and result.last_hash() == 0
-
-  homes = room + room.ceil_div(4)
-  usual_slots = homes + min(homes / 4, usual_spill) + margin
-  var hashes = List<u32>()
-  hashes.reserve_exact(usual_slots)
-  Layout { hashes, cells: Cells<X>.new(usual_slots), scale: Scale.new(homes), usual_slots }
-}
-
-fn Layout.clear_past(edit self, at: Size, ahead: Size) {
-  claim at + margin < @hashes.size and @next == old @next and @scale == old @scale
-  claim @cells.is_narrow() == (old @cells).is_narrow()
-  claim if (old self).is_valid() {
-    @is_valid() and @entries() == (old self).entries() and @last_hash() == (old self).last_hash()
-  }
-
-  grow_to(edit @hashes, edit @cells, max(min(at + ahead, @usual_slots), at + 1 + margin))
-}
-
-pub inline fn Layout.place(edit self, hash: u32, cell: Cell<X>, count: Count) {
-  claim if (old self).is_valid() and (old self).last_hash() <= hash < gap {
-    @is_valid()
-      and @last_hash() == hash
-      and @entries() == (old self).entries() + [Held { hash, content: cell.holding(count) }]
-  }
-
-  at = max(@next, @scale.home(hash))
-  if at + margin >= @hashes.size { @clear_past(at, stretch_slots) }
-  spec before = self
-  @hashes[at] = hash
-  @cells.set(at, cell, count)
-  @digest +%= hash
-  @size += 1
-  @next = at + 1
-  proof if before.is_valid() and before.last_hash() <= hash < gap {
-    placed_last(before.slots(), @slots(), @scale, before.next, at)
-  }
-}
-
-// Places the entries in a row of slots, from `start` on.
-pub fn Layout.place_slots(edit self, hashes: [u32], cells: Cells<X>, start: Size) {
-  spec slots = Slots { hashes, cells }
-  spec can_follow = (old self).is_valid()
-    and is_sorted(hashes)
-    and every at in start..hashes.size { (old self).last_hash() <= hashes[at] }
-  claim if can_follow {
-    @is_valid()
-      and @entries() == (old self).entries() + slots.between(start, hashes.size)
-      and (@last_hash() == (old self).last_hash()
-        or any at in start..hashes.size { hashes[at] != gap and hashes[at] == @last_hash() })
-  }
-
-  for at in start..hashes.size {
-    invariant if can_follow {
-      @is_valid()
-        and @entries() == (old self).entries() + slots.between(start, at)
-        and (@last_hash() == (old self).last_hash()
-          or any i in start..at { hashes[i] != gap and hashes[i] == @last_hash() })
-        and every later in at..hashes.size { @last_hash() <= hashes[later] }
-    }
-
-    if hashes[at] != gap { @place(hashes[at], cells.items[at], cells.count(at)) }
-  }
-}
-
-// The first `size` entries of a lineup, whose sources count from `start`.
-pub spec fn lined_up<X: Extra>(lineup: Lineup, cells: Cells<X>, start: Int, size: Int) -> [Held] {
-  claim result.size == if 0 < size <= lineup.size { size } else { 0 }
-  claim every k, held in result {
-    held == Held { hash: lineup.hashes[k], content: cells.content(start + lineup.sources[k]) }
-  }
-
-  if not 0 < size <= lineup.size { return [] }
-  lined_up(lineup, cells, start, size - 1) + [
-    Held {
-      hash: lineup.hashes[size - 1],
-      content: cells.content(start + lineup.sources[size - 1]),
-    },
-  ]
-}
-
-spec fn Layout.can_take(self, lineup: Lineup) -> Bool {
-  @is_valid() and every k in 0..lineup.size {
-    (if k == 0 { @last_hash() } else { lineup.hashes[k - 1] }) <= lineup.hashes[k] < gap
-  }
-}
-
-// Whether this is what an earlier layout makes of a lineup's first `size` entries.
-spec fn Layout.has_taken(
-  self,
-  earlier: Layout<X>,
-  lineup: Lineup,
-  cells: Cells<X>,
-  start: Int,
-  size: Int,
-) -> Bool {
-  0 <= size <= lineup.size
-    and @is_valid()
-    and @entries() == earlier.entries() + lined_up(lineup, cells, start, size)
-    and @last_hash() == if size == 0 { earlier.last_hash() } else { lineup.hashes[size - 1] }
-}
-
-// Places each entry of a lineup. Its cell is the one that its source counts from `start`.
-pub fn Layout.place_all(edit self, lineup: Lineup, cells: Cells<X>, start: Size) {
-  claim if (old self).can_take(lineup) { @has_taken(old self, lineup, cells, start, lineup.size) }
-
-  if lineup.size == 0 { return }
-  var placed: Size = 0
-  if cells.is_narrow() and @cells.is_narrow() {
-    @clear_past(max(@next, @scale.home(lineup.hashes[lineup.size - 1])), usual_spill)
-    placed = @place_narrow(lineup, cells, start)
-  }
-
-  for k in placed..lineup.size {
-    invariant if (old self).can_take(lineup) { @has_taken(old self, lineup, cells, start, k) }
-
-    at = start + lineup.sources[k]
-    @place(lineup.hashes[k], cells.items[at], cells.count(at))
-  }
-}
-
-// Places entries until the cleared slots run out, and returns how many that was.
-simd fn Layout.place_narrow(edit self, lineup: Lineup, source: Cells<X>, start: Size) -> Size {
-  require margin <= @hashes.size and start <= source.items.size
-  proved require source.is_narrow() and @cells.is_narrow()
-  claim result <= lineup.size
-  claim if (old self).can_take(lineup) { @has_taken(old self, lineup, source, start, result) }
-
-  source_cells = source.items[start..]
-  cleared = @hashes.size - margin
-  edit hashes = @hashes[..cleared]
-  edit cells = @cells.items[..cleared]
-  scale = @scale
-  wanted = lineup.hashes[..lineup.size]
-  sources = lineup.sources[..lineup.size]
-  var next: Size = @next, placed: Size = 0, digest = @digest
-  while placed < wanted.size {
-    spec before = Slots { hashes: @hashes, cells: @cells }
-
-    invariant if (old self).can_take(lineup) {
-      is_ordered(@hashes, scale)
-        and (next == 0 or next <= cleared)
-        and (every at in next..@hashes.size { @hashes[at] == gap })
-        and before.between(0, next)
-          == (old self).entries() + lined_up(lineup, source, start, placed)
-        and before.between(0, next).size == @size + placed
-        and (if next == 0 { 0 } else { @hashes[next - 1] })
-          == if placed == 0 { (old self).last_hash() } else { wanted[placed - 1] }
-    }
-
-    spec earlier = before
-    hash = wanted[placed]
-    at = max(next, scale.home(hash))
-    if not 0 <= at < cleared { break }
-    hashes[at] = hash
-    cells[at] = source_cells[Int(sources[placed])]
-    proof if (old self).can_take(lineup) {
-      placed_last(earlier, Slots { hashes: @hashes, cells: @cells }, scale, next, at)
-    }
-
-    digest +%= hash
-    next = at + 1
-    placed += 1
-  }
-
-  @digest = digest
-  @next = next
-  @size += placed
-  placed
-}
-
-// `total` is the sum of the counts that were placed.
-pub fn Layout.finish(take self, total: i128) -> Table<X> {
-  claim if @is_valid() {
-    result.entries() == @entries()
-      and if has_no_zero(@entries()) and total == total_of(@entries()) { result.is_valid() }
-  }
-
-  proof if @is_valid() { model.ends_by(@slots(), @next) }
-  grow_to(edit @hashes, edit @cells, @usual_slots)
-  Table {
-    hashes: take @hashes,
-    cells: take @cells,
-    scale: @scale,
-    digest: @digest,
-    size: @size,
-    total,
   }
 }
 

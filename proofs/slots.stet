@@ -48,83 +48,6 @@ pub proof fn all_are_sorted<X: Extra>(table: Table<X>) {
   }
 }
 
-// A layout has put an entry at `at`, after all the others.
-proof fn placed_last<X: Extra>(
-  before: Slots<X>,
-  after: Slots<X>,
-  scale: Scale,
-  next: Int,
-  at: Int,
-) {
-  require 0 <= next <= at < before.hashes.size, after.hashes.size == before.hashes.size
-  require is_ordered(before.hashes, scale)
-  require every i in next..before.hashes.size { before.hashes[i] == gap }
-  require after.hashes[at] != gap, at == max(next, scale.exact_home(after.hashes[at]))
-  require next == 0 or before.hashes[next - 1] <= after.hashes[at]
-  require every i in 0..before.hashes.size {
-    i == at
-      or (after.hashes[i] == before.hashes[i] and after.cells.content(i) == before.cells.content(i))
-  }
-
-  claim is_ordered(after.hashes, scale)
-  claim after.between(0, at + 1) == before.between(0, next) + after.at(at)
-
-  model.moved(before, after, 0, next, 0)
-  model.only_gaps(after, next, at)
-  model.split(after, 0, next, at)
-}
-
-// `rows` has the hashes from `start` on, and the limit only keeps out gaps before `end`.
-proof fn lined_up_is_between<X: Extra>(
-  slots: Slots<X>,
-  lineup: Lineup,
-  rows: [u32],
-  limit: u32,
-  start: Int,
-  end: Int,
-) {
-  require 0 <= start <= end <= slots.hashes.size, lineup.is_filter_of(rows, limit, end - start)
-  require every at in start..end {
-    rows[at - start] == slots.hashes[at] and (slots.hashes[at] < limit or slots.hashes[at] == gap)
-  }
-
-  claim lined_up(lineup, slots.cells, start, lineup.size) == slots.between(start, end)
-
-  prove every size in 0..end - start + 1 {
-    lined_up(lineup, slots.cells, start, rank(rows, limit, size))
-      == slots.between(start, start + size)
-  }
-}
-
-pub proof fn stretch_is_lined_up<X: Extra>(table: Table<X>, lineup: Lineup, stretch: Stretch) {
-  require table.is_ordered(), table.is_cut(stretch)
-  require lineup.is_gathered(table.hashes[stretch.start..stretch.end + lanes], stretch.limit, 0)
-  claim table.is_lined_up(lineup, stretch)
-
-  rows = table.hashes[stretch.start..stretch.end + lanes]
-  lineups.gathered_up_to(lineup, rows, stretch.limit, stretch.end - stretch.start)
-  lined_up_is_between(table.slots(), lineup, rows, stretch.limit, stretch.start, stretch.end)
-  all_are_sorted(table)
-}
-
-proof fn seek_makes_a_cut<X: Extra>(table: Table<X>, last: Stretch, next: Stretch) {
-  spec from = max(last.end, table.scale.exact_home(next.limit))
-
-  require table.is_ordered(), table.is_cut(last), last.limit <= next.limit
-  require from <= next.end <= table.hashes.size - margin, table.hashes[next.end] >= next.limit
-  require every at in from..next.end { table.hashes[at] < next.limit }
-
-  claim table.is_cut(next)
-
-  prove every at in 0..table.hashes.size {
-    table.hashes[at] == gap or (table.hashes[at] < next.limit) == (at < next.end)
-  } by {
-    if next.end <= at and table.hashes[at] < next.limit {
-      run_is_unbroken(table.hashes, table.scale, at, next.end)
-    }
-  }
-}
-
 // An entry has gone in at `at`, and pushed the others up as far as the gap before `end`.
 proof fn shifted_in<X: Extra>(
   before: Slots<X>,
@@ -326,14 +249,4 @@ pub proof fn relabeling_keeps_valid<X: Extra>(before: Table<X>, after: Table<X>)
     now = after.slots().between(0, end)
     now.size == was.size and total_of(now) == total_of(was) and has_no_zero(now) == has_no_zero(was)
   }
-}
-
-pub proof fn seek_is_a_cut<X: Extra>(table: Table<X>, hash: u32) {
-  spec stretch = Stretch { end: table.seek(hash), limit: hash }
-
-  require table.is_ordered()
-
-  claim table.is_cut(stretch)
-
-  seek_makes_a_cut(table, Stretch {}, stretch)
 }
