@@ -1,13 +1,14 @@
-// Fills orders and kits from a stock. Each call goes through the order, and only probes the stock.
+// Fills orders and kits from a stock, and moves them to another. Each call goes through the order,
+// and only probes the stock that it's taken from.
 import ./counts { Count, Difference, Intersection, Overflow, Shortfall }
 import ./keys { Form }
 import ./matching
-import ./merging { overflows }
+import ./merging
 import ./model
 import ./naming
 import ./naming { Counted, Name, count_in }
 import ./storing
-import ./storing { Store }
+import ./storing { Store, overflows }
 import ./walking { Walk }
 
 // How many of a kit a stock can supply. Only an empty kit has no limit.
@@ -29,6 +30,15 @@ pub spec fn has_enough<K: Equal + Copy, F: Form<K>>(
   times: Int,
 ) -> Bool {
   every name: Name<K> { kit.count_of(name) * times <= stock.count_of(name) }
+}
+
+// Whether every count would still fit in an Int, if a stock were given this many of a kit.
+pub spec fn has_room<K: Equal + Copy, F: Form<K>>(
+  stock: Store<K, F>,
+  kit: Store<K, F>,
+  times: Int,
+) -> Bool {
+  every name: Name<K> { stock.count_of(name) + kit.count_of(name) * times < 1 << 63 }
 }
 
 // Whether a stock has gained this many of a kit, or lost them if that's negative, and nothing else
@@ -119,8 +129,87 @@ pub fn take_all<K: Equal + Copy, F: Form<K>>(
   }
 
   if times == 0 { return }
-  if how_many_fit(stock, kit) is :up_to(fit) and fit < times { fail Shortage { fit } }
+  check_supply(stock, kit, times)
   adjust(edit stock, kit, -times)
+}
+
+// Fails unless a stock has enough for this many of a kit.
+inline fn check_supply<K: Equal + Copy, F: Form<K>>(
+  stock: Store<K, F>,
+  kit: Store<K, F>,
+  times: Count,
+) fails Shortage {
+  spec conditions_hold = stock.is_valid() and kit.is_valid()
+  claim if conditions_hold { succeeds == has_enough(stock, kit, times) }
+  claim if conditions_hold and fails Shortage { fit } {
+    has_enough(stock, kit, fit) and not has_enough(stock, kit, fit + 1)
+  }
+
+  proof if conditions_hold {
+    storing.counts_are_positive(stock)
+    storing.counts_are_positive(kit)
+  }
+
+  if how_many_fit(stock, kit) is :up_to(fit) and fit < times { fail Shortage { fit } }
+}
+
+pub fn move_to<K: Equal + Copy, F: Form<K>>(
+  edit stock: Store<K, F>,
+  edit other: Store<K, F>,
+  kit: Store<K, F>,
+  times: Count,
+) fails Shortage | Overflow {
+  from kit
+  spec conditions_hold = (old stock).is_valid() and (old other).is_valid() and kit.is_valid()
+  claim if fails { identical(stock, old stock) and identical(other, old other) }
+  claim if conditions_hold {
+    (fails Shortage { .. }) == not has_enough(old stock, kit, times)
+      and succeeds == (has_enough(old stock, kit, times) and has_room(old other, kit, times))
+  }
+
+  claim if conditions_hold and succeeds {
+    is_adjusted(stock, old stock, kit.contents(), -times)
+      and is_adjusted(other, old other, kit.contents(), times)
+  }
+
+  claim if conditions_hold and fails Shortage { fit } {
+    has_enough(stock, kit, fit) and not has_enough(stock, kit, fit + 1)
+  }
+
+  proof if conditions_hold {
+    storing.counts_are_positive(stock)
+    storing.counts_are_positive(other)
+    storing.counts_are_positive(kit)
+  }
+
+  if times == 0 { return }
+  check_supply(stock, kit, times)
+
+  // Adding can still fail, so it comes first. Then there's never anything to put back.
+  add_kits(edit other, kit, times)
+  adjust(edit stock, kit, -times)
+}
+
+// Adds a kit once or more. If this fails, nothing has changed.
+fn add_kits<K: Equal + Copy, F: Form<K>>(edit stock: Store<K, F>, kit: Store<K, F>, times: Count)
+    fails Overflow {
+  from kit
+  proved require times > 0
+  spec conditions_hold = (old stock).is_valid() and kit.is_valid()
+  claim if fails { identical(stock, old stock) }
+  claim if conditions_hold { succeeds == has_room(old stock, kit, times) }
+  claim if conditions_hold and succeeds { is_adjusted(stock, old stock, kit.contents(), times) }
+
+  proof if conditions_hold {
+    storing.counts_are_positive(stock)
+    storing.counts_are_positive(kit)
+  }
+
+  if merging.sum_overflows(stock, kit, times) { fail Overflow {} }
+
+  // The first kit brings in any new keys, so the rest only have counts to raise.
+  merging.add_all(edit stock, kit)
+  if times > 1 { adjust(edit stock, kit, times - 1) }
 }
 
 // Returns what was shipped, and what's still owed.
@@ -150,7 +239,7 @@ pub fn ship<K: Equal + Copy, F: Form<K>>(
 
 // Adds this many of a kit to a stock, or takes them out if that's negative. The stock has to have
 // each of the kit's keys already, and enough of it or room for it.
-pub fn adjust<K: Equal + Copy, F: Form<K>>(edit stock: Store<K, F>, kit: Store<K, F>, times: Int) {
+fn adjust<K: Equal + Copy, F: Form<K>>(edit stock: Store<K, F>, kit: Store<K, F>, times: Int) {
   spec conditions_hold = (old stock).is_valid() and kit.is_valid() and every name: Name<K> {
     held = (old stock).count_of(name)
     kit.count_of(name) == 0 or (held > 0 and 0 <= held + kit.count_of(name) * times < 1 << 63)

@@ -1,4 +1,8 @@
 // Counted sets whose slots stay sorted by hash, so that two can be combined in one sweep.
+//
+// This file has the public calls and their claims. The work on single keys is in storing.stet, on
+// sums and unions in merging.stet, on the other ways of combining in matching.stet, and on a
+// stock's orders and kits in filling.stet.
 
 pub module
 
@@ -192,15 +196,7 @@ pub fn Bag.add_all(edit self, other: Bag<K>) fails Overflow {
     }
   }
 
-  if merging.sum_overflows(@stored, other.stored, 1) { fail Overflow {} }
-
-  // If a failure could get out of here, the store would have to be copied for it, and not moved.
-  @stored = merging.merge(@stored, other.stored, counts.Sum {}) catch _ {
-    // A claim allows any call to panic, so this shows that a bag with plain keys never does here.
-    prove not has_plain_keys<K>()
-    panic("every sum was found to fit")
-  }
-
+  merging.add_all(edit @stored, other.stored)
   proof if has_plain_keys<K>() { counts_are_positive(@stored) }
 }
 
@@ -402,39 +398,15 @@ pub fn Bag.move_to(edit self, edit other: Bag<K>, kit: Bag<K>, times: Count = 1)
     }
   }
 
-  if @how_many_fit(kit) is :up_to(fit) and fit < times { fail Shortage { fit } }
-
-  // Adding can still fail, so it comes first. Then there's never anything to put back.
-  other.add_kits(kit, times)
-  @take_all(kit, times) catch _ {
-    // A claim allows any call to panic, so this shows that a bag with plain keys never does here.
-    prove not has_plain_keys<K>()
-    panic("the stock was found to have enough")
-  }
-}
-
-// Adds a kit this many times. If this fails, nothing has changed.
-fn Bag.add_kits(edit self, kit: Bag<K>, times: Count) fails Overflow {
-  from kit
-  claim if fails { identical(self, old self) }
-  claim if has_plain_keys<K>() { succeeds == (old self).has_room(kit, times) }
-  claim if has_plain_keys<K>() and succeeds {
-    every key: K {
-      @count_of(key) == (old self).count_of(key) + kit.count_of(key) * times
-    }
-  }
-
   proof if has_plain_keys<K>() {
     counts_are_positive(@stored)
+    counts_are_positive(other.stored)
     counts_are_positive(kit.stored)
+    keys_show_enough(self, kit)
+    keys_show_room(other, kit)
   }
 
-  if times == 0 { return }
-  if merging.sum_overflows(@stored, kit.stored, times) { fail Overflow {} }
-
-  // The first kit brings in any new keys, so the rest only have counts to raise.
-  @add_all(kit)
-  if times > 1 { filling.adjust(edit @stored, kit.stored, times - 1) }
+  filling.move_to(edit @stored, edit other.stored, kit.stored, times)
 }
 
 // The two parts of an order, which add up to it. Both have the order's own keys.

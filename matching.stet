@@ -6,14 +6,13 @@ import ./counts
 import ./counts { Count, Difference, Intersection, Rule, Way }
 import ./keys { Form }
 import ./lineups { lanes }
-import ./merging { overflows }
 import ./model
 import ./model { Held, Slots, total_of }
 import ./naming
 import ./naming { Name, copies_in, count_in }
 import ./slots { Table, all_are_sorted, gap, handful, is_sorted }
 import ./storing
-import ./storing { Store }
+import ./storing { Store, overflows }
 import ./sweeping { Sweep, shared_are_counted }
 import ./walking { Walk }
 

@@ -1,9 +1,9 @@
-// Sums and unions, which keep every key of both stores.
+// Sums and unions, which keep every key of both stores, and `add_all`, which is a sum in place.
 part proofs/merging
 
 import ./cells { Cells, Extra, NewIds, last_count }
 import ./counts
-import ./counts { Count, Rule, Way }
+import ./counts { Count, Overflow, Rule, Way }
 import ./keys { Form, Keys, is_whole, names_are_kept }
 import ./lineups { Lined, Lineup }
 import ./model
@@ -15,7 +15,7 @@ import ./slots {
   seek_is_a_cut, with_spare,
 }
 import ./storing
-import ./storing { Store }
+import ./storing { Store, overflows }
 import ./sweeping { Sweep, partner_is_listed, shared_are_counted }
 import ./walking { Walk }
 
@@ -28,17 +28,6 @@ spec fn can_merge<K: Equal + Copy, F: Form<K>>(
   right: Store<K, F>,
 ) -> Bool {
   left.is_valid() and right.is_valid() and way is :sum | :union
-}
-
-// Whether some key's count would be too large for an Int.
-pub spec fn overflows<K: Equal + Copy, F: Form<K>>(
-  way: Way,
-  left: Store<K, F>,
-  right: Store<K, F>,
-) -> Bool {
-  any name: Name<K> {
-    way.exact(left.count_of(name), right.count_of(name)) >= 1 << 63
-  }
 }
 
 // Whether adding `right` this many times would fail. It goes through `right`, and only probes
@@ -91,6 +80,25 @@ pub fn sum_overflows<K: Equal + Copy, F: Form<K>>(
   }
 
   false
+}
+
+// Adds all of `more` in place. If this fails, nothing has changed.
+pub fn add_all<K: Equal + Copy, F: Form<K>>(edit all: Store<K, F>, more: Store<K, F>)
+    fails Overflow {
+  from more
+  spec conditions_hold = (old all).is_valid() and more.is_valid()
+  claim if fails { identical(all, old all) }
+  claim if conditions_hold { fails == overflows(:sum, old all, more) }
+  claim if conditions_hold and succeeds { all.is_made(:sum, old all, more) }
+
+  if sum_overflows(all, more, 1) { fail Overflow {} }
+
+  // If a failure could get out of here, the store would have to be copied for it, and not moved.
+  all = merge(all, more, counts.Sum {}) catch _ {
+    // A claim allows any call to panic, so this shows that valid stores never do here.
+    prove not conditions_hold
+    panic("every sum was found to fit")
+  }
 }
 
 // `rule` is a sum or a union, and gives the count of a key that's in both.

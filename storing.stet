@@ -40,6 +40,17 @@ pub spec fn Store.is_made(self, way: Way, left: Store<K, F>, right: Store<K, F>)
   }
 }
 
+// Whether some key's count would be too large for an Int.
+pub spec fn overflows<K: Equal + Copy, F: Form<K>>(
+  way: Way,
+  left: Store<K, F>,
+  right: Store<K, F>,
+) -> Bool {
+  any name: Name<K> {
+    way.exact(left.count_of(name), right.count_of(name)) >= 1 << 63
+  }
+}
+
 pub spec fn Store.is_within(self, whole: Store<K, F>) -> Bool {
   every name: Name<K> { @count_of(name) <= whole.count_of(name) }
 }

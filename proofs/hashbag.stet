@@ -1,4 +1,4 @@
-// What a loop over `entries` is given, and when a stock has enough, in terms of keys.
+// What a loop over `entries` is given, and when a stock has enough or has room, in terms of keys.
 part of hashbag
 
 // Whether the slot that a key would find gives that key back. proved.stet shows this of each form.
@@ -88,5 +88,16 @@ proof fn keys_show_enough<K: Hashed>(stock: Bag<K>, kit: Bag<K>) {
   }
 
   // For any other name the kit asks for nothing, and the stock has at least that.
+  counts_are_positive(stock.stored)
+}
+
+// The same goes for room.
+proof fn keys_show_room<K: Hashed>(stock: Bag<K>, kit: Bag<K>) {
+  require has_plain_keys<K>()
+  claim every times: Int {
+    stock.has_room(kit, times) == filling.has_room(stock.stored, kit.stored, times)
+  }
+
+  // For any other name the kit adds nothing, and the stock's own count fits.
   counts_are_positive(stock.stored)
 }
