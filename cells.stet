@@ -213,7 +213,8 @@ pub simd fn Cells.extend_by_sources(edit self, other: Cells<X>, start: Size, sou
   }
 }
 
-// What some cells' ids become. They all go up by one amount, or each has its own new one in a list.
+// What some cells' ids become (packing.stet). They all go up by one amount, or each has its new one
+// in a list, at its old one.
 pub type NewIds = raised(Size) | listed(List<Id>)
 
 // A gap's id may not be in the list, and then any new one will do.

@@ -1,5 +1,6 @@
-// Where a bag keeps its keys. A table's cells only stand for them.
-part proofs/keys
+// Where a bag keeps its keys. A table's cells only stand for them, and packing.stet leaves out
+// those that no cell stands for.
+part packing, proofs/keys
 
 import ./cells { Cell, Extra, Id, NewIds }
 import ./model
@@ -163,74 +164,6 @@ pub inline fn Keys.keep(edit self, cell: Cell<F>, take key: K) -> Cell<F> {
   cell.with_id(@list.size - 1)
 }
 
-// Says for each key in the list whether one of these slots uses it.
-fn Keys.used_by(self, slots: Table<F>) -> List<Bool> {
-  claim result.size == @list.size
-  claim if slots.is_valid() {
-    every at in 0..slots.hashes.size {
-      if slots.has_entry_at(at) { result.get(slots.held(at).content.id) == true }
-    }
-  }
-
-  var is_used = List.filled(@list.size, false), walk = Walk.new()
-  while walk.next(slots, _ => {}) is some(at) {
-    decreases walk.steps_left(slots)
-    invariant if slots.is_valid() {
-      walk.is_on(slots.hashes) and every i in 0..walk.passed {
-        if slots.has_entry_at(i) { is_used.get(slots.held(i).content.id) == true }
-      }
-    }
-
-    is_used[slots.cells.items[at].id()] = true
-  }
-
-  is_used
-}
-
-// Whether each key that's used, among the first `end`, is in a new list where `ids` says.
-spec fn are_carried<K>(keys: [K], is_used: [Bool], end: Int, list: [K], ids: [Id]) -> Bool {
-  ids.size == end and end <= keys.size and end <= is_used.size and every id in 0..end {
-    if is_used[id] { ids[id] < list.size and identical(list[ids[id]], keys[id]) }
-  }
-}
-
-// Keeps the keys that another bag's slots use, and says what the ids in its cells have to become.
-// That's quicker than picking out the new ones, since they're copied in order.
-pub fn Keys.adopt(edit self, others: Keys<K, F>, slots: Table<F>) -> NewIds {
-  from others
-  claim @extends(old self)
-  claim if slots.is_valid() {
-    every at in 0..slots.hashes.size {
-      if slots.has_entry_at(at) { @has_adopted(others, slots.held(at), result) }
-    }
-  }
-
-  if not F.is_listed { return :raised(0) }
-  first_id = @list.size
-  @list.reserve_exact(slots.size)
-  if not others.has_unused(slots.size) {
-    @list.extend(others.list)
-    return :raised(first_id)
-  }
-
-  is_used = others.used_by(slots)
-  var ids = List<Id>()
-  ids.reserve_exact(others.list.size)
-  for id, key in others.list {
-    invariant @extends(old self) and are_carried(others.list, is_used, id, @list, ids)
-
-    ids.push(@list.size)
-    if is_used[id] { @list.push(key) }
-  }
-
-  :listed(ids)
-}
-
-// Whether another bag's entry has the same name here, once it's given its new id.
-pub spec fn Keys.has_adopted(self, others: Keys<K, F>, held: Held, new_ids: NewIds) -> Bool {
-  identical(@name(held.with_id(new_ids.of(held.content.id))), others.name(held))
-}
-
 // Starts to load a key. A gap's cell does no harm.
 pub inline fn Keys.prefetch(self, cell: Cell<F>) {
   if F.is_listed { @list.prefetch(cell.id()) }
@@ -246,56 +179,4 @@ pub inline fn Keys.is_key(self, cell: Cell<F>, wanted: Cell<F>, key: K) -> Bool 
 pub inline fn Keys.is_same(self, cell: Cell<F>, others: Keys<K, F>, other: Cell<F>) -> Bool {
   F.is_plainly_same(cell, other)
     or (not F.is_plainly_different(cell, other) and @list[cell.id()] == others.list[other.id()])
-}
-
-// A key is kept after its entry has gone. This says whether any is, if `used` are left.
-pub fn Keys.has_unused(self, used: Size) -> Bool { @list.size > used }
-
-// Whether too many are.
-pub fn Keys.is_wasteful(self, used: Size) -> Bool { @list.size > 2 * used }
-
-// Returns copies of the keys that the slots use, and gives the slots their new ids. If
-// `may_copy_all`, a few others may come too.
-pub fn Keys.picked(self, edit slots: Table<F>, may_copy_all: Bool) -> Keys<K, F> {
-  claim if (old slots).is_valid() { result.stand_in_for(slots, self, old slots) }
-
-  // Copying them all in order is quicker than picking out nearly all.
-  if not F.is_listed or (may_copy_all and 4 * slots.size >= 3 * @list.size) { return self }
-  ids = slots.number_entries()
-  var list = List<K>()
-  list.reserve_exact(ids.size)
-  for at, id in ids {
-    if ids.get(at + 16) is some(ahead) { @list.prefetch(ahead) }
-    list.push(@list[id])
-  }
-
-  proof if (old slots).is_valid() { keys_are_kept(self, old slots, Keys<K, F> { list }, slots) }
-  Keys { list }
-}
-
-// Lets go of the keys that the slots don't use, if they're too many. The others may be long, so
-// they're moved and not copied.
-pub fn Keys.tidy(edit self, edit slots: Table<F>) {
-  claim if (old slots).is_valid() { @stand_in_for(slots, old self, old slots) }
-
-  if not F.is_listed or not @is_wasteful(slots.size) { return }
-  is_used = @used_by(slots)
-  var ids = List<Id>(), kept: Size = 0
-  ids.reserve_exact(@list.size)
-  for id in 0..is_used.size {
-    invariant kept <= id and @list.size == is_used.size
-    invariant every later in id..@list.size { identical(@list[later], (old @list)[later]) }
-    invariant are_carried(old @list, is_used, id, @list[..kept], ids)
-
-    ids.push(kept)
-    if is_used[id] {
-      @list.swap(kept, id)
-      kept += 1
-    }
-  }
-
-  @list.truncate(kept)
-  @list.shrink_to_fit()
-  slots.renumber(ids)
-  proof if (old slots).is_valid() { keys_are_kept(old self, old slots, self, slots) }
 }

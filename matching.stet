@@ -96,17 +96,11 @@ inline fn Survivors.push(edit self, hash: u32, cell: Cell<X>, count: Count) {
   @total += count
 }
 
-// Makes the store of what has survived from `source`.
-fn Survivors.store<X: Form<K>, K: Equal + Copy>(
-  take self,
-  source: Store<K, X>,
-  may_copy_all: Bool = true,
-) -> Store<K, X> {
+fn Survivors.table(take self) -> Table<X> {
   claim if model.are_sorted(@slots().entries())
       and model.has_no_zero(@slots().entries())
       and @total == total_of(@slots().entries()) {
-    result.slots.is_valid()
-      and identical(result.contents(), source.keys.contents(@slots().entries()))
+    result.is_valid() and result.entries() == @slots().entries()
   }
 
   spec listed = @slots()
@@ -117,7 +111,7 @@ fn Survivors.store<X: Form<K>, K: Equal + Copy>(
     if model.are_sorted(listed.entries()) { hashes_are_sorted(@slots()) }
   }
 
-  source.part(Table.laid_out(@hashes, @cells, @size, @total), may_copy_all)
+  Table.laid_out(@hashes, @cells, @size, @total)
 }
 
 // Guards the rule that a far larger bag is never gone through (rule 6 in NOTES.md). Intersections
@@ -179,7 +173,8 @@ pub simd fn combine_by_probing<K: Equal + Copy, F: Form<K>, R: Rule>(
   }
 
   // An order may hold on to a long key that it no longer has, and filling it mustn't copy that.
-  kept.store(source, may_copy_all: not source.keys.has_unused(source.slots.size))
+  if source.keys.has_unused(source.slots.size) { return source.packed_part(kept.table()) }
+  source.part(kept.table())
 }
 
 fn shared_part<K: Equal + Copy, F: Form<K>>(
@@ -243,7 +238,7 @@ fn shared_by_sweeping<K: Equal + Copy, F: Form<K>>(
     survivors_are_right(:intersection, smaller, larger)
   }
 
-  kept.store(smaller)
+  smaller.part(kept.table())
 }
 
 simd fn pick(edit picked: List<u32>, items: [u32], places: [u32]) {
@@ -322,7 +317,7 @@ fn difference_by_sweeping<K: Equal + Copy, F: Form<K>>(
     survivors_are_right(:difference, left, right)
   }
 
-  kept.store(left)
+  left.part(kept.table())
 }
 
 // Returns how many were struck off.

@@ -254,7 +254,7 @@ fn sweep<K: Equal + Copy, F: Form<K>, R: Rule>(
   var layout = Layout<F>.new(room), total = left.slots.total + right.slots.total
   var both = Sweep.new(left.slots.hashes.size + right.slots.hashes.size)
   var cells = Cells<F>.new(0), combined = List<Count>(), merged = Lineup.new()
-  new_ids = left.keys.adopt(right.keys, right.slots)
+  new_ids = left.keys.append_packed(right.keys, right.slots)
   spec pair = Pair { way: rule.way(), left, right, new_ids }
   proof if conditions_hold { storing.contents_are_kept(old left, left.keys) }
   spec var passed = both
@@ -296,7 +296,7 @@ fn sweep<K: Equal + Copy, F: Form<K>, R: Rule>(
 
   proof if conditions_hold { all_is_swept(pair, passed, layout.entries()) }
   var slots = layout.finish(total)
-  left.keys.tidy(edit slots)
+  left.keys.pack_if_wasteful(edit slots)
   Store { slots, keys: take left.keys }
 }
 

@@ -462,7 +462,7 @@ pub spec fn Table.is_relabeled(self, earlier: Table<X>) -> Bool {
     and every at in 0..@hashes.size { @held(at).with_id(0) == earlier.held(at).with_id(0) }
 }
 
-inline fn Table.set_id(edit self, at: Int, id: Id) {
+pub inline fn Table.set_id(edit self, at: Int, id: Id) {
   require 0 <= at < @hashes.size
   claim @is_relabeled(old self) and @held(at).content.id == id
   claim every i in 0..@hashes.size { i == at or @held(i) == (old self).held(i) }
@@ -471,55 +471,30 @@ inline fn Table.set_id(edit self, at: Int, id: Id) {
   cell = cell.with_id(id)
 }
 
-// Gives each entry the id that's at its own id's place in a list.
-pub simd fn Table.renumber(edit self, ids: [Id]) {
-  claim if (old self).is_valid() { @is_renumbered(old self, ids, @hashes.size) }
+// Gives each entry the new id that's listed for its old one. `Cells.change_ids` goes through gaps
+// too, which is slower in a table that has lost most of its entries.
+pub simd fn Table.change_ids(edit self, new_ids: [Id]) {
+  claim if (old self).is_valid() { @has_new_ids(old self, new_ids, @hashes.size) }
 
   var walk = Walk.new()
   while walk.next(self, _ => {}) is some(at) {
     decreases walk.steps_left(self)
     invariant if (old self).is_valid() {
       walk.is_on(@hashes)
-        and @is_renumbered(old self, ids, walk.passed)
+        and @has_new_ids(old self, new_ids, walk.passed)
         and every i in walk.passed..@hashes.size { @held(i) == (old self).held(i) }
     }
 
-    @set_id(at, ids[@cells.items[at].id()])
+    @set_id(at, new_ids[@cells.items[at].id()])
   }
 }
 
-// Whether each entry before `end` has the id that its earlier one picks from `ids`.
-pub spec fn Table.is_renumbered(self, earlier: Table<X>, ids: [Id], end: Int) -> Bool {
+// Whether that's been done to each entry before `end`.
+pub spec fn Table.has_new_ids(self, earlier: Table<X>, new_ids: [Id], end: Int) -> Bool {
   @is_relabeled(earlier) and every at in 0..end {
-    if @has_entry_at(at) { ids.get(earlier.held(at).content.id) == @held(at).content.id }
-  }
-}
-
-// Numbers the entries from 0 up, and returns the ids that they had.
-pub fn Table.number_entries(edit self) -> List<Id> {
-  claim if (old self).is_valid() { @is_numbered(old self, result, @hashes.size) }
-
-  var ids = List<Id>(), walk = Walk.new()
-  ids.reserve_exact(@size)
-  while walk.next(self, _ => {}) is some(at) {
-    decreases walk.steps_left(self)
-    invariant if (old self).is_valid() {
-      walk.is_on(@hashes)
-        and @is_numbered(old self, ids, walk.passed)
-        and every i in walk.passed..@hashes.size { @held(i) == (old self).held(i) }
+    if @has_entry_at(at) {
+      new_ids.get(earlier.held(at).content.id) == @held(at).content.id
     }
-
-    ids.push(@cells.items[at].id())
-    @set_id(at, ids.size - 1)
-  }
-
-  ids
-}
-
-// Whether each entry before `end` has an id that picks its earlier one from `ids`.
-pub spec fn Table.is_numbered(self, earlier: Table<X>, ids: [Id], end: Int) -> Bool {
-  @is_relabeled(earlier) and every at in 0..end {
-    if @has_entry_at(at) { ids.get(@held(at).content.id) == earlier.held(at).content.id }
   }
 }
 

@@ -82,14 +82,28 @@ pub fn Store.new() -> Store<K, F> {
   Store { slots: Table.new(), keys: Keys.new() }
 }
 
-// Makes a store whose keys are all among this one's. `may_copy_all` is for `Keys.picked`.
-pub fn Store.part(self, take slots: Table<F>, may_copy_all: Bool) -> Store<K, F> {
-  claim if slots.is_valid() {
-    result.slots.is_valid() and identical(result.contents(), @keys.contents(slots.entries()))
-  }
+// Whether this store has just the entries of some slots, whose ids were another store's.
+pub spec fn Store.is_part(self, source: Store<K, F>, slots: Table<F>) -> Bool {
+  @slots.is_valid() and identical(@contents(), source.keys.contents(slots.entries()))
+}
 
-  keys = @keys.picked(edit slots, may_copy_all)
+// Makes a store whose keys are all among this one's, and copies no others.
+pub fn Store.packed_part(self, take slots: Table<F>) -> Store<K, F> {
+  claim if slots.is_valid() { result.is_part(self, slots) }
+
+  keys = @keys.packed_copy(edit slots)
   Store { slots, keys }
+}
+
+// The same, but it copies a few unused keys too where that's quicker.
+pub fn Store.part(self, take slots: Table<F>) -> Store<K, F> {
+  claim if slots.is_valid() { result.is_part(self, slots) }
+
+  if @keys.is_nearly_packed(slots.size) {
+    Store { slots, keys: @keys }
+  } else {
+    @packed_part(slots)
+  }
 }
 
 // Whether a search for this name has given the right answer.
@@ -215,7 +229,7 @@ pub inline fn Store.shrink(edit self) {
   }
 
   @slots.shrink()
-  @keys.tidy(edit @slots)
+  @keys.pack_if_wasteful(edit @slots)
 }
 
 // Searches another store for the key of one of this store's entries.

@@ -118,7 +118,7 @@ fn group_by_size(edit texts: [Text], edit slots: Table<Word>) {
   claim texts.size == old texts.size
   claim if (old slots).is_valid() { has_same_keys(old texts, old slots, texts, slots, true) }
 
-  slots.renumber(sort_by_group(edit texts))
+  slots.change_ids(sort_by_group(edit texts))
 }
 
 // Returns where each text has gone.

@@ -451,7 +451,7 @@ proof fn right_is_counted<K: Equal + Copy, F: Form<K>>(
 
 // Whether the left store has been given the key of this right entry.
 spec fn Pair.has_key(self, held: Held) -> Bool {
-  @left.keys.has_adopted(@right.keys, held, @new_ids)
+  @left.keys.has_appended(@right.keys, held, @new_ids)
 }
 
 proof fn all_is_swept<K: Equal + Copy, F: Form<K>>(pair: Pair<K, F>, both: Sweep, entries: [Held]) {
