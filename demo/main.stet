@@ -1,5 +1,5 @@
-// A program that uses the package. It checks an order against a workshop's stock, and then compares
-// the words of two sentences.
+// A program that uses the package. It fills an order from a workshop's stock, and then compares the
+// words of two sentences.
 import hashbag { Bag, Hashed, join_hashes }
 
 data Part { name: Text, millimeters: Int }
@@ -17,7 +17,7 @@ fn listed<K: Hashed + Shown>(bag: Bag<K>) -> Text {
   bag.entries().map(((key, count)) => "{key} x{count}").sorted().join(", ")
 }
 
-fn check_order() {
+fn fill_order() {
   bolt = Part { name: "bolt", millimeters: 6 }
   nut = Part { name: "nut", millimeters: 6 }
   washer = Part { name: "washer", millimeters: 8 }
@@ -29,14 +29,17 @@ fn check_order() {
   order.add(nut, 12)
   order.add(washer, 24)
 
-  Console.print("Can ship now: {listed(order.intersection(stock))}")
-  if not stock.contains(order) {
-    missing = order.difference(stock)
-    Console.print("Have to buy: {listed(missing)}")
-    stock = stock.sum(missing)
+  shipment = stock.ship(order)
+  Console.print("Can ship now: {listed(shipment.shipped)}")
+  if not shipment.owed.is_empty() {
+    Console.print("Have to buy: {listed(shipment.owed)}")
+
+    // Once those parts are delivered, the rest of the order can go out.
+    stock.add_all(shipment.owed)
+    stock.take_all(shipment.owed)
   }
 
-  Console.print("Left afterward: {listed(stock.difference(order))}")
+  Console.print("Left afterward: {listed(stock)}")
 }
 
 // These bags borrow their words from the sentences, so no text is copied.
@@ -50,6 +53,6 @@ fn compare_words(first: Str, second: Str) {
 }
 
 fn main() {
-  check_order()
+  fill_order()
   compare_words("the cat sat on the mat", "the dog sat by the door of the shed")
 }
