@@ -44,7 +44,8 @@ The times in rules 6, 7 and 11 don't allow for keys that were chosen to collide.
   never to more than twice as many keys as it has.
 - Keys can be `==` and still differ. A bag then keeps the one that it was given first. A sum, union or
   difference keeps the first bag's, and so does `add_all`. An intersection keeps that of the bag with
-  fewer keys.
-- Adding a count of 0 stores nothing, and so doesn't panic for any key. A negative count is the caller's
-  mistake, and panics. So does a negative number of times, even for an empty kit.
+  fewer keys. A stock keeps its own, and what's short, shipped or owed has the order's or the kit's.
+  In a move each stock keeps its own, and a key that's new to the second is the kit's.
+- Adding a count of 0 stores nothing, and so doesn't panic for any key. Zero times, or an empty kit,
+  asks for nothing. A negative number of times panics even for an empty kit.
 - A bag of texts has to work as a `const`. So each result copies its words, and doesn't share them.
