@@ -29,16 +29,15 @@ fn fill_order() {
   order.add(nut, 12)
   order.add(washer, 24)
 
-  shipment = stock.ship(order)
-  Console.print("Can ship now: {listed(shipment.shipped)}")
-  if not shipment.owed.is_empty() {
-    Console.print("Have to buy: {listed(shipment.owed)}")
-
-    // Once those parts are delivered, the rest of the order can go out.
-    stock.add_all(shipment.owed)
-    stock.take_all(shipment.owed)
+  Console.print("Can ship now: {listed(order.intersection(stock))}")
+  if not stock.contains(order) {
+    missing = order.difference(stock)
+    Console.print("Have to buy: {listed(missing)}")
+    stock.add_all(missing)
   }
 
+  // Like `add_all`, this works in place, and so stays quick in a loop over many orders.
+  stock.take_all(order)
   Console.print("Left afterward: {listed(stock)}")
 }
 
