@@ -130,8 +130,8 @@ every call that stores one.
 Start with hashbag.stet, which has the public calls and their claims. NOTES.md lists the rules to keep.
 Run `stet test` as you work. Before a change lands, run `stet prove --thorough`, which takes about
 twenty minutes the first time, and `stet test --thorough --scripts`. Each program in this
-folder is proved by itself, and has to call every way of combining and comparing bags. Otherwise the
-prover has no type of key for that way's lemmas, and some of them fail.
+folder is proved by itself, and has to call `intersection`, `difference` and `contains`. Otherwise the
+prover has no type of key for their lemmas, and some of those fail.
 
 | Where | What's there |
 |-|-|
