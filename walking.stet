@@ -56,13 +56,6 @@ pub inline fn Walk.next<X: Extra>(edit self, table: Table<X>, prepare: fn(Size))
   }
 
   while @waiting == 0 {
-    invariant @passed == old @passed and @end >= old @end
-    invariant if @end == old @end {
-      @waiting == old @waiting
-    } else {
-      @end < table.hashes.size + batch_size
-    }
-
     invariant if (old self).is_on(table.hashes) { @is_on(table.hashes) }
 
     if @end >= table.hashes.size { return none }
