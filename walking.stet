@@ -56,6 +56,16 @@ pub inline fn Walk.next<X: Extra>(edit self, table: Table<X>, prepare: fn(Size))
   }
 
   while @waiting == 0 {
+    // Without this and the next, `stet check` can't tell that the loops over a walk end.
+    invariant @passed == old @passed and @end >= old @end
+
+    // The walk is just as it was, or else it's on a later batch that starts in the table.
+    invariant if @end == old @end {
+      @waiting == old @waiting
+    } else {
+      @end < table.hashes.size + batch_size
+    }
+
     invariant if (old self).is_on(table.hashes) { @is_on(table.hashes) }
 
     if @end >= table.hashes.size { return none }
